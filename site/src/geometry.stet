@@ -1,0 +1,114 @@
+// Points and straight lines on a sheet of paper. Coordinates are whole numbers, so whether a street
+// touches a barrier has an exact answer.
+import json { Json }
+
+pub const sheet_width = 1200
+pub const sheet_height = 800
+
+pub type X = Int where 0 <= it <= sheet_width
+pub type Y = Int where 0 <= it <= sheet_height
+
+pub data Point is Json { x: X, y: Y }
+pub data Segment is Json { from: Point, to: Point }
+
+// The point of the sheet that's closest to a position, which may be off its edge.
+pub fn Point.near(x: F64, y: F64) -> Point {
+  Point {
+    x: x.round().to_int_clamped(0, sheet_width),
+    y: y.round().to_int_clamped(0, sheet_height),
+  }
+}
+
+pub fn Point.distance_to(self, other: Point) -> F64 {
+  (across, down) = (other.x - @x, other.y - @y)
+  F64(across * across + down * down).sqrt()
+}
+
+pub fn Segment.length(self) -> F64 { @from.distance_to(@to) }
+
+pub fn Segment.reversed(self) -> Segment { Segment { from: @to, to: @from } }
+
+// The point that's `share` of the way along, from 0 to 1.
+pub fn Segment.point_at(self, share: F64) -> Point {
+  Point.near(
+    F64(@from.x) + F64(@to.x - @from.x) * share,
+    F64(@from.y) + F64(@to.y - @from.y) * share,
+  )
+}
+
+pub fn Segment.closest_to(self, point: Point) -> Point {
+  (across, down) = (@to.x - @from.x, @to.y - @from.y)
+  if across == 0 and down == 0 { return @from }
+  along = (point.x - @from.x) * across + (point.y - @from.y) * down
+  @point_at((F64(along) / F64(across * across + down * down)).clamp(0.0, 1.0))
+}
+
+pub fn Segment.distance_to(self, point: Point) -> F64 { @closest_to(point).distance_to(point) }
+
+// This is positive on one side of the segment's line, negative on the other, and 0 on it.
+fn Segment.side_of(self, point: Point) -> Int {
+  (@to.x - @from.x) * (point.y - @from.y) - (@to.y - @from.y) * (point.x - @from.x)
+}
+
+fn Segment.is_to_one_side_of(self, other: Segment) -> Bool {
+  (start, end) = (other.side_of(@from), other.side_of(@to))
+  (start > 0 and end > 0) or (start < 0 and end < 0)
+}
+
+// Whether the boxes round the two segments come within `margin` of each other.
+pub fn Segment.is_boxed_with(self, other: Segment, margin: u8 = 0) -> Bool {
+  min(@from.x, @to.x) <= max(other.from.x, other.to.x) + margin
+    and min(other.from.x, other.to.x) <= max(@from.x, @to.x) + margin
+    and min(@from.y, @to.y) <= max(other.from.y, other.to.y) + margin
+    and min(other.from.y, other.to.y) <= max(@from.y, @to.y) + margin
+}
+
+// Whether the two have any point in common, even an end.
+pub fn Segment.touches(self, other: Segment) -> Bool {
+  @is_boxed_with(other) and not @is_to_one_side_of(other) and not other.is_to_one_side_of(self)
+}
+
+// Where the two cross, to the nearest point. It's none if they miss, or are parallel.
+pub fn Segment.crossing(self, other: Segment) -> Point? {
+  if not @touches(other) { return none }
+  (start, end) = (other.side_of(@from), other.side_of(@to))
+  if start == end { return none }
+  @point_at(F64(start) / F64(start - end))
+}
+
+// The segments that join each point to the next.
+pub fn segments_of(line: [Point]) -> List<Segment> {
+  claim result.size == max(line.size - 1, 0)
+  claim every i in 0..result.size { result[i] == Segment { from: line[i], to: line[i + 1] } }
+
+  List.filled_by(max(line.size - 1, 0), i => Segment { from: line[i], to: line[i + 1] })
+}
+
+// No crossing is ever missed. If the spot that's i nths of the way along one segment is also j nths
+// of the way along another, then `touches` says so.
+pub proof fn a_shared_spot_is_a_touch(a: Segment, b: Segment, i: Int, j: Int, n: Int) {
+  require n > 0 and 0 <= i <= n and 0 <= j <= n
+  require a.from.x * (n - i) + a.to.x * i == b.from.x * (n - j) + b.to.x * j
+  require a.from.y * (n - i) + a.to.y * i == b.from.y * (n - j) + b.to.y * j
+  claim a.touches(b)
+
+  ends_straddle(a, b, i, j, n)
+  ends_straddle(b, a, j, i, n)
+}
+
+// The shared spot is on b's line, and its side of that line is a blend of the sides of a's ends.
+proof fn ends_straddle(a: Segment, b: Segment, i: Int, j: Int, n: Int) {
+  require n > 0 and 0 <= i <= n and 0 <= j <= n
+  require a.from.x * (n - i) + a.to.x * i == b.from.x * (n - j) + b.to.x * j
+  require a.from.y * (n - i) + a.to.y * i == b.from.y * (n - j) + b.to.y * j
+  claim not a.is_to_one_side_of(b)
+
+  prove b.side_of(a.from) * (n - i) + b.side_of(a.to) * i == 0
+  a_blend_keeps_its_sign(b.side_of(a.from), b.side_of(a.to), i, n)
+}
+
+proof fn a_blend_keeps_its_sign(start: Int, end: Int, i: Int, n: Int) {
+  require n > 0 and 0 <= i <= n
+  claim if start > 0 and end > 0 { start * (n - i) + end * i > 0 }
+  claim if start < 0 and end < 0 { start * (n - i) + end * i < 0 }
+}
