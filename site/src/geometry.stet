@@ -104,6 +104,7 @@ proof fn ends_straddle(a: Segment, b: Segment, i: Int, j: Int, n: Int) {
   claim not a.is_to_one_side_of(b)
 
   prove b.side_of(a.from) * (n - i) + b.side_of(a.to) * i == 0
+
   a_blend_keeps_its_sign(b.side_of(a.from), b.side_of(a.to), i, n)
 }
 

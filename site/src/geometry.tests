@@ -1,6 +1,6 @@
-pub fn at(x: X, y: Y) -> Point { Point { x, y } }
+import ./helpers { at }
 
-pub fn segment(from_x: X, from_y: Y, to_x: X, to_y: Y) -> Segment {
+fn segment(from_x: X, from_y: Y, to_x: X, to_y: Y) -> Segment {
   Segment { from: at(from_x, from_y), to: at(to_x, to_y) }
 }
 
