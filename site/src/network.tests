@@ -1,0 +1,39 @@
+import ./helpers { at, drawn, one_street, place, road }
+
+test "a link opens when the last barrier across it does" {
+  street = Segment { from: at(0, 50), to: at(100, 50) }
+  (early, late) = (road("A", at(20, 0), at(20, 99), 6), road("B", at(60, 0), at(60, 99), 9))
+  expect opening_age(street, []) == 0
+  expect opening_age(street, [late, early]) == 9
+  expect opening_age(street, [early, road("Short", at(60, 0), at(60, 49), 12)]) == 6
+  expect opening_age(street, [early, Barrier { ..late, allowed_at: none }]) == never_opens
+}
+
+test "lengths follow the sheet's scale" {
+  expect Network.of(one_street()).links.sum(link => link.length) == 80_000
+  expect Network.of(Sketch { ..one_street(), meters_across: 3000 }).links.sum(link => link.length)
+    == 200_000
+}
+
+fn paths_of(sketch: Sketch) -> List<Segment> {
+  Network.of(sketch).links.filter(link => not link.is_street).map(link => link.segment)
+}
+
+test "a place near a street gets a path, and one far from any doesn't" {
+  places = [
+    place("Near", at(260, 430), 5), place("Far", at(260, 460), 5), place("On", at(260, 400), 5),
+  ]
+  expect paths_of(Sketch { ..one_street(), places })
+    == [Segment { from: at(260, 400), to: at(260, 430) }]
+}
+
+test "a path keeps to its own side of a barrier, though a street on the other is closer" {
+  sketch = Sketch {
+    ..one_street(),
+    streets: drawn([[at(100, 400), at(900, 400)], [at(100, 460), at(900, 460)]]),
+    barriers: [road("Main Road", at(0, 410), at(1200, 410), 9)],
+    places: [place("Shop", at(260, 420), 5)],
+  }
+
+  expect paths_of(sketch) == [Segment { from: at(260, 460), to: at(260, 420) }]
+}

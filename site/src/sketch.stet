@@ -1,0 +1,77 @@
+// All that one person has drawn and said about their childhood.
+import json { Json }
+import ./geometry { Point, Segment }
+import ./streets { Streets }
+
+pub const first_age = 2
+pub const last_age = 18
+
+pub type Age = Int where first_age <= it <= last_age
+
+// The real distance from one side of the sheet to the other.
+pub type MetersAcross = Int where 200 <= it <= 20_000
+
+pub table BarrierKind | label: Str {
+  road                | "Busy road"
+  railway             | "Railway"
+  water               | "River"
+  limit               | "Boundary"
+}
+
+pub table PlaceKind | label: Str {
+  friend            | "Friend's house"
+  school            | "School"
+  park              | "Park"
+  shop              | "Shop"
+  library           | "Library"
+  pool              | "Pool"
+  woods             | "Woods"
+  family            | "Relative's house"
+  other             | "Somewhere else"
+}
+
+// `allowed_at` is none for a barrier that was never to be crossed.
+pub data Barrier { name: Text, kind: BarrierKind, line: List<Point>, allowed_at: Age? }
+
+// `age` is when they first went there alone.
+pub data Place { name: Text, kind: PlaceKind, point: Point, age: Age }
+
+// From `age` on, they rode every permitted street within `range_meters` of home, by road.
+pub data Bicycle { age: Age, range_meters: u16 }
+
+pub data Sketch {
+  name: Text,
+  // The last birthday that they've had. A grown-up's is `last_age`.
+  age_now: Age = last_age,
+  meters_across: MetersAcross = 2000,
+  doorstep: Point = Point { x: 600, y: 400 },
+  streets: Streets = Streets(),
+  barriers: List<Barrier> = [],
+  places: List<Place> = [],
+  bicycle: Bicycle? = none,
+}
+
+pub Sketch is Json
+
+pub const all_ages: List<Age> = List.filled_by(last_age - first_age + 1, i => first_age + i)
+
+pub fn Barrier.allows(self, age: Int) -> Bool {
+  claim result == (@allowed_at is some(allowed) and allowed <= age)
+
+  (@allowed_at else return false) <= age
+}
+
+pub fn Barrier.touches(self, segment: Segment) -> Bool {
+  claim result == any i in 1..@line.size {
+    segment.touches(Segment { from: @line[i - 1], to: @line[i] })
+  }
+
+  for i in 1..@line.size {
+    if segment.touches(Segment { from: @line[i - 1], to: @line[i] }) { return true }
+  }
+
+  false
+}
+
+// How many meters one unit of the sheet stands for.
+pub fn Sketch.scale(self) -> F64 { F64(@meters_across) / F64(geometry.sheet_width) }
