@@ -125,6 +125,10 @@ pub fn way_home(network: Network, age: Int, survey: Survey, start: Size) -> List
   proved require is_survey(network, age, survey) and start < survey.size
   claim (result is none) == (survey[start] is none)
   claim if result is some(steps) { is_walk(network, age, steps, start, home) }
+  claim if result is some(steps) {
+    every step in steps { survey[step.to] is not none }
+  }
+
   claim if result is some(steps) and survey[start] is some(post) {
     walked(network, steps) <= post.distance
   }
@@ -135,6 +139,7 @@ pub fn way_home(network: Network, age: Int, survey: Survey, start: Size) -> List
     invariant corner_after(steps, steps.size, start) < survey.size
     invariant survey[corner_after(steps, steps.size, start)] == post
     invariant is_walk(network, age, steps, start, corner_after(steps, steps.size, start))
+    invariant every taken in steps { survey[taken.to] is not none }
     invariant walked(network, steps) + post.distance <= distance
 
     steps.push(step)

@@ -1,0 +1,69 @@
+// Where someone goes at one age: to every place that they've been to by then, by the shortest
+// permitted route, and along every permitted street that's in their bicycle's range.
+import ./network { Network, home }
+import ./routes { Step, Survey, is_permitted, is_survey, way_home }
+import ./sketch { Place, Sketch }
+
+pub fn steps_at(sketch: Sketch, network: Network, age: Int, survey: Survey) -> List<Step> {
+  proved require is_survey(network, age, survey)
+  claim every step in result { is_open(network, age, survey, step) }
+  claim result
+    == rides(sketch, network, age, survey)
+      + sketch.places.flat_map(place => trip(place, network, age, survey))
+
+  var steps = rides(sketch, network, age, survey)
+  for place in sketch.places { steps.extend(trip(place, network, age, survey)) }
+  steps
+}
+
+// The step is permitted, and so is some way home from where it ends.
+pub spec fn is_open(network: Network, age: Int, survey: Survey, step: Step) -> Bool {
+  is_permitted(network, age, step) and survey.get(step.to) is some(some(_))
+}
+
+// The way home from a place. It's empty if they haven't been there yet, or there's no way.
+pub fn trip(place: Place, network: Network, age: Int, survey: Survey) -> List<Step> {
+  proved require is_survey(network, age, survey)
+  claim every step in result { is_open(network, age, survey, step) }
+  claim if age < place.age { result.is_empty() }
+  claim if age >= place.age and network.corners.find(place.point) is some(corner) {
+    if survey[corner] is some(post) {
+      routes.is_walk(network, age, result, corner, home)
+        and routes.walked(network, result) <= post.distance
+    }
+  }
+
+  if age < place.age { return [] }
+  corner = network.corners.find(place.point) else return []
+  way_home(network, age, survey, corner) else []
+}
+
+fn rides(sketch: Sketch, network: Network, age: Int, survey: Survey) -> List<Step> {
+  proved require is_survey(network, age, survey)
+  claim every step in result { is_open(network, age, survey, step) }
+  claim if not (sketch.bicycle is some(bicycle) and bicycle.age <= age) { result.is_empty() }
+  claim if sketch.bicycle is some(bicycle) {
+    every step in result {
+      survey[step.to] is some(post)
+        and post.distance + network.links[step.link].length <= bicycle.range_meters * 100
+    }
+  }
+
+  bicycle = sketch.bicycle else return []
+  if age < bicycle.age { return [] }
+  var steps = List<Step>()
+  for index, link in network.links {
+    if link.opens_at > age { continue }
+    (from, to) = (survey[link.from] else continue, survey[link.to] else continue)
+    if min(from.distance, to.distance) + link.length > Int(bicycle.range_meters) * 100 { continue }
+    steps.push(
+      if to.distance <= from.distance {
+        Step { link: index, from: link.from, to: link.to }
+      } else {
+        Step { link: index, from: link.to, to: link.from }
+      }
+    )
+  }
+
+  steps
+}

@@ -1,0 +1,96 @@
+import ./geometry { Point, Segment }
+import ./helpers { at, drawn, one_street, place, road }
+import ./sketch { Barrier, Bicycle, Place }
+
+fn meters_by_age(sketch: Sketch, ages: [Int]) -> List<Int> {
+  territory = Territory.of(sketch)
+  ages.map(age => territory.length_at(age) / 100)
+}
+
+test "a street counts once, however many routes use it" {
+  places = [
+    place("Shop", at(260, 400), 5),
+    place("School", at(580, 420), 7),
+    place("Park", at(580, 380), 7),
+    place("Friend", at(420, 400), 9),
+  ]
+
+  expect meters_by_age(Sketch { ..one_street(), places }, [4, 5, 6, 7, 9])
+    == [0, 160, 160, 480, 480]
+}
+
+test "a place behind a barrier gets no color until the barrier may be crossed" {
+  sketch = Sketch {
+    ..one_street(),
+    places: [place("School", at(580, 400), 6)],
+    barriers: [road("Mill Road", at(300, 0), at(300, 800), 9)],
+  }
+
+  expect meters_by_age(sketch, [6, 8, 9]) == [0, 0, 480]
+}
+
+test "a bicycle takes in every permitted street in its range, and stops at a barrier" {
+  sketch = Sketch {
+    ..one_street(),
+    streets: drawn([[at(100, 400), at(900, 400)], [at(260, 400), at(260, 80)]]),
+    barriers: [road("Mill Road", at(350, 0), at(350, 800), 11)],
+    bicycle: Bicycle { age: 8, range_meters: 400 },
+  }
+
+  expect meters_by_age(sketch, [7, 8, 10, 11]) == [0, 240 + 240, 480, 400 + 240]
+}
+
+test "a shortcut that opens is added, and the old way round is kept" {
+  corners = [at(100, 400), at(100, 240), at(420, 240), at(420, 400), at(100, 400)]
+  sketch = Sketch {
+    ..one_street(),
+    streets: drawn(geometry.segments_of(corners).map(side => [side.from, side.to])),
+    barriers: [road("Mill Road", at(250, 350), at(250, 450), 8)],
+    places: [place("School", at(420, 400), 6)],
+  }
+
+  expect meters_by_age(sketch, [6, 7, 8]) == [640, 640, 960]
+}
+
+test "nothing is colored for a birthday that's still to come" {
+  sketch = Sketch { ..one_street(), age_now: 8, places: [place("Pool", at(580, 400), 9)] }
+  expect meters_by_age(sketch, [18]) == [0]
+}
+
+fn featured(places: List<Place>) -> Age? {
+  Territory.of(Sketch { ..one_street(), places }).featured_birthday()
+}
+
+test "the featured birthday added the most street, and needn't have the longest trip" {
+  expect featured([place("A", at(580, 400), 6), place("B", at(900, 400), 12)]) == 6
+  expect featured([place("A", at(260, 400), 6), place("B", at(900, 400), 18)]) == 18
+  expect featured([place("B", at(900, 400), 12), place("A", at(500, 400), 2)]) == 2
+  expect featured([]) is none
+}
+
+// This knows nothing of links or of `touches`. A barrier runs down the whole sheet, and no color
+// may be on it or beyond it too soon, whatever is drawn.
+test "no color gets past a wall" (
+  lines: [Segment; 4],
+  stops: [Age; 4],
+  allowed_at: Age?,
+  bicycle: Bicycle?,
+) {
+  doorstep = at(100, 400)
+  sketch = Sketch {
+    name: "",
+    doorstep,
+    streets: drawn(lines.map(line => [doorstep, line.from, line.to])),
+    barriers: [road("Wall", at(500, 0), at(500, 800), allowed_at)],
+    places: List.filled_by(4, i => place("", lines[i].to, stops[i])),
+    bicycle,
+  }
+
+  territory = Territory.of(sketch)
+  for index, link in territory.network.links {
+    if territory.colors[index] is some(color)
+        and max(link.segment.from.x, link.segment.to.x) >= 500 {
+      expect color.age >= (allowed_at else 99)
+    }
+  }
+}
