@@ -1,0 +1,37 @@
+// Lengths, as people say them.
+import json { Json }
+
+pub type Units is Json = metric | imperial
+
+const meters_per_foot = 0.3048
+const meters_per_mile = 1609.344
+
+pub fn Units.show(self, centimeters: Int) -> Text {
+  meters = F64(centimeters) / 100.0
+  match self {
+    :metric if meters.round() < 1000.0 => "{meters.to_fixed(0)} m"
+    :metric => "{(meters / 1000.0).to_fixed(1)} km"
+    :imperial if (meters / meters_per_foot).round() < 1000.0 =>
+      "{(meters / meters_per_foot).to_fixed(0)} ft"
+    :imperial => "{(meters / meters_per_mile).to_fixed(1)} mi"
+  }
+}
+
+// The longest round length that's no more than `centimeters`, for a scale bar or a ring.
+pub fn Units.round_length(self, centimeters: Int) -> Int {
+  meters: List<F64> = match self {
+    :metric => [10.0, 20.0, 50.0, 100.0, 200.0, 500.0, 1000.0, 2000.0, 5000.0]
+    :imperial => [25.0, 50.0, 100.0, 200.0, 500.0].map(feet => feet * meters_per_foot)
+      + [0.2, 0.5, 1.0, 2.0, 5.0].map(miles => miles * meters_per_mile)
+  }
+
+  lengths = meters.map(it => (it * 100.0).round().to_int_clamped())
+  lengths.last_where(length => length <= centimeters) else lengths[0]
+}
+
+expect [0, 48_049, 99_960, 1_234_000].map(it => Units.metric.show(it))
+  == ["0 m", "480 m", "1.0 km", "12.3 km"]
+
+expect [3048, 30_480, 402_336].map(it => Units.imperial.show(it)) == ["100 ft", "0.2 mi", "2.5 mi"]
+expect [1, 49_999, 50_000].map(it => Units.metric.round_length(it)) == [1000, 20_000, 50_000]
+expect Units.imperial.show(Units.imperial.round_length(100_000)) == "0.5 mi"

@@ -1,0 +1,33 @@
+import ./geometry { Point }
+import ./helpers { at, drawn, one_street, place, road }
+import ./sketch { Age }
+
+fn visit(sketch: Sketch, point: Point, age: Age) -> Visit {
+  with_place = Sketch { ..sketch, places: [place("Shop", point, age)] }
+  visit_to(with_place.places[0], with_place, Network.of(with_place))
+}
+
+test "a place is flagged with the barrier that keeps it out of reach the longest" {
+  (lane, bypass) =
+    (road("Lane", at(300, 0), at(300, 800), 7), road("Bypass", at(500, 0), at(500, 800), 10))
+  elsewhere = road("Elsewhere", at(0, 50), at(900, 50), 10)
+  sketch = Sketch { ..one_street(), barriers: [elsewhere, lane, bypass] }
+  expect visit(sketch, at(420, 400), 6) == :barred(lane)
+  expect visit(sketch, at(420, 400), 7) == :reached(32_000)
+  expect visit(sketch, at(580, 400), 6) == :barred(bypass)
+}
+
+test "a barrier between a place and its street counts too" {
+  railway = road("Railway", at(0, 410), at(1200, 410), none)
+  expect visit(Sketch { ..one_street(), barriers: [railway] }, at(420, 430), 18) == :barred(railway)
+}
+
+test "a place is flagged if no street joins it to the doorstep" {
+  sketch = Sketch {
+    ..one_street(),
+    streets: drawn([[at(100, 400), at(900, 400)], [at(100, 100), at(900, 100)]]),
+  }
+
+  expect visit(sketch, at(420, 100), 9) == :no_street
+  expect visit(sketch, at(420, 700), 9) == :no_street
+}
