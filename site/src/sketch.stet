@@ -2,6 +2,7 @@
 import json { Json }
 import ./geometry { Point, Segment }
 import ./streets { Streets }
+import ./stroke
 
 pub const first_age = 2
 pub const last_age = 18
@@ -75,3 +76,9 @@ pub fn Barrier.touches(self, segment: Segment) -> Bool {
 
 // How many meters one unit of the sheet stands for.
 pub fn Sketch.scale(self) -> F64 { F64(@meters_across) / F64(geometry.sheet_width) }
+
+// Where the barrier's name and age are written, which is near its start.
+pub fn Barrier.sign_point(self) -> Point? {
+  points = stroke.evened(@line, 10.0)
+  points.get(min(points.size / 2, 6)) else try @line.first()
+}

@@ -1,0 +1,42 @@
+path { fill: none; stroke-linecap: round; stroke-linejoin: round }
+
+.street-edges { stroke: var(--pencil); stroke-width: 13 }
+.streets { stroke: white; stroke-width: 10 }
+.stray-streets { stroke: #d9d0be; stroke-width: 10 }
+.garden-paths { stroke: var(--pencil); stroke-width: 3; stroke-dasharray: 0 6 }
+
+/* A band is wider than the color on a street, so color that stops at one never shows beyond it. */
+.band { stroke-width: 18 }
+.marking { stroke-linecap: butt }
+.barrier.open { opacity: 0.22 }
+.road .band { stroke: #4b4640 }
+.road .marking { stroke: #f7dc6f; stroke-width: 2; stroke-dasharray: 14 12 }
+.water .band { stroke: #9ccbd6; stroke-width: 24 }
+.water .marking { stroke: #e9f6f8; stroke-width: 2; stroke-dasharray: 18 26 }
+.railway .band { stroke: #ded3bd }
+.railway .marking { stroke: #54483a; stroke-width: 16; stroke-dasharray: 3 9 }
+.limit .band { stroke: #e9dcef }
+.limit .marking { stroke: #7a4b94; stroke-width: 4; stroke-dasharray: 12 8 }
+
+.mark { transform: scale(calc(var(--mark-size, 1) / var(--zoom, 1))) }
+.mark circle { fill: var(--paper); stroke: var(--pencil); stroke-width: 2; transition: fill 0.4s }
+.mark text { text-anchor: middle; fill: var(--ink) }
+
+.mark .name {
+  font: italic 19px var(--font-heading);
+  paint-order: stroke;
+  stroke: var(--paper);
+  stroke-width: 5;
+  stroke-linejoin: round;
+}
+
+.pin { color: #7d705b }
+.pin.visited, .pin.flagged, .doorstep { color: white }
+.pin.visited circle { fill: var(--own); stroke: white }
+.pin.flagged circle { fill: var(--alarm); stroke: white }
+.pin.flagged .name { fill: var(--alarm) }
+.doorstep circle { fill: var(--ink); stroke: white }
+
+.sign circle { fill: white; stroke: var(--alarm); stroke-width: 4 }
+.sign.open circle { stroke: #5c9a63; stroke-width: 3 }
+.sign .age { font: bold 15px var(--font-sans); dominant-baseline: central }
