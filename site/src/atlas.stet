@@ -2,14 +2,16 @@
 // age is then quick to show.
 import ./geometry { Segment }
 import ./network { never_opens }
+import ./paint { Dab }
 import ./routes
-import ./sketch { Sketch }
+import ./sketch { Age, Sketch, all_ages }
 import ./territory { Territory }
 import ./visits { Visit }
 
 pub data Atlas {
   sketch: Sketch,
   territory: Territory,
+  dabs: List<Dab>,
   // There's one of these for each of the sketch's places.
   visits: List<Visit>,
   // The streets that don't lead to the doorstep, whatever may be crossed.
@@ -22,8 +24,14 @@ pub fn Atlas.of(sketch: Sketch) -> Atlas {
   strays = territory.network.links.filter(link => link.is_street and everywhere[link.from] is none)
   Atlas {
     sketch,
+    dabs: paint.dabs_of(territory, sketch.barriers),
     visits: sketch.places.map(place => visits.visit_to(place, sketch, territory.network)),
     stray_streets: strays.map(link => link.segment),
     territory,
   }
+}
+
+// The birthdays that add some street.
+pub fn Atlas.growing_ages(self) -> List<Age> {
+  all_ages.filter(age => @territory.added_at(age) > 0)
 }

@@ -1,0 +1,36 @@
+// Draws a territory at one age, in a layer for each birthday.
+import ./outline
+import ./paint { Dab }
+import ./sketch { Age, all_ages }
+
+pub type Coat = wash | line
+
+// `seeped` is how much of this age's own growth to show, from 0 to 1.
+pub view Territory(dabs: [Dab], coat: Coat, age: Age, seeped: F64) {
+  <g class={coat.name}>
+    for birthday in all_ages.filter(it => it <= age).reversed() {
+      <Layer
+        dabs={dabs}
+        coat={coat}
+        birthday={birthday}
+        age={age}
+        seeped={if birthday == age { seeped } else { 1.0 }}
+      />
+    }
+  </g>
+}
+
+view Layer(dabs: [Dab], coat: Coat, birthday: Age, age: Age, seeped: F64) {
+  live own = dabs.filter(dab => dab.age == birthday)
+  live wet = paint.seeped(@own, seeped)
+    .filter(dab => dab.is_street and (coat is :line or dab.wash_age <= age))
+
+  if not @wet.is_empty() {
+    <path
+      class="birthday"
+      style.--age={birthday}
+      stroke-width={if coat is :wash { paint.wash_radius * 2 } else { 10 }}
+      d={outline.of_segments(@wet.map(dab => dab.segment))}
+    />
+  }
+}

@@ -1,0 +1,21 @@
+import ./helpers { at, one_street, place, road }
+import ./sketch { Sketch }
+
+fn east_edge(dabs: [Dab]) -> Int { dabs.map(dab => Int(dab.segment.to.x)).max() else 0 }
+
+test "color seeps outward from the doorstep, whichever way the street was drawn" {
+  east = Sketch { ..one_street(), places: [place("Shop", at(500, 400), 5)] }
+  dabs = dabs_of(Territory.of(east), [])
+  expect [0.0, 0.25, 1.0].map(share => east_edge(seeped(dabs, share))) == [0, 200, 500]
+
+  west = dabs_of(Territory.of(Sketch { ..east, doorstep: at(900, 400) }), [])
+  expect seeped(west, 0.25).map(dab => Int(dab.segment.to.x)).min() == 800
+}
+
+test "the wash stays clear of a barrier until that may be crossed" {
+  barriers = [road("Mill Road", at(510, 0), at(510, 800), 9)]
+  sketch = Sketch { ..one_street(), barriers, places: [place("Shop", at(500, 400), 5)] }
+  dabs = dabs_of(Territory.of(sketch), barriers)
+  expect east_edge(dabs.filter(dab => dab.wash_age <= 8)) == 468
+  expect east_edge(dabs.filter(dab => dab.wash_age <= 9)) == 500
+}
