@@ -24,5 +24,44 @@ body { background: var(--desk); color: var(--ink) }
 .child { --early: #2c2a8c; --late: #22c9a0 }
 .birthday { --tint: color-mix(in oklch, var(--early), var(--late) clamp(0%, (var(--age) - 4) * 10%, 100%)) }
 
-.stage { display: grid; gap: 0.6rem; min-width: 0 }
-.sheet { display: block; width: 100%; background: var(--paper) }
+.desk { max-width: 100rem; min-height: 100dvh; margin: auto; padding: 0.8rem 1.5rem 1rem; background: var(--desk) }
+.desk > header { display: flex; flex-wrap: wrap; gap: 0.5rem 2rem; align-items: center; margin-bottom: 0.7rem }
+.desk > header hgroup { margin-right: auto }
+.desk > header p { margin: 0; font-size: 0.85rem }
+h1 { margin: 0; font-size: 1.7rem; font-style: italic; line-height: 1.15 }
+
+[role="tab"] { font: 600 1.1rem var(--font-heading) }
+.dot { display: inline-block; flex: none; width: 0.65em; height: 0.65em; border-radius: 50%; background: var(--own) }
+
+/* On a wide screen, the map is as large as it can be with its birthdays still in view. */
+.screen {
+  display: grid;
+  grid-template-columns: minmax(0, max(40rem, (100dvh - 16rem) * 1.5)) minmax(17rem, 24rem);
+  gap: 1.8rem;
+  justify-content: center;
+  align-items: start;
+  padding: 0;
+}
+
+.stage { position: sticky; top: 0.5rem; display: grid; gap: 0.5rem; min-width: 0 }
+
+.sheet {
+  display: block;
+  width: 100%;
+  border-radius: 4px;
+  background: var(--paper);
+  box-shadow: 0 1px 2px #33291d30, 0 6px 20px #33291d1c;
+  user-select: none;
+}
+
+.notebook { display: grid; grid-template-columns: minmax(0, 1fr); gap: 1rem }
+.notebook h2 { margin: 0; font: 700 1.5rem/1.2 var(--font-heading); color: var(--own); overflow-wrap: anywhere }
+.notebook h3 { margin: 0 0 0.3rem; font: 600 0.72rem var(--font-sans); letter-spacing: 0.08em; text-transform: uppercase; color: var(--muted-foreground) }
+.figure { margin: 0 }
+.figure strong { font: 700 2.3rem/1.15 var(--font-heading) }
+
+@media (max-width: 900px) {
+  .desk { padding: 0.7rem }
+  .screen { grid-template-columns: minmax(0, 1fr); gap: 1rem }
+  .stage { position: static }
+}

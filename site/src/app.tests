@@ -1,16 +1,11 @@
-import test_tabs { css, open_tab, wait }
+import test_tabs { css, open_tab, role, wait }
+import ./helpers { ana_and_ben }
+import ./page_helpers { open_with, span_of, text_of }
 
 with test_tabs
 
-test "the example's places and barriers are on its map" {
+test "a first visit plays the example, and Pause holds the age" {
   tab = open_tab("/")
-  expect tab.texts(css(".pin .name"))[..2] == ["Gran's · 4", "Corner shop · 5"]
-  expect tab.texts(css(".sign .age")) == ["8", "11", "13"]
-}
-
-test "Play starts over from the end, and Pause holds the age" {
-  tab = open_tab("/")
-  tab.click("Play")
   expect tab.value("Age") == "3" and tab.count(css(".line path")) == 0
   wait(1s)
   tab.click("Pause")
@@ -18,4 +13,65 @@ test "Play starts over from the end, and Pause holds the age" {
   expect tab.value("Age") == "4" and tab.count(css(".line path")) == 1
   tab.click("Play")
   expect tab.value("Age") == "5"
+}
+
+test "each age shows its own length, news and color" {
+  tab = open_with(ana_and_ben())
+  for (age, figure, news, east) in [
+    (5, "160 m of street +160 m", "First time alone: Shop.", 260),
+    (7, "160 m of street", "Nothing new this birthday.", 260),
+    (8, "480 m of street +320 m", "Allowed across: Mill Road. First time alone: School.", 580),
+    (10, "960 m of street +480 m", "A bicycle arrives.", 740),
+  ] {
+    tab.type("Age", "{age}")
+    wait(2s)
+    expect text_of(tab, "h2") == "Ana at {age}"
+    expect text_of(tab, ".figure") == figure and text_of(tab, ".news") == news
+    expect span_of(tab, ".line") == (100, east)
+    expect tab.count(css(".barrier.open")) == if age < 8 { 0 } else { 1 }
+    expect tab.count(css(".pin.visited")) == 1
+  }
+}
+
+test "while it plays, no frame has color past the road before Ana is 8" {
+  tab = open_with(ana_and_ben())
+  tab.set_frame_rate(10)
+  tab.click("Play")
+  always(
+    () => text_of(tab, "h2") is not "Ana at 4" | "Ana at 5" | "Ana at 6" | "Ana at 7"
+      or ((span_of(tab, ".line")?.1 else 0) < 300 and (span_of(tab, ".wash")?.1 else 0) + 26 < 300),
+    () => wait(12s),
+  )
+  expect text_of(tab, "h2") == "Ana at 18" and span_of(tab, ".line") == (100, 740)
+}
+
+test "the featured birthday is named, starred and tallest, and can be replayed" {
+  tab = open_with(ana_and_ben())
+  expect text_of(tab, ".featured strong") == "Turning 10 added 480 m"
+  expect text_of(tab, ".column:has(.star) .age") == "10"
+  for (age, height) in [(5, "33.3%"), (7, "0%"), (8, "66.7%"), (10, "100%")] {
+    style = tab.attribute(css(".column:nth-child({age - 1}) .bar"), "style") else ""
+    expect style.contains("height: {height}")
+  }
+
+  tab.click(css(".featured"))
+  expect text_of(tab, "h2") == "Ana at 10" and span_of(tab, ".line") == (100, 580)
+  wait(2s)
+  expect span_of(tab, ".line") == (100, 740)
+}
+
+test "places are listed by age, and one with no permitted route is flagged" {
+  tab = open_with(ana_and_ben())
+  expect text_of(tab, ".places button") == "5 Shop 160 m | 7 School"
+  expect text_of(tab, ".reason") == "No permitted route at 7. Mill Road can't be crossed until 8."
+  expect text_of(tab, ".pin.flagged .name") == "School · 7"
+  expect text_of(tab, ".barriers button") == "8 Mill Road Busy road"
+}
+
+test "a child's birthdays stop at their age now" {
+  tab = open_with(ana_and_ben())
+  tab.click(role(:tab, "Ben"))
+  expect text_of(tab, "h2") == "Ben at 9" and text_of(tab, ".figure") == "80 m of street"
+  expect tab.texts(css(".column .age")).last() == "9"
+  expect span_of(tab, ".line") == (740, 900)
 }

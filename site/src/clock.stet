@@ -1,29 +1,35 @@
 // The age that's being shown. A birthday comes first, and its color then seeps out, so nothing
 // shows under a younger age than its own.
+import ./album
 import ./sketch { Age, first_age, last_age }
 
 const seep_time = 1300.0
 
-pub var age: Age = last_age
+var chosen: Age = last_age
+
+pub live age: Age = min(@chosen, album.last_birthday)
 
 // How much of this age's growth is showing, from 0 to 1.
 pub var seeped = 1.0
 
 pub live is_playing = play.running
 
-// Going forward lets the new color seep out, and going back just takes it away.
-pub fn go_to(chosen: Age) {
-  if chosen > @age { replay(chosen) } else { stop_at(chosen) }
-}
-
-pub fn stop_at(chosen: Age) {
+pub fn stop() {
   play.stop()
   seep.stop()
-  (@age, @seeped) = (chosen, 1.0)
+  @seeped = 1.0
 }
 
-pub fn replay(chosen: Age) {
-  stop_at(chosen)
+// Going forward lets the new color seep out, and going back just takes it away.
+pub fn go_to(birthday: Age) {
+  is_forward = birthday > @age
+  stop()
+  @chosen = birthday
+  if is_forward { seep() }
+}
+
+pub fn replay(birthday: Age) {
+  go_to(birthday)
   seep()
 }
 
@@ -33,15 +39,16 @@ action seep() {
   await seep_out()
 }
 
-// Passes the birthdays up to `end`, and lingers on the `eventful` ones. From the end, it starts
-// over.
-pub action play(end: Age, eventful: List<Age>) {
+// Passes the birthdays that are left, and lingers on the `eventful` ones. If none is left, it
+// starts over from just before the first of those.
+pub action play(eventful: List<Age>) {
   restart if running
 
   seep.stop()
-  start = if @age < end { @age + 1 } else { max((eventful.first() else first_age) - 1, first_age) }
-  for birthday in start..=end {
-    (@age, @seeped) = (birthday, 1.0)
+  beginning = max((eventful.first() else first_age) - 1, first_age)
+  start = if @age < album.last_birthday { @age + 1 } else { beginning }
+  for birthday in start..=album.last_birthday {
+    (@chosen, @seeped) = (birthday, 1.0)
     if eventful.has(birthday) { await seep_out() }
     await sleep(400ms)
   }

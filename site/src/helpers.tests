@@ -1,6 +1,7 @@
 // Short ways to write the sketches that tests use.
+import ./family { Family }
 import ./geometry { Point, X, Y }
-import ./sketch { Age, Barrier, Place, Sketch }
+import ./sketch { Age, Barrier, Bicycle, Place, Sketch }
 import ./streets { Streets }
 
 pub fn at(x: X, y: Y) -> Point { Point { x, y } }
@@ -26,5 +27,27 @@ pub fn one_street() -> Sketch {
     meters_across: 1200,
     doorstep: at(100, 400),
     streets: drawn([[at(100, 400), at(900, 400)]]),
+  }
+}
+
+// Ana's street has a shop at 160 m, a road at 200 m and a school at 480 m, and a side street to
+// the north. Her son has only been 80 m, on a sheet of half the size.
+pub fn ana_and_ben() -> Family {
+  Family {
+    parent: Sketch {
+      ..one_street(),
+      streets: drawn([[at(100, 400), at(900, 400)], [at(180, 400), at(180, 80)]]),
+      barriers: [road("Mill Road", at(300, 0), at(300, 800), 8)],
+      places: [place("School", at(580, 430), 7), place("Shop", at(260, 430), 5)],
+      bicycle: Bicycle { age: 10, range_meters: 640 },
+    },
+    child: Sketch {
+      ..one_street(),
+      name: "Ben",
+      age_now: 9,
+      meters_across: 600,
+      doorstep: at(900, 400),
+      places: [place("Park", at(740, 430), 4)],
+    },
   }
 }

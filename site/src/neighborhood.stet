@@ -3,6 +3,7 @@ import icons { Icon }
 import ./atlas { Atlas }
 import ./clock
 import ./color
+import ./notebook { Notebook }
 import ./paper
 import ./sketch { all_ages }
 import ./timeline { Bar, Timeline }
@@ -24,17 +25,14 @@ pub view Neighborhood(atlas: Atlas) {
     </svg>
     <Birthdays atlas={atlas}/>
   </div>
+  <Notebook atlas={atlas}/>
 }
 
 view Birthdays(atlas: Atlas) {
   live featured = atlas.territory.featured_birthday()
   live most_added = all_ages.map(age => atlas.territory.added_at(age)).max() else 0
 
-  <Timeline
-    title="Street added at each birthday"
-    end={atlas.sketch.age_now}
-    on.play={clock.play(atlas.sketch.age_now, atlas.growing_ages())}
-  >
+  <Timeline title="Street added at each birthday" on.play={clock.play(atlas.growing_ages())}>
     view column(age) {
       <Bar
         class="birthday"

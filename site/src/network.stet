@@ -13,7 +13,8 @@ pub const home = 0
 
 pub type Centimeters = Int where 1 <= it <= 10_000_000
 
-// A piece of street, or else a path up to a door, which doesn't count as street.
+// A piece of street, or else a path up to a door, which doesn't count as street and is given
+// the least length that there is.
 pub data Link {
   from: Size,
   to: Size,
@@ -50,11 +51,12 @@ pub fn Network.of(sketch: Sketch) -> Network {
 }
 
 fn link_along(segment: Segment, is_street: Bool, corners: Set<Point>, sketch: Sketch) -> Link {
+  length = if is_street { segment.length() * sketch.scale() * 100.0 } else { 0.0 }
   Link {
     from: corners.position(segment.from) else panic("every end is a corner"),
     to: corners.position(segment.to) else panic("every end is a corner"),
     segment,
-    length: (segment.length() * sketch.scale() * 100.0).round().to_int_clamped(1, 10_000_000),
+    length: length.round().to_int_clamped(1, 10_000_000),
     is_street,
     opens_at: opening_age(segment, sketch.barriers),
   }

@@ -1,17 +1,15 @@
 // The row of birthdays under a map, with a slider and a Play button.
 import icons { Icon }
+import ./album
 import ./clock
 import ./sketch { Age, all_ages, first_age }
 
 // `column` draws what stands above one birthday.
-pub view Timeline(title: Str, end: Age, column: view(Age), on.play) {
-  live ages = all_ages.filter(age => age <= end)
+pub view Timeline(title: Str, column: view(Age), on.play) {
+  live ages = all_ages.filter(age => age <= album.last_birthday)
 
   <div class="timeline" style.--columns={@ages.size}>
-    <button
-      class="primary play"
-      on.click={if clock.is_playing { clock.stop_at(clock.age) } else { on.play() }}
-    >
+    <button class="primary play" on.click={if clock.is_playing { clock.stop() } else { on.play() }}>
       if clock.is_playing {
         <Icon name={icons.pause}/>"Pause"
       } else {
@@ -23,6 +21,7 @@ pub view Timeline(title: Str, end: Age, column: view(Age), on.play) {
       for age in @ages {
         <div
           class="column"
+          role="presentation"
           class.current={age == clock.age}
           class.ahead={age > clock.age}
           on.click={clock.go_to(age)}
@@ -36,7 +35,7 @@ pub view Timeline(title: Str, end: Age, column: view(Age), on.play) {
       type="range"
       aria-label="Age"
       min={first_age}
-      max={end}
+      max={album.last_birthday}
       value={clock.age}
       on.input={clock.go_to(value)}
     />

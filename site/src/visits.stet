@@ -18,7 +18,9 @@ pub fn visit_to(place: Place, sketch: Sketch, network: Network) -> Visit {
   }
 
   if way_home(network, place.age, survey, corner) is some(steps) {
-    return :reached(steps.sum(step => network.links[step.link].length))
+    return :reached(
+      steps.map(step => network.links[step.link]).filter(it => it.is_street).sum(it => it.length)
+    )
   }
 
   if survey_of(network, never_opens)[corner] is none { return :no_street }

@@ -1,0 +1,105 @@
+// The column beside a map, which says in words and numbers what the map shows.
+import icons { Icon }
+import ./album
+import ./atlas { Atlas }
+import ./clock
+import ./sketch { Place }
+import ./story
+import ./visits { Visit }
+
+pub view Notebook(atlas: Atlas) {
+  <aside class="notebook">
+    <ThisYear atlas={atlas}/>
+    <Featured atlas={atlas}/>
+    <Places atlas={atlas}/>
+    <Barriers atlas={atlas}/>
+  </aside>
+}
+
+view ThisYear(atlas: Atlas) {
+  live added = atlas.territory.added_at(clock.age)
+  live news = story.news_at(atlas, clock.age)
+
+  <section class="this-year">
+    <h2>"{atlas.sketch.name} at {clock.age}"</h2>
+    <p class="figure">
+      <strong>{album.show_length(atlas.territory.length_at(clock.age))}</strong>
+      " of street"
+      if @added > 0 { <span class="added">" +{album.show_length(@added)}"</span> }
+    </p>
+    <p class="news">
+      if @news.is_empty() { "Nothing new this birthday." } else { {@news.join(" ")} }
+    </p>
+  </section>
+}
+
+view Featured(atlas: Atlas) {
+  age = atlas.territory.featured_birthday() else return
+
+  <button class="plain featured" on.click={clock.replay(age)}>
+    <Icon name={icons.star}/>
+    <span>
+      <small>"The biggest birthday"</small>
+      <strong>"Turning {age} added {album.show_length(atlas.territory.added_at(age))}"</strong>
+    </span>
+  </button>
+}
+
+view Places(atlas: Atlas) {
+  live by_age = List
+    .filled_by(atlas.sketch.places.size, index => index)
+    .sorted_by(index => atlas.sketch.places[index].age)
+
+  <section>
+    <h3>"First went alone"</h3>
+    if @by_age.is_empty() {
+      <p class="muted">"No places yet. Pick Place, and tap the map."</p>
+    }
+    <ul class="entries places">
+      for index in @by_age {
+        <PlaceRow place={atlas.sketch.places[index]} visit={atlas.visits[index]}/>
+      }
+    </ul>
+  </section>
+}
+
+view PlaceRow(place: Place, visit: Visit) {
+  live flag = story.flag_on(place, visit)
+
+  <li class.flagged={@flag is not none}>
+    <button class="plain">
+      <span class="age birthday" style.--age={place.age}>"{place.age}"</span>
+      <span class="what">{place.name}</span>
+      if visit is :reached(length) {
+        <small>{album.show_length(length)}</small>
+      } else {
+        <Icon name={icons.flag}/>
+      }
+    </button>
+    if @flag is some(reason) { <p class="reason">{reason}</p> }
+  </li>
+}
+
+view Barriers(atlas: Atlas) {
+  <section>
+    <h3>"Allowed to cross"</h3>
+    if atlas.sketch.barriers.is_empty() {
+      <p class="muted">"No barriers yet. Pick Barrier, and draw one."</p>
+    }
+    <ul class="entries barriers">
+      for index, barrier in atlas.sketch.barriers key index {
+        <li>
+          <button class="plain">
+            <span class="age">
+              if barrier.allowed_at is some(age) { "{age}" } else { "✕" }
+            </span>
+            <span class="what">{barrier.name}</span>
+            <small>
+              if barrier.allowed_at is none { "Never" } else { {barrier.kind.label} }
+            </small>
+          </button>
+        </li>
+      }
+    </ul>
+  </section>
+}

@@ -1,0 +1,26 @@
+// Opening the page on a known family, and reading back what it draws.
+import json
+import test_tabs { BrowserTab, css, open_tab }
+import ./family { Family }
+
+pub fn open_with(saved: Family) -> BrowserTab {
+  tab = open_tab("/")
+  tab.store(:local, "family", json.encode(saved))
+  tab.reload()
+  tab
+}
+
+pub fn text_of(tab: BrowserTab, selector: Str) -> Text { tab.texts(css(selector)).join(" | ") }
+
+// The least and the greatest x of all the paths that are children of `group`.
+pub fn span_of(tab: BrowserTab, group: Str) -> (Int, Int)? {
+  var xs = List<Int>()
+  for nth in 1..=tab.count(css("{group} > path")) {
+    outline = tab.attribute(css("{group} > path:nth-child({nth})"), "d") else ""
+    for point in outline.replace("L", "M").split('M') {
+      if point.cut(' ').0.to_int() is some(x) { xs.push(x) }
+    }
+  }
+
+  (try xs.min(), try xs.max())
+}
