@@ -1,18 +1,24 @@
 // The family's two sketches, which are saved in the browser, and which of them is open.
 import storage
+import extra/undo
 import ./atlas { Atlas }
 import ./example
-import ./family { Who }
+import ./family { Family, Who }
+import ./sketch { Sketch }
 import ./units { Units }
 
-live store = storage.slot("family", example.mom_and_theo)
+live store = storage.slot("family", example.mom_and_theo, on.outside_change: @history.clear())
 live chosen_units = storage.slot("units", Units.metric)
+
+var history = undo.History<Family>.new(max_steps: 100)
 
 pub var who = Who.parent
 
 pub live saved = @store.value
 pub live is_untouched = @store.found is none
 pub live shown_units = @chosen_units.value
+pub live can_undo = @history.can_undo()
+pub live can_redo = @history.can_redo()
 
 // Each sketch has a value of its own, so that changing one doesn't work the other out again.
 live parent_sketch = @saved.parent
@@ -28,3 +34,35 @@ pub fn show(chosen: Who) { @who = chosen }
 pub fn show_length(centimeters: Int) -> Text { @shown_units.show(centimeters) }
 
 pub fn use_units(chosen: Units) { @chosen_units.set(chosen) }
+
+// Changes the open sketch, as one step for Undo.
+pub fn change(make_change: fn(edit Sketch)) {
+  var changed = copy @saved
+  make_change(edit changed.of(@who))
+  replace_all(changed)
+}
+
+pub fn replace_all(changed: Family) {
+  if changed == @saved { return }
+  @history.record(@saved)
+  @store.set(changed)
+}
+
+pub fn go_back() {
+  var earlier = copy @saved
+  if @history.undo(edit earlier) { restore(earlier) }
+}
+
+pub fn go_forward() {
+  var later = copy @saved
+  if @history.redo(edit later) { restore(later) }
+}
+
+// Opens the sketch that's changing, so that Undo never does anything out of sight.
+fn restore(version: Family) {
+  if version.of(@who) == @saved.of(@who) {
+    @who = if @who is :parent { :child } else { :parent }
+  }
+
+  @store.set(version)
+}

@@ -1,8 +1,28 @@
+import widgets/shortcuts { Command }
 import widgets/tabs
+import widgets/toasts
+import widgets/tooltips
 import ./album
 import ./clock
 import ./family { Who }
 import ./neighborhood { Neighborhood }
+import ./pen
+
+type Shortcut = undo | redo | cancel
+
+const commands: List<Command<Shortcut>> = [
+  Command { id: :undo, label: "Undo", keys: "mod+z" },
+  Command { id: :redo, label: "Redo", keys: "mod+shift+z" },
+  Command { id: :cancel, label: "Drop the stroke", keys: "escape" },
+]
+
+fn run(shortcut: Shortcut) {
+  match shortcut {
+    :undo => album.go_back()
+    :redo => album.go_forward()
+    :cancel => pen.cancel()
+  }
+}
 
 // A first visit begins by playing the example.
 task introduce {
@@ -10,7 +30,12 @@ task introduce {
 }
 
 view Page() {
-  <div class="light desk {album.who.name}">
+  var keys = shortcuts.Listener()
+
+  <div
+    class="light desk {album.who.name}"
+    on.keydown={if @keys.press(event, commands) is some(shortcut) { run(shortcut) }}
+  >
     <header>
       <hgroup>
         <h1>"How Far I Could Go"</h1>
@@ -36,5 +61,7 @@ view Page() {
         <Neighborhood key={album.who} atlas={album.open}/>
       </tabs.Panel>
     </main>
+    <toasts.ToastList/>
+    <tooltips.Tooltips/>
   </div>
 }

@@ -2,27 +2,16 @@
 import icons { Icon }
 import ./atlas { Atlas }
 import ./clock
-import ./color
 import ./notebook { Notebook }
-import ./paper
+import ./sheet { Sheet }
 import ./sketch { all_ages }
 import ./timeline { Bar, Timeline }
+import ./toolbar { Toolbar }
 
 pub view Neighborhood(atlas: Atlas) {
   <div class="stage">
-    <svg
-      class="sheet"
-      viewBox="0 0 1200 800"
-      role="img"
-      aria-label="{atlas.sketch.name}'s neighborhood"
-    >
-      <color.Territory dabs={atlas.dabs} coat={:wash} age={clock.age} seeped={clock.seeped}/>
-      <paper.Barriers barriers={atlas.sketch.barriers} age={clock.age} are_open={true}/>
-      <paper.Streets atlas={atlas}/>
-      <color.Territory dabs={atlas.dabs} coat={:line} age={clock.age} seeped={clock.seeped}/>
-      <paper.Barriers barriers={atlas.sketch.barriers} age={clock.age} are_open={false}/>
-      <paper.Marks atlas={atlas} age={clock.age}/>
-    </svg>
+    <Toolbar/>
+    <Sheet atlas={atlas}/>
     <Birthdays atlas={atlas}/>
   </div>
   <Notebook atlas={atlas}/>

@@ -24,3 +24,14 @@ pub fn span_of(tab: BrowserTab, group: Str) -> (Int, Int)? {
 
   (try xs.min(), try xs.max())
 }
+
+pub fn point_to(tab: BrowserTab, x: Int, y: Int) { tab.point_at(css(".sheet"), F64(x), F64(y)) }
+
+pub fn drag_along(tab: BrowserTab, points: [(Int, Int)]) {
+  for index, (x, y) in points {
+    point_to(tab, x, y)
+    if index == 0 { tab.pointer_down() }
+  }
+
+  tab.pointer_up()
+}

@@ -1,0 +1,152 @@
+// The sheet that a neighborhood is drawn on. It turns the mouse, fingers and keys into the pen's
+// moves.
+import extra/gestures
+import extra/zoomable/buttons
+import extra/zoomable/zoom { Extent, Zoom }
+import ./atlas { Atlas }
+import ./clock
+import ./color
+import ./geometry { Point, sheet_height, sheet_width }
+import ./outline
+import ./paper
+import ./pen
+
+const most_zoom = 4.0
+const key_step = 20.0
+const across = Extent.new(F64(sheet_width), F64(sheet_width))
+const down = Extent.new(F64(sheet_height), F64(sheet_height))
+
+pub view Sheet(atlas: Atlas) {
+  var pointers = gestures.Pointers.new()
+  var frame = Zoom.new()
+
+  // Where the keyboard's pen is, once a key has moved it.
+  var cursor: Point? = none
+
+  fn point_under(event: PointerEvent) -> Point {
+    (x, y) = (event.x / event.width, event.y / event.height)
+    Point.near(
+      (@frame.x + (x - 0.5) / @frame.scale) * F64(sheet_width),
+      (@frame.y + (y - 0.5) / @frame.scale) * F64(sheet_height),
+    )
+  }
+
+  fn follow(motion: gestures.Motion, event: PointerEvent) {
+    @frame.follow(
+      motion,
+      Extent.new(event.width, event.width),
+      Extent.new(event.height, event.height),
+      most_zoom,
+    )
+  }
+
+  fn zoom_by(scale: F64) {
+    @frame.follow(
+      gestures.Motion { x: across.frame / 2.0, y: down.frame / 2.0, scale },
+      across,
+      down,
+      most_zoom,
+    )
+  }
+
+  // A second finger turns a stroke into a pinch.
+  fn press(event: PointerEvent) {
+    if event.button != 0 { return }
+    @cursor = none
+    @pointers.press(event)
+    if @pointers.count() == 1 { pen.press(point_under(event)) } else { pen.cancel() }
+  }
+
+  fn move(event: PointerEvent) {
+    motion = @pointers.move(event) else return
+    if pen.is_down {
+      pen.drag(point_under(event), is_straight: event.shift)
+    } else {
+      follow(motion, event)
+    }
+  }
+
+  fn press_key(event: KeyEvent) {
+    from = @cursor else atlas.sketch.doorstep
+    if arrow(event.key) is some((x, y)) {
+      to = Point.near(F64(from.x) + x * key_step, F64(from.y) + y * key_step)
+      @cursor = to
+      @frame = Zoom.new(@frame.scale, F64(to.x) / across.picture, F64(to.y) / down.picture)
+      zoom_by(1.0)
+      pen.drag(to)
+    } else if event.key is "Enter" | " " {
+      @cursor = from
+      if event.repeat {} else if pen.is_down { pen.lift() } else { pen.press(from) }
+    } else {
+      return
+    }
+
+    event.prevent_default()
+  }
+
+  <div class="frame">
+    <svg
+      class="sheet holding-{pen.tool.name}"
+      viewBox={view_box(@frame)}
+      style.--zoom={@frame.scale}
+      role="application"
+      tabindex="0"
+      aria-label="{atlas.sketch.name}'s neighborhood"
+      aria-description="The arrow keys move the pen, and Enter puts it down and lifts it."
+      on.pointerdown={press(event)}
+      on.pointermove={move(event)}
+      on.pointerup={
+        @pointers.lift(event)
+        pen.lift()
+      }
+      on.pointercancel={
+        @pointers.cancel(event)
+        pen.cancel()
+      }
+      on.wheel={
+        if event.ctrl or event.meta {
+          event.prevent_default()
+          follow(gestures.wheel(event), event)
+        }
+      }
+      on.keydown={press_key(event)}
+      on.blur={if @cursor.take() is not none { pen.cancel() }}
+    >
+      <Drawing atlas={atlas}/>
+      if pen.is_down {
+        <path class="fresh-{pen.tool.name}" d={outline.of_line(pen.line)}/>
+      }
+      if @cursor is some(point) {
+        <path class="cursor" d="M{point.x} {point.y}m-16 0h32m-16-16v32"/>
+      }
+    </svg>
+    <buttons.Buttons
+      can_zoom_in={@frame.scale < most_zoom}
+      can_zoom_out={@frame.scale > 1.0}
+      on.zoom={zoom_by(value)}
+    />
+  </div>
+}
+
+// A barrier that's closed lies over the color, and one that's open lies under the streets.
+view Drawing(atlas: Atlas) {
+  <color.Territory dabs={atlas.dabs} coat={:wash} age={clock.age} seeped={clock.seeped}/>
+  <paper.Barriers barriers={atlas.sketch.barriers} age={clock.age} are_open={true}/>
+  <paper.Streets atlas={atlas}/>
+  <color.Territory dabs={atlas.dabs} coat={:line} age={clock.age} seeped={clock.seeped}/>
+  <paper.Barriers barriers={atlas.sketch.barriers} age={clock.age} are_open={false}/>
+  <paper.Marks atlas={atlas} age={clock.age}/>
+}
+
+fn view_box(frame: Zoom) -> Text {
+  (width, height) = (across.picture / frame.scale, down.picture / frame.scale)
+  "{frame.x * across.picture - width / 2.0} {frame.y * down.picture - height / 2.0} {width} {height}"
+}
+
+table arrow(key: Str) -> (F64, F64)? {
+  "ArrowLeft"  => (-1.0, 0.0)
+  "ArrowRight" => (1.0, 0.0)
+  "ArrowUp"    => (0.0, -1.0)
+  "ArrowDown"  => (0.0, 1.0)
+  else         => none
+}

@@ -1,0 +1,105 @@
+import json
+import test_tabs { BrowserTab, css, role }
+import ./helpers { ana_and_ben }
+import ./page_helpers { drag_along, open_with, point_to, text_of }
+
+with test_tabs
+
+fn streets_of(tab: BrowserTab) -> Text { tab.attribute(css(".streets"), "d") else "" }
+
+test "a new street is ridden at once, is saved, and can be undone and redone" {
+  tab = open_with(ana_and_ben())
+  tab.click("Street")
+  drag_along(tab, [(420, 400), (420, 500), (420, 600)])
+  expect text_of(tab, ".figure") == "1.2 km of street"
+  tab.click("Undo")
+  expect text_of(tab, ".figure") == "960 m of street" and tab.is_disabled("Undo")
+  tab.press("ctrl+shift+z")
+  tab.reload()
+  expect text_of(tab, ".figure") == "1.2 km of street"
+}
+
+test "tracing over a street, or only tapping, changes nothing" {
+  tab = open_with(ana_and_ben())
+  tab.click("Street")
+  drag_along(tab, [(110, 404), (400, 395), (800, 406)])
+  drag_along(tab, [(700, 700)])
+  expect tab.is_disabled("Undo") and tab.is_visible("Hold down and drag to draw a street.")
+}
+
+test "rubbing out a stretch cuts off what's beyond it" {
+  tab = open_with(ana_and_ben())
+  expect tab.attribute(css(".stray-streets"), "d") == ""
+  tab.click("Eraser")
+  drag_along(tab, [(428, 300), (428, 500)])
+  expect text_of(tab, ".figure") == "624 m of street"
+  expect text_of(tab, ".reason") == "No permitted route. No street joins it to the doorstep."
+  expect (tab.attribute(css(".stray-streets"), "d") else "").contains("L900 400")
+}
+
+test "Escape, or a change in another tab, drops a stroke that's half drawn" {
+  for is_escape in [true, false] {
+    tab = open_with(ana_and_ben())
+    before = streets_of(tab)
+    tab.click("Street")
+    point_to(tab, 420, 400)
+    tab.pointer_down()
+    point_to(tab, 420, 600)
+    expect tab.count(css(".fresh-street")) == 1
+    var renamed = ana_and_ben()
+    renamed.child.name = "Benny"
+    if is_escape { tab.press("escape") } else { tab.store(:local, "family", json.encode(renamed)) }
+    point_to(tab, 420, 700)
+    tab.pointer_up()
+    expect streets_of(tab) == before and tab.count(css(".fresh-street")) == 0
+    tab.close()
+  }
+}
+
+test "a street can be drawn with the keys alone" {
+  tab = open_with(ana_and_ben())
+  tab.click("Street")
+  tab.focus(css(".sheet"))
+  for key in ["enter", "down", "down", "down", "enter"] { tab.press(key) }
+  expect streets_of(tab).contains("L100 460")
+}
+
+test "zoomed in, a stroke lands under the pointer" {
+  tab = open_with(ana_and_ben())
+  tab.click("Street")
+  tab.click("Zoom in")
+  expect tab.attribute(css(".sheet"), "viewBox") == "300 200 600 400"
+  drag_along(tab, [(400, 400), (400, 550)])
+  expect streets_of(tab).contains("L400 550")
+}
+
+test "Undo opens the sketch that it changes" {
+  tab = open_with(ana_and_ben())
+  tab.click("Street")
+  drag_along(tab, [(420, 400), (420, 600)])
+  tab.click(role(:tab, "Ben"))
+  tab.click("Undo")
+  expect text_of(tab, "h2") == "Ana at 18" and text_of(tab, ".figure") == "960 m of street"
+}
+
+test "a finger draws, but not if it's interrupted or a second one pinches" {
+  tab = open_with(ana_and_ben())
+  tab.click("Street")
+  sheet = css(".sheet")
+  tab.finger_down(sheet, 420.0, 400.0)
+  tab.finger_move(sheet, 420.0, 600.0)
+  tab.cancel_touch()
+
+  tab.finger_down(sheet, 500.0, 300.0)
+  tab.finger_down(sheet, 700.0, 300.0, finger: 2)
+  tab.finger_move(sheet, 900.0, 300.0, finger: 2)
+  tab.finger_up(finger: 2)
+  tab.finger_up()
+  expect tab.is_disabled("Undo") and not tab.is_disabled("Zoom out")
+
+  tab.click("Show all")
+  tab.finger_down(sheet, 420.0, 400.0)
+  tab.finger_move(sheet, 420.0, 600.0)
+  tab.finger_up()
+  expect streets_of(tab).contains("L420 600")
+}

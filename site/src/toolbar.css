@@ -1,0 +1,10 @@
+.toolbar { display: flex; gap: 0.2rem 0.8rem; align-items: center; height: 2.4rem }
+.segmented { flex: none; background: #33291d14 }
+.hint { flex: 1; margin: 0; font-size: 0.8rem; line-height: 1.2; color: var(--muted-foreground) }
+.history { display: flex }
+
+@media (max-width: 640px) {
+  .toolbar { flex-wrap: wrap; height: auto }
+  .segmented { display: flex; width: 100% }
+  .segmented button { flex: 1; flex-direction: column; gap: 0; height: auto; padding: 0.3rem 0; font-size: 0.78rem }
+}
