@@ -60,6 +60,32 @@ h1 { margin: 0; font-size: 1.7rem; font-style: italic; line-height: 1.15 }
 .figure { margin: 0 }
 .figure strong { font: 700 2.3rem/1.15 var(--font-heading) }
 
+dialog::backdrop { background: #33291d55; backdrop-filter: none }
+dialog { width: 29rem }
+dialog h2 { margin: 0; font: italic 700 1.35rem/1.2 var(--font-heading); overflow-wrap: anywhere }
+dialog .remove { margin-inline-end: auto }
+
+.choices { display: flex; flex-flow: row wrap; gap: 0.35rem; margin: 0; padding: 0; border: 0 }
+.choices legend { margin-bottom: 0.4rem; padding: 0 }
+
+.choice {
+  position: relative;
+  display: flex;
+  gap: 0.35rem;
+  align-items: center;
+  justify-content: center;
+  min-width: 2.5rem;
+  height: 2.3rem;
+  margin: 0;
+  padding: 0 0.7rem;
+  border: 1px solid var(--input);
+  border-radius: 2rem;
+}
+
+.choice input { position: absolute; inset: 0; width: 100%; height: 100%; margin: 0; opacity: 0; cursor: pointer }
+.choice:has(:checked) { border-color: var(--own); background: var(--own); color: white }
+.choice:has(:focus-visible) { outline: 2px solid var(--ink); outline-offset: 2px }
+
 @media (max-width: 900px) {
   .desk { padding: 0.7rem }
   .screen { grid-template-columns: minmax(0, 1fr); gap: 1rem }

@@ -5,6 +5,7 @@ import widgets/tooltips
 import ./album
 import ./clock
 import ./family { Who }
+import ./forms
 import ./neighborhood { Neighborhood }
 import ./pen
 
@@ -61,6 +62,7 @@ view Page() {
         <Neighborhood key={album.who} atlas={album.open}/>
       </tabs.Panel>
     </main>
+    <forms.OpenForm/>
     <toasts.ToastList/>
     <tooltips.Tooltips/>
   </div>

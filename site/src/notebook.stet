@@ -3,6 +3,7 @@ import icons { Icon }
 import ./album
 import ./atlas { Atlas }
 import ./clock
+import ./drafts
 import ./sketch { Place }
 import ./story
 import ./visits { Visit }
@@ -57,17 +58,21 @@ view Places(atlas: Atlas) {
     }
     <ul class="entries places">
       for index in @by_age {
-        <PlaceRow place={atlas.sketch.places[index]} visit={atlas.visits[index]}/>
+        <PlaceRow
+          place={atlas.sketch.places[index]}
+          visit={atlas.visits[index]}
+          on.open={drafts.open(:place(index))}
+        />
       }
     </ul>
   </section>
 }
 
-view PlaceRow(place: Place, visit: Visit) {
+view PlaceRow(place: Place, visit: Visit, on.open) {
   live flag = story.flag_on(place, visit)
 
   <li class.flagged={@flag is not none}>
-    <button class="plain">
+    <button class="plain" on.click={on.open()}>
       <span class="age birthday" style.--age={place.age}>"{place.age}"</span>
       <span class="what">{place.name}</span>
       if visit is :reached(length) {
@@ -89,7 +94,7 @@ view Barriers(atlas: Atlas) {
     <ul class="entries barriers">
       for index, barrier in atlas.sketch.barriers key index {
         <li>
-          <button class="plain">
+          <button class="plain" on.click={drafts.open(:barrier(index))}>
             <span class="age">
               if barrier.allowed_at is some(age) { "{age}" } else { "✕" }
             </span>

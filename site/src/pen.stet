@@ -3,22 +3,42 @@
 import widgets/toasts
 import ./album
 import ./clock
+import ./drafts
 import ./geometry { Point }
+import ./marks { Mark }
 import ./stroke
 
 pub const eraser_radius = 16.0
 
+// The shortest stroke that's a line, and not a dot.
+const shortest_line = 16.0
+
 pub table Tool | label: Str | hint: Str {
+  move         | "Move"     | "Tap a place or barrier to change it. Drag a place or the doorstep to move it."
   street       | "Street"   | "Drag to draw a street. Streets join where they meet."
+  place        | "Place"    | "Tap beside a street, where they first went alone."
+  barrier      | "Barrier"  | "Draw a busy road, a river or a railway right across the streets that it cut off."
   eraser       | "Eraser"   | "Drag over streets to rub them out."
 }
 
-pub var tool = Tool.street
+pub var tool = Tool.move
 
 // Where the pen has been since it went down. It's empty while the pen is up.
 pub var line: List<Point> = []
 
+// The mark that the pen went down on.
+var held: Mark? = none
+
 pub live is_down = not @line.is_empty()
+
+// The mark that's being dragged, and where it's got to.
+pub live carried: (Mark, Point)? = if @held is some(mark)
+    and @line.size > 1
+    and mark is not :barrier(_) {
+  (mark, @line[@line.size - 1])
+} else {
+  none
+}
 
 // An Undo, another tab or the other person's sketch may take away what the pen was working on.
 task let_go {
@@ -32,7 +52,16 @@ pub fn choose(chosen: Tool) {
   @tool = chosen
 }
 
-pub fn press(point: Point) {
+// `reach` is how far from a mark still counts as on it. With nothing to move, the pen stays up.
+pub fn press(point: Point, reach: F64) {
+  @held = if @tool is :move | :place {
+    marks.mark_near(album.open.sketch, point, reach)
+  } else {
+    none
+  }
+
+  if @tool is :place and @held is not some(:place(_)) { @held = none }
+  if @tool is :move and @held is none { return }
   clock.stop()
   @line = [point]
 }
@@ -43,22 +72,40 @@ pub fn drag(point: Point, is_straight: Bool = false) {
   @line.push(point)
 }
 
-pub fn cancel() { @line = [] }
+// One key both puts the pen down and lifts it. A place needs only one press.
+pub fn toggle(point: Point, reach: F64) {
+  if @is_down { return lift() }
+  press(point, reach)
+  if @tool is :place { lift() }
+}
+
+pub fn cancel() { (@line, @held) = ([], none) }
 
 pub fn lift() {
-  drawn = replace(edit @line, [])
-  if drawn.is_empty() { return }
-  match @tool {
-    :street => draw_street(drawn)
-    :eraser => album.change(
-      sketch => for point in drawn + stroke.evened(drawn, 8.0) {
-        sketch.streets.erase(point, eraser_radius)
-      }
-    )
+  (drawn, mark, dropped) = (copy @line, @held, @carried)
+  cancel()
+  end = drawn.last() else return
+  if dropped is some((moved, to)) {
+    album.change(sketch => marks.move(edit sketch, moved, to))
+  } else if mark is some(tapped) {
+    drafts.open(tapped)
+  } else {
+    finish(drawn, end)
   }
 }
 
-fn draw_street(drawn: [Point]) {
-  if stroke.length(drawn) < 16.0 { return toasts.show("Hold down and drag to draw a street.") }
-  album.change(sketch => sketch.streets.draw(drawn))
+fn finish(drawn: [Point], end: Point) {
+  match @tool {
+    :street | :barrier if stroke.length(drawn) < shortest_line =>
+      toasts.show("Hold down and drag to draw a line.")
+    :street => album.change(sketch => sketch.streets.draw(drawn))
+    :barrier => drafts.begin_barrier(stroke.evened(drawn, shortest_line))
+    :place => drafts.begin_place(end)
+    :eraser => rub_out(drawn + stroke.evened(drawn, eraser_radius / 2.0))
+    :move => {}
+  }
+}
+
+fn rub_out(points: [Point]) {
+  album.change(sketch => for point in points { sketch.streets.erase(point, eraser_radius) })
 }

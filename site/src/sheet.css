@@ -5,3 +5,9 @@ path { fill: none; stroke-linecap: round; stroke-linejoin: round }
 .fresh-street { stroke: var(--pencil); stroke-width: 10 }
 .fresh-eraser { stroke: #f3c4c4; stroke-width: 32; opacity: 0.8 }
 .cursor { stroke: var(--ink); stroke-width: 3 }
+.fresh-barrier { stroke: #4b4640; stroke-width: 18 }
+.carried { fill: var(--own); stroke: white; stroke-width: 3; opacity: 0.7 }
+
+.holding-move { cursor: default }
+.holding-move :global(:is(.pin, .doorstep)) { cursor: grab }
+.holding-move :global(:is(.barrier, .sign)) { cursor: pointer }

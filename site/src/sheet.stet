@@ -6,12 +6,14 @@ import extra/zoomable/zoom { Extent, Zoom }
 import ./atlas { Atlas }
 import ./clock
 import ./color
+import ./drafts
 import ./geometry { Point, sheet_height, sheet_width }
 import ./outline
 import ./paper
 import ./pen
 
 const most_zoom = 4.0
+const reach_in_pixels = 20.0
 const key_step = 20.0
 const across = Extent.new(F64(sheet_width), F64(sheet_width))
 const down = Extent.new(F64(sheet_height), F64(sheet_height))
@@ -54,7 +56,8 @@ pub view Sheet(atlas: Atlas) {
     if event.button != 0 { return }
     @cursor = none
     @pointers.press(event)
-    if @pointers.count() == 1 { pen.press(point_under(event)) } else { pen.cancel() }
+    reach = reach_in_pixels * across.picture / event.width / @frame.scale
+    if @pointers.count() == 1 { pen.press(point_under(event), reach) } else { pen.cancel() }
   }
 
   fn move(event: PointerEvent) {
@@ -76,7 +79,7 @@ pub view Sheet(atlas: Atlas) {
       pen.drag(to)
     } else if event.key is "Enter" | " " {
       @cursor = from
-      if event.repeat {} else if pen.is_down { pen.lift() } else { pen.press(from) }
+      if not event.repeat { pen.toggle(from, key_step) }
     } else {
       return
     }
@@ -109,13 +112,13 @@ pub view Sheet(atlas: Atlas) {
           follow(gestures.wheel(event), event)
         }
       }
+      // A tap can open a form, which mustn't then get the click that follows the touch.
+      on.touchend.prevent={}
       on.keydown={press_key(event)}
       on.blur={if @cursor.take() is not none { pen.cancel() }}
     >
       <Drawing atlas={atlas}/>
-      if pen.is_down {
-        <path class="fresh-{pen.tool.name}" d={outline.of_line(pen.line)}/>
-      }
+      <Unfinished/>
       if @cursor is some(point) {
         <path class="cursor" d="M{point.x} {point.y}m-16 0h32m-16-16v32"/>
       }
@@ -136,6 +139,25 @@ view Drawing(atlas: Atlas) {
   <color.Territory dabs={atlas.dabs} coat={:line} age={clock.age} seeped={clock.seeped}/>
   <paper.Barriers barriers={atlas.sketch.barriers} age={clock.age} are_open={false}/>
   <paper.Marks atlas={atlas} age={clock.age}/>
+}
+
+// What the pen is doing, or what's waiting for its form to be filled in.
+view Unfinished() {
+  if pen.carried is some((_, point)) {
+    <circle class="carried" cx={point.x} cy={point.y} r="18"/>
+  } else if pen.is_down {
+    <path class="fresh-{pen.tool.name}" d={outline.of_line(pen.line)}/>
+  }
+  match drafts.draft {
+    some(:barrier(none, barrier)) => <path class="fresh-barrier" d={outline.of_line(barrier.line)}/>
+    some(:place(none, place)) => <circle
+      class="carried"
+      cx={place.point.x}
+      cy={place.point.y}
+      r="18"
+    />
+    else => {}
+  }
 }
 
 fn view_box(frame: Zoom) -> Text {

@@ -24,7 +24,7 @@ test "tracing over a street, or only tapping, changes nothing" {
   tab.click("Street")
   drag_along(tab, [(110, 404), (400, 395), (800, 406)])
   drag_along(tab, [(700, 700)])
-  expect tab.is_disabled("Undo") and tab.is_visible("Hold down and drag to draw a street.")
+  expect tab.is_disabled("Undo") and tab.is_visible("Hold down and drag to draw a line.")
 }
 
 test "rubbing out a stretch cuts off what's beyond it" {

@@ -39,7 +39,10 @@ pub view Toolbar() {
 
 fn icon_of(tool: Tool) -> icons.Drawing {
   match tool {
+    :move => icons.hand
     :street => icons.pencil
+    :place => icons.map_pin
+    :barrier => icons.construction
     :eraser => icons.eraser
   }
 }

@@ -1,0 +1,103 @@
+// The forms for a place and for a barrier.
+import icons { Icon }
+import widgets/dialog { Dialog }
+import ./album
+import ./drafts
+import ./fields { AgePicker, Choice, longest_name }
+import ./paper
+import ./sketch { Barrier, BarrierKind, Place, PlaceKind, last_age }
+
+pub view OpenForm() {
+  match drafts.draft {
+    some(:place(index, place)) => <PlaceForm index={index} original={place}/>
+    some(:barrier(index, barrier)) => <BarrierForm index={index} original={barrier}/>
+    none => {}
+  }
+}
+
+view PlaceForm(index: Size?, original: Place) {
+  var place = original
+
+  <Form
+    title="Where did {album.open.sketch.name} go alone?"
+    is_new={index is none}
+    on.save={drafts.save_place(index, @place)}
+  >
+    <label>
+      "Name"
+      <input value={edit @place.name} placeholder={@place.kind.label} maxlength={longest_name}/>
+    </label>
+    <fieldset class="choices">
+      <legend>"Kind of place"</legend>
+      for kind in PlaceKind.all {
+        <Choice group="kind" is_chosen={kind == @place.kind} on.pick={@place.kind = kind}>
+          <Icon name={paper.icon_of(kind)}/>
+          {kind.label}
+        </Choice>
+      }
+    </fieldset>
+    <AgePicker
+      legend="Age the first time"
+      age={@place.age}
+      oldest={max(album.open.sketch.age_now, original.age)}
+      on.pick={@place.age = value}
+    />
+  </Form>
+}
+
+view BarrierForm(index: Size?, original: Barrier) {
+  var barrier = original
+
+  <Form
+    title="What was in {album.open.sketch.name}'s way?"
+    is_new={index is none}
+    on.save={drafts.save_barrier(index, @barrier)}
+  >
+    <label>
+      "Name"
+      <input value={edit @barrier.name} placeholder={@barrier.kind.label} maxlength={longest_name}/>
+    </label>
+    <fieldset class="choices">
+      <legend>"Kind of barrier"</legend>
+      for kind in BarrierKind.all {
+        <Choice group="kind" is_chosen={kind == @barrier.kind} on.pick={@barrier.kind = kind}>
+          {kind.label}
+        </Choice>
+      }
+    </fieldset>
+    <AgePicker
+      legend="Age when crossing was allowed"
+      age={@barrier.allowed_at}
+      oldest={last_age}
+      on.pick={@barrier.allowed_at = value}
+    >
+      <Choice
+        group="age"
+        is_chosen={@barrier.allowed_at is none}
+        on.pick={@barrier.allowed_at = none}
+      >
+        "Never"
+      </Choice>
+    </AgePicker>
+  </Form>
+}
+
+view Form(title: Str, is_new: Bool, on.save, children: view()) {
+  <Dialog aria-label={title} on.close={drafts.close()}>
+    <form on.submit={on.save()}>
+      <h2>{title}</h2>
+      children()
+      <footer>
+        if not is_new {
+          <button type="button" class="ghost danger remove" on.click={drafts.remove()}>
+            "Remove"
+          </button>
+        }
+        <button type="button" on.click={drafts.close()}>"Cancel"</button>
+        <button class="primary">
+          if is_new { "Add" } else { "Save" }
+        </button>
+      </footer>
+    </form>
+  </Dialog>
+}
