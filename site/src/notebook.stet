@@ -3,6 +3,7 @@ import icons { Icon }
 import ./album
 import ./atlas { Atlas }
 import ./clock
+import ./details { Details }
 import ./drafts
 import ./sketch { Place }
 import ./story
@@ -14,6 +15,7 @@ pub view Notebook(atlas: Atlas) {
     <Featured atlas={atlas}/>
     <Places atlas={atlas}/>
     <Barriers atlas={atlas}/>
+    <Details sketch={atlas.sketch}/>
   </aside>
 }
 
@@ -76,7 +78,9 @@ view PlaceRow(place: Place, visit: Visit, on.open) {
       <span class="age birthday" style.--age={place.age}>"{place.age}"</span>
       <span class="what">{place.name}</span>
       if visit is :reached(length) {
-        <small>{album.show_length(length)}</small>
+        <small>
+          if place.age > album.last_birthday { "Not yet" } else { {album.show_length(length)} }
+        </small>
       } else {
         <Icon name={icons.flag}/>
       }

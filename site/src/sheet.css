@@ -11,3 +11,14 @@ path { fill: none; stroke-linecap: round; stroke-linejoin: round }
 .holding-move { cursor: default }
 .holding-move :global(:is(.pin, .doorstep)) { cursor: grab }
 .holding-move :global(:is(.barrier, .sign)) { cursor: pointer }
+
+.scale {
+  position: absolute;
+  bottom: 0.5rem;
+  left: 0.8rem;
+  margin: 0;
+  border-bottom: 2px solid var(--ink);
+  font: italic 0.8rem/1.3 var(--font-heading);
+  white-space: nowrap;
+  pointer-events: none;
+}

@@ -3,6 +3,7 @@
 import extra/gestures
 import extra/zoomable/buttons
 import extra/zoomable/zoom { Extent, Zoom }
+import ./album
 import ./atlas { Atlas }
 import ./clock
 import ./color
@@ -123,6 +124,7 @@ pub view Sheet(atlas: Atlas) {
         <path class="cursor" d="M{point.x} {point.y}m-16 0h32m-16-16v32"/>
       }
     </svg>
+    <ScaleBar meters_across={F64(atlas.sketch.meters_across) / @frame.scale}/>
     <buttons.Buttons
       can_zoom_in={@frame.scale < most_zoom}
       can_zoom_out={@frame.scale > 1.0}
@@ -158,6 +160,14 @@ view Unfinished() {
     />
     else => {}
   }
+}
+
+view ScaleBar(meters_across: F64) {
+  length = album.shown_units.round_length((meters_across * 100.0 / 5.0).to_int_clamped())
+
+  <p class="scale" style.width="{(F64(length) / meters_across).round_to(2)}%">
+    {album.show_length(length)}
+  </p>
 }
 
 fn view_box(frame: Zoom) -> Text {

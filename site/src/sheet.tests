@@ -37,23 +37,29 @@ test "rubbing out a stretch cuts off what's beyond it" {
   expect (tab.attribute(css(".stray-streets"), "d") else "").contains("L900 400")
 }
 
-test "Escape, or a change in another tab, drops a stroke that's half drawn" {
-  for is_escape in [true, false] {
-    tab = open_with(ana_and_ben())
-    before = streets_of(tab)
-    tab.click("Street")
-    point_to(tab, 420, 400)
-    tab.pointer_down()
-    point_to(tab, 420, 600)
-    expect tab.count(css(".fresh-street")) == 1
-    var renamed = ana_and_ben()
-    renamed.child.name = "Benny"
-    if is_escape { tab.press("escape") } else { tab.store(:local, "family", json.encode(renamed)) }
-    point_to(tab, 420, 700)
-    tab.pointer_up()
-    expect streets_of(tab) == before and tab.count(css(".fresh-street")) == 0
-    tab.close()
-  }
+fn expect_stroke_dropped(tab: BrowserTab, interrupt: fn()) {
+  before = streets_of(tab)
+  tab.click("Street")
+  point_to(tab, 420, 400)
+  tab.pointer_down()
+  point_to(tab, 420, 600)
+  expect tab.count(css(".fresh-street")) == 1
+  interrupt()
+  point_to(tab, 420, 700)
+  tab.pointer_up()
+  expect streets_of(tab) == before and tab.count(css(".fresh-street")) == 0
+}
+
+test "Escape drops a stroke that's half drawn" {
+  tab = open_with(ana_and_ben())
+  expect_stroke_dropped(tab, () => tab.press("escape"))
+}
+
+test "a change in another tab drops a stroke that's half drawn" {
+  tab = open_with(ana_and_ben())
+  var renamed = ana_and_ben()
+  renamed.child.name = "Benny"
+  expect_stroke_dropped(tab, () => tab.store(:local, "family", json.encode(renamed)))
 }
 
 test "a street can be drawn with the keys alone" {
