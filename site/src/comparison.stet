@@ -1,0 +1,87 @@
+// Whose world was larger, and how to lay two sketches of different scales on one doorstep.
+import ./atlas { Atlas }
+import ./family { Who }
+import ./geometry { Point, sheet_height, sheet_width }
+import ./sketch { Age, Sketch }
+import ./territory { Territory }
+
+// The one who had more street at this age, if either did.
+pub fn larger(parent: Territory, child: Territory, age: Age) -> Who? {
+  claim (result == :parent) == (parent.length_at(age) > child.length_at(age))
+  claim (result == :child) == (child.length_at(age) > parent.length_at(age))
+
+  difference = parent.length_at(age) - child.length_at(age)
+  if difference > 0 { :parent } else if difference < 0 { :child } else { none }
+}
+
+// How far the territory gets from the doorstep in a straight line, in centimeters.
+pub fn farthest(atlas: Atlas, age: Age) -> Int {
+  distances = colored_points(atlas, age).map(point => point.distance_to(atlas.sketch.doorstep))
+  ((distances.max() else 0.0) * atlas.sketch.scale() * 100.0).round().to_int_clamped()
+}
+
+fn colored_points(atlas: Atlas, age: Age) -> List<Point> {
+  streets = atlas.dabs.filter(dab => dab.is_street and dab.age <= age)
+  streets.flat_map(dab => [dab.segment.from, dab.segment.to])
+}
+
+// Where a doorstep is in the picture, and how many of the picture's units there are to a meter.
+pub data Placement { x: F64, y: F64, per_meter: F64 }
+
+// Each sheet takes this share of the picture's width, when they're side by side.
+const apart_size = 0.475
+
+// The room that's left round the territories, when they're on one doorstep.
+const margin = 70.0
+
+// The picture always shows at least this many meters on each side of the doorstep.
+const least_meters = 40.0
+
+pub fn apart(sketch: Sketch, who: Who) -> Placement {
+  center_x = F64(sheet_width) * if who is :parent { 0.255 } else { 0.745 }
+  Placement {
+    x: center_x + F64(sketch.doorstep.x - sheet_width / 2) * apart_size,
+    y: F64(sheet_height / 2) + F64(sketch.doorstep.y - sheet_height / 2) * apart_size,
+    per_meter: apart_size / sketch.scale(),
+  }
+}
+
+// The one placement that both sketches share, which fits both territories as they are at `age`.
+pub fn together(parent: Atlas, child: Atlas, age: Age) -> Placement {
+  offsets = meters_from_home(parent, age) + meters_from_home(child, age)
+  (west, east) = extent(offsets.map(it => it.0))
+  (north, south) = extent(offsets.map(it => it.1))
+  (width, height) = (F64(sheet_width), F64(sheet_height))
+  per_meter = min((width - 2.0 * margin) / (east - west), (height - 2.0 * margin) / (south - north))
+  Placement {
+    x: (width - (west + east) * per_meter) / 2.0,
+    y: (height - (north + south) * per_meter) / 2.0,
+    per_meter,
+  }
+}
+
+fn meters_from_home(atlas: Atlas, age: Age) -> List<(F64, F64)> {
+  (home, scale) = (atlas.sketch.doorstep, atlas.sketch.scale())
+  colored_points(atlas, age).map(it => (F64(it.x - home.x) * scale, F64(it.y - home.y) * scale))
+}
+
+fn extent(meters: [F64]) -> (F64, F64) {
+  (min(meters.min() else 0.0, -least_meters), max(meters.max() else 0.0, least_meters))
+}
+
+// The placement that's `share` of the way to another. At 1, it's exactly the other.
+pub fn Placement.toward(self, other: Placement, share: F64) -> Placement {
+  Placement {
+    x: blend(@x, other.x, share),
+    y: blend(@y, other.y, share),
+    per_meter: blend(@per_meter, other.per_meter, share),
+  }
+}
+
+pub fn blend(from: F64, to: F64, share: F64) -> F64 { from * (1.0 - share) + to * share }
+
+// Where a point of a sketch is in the picture.
+pub fn Placement.locate(self, point: Point, sketch: Sketch) -> (F64, F64) {
+  size = @per_meter * sketch.scale()
+  (@x + F64(point.x - sketch.doorstep.x) * size, @y + F64(point.y - sketch.doorstep.y) * size)
+}

@@ -1,0 +1,35 @@
+import ./helpers { ana_and_ben, at }
+import ./sketch { MetersAcross }
+
+const ana = Atlas.of(ana_and_ben().parent)
+const ben = Atlas.of(ana_and_ben().child)
+
+expect [3, 4, 5].map(age => larger(ana.territory, ben.territory, Age(age)))
+  == [none, :child, :parent]
+
+expect [4, 5, 8].map(age => farthest(ana, Age(age))) == [0, 16_000, 48_000]
+expect farthest(ben, 9) == 8000
+
+test "together, the doorsteps meet and both territories fit, whatever the scales" (
+  across: MetersAcross,
+  age: Age,
+) {
+  child = Atlas.of(Sketch { ..ben.sketch, meters_across: across })
+  shared = together(ana, child, age)
+  for (atlas, who) in [(ana, Who.parent), (child, Who.child)] {
+    placement = apart(atlas.sketch, who).toward(shared, 1.0)
+    expect placement.locate(atlas.sketch.doorstep, atlas.sketch) == (shared.x, shared.y)
+    for point in colored_points(atlas, age) {
+      (x, y) = placement.locate(point, atlas.sketch)
+      expect 69.9 < x < 1130.1 and 69.9 < y < 730.1
+    }
+  }
+}
+
+test "together, a meter is as long on one sketch as on the other" {
+  // Ana's 480 m to the east and Ben's 80 m to the west fill the 1060 units between the margins.
+  shared = together(ana, ben, 9)
+  expect shared.locate(at(580, 400), ana.sketch).0.is_near(1130.0, 0.001)
+  expect shared.locate(at(740, 400), ben.sketch).0.is_near(70.0, 0.001)
+  expect shared.x.is_near(70.0 + 1060.0 / 7.0, 0.001)
+}
