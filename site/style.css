@@ -33,6 +33,10 @@ h1 { margin: 0; font-size: 1.7rem; font-style: italic; line-height: 1.15 }
 [role="tab"] { font: 600 1.1rem var(--font-heading) }
 .dot { display: inline-block; flex: none; width: 0.65em; height: 0.65em; border-radius: 50%; background: var(--own) }
 
+.dots { display: flex }
+.dots .child { margin-left: -0.25em; mix-blend-mode: multiply }
+[role="tab"] .name { max-width: min(9rem, 22vw); overflow: hidden; text-overflow: ellipsis }
+
 /* On a wide screen, the map is as large as it can be with its birthdays still in view. */
 .screen {
   display: grid;
@@ -43,6 +47,7 @@ h1 { margin: 0; font-size: 1.7rem; font-style: italic; line-height: 1.15 }
   padding: 0;
 }
 
+.segmented { background: #33291d14 }
 .stage { position: sticky; top: 0.5rem; display: grid; gap: 0.5rem; min-width: 0 }
 
 .sheet {

@@ -13,6 +13,7 @@ live chosen_units = storage.slot("units", Units.metric)
 var history = undo.History<Family>.new(max_steps: 100)
 
 pub var who = Who.parent
+pub var is_together = false
 
 pub live saved = @store.value
 pub live is_untouched = @store.found is none
@@ -27,9 +28,17 @@ pub live parent = Atlas.of(@parent_sketch)
 pub live child = Atlas.of(@child_sketch)
 
 pub live open = if @who is :parent { @parent } else { @child }
-pub live last_birthday = @open.sketch.age_now
 
-pub fn show(chosen: Who) { @who = chosen }
+// Two people can only be compared at the ages that both have reached.
+pub live last_birthday = if @is_together {
+  min(@saved.parent.age_now, @saved.child.age_now)
+} else {
+  @open.sketch.age_now
+}
+
+pub fn show(person: Who) { (@who, @is_together) = (person, false) }
+
+pub fn show_together() { @is_together = true }
 
 pub fn show_length(centimeters: Int) -> Text { @shown_units.show(centimeters) }
 
@@ -64,5 +73,6 @@ fn restore(version: Family) {
     @who = if @who is :parent { :child } else { :parent }
   }
 
+  @is_together = false
   @store.set(version)
 }

@@ -8,7 +8,9 @@ import ./family { Who }
 import ./forms
 import ./neighborhood { Neighborhood }
 import ./pen
+import ./together { Together }
 
+type Screen = person(Who) | together
 type Shortcut = undo | redo | cancel
 
 const commands: List<Command<Shortcut>> = [
@@ -42,28 +44,52 @@ view Page() {
         <h1>"How Far I Could Go"</h1>
         <p>"Two childhoods, street by street. Whose world was larger?"</p>
       </hgroup>
-      <tabs.Tabs
-        id="screens"
-        aria-label="Whose map"
-        items={Who.all}
-        selected={album.who}
-        on.select={
-          clock.stop()
-          album.show(value)
-        }
-      >
-        view label(who) {
-          <span class="dot {who.name}"></span>{album.saved.of(who).name}
-        }
-      </tabs.Tabs>
+      <Screens/>
     </header>
     <main>
       <tabs.Panel id="screens" class="screen">
-        <Neighborhood key={album.who} atlas={album.open}/>
+        if album.is_together {
+          <Together/>
+        } else {
+          <Neighborhood key={album.who} atlas={album.open}/>
+        }
       </tabs.Panel>
     </main>
     <forms.OpenForm/>
     <toasts.ToastList/>
     <tooltips.Tooltips/>
   </div>
+}
+
+view Screens() {
+  live screens: List<Screen> = [:person(:parent), :person(:child), :together]
+  live selected: Screen = if album.is_together { :together } else { :person(album.who) }
+
+  <tabs.Tabs
+    id="screens"
+    aria-label="Whose map"
+    items={@screens}
+    selected={@selected}
+    on.select={show(value)}
+  >
+    view label(screen) {
+      match screen {
+        :person(who) => {
+          <span class="dot {who.name}"></span><span class="name">{album.saved.of(who).name}</span>
+        }
+        :together => {
+          <span class="dots"><span class="dot parent"></span><span class="dot child"></span></span>
+          "Together"
+        }
+      }
+    }
+  </tabs.Tabs>
+}
+
+fn show(screen: Screen) {
+  clock.stop()
+  match screen {
+    :person(who) => album.show(who)
+    :together => album.show_together()
+  }
 }

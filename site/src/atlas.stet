@@ -4,7 +4,7 @@ import ./geometry { Segment }
 import ./network { never_opens }
 import ./paint { Dab }
 import ./routes
-import ./sketch { Age, Sketch, all_ages }
+import ./sketch { Age, Place, Sketch, all_ages }
 import ./territory { Territory }
 import ./visits { Visit }
 
@@ -34,4 +34,24 @@ pub fn Atlas.of(sketch: Sketch) -> Atlas {
 // The birthdays that add some street.
 pub fn Atlas.growing_ages(self) -> List<Age> {
   all_ages.filter(age => @territory.added_at(age) > 0)
+}
+
+// The places that color gets to on this birthday. One that's barred waits for its barrier to open.
+pub fn Atlas.first_reached_at(self, age: Age) -> List<Place> {
+  var places = List<Place>()
+  for index, place in @sketch.places {
+    arrival: Age? = match @visits[index] {
+      :reached(_) => place.age
+      :barred(barrier) => barrier.allowed_at
+      :no_street => none
+    }
+
+    if arrival == age { places.push(place) }
+  }
+
+  places
+}
+
+pub fn Atlas.reached_by(self, age: Age) -> List<Place> {
+  all_ages.filter(it => it <= age).flat_map(it => @first_reached_at(it))
 }

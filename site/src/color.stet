@@ -5,9 +5,12 @@ import ./sketch { Age, all_ages }
 
 pub type Coat = wash | line
 
-// `seeped` is how much of this age's own growth to show, from 0 to 1.
-pub view Territory(dabs: [Dab], coat: Coat, age: Age, seeped: F64) {
-  <g class={coat.name}>
+// `seeped` is how much of this age's own growth to show, from 0 to 1. `brush` scales its width.
+pub view Territory(dabs: [Dab], coat: Coat, age: Age, seeped: F64, brush: F64 = 1.0) {
+  <g
+    class={coat.name}
+    stroke-width={brush * F64(if coat is :wash { paint.wash_radius * 2 } else { 10 })}
+  >
     for birthday in all_ages.filter(it => it <= age).reversed() {
       <Layer
         dabs={dabs}
@@ -29,7 +32,6 @@ view Layer(dabs: [Dab], coat: Coat, birthday: Age, age: Age, seeped: F64) {
     <path
       class="birthday"
       style.--age={birthday}
-      stroke-width={if coat is :wash { paint.wash_radius * 2 } else { 10 }}
       d={outline.of_segments(@wet.map(dab => dab.segment))}
     />
   }

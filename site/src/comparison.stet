@@ -37,10 +37,13 @@ const margin = 70.0
 // The picture always shows at least this many meters on each side of the doorstep.
 const least_meters = 40.0
 
+pub fn apart_center(who: Who) -> F64 {
+  F64(sheet_width) * if who is :parent { 0.255 } else { 0.745 }
+}
+
 pub fn apart(sketch: Sketch, who: Who) -> Placement {
-  center_x = F64(sheet_width) * if who is :parent { 0.255 } else { 0.745 }
   Placement {
-    x: center_x + F64(sketch.doorstep.x - sheet_width / 2) * apart_size,
+    x: apart_center(who) + F64(sketch.doorstep.x - sheet_width / 2) * apart_size,
     y: F64(sheet_height / 2) + F64(sketch.doorstep.y - sheet_height / 2) * apart_size,
     per_meter: apart_size / sketch.scale(),
   }

@@ -1,7 +1,7 @@
 // The parts of a map that are drawn in pencil: streets, barriers, places and the doorstep.
 import icons { Icon }
 import ./atlas { Atlas }
-import ./geometry { Point }
+import ./geometry { Point, sheet_width }
 import ./outline
 import ./sketch { Barrier, Place, PlaceKind }
 import ./visits { Visit }
@@ -97,4 +97,9 @@ pub fn icon_of(kind: PlaceKind) -> icons.Drawing {
     :family => icons.heart
     :other => icons.sparkles
   }
+}
+
+// Words near the sheet's edge run inward, so that they aren't cut off.
+pub fn anchor_at(x: F64) -> Literal {
+  if x < 130.0 { "start" } else if x > F64(sheet_width - 130) { "end" } else { "middle" }
 }

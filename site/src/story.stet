@@ -1,5 +1,6 @@
 // What the page says about a sketch.
 import ./atlas { Atlas }
+import ./comparison
 import ./sketch { Age, Barrier, Place }
 import ./visits { Visit }
 
@@ -11,21 +12,29 @@ pub fn news_at(atlas: Atlas, age: Age) -> List<Text> {
     if barrier.allowed_at == age { news.push("Allowed across: {barrier.name}.") }
   }
 
-  var reached = List<Text>()
-  for index, place in atlas.sketch.places {
-    if first_reached(place, atlas.visits[index]) == age { reached.push(place.name) }
-  }
-
+  reached = atlas.first_reached_at(age).map(place => place.name)
   if not reached.is_empty() { news.push("First time alone: {reached.join(", ")}.") }
   news
 }
 
-fn first_reached(place: Place, visit: Visit) -> Age? {
-  match visit {
-    :reached(_) => place.age
-    :barred(barrier) => barrier.allowed_at
-    :no_street => none
+pub fn verdict(parent: Atlas, child: Atlas, age: Age) -> Text {
+  (winner, other) = match comparison.larger(parent.territory, child.territory, age) {
+    some(:parent) => (parent, child)
+    some(:child) => (child, parent)
+    none if parent.territory.length_at(age) == 0 =>
+      return "At {age}, neither had a street of their own yet."
+    none => return "At {age}, their worlds were the same size."
   }
+
+  (name, other_name) = (winner.sketch.name, other.sketch.name)
+  smaller = other.territory.length_at(age)
+  if smaller == 0 { return "At {age}, only {name} had streets to roam." }
+  times = F64(winner.territory.length_at(age)) / F64(smaller)
+  if times < 1.1 {
+    return "At {age}, {name}'s world was a little larger than {other_name}'s."
+  }
+
+  "At {age}, {name}'s world was {times.round_to(if times < 10.0 { 1 } else { 0 })} times the size of {other_name}'s."
 }
 
 // Why a place is flagged, if it is.

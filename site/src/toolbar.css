@@ -1,5 +1,5 @@
 .toolbar { display: flex; gap: 0.2rem 0.8rem; align-items: center; height: 2.4rem }
-.segmented { flex: none; background: #33291d14 }
+.segmented { flex: none }
 .hint { flex: 1; margin: 0; font-size: 0.8rem; line-height: 1.2; color: var(--muted-foreground) }
 .history { display: flex }
 

@@ -1,0 +1,73 @@
+import test_tabs { BrowserTab, css, role, wait }
+import ./family { Family }
+import ./helpers { ana_and_ben }
+import ./page_helpers { open_with, span_of, text_of }
+
+with test_tabs
+
+fn open_together(saved: Family) -> BrowserTab {
+  tab = open_with(saved)
+  tab.set_frame_rate(10)
+  tab.click(role(:tab, "Together"))
+  tab
+}
+
+// The ends of someone's color across the picture, once their sketch has been moved and scaled.
+fn drawn_span(tab: BrowserTab, who: Str) -> (F64, F64) {
+  transform = tab.attribute(css(".world.{who} .placed"), "transform") else ""
+  numbers =
+    transform.replace("(", " ").replace(")", " ").words().list().filter_map(it => it.to_float())
+  (west, east) = span_of(tab, ".world.{who} .line") else panic("nothing is colored")
+  ((numbers[0] + F64(west) * numbers[2]).round(), (numbers[0] + F64(east) * numbers[2]).round())
+}
+
+test "the two territories slide onto one doorstep, at one scale" {
+  tab = open_together(ana_and_ben())
+  expect drawn_span(tab, "parent").1 < 600.0 and drawn_span(tab, "child").0 > 600.0
+  expect text_of(tab, ".caption text") == "Ana | 1.2 km across | Ben | 600 m across"
+
+  // Ben's 80 m end at the doorstep where Ana's 480 m begin, and are a sixth as long.
+  wait(4s)
+  expect drawn_span(tab, "child") == (70.0, 221.0) and drawn_span(tab, "parent") == (221.0, 1130.0)
+  expect text_of(tab, ".farthest") == "School | Park"
+  expect tab.texts(css(".distance"))[0] == "100 m"
+  radius = tab.attribute(css(".ring:first-child"), "r") else ""
+  expect radius.to_float()?.round() == 189.0
+}
+
+test "choosing side by side holds, whether before the slide or in the middle of it" {
+  for delay in [0s, 1500ms] {
+    tab = open_together(ana_and_ben())
+    apart = drawn_span(tab, "child")
+    wait(delay)
+    tab.click("Side by side")
+    wait(4s)
+    expect drawn_span(tab, "child") == apart
+  }
+}
+
+test "the verdict and the measures are for the same age, up to the child's" {
+  tab = open_together(ana_and_ben())
+  expect text_of(tab, ".verdict") == "At 9, Ana's world was 6 times the size of Ben's."
+  for (age, verdict, measures) in [
+    (3, "At 3, neither had a street of their own yet.", "Ana 0 m | Ben 0 m"),
+    (4, "At 4, only Ben had streets to roam.", "Ana 0 m | Ben 80 m"),
+    (5, "At 5, Ana's world was 2 times the size of Ben's.", "Ana 160 m | Ben 80 m"),
+  ] {
+    tab.type("Age", "{age}")
+    expect text_of(tab, ".verdict") == verdict
+    expect text_of(tab, ".measure p") == "{measures} | {measures}"
+  }
+}
+
+test "a child's world can be the larger, or the same, and length isn't distance" {
+  var saved = ana_and_ben()
+  saved.child = saved.parent
+  saved.child.name = "Ben"
+  expect text_of(open_together(saved), ".verdict") == "At 18, their worlds were the same size."
+
+  saved.parent.bicycle = none
+  tab = open_together(saved)
+  expect text_of(tab, ".verdict") == "At 18, Ben's world was 2 times the size of Ana's."
+  expect text_of(tab, ".measure p") == "Ana 480 m | Ben 960 m | Ana 480 m | Ben 640 m"
+}
