@@ -62,6 +62,7 @@ h1 { margin: 0; font-size: 1.7rem; font-style: italic; line-height: 1.15 }
 .notebook { display: grid; grid-template-columns: minmax(0, 1fr); gap: 1rem }
 .notebook h2 { margin: 0; font: 700 1.5rem/1.2 var(--font-heading); color: var(--own); overflow-wrap: anywhere }
 .notebook h3 { margin: 0 0 0.3rem; font: 600 0.72rem var(--font-sans); letter-spacing: 0.08em; text-transform: uppercase; color: var(--muted-foreground) }
+.star { fill: #f5b921; color: #8a6100 }
 .figure { margin: 0 }
 .figure strong { font: 700 2.3rem/1.15 var(--font-heading) }
 

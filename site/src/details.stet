@@ -2,8 +2,7 @@
 // age.
 import ./album
 import ./clock
-import ./drafts
-import ./fields { longest_name }
+import ./drafts { longest_name }
 import ./sketch { Age, Bicycle, MetersAcross, Sketch, all_ages, last_age }
 
 const usual_meters: List<Int> = [

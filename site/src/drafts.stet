@@ -6,6 +6,8 @@ import ./geometry { Point }
 import ./marks { Mark }
 import ./sketch { Barrier, Place, last_age }
 
+pub const longest_name = 30
+
 // `index` is its position in the sketch, or none if it's new.
 pub type Draft = place(index: Size?, place: Place) | barrier(index: Size?, barrier: Barrier)
 

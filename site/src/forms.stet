@@ -2,8 +2,8 @@
 import icons { Icon }
 import widgets/dialog { Dialog }
 import ./album
-import ./drafts
-import ./fields { AgePicker, Choice, longest_name }
+import ./choices { AgePicker, Choice }
+import ./drafts { longest_name }
 import ./paper
 import ./sketch { Barrier, BarrierKind, Place, PlaceKind, last_age }
 

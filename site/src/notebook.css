@@ -16,7 +16,7 @@
 }
 
 .featured:hover { background: #fce9a8 }
-.featured > :global(svg) { font-size: 1.5rem; fill: #f5b921; color: #8a6100 }
+.star { font-size: 1.5rem }
 .featured span { display: grid }
 .featured small { color: #6d5410 }
 

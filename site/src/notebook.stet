@@ -40,7 +40,7 @@ view Featured(atlas: Atlas) {
   age = atlas.territory.featured_birthday() else return
 
   <button class="plain featured" on.click={clock.replay(age)}>
-    <Icon name={icons.star}/>
+    <Icon class="star" name={icons.star}/>
     <span>
       <small>"The biggest birthday"</small>
       <strong>"Turning {age} added {album.show_length(atlas.territory.added_at(age))}"</strong>

@@ -4,6 +4,7 @@ import ./clock
 import ./comparison
 import ./family { Who }
 import ./story
+import ./years { Years }
 
 pub view Standings() {
   live leader = comparison.larger(album.parent.territory, album.child.territory, clock.age)
@@ -25,6 +26,7 @@ pub view Standings() {
       parent={comparison.farthest(album.parent, clock.age)}
       child={comparison.farthest(album.child, clock.age)}
     />
+    <Years/>
   </aside>
 }
 

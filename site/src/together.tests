@@ -71,3 +71,16 @@ test "a child's world can be the larger, or the same, and length isn't distance"
   expect text_of(tab, ".verdict") == "At 18, Ben's world was 2 times the size of Ana's."
   expect text_of(tab, ".measure p") == "Ana 480 m | Ben 960 m | Ana 480 m | Ben 640 m"
 }
+
+test "the table has both lengths for each shared age, and stars each featured birthday" {
+  var saved = ana_and_ben()
+  saved.child.age_now = 10
+  tab = open_together(saved)
+  expect tab.texts(css(".years tbody tr")) == [
+    "4 0 m 80 m", "5 160 m 80 m", "6 160 m 80 m", "7 160 m 80 m", "8 480 m 80 m", "9 480 m 80 m",
+    "10 960 m 80 m",
+  ]
+  expect text_of(tab, "tr:has(.parent .star)") == "10 960 m 80 m"
+  expect text_of(tab, "tr:has(.child .star)") == "4 0 m 80 m"
+  expect text_of(tab, "tr:has(.child.larger)") == "4 0 m 80 m"
+}

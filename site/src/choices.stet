@@ -1,7 +1,5 @@
-// Fields that several forms share.
+// Radio buttons that look like chips.
 import ./sketch { Age, all_ages }
-
-pub const longest_name = 30
 
 // A row of ages to pick from, up to `oldest`. The children come after the last of them.
 pub view AgePicker(legend: Str, age: Age?, oldest: Age, on.pick: Age, children: view()) {
@@ -14,7 +12,6 @@ pub view AgePicker(legend: Str, age: Age?, oldest: Age, on.pick: Age, children: 
   </fieldset>
 }
 
-// A radio button that looks like a chip.
 pub view Choice(group: HtmlName, is_chosen: Bool, on.pick, children: view()) {
   <label class="choice">
     <input type="radio" name={group} checked={is_chosen} on.change={on.pick()}/>
