@@ -17,6 +17,7 @@ pub var is_together = false
 
 pub live saved = @store.value
 pub live is_untouched = @store.found is none
+pub live has_own_work = @saved != example.mom_and_theo
 pub live shown_units = @chosen_units.value
 pub live can_undo = @history.can_undo()
 pub live can_redo = @history.can_redo()
@@ -42,7 +43,9 @@ pub fn show_together() { @is_together = true }
 
 pub fn show_length(centimeters: Int) -> Text { @shown_units.show(centimeters) }
 
-pub fn use_units(chosen: Units) { @chosen_units.set(chosen) }
+pub fn switch_units() {
+  @chosen_units.set(if @shown_units is :metric { :imperial } else { :metric })
+}
 
 // Changes the open sketch, as one step for Undo.
 pub fn change(make_change: fn(edit Sketch)) {

@@ -1,3 +1,4 @@
+import widgets/dialog
 import widgets/shortcuts { Command }
 import widgets/tabs
 import widgets/toasts
@@ -6,6 +7,7 @@ import ./album
 import ./clock
 import ./family { Who }
 import ./forms
+import ./menu { Menu }
 import ./neighborhood { Neighborhood }
 import ./pen
 import ./together { Together }
@@ -45,6 +47,7 @@ view Page() {
         <p>"Two childhoods, street by street. Whose world was larger?"</p>
       </hgroup>
       <Screens/>
+      <Menu/>
     </header>
     <main>
       <tabs.Panel id="screens" class="screen">
@@ -56,6 +59,7 @@ view Page() {
       </tabs.Panel>
     </main>
     <forms.OpenForm/>
+    <dialog.ConfirmDialog/>
     <toasts.ToastList/>
     <tooltips.Tooltips/>
   </div>

@@ -22,3 +22,14 @@ path { fill: none; stroke-linecap: round; stroke-linejoin: round }
   white-space: nowrap;
   pointer-events: none;
 }
+
+.prompt {
+  position: absolute;
+  inset: 14% 15% auto;
+  margin: 0;
+  font: italic clamp(1rem, 2vw, 1.5rem) / 1.3 var(--font-heading);
+  color: var(--muted-foreground);
+  text-align: center;
+  text-wrap: balance;
+  pointer-events: none;
+}

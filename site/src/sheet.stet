@@ -124,6 +124,11 @@ pub view Sheet(atlas: Atlas) {
         <path class="cursor" d="M{point.x} {point.y}m-16 0h32m-16-16v32"/>
       }
     </svg>
+    if atlas.sketch.streets.pieces.is_empty() and not pen.is_down {
+      <p class="prompt">
+        "The house is {atlas.sketch.name}'s doorstep. Pick Street, and draw the one that ran past it."
+      </p>
+    }
     <ScaleBar meters_across={F64(atlas.sketch.meters_across) / @frame.scale}/>
     <buttons.Buttons
       can_zoom_in={@frame.scale < most_zoom}

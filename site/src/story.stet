@@ -18,14 +18,16 @@ pub fn news_at(atlas: Atlas, age: Age) -> List<Text> {
 }
 
 pub fn verdict(parent: Atlas, child: Atlas, age: Age) -> Text {
-  (winner, other) = match comparison.larger(parent.territory, child.territory, age) {
-    some(:parent) => (parent, child)
-    some(:child) => (child, parent)
+  match comparison.larger(parent.territory, child.territory, age) {
+    some(:parent) => how_much_larger(parent, child, age)
+    some(:child) => how_much_larger(child, parent, age)
     none if parent.territory.length_at(age) == 0 =>
-      return "At {age}, neither had a street of their own yet."
-    none => return "At {age}, their worlds were the same size."
+      "At {age}, neither had a street of their own yet."
+    none => "At {age}, their worlds were the same size."
   }
+}
 
+fn how_much_larger(winner: Atlas, other: Atlas, age: Age) -> Text {
   (name, other_name) = (winner.sketch.name, other.sketch.name)
   smaller = other.territory.length_at(age)
   if smaller == 0 { return "At {age}, only {name} had streets to roam." }
