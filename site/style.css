@@ -24,8 +24,14 @@ body { background: var(--desk); color: var(--ink) }
 .child { --early: #2c2a8c; --late: #22c9a0 }
 .birthday { --tint: color-mix(in oklch, var(--early), var(--late) clamp(0%, (var(--age) - 4) * 10%, 100%)) }
 
-.desk { max-width: 100rem; min-height: 100dvh; margin: auto; padding: 0.8rem 1.5rem 1rem; background: var(--desk) }
-.desk > header { display: flex; flex-wrap: wrap; gap: 0.5rem 2rem; align-items: center; margin-bottom: 0.7rem }
+.desk {
+  --stage-width: max(42rem, (100dvh - 16rem) * 1.5);
+  min-height: 100dvh;
+  padding: 0.8rem max(1.5rem, (100vw - var(--stage-width) - 26rem) / 2) 1rem;
+  background: var(--desk);
+}
+
+.desk > header { display: flex; flex-wrap: wrap; gap: 0.5rem 1.5rem; align-items: center; margin-bottom: 0.7rem }
 .desk > header hgroup { margin-right: auto }
 .desk > header p { margin: 0; font-size: 0.85rem }
 h1 { margin: 0; font-size: 1.7rem; font-style: italic; line-height: 1.15 }
@@ -36,12 +42,12 @@ h1 { margin: 0; font-size: 1.7rem; font-style: italic; line-height: 1.15 }
 .actions { display: flex; gap: 0.4rem }
 .dots { display: flex }
 .dots .child { margin-left: -0.25em; mix-blend-mode: multiply }
-[role="tab"] .name { max-width: min(9rem, 22vw); overflow: hidden; text-overflow: ellipsis }
+[role="tab"] .name { max-width: min(9rem, 17vw); overflow: hidden; text-overflow: ellipsis }
 
 /* On a wide screen, the map is as large as it can be with its birthdays still in view. */
 .screen {
   display: grid;
-  grid-template-columns: minmax(0, max(40rem, (100dvh - 16rem) * 1.5)) minmax(17rem, 24rem);
+  grid-template-columns: minmax(0, var(--stage-width)) minmax(17rem, 24rem);
   gap: 1.8rem;
   justify-content: center;
   align-items: start;
@@ -93,7 +99,15 @@ dialog .remove { margin-inline-end: auto }
 .choice:has(:checked) { border-color: var(--own); background: var(--own); color: white }
 .choice:has(:focus-visible) { outline: 2px solid var(--ink); outline-offset: 2px }
 
-@media (max-width: 900px) {
+@media (max-width: 640px) {
+  :root { --mark-size: 1.9 }
+  .desk > header { gap: 0.3rem 0.5rem; display: grid; grid-template-columns: minmax(0, 1fr) auto }
+  .desk > header p { font-size: 0.75rem }
+  .desk > header [role="tablist"] { grid-area: 2 / 1 / 3 / 3 }
+  h1 { font-size: 1.3rem }
+}
+
+@media (max-width: 1000px) {
   .desk { padding: 0.7rem }
   .screen { grid-template-columns: minmax(0, 1fr); gap: 1rem }
   .stage { position: static }

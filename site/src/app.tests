@@ -39,7 +39,7 @@ test "while it plays, no frame has color past the road before Ana is 8" {
   tab.click("Play")
   always(
     () => text_of(tab, "h2") is not "Ana at 4" | "Ana at 5" | "Ana at 6" | "Ana at 7"
-      or ((span_of(tab, ".line")?.1 else 0) < 300 and (span_of(tab, ".wash")?.1 else 0) + 26 < 300),
+      or ((span_of(tab, ".line")?.1 else 0) < 300 and (span_of(tab, ".wash")?.1 else 0) + 38 < 300),
     () => wait(12s),
   )
   expect text_of(tab, "h2") == "Ana at 18" and span_of(tab, ".line") == (100, 740)
@@ -74,4 +74,24 @@ test "a child's birthdays stop at their age now" {
   expect text_of(tab, "h2") == "Ben at 9" and text_of(tab, ".figure") == "80 m of street"
   expect tab.texts(css(".column .age")).last() == "9"
   expect span_of(tab, ".line") == (740, 900)
+}
+
+test "each map leads on to the next screen" {
+  tab = open_with(ana_and_ben())
+  tab.click("Now see how far Ben can go")
+  expect text_of(tab, "h2") == "Ben at 3" and tab.is_visible("Pause")
+  tab.click("Lay the two worlds together")
+  expect text_of(tab, ".verdict").starts_with("At 9,") and tab.is_visible("Play")
+}
+
+test "every screen fits a phone, even with the longest names" {
+  var saved = ana_and_ben()
+  saved.parent.name = "W".repeat(30)
+  saved.child.name = "M".repeat(30)
+  tab = open_with(saved)
+  tab.resize(360, 740)
+  for nth in 1..=3 {
+    tab.click(css("[role=tab]:nth-child({nth})"))
+    expect not tab.overflows_horizontally(css("html"))
+  }
 }

@@ -1,2 +1,3 @@
 path { fill: none; stroke: var(--tint); stroke-linecap: round; stroke-linejoin: round }
-.wash { opacity: 0.24 }
+.wash { opacity: 0.3 }
+.ragged { filter: url(#watercolor) }

@@ -1,3 +1,3 @@
 .details { display: grid; gap: 0.35rem }
-label { grid-template-columns: 1fr 9.5rem; align-items: center; font-weight: 400 }
+label { display: grid; grid-template-columns: 1fr 9.5rem; align-items: center; font-weight: 400 }
 p { margin: 0; font-size: 0.8rem }

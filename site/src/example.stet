@@ -29,7 +29,7 @@ fn small_town() -> Sketch {
       [(220, 500), (190, 420), (200, 350), (170, 230), (100, 150)],
       [(280, 600), (400, 590), (505, 570)],
       [
-        (1060, 110), (900, 70), (790, 100), (745, 190), (760, 290), (790, 432), (800, 540),
+        (1090, 175), (930, 150), (810, 140), (745, 190), (760, 290), (790, 432), (800, 540),
         (765, 620), (778, 735),
       ],
       [(880, 300), (872, 370), (900, 440)],
@@ -47,14 +47,14 @@ fn small_town() -> Sketch {
       barrier("The railway", :railway, 13, [(940, 0), (952, 300), (972, 500), (930, 800)]),
     ],
     places: [
-      place("Gran's", :family, 4, 250, 526),
+      place("Gran's", :family, 4, 342, 454),
       place("Corner shop", :shop, 5, 522, 386),
       place("School", :school, 6, 400, 196),
       place("Jo's house", :friend, 7, 96, 302),
       place("The green", :park, 7, 400, 562),
       place("Library", :library, 8, 826, 500),
       place("Swimming hole", :pool, 11, 480, 732),
-      place("Foxglove Woods", :woods, 13, 1074, 90),
+      place("Foxglove Woods", :woods, 13, 1100, 148),
       place("The quarry", :other, 14, 1136, 652),
     ],
     bicycle: Bicycle { age: 9, range_meters: 1500 },
@@ -65,7 +65,7 @@ fn suburb() -> Sketch {
   Sketch {
     name: "Theo",
     age_now: 11,
-    meters_across: 1500,
+    meters_across: 1200,
     doorstep: Point { x: 520, y: 386 },
     streets: streets_along([
       [

@@ -13,6 +13,7 @@ pub view Notebook(atlas: Atlas) {
   <aside class="notebook">
     <ThisYear atlas={atlas}/>
     <Featured atlas={atlas}/>
+    <Next/>
     <Places atlas={atlas}/>
     <Barriers atlas={atlas}/>
     <Details sketch={atlas.sketch}/>
@@ -46,6 +47,33 @@ view Featured(atlas: Atlas) {
       <strong>"Turning {age} added {album.show_length(atlas.territory.added_at(age))}"</strong>
     </span>
   </button>
+}
+
+// The parent's map leads on to the child's, and that to the two together.
+view Next() {
+  if album.who is :parent {
+    <button
+      class="next"
+      on.click={
+        album.show(:child)
+        clock.play(album.child.growing_ages())
+      }
+    >
+      "Now see how far {album.saved.child.name} can go"
+      <Icon name={icons.arrow_right}/>
+    </button>
+  } else {
+    <button
+      class="next"
+      on.click={
+        clock.go_to(album.last_birthday)
+        album.show_together()
+      }
+    >
+      "Lay the two worlds together"
+      <Icon name={icons.arrow_right}/>
+    </button>
+  }
 }
 
 view Places(atlas: Atlas) {

@@ -23,6 +23,7 @@ pub view Overlay(slide: F64) {
   live verdict = story.verdict(album.parent, album.child, clock.age)
 
   <svg class="sheet" viewBox="0 0 {sheet_width} {sheet_height}" role="img" aria-label={@verdict}>
+    <color.Watercolor/>
     <g class="world parent">
       <World
         atlas={album.parent}

@@ -3,7 +3,8 @@ import ./geometry { Segment, segments_of }
 import ./sketch { Age, Barrier, last_age }
 import ./territory { Territory }
 
-pub const wash_radius = 26
+// No wash spreads farther than this from its street.
+pub const wash_radius = 38
 
 // `segment` points away from home. Its ends are `start` and `end` centimeters from there, by road.
 pub data Dab { segment: Segment, start: Int, end: Int, is_street: Bool, age: Age, wash_age: Int }

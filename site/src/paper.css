@@ -1,5 +1,6 @@
 path { fill: none; stroke-linecap: round; stroke-linejoin: round }
 
+.houses { stroke: #6b5636; stroke-opacity: 0.2; stroke-width: 10; stroke-linecap: butt }
 .street-edges { stroke: var(--pencil); stroke-width: 13 }
 .streets { stroke: white; stroke-width: 10 }
 .stray-streets { stroke: #d9d0be; stroke-width: 10 }
@@ -9,6 +10,7 @@ path { fill: none; stroke-linecap: round; stroke-linejoin: round }
 .band { stroke-width: 18 }
 .marking { stroke-linecap: butt }
 .barrier.open { opacity: 0.22 }
+.barrier.open.water { opacity: 0.55 }
 .road .band { stroke: #4b4640 }
 .road .marking { stroke: #f7dc6f; stroke-width: 2; stroke-dasharray: 14 12 }
 .water .band { stroke: #9ccbd6; stroke-width: 24 }
@@ -20,7 +22,7 @@ path { fill: none; stroke-linecap: round; stroke-linejoin: round }
 
 .mark { transform: scale(calc(var(--mark-size, 1) / var(--zoom, 1))) }
 .mark circle { fill: var(--paper); stroke: var(--pencil); stroke-width: 2; transition: fill 0.4s }
-.mark text { text-anchor: middle; fill: var(--ink) }
+.mark text { fill: var(--ink) }
 
 .mark .name {
   font: italic 19px var(--font-heading);
@@ -39,4 +41,9 @@ path { fill: none; stroke-linecap: round; stroke-linejoin: round }
 
 .sign circle { fill: white; stroke: var(--alarm); stroke-width: 4 }
 .sign.open circle { stroke: #5c9a63; stroke-width: 3 }
-.sign .age { font: bold 15px var(--font-sans); dominant-baseline: central }
+.sign .age { font: bold 15px var(--font-sans); text-anchor: middle; dominant-baseline: central }
+
+/* On a small screen the marks are drawn larger, and their names wait for a closer look. */
+@media (max-width: 640px) {
+  .mark .name { opacity: calc(var(--zoom) - 1) }
+}

@@ -1,8 +1,9 @@
 // The parts of a map that are drawn in pencil: streets, barriers, places and the doorstep.
 import icons { Icon }
 import ./atlas { Atlas }
-import ./geometry { Point, sheet_width }
+import ./geometry { Point, sheet_height, sheet_width }
 import ./outline
+import ./scenery
 import ./sketch { Barrier, Place, PlaceKind }
 import ./visits { Visit }
 
@@ -10,6 +11,7 @@ pub view Streets(atlas: Atlas) {
   live streets = outline.of_segments(atlas.sketch.streets.pieces.keys())
   live paths = atlas.territory.network.links.filter(link => not link.is_street)
 
+  <path class="houses" d={outline.of_segments(scenery.houses(atlas.sketch))}/>
   <path class="garden-paths" d={outline.of_segments(@paths.map(link => link.segment))}/>
   <path class="street-edges" d={@streets}/>
   <path class="streets" d={@streets}/>
@@ -33,7 +35,12 @@ pub view Marks(atlas: Atlas, age: Int) {
     <BarrierSign barrier={barrier} age={age}/>
   }
   for index, place in atlas.sketch.places key index {
-    <Pin place={place} visit={atlas.visits[index]} age={age}/>
+    <Pin
+      place={place}
+      visit={atlas.visits[index]}
+      age={age}
+      is_named_below={is_named_below(place.point, atlas)}
+    />
   }
   <Doorstep point={atlas.sketch.doorstep}/>
 }
@@ -45,7 +52,14 @@ pub view Doorstep(point: Point) {
   </Mark>
 }
 
-view Pin(place: Place, visit: Visit, age: Int) {
+// A place's name goes on the side that's away from its street, if there's room.
+fn is_named_below(door: Point, atlas: Atlas) -> Bool {
+  path =
+    atlas.territory.network.links.last_where(link => not link.is_street and link.segment.to == door)
+  door.y < 60 or (door.y < sheet_height - 60 and path is some(it) and it.segment.from.y < door.y)
+}
+
+view Pin(place: Place, visit: Visit, age: Int, is_named_below: Bool) {
   live is_reached = visit is :reached(_)
 
   <Mark
@@ -62,7 +76,7 @@ view Pin(place: Place, visit: Visit, age: Int) {
       width="20"
       height="20"
     />
-    <text class="name" y="-25">"{place.name} · {place.age}"</text>
+    <Name point={place.point} is_below={is_named_below}>"{place.name} · {place.age}"</Name>
   </Mark>
 }
 
@@ -74,8 +88,14 @@ view BarrierSign(barrier: Barrier, age: Int) {
     <text class="age">
       if barrier.allowed_at is some(allowed) { "{allowed}" } else { "✕" }
     </text>
-    <text class="name" y="36">{barrier.name}</text>
+    <Name point={point} is_below={point.y < sheet_height - 60}>{barrier.name}</Name>
   </Mark>
+}
+
+view Name(point: Point, is_below: Bool, children: view()) {
+  <text class="name" y={if is_below { 37 } else { -25 }} text-anchor={anchor_at(F64(point.x))}>
+    children()
+  </text>
 }
 
 // The style sheet sizes what's inside, so that it can be read on any screen and at any zoom.
@@ -101,5 +121,5 @@ pub fn icon_of(kind: PlaceKind) -> icons.Drawing {
 
 // Words near the sheet's edge run inward, so that they aren't cut off.
 pub fn anchor_at(x: F64) -> Literal {
-  if x < 130.0 { "start" } else if x > F64(sheet_width - 130) { "end" } else { "middle" }
+  if x < 100.0 { "start" } else if x > F64(sheet_width - 100) { "end" } else { "middle" }
 }

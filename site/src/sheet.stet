@@ -118,6 +118,7 @@ pub view Sheet(atlas: Atlas) {
       on.keydown={press_key(event)}
       on.blur={if @cursor.take() is not none { pen.cancel() }}
     >
+      <color.Watercolor/>
       <Drawing atlas={atlas}/>
       <Unfinished/>
       if @cursor is some(point) {
@@ -126,7 +127,7 @@ pub view Sheet(atlas: Atlas) {
     </svg>
     if atlas.sketch.streets.pieces.is_empty() and not pen.is_down {
       <p class="prompt">
-        "The house is {atlas.sketch.name}'s doorstep. Pick Street, and draw the one that ran past it."
+        "The house is {atlas.sketch.name}'s doorstep. Draw the street that ran past it."
       </p>
     }
     <ScaleBar meters_across={F64(atlas.sketch.meters_across) / @frame.scale}/>

@@ -14,8 +14,8 @@
 .column.current .age { font-weight: 700; color: var(--ink) }
 .age { font-size: 0.8rem; color: var(--muted-foreground) }
 
-.bars { display: flex; gap: 2px; justify-content: center; align-items: end; height: 2.6rem; border-bottom: 1px solid var(--pencil) }
-.bar { position: relative; flex: 0 1 min(55%, 1.6rem); border-radius: 3px 3px 0 0; background: var(--tint, var(--own)) }
+.bars { display: flex; padding-inline: 10%; gap: 2px; justify-content: center; align-items: end; height: 2.6rem; border-bottom: 1px solid var(--pencil) }
+.bar { position: relative; flex: 0 1 min(70%, 1.6rem); border-radius: 3px 3px 0 0; background: var(--tint, var(--own)) }
 
 /* The slider's thumb lines up with the middle of each column. */
 input {
