@@ -15,7 +15,7 @@ pub var draft: Draft? = none
 
 // The index would mean something else in a sketch that another tab has changed.
 task close_if_stale {
-  restart on album.saved, album.who
+  restart on album.numbering
 
   close()
 }

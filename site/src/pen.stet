@@ -42,7 +42,7 @@ pub live carried: (Mark, Point)? = if @held is some(mark)
 
 // An Undo, another tab or the other person's sketch may take away what the pen was working on.
 task let_go {
-  restart on album.saved, album.who
+  restart on album.numbering
 
   cancel()
 }

@@ -55,11 +55,11 @@ test "Escape drops a stroke that's half drawn" {
   expect_stroke_dropped(tab, () => tab.press("escape"))
 }
 
-test "a change in another tab drops a stroke that's half drawn" {
+test "a change to the places in another tab drops a stroke that's half drawn" {
   tab = open_with(ana_and_ben())
-  var renamed = ana_and_ben()
-  renamed.child.name = "Benny"
-  expect_stroke_dropped(tab, () => tab.store(:local, "family", json.encode(renamed)))
+  var emptied = ana_and_ben()
+  emptied.parent.places.clear()
+  expect_stroke_dropped(tab, () => tab.store(:local, "family", json.encode(emptied)))
 }
 
 test "a street can be drawn with the keys alone" {
@@ -108,4 +108,16 @@ test "a finger draws, but not if it's interrupted or a second one pinches" {
   tab.finger_move(sheet, 420.0, 600.0)
   tab.finger_up()
   expect streets_of(tab).contains("L420 600")
+}
+
+test "a stroke that's begun straight after typing a name is kept, and so is the name" {
+  tab = open_with(ana_and_ben())
+  tab.click("Street")
+  tab.type("Called", "Mama")
+  point_to(tab, 420, 400)
+  tab.pointer_down()
+  tab.focus(css(".sheet"))
+  point_to(tab, 420, 600)
+  tab.pointer_up()
+  expect text_of(tab, "h2") == "Mama at 18" and streets_of(tab).contains("L420 600")
 }
