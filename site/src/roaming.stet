@@ -1,8 +1,8 @@
 // Where someone goes at one age: to every place that they've been to by then, by the shortest
 // permitted route, and along every permitted street that's in their bicycle's range.
-import ./network { Network, home }
+import ./network { Link, Network, home }
 import ./routes { Step, Survey, is_permitted, is_survey, way_home }
-import ./sketch { Place, Sketch }
+import ./sketch { Bicycle, Place, Sketch }
 
 pub fn steps_at(sketch: Sketch, network: Network, age: Int, survey: Survey) -> List<Step> {
   proved require is_survey(network, age, survey)
@@ -22,14 +22,16 @@ pub spec fn is_open(network: Network, age: Int, survey: Survey, step: Step) -> B
 }
 
 // The way home from a place. It's empty if they haven't been there yet, or there's no way.
-pub fn trip(place: Place, network: Network, age: Int, survey: Survey) -> List<Step> {
+fn trip(place: Place, network: Network, age: Int, survey: Survey) -> List<Step> {
   proved require is_survey(network, age, survey)
   claim every step in result { is_open(network, age, survey, step) }
-  claim if age < place.age { result.is_empty() }
+  claim if age < place.age or not network.corners.has(place.point) { result.is_empty() }
   claim if age >= place.age and network.corners.find(place.point) is some(corner) {
     if survey[corner] is some(post) {
       routes.is_walk(network, age, result, corner, home)
         and routes.walked(network, result) <= post.distance
+    } else {
+      result.is_empty()
     }
   }
 
@@ -46,6 +48,15 @@ fn rides(sketch: Sketch, network: Network, age: Int, survey: Survey) -> List<Ste
     every step in result {
       survey[step.to] is some(post)
         and post.distance + network.links[step.link].length <= bicycle.range_meters * 100
+    }
+  }
+
+  // No permitted link that's in range is left out.
+  claim if sketch.bicycle is some(bicycle) and bicycle.age <= age {
+    every index, link in network.links {
+      if link.opens_at <= age and is_in_range(link, survey, bicycle) {
+        result.any(step => step.link == index)
+      }
     }
   }
 
@@ -66,4 +77,11 @@ fn rides(sketch: Sketch, network: Network, age: Int, survey: Survey) -> List<Ste
   }
 
   steps
+}
+
+spec fn is_in_range(link: Link, survey: Survey, bicycle: Bicycle) -> Bool {
+  any end in [link.from, link.to] {
+    survey.get(end) is some(some(post))
+      and post.distance + link.length <= bicycle.range_meters * 100
+  }
 }

@@ -90,7 +90,7 @@ fn color_in(edit colors: List<Coloring?>, steps: [Step], age: Age, survey: Surve
   }
 }
 
-pub fn is_colored(color: Coloring?, age: Int) -> Bool { color is some(it) and it.age <= age }
+fn is_colored(color: Coloring?, age: Int) -> Bool { color is some(it) and it.age <= age }
 
 // The length of street that's colored at this age, in centimeters.
 pub fn Territory.length_at(self, age: Int) -> Int {
@@ -111,7 +111,14 @@ spec fn counted(link: Link, color: Coloring?, age: Int) -> Int {
   if link.is_street and color is some(it) and it.age <= age { link.length } else { 0 }
 }
 
-pub fn Territory.added_at(self, age: Age) -> Int { @length_at(age) - @length_at(age - 1) }
+// The length of street that's first colored on this birthday.
+pub fn Territory.added_at(self, age: Age) -> Int {
+  claim result == range_list(0, @colors.size).sum(i => {
+    if @colors[i]?.age == age { counted(@network.links[i], @colors[i], age) } else { 0 }
+  })
+
+  @length_at(age) - @length_at(age - 1)
+}
 
 // The birthday that added the most street. Of equal ones, it's the earliest.
 pub fn Territory.featured_birthday(self) -> Age? {
