@@ -110,13 +110,14 @@ test "a finger draws, but not if it's interrupted or a second one pinches" {
   expect streets_of(tab).contains("L420 600")
 }
 
-test "a stroke that's begun straight after typing a name is kept, and so is the name" {
+// A press on the sheet takes the focus from the name's field, which saves it with the pen down.
+test "a stroke is kept if a name is saved in the middle of it" {
   tab = open_with(ana_and_ben())
   tab.click("Street")
-  tab.type("Called", "Mama")
   point_to(tab, 420, 400)
   tab.pointer_down()
-  tab.focus(css(".sheet"))
+  tab.type("Called", "Mama")
+  tab.press("enter")
   point_to(tab, 420, 600)
   tab.pointer_up()
   expect text_of(tab, "h2") == "Mama at 18" and streets_of(tab).contains("L420 600")
