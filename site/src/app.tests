@@ -1,6 +1,7 @@
 import test_tabs { css, open_tab, role, wait }
 import ./helpers { ana_and_ben }
-import ./page_helpers { open_with, span_of, text_of }
+import ./page_helpers { has_style, open_with, span_of, text_of }
+import ./sketch { Age }
 
 with test_tabs
 
@@ -29,6 +30,7 @@ test "each age shows its own length, news and color" {
     expect text_of(tab, ".figure") == figure and text_of(tab, ".news") == news
     expect span_of(tab, ".line") == (100, east)
     expect tab.count(css(".barrier.open")) == if age < 8 { 0 } else { 1 }
+    expect tab.count(css(".sign.open")) == if age < 8 { 0 } else { 1 }
     expect tab.count(css(".pin.visited")) == 1
   }
 }
@@ -45,13 +47,27 @@ test "while it plays, no frame has color past the road before Ana is 8" {
   expect text_of(tab, "h2") == "Ana at 18" and span_of(tab, ".line") == (100, 740)
 }
 
+test "color runs up to a closed road, and its wash stops well short" {
+  for allowed_at in [some(Age(12)), none] {
+    var saved = ana_and_ben()
+    saved.parent.barriers[0].allowed_at = allowed_at
+    tab = open_with(saved)
+    tab.type("Age", "11")
+    expect span_of(tab, ".line") == (100, 292) and span_of(tab, ".wash") == (100, 260)
+    tab.type("Age", "18")
+    wait(2s)
+    expect span_of(tab, ".wash") == (100, if allowed_at is none { 260 } else { 740 })
+    tab.close()
+  }
+}
+
 test "the featured birthday is named, starred and tallest, and can be replayed" {
   tab = open_with(ana_and_ben())
   expect text_of(tab, ".featured strong") == "Turning 10 added 480 m"
   expect text_of(tab, ".column:has(.star) .age") == "10"
+  expect text_of(tab, ".column:has(.bicycle) .age") == "10"
   for (age, height) in [(5, "33.3%"), (7, "0%"), (8, "66.7%"), (10, "100%")] {
-    style = tab.attribute(css(".column:nth-child({age - 1}) .bar"), "style") else ""
-    expect style.contains("height: {height}")
+    expect has_style(tab, ".column:nth-child({age - 1}) .bar", "height: {height}")
   }
 
   tab.click(css(".featured"))

@@ -1,6 +1,6 @@
 import test_tabs { css, role, wait }
 import ./helpers { ana_and_ben }
-import ./page_helpers { open_with, text_of }
+import ./page_helpers { has_style, open_with, text_of }
 
 with test_tabs
 
@@ -21,7 +21,10 @@ test "the sheet's width scales every length, and the scale bar" {
   tab.type("Width of the sheet", "3.0 km")
   expect text_of(tab, ".places button") == "5 Shop 400 m | 7 School"
   expect text_of(tab, ".scale") == "500 m"
-  expect (tab.attribute(css(".scale"), "style") else "").contains("width: 16.67%")
+  expect has_style(tab, ".scale", "width: 16.67%")
+  expect tab.is_visible("Walking from edge to edge takes about 40 minutes.")
+  tab.click("Zoom in")
+  expect text_of(tab, ".scale") == "200 m" and has_style(tab, ".scale", "width: 13.33%")
   tab.click("Undo")
   expect tab.value("Width of the sheet") == "1200"
 }

@@ -35,3 +35,7 @@ pub fn drag_along(tab: BrowserTab, points: [(Int, Int)]) {
 
   tab.pointer_up()
 }
+
+pub fn has_style(tab: BrowserTab, selector: Str, rule: Str) -> Bool {
+  (tab.attribute(css(selector), "style") else "").contains(rule)
+}

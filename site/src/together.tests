@@ -1,7 +1,7 @@
 import test_tabs { BrowserTab, css, role, wait }
 import ./family { Family }
 import ./helpers { ana_and_ben }
-import ./page_helpers { open_with, span_of, text_of }
+import ./page_helpers { has_style, open_with, span_of, text_of }
 
 with test_tabs
 
@@ -83,4 +83,22 @@ test "the table has both lengths for each shared age, and stars each featured bi
   expect text_of(tab, "tr:has(.parent .star)") == "10 960 m 80 m"
   expect text_of(tab, "tr:has(.child .star)") == "4 0 m 80 m"
   expect text_of(tab, "tr:has(.child.larger)") == "4 0 m 80 m"
+}
+
+test "the bars are in proportion, and a place shows only once they've been there" {
+  tab = open_together(ana_and_ben())
+  tab.type("Age", "5")
+  expect has_style(tab, ".current .bar.parent", "height: 33.3%")
+  expect has_style(tab, ".current .bar.child", "height: 16.7%")
+  expect has_style(tab, ".measure:first-of-type .parent .track span", "width: 100%")
+  expect has_style(tab, ".measure:first-of-type .child .track span", "width: 50%")
+  expect text_of(tab, ".farthest") == "Shop | Park" and tab.count(css(".landmark")) == 2
+}
+
+test "a world that's only just larger isn't called a multiple of the other" {
+  var saved = ana_and_ben()
+  saved.child.meters_across = 1150
+  tab = open_together(saved)
+  tab.type("Age", "5")
+  expect text_of(tab, ".verdict") == "At 5, Ana's world was a little larger than Ben's."
 }
