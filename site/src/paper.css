@@ -33,9 +33,10 @@ path { fill: none; stroke-linecap: round; stroke-linejoin: round }
 }
 
 .pin { color: #7d705b }
-.pin.visited, .pin.flagged, .doorstep { color: white }
+.pin.visited, .doorstep { color: white }
+.pin.flagged { color: var(--alarm) }
 .pin.visited circle { fill: var(--own); stroke: white }
-.pin.flagged circle { fill: var(--alarm); stroke: white }
+.pin.flagged circle { fill: #ffe27a; stroke: var(--alarm) }
 .pin.flagged .name { fill: var(--alarm) }
 .doorstep circle { fill: var(--ink); stroke: white }
 
