@@ -76,17 +76,10 @@ pub fn survey_of(network: Network, age: Int) -> Survey {
   var survey: Survey = List.filled(network.corners.size, none)
   survey[home] = Signpost { distance: 0, step: none }
   loop {
-    invariant is_truthful(network, age, survey)
-
-    for index in reverse 0..network.links.size {
-      invariant is_truthful(network, age, survey)
-
-      _ = try_link(edit survey, network, age, index)
-    }
+    for index in reverse 0..network.links.size { _ = try_link(edit survey, network, age, index) }
 
     var has_changed = false
     for index in 0..network.links.size {
-      invariant is_truthful(network, age, survey)
       invariant has_changed or every i in 0..index { is_settled(survey, age, network.links[i]) }
 
       if try_link(edit survey, network, age, index) { has_changed = true }
@@ -136,10 +129,9 @@ pub fn way_home(network: Network, age: Int, survey: Survey, start: Size) -> List
   var steps = List<Step>(), post = try survey[start]
   spec distance = post.distance
   while post.step is some(step) {
-    invariant corner_after(steps, steps.size, start) < survey.size
-    invariant survey[corner_after(steps, steps.size, start)] == post
+    // The steps so far are a walk from the start to the signpost that's being read.
     invariant is_walk(network, age, steps, start, corner_after(steps, steps.size, start))
-    invariant every taken in steps { survey[taken.to] is not none }
+    invariant survey[corner_after(steps, steps.size, start)] == post
     invariant walked(network, steps) + post.distance <= distance
 
     steps.push(step)
