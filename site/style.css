@@ -25,7 +25,7 @@ body { background: var(--desk); color: var(--ink) }
 .birthday { --tint: color-mix(in oklch, var(--early), var(--late) clamp(0%, (var(--age) - 4) * 10%, 100%)) }
 
 .desk {
-  --stage-width: max(42rem, (100dvh - 16rem) * 1.5);
+  --stage-width: max(37rem, (100dvh - 16rem) * 1.5);
   min-height: 100dvh;
   padding: 0.8rem max(1.5rem, (100vw - var(--stage-width) - 26rem) / 2) 1rem;
   background: var(--desk);
@@ -47,7 +47,7 @@ h1 { margin: 0; font-size: 1.7rem; font-style: italic; line-height: 1.15 }
 /* On a wide screen, the map is as large as it can be with its birthdays still in view. */
 .screen {
   display: grid;
-  grid-template-columns: minmax(0, var(--stage-width)) minmax(17rem, 24rem);
+  grid-template-columns: minmax(0, var(--stage-width)) clamp(17rem, 28vw, 24rem);
   gap: 1.8rem;
   justify-content: center;
   align-items: start;
@@ -55,7 +55,7 @@ h1 { margin: 0; font-size: 1.7rem; font-style: italic; line-height: 1.15 }
 }
 
 .segmented { background: #33291d14 }
-.stage { position: sticky; top: 0.5rem; display: grid; gap: 0.5rem; min-width: 0 }
+.stage { container-type: inline-size; position: sticky; top: 0.5rem; display: grid; gap: 0.5rem; min-width: 0 }
 
 .sheet {
   display: block;

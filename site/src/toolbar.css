@@ -3,8 +3,15 @@
 .hint { flex: 1; margin: 0; font-size: 0.8rem; line-height: 1.2; color: var(--muted-foreground) }
 .history { display: flex }
 
-@media (max-width: 640px) {
+/* Where there's no room for the hint beside the tools, it goes below them. */
+@container (width < 47rem) {
   .toolbar { flex-wrap: wrap; height: auto }
+  .hint { order: 1; flex-basis: 100% }
+  .history { margin-inline-start: auto }
+}
+
+@media (max-width: 640px) {
+  .hint { order: 0; flex-basis: 0 }
   .segmented { display: flex; width: 100% }
   .segmented button { flex: 1; flex-direction: column; gap: 0; height: auto; padding: 0.3rem 0; font-size: 0.78rem }
 }
