@@ -122,3 +122,11 @@ test "a stroke is kept if a name is saved in the middle of it" {
   tab.pointer_up()
   expect text_of(tab, "h2") == "Mama at 18" and streets_of(tab).contains("L420 600")
 }
+
+test "with Shift held, a street runs straight from its start to its end" {
+  tab = open_with(ana_and_ben())
+  tab.click("Street")
+  tab.key_down("shift")
+  drag_along(tab, [(420, 400), (600, 480), (420, 560)])
+  expect streets_of(tab).contains("M420 464L420 480") and streets_of(tab).contains("L420 560")
+}
