@@ -1,0 +1,78 @@
+// What a family sees when they draw streets that meet. Each unit of the sheet is a meter here.
+import test_tabs { BrowserTab, css }
+import ./family { Family }
+import ./geometry { Point }
+import ./helpers { at, place, road }
+import ./page_helpers { drag_along, open_with, text_of }
+import ./sketch { Barrier, Sketch }
+
+with test_tabs
+
+type Stroke = List<(Int, Int)>
+
+const my_street: Stroke = [(600, 400), (600, 200)]
+const cut_off = "No permitted route. No street joins it to the doorstep."
+
+fn open_and_draw(shop: Point, strokes: [Stroke], barriers: List<Barrier> = []) -> BrowserTab {
+  parent = Sketch { name: "Ana", meters_across: 1200, places: [place("Shop", shop, 6)], barriers }
+  tab = open_with(Family { parent, child: Sketch { name: "Ben" } })
+  tab.click("Street")
+  for stroke in strokes { drag_along(tab, stroke) }
+  tab
+}
+
+fn figure_at(tab: BrowserTab, age: Int) -> Text {
+  tab.type("Age", "{age}")
+  text_of(tab, ".figure").cut_text(" of street").0
+}
+
+fn gray_streets(tab: BrowserTab) -> Text { tab.attribute(css(".stray-streets"), "d") else "" }
+
+fn in_both_orders(first: Stroke, second: Stroke) -> List<List<Stroke>> {
+  [[first, second], [second, first]]
+}
+
+test "a road across the end of my street joins it, whichever was drawn first" {
+  for strokes in in_both_orders(my_street, [(300, 190), (900, 206)]) {
+    tab = open_and_draw(at(900, 176), strokes)
+    expect gray_streets(tab) == "" and text_of(tab, ".reason") == ""
+    expect text_of(tab, ".featured strong") == "Turning 6 added 502 m"
+    tab.close()
+  }
+}
+
+test "a road that misses the end of my street by 20 m joins it" {
+  for strokes in in_both_orders(my_street, [(300, 180), (900, 180)]) {
+    tab = open_and_draw(at(900, 176), strokes)
+    expect figure_at(tab, 6) == "520 m"
+    tab.close()
+  }
+}
+
+test "a road that misses the end of my street by 30 m stays apart" {
+  for strokes in in_both_orders(my_street, [(300, 170), (900, 170)]) {
+    tab = open_and_draw(at(900, 176), strokes)
+    expect gray_streets(tab).contains("L900 170") and text_of(tab, ".reason") == cut_off
+    expect figure_at(tab, 6) == "0 m"
+    tab.close()
+  }
+}
+
+test "a road joins each dead end that it passes, and one Undo takes it all away" {
+  tab = open_and_draw(at(830, 400), [my_street, [(800, 400), (800, 203)]])
+  before = tab.stored(:local, "family")
+  drag_along(tab, [(300, 186), (1000, 200)])
+  expect text_of(tab, ".reason") == "" and figure_at(tab, 6) == "612 m"
+  tab.click("Undo")
+  expect tab.stored(:local, "family") == before and text_of(tab, ".reason") == cut_off
+}
+
+test "a junction across a barrier is closed until the barrier's age" {
+  for strokes in in_both_orders(my_street, [(300, 180), (900, 180)]) {
+    mill_road = road("Mill Road", at(0, 190), at(1200, 190), 9)
+    tab = open_and_draw(at(900, 176), strokes, barriers: [mill_road])
+    expect text_of(tab, ".reason") == "No permitted route at 6. Mill Road can't be crossed until 9."
+    expect figure_at(tab, 8) == "0 m" and figure_at(tab, 9) == "520 m"
+    tab.close()
+  }
+}
