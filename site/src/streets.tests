@@ -80,3 +80,59 @@ test "one stroke is one group, and drawing it again adds next to nothing" (corne
   expect once.group_count() <= 1
   expect drawn([line, line]).length() <= once.length() + 3.0 * piece_length
 }
+
+type Percent = Int where 0 <= it <= 100
+type Degrees = Int where 0 <= it < 360
+type Miss = Int where -40 <= it <= 40
+type Shake = Int where -3 <= it <= 3
+
+// A position on axes that are turned about the middle of the sheet.
+fn turned(x: Int, y: Int, angle: Degrees) -> Point {
+  radians = F64(angle) * 3.14159265 / 180.0
+  (sine, cosine) = (radians.sin(), radians.cos())
+  Point.near(600.0 + F64(x) * cosine - F64(y) * sine, 400.0 + F64(x) * sine + F64(y) * cosine)
+}
+
+fn groups_in_each_order(a: List<Point>, b: List<Point>) -> (Int, Int) {
+  (drawn([a, b]).group_count(), drawn([b, a]).group_count())
+}
+
+// The road is along the x axis, and the side street stops `miss` short of it. Points are rounded to
+// the sheet's grid, so right at the limit it's only asked that the two orders agree.
+test "a dead end within 26 of a street is joined to it, and no other, whichever came first" (
+  angle: Degrees,
+  along: Percent,
+  slant: Percent,
+  miss: Miss,
+) {
+  main_road = [turned(-200, 0, angle), turned(200, 0, angle)]
+  side = [turned(along + 6 * slant - 350, 150, angle), turned(along - 50, miss, angle)]
+  (road_first, side_first) = groups_in_each_order(main_road, side)
+  expect road_first == side_first
+  if miss < 25 { expect side_first == 1 }
+  if miss > 27 { expect side_first == 2 }
+}
+
+test "a junction that's drawn by a shaky hand is joined, whichever street came first" (
+  angle: Degrees,
+  shakes: [Shake; 21],
+  miss: Miss,
+) {
+  main_road = List.filled_by(21, i => turned(20 * i - 203, shakes[i], angle))
+  side = List.filled_by(9, i => turned(shakes[i], miss / 2 + 20 * i, angle))
+  expect groups_in_each_order(main_road, side) == (1, 1)
+}
+
+// Drawing rounds off a sharp bend, so this goes by the street that the stroke leaves on the page.
+test "a bend that overlaps a street is joined to it, whichever came first" (
+  angle: Degrees,
+  along: Percent,
+  miss: Miss,
+) {
+  main_road = [turned(-200, 0, angle), turned(200, 0, angle)]
+  bend = [(-120, 120), (0, 0), (120, 120)].map(((x, y)) => turned(x + along - 50, y + miss, angle))
+  middle = Segment { from: main_road[0], to: main_road[1] }
+  overlaps = drawn([bend]).pieces.any(piece => middle.distance_to(piece.to) <= 10.5)
+  if overlaps { expect groups_in_each_order(main_road, bend) == (1, 1) }
+  if miss >= 14 { expect groups_in_each_order(main_road, bend) == (2, 2) }
+}
