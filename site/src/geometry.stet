@@ -24,9 +24,14 @@ pub fn Point.distance_to(self, other: Point) -> F64 {
   F64(across * across + down * down).sqrt()
 }
 
+// A segment of no length.
+pub fn Segment.dot(point: Point) -> Segment { Segment { from: point, to: point } }
+
 pub fn Segment.length(self) -> F64 { @from.distance_to(@to) }
 
 pub fn Segment.reversed(self) -> Segment { Segment { from: @to, to: @from } }
+
+pub fn Segment.ends_at(self, point: Point) -> Bool { @from == point or @to == point }
 
 // The point that's `share` of the way along, from 0 to 1.
 pub fn Segment.point_at(self, share: F64) -> Point {
@@ -66,6 +71,15 @@ pub fn Segment.is_boxed_with(self, other: Segment, margin: u8 = 0) -> Bool {
 // Whether the two have any point in common, even an end.
 pub fn Segment.touches(self, other: Segment) -> Bool {
   @is_boxed_with(other) and not @is_to_one_side_of(other) and not other.is_to_one_side_of(self)
+}
+
+// The least distance between the two.
+pub fn Segment.gap_to(self, other: Segment) -> F64 {
+  if @touches(other) { return 0.0 }
+  min(
+    min(@distance_to(other.from), @distance_to(other.to)),
+    min(other.distance_to(@from), other.distance_to(@to)),
+  )
 }
 
 // Where the two cross, to the nearest point. It's none if they miss, or are parallel.

@@ -31,3 +31,6 @@ expect segment(0, 0, 40, 20).crossing(segment(10, 0, 10, 90)) == at(10, 5)
 expect segment(0, 0, 40, 0).closest_to(at(10, 30)) == at(10, 0)
 expect segment(0, 0, 40, 0).distance_to(at(43, 4)) == 5.0
 expect Point.near(-5.0, 9000.0) == at(0, 800)
+expect segment(0, 0, 40, 0).gap_to(segment(10, 7, 10, 90)) == 7.0
+expect segment(10, 90, 10, 7).gap_to(segment(0, 0, 40, 0)) == 7.0
+expect segment(0, 20, 40, 20).gap_to(segment(10, 0, 10, 90)) == 0.0

@@ -1,8 +1,8 @@
 // The streets of a sketch, as short straight pieces that join wherever they share an end. Drawing
-// turns a wobbly stroke into such pieces. It makes a junction at each crossing, and leaves out
+// turns a wobbly stroke into such pieces. It makes a junction wherever streets meet, and leaves out
 // whatever goes over a street that's already there.
 import json { Json }
-import ./geometry { Point, Segment }
+import ./geometry { Point, Segment, segments_of }
 import ./stroke
 
 const piece_length = 16.0
@@ -11,8 +11,12 @@ const piece_length = 16.0
 // stroke would be on the piece that it had just laid.
 const street_reach = 12.0
 
-// A stroke that stops this close to a street was meant to meet it.
+// A dead end that's this close to a street was meant to meet it.
 const end_reach = 26.0
+
+// Streets that have a junction this close to where they meet don't need another. No search for
+// pieces goes farther than this.
+const junction_reach = 48
 
 // A stroke that stays on a street for more points than this is following it, and not crossing it.
 const longest_crossing = 3
@@ -33,20 +37,10 @@ fn is_forward(piece: Segment) -> Bool {
 pub fn Streets.new() -> Streets { Streets { pieces: Set() } }
 
 pub fn Streets.draw(edit self, line: [Point]) {
-  points = @with_ends_joined(stroke.evened(line, piece_length))
-  var pen: Point? = none, at = 0
-  while at < points.size {
-    run = @count_on_street(points[at..])
-    if run == 0 {
-      if pen is some(from) { @lay(from, points[at]) }
-      pen = points[at]
-    } else if not @is_crossing(pen, run, points.get(at + run)) {
-      if pen is some(from) { @lay(from, @junction_near(points[at])) }
-      pen = if at + run < points.size { @junction_near(points[at + run - 1]) } else { none }
-    }
-
-    at += max(run, 1)
-  }
+  points = stroke.evened(line, piece_length)
+  if points.is_empty() { return }
+  @lay_along(points)
+  @join_along(points)
 }
 
 // Rubs out every piece that comes within `radius` of the point.
@@ -54,11 +48,116 @@ pub fn Streets.erase(edit self, point: Point, radius: F64) {
   @pieces.retain(piece => piece.distance_to(point) > radius)
 }
 
+// Lays the parts of a stroke that aren't on a street already.
+fn Streets.lay_along(edit self, points: [Point]) {
+  var pen: Point? = none, at = 0
+  while at < points.size {
+    run = @count_on_street(points[at..])
+    after = points.get(at + run)
+    if run == 0 {
+      if pen is some(from) { @lay(from, points[at]) }
+      pen = points[at]
+    } else if not @is_crossing(pen, points[at..at + run], after) {
+      if pen is some(from) { @lay(from, @junction_near(points[at])) }
+      pen = if after is not none { @junction_near(points[at + run - 1]) } else { none }
+    }
+
+    at += max(run, 1)
+  }
+}
+
+// Joins each corner that a stroke passes to the streets that it meets. The stroke's own corners
+// are treated like the others, so it doesn't matter which street came first.
+fn Streets.join_along(edit self, points: [Point]) {
+  steps = segments_of(points)
+  for corner, count in @corners() {
+    passing = near(steps, corner, end_reach).first() else continue
+    nearby = @pieces_around(Segment.dot(corner))
+    is_dead_end = count == 1
+    var met = near(nearby, corner, if is_dead_end { end_reach } else { street_reach })
+    if is_dead_end {
+      // A stroke over an old street lays nothing, but can close a gap by passing or stopping in it.
+      met += near(nearby, passing.closest_to(corner), street_reach)
+      for tip in [points[0], points[points.size - 1]] {
+        if tip.distance_to(corner) <= street_reach { met += near(nearby, tip, end_reach) }
+      }
+    }
+
+    @join(corner, met, nearby)
+  }
+}
+
+// Links a corner to each piece that it has `met`, unless they're joined close by.
+fn Streets.join(edit self, corner: Point, met: [Segment], nearby: [Segment]) {
+  if met.all(piece => piece.ends_at(corner)) { return }
+  dot = Segment.dot(corner)
+  var joined = joined_to([dot], nearby, dot, F64(junction_reach))
+  for piece in met {
+    // A piece that's gone was split by an earlier link, which joined it.
+    if joined.has(piece) or not @pieces.has(piece) { continue }
+    @link(corner, piece)
+    joined = joined_to([dot], @pieces_around(dot), dot, F64(junction_reach))
+  }
+}
+
+// Lays the shortest street from a corner to a piece.
+fn Streets.link(edit self, corner: Point, piece: Segment) {
+  @lay(corner, @split(piece, piece.closest_to(corner)))
+}
+
+// How many pieces end at each corner.
+fn Streets.corners(self) -> Map<Point, Int> {
+  var counts = Map<Point, Int>()
+  for piece in @pieces {
+    for end in [piece.from, piece.to] { counts.get_or_insert(end, 0) += 1 }
+  }
+
+  counts
+}
+
+// `start`, and the `nearby` pieces that it leads to by way of corners within `reach` of a line.
+fn joined_to(start: [Segment], nearby: [Segment], line: Segment, reach: F64) -> List<Segment> {
+  var joined: List<Segment> = start, at = 0
+  while at < joined.size {
+    for end in [joined[at].from, joined[at].to] {
+      if line.distance_to(end) <= reach {
+        joined += nearby.filter(piece => piece.ends_at(end) and not joined.has(piece))
+      }
+    }
+
+    at += 1
+  }
+
+  joined
+}
+
+// Every search starts here, so most pieces are ruled out by their x alone, as they all run forward.
+fn Streets.pieces_around(self, line: Segment) -> List<Segment> {
+  west = min(line.from.x, line.to.x) - junction_reach
+  east = max(line.from.x, line.to.x) + junction_reach
+  var found = List<Segment>()
+  for piece in @pieces {
+    if piece.to.x < west or piece.from.x > east { continue }
+    if piece.is_boxed_with(line, margin: junction_reach) { found.push(piece) }
+  }
+
+  found
+}
+
+fn Streets.pieces_near(self, point: Point, reach: F64) -> List<Segment> {
+  near(@pieces_around(Segment.dot(point)), point, reach)
+}
+
 fn Streets.piece_near(self, point: Point, reach: F64) -> Segment? {
-  spot = Segment { from: point, to: point }
-  nearby = @pieces.filter(piece => piece.is_boxed_with(spot, margin: 32)).into_list()
-  nearest = try nearby.min_by(piece => piece.distance_to(point))
-  if nearest.distance_to(point) <= reach { nearest } else { none }
+  @pieces_near(point, reach).first()
+}
+
+// The lines that come within `reach` of a point, from the nearest on.
+fn near(lines: [Segment], point: Point, reach: F64) -> List<Segment> {
+  dot = Segment.dot(point)
+  lines
+    .filter(it => it.is_boxed_with(dot, margin: junction_reach) and it.distance_to(point) <= reach)
+    .sorted_by(it => it.distance_to(point))
 }
 
 // How many of the points, from the first on, are on a street.
@@ -66,25 +165,15 @@ fn Streets.count_on_street(self, points: [Point]) -> Size {
   points.find_where(point => @piece_near(point, street_reach) is none) else points.size
 }
 
-// Whether a stroke that's on a street for `run` points is only going across it.
-fn Streets.is_crossing(self, before: Point?, run: Size, after: Point?) -> Bool {
+// Whether a stroke that's on a street for a `run` of points is only going across it, or past its
+// end. If so it's laid straight through, and that line must still meet the street.
+fn Streets.is_crossing(self, before: Point?, run: [Point], after: Point?) -> Bool {
   (some(from), some(to)) = (before, after) else return false
-  run <= longest_crossing and @pieces.any(piece => piece.crossing(Segment { from, to }) is not none)
-}
-
-fn Streets.with_ends_joined(self, points: [Point]) -> List<Point> {
-  @with_start_joined(@with_start_joined(points).reversed()).reversed()
-}
-
-// Carries a stroke's start on to a street that it just fails to reach.
-fn Streets.with_start_joined(self, points: [Point]) -> List<Point> {
-  start = points.first() else return []
-  has_met_one = points[..min(3, points.size)].any(it => @piece_near(it, street_reach) is not none)
-  if not has_met_one and @piece_near(start, end_reach) is some(piece) {
-    return [piece.closest_to(start)] + points
-  }
-
-  points
+  line = Segment { from, to }
+  run.size <= longest_crossing
+    and run
+      .filter_map(point => @piece_near(point, street_reach))
+      .all(piece => piece.gap_to(line) <= street_reach)
 }
 
 // Makes a junction on the street that a point is on.
