@@ -11,6 +11,10 @@ with test_tabs
 type Stroke = List<(Int, Int)>
 
 const my_street: Stroke = [(600, 400), (600, 200)]
+
+// A copy with a T junction that overlaps but isn't joined, as the page once saved them.
+const unjoined_copy: [u8] = embed "unjoined_copy.json"
+
 const cut_off = "No permitted route. No street joins it to the doorstep."
 
 fn open_and_draw(shop: Point, strokes: [Stroke], barriers: List<Barrier> = []) -> BrowserTab {
@@ -75,4 +79,59 @@ test "a junction across a barrier is closed until the barrier's age" {
     expect figure_at(tab, 8) == "0 m" and figure_at(tab, 9) == "520 m"
     tab.close()
   }
+}
+
+fn open_nicked(nick: (Int, Int), barriers: List<Barrier> = []) -> BrowserTab {
+  tab = open_and_draw(at(1000, 430), [[(600, 400), (1000, 400)]], barriers: barriers)
+  tab.click("Eraser")
+  drag_along(tab, [nick])
+  tab
+}
+
+// The first nick takes 16 m out of the street. The second takes 32 m, which is too far for the two
+// dead ends to join by themselves.
+const repairs: List<((Int, Int), Stroke)> = [
+  ((800, 414), [(760, 400), (840, 400)]),
+  ((808, 414), [(768, 400), (848, 400)]),
+]
+
+test "a nick stays open until it's drawn over, and drawing over it again changes nothing" {
+  for (nick, repair) in repairs {
+    tab = open_nicked(nick)
+    expect text_of(tab, ".reason") == cut_off and figure_at(tab, 6) == "0 m"
+    tab.reload()
+    expect text_of(tab, ".reason") == cut_off and figure_at(tab, 6) == "0 m"
+
+    tab.click("Street")
+    drag_along(tab, repair)
+    expect text_of(tab, ".reason") == "" and figure_at(tab, 6) == "400 m"
+    mended = tab.stored(:local, "family")
+    drag_along(tab, repair)
+    expect tab.stored(:local, "family") == mended
+    tab.click("Undo")
+    expect text_of(tab, ".reason") == cut_off and tab.is_disabled("Undo")
+    tab.close()
+  }
+}
+
+test "a break that's mended across a barrier is closed until the barrier's age" {
+  for (nick, repair) in repairs {
+    tab = open_nicked(nick, barriers: [road("The creek", at(800, 380), at(800, 420), 9)])
+    tab.click("Street")
+    drag_along(tab, repair)
+    expect figure_at(tab, 8) == "0 m" and figure_at(tab, 9) == "400 m"
+    tab.close()
+  }
+}
+
+test "an old copy opens with the figures that it had, and tracing round its corner joins it" {
+  tab = open_and_draw(at(0, 0), [])
+  tab.add_file("ours.json", "application/json", unjoined_copy)
+  tab.click("More")
+  tab.click("Open a copy…")
+  tab.type("File", "ours.json")
+  expect gray_streets(tab).contains("L900 206") and figure_at(tab, 9) == "200 m"
+
+  drag_along(tab, [(600, 400), (600, 198), (900, 206)])
+  expect figure_at(tab, 6) == "502 m" and figure_at(tab, 9) == "802 m"
 }
