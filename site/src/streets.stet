@@ -45,6 +45,9 @@ pub fn Streets.draw(edit self, line: [Point]) {
 
 // Rubs out every piece that comes within `radius` of the point.
 pub fn Streets.erase(edit self, point: Point, radius: F64) {
+  // It adds nothing, so it never makes a junction.
+  claim every piece in @pieces { (old @pieces).has(piece) }
+
   @pieces.retain(piece => piece.distance_to(point) > radius)
 }
 

@@ -136,3 +136,98 @@ test "a bend that overlaps a street is joined to it, whichever came first" (
   if overlaps { expect groups_in_each_order(main_road, bend) == (1, 1) }
   if miss >= 14 { expect groups_in_each_order(main_road, bend) == (2, 2) }
 }
+
+// Whether the streets lead from a stroke's start to its end without ever straying 40 from the pen.
+fn Streets.has_way_along(self, line: [Point]) -> Bool {
+  points = stroke.evened(line, 8.0)
+  var here = @pieces.filter(piece => piece.distance_to(line[0]) <= 14.0)
+  for pen in points {
+    close = @pieces.filter(piece => piece.distance_to(pen) <= 40.0)
+    here.retain_all(close)
+    loop {
+      ends = Set.of(here.keys().flat_map(piece => [piece.from, piece.to]))
+      further = close.filter(piece => ends.has(piece.from) or ends.has(piece.to))
+      if further.size == here.size { break }
+      here = further
+    }
+  }
+
+  here.any(piece => piece.distance_to(line[line.size - 1]) <= 14.0)
+}
+
+// Everything happens in one small square, so that strokes and rubbings often overlap.
+data Spot { across: Percent, down: Percent }
+type Gesture = draw(Spot, Spot) | rub(Spot) | nick(along: Percent) | retrace(from: Percent)
+
+fn Spot.point(self) -> Point { at(100 + 2 * @across, 100 + 2 * @down) }
+
+fn Streets.draw_and_check(edit self, from: Point, to: Point) {
+  @draw([from, to])
+  if from.distance_to(to) >= piece_length { expect @has_way_along([from, to]) }
+}
+
+test "after any stroke there's an unbroken way along it" (gestures: [Gesture; 10]) {
+  var latest = Segment { from: at(100, 200), to: at(300, 200) }
+  var streets = drawn([[latest.from, latest.to]])
+  for gesture in gestures {
+    match gesture {
+      :draw(from, to) => {
+        latest = Segment { from: from.point(), to: to.point() }
+        streets.draw_and_check(latest.from, latest.to)
+      }
+      :rub(spot) => streets.erase(spot.point(), 16.0)
+      :nick(along) => streets.erase(latest.point_at(F64(along) / 100.0), 12.0)
+      :retrace(from) => streets.draw_and_check(latest.point_at(F64(from) / 200.0), latest.to)
+    }
+  }
+}
+
+// It's a side of a block, so the two ends of a break are still joined by the long way round.
+test "drawing over the breaks in a street brings back just what was rubbed out" (
+  angle: Degrees,
+  nicks: [(Percent, Miss); 3],
+  start: Percent,
+  shakes: [Shake; 6],
+) {
+  corners = [(-200, 0), (200, 0), (200, 160), (-200, 160), (-200, 0)]
+  block =
+    drawn(segments_of(corners.map(((x, y)) => turned(x, y, angle))).map(it => [it.from, it.to]))
+  var streets = copy block
+  for (along, miss) in nicks { streets.erase(turned(along - 50, miss / 2, angle), 16.0) }
+
+  line = List.filled_by(6, i => turned((90 + start) * (2 * i - 5) / 5, shakes[i], angle))
+  streets.draw(line)
+  expect streets.has_way_along(line) and streets.length().is_near(block.length(), 5.0)
+
+  mended = copy streets
+  streets.draw(line)
+  expect streets == mended
+}
+
+test "a stroke from one street to the next joins them, however close they are" {
+  for y in 416..=460 {
+    var streets = drawn([high_street, [at(0, y), at(600, y)]])
+    before = streets.length()
+    streets.draw([at(300, 400), at(300, y)])
+    expect streets.has_way_along([at(300, 400), at(300, y)])
+    expect streets.length().is_near(before + F64(y - 400), 0.001)
+  }
+}
+
+test "tracing one street doesn't join it to another that runs close by" {
+  streets: List<List<Point>> = [high_street, [at(0, 420), at(600, 420)]]
+  wavering = List.filled_by(8, i => at(160 + 40 * i, 400 + 11 * (i % 2)))
+  expect drawn(streets + [wavering]) == drawn(streets)
+}
+
+test "a stroke over a scrap of street doesn't lay a second one beside it" (
+  angle: Degrees,
+  shake: Shake,
+) {
+  line = [turned(-200, 0, angle), turned(200, 0, angle)]
+  var streets = drawn([line])
+  whole = streets.length()
+  for x in [-40, 40] { streets.erase(turned(x, 0, angle), 24.0) }
+  streets.draw([turned(-150, shake, angle), turned(150, -shake, angle)])
+  expect streets.group_count() == 1 and streets.length().is_near(whole, 5.0)
+}
