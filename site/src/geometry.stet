@@ -82,6 +82,11 @@ pub fn Segment.gap_to(self, other: Segment) -> F64 {
   )
 }
 
+// Whether the two run within 25 degrees of parallel. The number is that angle's sine.
+pub fn Segment.is_alongside(self, other: Segment) -> Bool {
+  F64((other.side_of(@to) - other.side_of(@from)).abs()) < 0.42 * @length() * other.length()
+}
+
 // Where the two cross, to the nearest point. It's none if they miss, or are parallel.
 pub fn Segment.crossing(self, other: Segment) -> Point? {
   if not @touches(other) { return none }

@@ -34,3 +34,5 @@ expect Point.near(-5.0, 9000.0) == at(0, 800)
 expect segment(0, 0, 40, 0).gap_to(segment(10, 7, 10, 90)) == 7.0
 expect segment(10, 90, 10, 7).gap_to(segment(0, 0, 40, 0)) == 7.0
 expect segment(0, 20, 40, 20).gap_to(segment(10, 0, 10, 90)) == 0.0
+expect segment(0, 0, 40, 0).is_alongside(segment(90, 50, 50, 32))
+expect not segment(0, 0, 40, 0).is_alongside(segment(90, 50, 50, 30))

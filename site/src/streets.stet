@@ -1,6 +1,6 @@
 // The streets of a sketch, as short straight pieces that join wherever they share an end. Drawing
-// turns a wobbly stroke into such pieces. It makes a junction wherever streets meet, and leaves out
-// whatever goes over a street that's already there.
+// turns a wobbly stroke into such pieces. It makes a junction wherever streets meet, and where it
+// goes over streets that are already there, it adds only what's missing between them.
 import json { Json }
 import ./geometry { Point, Segment, segments_of }
 import ./stroke
@@ -40,6 +40,7 @@ pub fn Streets.draw(edit self, line: [Point]) {
   points = stroke.evened(line, piece_length)
   if points.is_empty() { return }
   @lay_along(points)
+  @mend_along(points)
   @join_along(points)
 }
 
@@ -61,12 +62,38 @@ fn Streets.lay_along(edit self, points: [Point]) {
       if pen is some(from) { @lay(from, points[at]) }
       pen = points[at]
     } else if not @is_crossing(pen, points[at..at + run], after) {
-      if pen is some(from) { @lay(from, @junction_near(points[at])) }
-      pen = if after is not none { @junction_near(points[at + run - 1]) } else { none }
+      if pen is some(from) { @lay(from, @junction_near(points[at], from)) }
+      pen = if after is some(to) { @junction_near(points[at + run - 1], to) } else { none }
     }
 
     at += max(run, 1)
   }
+}
+
+// Follows a stroke along the streets that are under it, and bridges each break in them. `way` has
+// every piece that the pen could be on, so that wavering between two streets doesn't join them.
+fn Streets.mend_along(edit self, points: [Point]) {
+  var way = @pieces_near(points[0], street_reach)
+  for step in segments_of(points) {
+    nearby = @pieces_around(step)
+    behind = joined_to(way, nearby, step, end_reach)
+    way = near(behind, step.to, street_reach)
+    if way.is_empty() and near(nearby, step.to, end_reach).first() is some(next) {
+      if not behind.has(next) {
+        @bridge(behind, joined_to([next], nearby, step, end_reach), step.to)
+      }
+
+      way = [@piece_near(step.to, end_reach) else next]
+    }
+  }
+}
+
+// Joins two sets of pieces across the narrowest gap between them that's near a point.
+fn Streets.bridge(edit self, behind: [Segment], ahead: [Segment], point: Point) {
+  (_, brink) = closest(behind, point) else return
+  (far_piece, landing) = closest(ahead, brink) else return
+  (near_piece, start) = closest(behind, landing) else return
+  @link(@split(near_piece, start), far_piece)
 }
 
 // Joins each corner that a stroke passes to the streets that it meets. The stroke's own corners
@@ -163,6 +190,12 @@ fn near(lines: [Segment], point: Point, reach: F64) -> List<Segment> {
     .sorted_by(it => it.distance_to(point))
 }
 
+// The piece that's closest to a point, and the place on it that is.
+fn closest(pieces: [Segment], point: Point) -> (Segment, Point)? {
+  piece = try pieces.min_by(it => it.distance_to(point))
+  (piece, piece.closest_to(point))
+}
+
 // How many of the points, from the first on, are on a street.
 fn Streets.count_on_street(self, points: [Point]) -> Size {
   points.find_where(point => @piece_near(point, street_reach) is none) else points.size
@@ -176,12 +209,15 @@ fn Streets.is_crossing(self, before: Point?, run: [Point], after: Point?) -> Boo
   run.size <= longest_crossing
     and run
       .filter_map(point => @piece_near(point, street_reach))
-      .all(piece => piece.gap_to(line) <= street_reach)
+      .all(piece => piece.gap_to(line) <= street_reach and not piece.is_alongside(line))
 }
 
-// Makes a junction on the street that a point is on.
-fn Streets.junction_near(edit self, point: Point) -> Point {
+// Makes a junction on the street that a point is on, for a line to `outside`. If that lies beyond
+// the street's dead end, the line starts from there, and so doesn't overlap the street.
+fn Streets.junction_near(edit self, point: Point, outside: Point) -> Point {
   piece = @piece_near(point, end_reach) else return point
+  end = piece.closest_to(outside)
+  if piece.ends_at(end) and @pieces.count(it => it.ends_at(end)) == 1 { return end }
   @split(piece, piece.closest_to(point))
 }
 
