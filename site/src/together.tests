@@ -1,4 +1,4 @@
-import test_tabs { BrowserTab, css, role, wait }
+import test_tabs { BrowserTab, css, open_tab, role, wait }
 import ./family { Family }
 import ./helpers { ana_and_ben }
 import ./page_helpers { has_style, open_with, span_of, text_of }
@@ -101,4 +101,18 @@ test "a world that's only just larger isn't called a multiple of the other" {
   tab = open_together(saved)
   tab.type("Age", "5")
   expect text_of(tab, ".verdict") == "At 5, Ana's world was a little larger than Ben's."
+}
+
+test "on a first visit it opens at the oldest shared age, and later it keeps the age" {
+  tab = open_tab("/")
+  expect tab.is_visible("Pause")
+  tab.click(role(:tab, "Together"))
+  expect text_of(tab, ".verdict") == "At 11, Mom's world was 3.3 times the size of Theo's."
+  expect span_of(tab, ".world.parent .line") is not none
+  expect span_of(tab, ".world.child .line") is not none
+
+  tab.click(role(:tab, "Mom"))
+  tab.type("Age", "7")
+  tab.click(role(:tab, "Together"))
+  expect tab.value("Age") == "7" and text_of(tab, ".verdict").starts_with("At 7,")
 }
