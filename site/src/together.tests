@@ -2,6 +2,7 @@ import test_tabs { BrowserTab, css, open_tab, role, wait }
 import ./family { Family }
 import ./helpers { ana_and_ben }
 import ./page_helpers { has_style, open_with, span_of, text_of }
+import ./sketch { Age }
 
 with test_tabs
 
@@ -115,4 +116,29 @@ test "on a first visit it opens at the oldest shared age, and later it keeps the
   tab.type("Age", "7")
   tab.click(role(:tab, "Together"))
   expect tab.value("Age") == "7" and text_of(tab, ".verdict").starts_with("At 7,")
+}
+
+type Tenths = Int where 0 <= it <= 30
+
+test "it opens at the oldest shared age if the birthdays were playing, and otherwise keeps the age" (
+  parent_age: Age,
+  child_age: Age,
+  is_from_child: Bool,
+  played: Tenths,
+  is_paused: Bool,
+) {
+  var saved = ana_and_ben()
+  (saved.parent.age_now, saved.child.age_now) = (parent_age, child_age)
+  tab = open_with(saved)
+  tab.set_frame_rate(4)
+  if is_from_child { tab.click(role(:tab, "Ben")) }
+  tab.click("Play")
+  wait(100ms * played)
+  if is_paused and tab.is_visible("Pause") { tab.click("Pause") }
+  shown = tab.value("Age").to_int() else panic("the slider has an age")
+  oldest = min(parent_age, child_age)
+  expected = if tab.is_visible("Pause") { oldest } else { min(shown, oldest) }
+
+  tab.click(role(:tab, "Together"))
+  expect text_of(tab, ".verdict").starts_with("At {expected},") and tab.is_visible("Play")
 }
