@@ -57,7 +57,7 @@ fn small_town() -> Sketch {
       place("Foxglove Woods", :woods, 13, 1100, 148),
       place("The quarry", :other, 14, 1136, 652),
     ],
-    bicycle: Bicycle { age: 9, range_meters: 1500 },
+    bicycle: Bicycle { age: 9, range_meters: 1430 },
   }
 }
 

@@ -6,3 +6,7 @@ test "the example's streets all join up, and only the skate park is flagged" {
   expect town.visits.all(visit => visit is :reached(_))
   expect suburb.visits.map(visit => visit is :reached(_)) == [true, true, true, true, false]
 }
+
+test "Mom's way to the swimming hole is over the nearest bridge" {
+  expect Atlas.of(mom_and_theo.parent).visits[6] is :reached(130_000..=140_000)
+}
