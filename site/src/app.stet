@@ -91,9 +91,15 @@ view Screens() {
 }
 
 fn show(screen: Screen) {
-  clock.stop()
   match screen {
     :person(who) => album.show(who)
-    :together => album.show_together()
+    :together => {
+      album.show_together()
+
+      // Nobody chose the age that's playing, and it may be too young to have anything to compare.
+      if clock.is_playing { clock.go_to(album.last_birthday) }
+    }
   }
+
+  clock.stop()
 }

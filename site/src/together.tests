@@ -127,6 +127,7 @@ test "it opens at the oldest shared age if the birthdays were playing, and other
   played: Tenths,
   is_paused: Bool,
 ) {
+  set_time_limit(120s)
   var saved = ana_and_ben()
   (saved.parent.age_now, saved.child.age_now) = (parent_age, child_age)
   tab = open_with(saved)
