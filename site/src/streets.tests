@@ -231,3 +231,26 @@ test "a stroke over a scrap of street doesn't lay a second one beside it" (
   streets.draw([turned(-150, shake, angle), turned(150, -shake, angle)])
   expect streets.group_count() == 1 and streets.length().is_near(whole, 5.0)
 }
+
+test "a stroke over an old street closes a gap once the pen comes within 26" {
+  side: List<Point> = [at(300, 200), at(300, 370)]
+  for (line, groups) in [
+    ([at(200, 400), at(400, 400)], 2),
+    ([at(200, 394), at(400, 394)], 1),
+    ([at(300, 250), at(300, 370)], 2),
+    ([at(300, 250), at(300, 376)], 1),
+  ] {
+    expect drawn([high_street, side, line]).group_count() == groups
+  }
+}
+
+test "a stroke that stops just short of itself closes the loop" {
+  var streets = drawn([[at(100, 100), at(400, 100), at(400, 300), at(200, 300), at(200, 120)]])
+  streets.erase(at(400, 200), 10.0)
+  expect streets.group_count() == 1
+}
+
+test "a street that ends close to the one that it leaves isn't joined to it twice" {
+  streets = drawn([high_street, [at(308, 400), at(328, 420)]])
+  expect streets.length().is_near(428.3, 0.1)
+}
