@@ -14,6 +14,9 @@ const street_reach = 12.0
 // A dead end that's this close to a street was meant to meet it.
 const end_reach = 26.0
 
+// A break is bridged at its narrowest only if that's this close to the stroke.
+const bridge_reach = 16.0
+
 // Streets that have a junction this close to where they meet don't need another. No search for
 // pieces goes farther than this.
 const junction_reach = 48
@@ -80,7 +83,7 @@ fn Streets.mend_along(edit self, points: [Point]) {
     way = near(behind, step.to, street_reach)
     if way.is_empty() and near(nearby, step.to, end_reach).first() is some(next) {
       if not behind.has(next) {
-        @bridge(behind, joined_to([next], nearby, step, end_reach), step.to)
+        @bridge(behind, joined_to([next], nearby, step, end_reach), step)
       }
 
       way = [@piece_near(step.to, end_reach) else next]
@@ -88,12 +91,19 @@ fn Streets.mend_along(edit self, points: [Point]) {
   }
 }
 
-// Joins two sets of pieces across the narrowest gap between them that's near a point.
-fn Streets.bridge(edit self, behind: [Segment], ahead: [Segment], point: Point) {
-  (_, brink) = closest(behind, point) else return
-  (far_piece, landing) = closest(ahead, brink) else return
-  (near_piece, start) = closest(behind, landing) else return
-  @link(@split(near_piece, start), far_piece)
+// Joins two sets of pieces across the narrowest gap between them, if that's beside a step of the
+// stroke, and otherwise where the pen is. A bridge that's farther off would leave the break there
+// for the next stroke to bridge again.
+fn Streets.bridge(edit self, behind: [Segment], ahead: [Segment], step: Segment) {
+  brink = closest(behind, step.to) else return
+  landing = closest(ahead, brink.point) else return
+  start = closest(behind, landing.point) else return
+  end = landing.piece.closest_to(start.point)
+  if step.distance_to(start.point) <= bridge_reach and step.distance_to(end) <= bridge_reach {
+    @lay(@split(start.piece, start.point), @split(landing.piece, end))
+  } else if closest(ahead, step.to) is some(beyond) {
+    @lay(@split(brink.piece, brink.point), @split(beyond.piece, beyond.point))
+  }
 }
 
 // Joins each corner that a stroke passes to the streets that it meets. The stroke's own corners
@@ -190,10 +200,13 @@ fn near(lines: [Segment], point: Point, reach: F64) -> List<Segment> {
     .sorted_by(it => it.distance_to(point))
 }
 
+// A point on a piece.
+data Foothold { piece: Segment, point: Point }
+
 // The piece that's closest to a point, and the place on it that is.
-fn closest(pieces: [Segment], point: Point) -> (Segment, Point)? {
+fn closest(pieces: [Segment], point: Point) -> Foothold? {
   piece = try pieces.min_by(it => it.distance_to(point))
-  (piece, piece.closest_to(point))
+  Foothold { piece, point: piece.closest_to(point) }
 }
 
 // How many of the points, from the first on, are on a street.

@@ -254,3 +254,26 @@ test "a street that ends close to the one that it leaves isn't joined to it twic
   streets = drawn([high_street, [at(308, 400), at(328, 420)]])
   expect streets.length().is_near(428.3, 0.1)
 }
+
+// Drawing the last of these strokes again, from either end, has to change nothing.
+fn expect_counted_once(lines: [List<Point>]) {
+  (once, line) = (drawn(lines), lines[lines.size - 1])
+  expect drawn(lines + [line]) == once
+  expect drawn(lines + [line.reversed()]) == once
+}
+
+test "a stroke across a fork is bridged where it goes, and not again" {
+  expect_counted_once([
+    [at(104, 189), at(260, 148)],
+    [at(293, 277), at(107, 154)],
+    [at(200, 215), at(161, 111)],
+  ])
+  expect_counted_once([
+    [at(184, 117), at(174, 142)],
+    [at(221, 229), at(263, 150)],
+    [at(131, 197), at(178, 114)],
+    [at(292, 238), at(186, 256)],
+    [at(232, 168), at(133, 289)],
+    [at(199, 226), at(233, 279)],
+  ])
+}
