@@ -11,6 +11,10 @@ const piece_length = 16.0
 // stroke would be on the piece that it had just laid.
 const street_reach = 12.0
 
+// A stroke that's this close to streets all the way is a tracing. A junction is rounded to the
+// grid, and can bend a street just out of `street_reach` of the very stroke that made it.
+const tracing_reach = 14.0
+
 // A dead end that's this close to a street was meant to meet it.
 const end_reach = 26.0
 
@@ -42,7 +46,7 @@ pub fn Streets.new() -> Streets { Streets { pieces: Set() } }
 pub fn Streets.draw(edit self, line: [Point]) {
   points = stroke.evened(line, piece_length)
   if points.is_empty() { return }
-  @lay_along(points)
+  if points.any(point => @piece_near(point, tracing_reach) is none) { @lay_along(points) }
   @mend_along(points)
   @join_along(points)
 }
@@ -77,6 +81,7 @@ fn Streets.lay_along(edit self, points: [Point]) {
 // every piece that the pen could be on, so that wavering between two streets doesn't join them.
 fn Streets.mend_along(edit self, points: [Point]) {
   var way = @pieces_near(points[0], street_reach)
+  if way.is_empty() { way = @pieces_near(points[0], tracing_reach) }
   for step in segments_of(points) {
     nearby = @pieces_around(step)
     behind = joined_to(way, nearby, step, end_reach)

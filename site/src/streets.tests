@@ -277,3 +277,25 @@ test "a stroke across a fork is bridged where it goes, and not again" {
     [at(199, 226), at(233, 279)],
   ])
 }
+
+// The last stroke starts 12 from the first street, until its own junction bends that away.
+test "a stroke that's only just on a street isn't laid beside it the second time" {
+  expect_counted_once([
+    [at(256, 121), at(125, 195)],
+    [at(141, 203), at(260, 250)],
+    [at(196, 112), at(204, 294)],
+    [at(205, 155), at(278, 191)],
+    [at(205, 218), at(113, 284)],
+    [at(149, 168), at(184, 218)],
+  ])
+}
+
+test "a stroke that keeps within 14 of a street is a tracing, and one that's farther is new" {
+  expect drawn([high_street, [at(150, 414), at(450, 414)]]) == drawn([high_street])
+  expect drawn([high_street, [at(150, 415), at(450, 415)]]).length() >= 700.0
+}
+
+test "a stroke that stops 13 short of a street at each end still joins them" {
+  streets = drawn([high_street, [at(0, 445), at(600, 445)], [at(300, 413), at(300, 432)]])
+  expect streets.group_count() == 1 and streets.length() == 1045.0
+}
