@@ -2,7 +2,7 @@
 // turns a wobbly stroke into such pieces. It makes a junction wherever streets meet, and where it
 // goes over streets that are already there, it adds only what's missing between them.
 import json { Json }
-import ./geometry { Point, Segment, segments_of }
+import ./geometry { Point, Segment, segments_of, sheet_height, sheet_width }
 import ./stroke
 
 const piece_length = 16.0
@@ -31,6 +31,12 @@ const longest_crossing = 3
 // A junction this close to the end of a piece is moved there, to save making a sliver.
 const sliver_length = 3.0
 
+// This has to be more than `end_reach`.
+const square_size = 32
+
+// Nearly every stroke needs one pass, and another to show that it's done.
+const most_passes = 20
+
 pub type Streets { pub readonly pieces: Set<Segment> }
   // A set has each piece once, and this keeps it from having one both ways round.
   claim every piece in @pieces { is_forward(piece) }
@@ -43,12 +49,29 @@ fn is_forward(piece: Segment) -> Bool {
 
 pub fn Streets.new() -> Streets { Streets { pieces: Set() } }
 
+// What one pass adds can give the next something to mend or join, so it goes over the stroke until
+// that changes nothing.
 pub fn Streets.draw(edit self, line: [Point]) {
+  // Drawing the same stroke again would add nothing.
+  claim after_pass(self, stroke.evened(line, piece_length)) == self
+
   points = stroke.evened(line, piece_length)
-  if points.is_empty() { return }
-  if points.any(point => @piece_near(point, tracing_reach) is none) { @lay_along(points) }
-  @mend_along(points)
-  @join_along(points)
+  for _ in 0..most_passes {
+    next = after_pass(self, points)
+    if next == self { return }
+    self = next
+  }
+
+  panic("a stroke settles in a few passes")
+}
+
+fn after_pass(streets: Streets, points: [Point]) -> Streets {
+  var next = copy streets
+  if points.is_empty() { return next }
+  if points.any(point => next.piece_near(point, tracing_reach) is none) { next.lay_along(points) }
+  next.mend_along(points)
+  next.join_along(points)
+  next
 }
 
 // Rubs out every piece that comes within `radius` of the point.
@@ -115,7 +138,7 @@ fn Streets.bridge(edit self, behind: [Segment], ahead: [Segment], step: Segment)
 // are treated like the others, so it doesn't matter which street came first.
 fn Streets.join_along(edit self, points: [Point]) {
   steps = segments_of(points)
-  for corner, count in @corners() {
+  for corner, count in @corners_around(steps) {
     passing = near(steps, corner, end_reach).first() else continue
     nearby = @pieces_around(Segment.dot(corner))
     is_dead_end = count == 1
@@ -150,14 +173,33 @@ fn Streets.link(edit self, corner: Point, piece: Segment) {
   @lay(corner, @split(piece, piece.closest_to(corner)))
 }
 
-// How many pieces end at each corner.
-fn Streets.corners(self) -> Map<Point, Int> {
+// How many pieces end at each corner that may be within `end_reach` of a step. The sheet is cut
+// into squares, so that most corners are ruled out at a glance.
+fn Streets.corners_around(self, steps: [Segment]) -> Map<Point, Int> {
+  var is_passed = [[false; sheet_height / square_size + 1]; sheet_width / square_size + 1]
+  for step in steps {
+    for column in squares_around(step.from.x, step.to.x, sheet_width) {
+      for row in squares_around(step.from.y, step.to.y, sheet_height) {
+        is_passed[column][row] = true
+      }
+    }
+  }
+
   var counts = Map<Point, Int>()
   for piece in @pieces {
-    for end in [piece.from, piece.to] { counts.get_or_insert(end, 0) += 1 }
+    for end in [piece.from, piece.to] {
+      if is_passed[end.x / square_size][end.y / square_size] { counts.get_or_insert(end, 0) += 1 }
+    }
   }
 
   counts
+}
+
+// The rows or columns of squares from one coordinate to another, and one more on each side.
+fn squares_around(from: Int, to: Int, edge: Int) -> List<Int> {
+  first = max(min(from, to) / square_size - 1, 0)
+  last = min(max(from, to) / square_size + 1, edge / square_size)
+  List.filled_by(last - first + 1, i => first + i)
 }
 
 // `start`, and the `nearby` pieces that it leads to by way of corners within `reach` of a line.
@@ -252,7 +294,7 @@ fn Streets.split(edit self, piece: Segment, point: Point) -> Point {
 // Lays a street between two points, with a junction at each street that it crosses.
 fn Streets.lay(edit self, from: Point, to: Point) {
   line = Segment { from, to }
-  crossings = @pieces.filter_map(piece => (piece, try piece.crossing(line)))
+  crossings = @pieces_around(line).filter_map(piece => (piece, try piece.crossing(line)))
   var pen = from
   for (piece, point) in crossings.sorted_by(((_, point)) => from.distance_to(point)) {
     junction = @split(piece, point)

@@ -74,11 +74,11 @@ test "two long strokes that touch are always joined" (a: Segment, b: Segment) {
   }
 }
 
-test "one stroke is one group, and drawing it again adds next to nothing" (corners: [Point; 4]) {
+test "one stroke is one group, and drawing it again adds nothing" (corners: [Point; 4]) {
   line: List<Point> = corners.map(it => it)
   once = drawn([line])
   expect once.group_count() <= 1
-  expect drawn([line, line]).length() <= once.length() + 3.0 * piece_length
+  expect drawn([line, line]) == once
 }
 
 type Percent = Int where 0 <= it <= 100
@@ -298,4 +298,26 @@ test "a stroke that keeps within 14 of a street is a tracing, and one that's far
 test "a stroke that stops 13 short of a street at each end still joins them" {
   streets = drawn([high_street, [at(0, 445), at(600, 445)], [at(300, 413), at(300, 432)]])
   expect streets.group_count() == 1 and streets.length() == 1045.0
+}
+
+test "a stroke that took two passes to settle adds nothing when it's drawn again" {
+  expect_counted_once([
+    [at(165, 202), at(196, 141), at(122, 181), at(203, 137)],
+    [at(156, 119), at(126, 193), at(196, 154), at(120, 134)],
+  ])
+  expect_counted_once([
+    [at(137, 212), at(204, 116), at(219, 148), at(114, 149)],
+    [at(217, 143), at(198, 153), at(133, 146), at(179, 176)],
+  ])
+}
+
+test "on a crowded sheet, drawing any stroke again adds nothing" (strokes: [[Spot; 4]; 6]) {
+  var streets = Streets()
+  for spots in strokes {
+    line = spots.map(spot => spot.point())
+    streets.draw(line)
+    once = copy streets
+    streets.draw(line)
+    expect streets == once
+  }
 }
