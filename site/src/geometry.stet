@@ -2,6 +2,8 @@
 // touches a barrier has an exact answer.
 import json { Json }
 
+part proofs/geometry
+
 pub const sheet_width = 1200
 pub const sheet_height = 800
 
@@ -103,32 +105,37 @@ pub fn segments_of(line: [Point]) -> List<Segment> {
   List.filled_by(max(line.size - 1, 0), i => Segment { from: line[i], to: line[i + 1] })
 }
 
-// No crossing is ever missed. If the spot that's i nths of the way along one segment is also j nths
-// of the way along another, then `touches` says so.
-pub proof fn a_shared_spot_is_a_touch(a: Segment, b: Segment, i: Int, j: Int, n: Int) {
-  require n > 0 and 0 <= i <= n and 0 <= j <= n
-  require a.from.x * (n - i) + a.to.x * i == b.from.x * (n - j) + b.to.x * j
-  require a.from.y * (n - i) + a.to.y * i == b.from.y * (n - j) + b.to.y * j
-  claim a.touches(b)
-
-  ends_straddle(a, b, i, j, n)
-  ends_straddle(b, a, j, i, n)
+// The spot that's i nths of the way along one segment is also j nths of the way along the other.
+pub spec fn meet_at(a: Segment, b: Segment, i: Int, j: Int, n: Int) -> Bool {
+  n > 0
+    and 0 <= i <= n
+    and 0 <= j <= n
+    and a.from.x * (n - i) + a.to.x * i == b.from.x * (n - j) + b.to.x * j
+    and a.from.y * (n - i) + a.to.y * i == b.from.y * (n - j) + b.to.y * j
 }
 
-// The shared spot is on b's line, and its side of that line is a blend of the sides of a's ends.
-proof fn ends_straddle(a: Segment, b: Segment, i: Int, j: Int, n: Int) {
-  require n > 0 and 0 <= i <= n and 0 <= j <= n
-  require a.from.x * (n - i) + a.to.x * i == b.from.x * (n - j) + b.to.x * j
-  require a.from.y * (n - i) + a.to.y * i == b.from.y * (n - j) + b.to.y * j
-  claim not a.is_to_one_side_of(b)
-
-  prove b.side_of(a.from) * (n - i) + b.side_of(a.to) * i == 0
-
-  a_blend_keeps_its_sign(b.side_of(a.from), b.side_of(a.to), i, n)
+// Where two segments with whole ends meet at all, they meet at some fraction of each.
+pub spec fn meet(a: Segment, b: Segment) -> Bool {
+  any i: Int {
+    any j: Int {
+      any n: Int { meet_at(a, b, i, j, n) }
+    }
+  }
 }
 
-proof fn a_blend_keeps_its_sign(start: Int, end: Int, i: Int, n: Int) {
-  require n > 0 and 0 <= i <= n
-  claim if start > 0 and end > 0 { start * (n - i) + end * i > 0 }
-  claim if start < 0 and end < 0 { start * (n - i) + end * i < 0 }
+// No crossing is ever missed, and there's never a false alarm.
+pub proof fn a_touch_is_a_shared_spot(a: Segment, b: Segment) {
+  claim a.touches(b) == meet(a, b)
+
+  prove every i: Int {
+    every j: Int {
+      every n: Int {
+        if meet_at(a, b, i, j, n) { a.touches(b) }
+      }
+    }
+  } by {
+    no_spot_is_missed(a, b, i, j, n)
+  }
+
+  if a.touches(b) { find_the_spot(a, b) }
 }
