@@ -22,9 +22,15 @@ pub fn Point.near(x: F64, y: F64) -> Point {
 }
 
 pub fn Point.distance_to(self, other: Point) -> F64 {
+  // It's Pythagoras's answer, but for the rounding of a float.
+  claim 0.0 <= result <= 1443.0
+  claim (result * result - F64(squared(other.x - @x, other.y - @y))).abs() <= 1e-8
+
   (across, down) = (other.x - @x, other.y - @y)
   F64(across * across + down * down).sqrt()
 }
+
+pub spec fn squared(across: Int, down: Int) -> Int { across * across + down * down }
 
 // A segment of no length.
 pub fn Segment.dot(point: Point) -> Segment { Segment { from: point, to: point } }
@@ -138,4 +144,43 @@ pub proof fn a_touch_is_a_shared_spot(a: Segment, b: Segment) {
   }
 
   if a.touches(b) { find_the_spot(a, b) }
+}
+
+// The spot that's i nths of the way along the segment is within `reach` of the point.
+pub spec fn is_spot_within(segment: Segment, i: Int, n: Int, point: Point, reach: Int) -> Bool {
+  across = segment.from.x * (n - i) + segment.to.x * i - point.x * n
+  down = segment.from.y * (n - i) + segment.to.y * i - point.y * n
+  n > 0 and 0 <= i <= n and squared(across, down) <= squared(reach * n, 0)
+}
+
+pub spec fn passes_within(segment: Segment, point: Point, reach: Int) -> Bool {
+  any i: Int {
+    any n: Int { is_spot_within(segment, i, n, point, reach) }
+  }
+}
+
+// A segment's distance from a point is right to within one unit of the sheet.
+pub proof fn distance_is_true(segment: Segment, point: Point, reach: Int) {
+  require 0 <= reach <= 1500
+  claim if segment.distance_to(point) <= F64(reach) { passes_within(segment, point, reach + 1) }
+  claim if passes_within(segment, point, reach) { segment.distance_to(point) <= F64(reach + 1) }
+
+  (i, n, closest) = (nearest_step(segment, point), steps_in(segment), segment.closest_to(point))
+  closest_is_rounded(segment, point)
+  distance_in_squares(closest, point, reach)
+  distance_in_squares(closest, point, reach + 1)
+  if segment.distance_to(point) <= F64(reach) {
+    spot_is_near(segment, i, n, closest, point, reach)
+    name_the_near_spot(segment, i, n, point, reach + 1)
+  }
+
+  prove every j: Int {
+    every m: Int {
+      if is_spot_within(segment, j, m, point, reach) { is_spot_within(segment, i, n, point, reach) }
+    }
+  } by {
+    no_spot_is_nearer(segment, j, m, point, reach)
+  }
+
+  if passes_within(segment, point, reach) { rounded_is_near(segment, i, n, closest, point, reach) }
 }

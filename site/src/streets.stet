@@ -2,7 +2,7 @@
 // turns a wobbly stroke into such pieces. It makes a junction wherever streets meet, and where it
 // goes over streets that are already there, it adds only what's missing between them.
 import json { Json }
-import ./geometry { Point, Segment, segments_of, sheet_height, sheet_width }
+import ./geometry { Point, Segment, passes_within, segments_of, sheet_height, sheet_width }
 import ./stroke
 
 const piece_length = 16.0
@@ -78,6 +78,23 @@ fn after_pass(streets: Streets, points: [Point]) -> Streets {
 pub fn Streets.erase(edit self, point: Point, radius: F64) {
   // It adds nothing, so it never makes a junction.
   claim every piece in @pieces { (old @pieces).has(piece) }
+
+  // It takes the pieces that are in its reach, and no others.
+  claim every piece in old @pieces { @pieces.has(piece) == (piece.distance_to(point) > radius) }
+
+  // Measured exactly, it takes all that's a unit inside its reach, and nothing that's a unit
+  // outside.
+  claim every piece in old @pieces {
+    every reach in 0..=sheet_width {
+      if @pieces.has(piece) {
+        if radius >= F64(reach + 1) { not passes_within(piece, point, reach) }
+      } else {
+        if radius <= F64(reach) { passes_within(piece, point, reach + 1) }
+      }
+    }
+  } by {
+    geometry.distance_is_true(piece, point, reach)
+  }
 
   @pieces.retain(piece => piece.distance_to(point) > radius)
 }

@@ -1,3 +1,4 @@
+import ./geometry { Y }
 import ./helpers { at, drawn }
 
 fn Streets.length(self) -> F64 { @pieces.keys().sum(piece => piece.length()) }
@@ -319,5 +320,14 @@ test "on a crowded sheet, drawing any stroke again adds nothing" (strokes: [[Spo
     once = copy streets
     streets.draw(line)
     expect streets == once
+  }
+}
+
+test "the eraser takes the pieces that it reaches, and leaves the rest" {
+  whole = drawn([high_street])
+  for (y, starts) in [(400, [276, 292, 308]), (416, [292]), (417, [])] {
+    var streets = copy whole
+    streets.erase(at(300, Y(y)), 16.0)
+    expect whole.pieces.difference(streets.pieces).map(piece => Int(piece.from.x)) == starts
   }
 }
