@@ -40,11 +40,26 @@ const most_passes = 20
 pub type Streets { pub readonly pieces: Set<Segment> }
   // A set has each piece once, and this keeps it from having one both ways round.
   claim every piece in @pieces { is_forward(piece) }
+  // Only the eraser ever parts two corners that were joined.
+  claim every method except [erase] { keeps_joined(old self, self) }
 
 pub Streets is Json
 
 fn is_forward(piece: Segment) -> Bool {
   piece.from.x < piece.to.x or (piece.from.x == piece.to.x and piece.from.y < piece.to.y)
+}
+
+// No piece leads from one of these points to a point that isn't among them.
+spec fn is_island(streets: Streets, points: Set<Point>) -> Bool {
+  every piece in streets.pieces { points.has(piece.from) == points.has(piece.to) }
+}
+
+// Two corners are joined just when no island has one without the other. So if every island was one
+// before, then all that was joined still is.
+spec fn keeps_joined(before: Streets, after: Streets) -> Bool {
+  every points: Set<Point> {
+    if is_island(after, points) { is_island(before, points) }
+  }
 }
 
 pub fn Streets.new() -> Streets { Streets { pieces: Set() } }
@@ -66,6 +81,8 @@ pub fn Streets.draw(edit self, line: [Point]) {
 }
 
 fn after_pass(streets: Streets, points: [Point]) -> Streets {
+  claim keeps_joined(streets, result)
+
   var next = copy streets
   if points.is_empty() { return next }
   if points.any(point => next.piece_near(point, tracing_reach) is none) { next.lay_along(points) }

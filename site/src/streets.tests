@@ -3,8 +3,10 @@ import ./helpers { at, drawn }
 
 fn Streets.length(self) -> F64 { @pieces.keys().sum(piece => piece.length()) }
 
-// How many separate groups of streets there are.
-fn Streets.group_count(self) -> Int {
+fn Streets.group_count(self) -> Int { @groups().size }
+
+// The corners of each separate group of streets.
+fn Streets.groups(self) -> List<Set<Point>> {
   var groups = List<Set<Point>>()
   for piece in @pieces {
     var joined = Set.of([piece.from, piece.to])
@@ -16,7 +18,7 @@ fn Streets.group_count(self) -> Int {
     groups.push(joined)
   }
 
-  groups.size
+  groups
 }
 
 const high_street: List<Point> = [at(100, 400), at(500, 400)]
@@ -163,11 +165,16 @@ type Gesture = draw(Spot, Spot) | rub(Spot) | nick(along: Percent) | retrace(fro
 fn Spot.point(self) -> Point { at(100 + 2 * @across, 100 + 2 * @down) }
 
 fn Streets.draw_and_check(edit self, from: Point, to: Point) {
+  before = @groups()
   @draw([from, to])
+  after = @groups()
+  expect before.all(group => after.any(it => it.has_all(group)))
   if from.distance_to(to) >= piece_length { expect @has_way_along([from, to]) }
 }
 
-test "after any stroke there's an unbroken way along it" (gestures: [Gesture; 10]) {
+test "after any stroke there's an unbroken way along it, and nothing has come apart" (
+  gestures: [Gesture; 10],
+) {
   var latest = Segment { from: at(100, 200), to: at(300, 200) }
   var streets = drawn([[latest.from, latest.to]])
   for gesture in gestures {
