@@ -41,8 +41,19 @@ pub fn Segment.reversed(self) -> Segment { Segment { from: @to, to: @from } }
 
 pub fn Segment.ends_at(self, point: Point) -> Bool { @from == point or @to == point }
 
+// The point is in the box round the segment, or no more than `margin` outside it.
+pub spec fn Segment.surrounds(self, point: Point, margin: Int) -> Bool {
+  min(@from.x, @to.x) - margin <= point.x <= max(@from.x, @to.x) + margin
+    and min(@from.y, @to.y) - margin <= point.y <= max(@from.y, @to.y) + margin
+}
+
 // The point that's `share` of the way along, from 0 to 1.
 pub fn Segment.point_at(self, share: F64) -> Point {
+  claim if 0.0 <= share <= 1.0 { @surrounds(result, 0) } by {
+    blend_is_between(@from.x, @to.x, share, sheet_width)
+    blend_is_between(@from.y, @to.y, share, sheet_height)
+  }
+
   Point.near(
     F64(@from.x) + F64(@to.x - @from.x) * share,
     F64(@from.y) + F64(@to.y - @from.y) * share,
@@ -50,6 +61,8 @@ pub fn Segment.point_at(self, share: F64) -> Point {
 }
 
 pub fn Segment.closest_to(self, point: Point) -> Point {
+  claim @surrounds(result, 0)
+
   (across, down) = (@to.x - @from.x, @to.y - @from.y)
   if across == 0 and down == 0 { return @from }
   along = (point.x - @from.x) * across + (point.y - @from.y) * down
@@ -97,9 +110,13 @@ pub fn Segment.is_alongside(self, other: Segment) -> Bool {
 
 // Where the two cross, to the nearest point. It's none if they miss, or are parallel.
 pub fn Segment.crossing(self, other: Segment) -> Point? {
+  claim if result is some(point) { @surrounds(point, 0) and other.surrounds(point, 0) }
+
   if not @touches(other) { return none }
   (start, end) = (other.side_of(@from), other.side_of(@to))
   if start == end { return none }
+  proof crossing_is_on_both(self, other)
+
   @point_at(F64(start) / F64(start - end))
 }
 
@@ -183,4 +200,37 @@ pub proof fn distance_is_true(segment: Segment, point: Point, reach: Int) {
   }
 
   if passes_within(segment, point, reach) { rounded_is_near(segment, i, n, closest, point, reach) }
+}
+
+pub proof fn near_is_surrounded(a: Point, b: Point, reach: Int) {
+  require 0 <= reach <= 500
+  claim if a.distance_to(b) <= F64(reach) { Segment.dot(b).surrounds(a, reach) }
+
+  distance_in_squares(a, b, reach)
+  if a.distance_to(b) <= F64(reach) {
+    root_grows((b.x - a.x).abs(), reach)
+    root_grows((b.y - a.y).abs(), reach)
+  }
+}
+
+// Moving a point moves it no farther from a segment than that, give or take rounding.
+pub proof fn distance_grows_slowly(
+  segment: Segment,
+  from: Point,
+  reach: Int,
+  to: Point,
+  moved: Int,
+) {
+  require 0 <= reach <= 500 and 0 <= moved <= 500
+  require segment.distance_to(from) <= F64(reach) and from.distance_to(to) <= F64(moved)
+  claim segment.distance_to(to) <= F64(reach + moved + 3)
+
+  (i, n, closest) = (nearest_step(segment, from), steps_in(segment), segment.closest_to(from))
+  closest_is_rounded(segment, from)
+  distance_in_squares(closest, from, reach)
+  distance_in_squares(from, to, moved)
+  triangle(from.x - closest.x, from.y - closest.y, reach, to.x - from.x, to.y - from.y, moved + 1)
+  spot_is_near(segment, i, n, closest, to, reach + moved + 1)
+  name_the_near_spot(segment, i, n, to, reach + moved + 2)
+  distance_is_true(segment, to, reach + moved + 2)
 }

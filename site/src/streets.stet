@@ -2,8 +2,12 @@
 // turns a wobbly stroke into such pieces. It makes a junction wherever streets meet, and where it
 // goes over streets that are already there, it adds only what's missing between them.
 import json { Json }
-import ./geometry { Point, Segment, passes_within, segments_of, sheet_height, sheet_width }
+import ./geometry {
+  Point, Segment, near_is_surrounded, passes_within, segments_of, sheet_height, sheet_width,
+}
 import ./stroke
+
+part proofs/streets
 
 const piece_length = 16.0
 
@@ -62,11 +66,51 @@ spec fn keeps_joined(before: Streets, after: Streets) -> Bool {
   }
 }
 
+// Drawing adds nothing that's farther than this, across or down, from a stretch of the stroke.
+const stroke_reach = 75
+
+// A stretch is at most four steps long, since a crossing is laid straight.
+spec fn is_stretch(points: [Point], stretch: Segment) -> Bool {
+  any first in 0..points.size {
+    any last in first..min(first + 5, points.size) {
+      stretch == Segment { from: points[first], to: points[last] }
+    }
+  }
+}
+
+spec fn is_beside(points: [Point], from: Point, to: Point) -> Bool {
+  any stretch: Segment {
+    is_stretch(points, stretch)
+      and stretch.surrounds(from, stroke_reach)
+      and stretch.surrounds(to, stroke_reach)
+  }
+}
+
+spec fn is_part_of(streets: Streets, piece: Segment) -> Bool {
+  any whole in streets.pieces {
+    whole.surrounds(piece.from, 0) and whole.surrounds(piece.to, 0)
+  }
+}
+
+// Each new piece is beside the stroke, or else is part of an old one that was cut beside it.
+spec fn adds_only_along(before: Streets, after: Streets, points: [Point]) -> Bool {
+  opaque
+  every piece in after.pieces {
+    before.pieces.has(piece)
+      or is_beside(points, piece.from, piece.to)
+      or (is_part_of(before, piece)
+        and (is_beside(points, piece.from, piece.from) or is_beside(points, piece.to, piece.to)))
+  }
+}
+
 pub fn Streets.new() -> Streets { Streets { pieces: Set() } }
 
 // What one pass adds can give the next something to mend or join, so it goes over the stroke until
 // that changes nothing.
 pub fn Streets.draw(edit self, line: [Point]) {
+  // It adds street only beside the stroke.
+  claim adds_only_along(old self, self, stroke.evened(line, piece_length))
+
   // Drawing the same stroke again would add nothing.
   claim after_pass(self, stroke.evened(line, piece_length)) == self
 
@@ -81,7 +125,7 @@ pub fn Streets.draw(edit self, line: [Point]) {
 }
 
 fn after_pass(streets: Streets, points: [Point]) -> Streets {
-  claim keeps_joined(streets, result)
+  claim keeps_joined(streets, result) and adds_only_along(streets, result, points)
 
   var next = copy streets
   if points.is_empty() { return next }
@@ -118,15 +162,31 @@ pub fn Streets.erase(edit self, point: Point, radius: F64) {
 
 // Lays the parts of a stroke that aren't on a street already.
 fn Streets.lay_along(edit self, points: [Point]) {
+  claim adds_only_along(old self, self, points)
+
   var pen: Point? = none, at = 0
+
+  // The pen is beside this point of the stroke.
+  spec var anchor = 0
   while at < points.size {
+    invariant adds_only_along(old self, self, points)
+    invariant if pen is some(from) {
+      0 <= anchor < at <= points.size
+        and Segment.dot(points[anchor]).surrounds(from, junction_reach)
+        and (anchor == at - 1 or (anchor >= at - 4 and @count_on_street(points[at..]) == 0))
+    }
+
+    proof begin_stretch(old self, self, points, if pen is none { at } else { anchor }, at)
     run = @count_on_street(points[at..])
     after = points.get(at + run)
     if run == 0 {
       if pen is some(from) { @lay(from, points[at]) }
       pen = points[at]
+      spec anchor = at
     } else if not @is_crossing(pen, points[at..at + run], after) {
       if pen is some(from) { @lay(from, @junction_near(points[at], from)) }
+      spec anchor = at + run - 1
+      proof begin_stretch(old self, self, points, anchor, anchor)
       pen = if after is some(to) { @junction_near(points[at + run - 1], to) } else { none }
     }
 
@@ -137,9 +197,15 @@ fn Streets.lay_along(edit self, points: [Point]) {
 // Follows a stroke along the streets that are under it, and bridges each break in them. `way` has
 // every piece that the pen could be on, so that wavering between two streets doesn't join them.
 fn Streets.mend_along(edit self, points: [Point]) {
+  claim adds_only_along(old self, self, points)
+
   var way = @pieces_near(points[0], street_reach)
   if way.is_empty() { way = @pieces_near(points[0], tracing_reach) }
-  for step in segments_of(points) {
+  for at, step in segments_of(points) {
+    invariant adds_only_along(old self, self, points)
+
+    proof begin_stretch(old self, self, points, at, at + 1)
+
     nearby = @pieces_around(step)
     behind = joined_to(way, nearby, step, end_reach)
     way = near(behind, step.to, street_reach)
@@ -157,13 +223,21 @@ fn Streets.mend_along(edit self, points: [Point]) {
 // stroke, and otherwise where the pen is. A bridge that's farther off would leave the break there
 // for the next stroke to bridge again.
 fn Streets.bridge(edit self, behind: [Segment], ahead: [Segment], step: Segment) {
+  claim adds_only_within(old self, self, step, junction_reach + 6)
+
   brink = closest(behind, step.to) else return
   landing = closest(ahead, brink.point) else return
   start = closest(behind, landing.point) else return
   end = landing.piece.closest_to(start.point)
+  proof near_is_surrounded(step.closest_to(start.point), start.point, 16)
+  proof near_is_surrounded(step.closest_to(end), end, 16)
+  proof near_is_surrounded(step.closest_to(brink.point), brink.point, junction_reach)
   if step.distance_to(start.point) <= bridge_reach and step.distance_to(end) <= bridge_reach {
     @lay(@split(start.piece, start.point), @split(landing.piece, end))
-  } else if closest(ahead, step.to) is some(beyond) {
+  } else if closest(ahead, step.to) is some(beyond)
+      and step.distance_to(brink.point) <= F64(junction_reach)
+      and step.distance_to(beyond.point) <= F64(junction_reach) {
+    proof near_is_surrounded(step.closest_to(beyond.point), beyond.point, junction_reach)
     @lay(@split(brink.piece, brink.point), @split(beyond.piece, beyond.point))
   }
 }
@@ -171,9 +245,17 @@ fn Streets.bridge(edit self, behind: [Segment], ahead: [Segment], step: Segment)
 // Joins each corner that a stroke passes to the streets that it meets. The stroke's own corners
 // are treated like the others, so it doesn't matter which street came first.
 fn Streets.join_along(edit self, points: [Point]) {
+  claim adds_only_along(old self, self, points)
+
   steps = segments_of(points)
   for corner, count in @corners_around(steps) {
+    invariant adds_only_along(old self, self, points)
+
     passing = near(steps, corner, end_reach).first() else continue
+    spec at = steps.find(passing) else 0
+    proof begin_stretch(old self, self, points, at, at + 1)
+    proof near_is_surrounded(passing.closest_to(corner), corner, 26)
+    proof met_is_close(passing.closest_to(corner), 12, corner, 26)
     nearby = @pieces_around(Segment.dot(corner))
     is_dead_end = count == 1
     var met = near(nearby, corner, if is_dead_end { end_reach } else { street_reach })
@@ -181,6 +263,9 @@ fn Streets.join_along(edit self, points: [Point]) {
       // A stroke over an old street lays nothing, but can close a gap by passing or stopping in it.
       met += near(nearby, passing.closest_to(corner), street_reach)
       for tip in [points[0], points[points.size - 1]] {
+        invariant every piece in met { piece.distance_to(corner) <= F64(longest_link) }
+
+        proof met_is_close(tip, 26, corner, 12)
         if tip.distance_to(corner) <= street_reach { met += near(nearby, tip, end_reach) }
       }
     }
@@ -191,10 +276,15 @@ fn Streets.join_along(edit self, points: [Point]) {
 
 // Links a corner to each piece that it has `met`, unless they're joined close by.
 fn Streets.join(edit self, corner: Point, met: [Segment], nearby: [Segment]) {
+  proved require every piece in met { piece.distance_to(corner) <= F64(longest_link) }
+  claim adds_only_within(old self, self, Segment.dot(corner), longest_link + 6)
+
   if met.all(piece => piece.ends_at(corner)) { return }
   dot = Segment.dot(corner)
   var joined = joined_to([dot], nearby, dot, F64(junction_reach))
   for piece in met {
+    invariant adds_only_within(old self, self, Segment.dot(corner), longest_link + 6)
+
     // A piece that's gone was split by an earlier link, which joined it.
     if joined.has(piece) or not @pieces.has(piece) { continue }
     @link(corner, piece)
@@ -204,6 +294,10 @@ fn Streets.join(edit self, corner: Point, met: [Segment], nearby: [Segment]) {
 
 // Lays the shortest street from a corner to a piece.
 fn Streets.link(edit self, corner: Point, piece: Segment) {
+  proved require piece.distance_to(corner) <= F64(longest_link)
+  claim adds_only_within(old self, self, Segment.dot(corner), longest_link + 6)
+
+  proof near_is_surrounded(piece.closest_to(corner), corner, longest_link)
   @lay(corner, @split(piece, piece.closest_to(corner)))
 }
 
@@ -270,11 +364,15 @@ fn Streets.pieces_near(self, point: Point, reach: F64) -> List<Segment> {
 }
 
 fn Streets.piece_near(self, point: Point, reach: F64) -> Segment? {
+  claim if result is some(piece) { piece.distance_to(point) <= reach }
+
   @pieces_near(point, reach).first()
 }
 
 // The lines that come within `reach` of a point, from the nearest on.
 fn near(lines: [Segment], point: Point, reach: F64) -> List<Segment> {
+  claim every line in result { lines.has(line) and line.distance_to(point) <= reach }
+
   dot = Segment.dot(point)
   lines
     .filter(it => it.is_boxed_with(dot, margin: junction_reach) and it.distance_to(point) <= reach)
@@ -286,6 +384,8 @@ data Foothold { piece: Segment, point: Point }
 
 // The piece that's closest to a point, and the place on it that is.
 fn closest(pieces: [Segment], point: Point) -> Foothold? {
+  claim if result is some(it) { it.piece.surrounds(it.point, 0) }
+
   piece = try pieces.min_by(it => it.distance_to(point))
   Foothold { piece, point: piece.closest_to(point) }
 }
@@ -309,28 +409,48 @@ fn Streets.is_crossing(self, before: Point?, run: [Point], after: Point?) -> Boo
 // Makes a junction on the street that a point is on, for a line to `outside`. If that lies beyond
 // the street's dead end, the line starts from there, and so doesn't overlap the street.
 fn Streets.junction_near(edit self, point: Point, outside: Point) -> Point {
+  claim adds_only_within(old self, self, Segment.dot(point), 26)
+  claim Segment.dot(point).surrounds(result, junction_reach)
+
   piece = @piece_near(point, end_reach) else return point
   end = piece.closest_to(outside)
-  if piece.ends_at(end) and @pieces.count(it => it.ends_at(end)) == 1 { return end }
+  proof near_is_surrounded(end, point, junction_reach)
+  proof near_is_surrounded(piece.closest_to(point), point, 26)
+  is_dead_end = piece.ends_at(end) and @pieces.count(it => it.ends_at(end)) == 1
+  if is_dead_end and end.distance_to(point) <= F64(junction_reach) { return end }
   @split(piece, piece.closest_to(point))
 }
 
 // Cuts a piece in two at a point, and returns the junction.
 fn Streets.split(edit self, piece: Segment, point: Point) -> Point {
+  proved require piece.surrounds(point, 0)
+  claim adds_only_within(old self, self, Segment.dot(point), 0)
+  claim Segment.dot(point).surrounds(result, 3)
+
+  proof near_is_surrounded(point, piece.from, 3)
+  proof near_is_surrounded(point, piece.to, 3)
   if point.distance_to(piece.from) <= sliver_length { return piece.from }
   if point.distance_to(piece.to) <= sliver_length { return piece.to }
-  @pieces.swap_remove(piece)
+  spec whole = self
+
+  // A piece that's gone isn't brought back as two.
+  if not @pieces.swap_remove(piece) { return point }
   @add(piece.from, point)
   @add(point, piece.to)
+  proof splitting_adds_within(whole, self, piece, point)
   point
 }
 
 // Lays a street between two points, with a junction at each street that it crosses.
 fn Streets.lay(edit self, from: Point, to: Point) {
+  claim adds_only_within(old self, self, Segment { from, to }, 3)
+
   line = Segment { from, to }
   crossings = @pieces_around(line).filter_map(piece => (piece, try piece.crossing(line)))
   var pen = from
   for (piece, point) in crossings.sorted_by(((_, point)) => from.distance_to(point)) {
+    invariant adds_only_within(old self, self, line, 3) and line.surrounds(pen, 3)
+
     junction = @split(piece, point)
     @add(pen, junction)
     pen = junction
@@ -340,6 +460,12 @@ fn Streets.lay(edit self, from: Point, to: Point) {
 }
 
 fn Streets.add(edit self, from: Point, to: Point) {
+  claim adds_only_within(old self, self, Segment { from, to }, 0) by {
+    adding_adds_within(old self, self, from, to)
+  }
+
+  claim every piece in @pieces { (old @pieces).has(piece) or joins(piece, from, to) }
+
   piece = Segment { from, to }
   if from != to {
     @pieces.add(if is_forward(piece) { piece } else { piece.reversed() })

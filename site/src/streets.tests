@@ -338,3 +338,24 @@ test "the eraser takes the pieces that it reaches, and leaves the rest" {
     expect whole.pieces.difference(streets.pieces).map(piece => Int(piece.from.x)) == starts
   }
 }
+
+// This is closer than the proof's limit, and is measured from the pen itself. The farthest junction
+// is for a dead end that's 26 from the pen, on a street that's 26 beyond it.
+test "a stroke makes no corner more than 55 from the pen, and keeps the pieces beyond that" (
+  strokes: [[Spot; 3]; 6],
+) {
+  var streets = Streets()
+  for spots in strokes {
+    line = spots.map(spot => spot.point())
+    before = copy streets
+    streets.draw(line)
+    old_corners = Set.of(before.pieces.keys().flat_map(piece => [piece.from, piece.to]))
+    for corner in streets.pieces.keys().flat_map(piece => [piece.from, piece.to]) {
+      expect old_corners.has(corner) or segments_of(line).any(it => it.distance_to(corner) <= 55.0)
+    }
+
+    for piece in before.pieces.difference(streets.pieces) {
+      expect segments_of(line).any(it => it.gap_to(piece) <= 55.0)
+    }
+  }
+}

@@ -31,3 +31,15 @@ test "points are spaced evenly, round corners and past a pause" {
     == [(0, 0), (20, 0), (30, 10), (30, 30)]
   expect evened(stroke, 61.0).is_empty() and evened([], 10.0).is_empty()
 }
+
+test "the points lie on the stroke, run from end to end, and leave no wide gap" (
+  stroke: [Point; 5],
+) {
+  points = evened(stroke, 16.0)
+  expect points.is_empty() == (length(stroke) < 16.0)
+  expect points.all(point => segments_of(stroke).any(it => it.distance_to(point) < 1.5))
+  expect segments_of(points).all(step => step.length() < 33.5)
+  if not points.is_empty() {
+    expect (points[0], points[points.size - 1]) == (stroke[0], stroke[4])
+  }
+}

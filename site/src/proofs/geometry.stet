@@ -286,3 +286,56 @@ proof fn foot_is_nearest(x: Int, y: Int, dx: Int, dy: Int, j: Int, m: Int, reach
   product_grows(n, n, cross * cross, n * reach * reach)
   prove squared(x * n + dx * i, y * n + dy * i) == n * cross * cross
 }
+
+proof fn rounded_is_surrounded(segment: Segment, i: Int, n: Int, point: Point) {
+  require is_rounded_spot(segment, i, n, point)
+  claim segment.surrounds(point, 0)
+
+  rounded_is_between(segment.from.x, segment.to.x, i, n, point.x)
+  rounded_is_between(segment.from.y, segment.to.y, i, n, point.y)
+}
+
+proof fn rounded_is_between(from: Int, to: Int, i: Int, n: Int, rounded: Int) {
+  require n > 0 and 0 <= i <= n and 5 * (from * (n - i) + to * i - rounded * n).abs() <= 3 * n
+  claim min(from, to) <= rounded <= max(from, to)
+}
+
+proof fn quotient_is_a_share(start: Int, end: Int) {
+  require start.abs() <= 5_000_000 and end.abs() <= 5_000_000 and start != end
+  require (start >= 0 and end <= 0) or (start <= 0 and end >= 0)
+
+  spec share = F64(start) / F64(start - end)
+  claim 0.0 <= share <= 1.0 and (share * F64((start - end).abs()) - F64(start.abs())).abs() <= 1e-6
+}
+
+proof fn crossing_is_on_both(a: Segment, b: Segment) {
+  spec (start, end) = (b.side_of(a.from), b.side_of(a.to))
+
+  require a.touches(b) and start != end
+
+  spec point = a.point_at(F64(start) / F64(start - end))
+  claim a.surrounds(point, 0) and b.surrounds(point, 0)
+
+  (i, j, n) = (start.abs(), a.side_of(b.from).abs(), (start - end).abs())
+  lines_cross(a, b)
+  quotient_is_a_share(start, end)
+  share_is_rounded(a, F64(start) / F64(start - end), i, n)
+  rounded_is_surrounded(a, i, n, point)
+  rounded_is_surrounded(b, j, n, point)
+}
+
+proof fn blend_is_between(from: X, to: X, share: F64, edge: X) {
+  require 0.0 <= share <= 1.0 and from <= edge and to <= edge
+
+  spec exact = F64(from) + F64(to - from) * share
+  spec rounded = exact.round().to_int_clamped(0, edge)
+  claim min(from, to) <= rounded <= max(from, to)
+
+  prove -0.01 <= exact <= F64(edge) + 0.01
+  prove (F64(rounded) - exact).abs() <= 0.51
+  if from <= to {
+    prove F64(from) - 0.01 <= exact <= F64(to) + 0.01
+  } else {
+    prove F64(to) - 0.01 <= exact <= F64(from) + 0.01
+  }
+}
