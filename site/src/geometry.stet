@@ -26,8 +26,13 @@ pub fn Point.distance_to(self, other: Point) -> F64 {
   claim 0.0 <= result <= 1443.0
   claim (result * result - F64(squared(other.x - @x, other.y - @y))).abs() <= 1e-8
 
+  F64(@square_distance_to(other)).sqrt()
+}
+
+// This is exact, so it's the one to compare.
+pub fn Point.square_distance_to(self, other: Point) -> Int {
   (across, down) = (other.x - @x, other.y - @y)
-  F64(across * across + down * down).sqrt()
+  across * across + down * down
 }
 
 pub spec fn squared(across: Int, down: Int) -> Int { across * across + down * down }

@@ -1,9 +1,11 @@
 // A sketch as numbered corners, and links between them that each open at some age.
-import ./geometry { Point, Segment }
+import ./geometry { Point, Segment, squared }
 import ./sketch { Barrier, Sketch, last_age }
 
+part proofs/network
+
 // The doorstep and each place have a path to a street, if there's one this close.
-const path_reach = 48.0
+const path_reach = 48
 
 // A link that's never to be crossed opens at this age, which no childhood reaches.
 pub const never_opens = last_age + 1
@@ -27,6 +29,10 @@ pub data Link {
 pub type Network { pub readonly corners: List<Point>, pub readonly links: List<Link> }
   claim home < @corners.size
   claim every link in @links { link.from < @corners.size and link.to < @corners.size }
+  // A point is one corner, so links that share an end are joined there.
+  claim every later in 0..@corners.size {
+    every earlier in 0..later { @corners[earlier] != @corners[later] }
+  }
 
 pub fn Network.of(sketch: Sketch) -> Network {
   claim result.corners[home] == sketch.doorstep
@@ -40,6 +46,37 @@ pub fn Network.of(sketch: Sketch) -> Network {
   claim result.links.filter(link => link.is_street).map(link => link.segment)
     == sketch.streets.pieces.keys()
 
+  // Each has its real length, and a path has next to none.
+  claim every link in result.links {
+    if link.is_street {
+      is_true_length(link.length, link.segment, sketch.meters_across)
+    } else {
+      link.length == 1
+    }
+  }
+
+  // Its other links are paths to doors, and every door that's in reach of a street has one.
+  claim every link in result.links {
+    if not link.is_street {
+      is_door(link.segment.to, sketch) and is_best_path(link.segment, sketch)
+    }
+  }
+
+  claim every door: Point {
+    if is_door(door, sketch) and needs_path(door, sketch) {
+      any link in result.links { not link.is_street and link.segment.to == door }
+    }
+  }
+
+  // A path is never a way from one street to another, since no other link ends at its door.
+  claim every path in result.links {
+    every link in result.links {
+      if not path.is_street and link.segment.ends_at(path.segment.to) {
+        link.segment == path.segment
+      }
+    }
+  }
+
   (pieces, paths) = (sketch.streets.pieces.keys(), paths_to_doors(sketch))
   ends = (pieces + paths).flat_map(segment => [segment.from, segment.to])
   var corners = Set.of([sketch.doorstep])
@@ -51,15 +88,31 @@ pub fn Network.of(sketch: Sketch) -> Network {
 }
 
 fn link_along(segment: Segment, is_street: Bool, corners: Set<Point>, sketch: Sketch) -> Link {
-  length = if is_street { segment.length() * sketch.scale() * 100.0 } else { 0.0 }
   Link {
     from: corners.position(segment.from) else panic("every end is a corner"),
     to: corners.position(segment.to) else panic("every end is a corner"),
     segment,
-    length: length.round().to_int_clamped(1, 10_000_000),
+    length: if is_street { length_of(segment, sketch) } else { 1 },
     is_street,
     opens_at: opening_age(segment, sketch.barriers),
   }
+}
+
+fn length_of(piece: Segment, sketch: Sketch) -> Centimeters {
+  claim is_true_length(result, piece, sketch.meters_across)
+
+  proof length_is_true(piece.length(), span(piece), sketch.meters_across)
+  (piece.length() * sketch.scale() * 100.0).round().to_int_clamped(1, 10_000_000)
+}
+
+// It's within a centimeter of Pythagoras's answer, on a sheet of 1,200 units that's
+// `meters_across`.
+spec fn is_true_length(centimeters: Int, piece: Segment, meters_across: Int) -> Bool {
+  across = (piece.to.x - piece.from.x) * meters_across * 100
+  down = (piece.to.y - piece.from.y) * meters_across * 100
+  squared((centimeters - 1) * 1200, 0)
+    <= squared(across, down)
+    <= squared((centimeters + 1) * 1200, 0)
 }
 
 // The age from which every barrier that the segment touches may be crossed.
@@ -84,14 +137,59 @@ fn paths_to_doors(sketch: Sketch) -> List<Segment> {
 
 // The shortest path from a street to a door, on the door's own side of any barrier if there is one.
 fn path_to(door: Point, sketch: Sketch) -> Segment? {
+  claim (result is not none) == needs_path(door, sketch)
+  claim if result is some(path) { path.to == door and is_best_path(path, sketch) }
+
+  paths_in_reach(door, sketch)
+    .min_by(path => (opening_age(path, sketch.barriers), path.from.square_distance_to(door)))
+}
+
+// A door that's right on a street's corner has none.
+fn paths_in_reach(door: Point, sketch: Sketch) -> List<Segment> {
+  claim every path in result { path.to == door and is_path(path, sketch) }
+  claim every from: Point {
+    if is_path(Segment { from, to: door }, sketch) { result.has(Segment { from, to: door }) }
+  }
+
   var paths = List<Segment>()
   for piece in sketch.streets.pieces {
     for end in [piece.from, piece.to] {
-      if end == door { return none }
-      if end.distance_to(door) <= path_reach { paths.push(Segment { from: end, to: door }) }
+      if end == door { return [] }
+      if end.square_distance_to(door) <= path_reach * path_reach {
+        paths.push(Segment { from: end, to: door })
+      }
     }
   }
 
-  paths.sort_by(path => path.length())
-  paths.min_by(path => opening_age(path, sketch.barriers))
+  paths
+}
+
+spec fn is_door(point: Point, sketch: Sketch) -> Bool {
+  point == sketch.doorstep or any place in sketch.places { place.point == point }
+}
+
+spec fn is_on_street(point: Point, sketch: Sketch) -> Bool {
+  any piece in sketch.streets.pieces { piece.from == point or piece.to == point }
+}
+
+// It goes from a street's corner to a door that isn't one, and is no more than 48 long.
+spec fn is_path(path: Segment, sketch: Sketch) -> Bool {
+  is_on_street(path.from, sketch) and not is_on_street(path.to, sketch) and span(path) <= 48 * 48
+}
+
+spec fn span(path: Segment) -> Int { squared(path.to.x - path.from.x, path.to.y - path.from.y) }
+
+spec fn needs_path(door: Point, sketch: Sketch) -> Bool {
+  any from: Point { is_path(Segment { from, to: door }, sketch) }
+}
+
+// No path to the same door opens sooner, and none that opens as soon is shorter.
+spec fn is_best_path(path: Segment, sketch: Sketch) -> Bool {
+  is_path(path, sketch) and every from: Point {
+    other = Segment { from, to: path.to }
+    if is_path(other, sketch) {
+      (opening_age(path, sketch.barriers), span(path))
+        <= (opening_age(other, sketch.barriers), span(other))
+    }
+  }
 }

@@ -1,3 +1,4 @@
+import ./geometry { Y }
 import ./helpers { at, drawn, one_street, place, road }
 
 test "a link opens when the last barrier across it does" {
@@ -36,4 +37,16 @@ test "a path keeps to its own side of a barrier, though a street on the other is
   }
 
   expect paths_of(sketch) == [Segment { from: at(260, 460), to: at(260, 420) }]
+}
+
+test "a path reaches a door that's 48 from a corner, and not 49" {
+  for (y, count) in [(448, 1), (449, 0)] {
+    expect paths_of(Sketch { ..one_street(), places: [place("Shop", at(260, Y(y)), 5)] }).size
+      == count
+  }
+}
+
+test "a slanting street is as long as Pythagoras says" {
+  sketch = Sketch { ..one_street(), meters_across: 2400, streets: drawn([[at(0, 0), at(12, 16)]]) }
+  expect Network.of(sketch).links.map(link => Int(link.length)) == [4000]
 }
