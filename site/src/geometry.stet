@@ -207,6 +207,32 @@ pub proof fn distance_is_true(segment: Segment, point: Point, reach: Int) {
   if passes_within(segment, point, reach) { rounded_is_near(segment, i, n, closest, point, reach) }
 }
 
+// Two segments that don't meet are closest at an end of one of them.
+pub spec fn come_within(a: Segment, b: Segment, reach: Int) -> Bool {
+  meet(a, b)
+    or passes_within(a, b.from, reach)
+    or passes_within(a, b.to, reach)
+    or passes_within(b, a.from, reach)
+    or passes_within(b, a.to, reach)
+}
+
+// Two segments that come close are measured as close, give or take rounding.
+pub proof fn gap_is_true(a: Segment, b: Segment, reach: Int) {
+  require 0 <= reach < 255 and come_within(a, b, reach)
+  claim a.is_boxed_with(b, margin: u8(reach + 1))
+  claim a.touches(b)
+    or a.distance_to(b.from) <= F64(reach + 1)
+    or a.distance_to(b.to) <= F64(reach + 1)
+    or b.distance_to(a.from) <= F64(reach + 1)
+    or b.distance_to(a.to) <= F64(reach + 1)
+
+  a_touch_is_a_shared_spot(a, b)
+  end_is_close(a, b.from, reach)
+  end_is_close(a, b.to, reach)
+  end_is_close(b, a.from, reach)
+  end_is_close(b, a.to, reach)
+}
+
 pub proof fn near_is_surrounded(a: Point, b: Point, reach: Int) {
   require 0 <= reach <= 500
   claim if a.distance_to(b) <= F64(reach) { Segment.dot(b).surrounds(a, reach) }

@@ -1,7 +1,8 @@
 // A territory as dabs of paint. Each has a line of color along its street, and a wide, pale wash.
-import ./geometry { Segment, segments_of }
+import ./geometry { Point, Segment, come_within }
+import ./network { Link }
 import ./sketch { Age, Barrier, last_age }
-import ./territory { Territory }
+import ./territory { Coloring, Territory }
 
 // No wash spreads farther than this from its street.
 pub const wash_radius = 38
@@ -10,34 +11,107 @@ pub const wash_radius = 38
 pub data Dab { segment: Segment, start: Int, end: Int, is_street: Bool, age: Age, wash_age: Int }
 
 pub fn dabs_of(territory: Territory, barriers: [Barrier]) -> List<Dab> {
+  claim is_painted(territory, result)
+  claim every dab in result { is_wash_held(dab, barriers) }
+
   var dabs = List<Dab>()
   for index, link in territory.network.links {
+    invariant every age in 0..=last_age {
+      painted_length(dabs, age) == territory.counted_in(index, age)
+    }
+
     color = territory.colors[index] else continue
+    segment = if color.step.to == link.from { link.segment } else { link.segment.reversed() }
     dabs.push(Dab {
-      segment: if color.step.to == link.from { link.segment } else { link.segment.reversed() },
+      segment,
       start: color.distance,
       end: color.distance + link.length,
       is_street: link.is_street,
       age: color.age,
-      wash_age: 0,
+      wash_age: wash_age_of(segment, barriers),
     })
   }
 
-  for barrier in barriers { hold_back_wash(edit dabs, barrier) }
   dabs
 }
 
-// A wash that's near a barrier would spread over it, so it waits until that may be crossed.
-fn hold_back_wash(edit dabs: List<Dab>, barrier: Barrier) {
-  stretches = segments_of(barrier.line)
-  for edit dab in dabs {
-    if stretches.any(stretch => are_close(dab.segment, stretch)) {
-      dab.wash_age = max(dab.wash_age, barrier.allowed_at else last_age + 1)
+// There's a dab for each colored link and for nothing else, and at every age the dabs on streets
+// are as long as the figure that's given.
+pub spec fn is_painted(territory: Territory, dabs: [Dab]) -> Bool {
+  (links, colors) = (territory.network.links, territory.colors)
+  has_no_stray = every dab in dabs {
+    any i in 0..links.size { is_dab_of(dab, links[i], colors[i]) }
+  }
+
+  has_no_gap = every i in 0..links.size {
+    colors[i] is none or any dab in dabs { is_dab_of(dab, links[i], colors[i]) }
+  }
+
+  has_no_stray and has_no_gap and every age in 0..=last_age {
+    painted_length(dabs, age) == territory.counted_in(links.size, age)
+  }
+}
+
+spec fn painted_length(dabs: [Dab], age: Int) -> Int {
+  dabs.sum(dab => if dab.is_street and dab.age <= age { dab.end - dab.start } else { 0 })
+}
+
+pub spec fn is_dab_of(dab: Dab, link: Link, color: Coloring?) -> Bool {
+  color is some(it)
+    and (dab.age, dab.is_street) == (it.age, link.is_street)
+    and (dab.segment == link.segment or dab.segment == link.segment.reversed())
+}
+
+// A dab has no wash for as long as a barrier that it would spread over is closed.
+pub spec fn is_wash_held(dab: Dab, barriers: [Barrier]) -> Bool {
+  every barrier in barriers {
+    if is_by_barrier(dab.segment, barrier) {
+      dab.wash_age >= (barrier.allowed_at else last_age + 1)
     }
   }
 }
 
+pub spec fn is_by_barrier(segment: Segment, barrier: Barrier) -> Bool {
+  any i in 1..barrier.line.size {
+    come_within(
+      segment,
+      Segment { from: barrier.line[i - 1], to: barrier.line[i] },
+      wash_radius - 1,
+    )
+  }
+}
+
+// A wash that's near a barrier would spread over it, so it waits until that may be crossed.
+fn wash_age_of(segment: Segment, barriers: [Barrier]) -> Int {
+  claim every barrier in barriers {
+    if is_by_barrier(segment, barrier) { result >= (barrier.allowed_at else last_age + 1) }
+  }
+
+  var age = 0
+  for barrier in barriers {
+    if is_close_to(segment, barrier.line) { age = max(age, barrier.allowed_at else last_age + 1) }
+  }
+
+  age
+}
+
+fn is_close_to(segment: Segment, line: [Point]) -> Bool {
+  claim result or every i in 1..line.size {
+    not come_within(segment, Segment { from: line[i - 1], to: line[i] }, wash_radius - 1)
+  }
+
+  for i in 1..line.size {
+    if are_close(segment, Segment { from: line[i - 1], to: line[i] }) { return true }
+  }
+
+  false
+}
+
 fn are_close(a: Segment, b: Segment) -> Bool {
+  claim if come_within(a, b, wash_radius - 1) { result } by {
+    geometry.gap_is_true(a, b, wash_radius - 1)
+  }
+
   if not a.is_boxed_with(b, margin: wash_radius) { return false }
   gaps = [a.distance_to(b.from), a.distance_to(b.to), b.distance_to(a.from), b.distance_to(a.to)]
   a.touches(b) or gaps.any(gap => gap <= F64(wash_radius))

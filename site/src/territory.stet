@@ -94,7 +94,7 @@ fn is_colored(color: Coloring?, age: Int) -> Bool { color is some(it) and it.age
 
 // The length of street that's colored at this age, in centimeters.
 pub fn Territory.length_at(self, age: Int) -> Int {
-  claim result == range_list(0, @colors.size).sum(i => counted(@network.links[i], @colors[i], age))
+  claim result == @counted_in(@colors.size, age)
 
   // However many routes there are, it's never more than all the streets put together.
   claim 0 <= result <= @network.links.sum(link => if link.is_street { link.length } else { 0 })
@@ -105,6 +105,11 @@ pub fn Territory.length_at(self, age: Int) -> Int {
   }
 
   length
+}
+
+// The length that's colored among the first `count` links.
+pub spec fn Territory.counted_in(self, count: Int, age: Int) -> Int {
+  range_list(0, min(count, @colors.size)).sum(i => counted(@network.links[i], @colors[i], age))
 }
 
 spec fn counted(link: Link, color: Coloring?, age: Int) -> Int {

@@ -339,3 +339,13 @@ proof fn blend_is_between(from: X, to: X, share: F64, edge: X) {
     prove F64(to) - 0.01 <= exact <= F64(from) + 0.01
   }
 }
+
+proof fn end_is_close(segment: Segment, end: Point, reach: Int) {
+  require 0 <= reach < 255
+  claim if passes_within(segment, end, reach) {
+    segment.distance_to(end) <= F64(reach + 1) and segment.surrounds(end, reach + 1)
+  }
+
+  distance_is_true(segment, end, reach)
+  near_is_surrounded(segment.closest_to(end), end, reach + 1)
+}
