@@ -41,6 +41,8 @@ fn how_much_larger(winner: Atlas, other: Atlas, age: Age) -> Text {
 
 // Why a place is flagged, if it is.
 pub fn flag_on(place: Place, visit: Visit) -> Text? {
+  claim (result is none) == (visit is :reached(_))
+
   match visit {
     :reached(_) => none
     :barred(barrier) => "No permitted route at {place.age}. {barrier.name} {ban_on(barrier)}."

@@ -1,49 +1,127 @@
 // Whether each place could be reached at the age that was entered for it, and if not, why not.
-import ./network { Network, home, never_opens }
-import ./routes { Step, is_walk, survey_of, way_home }
-import ./sketch { Barrier, Place, Sketch }
+import ./network { Network, home, never_opens, opening_age }
+import ./routes { Step, Survey, is_survey, is_walk, survey_of, walked, way_home }
+import ./sketch { Age, Barrier, Place, Sketch }
 
 pub type Visit = reached(centimeters: Int) | barred(by: Barrier) | no_street
 
 // A place is flagged unless this is `reached`.
 pub fn visit_to(place: Place, sketch: Sketch, network: Network) -> Visit {
+  proved require has_barriers_of(network, sketch)
   claim (result is :reached(_)) == has_route(place, network, place.age)
+  claim is_visit_to(place, result, sketch, network)
 
   corner = network.corners.find(place.point) else return :no_street
   survey = survey_of(network, place.age)
-  prove every steps: List<Step> {
-    if is_walk(network, place.age, steps, corner, home) { survey[corner] is not none }
-  } by {
-    routes.no_walk_is_shorter(network, place.age, survey, steps, corner)
-  }
-
+  proof signposts_show_routes(network, place.age, survey, corner)
   if way_home(network, place.age, survey, corner) is some(steps) {
     return :reached(
       steps.map(step => network.links[step.link]).filter(it => it.is_street).sum(it => it.length)
     )
   }
 
-  if survey_of(network, never_opens)[corner] is none { return :no_street }
+  everywhere = survey_of(network, never_opens)
+  proof signposts_show_routes(network, never_opens, everywhere, corner)
+  if everywhere[corner] is none { return :no_street }
   :barred(last_barrier_to(corner, place.age, sketch, network))
 }
 
-spec fn has_route(place: Place, network: Network, age: Int) -> Bool {
-  network.corners.find(place.point) is some(corner)
-    and any steps: List<Step> { is_walk(network, age, steps, corner, home) }
+pub spec fn has_barriers_of(network: Network, sketch: Sketch) -> Bool {
+  every link in network.links { link.opens_at == opening_age(link.segment, sketch.barriers) }
+}
+
+// A place is flagged just when it has no route at its age, and the reason that's given is true. A
+// barrier that's blamed opens at the first age that has a route. A distance is the shortest
+// route's.
+pub spec fn is_visit_to(place: Place, visit: Visit, sketch: Sketch, network: Network) -> Bool {
+  match visit {
+    :reached(centimeters) => network.corners.find(place.point) is some(corner)
+      and any steps: List<Step> {
+        is_shortest(network, place.age, steps, corner)
+          and street_length(network, steps) == centimeters
+      }
+    :no_street =>
+      not has_route(place, network, place.age) and not has_route(place, network, never_opens)
+    :barred(barrier) => {
+      opening = barrier.allowed_at else never_opens
+      sketch.barriers.has(barrier)
+        and opening > place.age
+        and has_route(place, network, opening)
+        and every age in place.age..opening { not has_route(place, network, age) }
+    }
+  }
+}
+
+spec fn is_shortest(network: Network, age: Int, steps: [Step], corner: Int) -> Bool {
+  is_walk(network, age, steps, corner, home) and every other: List<Step> {
+    if is_walk(network, age, other, corner, home) {
+      walked(network, steps) <= walked(network, other)
+    }
+  }
+}
+
+spec fn street_length(network: Network, steps: [Step]) -> Int {
+  steps.sum(step => if network.links.get(step.link) is some(link) and link.is_street {
+    link.length
+  } else {
+    0
+  })
+}
+
+pub spec fn has_route(place: Place, network: Network, age: Int) -> Bool {
+  network.corners.find(place.point) is some(corner) and leads_home(network, age, corner)
+}
+
+pub spec fn leads_home(network: Network, age: Int, corner: Int) -> Bool {
+  any steps: List<Step> { is_walk(network, age, steps, corner, home) }
+}
+
+pub proof fn signposts_show_routes(network: Network, age: Int, survey: Survey, corner: Size) {
+  require is_survey(network, age, survey) and corner < survey.size
+  claim every steps: List<Step> {
+    if is_walk(network, age, steps, corner, home) {
+      survey[corner] is some(post) and post.distance <= walked(network, steps)
+    }
+  } by {
+    routes.no_walk_is_shorter(network, age, survey, steps, corner)
+  }
 }
 
 // The barrier whose opening first gives the corner a way home, after `age`.
-fn last_barrier_to(corner: Size, age: Int, sketch: Sketch, network: Network) -> Barrier {
-  proved require corner < network.corners.size
+fn last_barrier_to(corner: Size, age: Age, sketch: Sketch, network: Network) -> Barrier {
+  proved require corner < network.corners.size and has_barriers_of(network, sketch)
+  proved require not leads_home(network, age, corner)
+  spec opens_at = result.allowed_at else never_opens
+  claim sketch.barriers.has(result) and opens_at > age and leads_home(network, opens_at, corner)
+  claim every earlier in age..opens_at { not leads_home(network, earlier, corner) }
 
   for later in age + 1..=never_opens {
+    invariant every earlier in age..later { not leads_home(network, earlier, corner) }
+
     opening = sketch.barriers.filter(barrier => (barrier.allowed_at else never_opens) == later)
-    if opening.is_empty() { continue }
-    steps = way_home(network, later, survey_of(network, later), corner) else continue
+    if opening.is_empty() {
+      proof only_barriers_open_routes(sketch, network, later, corner)
+      continue
+    }
+
+    survey = survey_of(network, later)
+    proof signposts_show_routes(network, later, survey, corner)
+    steps = way_home(network, later, survey, corner) else continue
     return opening.first_where(
       it => steps.any(step => it.touches(network.links[step.link].segment))
     ) else break
   }
 
   panic("only a barrier can close a street")
+}
+
+proof fn only_barriers_open_routes(sketch: Sketch, network: Network, age: Int, corner: Size) {
+  require has_barriers_of(network, sketch) and 0 < age <= never_opens
+  require every barrier in sketch.barriers { (barrier.allowed_at else never_opens) != age }
+  claim if leads_home(network, age, corner) { leads_home(network, age - 1, corner) }
+
+  prove every link in network.links { link.opens_at != age }
+  prove every steps: List<Step> {
+    if is_walk(network, age, steps, corner, home) { is_walk(network, age - 1, steps, corner, home) }
+  }
 }
