@@ -1,6 +1,6 @@
 // A sketch, with everything that's worked out from it. That's done once for each change, and every
 // age is then quick to show.
-import ./geometry { Segment }
+import ./geometry { Segment, meet }
 import ./network { never_opens }
 import ./paint { Dab }
 import ./routes
@@ -8,19 +8,58 @@ import ./sketch { Age, Place, Sketch, all_ages }
 import ./territory { Territory }
 import ./visits { Visit }
 
-pub data Atlas {
-  sketch: Sketch,
-  territory: Territory,
-  dabs: List<Dab>,
+// Only `Atlas.of` makes one, so a view can rely on its claims.
+pub type Atlas {
+  pub readonly sketch: Sketch,
+  pub readonly territory: Territory,
+  pub readonly dabs: List<Dab>,
   // There's one of these for each of the sketch's places.
-  visits: List<Visit>,
+  pub readonly visits: List<Visit>,
   // The streets that don't lead to the doorstep, whatever may be crossed.
-  stray_streets: List<Segment>,
+  pub readonly stray_streets: List<Segment>,
+}
+  claim paint.is_painted(@territory, @dabs)
+  // No dab shares a spot with a barrier before that barrier's age, and its wash keeps clear too.
+  claim every dab in @dabs {
+    is_permitted_at(dab.segment, dab.age, @sketch) and paint.is_wash_held(dab, @sketch.barriers)
+  }
+  // Each flag is for the place that's in the same position.
+  claim @visits.size == @sketch.places.size
+  claim every index, place in @sketch.places {
+    visits.is_visit_to(place, @visits[index], @sketch, @territory.network)
+  }
+
+spec fn is_permitted_at(segment: Segment, age: Int, sketch: Sketch) -> Bool {
+  every barrier in sketch.barriers {
+    every i in 1..barrier.line.size {
+      if meet(segment, Segment { from: barrier.line[i - 1], to: barrier.line[i] }) {
+        barrier.allowed_at is some(allowed) and allowed <= age
+      }
+    }
+  }
 }
 
 pub fn Atlas.of(sketch: Sketch) -> Atlas {
+  claim result.sketch == sketch and result.territory == Territory.of(sketch)
+
+  // A street is gray only if no route would lead home from it, even with every barrier open.
+  claim every piece in result.stray_streets {
+    any link in result.territory.network.links {
+      link.segment == piece
+        and not visits.leads_home(result.territory.network, never_opens, link.from)
+    }
+  }
+
   territory = Territory.of(sketch)
   everywhere = routes.survey_of(territory.network, never_opens)
+  prove every link in territory.network.links {
+    if everywhere[link.from] is none {
+      not visits.leads_home(territory.network, never_opens, link.from)
+    }
+  } by {
+    visits.signposts_show_routes(territory.network, never_opens, everywhere, link.from)
+  }
+
   strays = territory.network.links.filter(link => link.is_street and everywhere[link.from] is none)
   Atlas {
     sketch,
@@ -38,6 +77,11 @@ pub fn Atlas.growing_ages(self) -> List<Age> {
 
 // The places that color gets to on this birthday. One that's barred waits for its barrier to open.
 pub fn Atlas.first_reached_at(self, age: Age) -> List<Place> {
+  claim every place in result { @sketch.places.has(place) and @arrives_at(place, age) }
+  claim every place in @sketch.places {
+    if @arrives_at(place, age) { result.has(place) }
+  }
+
   var places = List<Place>()
   for index, place in @sketch.places {
     arrival: Age? = match @visits[index] {
@@ -50,6 +94,13 @@ pub fn Atlas.first_reached_at(self, age: Age) -> List<Place> {
   }
 
   places
+}
+
+// It's the first age that has a route, from the one that was entered for the place.
+spec fn Atlas.arrives_at(self, place: Place, age: Age) -> Bool {
+  place.age <= age
+    and visits.has_route(place, @territory.network, age)
+    and every earlier in place.age..age { not visits.has_route(place, @territory.network, earlier) }
 }
 
 pub fn Atlas.reached_by(self, age: Age) -> List<Place> {

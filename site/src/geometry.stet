@@ -153,7 +153,9 @@ pub spec fn meet(a: Segment, b: Segment) -> Bool {
 
 // No crossing is ever missed, and there's never a false alarm.
 pub proof fn a_touch_is_a_shared_spot(a: Segment, b: Segment) {
+  about meet(a, b)
   claim a.touches(b) == meet(a, b)
+  claim a.reversed().touches(b) == a.touches(b)
 
   prove every i: Int {
     every j: Int {
