@@ -2,7 +2,7 @@
 // age is then quick to show.
 import ./geometry { Segment, meet }
 import ./network { never_opens }
-import ./paint { Dab }
+import ./paint { Coat, Dab }
 import ./routes
 import ./sketch { Age, Place, Sketch, all_ages }
 import ./territory { Territory }
@@ -68,6 +68,50 @@ pub fn Atlas.of(sketch: Sketch) -> Atlas {
     stray_streets: strays.map(link => link.segment),
     territory,
   }
+}
+
+// The lines that are drawn at `age` in one birthday's color, when `share` of that has seeped out.
+pub fn Atlas.layer(self, coat: Coat, birthday: Age, age: Age, share: F64) -> List<Segment> {
+  // In every frame, each is the start of a street that may have this coat at this age.
+  claim every part in result {
+    any whole: Segment {
+      paint.is_start_of(part, whole) and @may_show(whole, coat, birthday, age)
+    }
+  }
+
+  // Once the color has seeped out, they're whole, and the line leaves out no street.
+  claim if share >= 1.0 {
+    every whole in result { @may_show(whole, coat, birthday, age) }
+  }
+
+  claim if share >= 1.0 and coat is :line and birthday <= age {
+    every index, link in @territory.network.links {
+      if link.is_street and @territory.colors[index]?.age == birthday {
+        result.has(link.segment) or result.has(link.segment.reversed())
+      }
+    }
+  }
+
+  paint.layer(@dabs, coat, birthday, age, share)
+}
+
+// The street got its color on that birthday, which has come. It touches no barrier that's closed,
+// and has no wash if it's near one.
+spec fn Atlas.may_show(self, street: Segment, coat: Coat, birthday: Age, age: Age) -> Bool {
+  is_colored = any index, link in @territory.network.links {
+    link.is_street
+      and @territory.colors[index]?.age == birthday
+      and (street == link.segment or street == link.segment.reversed())
+  }
+
+  is_colored
+    and birthday <= age
+    and is_permitted_at(street, age, @sketch)
+    and every barrier in @sketch.barriers {
+      if coat is :wash and paint.is_by_barrier(street, barrier) {
+        barrier.allowed_at is some(allowed) and allowed <= age
+      }
+    }
 }
 
 // The birthdays that add some street.

@@ -1,16 +1,15 @@
 // Draws a territory at one age, in a layer for each birthday.
+import ./atlas { Atlas }
 import ./outline
-import ./paint { Dab }
+import ./paint { Coat }
 import ./sketch { Age, all_ages }
 
 // The filter moves a wash's edge by no more than this.
 const ragged_edge = 15
 
-pub type Coat = wash | line
-
 // `seeped` is how much of this age's own growth to show, from 0 to 1. `brush` scales its width, and
 // the ragged edge only suits a brush of about the usual size.
-pub view Territory(dabs: [Dab], coat: Coat, age: Age, seeped: F64, brush: F64 = 1.0) {
+pub view Territory(atlas: Atlas, coat: Coat, age: Age, seeped: F64, brush: F64 = 1.0) {
   <g
     class={coat.name}
     class.ragged={coat is :wash and 0.6 <= brush <= 3.0}
@@ -20,7 +19,7 @@ pub view Territory(dabs: [Dab], coat: Coat, age: Age, seeped: F64, brush: F64 = 
   >
     for birthday in all_ages.filter(it => it <= age).reversed() {
       <Layer
-        dabs={dabs}
+        atlas={atlas}
         coat={coat}
         birthday={birthday}
         age={age}
@@ -30,17 +29,11 @@ pub view Territory(dabs: [Dab], coat: Coat, age: Age, seeped: F64, brush: F64 = 
   </g>
 }
 
-view Layer(dabs: [Dab], coat: Coat, birthday: Age, age: Age, seeped: F64) {
-  live own = dabs.filter(dab => dab.age == birthday)
-  live wet = paint.seeped(@own, seeped)
-    .filter(dab => dab.is_street and (coat is :line or dab.wash_age <= age))
+view Layer(atlas: Atlas, coat: Coat, birthday: Age, age: Age, seeped: F64) {
+  live wet = atlas.layer(coat, birthday, age, seeped)
 
   if not @wet.is_empty() {
-    <path
-      class="birthday"
-      style.--age={birthday}
-      d={outline.of_segments(@wet.map(dab => dab.segment))}
-    />
+    <path class="birthday" style.--age={birthday} d={outline.of_segments(@wet)}/>
   }
 }
 

@@ -67,14 +67,14 @@ view World(atlas: Atlas, placement: Placement, paper_shown: F64, settled: F64) {
       </g>
     }
     <color.Territory
-      dabs={atlas.dabs}
+      atlas={atlas}
       coat={:wash}
       age={clock.age}
       seeped={clock.seeped}
       brush={@brush}
     />
     <color.Territory
-      dabs={atlas.dabs}
+      atlas={atlas}
       coat={:line}
       age={clock.age}
       seeped={clock.seeped}

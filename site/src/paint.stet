@@ -7,8 +7,11 @@ import ./territory { Coloring, Territory }
 // No wash spreads farther than this from its street.
 pub const wash_radius = 38
 
+pub type Coat = wash | line
+
 // `segment` points away from home. Its ends are `start` and `end` centimeters from there, by road.
 pub data Dab { segment: Segment, start: Int, end: Int, is_street: Bool, age: Age, wash_age: Int }
+  where start < end
 
 pub fn dabs_of(territory: Territory, barriers: [Barrier]) -> List<Dab> {
   claim is_painted(territory, result)
@@ -119,11 +122,54 @@ fn are_close(a: Segment, b: Segment) -> Bool {
 
 // The part of one birthday's dabs that's wet, when the color has seeped `share` of the way out.
 pub fn seeped(dabs: [Dab], share: F64) -> List<Dab> {
+  claim if share >= 1.0 { result == dabs }
+  claim every wet in result {
+    any dab in dabs {
+      wet == Dab { ..dab, segment: wet.segment } and is_start_of(wet.segment, dab.segment)
+    }
+  }
+
+  if share >= 1.0 { return dabs }
   nearest = dabs.map(dab => dab.start).min() else return []
   farthest = dabs.map(dab => dab.end).max() else return []
   front = F64(nearest) + F64(farthest - nearest) * share
-  dabs.filter(dab => F64(dab.start) < front).map(dab => {
-    wet = min((front - F64(dab.start)) / F64(dab.end - dab.start), 1.0)
-    Dab { ..dab, segment: Segment { from: dab.segment.from, to: dab.segment.point_at(wet) } }
-  })
+  dabs.filter(dab => F64(dab.start) < front).map(dab => dab.up_to(front))
+}
+
+// The dab as far as a front that has passed its start.
+fn Dab.up_to(self, front: F64) -> Dab {
+  claim result == Dab { ..self, segment: result.segment } and is_start_of(result.segment, @segment)
+
+  wet = (front - F64(@start)) / F64(@end - @start)
+  tip = if 0.0 <= wet <= 1.0 { @segment.point_at(wet) } else { @segment.to }
+  Dab { ..self, segment: Segment { from: @segment.from, to: tip } }
+}
+
+// The part begins where the whole does. Its tip is rounded to the grid, inside the whole's box.
+pub spec fn is_start_of(part: Segment, whole: Segment) -> Bool {
+  part.from == whole.from and whole.surrounds(part.to, 0)
+}
+
+// What's drawn at `age` in one birthday's color, when `share` of that has seeped out.
+pub fn layer(dabs: [Dab], coat: Coat, birthday: Age, age: Age, share: F64) -> List<Segment> {
+  claim if share >= 1.0 {
+    result == dabs.filter(dab => is_in_layer(dab, coat, birthday, age)).map(dab => dab.segment)
+  }
+
+  claim every part in result {
+    any dab in dabs {
+      is_in_layer(dab, coat, birthday, age) and is_start_of(part, dab.segment)
+    }
+  }
+
+  seeped(dabs.filter(dab => dab.age == birthday and birthday <= age), share)
+    .filter(dab => dab.is_street and (coat is :line or dab.wash_age <= age))
+    .map(dab => dab.segment)
+}
+
+pub spec fn is_in_layer(dab: Dab, coat: Coat, birthday: Age, age: Age) -> Bool {
+  dab.is_street
+    and dab.age == birthday
+    and dab.age <= age
+    and if coat is :wash { dab.wash_age <= age }
 }

@@ -141,10 +141,10 @@ pub view Sheet(atlas: Atlas) {
 
 // A barrier that's closed lies over the color, and one that's open lies under the streets.
 view Drawing(atlas: Atlas) {
-  <color.Territory dabs={atlas.dabs} coat={:wash} age={clock.age} seeped={clock.seeped}/>
+  <color.Territory atlas={atlas} coat={:wash} age={clock.age} seeped={clock.seeped}/>
   <paper.Barriers barriers={atlas.sketch.barriers} age={clock.age} are_open={true}/>
   <paper.Streets atlas={atlas}/>
-  <color.Territory dabs={atlas.dabs} coat={:line} age={clock.age} seeped={clock.seeped}/>
+  <color.Territory atlas={atlas} coat={:line} age={clock.age} seeped={clock.seeped}/>
   <paper.Barriers barriers={atlas.sketch.barriers} age={clock.age} are_open={false}/>
   <paper.Marks atlas={atlas} age={clock.age}/>
 }
