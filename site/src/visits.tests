@@ -1,4 +1,4 @@
-import ./geometry { Point }
+import ./geometry { Point, Segment }
 import ./helpers { at, drawn, one_street, place, road }
 import ./sketch { Age }
 
@@ -30,4 +30,25 @@ test "a place is flagged if no street joins it to the doorstep" {
 
   expect visit(sketch, at(420, 100), 9) == :no_street
   expect visit(sketch, at(420, 700), 9) == :no_street
+}
+
+// The claims are only about calls that return, and finding the barrier to blame can panic.
+test "every place gets an answer, whatever barriers are in its way" (
+  lines: [Segment; 3],
+  barriers: [(Segment, Age?); 4],
+  age: Age,
+) {
+  doorstep = at(600, 400)
+  sketch = Sketch {
+    name: "",
+    doorstep,
+    streets: drawn(lines.map(line => [doorstep, line.from, line.to])),
+    barriers: barriers.map(((line, allowed_at)) => road("", line.from, line.to, allowed_at)),
+  }
+
+  for line in lines {
+    answer = visit(sketch, line.to, age)
+    if sketch.barriers.all(barrier => barrier.allows(age)) { expect answer is not :barred(_) }
+    if answer is :barred(barrier) { expect not barrier.allows(age) }
+  }
 }

@@ -1,0 +1,138 @@
+// No claim says what a view draws, so these read the whole picture back, piece by piece.
+import test_tabs { BrowserTab, css, role, wait }
+import ./atlas { Atlas }
+import ./example { mom_and_theo }
+import ./family { Who }
+import ./geometry { Point, Segment, segments_of }
+import ./helpers { ana_and_ben, at, place, road }
+import ./page_helpers { open_with, text_of }
+import ./sketch { Age, all_ages }
+
+with test_tabs
+
+fn number_in(tab: BrowserTab, selector: Str, attribute: Str) -> F64 {
+  tab.attribute(css(selector), attribute)?.to_float() else panic("it has a number")
+}
+
+fn point_in(text: Str) -> Point {
+  numbers = text.words().list().filter_map(word => word.to_float())
+  Point.near(numbers[0], numbers[1])
+}
+
+// A piece is the same whichever way round it's drawn.
+fn ends_of(piece: Segment) -> List<(Int, Int)> {
+  [piece.from, piece.to].map(end => (Int(end.x), Int(end.y))).sorted()
+}
+
+// Each piece that's drawn in a group, with the birthday whose color it has.
+fn painted(tab: BrowserTab, group: Str) -> List<(Segment, Age)> {
+  var pieces = List<(Segment, Age)>()
+  for nth in 1..=tab.count(css("{group} > path")) {
+    path = css("{group} > path:nth-child({nth})")
+    style = tab.attribute(path, "style") else ""
+    birthday = Age(style.replace(";", " ").words().list()[1].to_int() else 0)
+    for line in (tab.attribute(path, "d") else "").split('M') {
+      if line.cut('L') is (from, some(to)) {
+        pieces.push((Segment { from: point_in(from), to: point_in(to) }, birthday))
+      }
+    }
+  }
+
+  pieces
+}
+
+// This goes by the territory and the barriers, and knows nothing of dabs.
+fn expect_picture(tab: BrowserTab, world: Str, atlas: Atlas, age: Age) {
+  closed = atlas.sketch.barriers.filter(barrier => (barrier.allowed_at else 99) > age)
+  stretches = closed.flat_map(barrier => segments_of(barrier.line))
+  var lines = List<(Segment, Age)>()
+  for index, link in atlas.territory.network.links {
+    if link.is_street and atlas.territory.colors[index] is some(color) and color.age <= age {
+      lines.push((link.segment, color.age))
+    }
+  }
+
+  washes = lines.filter(((piece, _)) => stretches.all(stretch => piece.gap_to(stretch) > 38.0))
+  for (coat, expected) in [("line", lines), ("wash", washes)] {
+    expect painted(tab, "{world} .{coat}").map(it => (ends_of(it.0), it.1)).sorted()
+      == expected.map(it => (ends_of(it.0), it.1)).sorted()
+  }
+
+  expect tab.count(css("{world} .barrier:not(.open)")) == closed.size
+}
+
+// Only going forward has to wait for color to seep out, so this goes back from the oldest age.
+fn expect_every_age(tab: BrowserTab, world: Str, atlas: Atlas, oldest: Age) {
+  tab.set_frame_rate(4)
+  tab.type("Age", "{oldest}")
+  wait(2s)
+  for age in all_ages.filter(it => it <= oldest).reversed() {
+    tab.type("Age", "{age}")
+    expect_picture(tab, world, atlas, age)
+  }
+}
+
+test "each person's map has just the colored streets, each in its birthday's color, at every age" {
+  set_time_limit(120s)
+  tab = open_with(mom_and_theo)
+  for who in Who.all {
+    atlas = Atlas.of(mom_and_theo.of(who))
+    tab.click(role(:tab, atlas.sketch.name))
+    expect_every_age(tab, ".sheet", atlas, atlas.sketch.age_now)
+  }
+}
+
+test "side by side, each world has its own streets and barriers at every age" {
+  set_time_limit(120s)
+  tab = open_with(mom_and_theo)
+  tab.click(role(:tab, "Together"))
+  tab.click("Side by side")
+  for who in Who.all {
+    expect_every_age(tab, ".world.{who.name}", Atlas.of(mom_and_theo.of(who)), 11)
+  }
+}
+
+test "the wash spreads no more than 38 in any frame that shows a barrier" {
+  tab = open_with(ana_and_ben())
+  tab.set_frame_rate(10)
+
+  // The filter moves an edge by up to half its scale, both across and down.
+  ragged = number_in(tab, "feDisplacementMap", "scale") / 2.0 * 2.0.sqrt()
+  expect number_in(tab, ".wash", "stroke-width") / 2.0 + ragged <= 38.0
+
+  tab.click(role(:tab, "Together"))
+  always(
+    () => tab.count(css(".barrier")) == 0
+      or number_in(tab, ".world.parent .wash", "stroke-width") / 2.0 + ragged <= 38.0,
+    () => wait(4s),
+  )
+  expect tab.count(css(".barrier")) == 0
+}
+
+// The places aren't in order of age, as the list is, and each has a different answer.
+test "each flag and each reason is on its own place, on the map and in the list" {
+  var saved = ana_and_ben()
+  saved.parent.barriers.push(road("The canal", at(700, 0), at(700, 800), none))
+  saved.parent.places = [
+    place("Pool", at(804, 430), 12),
+    place("Park", at(580, 370), 9),
+    place("Woods", at(1100, 100), 4),
+    place("School", at(580, 430), 7),
+    place("Shop", at(260, 430), 5),
+  ]
+
+  tab = open_with(saved)
+  expect tab.texts(css(".places li")) == [
+    "4 Woods No permitted route. No street joins it to the doorstep.",
+    "5 Shop 160 m",
+    "7 School No permitted route at 7. Mill Road can't be crossed until 8.",
+    "9 Park 480 m",
+    "12 Pool No permitted route at 12. The canal is never to be crossed.",
+  ]
+  expect text_of(tab, ".places .flagged .what") == "Woods | School | Pool"
+  expect text_of(tab, ".pin.flagged .name") == "Pool · 12 | Woods · 4 | School · 7"
+  for it in saved.parent.places {
+    pin = ".pin[transform='translate({it.point.x} {it.point.y})']"
+    expect text_of(tab, "{pin} .name") == "{it.name} · {it.age}"
+  }
+}
