@@ -193,10 +193,7 @@ pub proof fn distance_is_true(segment: Segment, point: Point, reach: Int) {
   closest_is_rounded(segment, point)
   distance_in_squares(closest, point, reach)
   distance_in_squares(closest, point, reach + 1)
-  if segment.distance_to(point) <= F64(reach) {
-    spot_is_near(segment, i, n, closest, point, reach)
-    name_the_near_spot(segment, i, n, point, reach + 1)
-  }
+  if segment.distance_to(point) <= F64(reach) { spot_is_near(segment, i, n, closest, point, reach) }
 
   prove every j: Int {
     every m: Int {
@@ -228,7 +225,6 @@ pub proof fn gap_is_true(a: Segment, b: Segment, reach: Int) {
     or b.distance_to(a.from) <= F64(reach + 1)
     or b.distance_to(a.to) <= F64(reach + 1)
 
-  a_touch_is_a_shared_spot(a, b)
   end_is_close(a, b.from, reach)
   end_is_close(a, b.to, reach)
   end_is_close(b, a.from, reach)
@@ -240,10 +236,6 @@ pub proof fn near_is_surrounded(a: Point, b: Point, reach: Int) {
   claim if a.distance_to(b) <= F64(reach) { Segment.dot(b).surrounds(a, reach) }
 
   distance_in_squares(a, b, reach)
-  if a.distance_to(b) <= F64(reach) {
-    root_grows((b.x - a.x).abs(), reach)
-    root_grows((b.y - a.y).abs(), reach)
-  }
 }
 
 // Moving a point moves it no farther from a segment than that, give or take rounding.
@@ -264,6 +256,5 @@ pub proof fn distance_grows_slowly(
   distance_in_squares(from, to, moved)
   triangle(from.x - closest.x, from.y - closest.y, reach, to.x - from.x, to.y - from.y, moved + 1)
   spot_is_near(segment, i, n, closest, to, reach + moved + 1)
-  name_the_near_spot(segment, i, n, to, reach + moved + 2)
   distance_is_true(segment, to, reach + moved + 2)
 }

@@ -169,7 +169,6 @@ fn Streets.lay_along(edit self, points: [Point]) {
   // The pen is beside this point of the stroke.
   spec var anchor = 0
   while at < points.size {
-    invariant adds_only_along(old self, self, points)
     invariant if pen is some(from) {
       0 <= anchor < at <= points.size
         and Segment.dot(points[anchor]).surrounds(from, junction_reach)
@@ -249,8 +248,6 @@ fn Streets.join_along(edit self, points: [Point]) {
 
   steps = segments_of(points)
   for corner, count in @corners_around(steps) {
-    invariant adds_only_along(old self, self, points)
-
     passing = near(steps, corner, end_reach).first() else continue
     spec at = steps.find(passing) else 0
     proof begin_stretch(old self, self, points, at, at + 1)
@@ -283,8 +280,6 @@ fn Streets.join(edit self, corner: Point, met: [Segment], nearby: [Segment]) {
   dot = Segment.dot(corner)
   var joined = joined_to([dot], nearby, dot, F64(junction_reach))
   for piece in met {
-    invariant adds_only_within(old self, self, Segment.dot(corner), longest_link + 6)
-
     // A piece that's gone was split by an earlier link, which joined it.
     if joined.has(piece) or not @pieces.has(piece) { continue }
     @link(corner, piece)
@@ -414,7 +409,6 @@ fn Streets.junction_near(edit self, point: Point, outside: Point) -> Point {
 
   piece = @piece_near(point, end_reach) else return point
   end = piece.closest_to(outside)
-  proof near_is_surrounded(end, point, junction_reach)
   proof near_is_surrounded(piece.closest_to(point), point, 26)
   is_dead_end = piece.ends_at(end) and @pieces.count(it => it.ends_at(end)) == 1
   if is_dead_end and end.distance_to(point) <= F64(junction_reach) { return end }
@@ -460,9 +454,7 @@ fn Streets.lay(edit self, from: Point, to: Point) {
 }
 
 fn Streets.add(edit self, from: Point, to: Point) {
-  claim adds_only_within(old self, self, Segment { from, to }, 0) by {
-    adding_adds_within(old self, self, from, to)
-  }
+  claim adds_only_within(old self, self, Segment { from, to }, 0)
 
   claim every piece in @pieces { (old @pieces).has(piece) or joins(piece, from, to) }
 

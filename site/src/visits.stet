@@ -96,6 +96,7 @@ fn last_barrier_to(corner: Size, age: Age, sketch: Sketch, network: Network) -> 
   claim every earlier in age..opens_at { not leads_home(network, earlier, corner) }
 
   for later in age + 1..=never_opens {
+    // No age so far has had a way home, so the first that's found is the earliest.
     invariant every earlier in age..later { not leads_home(network, earlier, corner) }
 
     opening = sketch.barriers.filter(barrier => (barrier.allowed_at else never_opens) == later)

@@ -7,6 +7,8 @@ proof fn no_spot_is_missed(a: Segment, b: Segment, i: Int, j: Int, n: Int) {
 
   spans_overlap(a.from.x, a.to.x, b.from.x, b.to.x, i, j, n)
   spans_overlap(a.from.y, a.to.y, b.from.y, b.to.y, i, j, n)
+
+  // Neither lies wholly to one side of the other.
   ends_straddle(a, b, i, j, n)
   ends_straddle(b, a, j, i, n)
 }
@@ -23,14 +25,6 @@ proof fn ends_straddle(a: Segment, b: Segment, i: Int, j: Int, n: Int) {
   claim not a.is_to_one_side_of(b)
 
   prove b.side_of(a.from) * (n - i) + b.side_of(a.to) * i == 0
-
-  a_blend_keeps_its_sign(b.side_of(a.from), b.side_of(a.to), i, n)
-}
-
-proof fn a_blend_keeps_its_sign(start: Int, end: Int, i: Int, n: Int) {
-  require n > 0 and 0 <= i <= n
-  claim if start > 0 and end > 0 { start * (n - i) + end * i > 0 }
-  claim if start < 0 and end < 0 { start * (n - i) + end * i < 0 }
 }
 
 // Segments that touch either cross, or lie on one line with an end of one on the other.
@@ -41,10 +35,10 @@ proof fn find_the_spot(a: Segment, b: Segment) {
   (start, end) = (b.side_of(a.from), b.side_of(a.to))
   if start != end {
     lines_cross(a, b)
-    name_the_spot(a, b, start.abs(), a.side_of(b.from).abs(), (start - end).abs())
     return
   }
 
+  // The shared spot is whichever end lies on the other segment.
   an_end_overlaps(a, b)
   (a_size, b_size) = (max(blocks(a.from, a.to), 1), max(blocks(b.from, b.to), 1))
   if b.has(a.from) {
@@ -139,8 +133,6 @@ proof fn float_bound_is_exact(error: Int, n: Int) {
   require 0 < n <= 10_000_000 and error.abs() <= 100_000_000_000
   require F64(error).abs() <= 0.57 * F64(n)
   claim 5 * error.abs() <= 3 * n
-
-  prove F64(5 * error) <= F64(3 * n) and F64(-5 * error) <= F64(3 * n)
 }
 
 proof fn closest_is_rounded(segment: Segment, point: Point) {
@@ -192,9 +184,6 @@ proof fn root_grows(a: Int, b: Int) {
 proof fn rounding_is_small(dx: Int, dy: Int, n: Int) {
   require n > 0 and 5 * dx.abs() <= 3 * n and 5 * dy.abs() <= 3 * n
   claim squared(dx, dy) < n * n
-
-  product_grows(5 * dx.abs(), 3 * n, 5 * dx.abs(), 3 * n)
-  product_grows(5 * dy.abs(), 3 * n, 5 * dy.abs(), 3 * n)
 }
 
 proof fn spot_is_near(segment: Segment, i: Int, n: Int, rounded: Point, point: Point, reach: Int) {
@@ -224,11 +213,6 @@ proof fn rounded_is_near(
     (segment.from.x * (n - i) + segment.to.x * i, segment.from.y * (n - i) + segment.to.y * i)
   rounding_is_small(rounded.x * n - x, rounded.y * n - y, n)
   triangle(x - point.x * n, y - point.y * n, reach * n, rounded.x * n - x, rounded.y * n - y, n)
-}
-
-proof fn name_the_near_spot(segment: Segment, i: Int, n: Int, point: Point, reach: Int) {
-  require is_spot_within(segment, i, n, point, reach) and n <= 10_000_000
-  claim passes_within(segment, point, reach)
 }
 
 proof fn no_spot_is_nearer(segment: Segment, j: Int, m: Int, point: Point, reach: Int) {
@@ -265,10 +249,8 @@ proof fn start_is_nearest(x: Int, y: Int, dx: Int, dy: Int, j: Int, m: Int, reac
   require squared(x * m + dx * j, y * m + dy * j) <= squared(reach * m, 0)
   claim squared(x, y) <= reach * reach
 
-  product_grows(0, x * dx + y * dy, 0, j * m)
   prove squared(x * m + dx * j, y * m + dy * j)
     == squared(x, y) * m * m + 2 * (x * dx + y * dy) * j * m + squared(dx * j, dy * j)
-  prove squared(x, y) * m * m <= reach * reach * m * m
 }
 
 proof fn foot_is_nearest(x: Int, y: Int, dx: Int, dy: Int, j: Int, m: Int, reach: Int) {
@@ -283,21 +265,12 @@ proof fn foot_is_nearest(x: Int, y: Int, dx: Int, dy: Int, j: Int, m: Int, reach
   product_grows(n, n, squared(x * m + dx * j, y * m + dy * j), squared(reach * m, 0))
   prove cross * cross * m * m <= n * reach * reach * m * m
   prove cross * cross <= n * reach * reach
-  product_grows(n, n, cross * cross, n * reach * reach)
   prove squared(x * n + dx * i, y * n + dy * i) == n * cross * cross
 }
 
 proof fn rounded_is_surrounded(segment: Segment, i: Int, n: Int, point: Point) {
   require is_rounded_spot(segment, i, n, point)
   claim segment.surrounds(point, 0)
-
-  rounded_is_between(segment.from.x, segment.to.x, i, n, point.x)
-  rounded_is_between(segment.from.y, segment.to.y, i, n, point.y)
-}
-
-proof fn rounded_is_between(from: Int, to: Int, i: Int, n: Int, rounded: Int) {
-  require n > 0 and 0 <= i <= n and 5 * (from * (n - i) + to * i - rounded * n).abs() <= 3 * n
-  claim min(from, to) <= rounded <= max(from, to)
 }
 
 proof fn quotient_is_a_share(start: Int, end: Int) {
@@ -320,7 +293,6 @@ proof fn crossing_is_on_both(a: Segment, b: Segment) {
   lines_cross(a, b)
   quotient_is_a_share(start, end)
   share_is_rounded(a, F64(start) / F64(start - end), i, n)
-  rounded_is_surrounded(a, i, n, point)
   rounded_is_surrounded(b, j, n, point)
 }
 

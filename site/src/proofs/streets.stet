@@ -35,11 +35,6 @@ spec fn joins(piece: Segment, a: Point, b: Point) -> Bool {
   (piece.from, piece.to) == (a, b) or (piece.from, piece.to) == (b, a)
 }
 
-proof fn adding_adds_within(before: Streets, after: Streets, from: Point, to: Point) {
-  require every piece in after.pieces { before.pieces.has(piece) or joins(piece, from, to) }
-  claim adds_only_within(before, after, Segment { from, to }, 0)
-}
-
 proof fn splitting_adds_within(before: Streets, after: Streets, whole: Segment, point: Point) {
   require before.pieces.has(whole) and whole.surrounds(point, 0)
   require every piece in after.pieces {
