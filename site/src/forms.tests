@@ -31,6 +31,17 @@ test "a new barrier takes back the color beyond it, and flags the places there" 
   expect text_of(tab, ".barriers button") == "8 Mill Road Busy road | ✕ The creek Never"
 }
 
+// Its round end covers the street from edge to edge.
+test "a barrier that's drawn onto a street closes it, though the pen stopped short of the middle" {
+  tab = open_with(ana_and_ben())
+  tab.click("Barrier")
+  drag_along(tab, [(220, 200), (220, 398)])
+  tab.click(role(:radio, "Never"))
+  tab.click("Add")
+  expect text_of(tab, ".places .flagged .what") == "Shop | School"
+  expect (span_of(tab, ".line")?.1 else 0) is 196..220
+}
+
 test "allowing a barrier sooner clears the flag behind it" {
   tab = open_with(ana_and_ben())
   tab.click(css(".barriers button"))
