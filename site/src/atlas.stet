@@ -1,10 +1,10 @@
 // A sketch, with everything that's worked out from it. That's done once for each change, and every
 // age is then quick to show.
-import ./geometry { Segment, meet }
+import ./geometry { Segment, meet, passes_within }
 import ./network { never_opens }
 import ./paint { Coat, Dab }
 import ./routes
-import ./sketch { Age, Place, Sketch, all_ages }
+import ./sketch { Age, Barrier, Place, Sketch, all_ages }
 import ./territory { Territory }
 import ./visits { Visit }
 
@@ -19,7 +19,7 @@ pub type Atlas {
   pub readonly stray_streets: List<Segment>,
 }
   claim paint.is_painted(@territory, @dabs)
-  // No dab shares a spot with a barrier before that barrier's age, and its wash keeps clear too.
+  // No dab goes under a barrier before that barrier's age, and its wash keeps clear too.
   claim every dab in @dabs {
     is_permitted_at(dab.segment, dab.age, @sketch) and paint.is_wash_held(dab, @sketch.barriers)
   }
@@ -31,12 +31,18 @@ pub type Atlas {
 
 spec fn is_permitted_at(segment: Segment, age: Int, sketch: Sketch) -> Bool {
   every barrier in sketch.barriers {
-    every i in 1..barrier.line.size {
-      if meet(segment, Segment { from: barrier.line[i - 1], to: barrier.line[i] }) {
-        barrier.allowed_at is some(allowed) and allowed <= age
-      }
-    }
+    if goes_under(segment, barrier) { barrier.allowed_at is some(allowed) and allowed <= age }
   }
+}
+
+// From one side of a barrier to the other, the way is either over its line or round an end of it,
+// and an end is drawn as a disc that's more than 8 in radius.
+spec fn goes_under(segment: Segment, barrier: Barrier) -> Bool {
+  line = barrier.line
+  meets_line = any i in 1..line.size { meet(segment, Segment { from: line[i - 1], to: line[i] }) }
+  meets_line
+    or (line.first() is some(end) and passes_within(segment, end, 8))
+    or (line.last() is some(end) and passes_within(segment, end, 8))
 }
 
 pub fn Atlas.of(sketch: Sketch) -> Atlas {
