@@ -1,6 +1,6 @@
 // A sketch, with everything that's worked out from it. That's done once for each change, and every
 // age is then quick to show.
-import ./geometry { Segment, meet, passes_within }
+import ./geometry { Segment, meet }
 import ./network { never_opens }
 import ./paint { Coat, Dab }
 import ./routes
@@ -40,9 +40,17 @@ spec fn is_permitted_at(segment: Segment, age: Int, sketch: Sketch) -> Bool {
 spec fn goes_under(segment: Segment, barrier: Barrier) -> Bool {
   line = barrier.line
   meets_line = any i in 1..line.size { meet(segment, Segment { from: line[i - 1], to: line[i] }) }
-  meets_line
-    or (line.first() is some(end) and passes_within(segment, end, 8))
-    or (line.last() is some(end) and passes_within(segment, end, 8))
+  meets_line or barrier.ends_within(segment, 8)
+}
+
+// A dab may run either way along its link.
+proof fn going_under_is_touching(segment: Segment, barrier: Barrier) {
+  claim if goes_under(segment, barrier) or goes_under(segment.reversed(), barrier) {
+    barrier.touches(segment)
+  }
+
+  if barrier.line.first() is some(end) { geometry.passes_either_way(segment, end, 8) }
+  if barrier.line.last() is some(end) { geometry.passes_either_way(segment, end, 8) }
 }
 
 pub fn Atlas.of(sketch: Sketch) -> Atlas {
@@ -64,6 +72,16 @@ pub fn Atlas.of(sketch: Sketch) -> Atlas {
     }
   } by {
     visits.signposts_show_routes(territory.network, never_opens, everywhere, link.from)
+  }
+
+  prove every link in territory.network.links {
+    every barrier in sketch.barriers {
+      if goes_under(link.segment, barrier) or goes_under(link.segment.reversed(), barrier) {
+        barrier.touches(link.segment)
+      }
+    }
+  } by {
+    going_under_is_touching(link.segment, barrier)
   }
 
   strays = territory.network.links.filter(link => link.is_street and everywhere[link.from] is none)

@@ -183,6 +183,18 @@ pub spec fn passes_within(segment: Segment, point: Point, reach: Int) -> Bool {
   }
 }
 
+pub proof fn passes_either_way(segment: Segment, point: Point, reach: Int) {
+  claim if passes_within(segment.reversed(), point, reach) { passes_within(segment, point, reach) }
+
+  prove every i: Int {
+    every n: Int {
+      if is_spot_within(segment.reversed(), i, n, point, reach) {
+        is_spot_within(segment, n - i, n, point, reach)
+      }
+    }
+  }
+}
+
 // A segment's distance from a point is right to within one unit of the sheet.
 pub proof fn distance_is_true(segment: Segment, point: Point, reach: Int) {
   require 0 <= reach <= 1500

@@ -6,7 +6,8 @@ path { fill: none; stroke-linecap: round; stroke-linejoin: round }
 .stray-streets { stroke: #d9d0be; stroke-width: 10 }
 .garden-paths { stroke: var(--pencil); stroke-width: 3; stroke-dasharray: 0 6 }
 
-/* A band is wider than the color on a street, so color that stops at one never shows beyond it. */
+/* A band is wider than the color on a street, so color that stops at one never shows beyond it.
+   Half its width is `end_radius`, in sketch.stet. */
 .band { stroke-width: 18 }
 .marking { stroke-linecap: butt }
 .barrier.open { opacity: 0.22 }
