@@ -52,6 +52,21 @@ test "a shortcut that opens is added, and the old way round is kept" {
   expect meters_by_age(sketch, [6, 7, 8]) == [640, 640, 960]
 }
 
+test "a way that opens and is no shorter adds nothing, whichever street was drawn first" {
+  north: List<List<Point>> = [[at(100, 400), at(100, 80)], [at(100, 80), at(420, 80)]]
+  east: List<List<Point>> = [[at(100, 400), at(420, 400)], [at(420, 400), at(420, 80)]]
+  for lines in [north + east, east + north] {
+    sketch = Sketch {
+      ..one_street(),
+      streets: drawn(lines),
+      barriers: [road("Mill Road", at(250, 350), at(250, 450), 8)],
+      places: [place("School", at(420, 80), 6)],
+    }
+
+    expect meters_by_age(sketch, [6, 7, 8]) == [640, 640, 640]
+  }
+}
+
 test "nothing is colored for a birthday that's still to come" {
   sketch = Sketch { ..one_street(), age_now: 8, places: [place("Pool", at(580, 400), 9)] }
   expect meters_by_age(sketch, [18]) == [0]
