@@ -1,6 +1,7 @@
 import ./geometry { Point, Segment }
 import ./helpers { at, drawn, one_street, place, road }
 import ./sketch { Barrier, Bicycle, Place }
+import ./visits
 
 fn meters_by_age(sketch: Sketch, ages: [Int]) -> List<Int> {
   territory = Territory.of(sketch)
@@ -107,5 +108,52 @@ test "no color gets past a wall" (
         and max(link.segment.from.x, link.segment.to.x) >= 500 {
       expect color.age >= (allowed_at else 99)
     }
+  }
+}
+
+type Line = Int where 0 <= it <= 3
+type YoungAge = Int where 4 <= it <= 8
+
+// A crossroads in a town of square blocks, where many routes are of the same length.
+fn crossroads(column: Line, row: Line) -> Point { at(100 + 64 * column, 100 + 64 * row) }
+
+test "on foot, a birthday adds street only if it brings a new place or a shorter way to one" (
+  ranks: [u8; 8],
+  closures: [(Line, Line, YoungAge); 4],
+  stops: [(Line, Line, YoungAge); 2],
+) {
+  lines = List.filled_by(8, i => {
+    line = Line(i % 4)
+    ends: List<Point> = if i < 4 {
+      [crossroads(line, 0), crossroads(line, 3)]
+    } else {
+      [crossroads(0, line), crossroads(3, line)]
+    }
+
+    (ranks[i], ends)
+  })
+
+  sketch = Sketch {
+    ..one_street(),
+    doorstep: crossroads(0, 0),
+    streets: drawn(lines.sorted_by(it => it.0).map(it => it.1)),
+    barriers: closures.map(((column, row, age)) => {
+      corner = crossroads(column, row)
+      road("", at(corner.x + 24, corner.y - 20), at(corner.x + 24, corner.y + 20), age)
+    }),
+    places: stops.map(((column, row, age)) => place("", crossroads(column, row), age)),
+  }
+
+  territory = Territory.of(sketch)
+  for age in 4..=9 {
+    has_news = sketch.places.any(it => {
+      (before, now) = (Place { ..it, age: age - 1 }, Place { ..it, age })
+      it.age == age
+        or (it.age < age
+          and visits.visit_to(now, sketch, territory.network)
+            != visits.visit_to(before, sketch, territory.network))
+    })
+
+    if not has_news { expect territory.added_at(age) == 0 }
   }
 }
