@@ -1,18 +1,25 @@
-// Where someone goes at one age: to every place that they've been to by then, by the shortest
-// permitted route, and along every permitted street that's in their bicycle's range.
+// What someone roams at one age: the shortest permitted route to each place that's new, or that has
+// come closer, and every permitted street that's in their bicycle's range.
 import ./network { Link, Network, home }
 import ./routes { Step, Survey, is_permitted, is_survey, way_home }
 import ./sketch { Bicycle, Place, Sketch }
 
-pub fn steps_at(sketch: Sketch, network: Network, age: Int, survey: Survey) -> List<Step> {
-  proved require is_survey(network, age, survey)
+// `last_year` is the survey for the age before.
+pub fn steps_at(
+  sketch: Sketch,
+  network: Network,
+  age: Int,
+  survey: Survey,
+  last_year: Survey,
+) -> List<Step> {
+  proved require is_survey(network, age, survey) and is_survey(network, age - 1, last_year)
   claim every step in result { is_open(network, age, survey, step) }
   claim result
     == rides(sketch, network, age, survey)
-      + sketch.places.flat_map(place => trip(place, network, age, survey))
+      + sketch.places.flat_map(place => trip(place, network, age, survey, last_year))
 
   var steps = rides(sketch, network, age, survey)
-  for place in sketch.places { steps.extend(trip(place, network, age, survey)) }
+  for place in sketch.places { steps.extend(trip(place, network, age, survey, last_year)) }
   steps
 }
 
@@ -21,13 +28,17 @@ pub spec fn is_open(network: Network, age: Int, survey: Survey, step: Step) -> B
   is_permitted(network, age, step) and survey.get(step.to) is some(some(_))
 }
 
-// The way home from a place. It's empty if they haven't been there yet, or there's no way.
-fn trip(place: Place, network: Network, age: Int, survey: Survey) -> List<Step> {
-  proved require is_survey(network, age, survey)
+// The way home from a place. It's empty if they haven't been there yet, if there's no way, or if
+// they already have one that's as short.
+fn trip(place: Place, network: Network, age: Int, survey: Survey, last_year: Survey) -> List<Step> {
+  proved require is_survey(network, age, survey) and is_survey(network, age - 1, last_year)
   claim every step in result { is_open(network, age, survey, step) }
   claim if age < place.age or not network.corners.has(place.point) { result.is_empty() }
   claim if age >= place.age and network.corners.find(place.point) is some(corner) {
-    if survey[corner] is some(post) {
+    if survey[corner] is some(post)
+        and (age == place.age
+          or last_year[corner] is none
+          or (last_year[corner] is some(known) and post.distance < known.distance)) {
       routes.is_walk(network, age, result, corner, home)
         and routes.walked(network, result) <= post.distance
     } else {
@@ -37,7 +48,12 @@ fn trip(place: Place, network: Network, age: Int, survey: Survey) -> List<Step> 
 
   if age < place.age { return [] }
   corner = network.corners.find(place.point) else return []
-  way_home(network, age, survey, corner) else []
+  distance = survey[corner]?.distance else return []
+  if age > place.age and last_year[corner] is some(known) and known.distance <= distance {
+    return []
+  }
+
+  way_home(network, age, survey, corner) else panic("a corner with a signpost has a way home")
 }
 
 fn rides(sketch: Sketch, network: Network, age: Int, survey: Survey) -> List<Step> {

@@ -45,7 +45,9 @@ pub fn Territory.of(sketch: Sketch) -> Territory {
 
   network = Network.of(sketch)
   var colors: List<Coloring?> = List.filled(network.links.size, none)
+  var last_year = survey_of(network, first_age - 1)
   for age in first_age..=sketch.age_now {
+    invariant last_year == survey_of(network, age - 1)
     invariant every color in colors {
       if color is some(it) { it.age < age }
     }
@@ -55,14 +57,15 @@ pub fn Territory.of(sketch: Sketch) -> Territory {
     }
 
     survey = survey_of(network, age)
-    color_in(edit colors, roaming.steps_at(sketch, network, age, survey), age, survey)
+    color_in(edit colors, roaming.steps_at(sketch, network, age, survey, last_year), age, survey)
+    last_year = survey
   }
 
   Territory { network, colors }
 }
 
 spec fn roamed(sketch: Sketch, network: Network, age: Int) -> [Step] {
-  roaming.steps_at(sketch, network, age, survey_of(network, age))
+  roaming.steps_at(sketch, network, age, survey_of(network, age), survey_of(network, age - 1))
 }
 
 spec fn has_colored(colors: [Coloring?], steps: [Step], age: Int) -> Bool {
