@@ -32,6 +32,19 @@ test "a place is flagged if no street joins it to the doorstep" {
   expect visit(sketch, at(420, 700), 9) == :no_street
 }
 
+test "a gray street by a place doesn't cut it off from a joined one that's in reach" {
+  sketch = Sketch {
+    ..one_street(),
+    streets: drawn([[at(100, 400), at(900, 400)], [at(400, 455), at(600, 455)]]),
+  }
+
+  expect visit(sketch, at(500, 430), 10) == :reached(40_000)
+
+  // Here the joined street is much the nearer, over a road that they've crossed for years.
+  lane = road("Lane", at(0, 405), at(1200, 405), 3)
+  expect visit(Sketch { ..sketch, barriers: [lane] }, at(500, 410), 10) == :reached(40_000)
+}
+
 // The claims are only about calls that return, and finding the barrier to blame can panic.
 test "every place gets an answer, whatever barriers are in its way" (
   lines: [Segment; 3],
