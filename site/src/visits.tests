@@ -45,6 +45,28 @@ test "a gray street by a place doesn't cut it off from a joined one that's in re
   expect visit(Sketch { ..sketch, barriers: [lane] }, at(500, 410), 10) == :reached(40_000)
 }
 
+type Across = Int where 200 <= it <= 400
+type Below = Int where 430 <= it <= 500
+type Beside = Int where 360 <= it <= 448
+
+// The gray streets are too far from the joined one to meet it. A door that's right on the corner of
+// one belongs to it.
+test "gray streets make no difference to a place that's in reach of a joined one" (
+  grays: [(Across, Below, Across, Below); 2],
+  door: (Across, Beside),
+  wall: (Beside, Beside, Age?),
+  age: Age,
+) {
+  joined = Sketch { ..one_street(), barriers: [road("", at(150, wall.0), at(450, wall.1), wall.2)] }
+  var cluttered = copy joined
+  for (x, y, to_x, to_y) in grays { cluttered.streets.draw([at(x, y), at(to_x, to_y)]) }
+  point = at(door.0, door.1)
+  answer = visit(joined, point, age)
+  if answer is not :no_street and not cluttered.streets.pieces.any(it => it.ends_at(point)) {
+    expect visit(cluttered, point, age) == answer
+  }
+}
+
 // The claims are only about calls that return, and finding the barrier to blame can panic.
 test "every place gets an answer, whatever barriers are in its way" (
   lines: [Segment; 3],
