@@ -58,7 +58,7 @@ pub fn Network.of(sketch: Sketch) -> Network {
   // Its other links are paths to doors, and every door that's in reach of a street has one.
   claim every link in result.links {
     if not link.is_street {
-      is_door(link.segment.to, sketch) and is_best_path(link.segment, sketch)
+      is_door(link.segment.to, sketch) and is_best_path(link.segment, sketch, home_island(sketch))
     }
   }
 
@@ -132,16 +132,28 @@ pub fn opening_age(segment: Segment, barriers: [Barrier]) -> Int {
 
 fn paths_to_doors(sketch: Sketch) -> List<Segment> {
   doors = [sketch.doorstep] + sketch.places.map(place => place.point)
-  doors.filter_map(door => path_to(door, sketch))
+  joined = home_island(sketch)
+  doors.filter_map(door => path_to(door, sketch, joined))
+}
+
+// The corners of the streets that lead to the doorstep, whatever may be crossed.
+fn home_island(sketch: Sketch) -> Set<Point> {
+  sketch.streets.island_of(path_to(sketch.doorstep, sketch, Set())?.from else sketch.doorstep)
 }
 
 // The shortest path from a street to a door, on the door's own side of any barrier if there is one.
-fn path_to(door: Point, sketch: Sketch) -> Segment? {
+// A place takes a street that isn't `joined` to the doorstep only if no other is in reach.
+fn path_to(door: Point, sketch: Sketch, joined: Set<Point>) -> Segment? {
   claim (result is not none) == needs_path(door, sketch)
-  claim if result is some(path) { path.to == door and is_best_path(path, sketch) }
+  claim if result is some(path) { path.to == door and is_best_path(path, sketch, joined) }
 
-  paths_in_reach(door, sketch)
-    .min_by(path => (opening_age(path, sketch.barriers), path.from.square_distance_to(door)))
+  paths_in_reach(door, sketch).min_by(
+    path => (
+      door != sketch.doorstep and not joined.has(path.from),
+      opening_age(path, sketch.barriers),
+      path.from.square_distance_to(door),
+    )
+  )
 }
 
 // A door that's right on a street's corner has none.
@@ -183,13 +195,18 @@ spec fn needs_path(door: Point, sketch: Sketch) -> Bool {
   any from: Point { is_path(Segment { from, to: door }, sketch) }
 }
 
-// No path to the same door opens sooner, and none that opens as soon is shorter.
-spec fn is_best_path(path: Segment, sketch: Sketch) -> Bool {
+// A place's path is from a `joined` street if any is. Of those that are alike in that, none opens
+// sooner, and none that opens as soon is shorter.
+spec fn is_best_path(path: Segment, sketch: Sketch, joined: Set<Point>) -> Bool {
   is_path(path, sketch) and every from: Point {
     other = Segment { from, to: path.to }
     if is_path(other, sketch) {
-      (opening_age(path, sketch.barriers), span(path))
-        <= (opening_age(other, sketch.barriers), span(other))
+      if path.to != sketch.doorstep and joined.has(path.from) != joined.has(from) {
+        joined.has(path.from)
+      } else {
+        (opening_age(path, sketch.barriers), span(path))
+          <= (opening_age(other, sketch.barriers), span(other))
+      }
     }
   }
 }

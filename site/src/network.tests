@@ -39,7 +39,11 @@ test "a place near a street gets a path, and one far from any doesn't" {
 test "a path keeps to its own side of a barrier, though a street on the other is closer" {
   sketch = Sketch {
     ..one_street(),
-    streets: drawn([[at(100, 400), at(900, 400)], [at(100, 460), at(900, 460)]]),
+    streets: drawn([
+      [at(100, 400), at(900, 400)],
+      [at(100, 460), at(900, 460)],
+      [at(900, 400), at(900, 460)],
+    ]),
     barriers: [road("Main Road", at(0, 410), at(1200, 410), 9)],
     places: [place("Shop", at(260, 420), 5)],
   }

@@ -66,6 +66,14 @@ spec fn keeps_joined(before: Streets, after: Streets) -> Bool {
   }
 }
 
+spec fn are_joined_to(streets: Streets, corners: Set<Point>, start: Point) -> Bool {
+  every points: Set<Point> {
+    if points.has(start) and is_island(streets, points) {
+      every corner in corners { points.has(corner) }
+    }
+  }
+}
+
 // Drawing adds nothing that's farther than this, across or down, from a stretch of the stroke.
 const stroke_reach = 75
 
@@ -158,6 +166,37 @@ pub fn Streets.erase(edit self, point: Point, radius: F64) {
   }
 
   @pieces.retain(piece => piece.distance_to(point) > radius)
+}
+
+// A point, and every corner that the streets lead to from it.
+pub fn Streets.island_of(self, start: Point) -> Set<Point> {
+  claim result.has(start) and is_island(self, result)
+  claim are_joined_to(self, result, start)
+
+  var island = Set.of([start]), pieces = @pieces.keys()
+  loop {
+    invariant are_joined_to(self, island, start)
+    invariant every piece in pieces { @pieces.has(piece) }
+    invariant every piece in @pieces { pieces.has(piece) }
+
+    var has_grown = false
+    for at, piece in pieces {
+      invariant are_joined_to(self, island, start)
+      invariant has_grown
+        or every done in pieces[..at] { island.has(done.from) == island.has(done.to) }
+
+      if island.has(piece.from) != island.has(piece.to) {
+        island.add(piece.from)
+        island.add(piece.to)
+        has_grown = true
+      }
+    }
+
+    if not has_grown { return island }
+
+    // A street's pieces are mostly in order, so one pass follows it in one direction or the other.
+    pieces.reverse()
+  }
 }
 
 // Lays the parts of a stroke that aren't on a street already.
