@@ -1,8 +1,8 @@
 import test_tabs { BrowserTab, css, open_tab, role, wait }
 import ./family { Family }
-import ./helpers { ana_and_ben }
+import ./helpers { ana_and_ben, at, drawn, place }
 import ./page_helpers { has_style, open_with, span_of, text_of }
-import ./sketch { Age }
+import ./sketch { Age, Sketch }
 
 with test_tabs
 
@@ -34,6 +34,18 @@ test "the two territories slide onto one doorstep, at one scale" {
   expect tab.texts(css(".distance"))[0] == "100 m"
   radius = tab.attribute(css(".ring:first-child"), "r") else ""
   expect radius.to_float()?.round() == 189.0
+}
+
+test "a place that's past the end of its street is still in the picture" {
+  parent = Sketch {
+    name: "Ana",
+    streets: drawn([[at(600, 400), at(760, 400)]]),
+    places: [place("Shop", at(790, 400), 5)],
+  }
+
+  tab = open_together(Family { parent, child: Sketch { name: "Ben", age_now: 6 } })
+  wait(4s)
+  expect tab.attribute(css(".landmark"), "cx")?.to_float()?.round() == 1130.0
 }
 
 test "choosing side by side holds, whether before the slide or in the middle of it" {
