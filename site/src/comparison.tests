@@ -1,4 +1,4 @@
-import ./helpers { ana_and_ben, at }
+import ./helpers { ana_and_ben, at, one_street, place }
 import ./sketch { MetersAcross }
 
 const ana = Atlas.of(ana_and_ben().parent)
@@ -21,6 +21,26 @@ test "together, the doorsteps meet and both territories fit, whatever the scales
     expect placement.locate(atlas.sketch.doorstep, atlas.sketch) == (shared.x, shared.y)
     for point in colored_points(atlas, age) {
       (x, y) = placement.locate(point, atlas.sketch)
+      expect 69.9 < x < 1130.1 and 69.9 < y < 730.1
+    }
+  }
+}
+
+type Along = Int where 60 <= it <= 400
+type Beside = Int where 352 <= it <= 448
+
+test "together, every place that they've been to is in the picture, at each age" (
+  doors: [(Along, Beside, Age); 3],
+  across: MetersAcross,
+  who: Who,
+  oldest: Age,
+) {
+  places = doors.map(((x, y, age)) => place("", at(x, y), age))
+  atlas = Atlas.of(Sketch { ..one_street(), meters_across: across, places })
+  shared = if who is :parent { together(atlas, ben, oldest) } else { together(ben, atlas, oldest) }
+  for age in 2..=oldest {
+    for it in atlas.reached_by(age) {
+      (x, y) = shared.locate(it.point, atlas.sketch)
       expect 69.9 < x < 1130.1 and 69.9 < y < 730.1
     }
   }
