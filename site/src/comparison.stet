@@ -49,7 +49,8 @@ pub fn apart(sketch: Sketch, who: Who) -> Placement {
   }
 }
 
-// The one placement that both sketches share, which fits both territories as they are at `age`.
+// The one placement that both sketches share. It fits both territories, and the places that they've
+// been to, as they are at `age`.
 pub fn together(parent: Atlas, child: Atlas, age: Age) -> Placement {
   offsets = meters_from_home(parent, age) + meters_from_home(child, age)
   (west, east) = extent(offsets.map(it => it.0))
@@ -65,7 +66,8 @@ pub fn together(parent: Atlas, child: Atlas, age: Age) -> Placement {
 
 fn meters_from_home(atlas: Atlas, age: Age) -> List<(F64, F64)> {
   (home, scale) = (atlas.sketch.doorstep, atlas.sketch.scale())
-  colored_points(atlas, age).map(it => (F64(it.x - home.x) * scale, F64(it.y - home.y) * scale))
+  points = colored_points(atlas, age) + atlas.reached_by(age).map(place => place.point)
+  points.map(it => (F64(it.x - home.x) * scale, F64(it.y - home.y) * scale))
 }
 
 fn extent(meters: [F64]) -> (F64, F64) {
