@@ -70,6 +70,16 @@ test "a street can be drawn with the keys alone" {
   expect streets_of(tab).contains("L100 460")
 }
 
+test "with Shift held, the keys draw a slanting street and not a staircase" {
+  tab = open_with(ana_and_ben())
+  tab.click("Street")
+  tab.focus(css(".sheet"))
+  tab.press("enter")
+  for key in ["left", "left", "left", "down", "down", "down", "down"] { tab.press("shift+{key}") }
+  tab.press("enter")
+  expect streets_of(tab).contains("M40 480L50 467")
+}
+
 test "zoomed in, a stroke lands under the pointer" {
   tab = open_with(ana_and_ben())
   tab.click("Street")
