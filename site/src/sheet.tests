@@ -2,6 +2,7 @@ import json
 import test_tabs { BrowserTab, css, role }
 import ./helpers { ana_and_ben }
 import ./page_helpers { drag_along, open_with, point_to, text_of }
+import ./pen { Tool }
 
 with test_tabs
 
@@ -78,6 +79,50 @@ test "with Shift held, the keys draw a slanting street and not a staircase" {
   for key in ["left", "left", "left", "down", "down", "down", "down"] { tab.press("shift+{key}") }
   tab.press("enter")
   expect streets_of(tab).contains("M40 480L50 467")
+}
+
+// Each arrow moves the pen 20, from the doorstep.
+const arrows: List<(Text, Int, Int)> = [
+  ("down", 100, 420), ("right", 120, 420), ("right", 140, 420), ("up", 140, 400),
+  ("right", 160, 400), ("down", 160, 420), ("down", 160, 440), ("down", 160, 460),
+]
+
+// What's saved after one gesture with a tool, and after any form that it opens.
+fn saved_after(tool: Tool, gesture: fn(BrowserTab)) -> Text? {
+  tab = open_with(ana_and_ben())
+  tab.click(tool.label)
+  gesture(tab)
+  if tab.is_visible("Add") { tab.click("Add") }
+  saved = tab.stored(:local, "family")
+  tab.close()
+  saved
+}
+
+test "the keys do what the mouse does along the same line, with or without Shift" {
+  set_time_limit(120s)
+
+  // A place is put down by one press, so it has no line.
+  for tool in Tool.all.filter(it => it is not :place) {
+    for is_straight in [false, true] {
+      by_mouse = saved_after(tool, tab => {
+        if is_straight { tab.key_down("shift") }
+        drag_along(tab, [(100, 400)] + arrows.map(((_, x, y)) => (x, y)))
+        if is_straight { tab.key_up("shift") }
+      })
+
+      by_keys = saved_after(tool, tab => {
+        tab.focus(css(".sheet"))
+        tab.press("enter")
+        for (key, _, _) in arrows {
+          tab.press(if is_straight { "shift+{key}" } else { key })
+        }
+
+        tab.press("enter")
+      })
+
+      expect by_keys == by_mouse and by_keys != json.encode(ana_and_ben())
+    }
+  }
 }
 
 test "zoomed in, a stroke lands under the pointer" {
