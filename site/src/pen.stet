@@ -66,7 +66,7 @@ pub fn press(point: Point, reach: F64) {
   @line = [point]
 }
 
-pub fn drag(point: Point, is_straight: Bool = false) {
+pub fn drag(point: Point, is_straight: Bool) {
   if not @is_down { return }
   if is_straight { @line.truncate(1) }
   @line.push(point)

@@ -77,7 +77,7 @@ pub view Sheet(atlas: Atlas) {
       @cursor = to
       @frame = Zoom.new(@frame.scale, F64(to.x) / across.picture, F64(to.y) / down.picture)
       zoom_by(1.0)
-      pen.drag(to)
+      pen.drag(to, is_straight: event.shift)
     } else if event.key is "Enter" | " " {
       @cursor = from
       if not event.repeat { pen.toggle(from, key_step) }
@@ -96,7 +96,7 @@ pub view Sheet(atlas: Atlas) {
       role="application"
       tabindex="0"
       aria-label="{atlas.sketch.name}'s neighborhood"
-      aria-description="The arrow keys move the pen, and Enter puts it down and lifts it."
+      aria-description="The arrow keys move the pen, and Enter puts it down and lifts it. Shift draws straight."
       on.pointerdown={press(event)}
       on.pointermove={move(event)}
       on.pointerup={
