@@ -1,7 +1,7 @@
 import json
 import test_tabs { css, role, wait }
 import ./helpers { ana_and_ben }
-import ./page_helpers { drag_along, open_with, span_of, text_of }
+import ./page_helpers { click_beside_form, drag_along, open_with, span_of, text_of }
 
 with test_tabs
 
@@ -61,6 +61,17 @@ test "a form that's left half filled changes nothing, and starts afresh next tim
   expect tab.value("Name") == "Shop"
   tab.press("escape")
   expect tab.count(css("dialog")) == 0 and tab.is_disabled("Undo")
+}
+
+test "a click beside its form doesn't throw away a barrier that's just been drawn" {
+  tab = open_with(ana_and_ben())
+  tab.click("Barrier")
+  drag_along(tab, [(220, 300), (220, 500)])
+  tab.type("Name", "The creek")
+  click_beside_form(tab)
+  expect tab.count(css(".fresh-barrier")) == 1
+  tab.click("Add")
+  expect text_of(tab, ".barriers .what") == "Mill Road | The creek"
 }
 
 test "Remove takes the place that was opened, and Undo brings it back" {

@@ -36,6 +36,12 @@ pub fn drag_along(tab: BrowserTab, points: [(Int, Int)]) {
   tab.pointer_up()
 }
 
+pub fn click_beside_form(tab: BrowserTab) {
+  tab.point_at(css("dialog"), -100.0, 20.0)
+  tab.pointer_down()
+  tab.pointer_up()
+}
+
 pub fn has_style(tab: BrowserTab, selector: Str, rule: Str) -> Bool {
   (tab.attribute(css(selector), "style") else "").contains(rule)
 }
