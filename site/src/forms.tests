@@ -1,5 +1,6 @@
 import json
 import test_tabs { css, role, wait }
+import ./family { Family }
 import ./helpers { ana_and_ben }
 import ./page_helpers { click_beside_form, drag_along, open_with, span_of, text_of }
 
@@ -72,6 +73,22 @@ test "a click beside its form doesn't throw away a barrier that's just been draw
   expect tab.count(css(".fresh-barrier")) == 1
   tab.click("Add")
   expect text_of(tab, ".barriers .what") == "Mill Road | The creek"
+}
+
+test "every form keeps what's typed in it after a click beside it, and Escape still closes it" {
+  tab = open_with(Family { ..ana_and_ben(), is_example: true })
+  for (opener, field) in [
+    (".places li:first-child button", "Name"),
+    (".barriers button", "Name"),
+    (".actions > .primary", "The parent"),
+  ] {
+    tab.click(css(opener))
+    tab.type(field, "Half typed")
+    click_beside_form(tab)
+    expect tab.count(css("dialog")) == 1 and tab.value(field) == "Half typed"
+    tab.press("escape")
+    expect tab.count(css("dialog")) == 0
+  }
 }
 
 test "Remove takes the place that was opened, and Undo brings it back" {
