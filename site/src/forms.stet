@@ -1,6 +1,6 @@
 // The forms for a place and for a barrier.
 import icons { Icon }
-import widgets/dialog { Dialog }
+import widgets/dialog { AlertDialog }
 import ./album
 import ./choices { AgePicker, Choice }
 import ./drafts { longest_name }
@@ -82,8 +82,9 @@ view BarrierForm(index: Size?, original: Barrier) {
   </Form>
 }
 
+// A stray click outside mustn't throw away what was drawn and typed.
 view Form(title: Str, is_new: Bool, on.save, children: view()) {
-  <Dialog aria-label={title} on.close={drafts.close()}>
+  <AlertDialog aria-label={title} on.close={drafts.close()}>
     <form on.submit={on.save()}>
       <h2>{title}</h2>
       children()
@@ -99,5 +100,5 @@ view Form(title: Str, is_new: Bool, on.save, children: view()) {
         </button>
       </footer>
     </form>
-  </Dialog>
+  </AlertDialog>
 }

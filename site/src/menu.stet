@@ -2,7 +2,7 @@
 import browser
 import icons { Icon }
 import json
-import widgets/dialog { Dialog }
+import widgets/dialog { AlertDialog, Dialog }
 import widgets/menus { MenuItem }
 import ./album
 import ./choices { AgePicker }
@@ -61,7 +61,7 @@ view StartForm() {
     pen.choose(:street)
   }
 
-  <Dialog aria-label="Who's drawing?" on.close={@asking = none}>
+  <AlertDialog aria-label="Who's drawing?" on.close={@asking = none}>
     <form on.submit={start()}>
       <h2>"Who's drawing?"</h2>
       <label>
@@ -77,7 +77,7 @@ view StartForm() {
         <button class="primary">"Start drawing"</button>
       </footer>
     </form>
-  </Dialog>
+  </AlertDialog>
 }
 
 view OpenForm() {
