@@ -48,6 +48,22 @@ test "a place that's past the end of its street is still in the picture" {
   expect tab.attribute(css(".landmark"), "cx")?.to_float()?.round() == 1130.0
 }
 
+test "rings that are 200 ft apart are each marked with their own distance" {
+  parent = Sketch {
+    name: "Ana",
+    meters_across: 600,
+    doorstep: at(100, 100),
+    streets: drawn([[at(100, 100), at(1000, 700)]]),
+    places: [place("Shop", at(1000, 700), 5)],
+  }
+
+  tab = open_together(Family { parent, child: Sketch { name: "Ben", age_now: 6 } })
+  tab.click("More")
+  tab.click("Miles and feet")
+  wait(4s)
+  expect tab.texts(css(".distance"))[3..7] == ["800 ft", "1,000 ft", "1,200 ft", "1,400 ft"]
+}
+
 test "choosing side by side holds, whether before the slide or in the middle of it" {
   for delay in [0s, 1500ms] {
     tab = open_together(ana_and_ben())
