@@ -2,7 +2,7 @@ import test_tabs { BrowserTab, css, open_tab, role, wait }
 import ./family { Family }
 import ./helpers { ana_and_ben, at, drawn, place }
 import ./page_helpers { has_style, open_with, span_of, text_of }
-import ./sketch { Age, Sketch }
+import ./sketch { Age, MetersAcross, Sketch }
 
 with test_tabs
 
@@ -13,11 +13,15 @@ fn open_together(saved: Family) -> BrowserTab {
   tab
 }
 
+// How far someone's sketch has been moved across and down, and how much it's been scaled.
+fn numbers_in_transform(tab: BrowserTab, who: Str) -> List<F64> {
+  transform = tab.attribute(css(".world.{who} .placed"), "transform") else ""
+  transform.replace("(", " ").replace(")", " ").words().list().filter_map(it => it.to_float())
+}
+
 // The ends of someone's color across the picture, once their sketch has been moved and scaled.
 fn drawn_span(tab: BrowserTab, who: Str) -> (F64, F64) {
-  transform = tab.attribute(css(".world.{who} .placed"), "transform") else ""
-  numbers =
-    transform.replace("(", " ").replace(")", " ").words().list().filter_map(it => it.to_float())
+  numbers = numbers_in_transform(tab, who)
   (west, east) = span_of(tab, ".world.{who} .line") else panic("nothing is colored")
   ((numbers[0] + F64(west) * numbers[2]).round(), (numbers[0] + F64(east) * numbers[2]).round())
 }
@@ -62,6 +66,46 @@ test "rings that are 200 ft apart are each marked with their own distance" {
   tab.click("Miles and feet")
   wait(4s)
   expect tab.texts(css(".distance"))[3..7] == ["800 ft", "1,000 ft", "1,200 ft", "1,400 ft"]
+}
+
+fn meters_in(label: Str) -> F64 {
+  (number, unit) = label.cut(' ')
+  (number.replace(",", "").to_float() else panic("a distance has a number")) * match unit {
+    some("m") => 1.0
+    some("km") => 1000.0
+    some("ft") => 0.3048
+    some("mi") => 1609.344
+    else => panic("a distance has a unit")
+  }
+}
+
+test "each ring is as far out as it says, at every scale and in either units" {
+  set_time_limit(120s)
+  for across in [200, 400, 800, 1500, 3000, 8000, 20_000] {
+    var saved = ana_and_ben()
+    saved.parent.meters_across = MetersAcross(across)
+    saved.child = Sketch { name: "Ben", age_now: 9 }
+    saved.parent.bicycle = none
+    tab = open_together(saved)
+    wait(4s)
+
+    // The sheet is drawn at this size, and is 1,200 wide.
+    size = numbers_in_transform(tab, "parent")[2]
+    tab.click("More")
+    for _ in 0..2 {
+      radius = tab.attribute(css(".ring:first-child"), "r")?.to_float() else panic("it has one")
+      labels = tab.texts(css(".distance"))
+      expect labels.size >= 3
+      for index, label in labels {
+        meters = F64(index + 1) * radius / size * F64(across) / 1200.0
+        expect meters_in(label).is_near(meters, meters / 1000.0)
+      }
+
+      tab.click("Miles and feet")
+    }
+
+    tab.close()
+  }
 }
 
 test "choosing side by side holds, whether before the slide or in the middle of it" {
