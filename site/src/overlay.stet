@@ -125,7 +125,7 @@ view Rings(center: Placement) {
     <circle class="ring" cx={center.x} cy={center.y} r={radius}/>
     (x, y) = along_ring(center, radius)
     if 50.0 < x < F64(sheet_width - 50) and 25.0 < y < F64(sheet_height - 15) {
-      <text class="distance" x={x} y={y}>{album.show_length(@spacing * ring)}</text>
+      <text class="distance" x={x} y={y}>{album.shown_units.show_multiple(@spacing, ring)}</text>
     }
   }
 }

@@ -29,6 +29,13 @@ pub fn Units.round_length(self, centimeters: Int) -> Int {
   lengths.last_where(length => length <= centimeters) else lengths[0]
 }
 
+// Several round lengths, end to end. Feet stay feet, since they don't add up to tenths of a mile.
+pub fn Units.show_multiple(self, round_length: Int, count: Int) -> Text {
+  feet = (F64(round_length) / 100.0 / meters_per_foot).round().to_int_clamped()
+  if self is :imperial and feet < 1000 { return "{(feet * count).with_commas()} ft" }
+  @show(round_length * count)
+}
+
 expect [0, 48_049, 99_960, 1_234_000].map(it => Units.metric.show(it))
   == ["0 m", "480 m", "1.0 km", "12.3 km"]
 
