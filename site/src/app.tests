@@ -1,3 +1,4 @@
+import json
 import test_tabs { css, open_tab, role, wait }
 import ./helpers { ana_and_ben }
 import ./page_helpers { has_style, open_with, span_of, text_of }
@@ -14,6 +15,20 @@ test "a first visit plays the example, and Pause holds the age" {
   expect tab.value("Age") == "4" and tab.count(css(".line path")) == 1
   tab.click("Play")
   expect tab.value("Age") == "5"
+}
+
+test "if the saved maps can't be read, it says so, and sets them aside at the first change" {
+  tab = open_tab("/")
+  expect text_of(tab, ".unreadable") == ""
+  newer = json.encode(ana_and_ben()).replace(`"other"`, `"cinema"`)
+  tab.store(:local, "family", newer)
+  tab.reload()
+  expect text_of(tab, ".unreadable").starts_with("The maps that were saved here can't be read")
+  expect tab.stored(:local, "family") == newer
+
+  tab.click("Draw your own")
+  tab.click("Start drawing")
+  expect text_of(tab, ".unreadable") == "" and tab.stored(:local, "family.unread") == newer
 }
 
 test "each age shows its own length, news and color" {
