@@ -31,6 +31,24 @@ test "if the saved maps can't be read, it says so, and sets them aside at the fi
   expect text_of(tab, ".unreadable") == "" and tab.stored(:local, "family.unread") == newer
 }
 
+test "whatever is wrong with the saved maps, the example never stands in for them silently" {
+  sound = json.encode(ana_and_ben())
+  tab = open_tab("/")
+  for text in [
+    "{sound.first_bytes(sound.size / 2)}",
+    "[]",
+    sound.replace(`"age_now":9`, `"age_now":19`),
+    sound.replace(`"x":900`, `"x":1201`),
+    sound.replace(`"from":{"x":100,`, `"from":{"x":999,`),
+    sound,
+  ] {
+    tab.store(:local, "family", text)
+    tab.reload()
+    expect tab.is_visible(role(:tab, "Ana")) == (text == sound)
+    expect tab.count(css(".unreadable")) == if text == sound { 0 } else { 1 }
+  }
+}
+
 test "each age shows its own length, news and color" {
   tab = open_with(ana_and_ben())
   for (age, figure, news, east) in [
