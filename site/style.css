@@ -39,6 +39,7 @@ h1 { margin: 0; font-size: 1.7rem; font-style: italic; line-height: 1.15 }
 [role="tab"] { font: 600 1.1rem var(--font-heading) }
 .dot { display: inline-block; flex: none; width: 0.65em; height: 0.65em; border-radius: 50%; background: var(--own) }
 
+.unreadable { margin-bottom: 0.7rem }
 .actions { display: flex; gap: 0.4rem }
 .dots { display: flex }
 .dots .child { margin-left: -0.25em; mix-blend-mode: multiply }

@@ -17,6 +17,7 @@ pub var is_together = false
 
 pub live saved = @store.value
 pub live is_untouched = @store.found is none
+pub live is_unreadable = @store.is_unreadable
 pub live has_own_work = @saved != example.mom_and_theo
 pub live shown_units = @chosen_units.value
 pub live can_undo = @history.can_undo()

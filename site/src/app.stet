@@ -50,6 +50,11 @@ view Page() {
       <Menu/>
     </header>
     <main>
+      if album.is_unreadable {
+        <p class="alert warning unreadable" role="alert">
+          "The maps that were saved here can't be read, so this is the example. Any change will replace them."
+        </p>
+      }
       <tabs.Panel id="screens" class="screen">
         if album.is_together {
           <Together/>
