@@ -48,6 +48,10 @@ pub fn Territory.of(sketch: Sketch) -> Territory {
   var last_year = survey_of(network, first_age - 1)
   for age in first_age..=sketch.age_now {
     invariant last_year == survey_of(network, age - 1)
+    invariant every past in first_age - 1..age {
+      routes.is_survey(network, past, survey_of(network, past))
+    }
+
     invariant every color in colors {
       if color is some(it) { it.age < age }
     }
