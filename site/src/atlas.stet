@@ -49,6 +49,7 @@ proof fn going_under_is_touching(segment: Segment, barrier: Barrier) {
     barrier.touches(segment)
   }
 
+  // Each end is as near to it one way round as the other.
   if barrier.line.first() is some(end) { geometry.passes_either_way(segment, end, 8) }
   if barrier.line.last() is some(end) { geometry.passes_either_way(segment, end, 8) }
 }

@@ -122,6 +122,8 @@ proof fn only_barriers_open_routes(sketch: Sketch, network: Network, age: Int, c
   claim if leads_home(network, age, corner) { leads_home(network, age - 1, corner) }
 
   prove every link in network.links { link.opens_at != age }
+
+  // No link opened this year, so any walk was permitted last year too.
   prove every steps: List<Step> {
     if is_walk(network, age, steps, corner, home) { is_walk(network, age - 1, steps, corner, home) }
   }
