@@ -20,6 +20,11 @@ pub fn place(name: Str, point: Point, age: Age) -> Place {
   Place { name, kind: :other, point, age }
 }
 
+// A grown-up's sheet on which each unit is a meter, with the doorstep at (600, 400).
+pub fn sheet_with(lines: [List<Point>]) -> Sketch {
+  Sketch { name: "Ana", meters_across: 1200, streets: drawn(lines) }
+}
+
 // One street that runs 800 m east from the doorstep, on a sheet where each unit is a meter.
 pub fn one_street() -> Sketch {
   Sketch {

@@ -3,7 +3,7 @@ import test_tabs { BrowserTab, css }
 import ./family { Family }
 import ./geometry { Point }
 import ./helpers { at, place, road }
-import ./page_helpers { drag_along, open_with, text_of }
+import ./page_helpers { drag_along, figure_at, gray_streets, open_with, text_of }
 import ./sketch { Barrier, Sketch }
 
 with test_tabs
@@ -24,13 +24,6 @@ fn open_and_draw(shop: Point, strokes: [Stroke], barriers: List<Barrier> = []) -
   for stroke in strokes { drag_along(tab, stroke) }
   tab
 }
-
-fn figure_at(tab: BrowserTab, age: Int) -> Text {
-  tab.type("Age", "{age}")
-  text_of(tab, ".figure").cut_text(" of street").0
-}
-
-fn gray_streets(tab: BrowserTab) -> Text { tab.attribute(css(".stray-streets"), "d") else "" }
 
 fn in_both_orders(first: Stroke, second: Stroke) -> List<List<Stroke>> {
   [[first, second], [second, first]]

@@ -2,6 +2,7 @@
 import json
 import test_tabs { BrowserTab, css, open_tab }
 import ./family { Family }
+import ./sketch { Sketch }
 
 pub fn open_with(saved: Family) -> BrowserTab {
   tab = open_tab("/")
@@ -10,7 +11,18 @@ pub fn open_with(saved: Family) -> BrowserTab {
   tab
 }
 
+pub fn open_alone(parent: Sketch) -> BrowserTab {
+  open_with(Family { parent, child: Sketch { name: "Ben" } })
+}
+
 pub fn text_of(tab: BrowserTab, selector: Str) -> Text { tab.texts(css(selector)).join(" | ") }
+
+pub fn figure_at(tab: BrowserTab, age: Int) -> Text {
+  tab.type("Age", "{age}")
+  text_of(tab, ".figure").cut_text(" of street").0
+}
+
+pub fn gray_streets(tab: BrowserTab) -> Text { tab.attribute(css(".stray-streets"), "d") else "" }
 
 // The least and the greatest x of all the paths that are children of `group`.
 pub fn span_of(tab: BrowserTab, group: Str) -> (Int, Int)? {
