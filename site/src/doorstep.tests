@@ -1,9 +1,10 @@
 // Which street the doorstep takes, when there are several in reach.
 import test_tabs
-import ./geometry { Point }
+import ./atlas { Atlas }
+import ./geometry { Point, X, Y }
 import ./helpers { at, place, road, sheet_with }
 import ./page_helpers { drag_along, figure_at, gray_streets, open_alone, text_of }
-import ./sketch { Sketch }
+import ./sketch { Age, Sketch }
 
 with test_tabs
 
@@ -34,4 +35,43 @@ test "the doorstep keeps to a short street on its own side of a river" {
   })
 
   expect figure_at(tab, 6) == "100 m" and text_of(tab, ".places .flagged .what") == "Shop"
+}
+
+type Gap = Int where 20 <= it <= 52
+type Fifties = Int where 1 <= it <= 5
+
+// A street that leads straight away from the doorstep, and may have a fence in the gap between.
+data Spoke { gap: Gap, fifties: Fifties, fence_opens_at: Age? }
+
+// The point that's `out` from the doorstep along one of four spokes, and `aside` from its line.
+fn on_spoke(index: Int, out: Int, aside: Int = 0) -> Point {
+  (x, y) = [(out, aside), (aside, out), (-out, aside), (aside, -out)][index]
+  at(X(600 + x), Y(400 + y))
+}
+
+fn Spoke.rank(self) -> (Int, Int, Int) { (@fence_opens_at else 0, -@fifties, @gap) }
+
+test "of the streets in reach that open soonest, the doorstep takes the longest, then the nearest" (
+  spokes: [Spoke; 4],
+) {
+  var sketch = sheet_with([])
+  for index, spoke in spokes {
+    sketch.streets.draw([
+      on_spoke(index, spoke.gap),
+      on_spoke(index, spoke.gap + 50 * spoke.fifties),
+    ])
+    if spoke.fence_opens_at is some(age) {
+      (from, to) = (on_spoke(index, 10, aside: -5), on_spoke(index, 10, aside: 5))
+      sketch.barriers.push(road("", from, to, age))
+    }
+  }
+
+  gray = Atlas.of(sketch).stray_streets
+  var taken = List<(Int, Int, Int)>()
+  for index, spoke in spokes {
+    if not gray.any(piece => piece.ends_at(on_spoke(index, spoke.gap))) { taken.push(spoke.rank()) }
+  }
+
+  ranks = spokes.filter(spoke => spoke.gap <= 48).map(spoke => spoke.rank()).sorted()
+  expect taken == ranks[..min(ranks.size, 1)]
 }

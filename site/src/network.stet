@@ -57,6 +57,12 @@ pub fn Network.of(sketch: Sketch) -> Network {
 
   // Its other links are paths to doors, and every door that's in reach of a street has one.
   claim every link in result.links {
+    if not link.is_street and link.segment.to == sketch.doorstep {
+      is_best_from_home(link.segment, sketch)
+    }
+  }
+
+  claim every link in result.links {
     if not link.is_street {
       is_door(link.segment.to, sketch) and is_best_path(link.segment, sketch, home_island(sketch))
     }
@@ -193,6 +199,24 @@ spec fn span(path: Segment) -> Int { squared(path.to.x - path.from.x, path.to.y 
 
 spec fn needs_path(door: Point, sketch: Sketch) -> Bool {
   any from: Point { is_path(Segment { from, to: door }, sketch) }
+}
+
+// No path to the doorstep opens sooner. None that opens as soon is from a group of streets with
+// more length, or is shorter and from a group with as much.
+spec fn is_best_from_home(path: Segment, sketch: Sketch) -> Bool {
+  is_path(path, sketch) and every from: Point {
+    other = Segment { from, to: path.to }
+    if is_path(other, sketch) {
+      (opening_age(path, sketch.barriers), -joined_length(path.from, sketch), span(path))
+        <= (opening_age(other, sketch.barriers), -joined_length(from, sketch), span(other))
+    }
+  }
+}
+
+// The length of all the streets that are joined to a corner, whatever may be crossed.
+spec fn joined_length(corner: Point, sketch: Sketch) -> Int {
+  island = sketch.streets.island_of(corner)
+  sketch.streets.pieces.keys().filter(it => island.has(it.from)).sum(it => length_of(it, sketch))
 }
 
 // A place's path is from a `joined` street if any is. Of those that are alike in that, none opens
