@@ -57,14 +57,13 @@ pub fn Network.of(sketch: Sketch) -> Network {
 
   // Its other links are paths to doors, and every door that's in reach of a street has one.
   claim every link in result.links {
-    if not link.is_street and link.segment.to == sketch.doorstep {
-      is_best_from_home(link.segment, sketch)
-    }
-  }
-
-  claim every link in result.links {
     if not link.is_street {
-      is_door(link.segment.to, sketch) and is_best_path(link.segment, sketch, home_island(sketch))
+      is_door(link.segment.to, sketch)
+        and if link.segment.to == sketch.doorstep {
+          is_best_from_home(link.segment, sketch)
+        } else {
+          is_best_path(link.segment, sketch, home_island(sketch, doorstep_path(sketch)))
+        }
     }
   }
 
@@ -138,24 +137,74 @@ pub fn opening_age(segment: Segment, barriers: [Barrier]) -> Int {
 
 fn paths_to_doors(sketch: Sketch) -> List<Segment> {
   doors = [sketch.doorstep] + sketch.places.map(place => place.point)
-  joined = home_island(sketch)
-  doors.filter_map(door => path_to(door, sketch, joined))
+  from_home = doorstep_path(sketch)
+  joined = home_island(sketch, from_home)
+  doors.filter_map(door => if door == sketch.doorstep {
+    from_home
+  } else {
+    path_to(door, sketch, joined)
+  })
 }
 
 // The corners of the streets that lead to the doorstep, whatever may be crossed.
-fn home_island(sketch: Sketch) -> Set<Point> {
-  sketch.streets.island_of(path_to(sketch.doorstep, sketch, Set())?.from else sketch.doorstep)
+fn home_island(sketch: Sketch, from_home: Segment?) -> Set<Point> {
+  sketch.streets.island_of(from_home?.from else sketch.doorstep)
 }
 
-// The shortest path from a street to a door, on the door's own side of any barrier if there is one.
-// A place takes a street that isn't `joined` to the doorstep only if no other is in reach.
+// The doorstep keeps to its own side of any barrier. There it takes the group of streets with the
+// most length, so that a stub beside it can't cut it off from the rest.
+fn doorstep_path(sketch: Sketch) -> Segment? {
+  claim (result is not none) == needs_path(sketch.doorstep, sketch)
+  claim if result is some(path) {
+    path.to == sketch.doorstep and is_best_from_home(path, sketch)
+  }
+
+  paths = paths_in_reach(sketch.doorstep, sketch)
+  lengths = joined_lengths(paths, sketch)
+  paths.min_by(
+    path => (
+      opening_age(path, sketch.barriers),
+      -(lengths.get(path.from) else panic("each path's group is measured")),
+      path.from.square_distance_to(path.to),
+    )
+  )
+}
+
+// The length of street that's joined to each path's corner. Many of them share a group of streets,
+// which is measured only once.
+fn joined_lengths(paths: [Segment], sketch: Sketch) -> Map<Point, Int> {
+  claim every path in paths { result.has(path.from) }
+  claim every corner, length in result { is_joined_length(length, corner, sketch) }
+
+  var lengths = Map<Point, Int>()
+  for at, path in paths {
+    invariant every done in paths[..at] { lengths.has(done.from) }
+
+    if lengths.has(path.from) { continue }
+    group = sketch.streets.island_of(path.from)
+    var length = 0
+    for piece in sketch.streets.pieces.keys() {
+      if group.has(piece.from) { length += length_of(piece, sketch) }
+    }
+
+    prove length == length_within(group, sketch)
+    prove every corner in group { sketch.streets.is_island_of(group, corner) }
+    prove every corner in group { is_joined_length(length, corner, sketch) }
+    for corner in group { lengths[corner] = length }
+  }
+
+  lengths
+}
+
+// The shortest path from a street to a place, on its own side of any barrier if there is one. It
+// takes a street that isn't `joined` to the doorstep only if no other is in reach.
 fn path_to(door: Point, sketch: Sketch, joined: Set<Point>) -> Segment? {
   claim (result is not none) == needs_path(door, sketch)
   claim if result is some(path) { path.to == door and is_best_path(path, sketch, joined) }
 
   paths_in_reach(door, sketch).min_by(
     path => (
-      door != sketch.doorstep and not joined.has(path.from),
+      not joined.has(path.from),
       opening_age(path, sketch.barriers),
       path.from.square_distance_to(door),
     )
@@ -207,16 +256,29 @@ spec fn is_best_from_home(path: Segment, sketch: Sketch) -> Bool {
   is_path(path, sketch) and every from: Point {
     other = Segment { from, to: path.to }
     if is_path(other, sketch) {
-      (opening_age(path, sketch.barriers), -joined_length(path.from, sketch), span(path))
-        <= (opening_age(other, sketch.barriers), -joined_length(from, sketch), span(other))
+      any length: Int {
+        any other_length: Int {
+          is_joined_length(length, path.from, sketch)
+            and is_joined_length(other_length, from, sketch)
+            and (opening_age(path, sketch.barriers), -length, span(path))
+              <= (opening_age(other, sketch.barriers), -other_length, span(other))
+        }
+      }
     }
   }
 }
 
-// The length of all the streets that are joined to a corner, whatever may be crossed.
-spec fn joined_length(corner: Point, sketch: Sketch) -> Int {
-  island = sketch.streets.island_of(corner)
-  sketch.streets.pieces.keys().filter(it => island.has(it.from)).sum(it => length_of(it, sketch))
+// It's the length of all the streets that are joined to the corner, whatever may be crossed.
+spec fn is_joined_length(length: Int, corner: Point, sketch: Sketch) -> Bool {
+  opaque
+  any group: Set<Point> {
+    sketch.streets.is_island_of(group, corner) and length == length_within(group, sketch)
+  }
+}
+
+spec fn length_within(group: Set<Point>, sketch: Sketch) -> Int {
+  sketch.streets.pieces.keys()
+    .sum(piece => if group.has(piece.from) { length_of(piece, sketch) } else { 0 })
 }
 
 // A place's path is from a `joined` street if any is. Of those that are alike in that, none opens
@@ -225,7 +287,7 @@ spec fn is_best_path(path: Segment, sketch: Sketch, joined: Set<Point>) -> Bool 
   is_path(path, sketch) and every from: Point {
     other = Segment { from, to: path.to }
     if is_path(other, sketch) {
-      if path.to != sketch.doorstep and joined.has(path.from) != joined.has(from) {
+      if joined.has(path.from) != joined.has(from) {
         joined.has(path.from)
       } else {
         (opening_age(path, sketch.barriers), span(path))

@@ -68,10 +68,15 @@ spec fn keeps_joined(before: Streets, after: Streets) -> Bool {
 
 spec fn are_joined_to(streets: Streets, corners: Set<Point>, start: Point) -> Bool {
   every points: Set<Point> {
-    if points.has(start) and is_island(streets, points) {
-      every corner in corners { points.has(corner) }
+    if is_island(streets, points) {
+      every corner in corners { points.has(corner) == points.has(start) }
     }
   }
+}
+
+// The corners are `start` and all that are joined to it, and no others.
+pub spec fn Streets.is_island_of(self, corners: Set<Point>, start: Point) -> Bool {
+  corners.has(start) and is_island(self, corners) and are_joined_to(self, corners, start)
 }
 
 // Drawing adds nothing that's farther than this, across or down, from a stretch of the stroke.
@@ -170,8 +175,7 @@ pub fn Streets.erase(edit self, point: Point, radius: F64) {
 
 // A point, and every corner that the streets lead to from it.
 pub fn Streets.island_of(self, start: Point) -> Set<Point> {
-  claim result.has(start) and is_island(self, result)
-  claim are_joined_to(self, result, start)
+  claim @is_island_of(result, start)
 
   var island = Set.of([start]), pieces = @pieces.keys()
   loop {
