@@ -21,8 +21,7 @@ pub fn farthest(atlas: Atlas, age: Age) -> Int {
 }
 
 fn colored_points(atlas: Atlas, age: Age) -> List<Point> {
-  streets = atlas.dabs.filter(dab => dab.is_street and dab.age <= age)
-  streets.flat_map(dab => [dab.segment.from, dab.segment.to])
+  atlas.dabs.filter(dab => dab.age <= age).flat_map(dab => [dab.segment.from, dab.segment.to])
 }
 
 // Where a doorstep is in the picture, and how many of the picture's units there are to a meter.

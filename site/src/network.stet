@@ -13,10 +13,9 @@ pub const never_opens = last_age + 1
 // The doorstep's corner.
 pub const home = 0
 
-pub type Centimeters = Int where 1 <= it <= 10_000_000
+pub type Centimeters = Int where 0 <= it <= 10_000_000
 
-// A piece of street, or else a path up to a door, which doesn't count as street and is given
-// the least length that there is.
+// A piece of street, or else a path up to a door, which doesn't count as street and has no length.
 pub data Link {
   from: Size,
   to: Size,
@@ -24,7 +23,7 @@ pub data Link {
   length: Centimeters,
   is_street: Bool,
   opens_at: Int,
-}
+} where is_street == (length > 0)
 
 pub type Network { pub readonly corners: List<Point>, pub readonly links: List<Link> }
   claim home < @corners.size
@@ -46,12 +45,12 @@ pub fn Network.of(sketch: Sketch) -> Network {
   claim result.links.filter(link => link.is_street).map(link => link.segment)
     == sketch.streets.pieces.keys()
 
-  // Each has its real length, and a path has next to none.
+  // Each has its real length, and a path has none.
   claim every link in result.links {
     if link.is_street {
       is_true_length(link.length, link.segment, sketch.meters_across)
     } else {
-      link.length == 1
+      link.length == 0
     }
   }
 
@@ -97,14 +96,14 @@ fn link_along(segment: Segment, is_street: Bool, corners: Set<Point>, sketch: Sk
     from: corners.position(segment.from) else panic("every end is a corner"),
     to: corners.position(segment.to) else panic("every end is a corner"),
     segment,
-    length: if is_street { length_of(segment, sketch) } else { 1 },
+    length: if is_street { length_of(segment, sketch) } else { 0 },
     is_street,
     opens_at: opening_age(segment, sketch.barriers),
   }
 }
 
 fn length_of(piece: Segment, sketch: Sketch) -> Centimeters {
-  claim is_true_length(result, piece, sketch.meters_across)
+  claim result > 0 and is_true_length(result, piece, sketch.meters_across)
 
   proof length_is_true(piece.length(), span(piece), sketch.meters_across)
   (piece.length() * sketch.scale() * 100.0).round().to_int_clamped(1, 10_000_000)

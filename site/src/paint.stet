@@ -10,8 +10,7 @@ pub const wash_radius = 38
 pub type Coat = wash | line
 
 // `segment` points away from home. Its ends are `start` and `end` centimeters from there, by road.
-pub data Dab { segment: Segment, start: Int, end: Int, is_street: Bool, age: Age, wash_age: Int }
-  where start < end
+pub data Dab { segment: Segment, start: Int, end: Int, age: Age, wash_age: Int } where start < end
 
 pub fn dabs_of(territory: Territory, barriers: [Barrier]) -> List<Dab> {
   claim is_painted(territory, result)
@@ -23,13 +22,13 @@ pub fn dabs_of(territory: Territory, barriers: [Barrier]) -> List<Dab> {
       painted_length(dabs, age) == territory.counted_in(index, age)
     }
 
+    if not link.is_street { continue }
     color = territory.colors[index] else continue
     segment = if color.step.to == link.from { link.segment } else { link.segment.reversed() }
     dabs.push(Dab {
       segment,
       start: color.distance,
       end: color.distance + link.length,
-      is_street: link.is_street,
       age: color.age,
       wash_age: wash_age_of(segment, barriers),
     })
@@ -38,8 +37,8 @@ pub fn dabs_of(territory: Territory, barriers: [Barrier]) -> List<Dab> {
   dabs
 }
 
-// There's a dab for each colored link and for nothing else, and at every age the dabs on streets
-// are as long as the figure that's given.
+// There's a dab for each colored street and for nothing else, and at every age the dabs are as long
+// as the figure that's given.
 pub spec fn is_painted(territory: Territory, dabs: [Dab]) -> Bool {
   (links, colors) = (territory.network.links, territory.colors)
   has_no_stray = every dab in dabs {
@@ -47,7 +46,9 @@ pub spec fn is_painted(territory: Territory, dabs: [Dab]) -> Bool {
   }
 
   has_no_gap = every i in 0..links.size {
-    colors[i] is none or any dab in dabs { is_dab_of(dab, links[i], colors[i]) }
+    colors[i] is none
+      or not links[i].is_street
+      or any dab in dabs { is_dab_of(dab, links[i], colors[i]) }
   }
 
   has_no_stray and has_no_gap and every age in 0..=last_age {
@@ -56,12 +57,13 @@ pub spec fn is_painted(territory: Territory, dabs: [Dab]) -> Bool {
 }
 
 spec fn painted_length(dabs: [Dab], age: Int) -> Int {
-  dabs.sum(dab => if dab.is_street and dab.age <= age { dab.end - dab.start } else { 0 })
+  dabs.sum(dab => if dab.age <= age { dab.end - dab.start } else { 0 })
 }
 
 pub spec fn is_dab_of(dab: Dab, link: Link, color: Coloring?) -> Bool {
   color is some(it)
-    and (dab.age, dab.is_street) == (it.age, link.is_street)
+    and link.is_street
+    and dab.age == it.age
     and (dab.segment == link.segment or dab.segment == link.segment.reversed())
 }
 
@@ -163,13 +165,10 @@ pub fn layer(dabs: [Dab], coat: Coat, birthday: Age, age: Age, share: F64) -> Li
   }
 
   seeped(dabs.filter(dab => dab.age == birthday and birthday <= age), share)
-    .filter(dab => dab.is_street and (coat is :line or dab.wash_age <= age))
+    .filter(dab => coat is :line or dab.wash_age <= age)
     .map(dab => dab.segment)
 }
 
 pub spec fn is_in_layer(dab: Dab, coat: Coat, birthday: Age, age: Age) -> Bool {
-  dab.is_street
-    and dab.age == birthday
-    and dab.age <= age
-    and if coat is :wash { dab.wash_age <= age }
+  dab.age == birthday and dab.age <= age and if coat is :wash { dab.wash_age <= age }
 }

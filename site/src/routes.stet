@@ -39,7 +39,7 @@ spec fn is_truthful(network: Network, age: Int, survey: Survey) -> Bool {
     and survey[home] == Signpost { distance: 0, step: none }
     and every corner in 0..survey.size {
       if survey[corner] is some(post) and corner != home {
-        post.distance > 0
+        post.distance >= 0
           and post.step is some(step)
           and step.from == corner
           and is_permitted(network, age, step)

@@ -41,6 +41,11 @@ test "a bicycle takes in every permitted street in its range, and stops at a bar
   expect meters_by_age(sketch, [7, 8, 10, 11]) == [0, 240 + 240, 480, 400 + 240]
 }
 
+test "the path from the doorstep takes nothing from a bicycle's range" {
+  bicycle = Bicycle { age: 8, range_meters: 160 }
+  expect meters_by_age(Sketch { ..one_street(), doorstep: at(100, 430), bicycle }, [8]) == [160]
+}
+
 test "a shortcut that opens is added, and the old way round is kept" {
   corners = [at(100, 400), at(100, 240), at(420, 240), at(420, 400), at(100, 400)]
   sketch = Sketch {

@@ -15,9 +15,7 @@ pub fn visit_to(place: Place, sketch: Sketch, network: Network) -> Visit {
   survey = survey_of(network, place.age)
   proof signposts_show_routes(network, place.age, survey, corner)
   if way_home(network, place.age, survey, corner) is some(steps) {
-    return :reached(
-      steps.map(step => network.links[step.link]).filter(it => it.is_street).sum(it => it.length)
-    )
+    return :reached(steps.sum(step => network.links[step.link].length))
   }
 
   everywhere = survey_of(network, never_opens)
@@ -37,8 +35,7 @@ pub spec fn is_visit_to(place: Place, visit: Visit, sketch: Sketch, network: Net
   match visit {
     :reached(centimeters) => network.corners.find(place.point) is some(corner)
       and any steps: List<Step> {
-        is_shortest(network, place.age, steps, corner)
-          and street_length(network, steps) == centimeters
+        is_shortest(network, place.age, steps, corner) and walked(network, steps) == centimeters
       }
     :no_street =>
       not has_route(place, network, place.age) and not has_route(place, network, never_opens)
@@ -58,14 +55,6 @@ spec fn is_shortest(network: Network, age: Int, steps: [Step], corner: Int) -> B
       walked(network, steps) <= walked(network, other)
     }
   }
-}
-
-spec fn street_length(network: Network, steps: [Step]) -> Int {
-  steps.sum(step => if network.links.get(step.link) is some(link) and link.is_street {
-    link.length
-  } else {
-    0
-  })
 }
 
 pub spec fn has_route(place: Place, network: Network, age: Int) -> Bool {
