@@ -1,25 +1,32 @@
 // What someone roams at one age: the shortest permitted route to each place that's new, or that has
-// come closer, and every permitted street that's in their bicycle's range.
+// come a tenth closer, and every permitted street that's in their bicycle's range.
 import ./network { Link, Network, home }
-import ./routes { Step, Survey, is_permitted, is_survey, way_home }
-import ./sketch { Bicycle, Place, Sketch }
+import ./routes { Step, Survey, is_permitted, is_survey, survey_of, way_home }
+import ./sketch { Age, Bicycle, Place, Sketch, first_age }
 
-// `last_year` is the survey for the age before.
-pub fn steps_at(
-  sketch: Sketch,
-  network: Network,
-  age: Int,
-  survey: Survey,
-  last_year: Survey,
-) -> List<Step> {
-  proved require is_survey(network, age, survey) and is_survey(network, age - 1, last_year)
+// The survey for each birthday that they've had, from the first.
+pub fn surveys_of(network: Network, age_now: Age) -> List<Survey> {
+  claim result.size == age_now - first_age + 1
+  claim every year, survey in result {
+    survey == survey_of(network, first_age + year) and is_survey(network, first_age + year, survey)
+  }
+
+  var surveys = List<Survey>()
+  for age in first_age..age_now + 1 { surveys.push(survey_of(network, age)) }
+  surveys
+}
+
+pub fn steps_at(sketch: Sketch, network: Network, age: Int, surveys: [Survey]) -> List<Step> {
+  proved require first_age <= age < first_age + surveys.size
+  spec survey = surveys[age - first_age]
+  proved require is_survey(network, age, survey)
   claim every step in result { is_open(network, age, survey, step) }
   claim result
     == rides(sketch, network, age, survey)
-      + sketch.places.flat_map(place => trip(place, network, age, survey, last_year))
+      + sketch.places.flat_map(place => trip(place, network, age, surveys))
 
-  var steps = rides(sketch, network, age, survey)
-  for place in sketch.places { steps.extend(trip(place, network, age, survey, last_year)) }
+  var steps = rides(sketch, network, age, surveys[age - first_age])
+  for place in sketch.places { steps.extend(trip(place, network, age, surveys)) }
   steps
 }
 
@@ -29,31 +36,70 @@ pub spec fn is_open(network: Network, age: Int, survey: Survey, step: Step) -> B
 }
 
 // The way home from a place. It's empty if they haven't been there yet, if there's no way, or if
-// they already have one that's as short.
-fn trip(place: Place, network: Network, age: Int, survey: Survey, last_year: Survey) -> List<Step> {
-  proved require is_survey(network, age, survey) and is_survey(network, age - 1, last_year)
+// they already have one that's nearly as short.
+fn trip(place: Place, network: Network, age: Int, surveys: [Survey]) -> List<Step> {
+  proved require first_age <= age < first_age + surveys.size
+  spec survey = surveys[age - first_age]
+  proved require is_survey(network, age, survey)
   claim every step in result { is_open(network, age, survey, step) }
-  claim if age < place.age or not network.corners.has(place.point) { result.is_empty() }
-  claim if age >= place.age and network.corners.find(place.point) is some(corner) {
-    if survey[corner] is some(post)
-        and (age == place.age
-          or last_year[corner] is none
-          or (last_year[corner] is some(known) and post.distance < known.distance)) {
-      routes.is_walk(network, age, result, corner, home)
-        and routes.walked(network, result) <= post.distance
-    } else {
-      result.is_empty()
+  claim if network.corners.find(place.point) is some(corner)
+      and trip_ages(place, corner, surveys).has(age) {
+    routes.is_walk(network, age, result, corner, home)
+      and survey[corner] is some(post)
+      and routes.walked(network, result) <= post.distance
+  } else {
+    result.is_empty()
+  }
+
+  corner = network.corners.find(place.point) else return []
+  if not trip_ages(place, corner, surveys).has(age) { return [] }
+  way_home(network, age, surveys[age - first_age], corner)
+    else panic("a corner with a signpost has a way home")
+}
+
+// The birthdays on which the route to a place is colored. A route has to be a tenth shorter than
+// the last that was colored, and not than last year's, so that small savings add up.
+fn trip_ages(place: Place, corner: Size, surveys: [Survey]) -> List<Int> {
+  claim every age in result { place.age <= age < first_age + surveys.size }
+  claim every age in place.age..first_age + surveys.size {
+    result.has(age) == is_new_route(corner, age, result, surveys)
+  }
+
+  var ages = List<Int>(), last_colored: Int? = none
+  for age in place.age..first_age + surveys.size {
+    invariant every past in ages { place.age <= past < age }
+    invariant every past in place.age..age {
+      ages.has(past) == is_new_route(corner, past, ages, surveys)
+    }
+
+    // The last route that was colored is the shortest of them.
+    invariant every past in ages {
+      last_colored is some(last) and distance_at(past, corner, surveys) is some(it) and last <= it
+    }
+
+    invariant last_colored is none
+      or any past in ages { distance_at(past, corner, surveys) == last_colored }
+
+    distance = surveys[age - first_age][corner]?.distance else continue
+    if last_colored is some(last) and distance * 10 > last * 9 { continue }
+    ages.push(age)
+    last_colored = distance
+  }
+
+  ages
+}
+
+// There's a route at this age, and it's at least a tenth shorter than any that was colored before.
+spec fn is_new_route(corner: Int, age: Int, colored_at: [Int], surveys: [Survey]) -> Bool {
+  distance_at(age, corner, surveys) is some(now) and every earlier in colored_at {
+    if earlier < age {
+      distance_at(earlier, corner, surveys) is some(before) and 10 * (before - now) >= before
     }
   }
+}
 
-  if age < place.age { return [] }
-  corner = network.corners.find(place.point) else return []
-  distance = survey[corner]?.distance else return []
-  if age > place.age and last_year[corner] is some(known) and known.distance <= distance {
-    return []
-  }
-
-  way_home(network, age, survey, corner) else panic("a corner with a signpost has a way home")
+spec fn distance_at(age: Int, corner: Int, surveys: [Survey]) -> Int? {
+  (try (try (try surveys.get(age - first_age)).get(corner))).distance
 }
 
 fn rides(sketch: Sketch, network: Network, age: Int, survey: Survey) -> List<Step> {

@@ -6,7 +6,7 @@ import ./network { Network, home }
 pub data Step { link: Size, from: Size, to: Size }
 
 // How far a corner is from home, in centimeters, and the first step of the way. Home has no step.
-pub data Signpost { distance: Int, step: Step? }
+pub data Signpost { distance: Int, step: Step? } where distance >= 0
 
 // Each corner's signpost, or none if it has no permitted way home.
 pub type Survey = List<Signpost?>
@@ -39,8 +39,7 @@ spec fn is_truthful(network: Network, age: Int, survey: Survey) -> Bool {
     and survey[home] == Signpost { distance: 0, step: none }
     and every corner in 0..survey.size {
       if survey[corner] is some(post) and corner != home {
-        post.distance >= 0
-          and post.step is some(step)
+        post.step is some(step)
           and step.from == corner
           and is_permitted(network, age, step)
           and survey[step.to] is some(next)

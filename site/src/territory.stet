@@ -45,13 +45,8 @@ pub fn Territory.of(sketch: Sketch) -> Territory {
 
   network = Network.of(sketch)
   var colors: List<Coloring?> = List.filled(network.links.size, none)
-  var last_year = survey_of(network, first_age - 1)
+  surveys = roaming.surveys_of(network, sketch.age_now)
   for age in first_age..=sketch.age_now {
-    invariant last_year == survey_of(network, age - 1)
-    invariant every past in first_age - 1..age {
-      routes.is_survey(network, past, survey_of(network, past))
-    }
-
     invariant every color in colors {
       if color is some(it) { it.age < age }
     }
@@ -60,16 +55,15 @@ pub fn Territory.of(sketch: Sketch) -> Territory {
       has_colored(colors, roamed(sketch, network, past), past)
     }
 
-    survey = survey_of(network, age)
-    color_in(edit colors, roaming.steps_at(sketch, network, age, survey, last_year), age, survey)
-    last_year = survey
+    steps = roaming.steps_at(sketch, network, age, surveys)
+    color_in(edit colors, steps, age, surveys[age - first_age])
   }
 
   Territory { network, colors }
 }
 
 spec fn roamed(sketch: Sketch, network: Network, age: Int) -> [Step] {
-  roaming.steps_at(sketch, network, age, survey_of(network, age), survey_of(network, age - 1))
+  roaming.steps_at(sketch, network, age, roaming.surveys_of(network, sketch.age_now))
 }
 
 spec fn has_colored(colors: [Coloring?], steps: [Step], age: Int) -> Bool {
