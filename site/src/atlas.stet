@@ -1,6 +1,6 @@
 // A sketch, with everything that's worked out from it. That's done once for each change, and every
 // age is then quick to show.
-import ./geometry { Segment, meet }
+import ./geometry { Segment, Stretch, meet }
 import ./network { never_opens }
 import ./paint { Coat, Dab }
 import ./routes
@@ -21,7 +21,8 @@ pub type Atlas {
   claim paint.is_painted(@territory, @dabs)
   // No dab goes under a barrier before that barrier's age, and its wash keeps clear too.
   claim every dab in @dabs {
-    is_permitted_at(dab.segment, dab.age, @sketch) and paint.is_wash_held(dab, @sketch.barriers)
+    is_permitted_at(dab.stretch.piece, dab.age, @sketch)
+      and paint.is_wash_held(dab, @sketch.barriers)
   }
   // Each flag is for the place that's in the same position.
   claim @visits.size == @sketch.places.size
@@ -96,10 +97,10 @@ pub fn Atlas.of(sketch: Sketch) -> Atlas {
 }
 
 // The lines that are drawn at `age` in one birthday's color, when `share` of that has seeped out.
-pub fn Atlas.layer(self, coat: Coat, birthday: Age, age: Age, share: F64) -> List<Segment> {
+pub fn Atlas.layer(self, coat: Coat, birthday: Age, age: Age, share: F64) -> List<Stretch> {
   // In every frame, each is the start of a street that may have this coat at this age.
   claim every part in result {
-    any whole: Segment {
+    any whole: Stretch {
       paint.is_start_of(part, whole) and @may_show(whole, coat, birthday, age)
     }
   }
@@ -112,7 +113,7 @@ pub fn Atlas.layer(self, coat: Coat, birthday: Age, age: Age, share: F64) -> Lis
   claim if share >= 1.0 and coat is :line and birthday <= age {
     every index, link in @territory.network.links {
       if link.is_street and @territory.colors[index]?.age == birthday {
-        result.has(link.segment) or result.has(link.segment.reversed())
+        any it in result { paint.is_stretch_of(it, link) }
       }
     }
   }
@@ -122,18 +123,18 @@ pub fn Atlas.layer(self, coat: Coat, birthday: Age, age: Age, share: F64) -> Lis
 
 // The street got its color on that birthday, which has come. It touches no barrier that's closed,
 // and has no wash if it's near one.
-spec fn Atlas.may_show(self, street: Segment, coat: Coat, birthday: Age, age: Age) -> Bool {
+spec fn Atlas.may_show(self, street: Stretch, coat: Coat, birthday: Age, age: Age) -> Bool {
   is_colored = any index, link in @territory.network.links {
     link.is_street
       and @territory.colors[index]?.age == birthday
-      and (street == link.segment or street == link.segment.reversed())
+      and paint.is_stretch_of(street, link)
   }
 
   is_colored
     and birthday <= age
-    and is_permitted_at(street, age, @sketch)
+    and is_permitted_at(street.piece, age, @sketch)
     and every barrier in @sketch.barriers {
-      if coat is :wash and paint.is_by_barrier(street, barrier) {
+      if coat is :wash and paint.is_by_barrier(street.piece, barrier) {
         barrier.allowed_at is some(allowed) and allowed <= age
       }
     }

@@ -33,7 +33,7 @@ view Layer(atlas: Atlas, coat: Coat, birthday: Age, age: Age, seeped: F64) {
   live wet = atlas.layer(coat, birthday, age, seeped)
 
   if not @wet.is_empty() {
-    <path class="birthday" style.--age={birthday} d={outline.of_segments(@wet)}/>
+    <path class="birthday" style.--age={birthday} d={outline.of_stretches(@wet)}/>
   }
 }
 

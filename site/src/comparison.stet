@@ -1,7 +1,7 @@
 // Whose world was larger, and how to lay two sketches of different scales on one doorstep.
 import ./atlas { Atlas }
 import ./family { Who }
-import ./geometry { Point, sheet_height, sheet_width }
+import ./geometry { Point, Spot, sheet_height, sheet_width }
 import ./sketch { Age, Sketch }
 import ./territory { Territory }
 
@@ -16,12 +16,19 @@ pub fn larger(parent: Territory, child: Territory, age: Age) -> Who? {
 
 // How far the territory gets from the doorstep in a straight line, in centimeters.
 pub fn farthest(atlas: Atlas, age: Age) -> Int {
-  distances = colored_points(atlas, age).map(point => point.distance_to(atlas.sketch.doorstep))
-  ((distances.max() else 0.0) * atlas.sketch.scale() * 100.0).round().to_int_clamped()
+  offsets = colored_spots(atlas, age).map(spot => meters_from_home(spot, atlas.sketch))
+  ((offsets.map(it => it.0.hypot(it.1)).max() else 0.0) * 100.0).round().to_int_clamped()
 }
 
-fn colored_points(atlas: Atlas, age: Age) -> List<Point> {
-  atlas.dabs.filter(dab => dab.age <= age).flat_map(dab => [dab.segment.from, dab.segment.to])
+fn colored_spots(atlas: Atlas, age: Age) -> List<Spot> {
+  ends = atlas.dabs.filter(dab => dab.age <= age).map(dab => dab.stretch.ends())
+  ends.flat_map(((from, to)) => [from, to])
+}
+
+// How far east and south of the doorstep it is.
+fn meters_from_home(spot: Spot, sketch: Sketch) -> (F64, F64) {
+  (home, scale) = (sketch.doorstep, sketch.scale())
+  ((spot.x - F64(home.x)) * scale, (spot.y - F64(home.y)) * scale)
 }
 
 // Where a doorstep is in the picture, and how many of the picture's units there are to a meter.
@@ -51,7 +58,7 @@ pub fn apart(sketch: Sketch, who: Who) -> Placement {
 // The one placement that both sketches share. It fits both territories, and the places that they've
 // been to, as they are at `age`.
 pub fn together(parent: Atlas, child: Atlas, age: Age) -> Placement {
-  offsets = meters_from_home(parent, age) + meters_from_home(child, age)
+  offsets = offsets_to_fit(parent, age) + offsets_to_fit(child, age)
   (west, east) = extent(offsets.map(it => it.0))
   (north, south) = extent(offsets.map(it => it.1))
   (width, height) = (F64(sheet_width), F64(sheet_height))
@@ -63,10 +70,9 @@ pub fn together(parent: Atlas, child: Atlas, age: Age) -> Placement {
   }
 }
 
-fn meters_from_home(atlas: Atlas, age: Age) -> List<(F64, F64)> {
-  (home, scale) = (atlas.sketch.doorstep, atlas.sketch.scale())
-  points = colored_points(atlas, age) + atlas.reached_by(age).map(place => place.point)
-  points.map(it => (F64(it.x - home.x) * scale, F64(it.y - home.y) * scale))
+fn offsets_to_fit(atlas: Atlas, age: Age) -> List<(F64, F64)> {
+  doors = atlas.reached_by(age).map(it => Spot { x: F64(it.point.x), y: F64(it.point.y) })
+  (colored_spots(atlas, age) + doors).map(spot => meters_from_home(spot, atlas.sketch))
 }
 
 fn extent(meters: [F64]) -> (F64, F64) {

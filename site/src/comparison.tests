@@ -19,8 +19,12 @@ test "together, the doorsteps meet and both territories fit, whatever the scales
   for (atlas, who) in [(ana, Who.parent), (child, Who.child)] {
     placement = apart(atlas.sketch, who).toward(shared, 1.0)
     expect placement.locate(atlas.sketch.doorstep, atlas.sketch) == (shared.x, shared.y)
-    for point in colored_points(atlas, age) {
-      (x, y) = placement.locate(point, atlas.sketch)
+
+    // The view moves the sheet's corner, and scales the sheet from there.
+    (left, top) = placement.locate(at(0, 0), atlas.sketch)
+    size = placement.per_meter * atlas.sketch.scale()
+    for spot in colored_spots(atlas, age) {
+      (x, y) = (left + spot.x * size, top + spot.y * size)
       expect 69.9 < x < 1130.1 and 69.9 < y < 730.1
     }
   }

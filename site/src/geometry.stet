@@ -125,6 +125,26 @@ pub fn Segment.crossing(self, other: Segment) -> Point? {
   @point_at(F64(start) / F64(start - end))
 }
 
+// A position on the sheet that needn't be on its grid.
+pub data Spot { x: F64, y: F64 }
+
+// The part of a piece that's from `start` to `end` along it, where the whole is `length` long. Its
+// ends aren't rounded to the grid, which could bend it onto a barrier that the piece just misses.
+pub data Stretch { piece: Segment, length: Int, start: Int, end: Int }
+  where 0 <= start < end <= length
+
+pub fn Stretch.ends(self) -> (Spot, Spot) { (@spot_at(@start), @spot_at(@end)) }
+
+fn Stretch.spot_at(self, along: Int) -> Spot {
+  (from, to, share) = (@piece.from, @piece.to, F64(along) / F64(@length))
+  Spot { x: F64(from.x) + F64(to.x - from.x) * share, y: F64(from.y) + F64(to.y - from.y) * share }
+}
+
+// The same part of the same piece, going the other way.
+pub fn Stretch.reversed(self) -> Stretch {
+  Stretch { ..self, piece: @piece.reversed(), start: @length - @end, end: @length - @start }
+}
+
 // The segments that join each point to the next.
 pub fn segments_of(line: [Point]) -> List<Segment> {
   claim result.size == max(line.size - 1, 0)

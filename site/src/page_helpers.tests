@@ -24,13 +24,13 @@ pub fn figure_at(tab: BrowserTab, age: Int) -> Text {
 
 pub fn gray_streets(tab: BrowserTab) -> Text { tab.attribute(css(".stray-streets"), "d") else "" }
 
-// The least and the greatest x of all the paths that are children of `group`.
+// The least and the greatest x of all the paths that are children of `group`, to the nearest unit.
 pub fn span_of(tab: BrowserTab, group: Str) -> (Int, Int)? {
   var xs = List<Int>()
   for nth in 1..=tab.count(css("{group} > path")) {
     outline = tab.attribute(css("{group} > path:nth-child({nth})"), "d") else ""
     for point in outline.replace("L", "M").split('M') {
-      if point.cut(' ').0.to_int() is some(x) { xs.push(x) }
+      if point.cut(' ').0.to_float() is some(x) { xs.push(x.round().to_int_clamped()) }
     }
   }
 

@@ -1,5 +1,5 @@
 // A territory as dabs of paint. Each has a line of color along its street, and a wide, pale wash.
-import ./geometry { Point, Segment, come_within }
+import ./geometry { Point, Segment, Stretch, come_within }
 import ./network { Link }
 import ./sketch { Age, Barrier, last_age }
 import ./territory { Coloring, Territory }
@@ -9,8 +9,8 @@ pub const wash_radius = 38
 
 pub type Coat = wash | line
 
-// `segment` points away from home. Its ends are `start` and `end` centimeters from there, by road.
-pub data Dab { segment: Segment, start: Int, end: Int, age: Age, wash_age: Int } where start < end
+// `stretch` points away from home, and starts `distance` centimeters from there, by road.
+pub data Dab { stretch: Stretch, distance: Int, age: Age, wash_age: Int }
 
 pub fn dabs_of(territory: Territory, barriers: [Barrier]) -> List<Dab> {
   claim is_painted(territory, result)
@@ -24,13 +24,13 @@ pub fn dabs_of(territory: Territory, barriers: [Barrier]) -> List<Dab> {
 
     if not link.is_street { continue }
     color = territory.colors[index] else continue
-    segment = if color.step.to == link.from { link.segment } else { link.segment.reversed() }
+    along = Stretch { piece: link.segment, length: link.length, start: 0, end: link.length }
+    stretch = if color.step.to == link.from { along } else { along.reversed() }
     dabs.push(Dab {
-      segment,
-      start: color.distance,
-      end: color.distance + link.length,
+      stretch,
+      distance: color.distance,
       age: color.age,
-      wash_age: wash_age_of(segment, barriers),
+      wash_age: wash_age_of(stretch.piece, barriers),
     })
   }
 
@@ -57,20 +57,24 @@ pub spec fn is_painted(territory: Territory, dabs: [Dab]) -> Bool {
 }
 
 spec fn painted_length(dabs: [Dab], age: Int) -> Int {
-  dabs.sum(dab => if dab.age <= age { dab.end - dab.start } else { 0 })
+  dabs.sum(dab => if dab.age <= age { dab.stretch.end - dab.stretch.start } else { 0 })
 }
 
-pub spec fn is_dab_of(dab: Dab, link: Link, color: Coloring?) -> Bool {
-  color is some(it)
-    and link.is_street
-    and dab.age == it.age
-    and (dab.segment == link.segment or dab.segment == link.segment.reversed())
+spec fn is_dab_of(dab: Dab, link: Link, color: Coloring?) -> Bool {
+  color is some(it) and link.is_street and dab.age == it.age and is_stretch_of(dab.stretch, link)
+}
+
+// It's all of the link, either way round.
+pub spec fn is_stretch_of(stretch: Stretch, link: Link) -> Bool {
+  stretch.length == link.length
+    and (stretch.start, stretch.end) == (0, link.length)
+    and (stretch.piece == link.segment or stretch.piece == link.segment.reversed())
 }
 
 // A dab has no wash for as long as a barrier that it would spread over is closed.
 pub spec fn is_wash_held(dab: Dab, barriers: [Barrier]) -> Bool {
   every barrier in barriers {
-    if is_by_barrier(dab.segment, barrier) {
+    if is_by_barrier(dab.stretch.piece, barrier) {
       dab.wash_age >= (barrier.allowed_at else last_age + 1)
     }
   }
@@ -127,46 +131,47 @@ pub fn seeped(dabs: [Dab], share: F64) -> List<Dab> {
   claim if share >= 1.0 { result == dabs }
   claim every wet in result {
     any dab in dabs {
-      wet == Dab { ..dab, segment: wet.segment } and is_start_of(wet.segment, dab.segment)
+      wet == Dab { ..dab, stretch: wet.stretch } and is_start_of(wet.stretch, dab.stretch)
     }
   }
 
   if share >= 1.0 { return dabs }
-  nearest = dabs.map(dab => dab.start).min() else return []
-  farthest = dabs.map(dab => dab.end).max() else return []
-  front = F64(nearest) + F64(farthest - nearest) * share
-  dabs.filter(dab => F64(dab.start) < front).map(dab => dab.up_to(front))
+  nearest = dabs.map(dab => dab.distance).min() else return []
+  farthest =
+    dabs.map(dab => dab.distance + dab.stretch.end - dab.stretch.start).max() else return []
+  front = nearest + (F64(farthest - nearest) * share).ceil().to_int_clamped()
+  dabs.filter(dab => dab.distance < front).map(dab => dab.up_to(front))
 }
 
 // The dab as far as a front that has passed its start.
-fn Dab.up_to(self, front: F64) -> Dab {
-  claim result == Dab { ..self, segment: result.segment } and is_start_of(result.segment, @segment)
+fn Dab.up_to(self, front: Int) -> Dab {
+  claim result == Dab { ..self, stretch: result.stretch } and is_start_of(result.stretch, @stretch)
 
-  wet = (front - F64(@start)) / F64(@end - @start)
-  tip = if 0.0 <= wet <= 1.0 { @segment.point_at(wet) } else { @segment.to }
-  Dab { ..self, segment: Segment { from: @segment.from, to: tip } }
+  end = min(@stretch.start + front - @distance, @stretch.end)
+  Dab { ..self, stretch: Stretch { ..@stretch, end } }
 }
 
-// The part begins where the whole does. Its tip is rounded to the grid, inside the whole's box.
-pub spec fn is_start_of(part: Segment, whole: Segment) -> Bool {
-  part.from == whole.from and whole.surrounds(part.to, 0)
+// The part begins where the whole does, and goes no farther.
+pub spec fn is_start_of(part: Stretch, whole: Stretch) -> Bool {
+  (part.piece, part.length, part.start) == (whole.piece, whole.length, whole.start)
+    and part.end <= whole.end
 }
 
 // What's drawn at `age` in one birthday's color, when `share` of that has seeped out.
-pub fn layer(dabs: [Dab], coat: Coat, birthday: Age, age: Age, share: F64) -> List<Segment> {
+pub fn layer(dabs: [Dab], coat: Coat, birthday: Age, age: Age, share: F64) -> List<Stretch> {
   claim if share >= 1.0 {
-    result == dabs.filter(dab => is_in_layer(dab, coat, birthday, age)).map(dab => dab.segment)
+    result == dabs.filter(dab => is_in_layer(dab, coat, birthday, age)).map(dab => dab.stretch)
   }
 
   claim every part in result {
     any dab in dabs {
-      is_in_layer(dab, coat, birthday, age) and is_start_of(part, dab.segment)
+      is_in_layer(dab, coat, birthday, age) and is_start_of(part, dab.stretch)
     }
   }
 
   seeped(dabs.filter(dab => dab.age == birthday and birthday <= age), share)
     .filter(dab => coat is :line or dab.wash_age <= age)
-    .map(dab => dab.segment)
+    .map(dab => dab.stretch)
 }
 
 pub spec fn is_in_layer(dab: Dab, coat: Coat, birthday: Age, age: Age) -> Bool {

@@ -1,21 +1,23 @@
 import ./helpers { at, one_street, place, road }
 import ./sketch { Sketch }
 
-fn east_edge(dabs: [Dab]) -> Int { dabs.map(dab => Int(dab.segment.to.x)).max() else 0 }
+fn tips_of(dabs: [Dab]) -> List<F64> { dabs.map(dab => dab.stretch.ends().1.x) }
+
+fn east_edge(dabs: [Dab]) -> F64 { tips_of(dabs).max() else 0.0 }
 
 test "color seeps outward from the doorstep, whichever way the street was drawn" {
   east = Sketch { ..one_street(), places: [place("Shop", at(500, 400), 5)] }
   dabs = dabs_of(Territory.of(east), [])
-  expect [0.0, 0.25, 1.0].map(share => east_edge(seeped(dabs, share))) == [0, 200, 500]
+  expect [0.0, 0.25, 1.0].map(share => east_edge(seeped(dabs, share))) == [0.0, 200.0, 500.0]
 
   west = dabs_of(Territory.of(Sketch { ..east, doorstep: at(900, 400) }), [])
-  expect seeped(west, 0.25).map(dab => Int(dab.segment.to.x)).min() == 800
+  expect tips_of(seeped(west, 0.25)).min() == 800.0
 }
 
 test "the wash stays clear of a barrier until that may be crossed" {
   barriers = [road("Mill Road", at(510, 0), at(510, 800), 9)]
   sketch = Sketch { ..one_street(), barriers, places: [place("Shop", at(500, 400), 5)] }
   dabs = dabs_of(Territory.of(sketch), barriers)
-  expect east_edge(dabs.filter(dab => dab.wash_age <= 8)) == 468
-  expect east_edge(dabs.filter(dab => dab.wash_age <= 9)) == 500
+  expect east_edge(dabs.filter(dab => dab.wash_age <= 8)) == 468.0
+  expect east_edge(dabs.filter(dab => dab.wash_age <= 9)) == 500.0
 }
