@@ -1,4 +1,6 @@
 import ./atlas { Atlas }
+import ./territory { Territory }
+import ./units { Units }
 
 test "the example's streets all join up, and only the skate park is flagged" {
   (town, suburb) = (Atlas.of(mom_and_theo.parent), Atlas.of(mom_and_theo.child))
@@ -9,4 +11,11 @@ test "the example's streets all join up, and only the skate park is flagged" {
 
 test "Mom's way to the swimming hole is over the nearest bridge" {
   expect Atlas.of(mom_and_theo.parent).visits[6] is :reached(130_000..=140_000)
+}
+
+test "at 11, Mom has 12.2 km, most of it from her bicycle, and Theo has 3.7 km" {
+  (mom, theo) = (Territory.of(mom_and_theo.parent), Territory.of(mom_and_theo.child))
+  expect mom.featured_birthday() == 9
+  expect [mom.length_at(11), mom.added_at(9), theo.length_at(11)].map(it => Units.metric.show(it))
+    == ["12.2 km", "7.3 km", "3.7 km"]
 }
