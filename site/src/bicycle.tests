@@ -1,10 +1,13 @@
 // How far a bicycle's color goes, on sheets whose pieces of street are long.
 import test_tabs { role, wait }
+import ./atlas { Atlas }
 import ./family { Family }
 import ./geometry { Point }
 import ./helpers { at, place, road, sheet_with }
+import ./network { Link, Network }
 import ./page_helpers { figure_at, has_style, open_alone, open_with, span_of, text_of }
-import ./sketch { Bicycle, Sketch }
+import ./sketch { Age, Bicycle, MetersAcross, Sketch }
+import ./territory { Territory }
 
 with test_tabs
 
@@ -64,5 +67,82 @@ test "color that comes into a piece from both ends counts once" {
     tab = open_alone(ridden(sides, u16(range)))
     expect figure_at(tab, 9) == figure
     tab.close()
+  }
+}
+
+test "along one street, a ride is as long as its range, whatever the sheet's width" (
+  end: Point,
+  meters_across: MetersAcross,
+  range_meters: u16,
+) {
+  sketch = Sketch { ..ridden([[at(600, 400), end]], range_meters), meters_across }
+  territory = Territory.of(sketch)
+  street = territory.network.links.sum(link => Int(link.length))
+  expect territory.length_at(9) == min(Int(range_meters) * 100, street)
+}
+
+// How much of the range is left at each corner that a ride gets to. This knows nothing of surveys.
+fn range_left(network: Network, age: Int, range: Int) -> Map<Point, Int> {
+  var left = Map<Point, Int>(), pending: List<(Point, Int)> = [(network.corners[0], range)]
+  while pending.pop() is some((corner, rest)) {
+    if rest <= (left.get(corner) else 0) { continue }
+    left[corner] = rest
+    for link in network.links {
+      if link.opens_at > age { continue }
+      if link.segment.from == corner { pending.insert(0, (link.segment.to, rest - link.length)) }
+      if link.segment.to == corner { pending.insert(0, (link.segment.from, rest - link.length)) }
+    }
+  }
+
+  left
+}
+
+fn is_walked(link: Link, on_foot: Atlas, age: Int) -> Bool {
+  on_foot.dabs.any(dab => {
+    piece = dab.stretch.piece
+    dab.age <= age and (piece == link.segment or piece.reversed() == link.segment)
+  })
+}
+
+type Offset = Int where 0 <= it <= 12
+type Near = (Offset, Offset)
+type Year = Int where 4 <= it <= 8
+type Percent = Int where 1 <= it <= 40
+
+fn near(it: Near) -> Point { at(480 + 20 * it.0, 280 + 20 * it.1) }
+
+// Each street is a loop from the doorstep, and the range is a share of the sheet's width, so color
+// often comes into a piece from both ends, and on several birthdays.
+test "at every age, a world is what's walked and what's in the bicycle's range, each counted once" (
+  loops: [(Near, Near); 2],
+  walls: [(Near, Near, Year?); 2],
+  stop_ages: [Year; 2],
+  from_age: Year,
+  range: Percent,
+  meters_across: MetersAcross,
+) {
+  home = at(600, 400)
+  walking = Sketch {
+    ..sheet_with(loops.map(((a, b)) => [home, near(a), near(b), home])),
+    age_now: 8,
+    meters_across,
+    barriers: walls.map(((a, b, age)) => road("", near(a), near(b), age.map(it => Age(it)))),
+    places: List.filled_by(2, i => place("", near(loops[i].0), stop_ages[i])),
+  }
+
+  range_meters = u16(meters_across * range / 100)
+  on_foot = Atlas.of(walking)
+  atlas = Atlas.of(Sketch { ..walking, bicycle: Bicycle { age: from_age, range_meters } })
+  network = atlas.territory.network
+  var added = 0
+  for age in 3..=8 {
+    left = range_left(network, age, if age < from_age { 0 } else { Int(range_meters) * 100 })
+    expected = network.links.filter(link => link.opens_at <= age).sum(link => {
+      ride = (left.get(link.segment.from) else 0) + (left.get(link.segment.to) else 0)
+      if is_walked(link, on_foot, age) { Int(link.length) } else { min(ride, link.length) }
+    })
+
+    added += atlas.territory.added_at(age)
+    expect atlas.territory.length_at(age) == expected and added == expected
   }
 }
