@@ -98,22 +98,22 @@ pub fn Atlas.of(sketch: Sketch) -> Atlas {
 
 // The lines that are drawn at `age` in one birthday's color, when `share` of that has seeped out.
 pub fn Atlas.layer(self, coat: Coat, birthday: Age, age: Age, share: F64) -> List<Stretch> {
-  // In every frame, each is the start of a street that may have this coat at this age.
+  // In every frame, each is the start of a stretch that may have this coat at this age.
   claim every part in result {
     any whole: Stretch {
       paint.is_start_of(part, whole) and @may_show(whole, coat, birthday, age)
     }
   }
 
-  // Once the color has seeped out, they're whole, and the line leaves out no street.
+  // Once the color has seeped out, they're whole, and the line leaves out none.
   claim if share >= 1.0 {
     every whole in result { @may_show(whole, coat, birthday, age) }
   }
 
   claim if share >= 1.0 and coat is :line and birthday <= age {
-    every index, link in @territory.network.links {
-      if link.is_street and @territory.colors[index]?.age == birthday {
-        any it in result { paint.is_stretch_of(it, link) }
+    every color in @territory.colors {
+      if color.age == birthday {
+        any it in result { paint.is_stretch_of(it, color, @territory) }
       }
     }
   }
@@ -121,13 +121,11 @@ pub fn Atlas.layer(self, coat: Coat, birthday: Age, age: Age, share: F64) -> Lis
   paint.layer(@dabs, coat, birthday, age, share)
 }
 
-// The street got its color on that birthday, which has come. It touches no barrier that's closed,
-// and has no wash if it's near one.
+// The stretch got its color on that birthday, which has come. Its piece touches no barrier that's
+// closed, and has no wash if it's near one.
 spec fn Atlas.may_show(self, street: Stretch, coat: Coat, birthday: Age, age: Age) -> Bool {
-  is_colored = any index, link in @territory.network.links {
-    link.is_street
-      and @territory.colors[index]?.age == birthday
-      and paint.is_stretch_of(street, link)
+  is_colored = any color in @territory.colors {
+    color.age == birthday and paint.is_stretch_of(street, color, @territory)
   }
 
   is_colored

@@ -10,7 +10,7 @@ test "the bicycle's age and range move the leap, and the featured birthday with 
   expect text_of(tab, "h2") == "Ana at 6" and text_of(tab, ".figure") == "512 m of street +352 m"
   expect text_of(tab, ".featured strong") == "Turning 8 added 448 m"
   tab.type("Rode as far as", "200 m")
-  expect text_of(tab, ".figure") == "304 m of street +144 m"
+  expect text_of(tab, ".figure") == "312 m of street +152 m"
   tab.type("Bicycle", "None")
   expect text_of(tab, ".figure") == "160 m of street" and not tab.is_visible("Rode as far as")
 }

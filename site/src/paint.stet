@@ -1,8 +1,7 @@
 // A territory as dabs of paint. Each has a line of color along its street, and a wide, pale wash.
 import ./geometry { Point, Segment, Stretch, come_within }
-import ./network { Link }
 import ./sketch { Age, Barrier, last_age }
-import ./territory { Coloring, Territory }
+import ./territory { Coloring, Territory, counted_in }
 
 // No wash spreads farther than this from its street.
 pub const wash_radius = 38
@@ -16,59 +15,48 @@ pub fn dabs_of(territory: Territory, barriers: [Barrier]) -> List<Dab> {
   claim is_painted(territory, result)
   claim every dab in result { is_wash_held(dab, barriers) }
 
-  var dabs = List<Dab>()
-  for index, link in territory.network.links {
-    invariant every age in 0..=last_age {
-      painted_length(dabs, age) == territory.counted_in(index, age)
+  territory.colors.map(color => {
+    link = territory.network.links[color.step.link]
+    along = Stretch {
+      piece: link.segment,
+      length: link.length,
+      start: color.span.start,
+      end: color.span.end,
     }
 
-    if not link.is_street { continue }
-    color = territory.colors[index] else continue
-    along = Stretch { piece: link.segment, length: link.length, start: 0, end: link.length }
     stretch = if color.step.to == link.from { along } else { along.reversed() }
-    dabs.push(Dab {
+    Dab {
       stretch,
       distance: color.distance,
       age: color.age,
       wash_age: wash_age_of(stretch.piece, barriers),
-    })
-  }
-
-  dabs
+    }
+  })
 }
 
-// There's a dab for each colored street and for nothing else, and at every age the dabs are as long
+// There's a dab for each colored span and for nothing else, and at every age the dabs are as long
 // as the figure that's given.
 pub spec fn is_painted(territory: Territory, dabs: [Dab]) -> Bool {
-  (links, colors) = (territory.network.links, territory.colors)
-  has_no_stray = every dab in dabs {
-    any i in 0..links.size { is_dab_of(dab, links[i], colors[i]) }
+  colors = territory.colors
+  are_paired = dabs.size == colors.size and every i in 0..colors.size {
+    dabs[i].age == colors[i].age and is_stretch_of(dabs[i].stretch, colors[i], territory)
   }
 
-  has_no_gap = every i in 0..links.size {
-    colors[i] is none
-      or not links[i].is_street
-      or any dab in dabs { is_dab_of(dab, links[i], colors[i]) }
-  }
-
-  has_no_stray and has_no_gap and every age in 0..=last_age {
-    painted_length(dabs, age) == territory.counted_in(links.size, age)
-  }
+  are_paired and every age in 0..=last_age { painted_length(dabs, age) == counted_in(colors, age) }
 }
 
 spec fn painted_length(dabs: [Dab], age: Int) -> Int {
   dabs.sum(dab => if dab.age <= age { dab.stretch.end - dab.stretch.start } else { 0 })
 }
 
-spec fn is_dab_of(dab: Dab, link: Link, color: Coloring?) -> Bool {
-  color is some(it) and link.is_street and dab.age == it.age and is_stretch_of(dab.stretch, link)
-}
-
-// It's all of the link, either way round.
-pub spec fn is_stretch_of(stretch: Stretch, link: Link) -> Bool {
-  stretch.length == link.length
-    and (stretch.start, stretch.end) == (0, link.length)
-    and (stretch.piece == link.segment or stretch.piece == link.segment.reversed())
+// It's just the colored span of its link, either way round.
+pub spec fn is_stretch_of(stretch: Stretch, color: Coloring, territory: Territory) -> Bool {
+  (start, end) = (color.span.start, color.span.end)
+  territory.network.links.get(color.step.link) is some(link)
+    and stretch.length == link.length
+    and ((stretch.piece == link.segment and (stretch.start, stretch.end) == (start, end))
+      or (stretch.piece == link.segment.reversed()
+        and (stretch.start, stretch.end) == (link.length - end, link.length - start)))
 }
 
 // A dab has no wash for as long as a barrier that it would spread over is closed.

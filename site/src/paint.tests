@@ -1,5 +1,6 @@
+import ./geometry { X }
 import ./helpers { at, one_street, place, road }
-import ./sketch { Sketch }
+import ./sketch { Bicycle, Sketch }
 
 fn tips_of(dabs: [Dab]) -> List<F64> { dabs.map(dab => dab.stretch.ends().1.x) }
 
@@ -12,6 +13,20 @@ test "color seeps outward from the doorstep, whichever way the street was drawn"
 
   west = dabs_of(Territory.of(Sketch { ..east, doorstep: at(900, 400) }), [])
   expect tips_of(seeped(west, 0.25)).min() == 800.0
+}
+
+test "the rest of a piece seeps on from where a ride stopped, whichever way the street runs" {
+  for (door, shop, ends) in [(100, 116, (108.0, 112.0)), (900, 884, (892.0, 888.0))] {
+    sketch = Sketch {
+      ..one_street(),
+      doorstep: at(X(door), 400),
+      bicycle: Bicycle { age: 5, range_meters: 8 },
+      places: [place("Shop", at(X(shop), 400), 6)],
+    }
+
+    wet = layer(dabs_of(Territory.of(sketch), []), :line, 6, 6, 0.5)
+    expect wet.map(it => (it.ends().0.x, it.ends().1.x)) == [ends]
+  }
 }
 
 test "the wash stays clear of a barrier until that may be crossed" {

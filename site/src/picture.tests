@@ -1,10 +1,12 @@
 // No claim says what a view draws, so these read the whole picture back, piece by piece.
 import test_tabs { BrowserTab, css, role, wait }
 import ./atlas { Atlas }
+import ./comparison { blend }
 import ./example { mom_and_theo }
 import ./family { Who }
-import ./geometry { Point, Segment, segments_of }
+import ./geometry { segments_of }
 import ./helpers { ana_and_ben, at, place, road }
+import ./network { Link }
 import ./page_helpers { open_with, text_of }
 import ./sketch { Age, all_ages }
 
@@ -14,26 +16,34 @@ fn number_in(tab: BrowserTab, selector: Str, attribute: Str) -> F64 {
   tab.attribute(css(selector), attribute)?.to_float() else panic("it has a number")
 }
 
-fn point_in(text: Str) -> Point {
+type Position = (F64, F64)
+
+fn position_in(text: Str) -> Position {
   numbers = text.words().list().filter_map(word => word.to_float())
-  Point.near(numbers[0], numbers[1])
+  (numbers[0], numbers[1])
 }
 
-// A piece is the same whichever way round it's drawn.
-fn ends_of(piece: Segment) -> List<(Int, Int)> {
-  [piece.from, piece.to].map(end => (Int(end.x), Int(end.y))).sorted()
+// A stretch is the same whichever way round it's drawn.
+data Drawn { from: Position, to: Position, birthday: Age }
+
+fn is_at(a: Position, b: Position) -> Bool { a.0.is_near(b.0, 0.006) and a.1.is_near(b.1, 0.006) }
+
+fn Drawn.is_like(self, other: Drawn) -> Bool {
+  @birthday == other.birthday
+    and ((is_at(@from, other.from) and is_at(@to, other.to))
+      or (is_at(@from, other.to) and is_at(@to, other.from)))
 }
 
-// Each piece that's drawn in a group, with the birthday whose color it has.
-fn painted(tab: BrowserTab, group: Str) -> List<(Segment, Age)> {
-  var pieces = List<(Segment, Age)>()
+// Each stretch that's drawn in a group, with the birthday whose color it has.
+fn painted(tab: BrowserTab, group: Str) -> List<Drawn> {
+  var pieces = List<Drawn>()
   for nth in 1..=tab.count(css("{group} > path")) {
     path = css("{group} > path:nth-child({nth})")
     style = tab.attribute(path, "style") else ""
     birthday = Age(style.replace(";", " ").words().list()[1].to_int() else 0)
     for line in (tab.attribute(path, "d") else "").split('M') {
       if line.cut('L') is (from, some(to)) {
-        pieces.push((Segment { from: point_in(from), to: point_in(to) }, birthday))
+        pieces.push(Drawn { from: position_in(from), to: position_in(to), birthday })
       }
     }
   }
@@ -41,21 +51,36 @@ fn painted(tab: BrowserTab, group: Str) -> List<(Segment, Age)> {
   pieces
 }
 
+fn position_on(link: Link, centimeters: Int) -> Position {
+  (from, to, share) = (link.segment.from, link.segment.to, F64(centimeters) / F64(link.length))
+  (blend(F64(from.x), F64(to.x), share), blend(F64(from.y), F64(to.y), share))
+}
+
 // This goes by the territory and the barriers, and knows nothing of dabs.
 fn expect_picture(tab: BrowserTab, world: Str, atlas: Atlas, age: Age) {
   closed = atlas.sketch.barriers.filter(barrier => (barrier.allowed_at else 99) > age)
   stretches = closed.flat_map(barrier => segments_of(barrier.line))
-  var lines = List<(Segment, Age)>()
-  for index, link in atlas.territory.network.links {
-    if link.is_street and atlas.territory.colors[index] is some(color) and color.age <= age {
-      lines.push((link.segment, color.age))
+  var lines = List<Drawn>(), washes = List<Drawn>()
+  for color in atlas.territory.colors.filter(it => it.age <= age) {
+    link = atlas.territory.network.links[color.step.link]
+    line = Drawn {
+      from: position_on(link, color.span.start),
+      to: position_on(link, color.span.end),
+      birthday: color.age,
     }
+
+    lines.push(line)
+    if stretches.all(stretch => link.segment.gap_to(stretch) > 38.0) { washes.push(line) }
   }
 
-  washes = lines.filter(((piece, _)) => stretches.all(stretch => piece.gap_to(stretch) > 38.0))
   for (coat, expected) in [("line", lines), ("wash", washes)] {
-    expect painted(tab, "{world} .{coat}").map(it => (ends_of(it.0), it.1)).sorted()
-      == expected.map(it => (ends_of(it.0), it.1)).sorted()
+    var shown = painted(tab, "{world} .{coat}")
+    expect shown.size == expected.size
+    for line in expected {
+      if shown.find_where(it => it.is_like(line)) is some(index) { shown.swap_remove(index) }
+    }
+
+    expect shown == []
   }
 
   expect tab.count(css("{world} .barrier:not(.open)")) == closed.size

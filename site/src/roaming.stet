@@ -1,8 +1,11 @@
 // What someone roams at one age: the shortest permitted route to each place that's new, or that has
-// come a tenth closer, and every permitted street that's in their bicycle's range.
-import ./network { Link, Network, home }
+// come a tenth closer, and permitted street right up to their bicycle's range.
+import ./network { Network, home }
 import ./routes { Step, Survey, is_permitted, is_survey, survey_of, way_home }
-import ./sketch { Age, Bicycle, Place, Sketch, first_age }
+import ./sketch { Age, Place, Sketch, first_age }
+
+// They go `length` centimeters along a step's link, from the end where the step leads home.
+pub data Leg { step: Step, length: Int }
 
 // The survey for each birthday that they've had, from the first.
 pub fn surveys_of(network: Network, age_now: Age) -> List<Survey> {
@@ -16,18 +19,31 @@ pub fn surveys_of(network: Network, age_now: Age) -> List<Survey> {
   surveys
 }
 
-pub fn steps_at(sketch: Sketch, network: Network, age: Int, surveys: [Survey]) -> List<Step> {
+pub fn legs_at(sketch: Sketch, network: Network, age: Int, surveys: [Survey]) -> List<Leg> {
   proved require first_age <= age < first_age + surveys.size
   spec survey = surveys[age - first_age]
   proved require is_survey(network, age, survey)
-  claim every step in result { is_open(network, age, survey, step) }
+  claim every leg in result { is_open(network, age, survey, leg.step) }
   claim result
     == rides(sketch, network, age, survey)
-      + sketch.places.flat_map(place => trip(place, network, age, surveys))
+      + sketch.places.flat_map(place => on_foot(trip(place, network, age, surveys), network))
 
-  var steps = rides(sketch, network, age, surveys[age - first_age])
-  for place in sketch.places { steps.extend(trip(place, network, age, surveys)) }
-  steps
+  var legs = rides(sketch, network, age, surveys[age - first_age])
+  for place in sketch.places {
+    legs.extend(on_foot(trip(place, network, age, surveys), network))
+  }
+
+  legs
+}
+
+fn on_foot(steps: [Step], network: Network) -> List<Leg> {
+  // A walk takes each step, from end to end of its link.
+  claim result.size == steps.size
+  claim every i, leg in result {
+    leg.step == steps[i] and leg.length == network.links[leg.step.link].length
+  }
+
+  steps.map(step => Leg { step, length: network.links[step.link].length })
 }
 
 // The step is permitted, and so is some way home from where it ends.
@@ -102,48 +118,57 @@ spec fn distance_at(age: Int, corner: Int, surveys: [Survey]) -> Int? {
   (try (try (try surveys.get(age - first_age)).get(corner))).distance
 }
 
-fn rides(sketch: Sketch, network: Network, age: Int, survey: Survey) -> List<Step> {
+fn rides(sketch: Sketch, network: Network, age: Int, survey: Survey) -> List<Leg> {
   proved require is_survey(network, age, survey)
-  claim every step in result { is_open(network, age, survey, step) }
+  claim every leg in result { is_open(network, age, survey, leg.step) }
   claim if not (sketch.bicycle is some(bicycle) and bicycle.age <= age) { result.is_empty() }
+
+  // Each leg stops at the end of its link or at the bicycle's range, and never goes past that.
   claim if sketch.bicycle is some(bicycle) {
-    every step in result {
-      survey[step.to] is some(post)
-        and post.distance + network.links[step.link].length <= bicycle.range_meters * 100
+    every leg in result {
+      survey[leg.step.to] is some(post)
+        and post.distance + leg.length <= bicycle.range_meters * 100
+        and (leg.length == network.links[leg.step.link].length
+          or post.distance + leg.length == bicycle.range_meters * 100)
     }
   }
 
-  // No permitted link that's in range is left out.
+  // They ride into every permitted link, from each end of it that's in range.
   claim if sketch.bicycle is some(bicycle) and bicycle.age <= age {
-    every index, link in network.links {
-      if link.opens_at <= age and is_in_range(link, survey, bicycle) {
-        result.any(step => step.link == index)
+    every step: Step {
+      if is_permitted(network, age, step)
+          and survey[step.to] is some(post)
+          and post.distance < bicycle.range_meters * 100 {
+        any leg in result { leg.step == step }
       }
     }
   }
 
   bicycle = sketch.bicycle else return []
   if age < bicycle.age { return [] }
-  var steps = List<Step>()
+  range = Int(bicycle.range_meters) * 100
+  var legs = List<Leg>()
   for index, link in network.links {
     if link.opens_at > age { continue }
     (from, to) = (survey[link.from] else continue, survey[link.to] else continue)
-    if min(from.distance, to.distance) + link.length > Int(bicycle.range_meters) * 100 { continue }
-    steps.push(
-      if to.distance <= from.distance {
-        Step { link: index, from: link.from, to: link.to }
-      } else {
-        Step { link: index, from: link.to, to: link.from }
-      }
-    )
+
+    // The end that's nearer home comes first, so that color seeps outward.
+    (near, far) = if to.distance <= from.distance {
+      (link.to, link.from)
+    } else {
+      (link.from, link.to)
+    }
+
+    ride_in(edit legs, Step { link: index, from: far, to: near }, network, survey, range)
+    ride_in(edit legs, Step { link: index, from: near, to: far }, network, survey, range)
   }
 
-  steps
+  legs
 }
 
-spec fn is_in_range(link: Link, survey: Survey, bicycle: Bicycle) -> Bool {
-  any end in [link.from, link.to] {
-    survey.get(end) is some(some(post))
-      and post.distance + link.length <= bicycle.range_meters * 100
+// Rides into a link from the end where the step leads, for as much of the range as is left there.
+fn ride_in(edit legs: List<Leg>, step: Step, network: Network, survey: Survey, range: Int) {
+  if survey[step.to] is some(post) and post.distance < range {
+    legs.push(Leg { step, length: min(range - post.distance, network.links[step.link].length) })
   }
 }

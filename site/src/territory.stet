@@ -1,129 +1,214 @@
 // A territory is the streets that someone has made their own, and the birthday that brought each.
-import ./network { Link, Network }
-import ./roaming
+import ./network { Network }
+import ./roaming { Leg }
 import ./routes { Step, Survey, survey_of }
 import ./sketch { Age, Sketch, first_age, last_age }
 
-// When a link was first colored. `step` goes along it toward home, and ends `distance` centimeters
-// from there.
-pub data Coloring { age: Age, step: Step, distance: Int }
+// The part of a link that's between two distances from its `from` end, in centimeters.
+pub data Span { start: Int, end: Int } where 0 <= start <= end
 
-// There's one entry in `colors` for each link, so no number of routes can color a link twice.
-pub type Territory { pub readonly network: Network, pub readonly colors: List<Coloring?> }
-  claim @colors.size == @network.links.size
+fn Span.size(self) -> Int { @end - @start }
+
+// When a span of a link was first colored. `step` goes along the link toward home, and the span's
+// end that's on that side is `distance` centimeters from there.
+pub data Coloring { age: Age, step: Step, span: Span, distance: Int } where span.start < span.end
+
+// Color comes into a link from its ends, so what's still `bare` of each is a single span.
+pub type Territory {
+  pub readonly network: Network,
+  pub readonly colors: List<Coloring>,
+  bare: List<Span>,
+}
+  claim every color in @colors {
+    @network.links.get(color.step.link) is some(link) and color.span.end <= link.length
+  }
+  // No stretch of street is colored twice, however many routes use it.
+  claim every later in 0..@colors.size {
+    every earlier in 0..later {
+      (a, b) = (@colors[earlier], @colors[later])
+      a.step.link != b.step.link or are_apart(a.span, b.span)
+    }
+  }
+  // Each centimeter of street is either colored or bare.
+  claim @bare.size == @network.links.size
+  claim every index, span in @bare { span.end <= @network.links[index].length }
+  claim every color in @colors { are_apart(color.span, @bare[color.step.link]) }
+  claim every index, link in @network.links {
+    every at in 0..link.length {
+      has(@bare[index], at) or is_colored(@colors, index, at, last_age)
+    }
+  }
+  claim @colors.sum(color => color.span.size()) + @bare.sum(span => span.size())
+    == @network.links.sum(link => link.length)
+
+spec fn are_apart(a: Span, b: Span) -> Bool { a.end <= b.start or b.end <= a.start }
+
+// The centimeter that begins `at` is in the span.
+spec fn has(span: Span, at: Int) -> Bool { span.start <= at < span.end }
+
+spec fn is_colored(colors: [Coloring], link: Int, at: Int, age: Int) -> Bool {
+  any color in colors {
+    color.step.link == link and has(color.span, at) and color.age <= age
+  }
+}
 
 pub fn Territory.of(sketch: Sketch) -> Territory {
   claim result.network == Network.of(sketch)
 
-  // Color never touches a barrier before the age that was entered for it.
-  claim every index, color in result.colors {
+  // No part of a piece that touches a barrier is colored before the age that was entered for it.
+  claim every color in result.colors {
     every barrier in sketch.barriers {
-      if color is some(it) and barrier.touches(result.network.links[index].segment) {
-        barrier.allowed_at is some(allowed) and allowed <= it.age
+      if barrier.touches(result.network.links[color.step.link].segment) {
+        barrier.allowed_at is some(allowed) and allowed <= color.age
       }
     }
   }
 
   // Nor does it hop over one, since all that's colored has a permitted way home at that age.
-  claim every index, color in result.colors {
-    if color is some(it) {
-      it.step.link == index
-        and roaming.is_open(result.network, it.age, survey_of(result.network, it.age), it.step)
-    }
+  claim every color in result.colors {
+    roaming.is_open(result.network, color.age, survey_of(result.network, color.age), color.step)
   }
 
-  // Each link is colored at the first birthday that they roam along it, if they've had that one.
+  // Each centimeter is colored at the first birthday that they roam along it, if that has come.
   claim every color in result.colors {
-    if color is some(it) {
-      it.age <= sketch.age_now and roamed(sketch, result.network, it.age).has(it.step)
-    }
+    color.age <= sketch.age_now
+      and any leg in roamed(sketch, result.network, color.age) { is_on(color, leg, result.network) }
   }
 
   claim every age in first_age..=sketch.age_now {
-    has_colored(result.colors, roamed(sketch, result.network, age), age)
+    has_colored(result.colors, roamed(sketch, result.network, age), result.network, age)
   }
 
   network = Network.of(sketch)
-  var colors: List<Coloring?> = List.filled(network.links.size, none)
   surveys = roaming.surveys_of(network, sketch.age_now)
+  bare = network.links.map(link => Span { start: 0, end: link.length })
+  var territory = Territory { network, colors: [], bare }
   for age in first_age..=sketch.age_now {
-    invariant every color in colors {
-      if color is some(it) { it.age < age }
-    }
-
+    invariant territory.network == Network.of(sketch)
+    invariant every color in territory.colors { color.age < age }
     invariant every past in first_age..age {
-      has_colored(colors, roamed(sketch, network, past), past)
+      has_colored(
+        territory.colors,
+        roamed(sketch, territory.network, past),
+        territory.network,
+        past,
+      )
     }
 
-    steps = roaming.steps_at(sketch, network, age, surveys)
-    color_in(edit colors, steps, age, surveys[age - first_age])
+    legs = roaming.legs_at(sketch, territory.network, age, surveys)
+    territory.color_in(legs, age, surveys[age - first_age])
   }
 
-  Territory { network, colors }
+  territory
 }
 
-spec fn roamed(sketch: Sketch, network: Network, age: Int) -> [Step] {
-  roaming.steps_at(sketch, network, age, roaming.surveys_of(network, sketch.age_now))
+spec fn roamed(sketch: Sketch, network: Network, age: Int) -> [Leg] {
+  roaming.legs_at(sketch, network, age, roaming.surveys_of(network, sketch.age_now))
 }
 
-spec fn has_colored(colors: [Coloring?], steps: [Step], age: Int) -> Bool {
-  every step in steps { colors.get(step.link) is some(some(it)) and it.age <= age }
+// The leg goes over the centimeter of its link that begins `at`.
+spec fn passes(leg: Leg, at: Int, network: Network) -> Bool {
+  network.links.get(leg.step.link) is some(link)
+    and 0 <= at < link.length
+    and if leg.step.to == link.from { at < leg.length } else { link.length - at <= leg.length }
 }
 
-// Colors each step's link, unless it has a color already.
-fn color_in(edit colors: List<Coloring?>, steps: [Step], age: Age, survey: Survey) {
-  claim colors.size == old colors.size
-  claim every step in steps { colors.get(step.link) is some(some(_)) }
-  claim every index in 0..colors.size {
-    colors[index] == (old colors)[index]
-      or ((old colors)[index] is none
-        and colors[index] is some(it)
-        and it.age == age
-        and it.step.link == index
-        and steps.has(it.step))
-  }
+spec fn is_on(color: Coloring, leg: Leg, network: Network) -> Bool {
+  color.step == leg.step
+    and passes(leg, color.span.start, network)
+    and passes(leg, color.span.end - 1, network)
+}
 
-  for step in steps {
-    near_end = survey[step.to] else panic("a step that's taken has a way home")
-    if colors[step.link] is none {
-      colors[step.link] = Coloring { age, step, distance: near_end.distance }
+spec fn has_colored(colors: [Coloring], legs: [Leg], network: Network, age: Int) -> Bool {
+  every leg in legs {
+    every at: Int {
+      if passes(leg, at, network) { is_colored(colors, leg.step.link, at, age) }
     }
   }
 }
 
-fn is_colored(color: Coloring?, age: Int) -> Bool { color is some(it) and it.age <= age }
+fn Territory.color_in(edit self, legs: [Leg], age: Age, survey: Survey) {
+  proved require every color in @colors { color.age <= age }
+  claim @network == old @network and has_colored(@colors, legs, @network, age)
+  claim every color in old @colors { @colors.has(color) }
+  claim every color in @colors {
+    (old @colors).has(color)
+      or (color.age == age and any leg in legs { is_on(color, leg, @network) })
+  }
+
+  for leg in legs {
+    near_end = survey[leg.step.to] else panic("a step that's taken has a way home")
+    @color_leg(leg, age, near_end.distance)
+  }
+}
+
+// Colors what's still bare of a leg that begins `distance` from home.
+fn Territory.color_leg(edit self, leg: Leg, age: Age, distance: Int) {
+  proved require every color in @colors { color.age <= age }
+  claim @network == old @network and has_colored(@colors, [leg], @network, age)
+  claim every color in old @colors { @colors.has(color) }
+  claim every color in @colors {
+    (old @colors).has(color) or (color.age == age and is_on(color, leg, @network))
+  }
+
+  (step, link) = (leg.step, @network.links[leg.step.link])
+  Span { start, end } = @bare[step.link]
+  if step.to == link.from {
+    tip = min(leg.length, end)
+    if tip <= start { return }
+    @colors.push(Coloring { age, step, span: Span { start, end: tip }, distance: distance + start })
+    @bare[step.link] = Span { start: tip, end }
+  } else {
+    tip = max(link.length - leg.length, start)
+    if tip >= end { return }
+    @colors.push(Coloring {
+      age,
+      step,
+      span: Span { start: tip, end },
+      distance: distance + link.length - end,
+    })
+
+    @bare[step.link] = Span { start, end: tip }
+  }
+}
 
 // The length of street that's colored at this age, in centimeters.
 pub fn Territory.length_at(self, age: Int) -> Int {
-  claim result == @counted_in(@colors.size, age)
+  claim result == counted_in(@colors, age)
 
   // However many routes there are, it's never more than all the streets put together.
-  claim 0 <= result <= @network.links.sum(link => if link.is_street { link.length } else { 0 })
+  claim 0 <= result <= @network.links.sum(link => link.length)
 
   var length = 0
-  for index, link in @network.links {
-    if link.is_street and is_colored(@colors[index], age) { length += link.length }
+  for color in @colors {
+    if color.age <= age { length += color.span.size() }
   }
 
   length
 }
 
-// The length that's colored among the first `count` links.
-pub spec fn Territory.counted_in(self, count: Int, age: Int) -> Int {
-  range_list(0, min(count, @colors.size)).sum(i => counted(@network.links[i], @colors[i], age))
-}
-
-spec fn counted(link: Link, color: Coloring?, age: Int) -> Int {
-  if link.is_street and color is some(it) and it.age <= age { link.length } else { 0 }
+pub spec fn counted_in(colors: [Coloring], age: Int) -> Int {
+  colors.sum(color => if color.age <= age { color.span.size() } else { 0 })
 }
 
 // The length of street that's first colored on this birthday.
 pub fn Territory.added_at(self, age: Age) -> Int {
-  claim result == range_list(0, @colors.size).sum(i => {
-    if @colors[i]?.age == age { counted(@network.links[i], @colors[i], age) } else { 0 }
-  })
+  claim result == added_in(@colors, age)
 
   @length_at(age) - @length_at(age - 1)
+}
+
+spec fn added_in(colors: [Coloring], age: Int) -> Int {
+  colors.sum(color => if color.age == age { color.span.size() } else { 0 })
+}
+
+// At any age, the birthdays so far have added just the total.
+pub proof fn additions_sum_to_total(colors: [Coloring], age: Int) {
+  require age >= first_age - 1
+  claim range_list(first_age, age + 1).sum(birthday => added_in(colors, birthday))
+    == counted_in(colors, age)
+
+  if age >= first_age { additions_sum_to_total(colors, age - 1) }
 }
 
 // The birthday that added the most street. Of equal ones, it's the earliest.

@@ -108,11 +108,9 @@ test "no color gets past a wall" (
   }
 
   territory = Territory.of(sketch)
-  for index, link in territory.network.links {
-    if territory.colors[index] is some(color)
-        and max(link.segment.from.x, link.segment.to.x) >= 500 {
-      expect color.age >= (allowed_at else 99)
-    }
+  for color in territory.colors {
+    piece = territory.network.links[color.step.link].segment
+    if max(piece.from.x, piece.to.x) >= 500 { expect color.age >= (allowed_at else 99) }
   }
 }
 
