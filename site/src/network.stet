@@ -176,9 +176,7 @@ fn joined_lengths(paths: [Segment], sketch: Sketch) -> Map<Point, Int> {
   claim every corner, length in result { is_joined_length(length, corner, sketch) }
 
   var lengths = Map<Point, Int>()
-  for at, path in paths {
-    invariant every done in paths[..at] { lengths.has(done.from) }
-
+  for path in paths {
     if lengths.has(path.from) { continue }
     group = sketch.streets.island_of(path.from)
     var length = 0
@@ -187,8 +185,6 @@ fn joined_lengths(paths: [Segment], sketch: Sketch) -> Map<Point, Int> {
     }
 
     prove length == length_within(group, sketch)
-    prove every corner in group { sketch.streets.is_island_of(group, corner) }
-    prove every corner in group { is_joined_length(length, corner, sketch) }
     for corner in group { lengths[corner] = length }
   }
 

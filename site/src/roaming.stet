@@ -84,6 +84,8 @@ fn trip_ages(place: Place, corner: Size, surveys: [Survey]) -> List<Int> {
   var ages = List<Int>(), last_colored: Int? = none
   for age in place.age..first_age + surveys.size {
     invariant every past in ages { place.age <= past < age }
+
+    // The rule has held on each birthday so far.
     invariant every past in place.age..age {
       ages.has(past) == is_new_route(corner, past, ages, surveys)
     }

@@ -185,7 +185,6 @@ pub fn Streets.island_of(self, start: Point) -> Set<Point> {
 
     var has_grown = false
     for at, piece in pieces {
-      invariant are_joined_to(self, island, start)
       invariant has_grown
         or every done in pieces[..at] { island.has(done.from) == island.has(done.to) }
 

@@ -13,6 +13,8 @@ pub fn visit_to(place: Place, sketch: Sketch, network: Network) -> Visit {
 
   corner = network.corners.find(place.point) else return :no_street
   survey = survey_of(network, place.age)
+
+  // No route is missed, and none is shorter than the signposts' own.
   proof signposts_show_routes(network, place.age, survey, corner)
   if way_home(network, place.age, survey, corner) is some(steps) {
     return :reached(steps.sum(step => network.links[step.link].length))

@@ -46,9 +46,14 @@ proof fn find_the_spot(a: Segment, b: Segment) {
     name_the_spot(a, b, 0, blocks(b.from, a.from), b_size)
   } else if b.has(a.to) {
     a_point_is_a_spot(b, a.to)
+
+    // It's all the way along a.
     name_the_spot(a, b, b_size, blocks(b.from, a.to), b_size)
   } else {
+    // Neither of a's ends is on b, so b lies within a.
     a_point_is_a_spot(a, b.from)
+
+    // It's at b's start.
     name_the_spot(a, b, blocks(a.from, b.from), 0, a_size)
   }
 }
