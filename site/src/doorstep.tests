@@ -1,10 +1,10 @@
 // Which street the doorstep takes, when there are several in reach.
-import test_tabs
+import test_tabs { css }
 import ./atlas { Atlas }
 import ./geometry { Point, X, Y }
 import ./helpers { at, place, road, sheet_with }
 import ./page_helpers { drag_along, figure_at, gray_streets, open_alone, text_of }
-import ./sketch { Age, Sketch }
+import ./sketch { Age, Place, Sketch }
 
 with test_tabs
 
@@ -35,6 +35,20 @@ test "the doorstep keeps to a short street on its own side of a river" {
   })
 
   expect figure_at(tab, 6) == "100 m" and text_of(tab, ".places .flagged .what") == "Shop"
+}
+
+test "a doorstep that's right on a stub's corner belongs to the stub" {
+  lines: List<List<Point>> = [high_street, [at(600, 400), at(600, 360)]]
+  tab = open_alone(Sketch { ..sheet_with(lines), places: [shop] })
+  expect figure_at(tab, 6) == "0 m" and text_of(tab, ".places .flagged .what") == "Shop"
+}
+
+test "a place on the doorstep shares its path, and doesn't join a stub to the street" {
+  lines: List<List<Point>> = [high_street, [at(590, 380), at(630, 380)]]
+  places = [place("Gran's", at(600, 400), 3), shop, Place { ..shop, age: 8 }]
+  tab = open_alone(Sketch { ..sheet_with(lines), places })
+  expect tab.texts(css(".places button")) == ["3 Gran's 0 m", "6 Shop 400 m", "8 Shop 400 m"]
+  expect gray_streets(tab) == "M590 380L610 380M610 380L630 380"
 }
 
 type Gap = Int where 20 <= it <= 52
