@@ -1,7 +1,7 @@
 // A sketch, with everything that's worked out from it. That's done once for each change, and every
 // age is then quick to show.
-import ./geometry { Segment, Stretch, meet }
-import ./network { never_opens }
+import ./bans { never_opens }
+import ./geometry { Segment, Stretch, meet, passes_within }
 import ./paint { Coat, Dab }
 import ./routes
 import ./sketch { Age, Barrier, Place, Sketch, all_ages }
@@ -19,7 +19,8 @@ pub type Atlas {
   pub readonly stray_streets: List<Segment>,
 }
   claim paint.is_painted(@territory, @dabs)
-  // No dab goes under a barrier before that barrier's age, and its wash keeps clear too.
+  // No dab goes under a barrier before that barrier's age, except at a crossing that's open, and
+  // its wash keeps clear too.
   claim every dab in @dabs {
     is_permitted_at(dab.stretch.piece, dab.age, @sketch)
       and paint.is_wash_held(dab, @sketch.barriers)
@@ -32,7 +33,12 @@ pub type Atlas {
 
 spec fn is_permitted_at(segment: Segment, age: Int, sketch: Sketch) -> Bool {
   every barrier in sketch.barriers {
-    if goes_under(segment, barrier) { barrier.allowed_at is some(allowed) and allowed <= age }
+    if goes_under(segment, barrier) {
+      (barrier.allowed_at is some(allowed) and allowed <= age)
+        or any crossing in barrier.crossings {
+          crossing.age <= age and passes_within(segment, crossing.point, 15)
+        }
+    }
   }
 }
 
@@ -154,7 +160,7 @@ pub fn Atlas.first_reached_at(self, age: Age) -> List<Place> {
   for index, place in @sketch.places {
     arrival: Age? = match @visits[index] {
       :reached(_) => place.age
-      :barred(barrier) => barrier.allowed_at
+      :barred(ban) => ban.allowed_at
       :no_street => none
     }
 

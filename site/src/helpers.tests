@@ -1,7 +1,9 @@
 // Short ways to write the sketches that tests use.
+import ./atlas { Atlas }
 import ./family { Family }
 import ./geometry { Point, X, Y }
-import ./sketch { Age, Barrier, Bicycle, Place, Sketch }
+import ./sketch { Age, Barrier, Bicycle, Crossing, Place, Sketch }
+import ./story
 import ./streets { Streets }
 
 pub fn at(x: X, y: Y) -> Point { Point { x, y } }
@@ -18,6 +20,25 @@ pub fn road(name: Str, from: Point, to: Point, allowed_at: Age?) -> Barrier {
 
 pub fn place(name: Str, point: Point, age: Age) -> Place {
   Place { name, kind: :other, point, age }
+}
+
+pub fn crossing(name: Str, point: Point, age: Age) -> Crossing { Crossing { name, point, age } }
+
+// The meters of street that are colored at each of the ages.
+pub fn meters_at(sketch: Sketch, ages: [Int]) -> List<Int> {
+  territory = Atlas.of(sketch).territory
+  ages.map(age => (territory.length_at(age) + 50) / 100)
+}
+
+// What the page says of each place that's flagged.
+pub fn flags_of(sketch: Sketch) -> List<Text> {
+  var flags = List<Text>()
+  for index, visit in Atlas.of(sketch).visits {
+    flagged = sketch.places[index]
+    if story.flag_on(flagged, visit) is some(flag) { flags.push("{flagged.name}: {flag}") }
+  }
+
+  flags
 }
 
 // A grown-up's sheet on which each unit is a meter, with the doorstep at (600, 400).

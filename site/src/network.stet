@@ -1,14 +1,12 @@
 // A sketch as numbered corners, and links between them that each open at some age.
+import ./bans { never_opens, opening_age }
 import ./geometry { Point, Segment, squared }
-import ./sketch { Barrier, Sketch, last_age }
+import ./sketch { Sketch }
 
 part proofs/network
 
 // The doorstep and each place have a path to a street, if there's one this close.
 const path_reach = 48
-
-// A link that's never to be crossed opens at this age, which no childhood reaches.
-pub const never_opens = last_age + 1
 
 // The doorstep's corner.
 pub const home = 0
@@ -39,7 +37,7 @@ pub fn Network.of(sketch: Sketch) -> Network {
     link.segment == Segment { from: result.corners[link.from], to: result.corners[link.to] }
   }
 
-  claim every link in result.links { link.opens_at == opening_age(link.segment, sketch.barriers) }
+  claim every link in result.links { link.opens_at == opening_age(link.segment, sketch) }
 
   // Its streets are the sketch's, each of them once.
   claim result.links.filter(link => link.is_street).map(link => link.segment)
@@ -91,6 +89,17 @@ pub fn Network.of(sketch: Sketch) -> Network {
   Network { corners: corners.keys(), links }
 }
 
+// The same network, with some of its links closed at every age.
+pub fn Network.without(self, is_closed: fn(Link) -> Bool) -> Network {
+  links = @links.map(link => if is_closed(link) {
+    Link { ..link, opens_at: never_opens + 1 }
+  } else {
+    link
+  })
+
+  Network { corners: @corners, links }
+}
+
 fn link_along(segment: Segment, is_street: Bool, corners: Set<Point>, sketch: Sketch) -> Link {
   Link {
     from: corners.position(segment.from) else panic("every end is a corner"),
@@ -98,7 +107,7 @@ fn link_along(segment: Segment, is_street: Bool, corners: Set<Point>, sketch: Sk
     segment,
     length: if is_street { length_of(segment, sketch) } else { 0 },
     is_street,
-    opens_at: opening_age(segment, sketch.barriers),
+    opens_at: opening_age(segment, sketch),
   }
 }
 
@@ -117,21 +126,6 @@ spec fn is_true_length(centimeters: Int, piece: Segment, meters_across: Int) -> 
   squared((centimeters - 1) * 1200, 0)
     <= squared(across, down)
     <= squared((centimeters + 1) * 1200, 0)
-}
-
-// The age from which every barrier that the segment touches may be crossed.
-pub fn opening_age(segment: Segment, barriers: [Barrier]) -> Int {
-  claim 0 <= result <= never_opens
-  claim every age in 0..=last_age {
-    (result <= age) == barriers.all(barrier => barrier.allows(age) or not barrier.touches(segment))
-  }
-
-  var age = 0
-  for barrier in barriers {
-    if barrier.touches(segment) { age = max(age, barrier.allowed_at else never_opens) }
-  }
-
-  age
 }
 
 fn paths_to_doors(sketch: Sketch) -> List<Segment> {
@@ -162,7 +156,7 @@ fn doorstep_path(sketch: Sketch) -> Segment? {
   lengths = joined_lengths(paths, sketch)
   paths.min_by(
     path => (
-      opening_age(path, sketch.barriers),
+      opening_age(path, sketch),
       -(lengths.get(path.from) else panic("each path's group is measured")),
       path.from.square_distance_to(path.to),
     )
@@ -200,7 +194,7 @@ fn path_to(door: Point, sketch: Sketch, joined: Set<Point>) -> Segment? {
   paths_in_reach(door, sketch).min_by(
     path => (
       not joined.has(path.from),
-      opening_age(path, sketch.barriers),
+      opening_age(path, sketch),
       path.from.square_distance_to(door),
     )
   )
@@ -255,8 +249,8 @@ spec fn is_best_from_home(path: Segment, sketch: Sketch) -> Bool {
         any other_length: Int {
           is_joined_length(length, path.from, sketch)
             and is_joined_length(other_length, from, sketch)
-            and (opening_age(path, sketch.barriers), -length, span(path))
-              <= (opening_age(other, sketch.barriers), -other_length, span(other))
+            and (opening_age(path, sketch), -length, span(path))
+              <= (opening_age(other, sketch), -other_length, span(other))
         }
       }
     }
@@ -285,8 +279,7 @@ spec fn is_best_path(path: Segment, sketch: Sketch, joined: Set<Point>) -> Bool 
       if joined.has(path.from) != joined.has(from) {
         joined.has(path.from)
       } else {
-        (opening_age(path, sketch.barriers), span(path))
-          <= (opening_age(other, sketch.barriers), span(other))
+        (opening_age(path, sketch), span(path)) <= (opening_age(other, sketch), span(other))
       }
     }
   }

@@ -1,20 +1,25 @@
 import ./geometry { Y }
+import ./sketch { Barrier }
 import ./helpers { at, drawn, one_street, place, road }
+
+fn opens_at(street: Segment, barriers: List<Barrier>) -> Int {
+  opening_age(street, Sketch { name: "", barriers })
+}
 
 test "a link opens when the last barrier across it does" {
   street = Segment { from: at(0, 50), to: at(100, 50) }
   (early, late) = (road("A", at(20, 0), at(20, 99), 6), road("B", at(60, 0), at(60, 99), 9))
-  expect opening_age(street, []) == 0
-  expect opening_age(street, [late, early]) == 9
-  expect opening_age(street, [early, road("Short", at(60, 0), at(60, 40), 12)]) == 6
-  expect opening_age(street, [early, Barrier { ..late, allowed_at: none }]) == never_opens
+  expect opens_at(street, []) == 0
+  expect opens_at(street, [late, early]) == 9
+  expect opens_at(street, [early, road("Short", at(60, 0), at(60, 40), 12)]) == 6
+  expect opens_at(street, [early, Barrier { ..late, allowed_at: none }]) == never_opens
 }
 
 test "either end of a barrier closes a street whose middle is under it" {
   street = Segment { from: at(0, 50), to: at(100, 50) }
   for (y, age) in [(49, 12), (41, 12), (40, 0)] {
-    expect opening_age(street, [road("Short", at(60, 0), at(60, Y(y)), 12)]) == age
-    expect opening_age(street, [road("Short", at(60, Y(y)), at(60, 0), 12)]) == age
+    expect opens_at(street, [road("Short", at(60, 0), at(60, Y(y)), 12)]) == age
+    expect opens_at(street, [road("Short", at(60, Y(y)), at(60, 0), 12)]) == age
   }
 }
 

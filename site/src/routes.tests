@@ -1,3 +1,4 @@
+import ./bans
 import ./geometry { Point }
 import ./helpers { at, drawn, one_street, road }
 import ./sketch { Sketch }
@@ -34,5 +35,5 @@ test "the way home goes round a barrier until it may be crossed" {
 
 test "there's no way home from beyond a barrier that's never crossed" {
   expect meters_home(block(), 18, at(900, 400)) is none
-  expect meters_home(block(), network.never_opens, at(900, 400)) == 800
+  expect meters_home(block(), bans.never_opens, at(900, 400)) == 800
 }

@@ -34,8 +34,17 @@ pub table PlaceKind | label: Str {
   other             | "Somewhere else"
 }
 
+// From `age` on, what it belongs to may be crossed at this one spot.
+pub data Crossing { name: Text, point: Point, age: Age }
+
 // `allowed_at` is none for a barrier that was never to be crossed.
-pub data Barrier { name: Text, kind: BarrierKind, line: List<Point>, allowed_at: Age? }
+pub data Barrier {
+  name: Text,
+  kind: BarrierKind,
+  line: List<Point>,
+  allowed_at: Age?,
+  crossings: List<Crossing> = [],
+}
 
 // `age` is when they first went there alone.
 pub data Place { name: Text, kind: PlaceKind, point: Point, age: Age }

@@ -1,15 +1,16 @@
 // What the page says about a sketch.
 import ./atlas { Atlas }
+import ./bans { Ban }
 import ./comparison
-import ./sketch { Age, Barrier, Place }
+import ./sketch { Age, Place }
 import ./visits { Visit }
 
 // What happened on a birthday, as a sentence for each thing.
 pub fn news_at(atlas: Atlas, age: Age) -> List<Text> {
   var news = List<Text>()
   if atlas.sketch.bicycle?.age == age { news.push("A bicycle arrives.") }
-  for barrier in atlas.sketch.barriers {
-    if barrier.allowed_at == age { news.push("Allowed across: {barrier.name}.") }
+  for ban in bans.all_of(atlas.sketch) {
+    if ban.allowed_at == age { news.push("Allowed across: {ban.name}{where_of(ban)}.") }
   }
 
   reached = atlas.first_reached_at(age).map(place => place.name)
@@ -45,14 +46,18 @@ pub fn flag_on(place: Place, visit: Visit) -> Text? {
 
   match visit {
     :reached(_) => none
-    :barred(barrier) => "No permitted route at {place.age}. {barrier.name} {ban_on(barrier)}."
+    :barred(ban) => "No permitted route at {place.age}. {ban.name} {terms_of(ban)}."
     :no_street => "No permitted route. No street joins it to the doorstep."
   }
 }
 
-fn ban_on(barrier: Barrier) -> Text {
-  if barrier.allowed_at is some(age) {
-    "can't be crossed until {age}"
+fn where_of(ban: Ban) -> Text {
+  if ban.crossing is some(name) { ", at {name}" } else { "" }
+}
+
+fn terms_of(ban: Ban) -> Text {
+  if ban.allowed_at is some(age) {
+    "can't be crossed until {age}{where_of(ban)}"
   } else {
     "is never to be crossed"
   }

@@ -1,4 +1,5 @@
 // A territory is the streets that someone has made their own, and the birthday that brought each.
+import ./bans
 import ./network { Network }
 import ./roaming { Leg }
 import ./routes { Step, Survey, survey_of }
@@ -55,12 +56,12 @@ spec fn is_colored(colors: [Coloring], link: Int, at: Int, age: Int) -> Bool {
 pub fn Territory.of(sketch: Sketch) -> Territory {
   claim result.network == Network.of(sketch)
 
-  // No part of a piece that touches a barrier is colored before the age that was entered for it.
+  // No part of a piece that touches a barrier is colored before the age that was entered for it,
+  // or for a crossing of its own that the piece passes.
   claim every color in result.colors {
     every barrier in sketch.barriers {
-      if barrier.touches(result.network.links[color.step.link].segment) {
-        barrier.allowed_at is some(allowed) and allowed <= color.age
-      }
+      piece = result.network.links[color.step.link].segment
+      if barrier.touches(piece) { bans.lets_over(barrier, piece, color.age) }
     }
   }
 

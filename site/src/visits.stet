@@ -1,13 +1,14 @@
 // Whether each place could be reached at the age that was entered for it, and if not, why not.
-import ./network { Network, home, never_opens, opening_age }
+import ./bans { Ban, never_opens, opening_age }
+import ./network { Link, Network, home }
 import ./routes { Step, Survey, is_survey, is_walk, survey_of, walked, way_home }
-import ./sketch { Age, Barrier, Place, Sketch }
+import ./sketch { Age, Place, Sketch }
 
-pub type Visit = reached(centimeters: Int) | barred(by: Barrier) | no_street
+pub type Visit = reached(centimeters: Int) | barred(by: Ban) | no_street
 
 // A place is flagged unless this is `reached`.
 pub fn visit_to(place: Place, sketch: Sketch, network: Network) -> Visit {
-  proved require has_barriers_of(network, sketch)
+  proved require has_bans_of(network, sketch)
   claim (result is :reached(_)) == has_route(place, network, place.age)
   claim is_visit_to(place, result, sketch, network)
 
@@ -23,15 +24,15 @@ pub fn visit_to(place: Place, sketch: Sketch, network: Network) -> Visit {
   everywhere = survey_of(network, never_opens)
   proof signposts_show_routes(network, never_opens, everywhere, corner)
   if everywhere[corner] is none { return :no_street }
-  :barred(last_barrier_to(corner, place.age, sketch, network))
+  :barred(last_ban_to(corner, place.age, sketch, network))
 }
 
-pub spec fn has_barriers_of(network: Network, sketch: Sketch) -> Bool {
-  every link in network.links { link.opens_at == opening_age(link.segment, sketch.barriers) }
+pub spec fn has_bans_of(network: Network, sketch: Sketch) -> Bool {
+  every link in network.links { link.opens_at == opening_age(link.segment, sketch) }
 }
 
 // A place is flagged just when it has no route at its age, and the reason that's given is true. A
-// barrier that's blamed opens at the first age that has a route. A distance is the shortest
+// ban that's blamed opens at the first age that has a route. A distance is the shortest
 // route's.
 pub spec fn is_visit_to(place: Place, visit: Visit, sketch: Sketch, network: Network) -> Bool {
   match visit {
@@ -41,9 +42,9 @@ pub spec fn is_visit_to(place: Place, visit: Visit, sketch: Sketch, network: Net
       }
     :no_street =>
       not has_route(place, network, place.age) and not has_route(place, network, never_opens)
-    :barred(barrier) => {
-      opening = barrier.allowed_at else never_opens
-      sketch.barriers.has(barrier)
+    :barred(ban) => {
+      opening = ban.opens_at()
+      bans.all_of(sketch).has(ban)
         and opening > place.age
         and has_route(place, network, opening)
         and every age in place.age..opening { not has_route(place, network, age) }
@@ -78,38 +79,57 @@ pub proof fn signposts_show_routes(network: Network, age: Int, survey: Survey, c
   }
 }
 
-// The barrier whose opening first gives the corner a way home, after `age`.
-fn last_barrier_to(corner: Size, age: Age, sketch: Sketch, network: Network) -> Barrier {
-  proved require corner < network.corners.size and has_barriers_of(network, sketch)
+// The ban whose end first gives the corner a way home, after `age`.
+fn last_ban_to(corner: Size, age: Age, sketch: Sketch, network: Network) -> Ban {
+  proved require corner < network.corners.size and has_bans_of(network, sketch)
   proved require not leads_home(network, age, corner)
-  spec opens_at = result.allowed_at else never_opens
-  claim sketch.barriers.has(result) and opens_at > age and leads_home(network, opens_at, corner)
+  spec opens_at = result.opens_at()
+  claim bans.all_of(sketch).has(result) and opens_at > age and leads_home(network, opens_at, corner)
   claim every earlier in age..opens_at { not leads_home(network, earlier, corner) }
 
   for later in age + 1..=never_opens {
     // No age so far has had a way home, so the first that's found is the earliest.
     invariant every earlier in age..later { not leads_home(network, earlier, corner) }
 
-    opening = sketch.barriers.filter(barrier => (barrier.allowed_at else never_opens) == later)
+    opening = bans.all_of(sketch).filter(ban => ban.opens_at() == later)
     if opening.is_empty() {
-      proof only_barriers_open_routes(sketch, network, later, corner)
+      proof only_bans_open_routes(sketch, network, later, corner)
       continue
     }
 
     survey = survey_of(network, later)
     proof signposts_show_routes(network, later, survey, corner)
     steps = way_home(network, later, survey, corner) else continue
-    return opening.first_where(
-      it => steps.any(step => it.touches(network.links[step.link].segment))
-    ) else break
+    met = steps.flat_map(step => bans_ending_on(network.links[step.link], later, sketch))
+    return most_to_blame(opening.filter(ban => met.has(ban)), corner, sketch, network)
   }
 
-  panic("only a barrier can close a street")
+  panic("only a ban can close a street")
 }
 
-proof fn only_barriers_open_routes(sketch: Sketch, network: Network, age: Int, corner: Size) {
-  require has_barriers_of(network, sketch) and 0 < age <= never_opens
-  require every barrier in sketch.barriers { (barrier.allowed_at else never_opens) != age }
+// The bans on a link, if it opens at this age.
+fn bans_ending_on(link: Link, age: Int, sketch: Sketch) -> List<Ban> {
+  if link.opens_at == age { bans.on(link.segment, sketch) } else { [] }
+}
+
+// Several bans can end together, and the shortest route may then go straight over one that it could
+// already have passed at a crossing. So this prefers one that there's no way round.
+fn most_to_blame(suspects: [Ban], corner: Size, sketch: Sketch, network: Network) -> Ban {
+  claim suspects.has(result)
+
+  first =
+    suspects.first() else panic("a route that has just opened meets a ban that has just ended")
+  if suspects.size == 1 or sketch.barriers.all(it => it.crossings.is_empty()) { return first }
+  age = first.opens_at()
+  suspects.first_where(ban => {
+    rest = network.without(link => bans_ending_on(link, age, sketch).has(ban))
+    survey_of(rest, age)[corner] is none
+  }) else first
+}
+
+proof fn only_bans_open_routes(sketch: Sketch, network: Network, age: Int, corner: Size) {
+  require has_bans_of(network, sketch) and 0 < age <= never_opens
+  require every ban in bans.all_of(sketch) { ban.opens_at() != age }
   claim if leads_home(network, age, corner) { leads_home(network, age - 1, corner) }
 
   prove every link in network.links { link.opens_at != age }

@@ -12,14 +12,15 @@ test "a place is flagged with the barrier that keeps it out of reach the longest
     (road("Lane", at(300, 0), at(300, 800), 7), road("Bypass", at(500, 0), at(500, 800), 10))
   elsewhere = road("Elsewhere", at(0, 50), at(900, 50), 10)
   sketch = Sketch { ..one_street(), barriers: [elsewhere, lane, bypass] }
-  expect visit(sketch, at(420, 400), 6) == :barred(lane)
+  expect visit(sketch, at(420, 400), 6) == :barred(Ban { name: "Lane", allowed_at: 7 })
   expect visit(sketch, at(420, 400), 7) == :reached(32_000)
-  expect visit(sketch, at(580, 400), 6) == :barred(bypass)
+  expect visit(sketch, at(580, 400), 6) == :barred(Ban { name: "Bypass", allowed_at: 10 })
 }
 
 test "a barrier between a place and its street counts too" {
   railway = road("Railway", at(0, 410), at(1200, 410), none)
-  expect visit(Sketch { ..one_street(), barriers: [railway] }, at(420, 430), 18) == :barred(railway)
+  expect visit(Sketch { ..one_street(), barriers: [railway] }, at(420, 430), 18)
+    == :barred(Ban { name: "Railway", allowed_at: none })
 }
 
 test "a place is flagged if no street joins it to the doorstep" {
@@ -84,6 +85,6 @@ test "every place gets an answer, whatever barriers are in its way" (
   for line in lines {
     answer = visit(sketch, line.to, age)
     if sketch.barriers.all(barrier => barrier.allows(age)) { expect answer is not :barred(_) }
-    if answer is :barred(barrier) { expect not barrier.allows(age) }
+    if answer is :barred(ban) { expect ban.opens_at() > age }
   }
 }

@@ -1,0 +1,79 @@
+// What keeps a piece of street closed, and until when.
+import ./geometry { Segment, passes_within }
+import ./sketch { Age, Barrier, Crossing, Sketch, last_age }
+
+// What's never to be crossed opens at this age, which no childhood reaches.
+pub const never_opens = last_age + 1
+
+// A crossing on a barrier opens the pieces that pass this close to it.
+const crossing_reach = 14
+
+// What's called `name` can't be crossed until `allowed_at`. `crossing` is the name of the crossing
+// that opens it then, if that's sooner than it opens everywhere.
+pub data Ban { name: Text, allowed_at: Age?, crossing: Text? = none }
+
+pub fn Ban.opens_at(self) -> Int { @allowed_at else never_opens }
+
+// Each barrier's ban, and one for each crossing that's earlier than its barrier.
+pub fn all_of(sketch: Sketch) -> List<Ban> {
+  sketch.barriers.flat_map(it => with_crossings(it.name, it.allowed_at, it.crossings))
+}
+
+fn with_crossings(name: Str, allowed_at: Age?, crossings: [Crossing]) -> List<Ban> {
+  [Ban { name, allowed_at }]
+    + crossings
+      .filter(it => it.age < (allowed_at else never_opens))
+      .map(it => Ban { name, allowed_at: it.age, crossing: it.name })
+}
+
+// A ban for each barrier that the segment touches.
+pub fn on(segment: Segment, sketch: Sketch) -> List<Ban> {
+  var bans = List<Ban>()
+  for barrier in sketch.barriers {
+    if barrier.touches(segment) {
+      here = barrier.crossings.filter(crossing => is_at(segment, crossing))
+      bans.push(earliest(barrier.name, barrier.allowed_at, here))
+    }
+  }
+
+  bans
+}
+
+fn is_at(segment: Segment, crossing: Crossing) -> Bool {
+  // Its reach is kept to within a unit, for rounding.
+  claim if passes_within(segment, crossing.point, 13) { result }
+  claim if result { passes_within(segment, crossing.point, 15) }
+
+  proof geometry.distance_is_true(segment, crossing.point, crossing_reach - 1)
+  proof geometry.distance_is_true(segment, crossing.point, crossing_reach)
+  segment.distance_to(crossing.point) <= F64(crossing_reach)
+}
+
+fn earliest(name: Str, allowed_at: Age?, crossings: [Crossing]) -> Ban {
+  var ban = Ban { name, allowed_at }
+  for crossing in crossings {
+    if crossing.age < ban.opens_at() {
+      ban = Ban { name, allowed_at: crossing.age, crossing: crossing.name }
+    }
+  }
+
+  ban
+}
+
+// The age from which everything in the segment's way may be crossed there.
+pub fn opening_age(segment: Segment, sketch: Sketch) -> Int {
+  claim 0 <= result <= never_opens
+  claim every age in 0..=last_age {
+    (result <= age) == every barrier in sketch.barriers {
+      if barrier.touches(segment) { lets_over(barrier, segment, age) }
+    }
+  }
+
+  on(segment, sketch).map(ban => ban.opens_at()).max() else 0
+}
+
+// The barrier may be crossed anywhere, or else at one of its own crossings that the segment passes.
+pub spec fn lets_over(barrier: Barrier, segment: Segment, age: Int) -> Bool {
+  barrier.allows(age)
+    or any crossing in barrier.crossings { crossing.age <= age and is_at(segment, crossing) }
+}
