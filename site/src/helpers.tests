@@ -2,6 +2,7 @@
 import ./atlas { Atlas }
 import ./family { Family }
 import ./geometry { Point, X, Y }
+import ./roads
 import ./sketch { Age, Barrier, Bicycle, Crossing, Place, Sketch }
 import ./story
 import ./streets { Streets }
@@ -44,6 +45,18 @@ pub fn flags_of(sketch: Sketch) -> List<Text> {
 // A grown-up's sheet on which each unit is a meter, with the doorstep at (600, 400).
 pub fn sheet_with(lines: [List<Point>]) -> Sketch {
   Sketch { name: "Ana", meters_across: 1200, streets: drawn(lines) }
+}
+
+pub const mill_road: List<Point> = [at(120, 496), at(1080, 496)]
+
+pub fn draw_main(edit sketch: Sketch, line: [Point], name: Str, allowed_at: Age?) {
+  if not roads.draw_main_road(edit sketch, line, name, allowed_at) { panic("it's long enough") }
+}
+
+// The sketch with Mill Road drawn along the line, which may be crossed at 10.
+pub fn with_main(take sketch: Sketch, line: [Point]) -> Sketch {
+  draw_main(edit sketch, line, "Mill Road", 10)
+  sketch
 }
 
 // One street that runs 800 m east from the doorstep, on a sheet where each unit is a meter.

@@ -6,6 +6,7 @@ import ./clock
 import ./drafts
 import ./geometry { Point }
 import ./marks { Mark }
+import ./roads
 import ./stroke
 
 pub const eraser_radius = 16.0
@@ -98,7 +99,7 @@ fn finish(drawn: [Point], end: Point) {
   match @tool {
     :street | :barrier if stroke.length(drawn) < shortest_line =>
       toasts.show("Hold down and drag to draw a line.")
-    :street => album.change(sketch => sketch.streets.draw(drawn))
+    :street => album.change(sketch => roads.draw_street(edit sketch, drawn))
     :barrier => drafts.begin_barrier(stroke.evened(drawn, shortest_line))
     :place => drafts.begin_place(end)
     :eraser => rub_out(drawn + stroke.evened(drawn, eraser_radius / 2.0))
@@ -107,5 +108,5 @@ fn finish(drawn: [Point], end: Point) {
 }
 
 fn rub_out(points: [Point]) {
-  album.change(sketch => for point in points { sketch.streets.erase(point, eraser_radius) })
+  album.change(sketch => roads.erase(edit sketch, points, eraser_radius))
 }

@@ -46,6 +46,14 @@ pub data Barrier {
   crossings: List<Crossing> = [],
 }
 
+// Some of the pieces of street, which have two sides. Each of its crossings is at a corner of them.
+pub data MainRoad {
+  name: Text,
+  allowed_at: Age?,
+  pieces: Set<Segment>,
+  crossings: List<Crossing> = [],
+}
+
 // `age` is when they first went there alone.
 pub data Place { name: Text, kind: PlaceKind, point: Point, age: Age }
 
@@ -59,6 +67,7 @@ pub data Sketch {
   meters_across: MetersAcross = 2000,
   doorstep: Point = Point { x: 600, y: 400 },
   streets: Streets = Streets(),
+  main_roads: List<MainRoad> = [],
   barriers: List<Barrier> = [],
   places: List<Place> = [],
   bicycle: Bicycle? = none,
@@ -72,6 +81,17 @@ pub fn Barrier.allows(self, age: Int) -> Bool {
   claim result == (@allowed_at is some(allowed) and allowed <= age)
 
   (@allowed_at else return false) <= age
+}
+
+pub fn MainRoad.allows(self, age: Int) -> Bool {
+  claim result == (@allowed_at is some(allowed) and allowed <= age)
+
+  (@allowed_at else return false) <= age
+}
+
+// Both ends of each piece, so most corners come twice.
+pub fn MainRoad.corners(self) -> List<Point> {
+  @pieces.keys().flat_map(piece => [piece.from, piece.to])
 }
 
 // Whether the segment meets the barrier's line, or goes under one of its ends.

@@ -9,7 +9,7 @@ import ./stroke
 
 part proofs/streets
 
-const piece_length = 16.0
+pub const piece_length = 16.0
 
 // A stroke that's this close to a street is on it. That has to be less than a piece's length, or a
 // stroke would be on the piece that it had just laid.
@@ -20,7 +20,7 @@ const street_reach = 12.0
 const tracing_reach = 14.0
 
 // A dead end that's this close to a street was meant to meet it.
-const end_reach = 26.0
+pub const end_reach = 26.0
 
 // A break is bridged at its narrowest only if that's this close to the stroke.
 const bridge_reach = 16.0
@@ -51,6 +51,12 @@ pub Streets is Json
 
 fn is_forward(piece: Segment) -> Bool {
   piece.from.x < piece.to.x or (piece.from.x == piece.to.x and piece.from.y < piece.to.y)
+}
+
+// The piece between two corners, the way round that it's kept.
+pub fn forward(from: Point, to: Point) -> Segment {
+  piece = Segment { from, to }
+  if is_forward(piece) { piece } else { piece.reversed() }
 }
 
 // No piece leads from one of these points to a point that isn't among them.
@@ -500,8 +506,5 @@ fn Streets.add(edit self, from: Point, to: Point) {
 
   claim every piece in @pieces { (old @pieces).has(piece) or joins(piece, from, to) }
 
-  piece = Segment { from, to }
-  if from != to {
-    @pieces.add(if is_forward(piece) { piece } else { piece.reversed() })
-  }
+  if from != to { @pieces.add(forward(from, to)) }
 }

@@ -1,0 +1,74 @@
+// Drawing and rubbing out on a sketch, so that its main roads keep up with its streets.
+import ./geometry { Point, Segment }
+import ./sketch { Age, MainRoad, Sketch }
+import ./streets { end_reach, piece_length }
+import ./stroke
+import ./ways
+
+// Draws a street. A main road that it cuts stays whole, and one whose dead end it joins runs on.
+pub fn draw_street(edit sketch: Sketch, line: [Point]) {
+  if sketch.main_roads.is_empty() { return sketch.streets.draw(line) }
+  before = ways.neighbors_in(sketch.streets.pieces)
+  sketch.streets.draw(line)
+  for edit road in sketch.main_roads {
+    road.pieces = Set.of(road.pieces.keys().flat_map(piece => ways.parts_of(piece, sketch.streets)))
+  }
+
+  for index in 0..sketch.main_roads.size {
+    run_on(edit sketch, index, end => if before.get(end)?.size == 1 { [end] } else { [] })
+  }
+}
+
+// Draws a street, and makes the way along it a main road. If that's too short to have any piece, it
+// returns false and leaves the sketch as it was.
+pub fn draw_main_road(edit sketch: Sketch, line: [Point], name: Str, allowed_at: Age?) -> Bool {
+  claim result or sketch == old sketch
+
+  var drawn = copy sketch
+  draw_street(edit drawn, line)
+  points = stroke.evened(line, piece_length)
+  way = ways.along(points, drawn.streets.pieces)
+  if way.is_empty() { return false }
+  drawn.main_roads.push(MainRoad { name, allowed_at, pieces: Set.of(way) })
+  run_on(
+    edit drawn,
+    drawn.main_roads.size - 1,
+    end => points.filter(point => point.distance_to(end) <= end_reach),
+  )
+
+  sketch = drawn
+  true
+}
+
+// Runs each end of a main road on. `pen_near` says where the pen was, when it stopped by that end.
+fn run_on(edit sketch: Sketch, index: Size, pen_near: fn(Point) -> List<Point>) {
+  for end, inner in ways.neighbors_in(sketch.main_roads[index].pieces) {
+    if inner.size > 1 { continue }
+    pen = pen_near(end)
+    if pen.is_empty() { continue }
+    stops = Set.of(sketch.main_roads.flat_map(road => road.corners()))
+    last = Segment { from: inner[0], to: end }
+    ahead = ways.run_on(last, pen, ways.neighbors_in(sketch.streets.pieces), stops)
+    sketch.main_roads[index].pieces.extend(ahead)
+  }
+}
+
+// Rubs out the streets around each point. A crossing goes with its corner, and a main road with its
+// last piece.
+pub fn erase(edit sketch: Sketch, points: [Point], radius: F64) {
+  // What's left of a main road is street, and each of its crossings is on it.
+  claim every road in sketch.main_roads {
+    not road.pieces.is_empty()
+      and (every piece in road.pieces { sketch.streets.pieces.has(piece) })
+      and every crossing in road.crossings {
+        any piece in road.pieces { piece.ends_at(crossing.point) }
+      }
+  }
+
+  for point in points { sketch.streets.erase(point, radius) }
+  sketch.main_roads = sketch.main_roads.filter_map(road => {
+    pieces = road.pieces.filter(piece => sketch.streets.pieces.has(piece))
+    crossings = road.crossings.filter(it => pieces.any(piece => piece.ends_at(it.point)))
+    if pieces.is_empty() { none } else { MainRoad { ..road, pieces, crossings } }
+  })
+}

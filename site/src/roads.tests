@@ -1,0 +1,141 @@
+import ./geometry { X, Y, segments_of }
+import ./helpers { at, crossing, draw_main, mill_road, sheet_with, with_main }
+
+// The corners where a road stops, from west to east.
+fn ends_of(road: MainRoad) -> List<(Int, Int)> {
+  ends = ways.neighbors_in(road.pieces).filter((_, next) => next.size == 1).keys()
+  ends.map(end => (Int(end.x), Int(end.y))).sorted()
+}
+
+fn ends_in(sketch: Sketch) -> List<(Int, Int)> {
+  ends_of(sketch.main_roads.last() else panic("there's a main road"))
+}
+
+fn is_whole(road: MainRoad, sketch: Sketch) -> Bool {
+  var rest = copy road.pieces, reached = Set.of([road.pieces.key_at(0).from])
+  while rest.keys().first_where(it => reached.has(it.from) or reached.has(it.to)) is some(piece) {
+    rest.swap_remove(piece)
+    reached.extend([piece.from, piece.to])
+  }
+
+  rest.is_empty() and sketch.streets.pieces.has_all(road.pieces)
+}
+
+test "on blank paper, a main road is what Street would have drawn" (corners: [Point; 3]) {
+  line: List<Point> = corners.map(it => it)
+  var sketch = sheet_with([])
+  is_drawn = draw_main_road(edit sketch, line, "", 10)
+  expect sketch.streets == sheet_with([line]).streets
+  expect is_drawn == not sketch.streets.pieces.is_empty()
+  if sketch.main_roads.first() is some(road) {
+    expect is_whole(road, sketch)
+
+    // A stroke that doubles back can lay street on itself, and so can the tip of a sharp bend.
+    if not segments_of(line)[0].is_alongside(segments_of(line)[1]) {
+      left_out = sketch.streets.pieces.difference(road.pieces)
+      expect left_out.all(piece => piece.distance_to(line[1]) <= 32.0)
+    }
+  }
+}
+
+test "a tracing runs on to a dead end that's 26 from the pen, and not 27" {
+  traced = with_main(sheet_with([mill_road]), [at(146, 496), at(1053, 496)])
+  expect ends_in(traced) == [(120, 496), (1048, 496)]
+  expect traced.streets == sheet_with([mill_road]).streets
+}
+
+test "a tracing runs on across a junction to its own dead end, and not up a stub" {
+  lines: List<List<Point>> = [mill_road, [at(136, 400), at(136, 516)], [at(600, 496), at(600, 516)]]
+  traced = with_main(sheet_with(lines), [at(136, 496), at(600, 496)])
+  expect ends_in(traced) == [(120, 496), (600, 496)]
+}
+
+test "a tracing that stops beside a crossroads doesn't turn into the cross street" {
+  lines: List<List<Point>> = [mill_road, [at(600, 404), at(600, 724)]]
+  expect ends_in(with_main(sheet_with(lines), [at(120, 485), at(600, 485)]))
+    == [(120, 496), (600, 496)]
+}
+
+test "a tracing that goes out and back takes the whole street" {
+  traced = with_main(sheet_with([mill_road]), [at(600, 496), at(1070, 499), at(125, 493)])
+  expect traced.main_roads[0].pieces == traced.streets.pieces
+}
+
+test "a stroke round a block takes the long way, and a ring is closed" {
+  block: List<Point> = [at(200, 200), at(400, 200), at(400, 264), at(200, 264), at(200, 200)]
+  old_streets = sheet_with(segments_of(block).map(side => [side.from, side.to]))
+  expect with_main(old_streets, block[..4]).main_roads[0].pieces.size
+    == old_streets.streets.pieces.size - 4
+  ring = with_main(old_streets, block[..4] + [at(200, 220)])
+  expect ring.main_roads[0].pieces == ring.streets.pieces
+}
+
+test "a main road that stops just short of a street runs on to it, whichever came first" {
+  for gap in [5, 13, 20, 26] {
+    cross: List<Point> = [at(X(1080 + gap), 300), at(X(1080 + gap), 700)]
+    var road_first = with_main(sheet_with([]), mill_road)
+    draw_street(edit road_first, cross)
+    for sketch in [road_first, with_main(sheet_with([cross]), mill_road)] {
+      expect ends_in(sketch).map(end => end.0) == [120, 1080 + gap]
+    }
+  }
+}
+
+test "a main road that's drawn in two strokes has no ordinary street between them" {
+  for paper in [sheet_with([]), sheet_with([mill_road])] {
+    var sketch = with_main(paper, [at(120, 496), at(600, 496)])
+    draw_main(edit sketch, [at(620, 496), at(1080, 496)], "Mill Road", 10)
+    expect sketch.streets.pieces.all(piece => sketch.main_roads.any(it => it.pieces.has(piece)))
+  }
+}
+
+test "a stroke that keeps by one corner is still a main road" {
+  sketch = with_main(sheet_with([]), [at(0, 16), at(0, 0), at(0, 16)])
+  expect ends_in(sketch) == [(0, 0), (0, 16)]
+  hook = with_main(sheet_with([]), [at(0, 10), at(7, 20), at(7, 0)])
+  expect hook.main_roads[0].pieces == hook.streets.pieces
+}
+
+test "a stroke that's too short to have a way along it leaves nothing" {
+  var sketch = sheet_with([mill_road])
+  expect not draw_main_road(edit sketch, [at(600, 490), at(600, 506)], "", 10)
+  expect sketch == sheet_with([mill_road])
+}
+
+type Along = Int where 200 <= it <= 1000
+type Near = Int where 440 <= it <= 550
+type Shake = Int where -9 <= it <= 9
+
+test "a shaky tracing takes just the street under it, whatever crosses that" (
+  others: [(Along, Along); 4],
+  shakes: [Shake; 13],
+) {
+  var sketch = with_main(sheet_with([]), mill_road)
+  for (top, bottom) in others { draw_street(edit sketch, [at(top, 100), at(bottom, 790)]) }
+  tracing = List.filled_by(13, i => at(X(120 + 80 * i), Y(496 + shakes[i])))
+  traced = with_main(sketch, tracing)
+  expect is_whole(traced.main_roads[1], traced) and ends_in(traced) == [(120, 496), (1080, 496)]
+  expect traced.main_roads[1].corners().all(corner => corner.y == 496)
+}
+
+test "streets that are drawn later leave a main road whole, and no longer" (
+  others: [(Along, Near, Along, Near); 6],
+  bend: Near,
+) {
+  var sketch = with_main(sheet_with([]), [at(120, 496), at(600, bend), at(1080, 496)])
+  length = sketch.main_roads[0].pieces.keys().sum(piece => piece.length())
+  for (x, y, to_x, to_y) in others { draw_street(edit sketch, [at(x, y), at(to_x, to_y)]) }
+  road = sketch.main_roads[0]
+  expect is_whole(road, sketch) and ends_of(road) == [(120, 496), (1080, 496)]
+  expect road.pieces.keys().sum(piece => piece.length()).is_near(length, 5.0)
+}
+
+test "the eraser takes a crossing with its corner, and a main road with its last piece" {
+  var sketch = with_main(sheet_with([]), mill_road)
+  sketch.main_roads[0].crossings = [crossing("A", at(280, 496), 7), crossing("B", at(312, 496), 7)]
+  erase(edit sketch, [at(280, 496)], 16.0)
+  expect ends_in(sketch).map(end => end.0) == [120, 248, 312, 1080]
+  expect sketch.main_roads[0].crossings.map(it => it.name) == ["B"]
+  erase(edit sketch, stroke.evened(mill_road, 8.0), 16.0)
+  expect sketch == sheet_with([])
+}
