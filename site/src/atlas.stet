@@ -92,7 +92,7 @@ pub fn Atlas.of(sketch: Sketch) -> Atlas {
     going_under_is_touching(link.segment, barrier)
   }
 
-  strays = territory.network.links.filter(link => link.is_street and everywhere[link.from] is none)
+  strays = territory.network.links.filter(link => link.is_piece() and everywhere[link.from] is none)
   Atlas {
     sketch,
     dabs: paint.dabs_of(territory, sketch.barriers),

@@ -1,6 +1,7 @@
 // What keeps a piece of street closed, and until when.
-import ./geometry { Segment, passes_within }
-import ./sketch { Age, Barrier, Crossing, Sketch, last_age }
+import ./geometry { Point, Segment, passes_within }
+import ./sides { Course }
+import ./sketch { Age, Barrier, Crossing, MainRoad, Sketch, last_age }
 
 // What's never to be crossed opens at this age, which no childhood reaches.
 pub const never_opens = last_age + 1
@@ -14,9 +15,10 @@ pub data Ban { name: Text, allowed_at: Age?, crossing: Text? = none }
 
 pub fn Ban.opens_at(self) -> Int { @allowed_at else never_opens }
 
-// Each barrier's ban, and one for each crossing that's earlier than its barrier.
+// A ban for each barrier and main road, and for each crossing that's earlier than its own.
 pub fn all_of(sketch: Sketch) -> List<Ban> {
   sketch.barriers.flat_map(it => with_crossings(it.name, it.allowed_at, it.crossings))
+    + sketch.main_roads.flat_map(it => with_crossings(it.name, it.allowed_at, it.crossings))
 }
 
 fn with_crossings(name: Str, allowed_at: Age?, crossings: [Crossing]) -> List<Ban> {
@@ -26,13 +28,25 @@ fn with_crossings(name: Str, allowed_at: Age?, crossings: [Crossing]) -> List<Ba
       .map(it => Ban { name, allowed_at: it.age, crossing: it.name })
 }
 
-// A ban for each barrier that the segment touches.
-pub fn on(segment: Segment, sketch: Sketch) -> List<Ban> {
+// A ban for each barrier that a link touches, and each main road that it crosses.
+pub fn on(segment: Segment, course: Course, sketch: Sketch) -> List<Ban> {
   var bans = List<Ban>()
   for barrier in sketch.barriers {
     if barrier.touches(segment) {
       here = barrier.crossings.filter(crossing => is_at(segment, crossing))
       bans.push(earliest(barrier.name, barrier.allowed_at, here))
+    }
+  }
+
+  for road in sketch.main_roads {
+    if course is :across(toward) {
+      if sides.leaves(road, segment.from, toward) {
+        here = road.crossings.filter(crossing => crossing.point == segment.from)
+        bans.push(earliest(road.name, road.allowed_at, here))
+      }
+    } else if road.pieces.any(piece => segment.goes_over(piece)) {
+      // A door's path can go over a road between its corners, where no crossing is.
+      bans.push(Ban { name: road.name, allowed_at: road.allowed_at })
     }
   }
 
@@ -61,15 +75,33 @@ fn earliest(name: Str, allowed_at: Age?, crossings: [Crossing]) -> Ban {
 }
 
 // The age from which everything in the segment's way may be crossed there.
-pub fn opening_age(segment: Segment, sketch: Sketch) -> Int {
+pub fn opening_age(segment: Segment, sketch: Sketch, course: Course = :middle) -> Int {
   claim 0 <= result <= never_opens
-  claim every age in 0..=last_age {
-    (result <= age) == every barrier in sketch.barriers {
-      if barrier.touches(segment) { lets_over(barrier, segment, age) }
-    }
+  claim every age in 0..=last_age { (result <= age) == is_allowed(segment, course, sketch, age) }
+
+  on(segment, course, sketch).map(ban => ban.opens_at()).max() else 0
+}
+
+pub spec fn is_allowed(segment: Segment, course: Course, sketch: Sketch, age: Int) -> Bool {
+  is_clear_of_barriers = every barrier in sketch.barriers {
+    if barrier.touches(segment) { lets_over(barrier, segment, age) }
   }
 
-  on(segment, sketch).map(ban => ban.opens_at()).max() else 0
+  is_clear_of_barriers and every road in sketch.main_roads {
+    if course is :across(toward) {
+      if sides.leaves(road, segment.from, toward) { lets_across(road, segment.from, age) }
+    } else {
+      every piece in road.pieces {
+        if segment.goes_over(piece) { road.allows(age) }
+      }
+    }
+  }
+}
+
+// The road may be crossed anywhere, or else at one of its own crossings that's on this very corner.
+pub spec fn lets_across(road: MainRoad, corner: Point, age: Int) -> Bool {
+  road.allows(age)
+    or any crossing in road.crossings { crossing.age <= age and crossing.point == corner }
 }
 
 // The barrier may be crossed anywhere, or else at one of its own crossings that the segment passes.

@@ -99,6 +99,27 @@ pub fn Segment.touches(self, other: Segment) -> Bool {
   @is_boxed_with(other) and not @is_to_one_side_of(other) and not other.is_to_one_side_of(self)
 }
 
+// Whether it goes over the other without sharing an end. It's taken to be a hair above where it is,
+// and far less than that to the left, so that it's never right on the other's line.
+pub fn Segment.goes_over(self, other: Segment) -> Bool {
+  @is_boxed_with(other)
+    and not other.ends_at(@from)
+    and not other.ends_at(@to)
+    and other.has_on_left(@from, is_raised: true) != other.has_on_left(@to, is_raised: true)
+    and @has_on_left(other.from, is_raised: false) != @has_on_left(other.to, is_raised: false)
+}
+
+// A point that's right on the line is raised by that hair, or else lowered.
+fn Segment.has_on_left(self, point: Point, is_raised: Bool = true) -> Bool {
+  side = @side_of(point)
+  if side == 0 { @has_top_on_left() == is_raised } else { side < 0 }
+}
+
+// Whether what's just above it is on its left. If it's upright, that's the side toward the west.
+pub fn Segment.has_top_on_left(self) -> Bool {
+  @from.x < @to.x or (@from.x == @to.x and @from.y > @to.y)
+}
+
 // The least distance between the two.
 pub fn Segment.gap_to(self, other: Segment) -> F64 {
   if @touches(other) { return 0.0 }

@@ -59,6 +59,26 @@ pub fn with_main(take sketch: Sketch, line: [Point]) -> Sketch {
   sketch
 }
 
+// Mill Road runs past the end of the doorstep's street, which goes on across it to the park. The
+// shop is on the near side, and the school on the far side.
+pub const park_street: List<Point> = [at(600, 400), at(600, 720)]
+
+pub fn town_places() -> List<Place> {
+  [place("Shop", at(920, 470), 6), place("School", at(920, 522), 7), place("Park", at(600, 720), 8)]
+}
+
+pub fn town() -> Sketch {
+  var sketch = with_main(Sketch { ..sheet_with([]), places: town_places() }, mill_road)
+  roads.draw_street(edit sketch, park_street)
+  sketch
+}
+
+pub fn town_with_lights(from: Age) -> Sketch {
+  var sketch = town()
+  sketch.main_roads[0].crossings.push(crossing("The lights", at(280, 496), from))
+  sketch
+}
+
 // One street that runs 800 m east from the doorstep, on a sheet where each unit is a meter.
 pub fn one_street() -> Sketch {
   Sketch {

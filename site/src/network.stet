@@ -1,6 +1,7 @@
 // A sketch as numbered corners, and links between them that each open at some age.
 import ./bans { never_opens, opening_age }
 import ./geometry { Point, Segment, squared }
+import ./sides { Corner, Course }
 import ./sketch { Sketch }
 
 part proofs/network
@@ -13,37 +14,62 @@ pub const home = 0
 
 pub type Centimeters = Int where 0 <= it <= 10_000_000
 
-// A piece of street, or else a path up to a door, which doesn't count as street and has no length.
+// A piece of street, or one side of a piece of main road. Or else it's a path up to a door, or a
+// step across a main road, which don't count as street and have no length.
 pub data Link {
   from: Size,
   to: Size,
   segment: Segment,
+  course: Course,
   length: Centimeters,
   is_street: Bool,
   opens_at: Int,
+  // The right side of a main road is counted as its left, which is this link.
+  twin: Size?,
 } where is_street == (length > 0)
 
-pub type Network { pub readonly corners: List<Point>, pub readonly links: List<Link> }
+pub fn Link.is_path(self) -> Bool { not @is_street and @course is :middle }
+
+// Whether it's the one link that stands for its piece of street.
+pub fn Link.is_piece(self) -> Bool { @is_street and @twin is none }
+
+pub type Network { pub readonly corners: List<Corner>, pub readonly links: List<Link> }
   claim home < @corners.size
   claim every link in @links { link.from < @corners.size and link.to < @corners.size }
-  // A point is one corner, so links that share an end are joined there.
+  // A side of a point is one corner, so links that share an end on that side are joined there.
   claim every later in 0..@corners.size {
     every earlier in 0..later { @corners[earlier] != @corners[later] }
   }
-
-pub fn Network.of(sketch: Sketch) -> Network {
-  claim result.corners[home] == sketch.doorstep
-  claim every link in result.links {
-    link.segment == Segment { from: result.corners[link.from], to: result.corners[link.to] }
+  claim every link in @links {
+    if link.twin is some(twin) {
+      @links.get(twin) is some(it)
+        and it.twin is none
+        and (it.segment, it.length) == (link.segment, link.length)
+    }
   }
 
-  claim every link in result.links { link.opens_at == opening_age(link.segment, sketch) }
+// A link, before its corners are numbered.
+data Lane { from: Corner, to: Corner, segment: Segment, course: Course, is_street: Bool }
+
+pub fn Network.of(sketch: Sketch) -> Network {
+  claim result.corners[home] == Corner { point: sketch.doorstep }
+
+  // Each end of a link is on the side of its point that the link leaves by.
+  claim every link in result.links {
+    (out, back) = sides.headings(link.segment, link.course)
+    result.corners[link.from] == sides.corner_at(link.segment.from, out, sketch)
+      and result.corners[link.to] == sides.corner_at(link.segment.to, back, sketch)
+  }
+
+  claim every link in result.links {
+    link.opens_at == opening_age(link.segment, sketch, course: link.course)
+  }
 
   // Its streets are the sketch's, each of them once.
-  claim result.links.filter(link => link.is_street).map(link => link.segment)
+  claim result.links.filter(link => link.is_piece()).map(link => link.segment)
     == sketch.streets.pieces.keys()
 
-  // Each has its real length, and a path has none.
+  // Each has its real length, and the other links have none.
   claim every link in result.links {
     if link.is_street {
       is_true_length(link.length, link.segment, sketch.meters_across)
@@ -52,9 +78,9 @@ pub fn Network.of(sketch: Sketch) -> Network {
     }
   }
 
-  // Its other links are paths to doors, and every door that's in reach of a street has one.
+  // Its paths lead to doors, and every door that's in reach of a street has one.
   claim every link in result.links {
-    if not link.is_street {
+    if link.is_path() {
       is_door(link.segment.to, sketch)
         and if link.segment.to == sketch.doorstep {
           is_best_from_home(link.segment, sketch)
@@ -66,28 +92,52 @@ pub fn Network.of(sketch: Sketch) -> Network {
 
   claim every door: Point {
     if is_door(door, sketch) and needs_path(door, sketch) {
-      any link in result.links { not link.is_street and link.segment.to == door }
+      any link in result.links { link.is_path() and link.segment.to == door }
     }
   }
 
   // A path is never a way from one street to another, since no other link ends at its door.
   claim every path in result.links {
     every link in result.links {
-      if not path.is_street and link.segment.ends_at(path.segment.to) {
+      if path.is_path() and link.segment.ends_at(path.segment.to) {
         link.segment == path.segment
       }
     }
   }
 
-  (pieces, paths) = (sketch.streets.pieces.keys(), paths_to_doors(sketch))
-  ends = (pieces + paths).flat_map(segment => [segment.from, segment.to])
-  var corners = Set.of([sketch.doorstep])
-  corners.extend(ends)
-  links = pieces.map(piece => link_along(piece, true, corners, sketch))
-    + paths.map(path => link_along(path, false, corners, sketch))
-
-  Network { corners: corners.keys(), links }
+  lanes = lanes_of(sketch)
+  var corners = Set.of([Corner { point: sketch.doorstep }])
+  corners.extend(lanes.flat_map(lane => [lane.from, lane.to]))
+  Network { corners: corners.keys(), links: lanes.map(lane => link_along(lane, corners, sketch)) }
 }
+
+// The pieces come first and in order, so a piece's position is also its link's.
+fn lanes_of(sketch: Sketch) -> List<Lane> {
+  pieces = sketch.streets.pieces.keys()
+  mains = pieces.filter(piece => sides.is_main(piece, sketch))
+  arms = mains + mains.map(piece => piece.reversed())
+  pieces.map(it => lane(it, if sides.is_main(it, sketch) { :left } else { :middle }, true, sketch))
+    + paths_to_doors(sketch).map(path => lane(path, :middle, false, sketch))
+    + mains.map(piece => lane(piece, :right, true, sketch))
+    + arms.map(arm => lane(Segment.dot(arm.from), :across(arm.to), false, sketch))
+}
+
+fn lane(segment: Segment, course: Course, is_street: Bool, sketch: Sketch) -> Lane {
+  (out, back) = sides.headings(segment, course)
+  Lane {
+    from: sides.corner_at(segment.from, out, sketch),
+    to: sides.corner_at(segment.to, back, sketch),
+    segment,
+    course,
+    is_street,
+  }
+}
+
+// The corner that a door is, if any link leads there. One on a main road is on its upper side.
+pub fn Network.corner_of(self, door: Point) -> Size? { @corners.find(Corner { point: door }) }
+
+// The link that stands for this one's piece of street.
+pub fn Network.piece_of(self, link: Size) -> Size { @links[link].twin else link }
 
 // The same network, with some of its links closed at every age.
 pub fn Network.without(self, is_closed: fn(Link) -> Bool) -> Network {
@@ -100,14 +150,17 @@ pub fn Network.without(self, is_closed: fn(Link) -> Bool) -> Network {
   Network { corners: @corners, links }
 }
 
-fn link_along(segment: Segment, is_street: Bool, corners: Set<Point>, sketch: Sketch) -> Link {
+fn link_along(lane: Lane, corners: Set<Corner>, sketch: Sketch) -> Link {
+  Lane { from, to, segment, course, is_street } = lane
   Link {
-    from: corners.position(segment.from) else panic("every end is a corner"),
-    to: corners.position(segment.to) else panic("every end is a corner"),
+    from: corners.position(from) else panic("every end is a corner"),
+    to: corners.position(to) else panic("every end is a corner"),
     segment,
+    course,
     length: if is_street { length_of(segment, sketch) } else { 0 },
     is_street,
-    opens_at: opening_age(segment, sketch),
+    opens_at: opening_age(segment, sketch, course: course),
+    twin: if course is :right { sketch.streets.pieces.position(segment) } else { none },
   }
 }
 

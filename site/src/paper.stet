@@ -9,7 +9,7 @@ import ./visits { Visit }
 
 pub view Streets(atlas: Atlas) {
   live streets = outline.of_segments(atlas.sketch.streets.pieces.keys())
-  live paths = atlas.territory.network.links.filter(link => not link.is_street)
+  live paths = atlas.territory.network.links.filter(link => link.is_path())
 
   <path class="houses" d={outline.of_segments(scenery.houses(atlas.sketch))}/>
   <path class="garden-paths" d={outline.of_segments(@paths.map(link => link.segment))}/>
@@ -55,7 +55,7 @@ pub view Doorstep(point: Point) {
 // A place's name goes on the side that's away from its street, if there's room.
 fn is_named_below(door: Point, atlas: Atlas) -> Bool {
   path =
-    atlas.territory.network.links.last_where(link => not link.is_street and link.segment.to == door)
+    atlas.territory.network.links.last_where(link => link.is_path() and link.segment.to == door)
   door.y < 60 or (door.y < sheet_height - 60 and path is some(it) and it.segment.from.y < door.y)
 }
 

@@ -29,7 +29,7 @@ pub fn draw_main_road(edit sketch: Sketch, line: [Point], name: Str, allowed_at:
   points = stroke.evened(line, piece_length)
   way = ways.along(points, drawn.streets.pieces)
   if way.is_empty() { return false }
-  drawn.main_roads.push(MainRoad { name, allowed_at, pieces: Set.of(way) })
+  drawn.main_roads.push(MainRoad { name, allowed_at, pieces: ways.without_spurs(Set.of(way)) })
   run_on(
     edit drawn,
     drawn.main_roads.size - 1,

@@ -56,6 +56,12 @@ test "a tracing that stops beside a crossroads doesn't turn into the cross stree
     == [(120, 496), (600, 496)]
 }
 
+test "a bend that dips into a side street doesn't make a spur of it" {
+  old_streets = sheet_with([[at(600, 200), at(600, 600)], [at(613, 393), at(500, 385)]])
+  line = [at(400, 400), at(540, 370), at(600, 418), at(660, 370), at(800, 400)]
+  expect ends_in(with_main(old_streets, line)) == [(400, 400), (800, 400)]
+}
+
 test "a tracing that goes out and back takes the whole street" {
   traced = with_main(sheet_with([mill_road]), [at(600, 496), at(1070, 499), at(125, 493)])
   expect traced.main_roads[0].pieces == traced.streets.pieces

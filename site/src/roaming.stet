@@ -58,7 +58,7 @@ fn trip(place: Place, network: Network, age: Int, surveys: [Survey]) -> List<Ste
   spec survey = surveys[age - first_age]
   proved require is_survey(network, age, survey)
   claim every step in result { is_open(network, age, survey, step) }
-  claim if network.corners.find(place.point) is some(corner)
+  claim if network.corner_of(place.point) is some(corner)
       and trip_ages(place, corner, surveys).has(age) {
     routes.is_walk(network, age, result, corner, home)
       and survey[corner] is some(post)
@@ -67,7 +67,7 @@ fn trip(place: Place, network: Network, age: Int, surveys: [Survey]) -> List<Ste
     result.is_empty()
   }
 
-  corner = network.corners.find(place.point) else return []
+  corner = network.corner_of(place.point) else return []
   if not trip_ages(place, corner, surveys).has(age) { return [] }
   way_home(network, age, surveys[age - first_age], corner)
     else panic("a corner with a signpost has a way home")

@@ -6,7 +6,9 @@ import ./network { Network, home }
 pub data Step { link: Size, from: Size, to: Size }
 
 // How far a corner is from home, in centimeters, and the first step of the way. Home has no step.
-pub data Signpost { distance: Int, step: Step? } where distance >= 0
+// `toll` adds up the ages of the main roads that the way crosses, and only settles ties. Crossing
+// adds no length, so without it a route could wander over a road and back.
+pub data Signpost { distance: Int, step: Step?, toll: Int = 0 } where distance >= 0 and toll >= 0
 
 // Each corner's signpost, or none if it has no permitted way home.
 pub type Survey = List<Signpost?>
@@ -106,9 +108,11 @@ fn try_step(edit survey: Survey, network: Network, age: Int, step: Step) -> Bool
   claim result or survey == old survey
   claim result or is_no_shortcut(survey, step.from, step.to, network.links[step.link].length)
 
-  distance = (survey[step.to]?.distance else return false) + network.links[step.link].length
-  if survey[step.from] is some(post) and post.distance <= distance { return false }
-  survey[step.from] = Signpost { distance, step }
+  (link, next) = (network.links[step.link], survey[step.to] else return false)
+  distance = next.distance + link.length
+  toll = next.toll + if link.course is :across(_) { link.opens_at } else { 0 }
+  if survey[step.from] is some(post) and (post.distance, post.toll) <= (distance, toll) { return false }
+  survey[step.from] = Signpost { distance, step, toll }
   true
 }
 

@@ -22,7 +22,7 @@ fn block() -> Network {
 }
 
 fn meters_home(network: Network, age: Int, point: Point) -> Int? {
-  corner = network.corners.find(point) else panic("the point isn't a corner")
+  corner = network.corner_of(point) else panic("the point isn't a corner")
   steps = try way_home(network, age, survey_of(network, age), corner)
   steps.sum(step => network.links[step.link].length) / 100
 }

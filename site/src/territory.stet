@@ -1,6 +1,6 @@
 // A territory is the streets that someone has made their own, and the birthday that brought each.
 import ./bans
-import ./network { Network }
+import ./network { Link, Network }
 import ./roaming { Leg }
 import ./routes { Step, Survey, survey_of }
 import ./sketch { Age, Sketch, first_age, last_age }
@@ -11,45 +11,50 @@ pub data Span { start: Int, end: Int } where 0 <= start <= end
 fn Span.size(self) -> Int { @end - @start }
 
 // When a span of a link was first colored. `step` goes along the link toward home, and the span's
-// end that's on that side is `distance` centimeters from there.
-pub data Coloring { age: Age, step: Step, span: Span, distance: Int } where span.start < span.end
+// end that's on that side is `distance` centimeters from there. `piece` is the link that it's
+// counted as, which is the same for both sides of a main road.
+pub data Coloring { age: Age, step: Step, piece: Size, span: Span, distance: Int } where span.start < span.end
 
-// Color comes into a link from its ends, so what's still `bare` of each is a single span.
+// Color comes into a piece from its ends, so what's still `bare` of each is a single span.
 pub type Territory {
   pub readonly network: Network,
   pub readonly colors: List<Coloring>,
   bare: List<Span>,
 }
   claim every color in @colors {
-    @network.links.get(color.step.link) is some(link) and color.span.end <= link.length
+    @network.links.get(color.step.link) is some(link)
+      and color.span.end <= link.length
+      and color.piece == @network.piece_of(color.step.link)
   }
-  // No stretch of street is colored twice, however many routes use it.
+  // No stretch of street is counted twice, however many routes use it, on whichever sides.
   claim every later in 0..@colors.size {
     every earlier in 0..later {
       (a, b) = (@colors[earlier], @colors[later])
-      a.step.link != b.step.link or are_apart(a.span, b.span)
+      a.piece != b.piece or are_apart(a.span, b.span)
     }
   }
   // Each centimeter of street is either colored or bare.
   claim @bare.size == @network.links.size
-  claim every index, span in @bare { span.end <= @network.links[index].length }
-  claim every color in @colors { are_apart(color.span, @bare[color.step.link]) }
+  claim every index, span in @bare { span.end <= counted_length(@network.links[index]) }
+  claim every color in @colors { are_apart(color.span, @bare[color.piece]) }
   claim every index, link in @network.links {
-    every at in 0..link.length {
+    every at in 0..counted_length(link) {
       has(@bare[index], at) or is_colored(@colors, index, at, last_age)
     }
   }
   claim @colors.sum(color => color.span.size()) + @bare.sum(span => span.size())
-    == @network.links.sum(link => link.length)
+    == @network.links.sum(link => counted_length(link))
+
+fn counted_length(link: Link) -> Int { if link.is_piece() { link.length } else { 0 } }
 
 spec fn are_apart(a: Span, b: Span) -> Bool { a.end <= b.start or b.end <= a.start }
 
 // The centimeter that begins `at` is in the span.
 spec fn has(span: Span, at: Int) -> Bool { span.start <= at < span.end }
 
-spec fn is_colored(colors: [Coloring], link: Int, at: Int, age: Int) -> Bool {
+spec fn is_colored(colors: [Coloring], piece: Int, at: Int, age: Int) -> Bool {
   any color in colors {
-    color.step.link == link and has(color.span, at) and color.age <= age
+    color.piece == piece and has(color.span, at) and color.age <= age
   }
 }
 
@@ -82,7 +87,7 @@ pub fn Territory.of(sketch: Sketch) -> Territory {
 
   network = Network.of(sketch)
   surveys = roaming.surveys_of(network, sketch.age_now)
-  bare = network.links.map(link => Span { start: 0, end: link.length })
+  bare = network.links.map(link => Span { start: 0, end: counted_length(link) })
   var territory = Territory { network, colors: [], bare }
   for age in first_age..=sketch.age_now {
     invariant territory.network == Network.of(sketch)
@@ -123,7 +128,7 @@ spec fn is_on(color: Coloring, leg: Leg, network: Network) -> Bool {
 spec fn has_colored(colors: [Coloring], legs: [Leg], network: Network, age: Int) -> Bool {
   every leg in legs {
     every at: Int {
-      if passes(leg, at, network) { is_colored(colors, leg.step.link, at, age) }
+      if passes(leg, at, network) { is_colored(colors, network.piece_of(leg.step.link), at, age) }
     }
   }
 }
@@ -153,23 +158,25 @@ fn Territory.color_leg(edit self, leg: Leg, age: Age, distance: Int) {
   }
 
   (step, link) = (leg.step, @network.links[leg.step.link])
-  Span { start, end } = @bare[step.link]
+  piece = @network.piece_of(step.link)
+  Span { start, end } = @bare[piece]
   if step.to == link.from {
     tip = min(leg.length, end)
     if tip <= start { return }
-    @colors.push(Coloring { age, step, span: Span { start, end: tip }, distance: distance + start })
-    @bare[step.link] = Span { start: tip, end }
+    @colors.push(Coloring { age, step, piece, span: Span { start, end: tip }, distance: distance + start })
+    @bare[piece] = Span { start: tip, end }
   } else {
     tip = max(link.length - leg.length, start)
     if tip >= end { return }
     @colors.push(Coloring {
       age,
       step,
+      piece,
       span: Span { start: tip, end },
       distance: distance + link.length - end,
     })
 
-    @bare[step.link] = Span { start, end: tip }
+    @bare[piece] = Span { start, end: tip }
   }
 }
 
@@ -178,7 +185,7 @@ pub fn Territory.length_at(self, age: Int) -> Int {
   claim result == counted_in(@colors, age)
 
   // However many routes there are, it's never more than all the streets put together.
-  claim 0 <= result <= @network.links.sum(link => link.length)
+  claim 0 <= result <= @network.links.sum(link => counted_length(link))
 
   var length = 0
   for color in @colors {

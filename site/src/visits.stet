@@ -12,7 +12,7 @@ pub fn visit_to(place: Place, sketch: Sketch, network: Network) -> Visit {
   claim (result is :reached(_)) == has_route(place, network, place.age)
   claim is_visit_to(place, result, sketch, network)
 
-  corner = network.corners.find(place.point) else return :no_street
+  corner = network.corner_of(place.point) else return :no_street
   survey = survey_of(network, place.age)
 
   // No route is missed, and none is shorter than the signposts' own.
@@ -28,7 +28,7 @@ pub fn visit_to(place: Place, sketch: Sketch, network: Network) -> Visit {
 }
 
 pub spec fn has_bans_of(network: Network, sketch: Sketch) -> Bool {
-  every link in network.links { link.opens_at == opening_age(link.segment, sketch) }
+  every link in network.links { link.opens_at == opening_age(link.segment, sketch, course: link.course) }
 }
 
 // A place is flagged just when it has no route at its age, and the reason that's given is true. A
@@ -36,7 +36,7 @@ pub spec fn has_bans_of(network: Network, sketch: Sketch) -> Bool {
 // route's.
 pub spec fn is_visit_to(place: Place, visit: Visit, sketch: Sketch, network: Network) -> Bool {
   match visit {
-    :reached(centimeters) => network.corners.find(place.point) is some(corner)
+    :reached(centimeters) => network.corner_of(place.point) is some(corner)
       and any steps: List<Step> {
         is_shortest(network, place.age, steps, corner) and walked(network, steps) == centimeters
       }
@@ -61,7 +61,7 @@ spec fn is_shortest(network: Network, age: Int, steps: [Step], corner: Int) -> B
 }
 
 pub spec fn has_route(place: Place, network: Network, age: Int) -> Bool {
-  network.corners.find(place.point) is some(corner) and leads_home(network, age, corner)
+  network.corner_of(place.point) is some(corner) and leads_home(network, age, corner)
 }
 
 pub spec fn leads_home(network: Network, age: Int, corner: Int) -> Bool {
@@ -109,7 +109,7 @@ fn last_ban_to(corner: Size, age: Age, sketch: Sketch, network: Network) -> Ban 
 
 // The bans on a link, if it opens at this age.
 fn bans_ending_on(link: Link, age: Int, sketch: Sketch) -> List<Ban> {
-  if link.opens_at == age { bans.on(link.segment, sketch) } else { [] }
+  if link.opens_at == age { bans.on(link.segment, link.course, sketch) } else { [] }
 }
 
 // Several bans can end together, and the shortest route may then go straight over one that it could
@@ -119,7 +119,8 @@ fn most_to_blame(suspects: [Ban], corner: Size, sketch: Sketch, network: Network
 
   first =
     suspects.first() else panic("a route that has just opened meets a ban that has just ended")
-  if suspects.size == 1 or sketch.barriers.all(it => it.crossings.is_empty()) { return first }
+  is_plain = sketch.main_roads.is_empty() and sketch.barriers.all(it => it.crossings.is_empty())
+  if suspects.size == 1 or is_plain { return first }
   age = first.opens_at()
   suspects.first_where(ban => {
     rest = network.without(link => bans_ending_on(link, age, sketch).has(ban))

@@ -11,6 +11,9 @@ const wobble = 16.0
 // A dead end's link can be a little longer than `end_reach`, since its junction may be moved.
 const link_reach = 30.0
 
+// A branch that's no longer than this is only the tip of a sharp bend.
+const longest_spur = 48.0
+
 // For each corner, the corners that are one piece away.
 type Neighbors = Map<Point, List<Point>>
 
@@ -108,6 +111,30 @@ fn pieces_by(corner: Point, points: [Point], neighbors: Neighbors) -> List<Segme
   pieces = neighbors[corner].map(next => forward(corner, next))
   pieces.filter(piece => segments_of(points).any(step => step.is_alongside(piece)))
 }
+
+// A spur would cut one side of a main road in two, so it's left as ordinary street. The shortest
+// goes first, since the other branch at its fork may be the road's own end.
+pub fn without_spurs(take way: Set<Segment>) -> Set<Segment> {
+  loop {
+    neighbors = neighbors_in(way)
+    spurs = neighbors.keys().filter_map(corner => spur_from(corner, neighbors))
+    spur = spurs.min_by(length_of) else return way
+    way.retain(piece => not spur.has(piece))
+  }
+}
+
+fn spur_from(tip: Point, neighbors: Neighbors) -> List<Segment>? {
+  var spur = List<Segment>(), step = Segment.dot(tip)
+  while neighbors[step.to].filter(next => next != step.from) is [next] {
+    spur.push(forward(step.to, next))
+    step = Segment { from: step.to, to: next }
+  }
+
+  is_spur = not spur.is_empty() and neighbors[step.to].size > 2 and length_of(spur) <= longest_spur
+  if is_spur { spur } else { none }
+}
+
+fn length_of(pieces: List<Segment>) -> F64 { pieces.sum(piece => piece.length()) }
 
 // What a piece has become, now that junctions may have cut it. Its parts all lie in its box.
 pub fn parts_of(piece: Segment, streets: Streets) -> List<Segment> {
