@@ -5,6 +5,7 @@ import ./geometry { Segment, Stretch, meet, passes_within }
 import ./paint { Coat, Dab }
 import ./routes
 import ./sketch { Age, Barrier, Place, Sketch, all_ages }
+import ./stripes
 import ./territory { Territory }
 import ./visits { Visit }
 
@@ -13,6 +14,8 @@ pub type Atlas {
   pub readonly sketch: Sketch,
   pub readonly territory: Territory,
   pub readonly dabs: List<Dab>,
+  // The dabs, and the stripes along main roads, which seep out together.
+  coats: List<Dab>,
   // There's one of these for each of the sketch's places.
   pub readonly visits: List<Visit>,
   // The streets that don't lead to the doorstep, whatever may be crossed.
@@ -23,8 +26,10 @@ pub type Atlas {
   // its wash keeps clear too.
   claim every dab in @dabs {
     is_permitted_at(dab.stretch.piece, dab.age, @sketch)
-      and paint.is_wash_held(dab, @sketch.barriers)
+      and paint.is_wash_held(dab, @sketch)
+      and paint.is_line_held(dab, @sketch)
   }
+  claim @coats == @dabs + stripes.stripes_of(@sketch, @territory.network)
   // Each flag is for the place that's in the same position.
   claim @visits.size == @sketch.places.size
   claim every index, place in @sketch.places {
@@ -92,10 +97,12 @@ pub fn Atlas.of(sketch: Sketch) -> Atlas {
     going_under_is_touching(link.segment, barrier)
   }
 
+  dabs = paint.dabs_of(territory, sketch)
   strays = territory.network.links.filter(link => link.is_piece() and everywhere[link.from] is none)
   Atlas {
     sketch,
-    dabs: paint.dabs_of(territory, sketch.barriers),
+    coats: dabs + stripes.stripes_of(sketch, territory.network),
+    dabs,
     visits: sketch.places.map(place => visits.visit_to(place, sketch, territory.network)),
     stray_streets: strays.map(link => link.segment),
     territory,
@@ -105,30 +112,34 @@ pub fn Atlas.of(sketch: Sketch) -> Atlas {
 // The lines that are drawn at `age` in one birthday's color, when `share` of that has seeped out.
 pub fn Atlas.layer(self, coat: Coat, birthday: Age, age: Age, share: F64) -> List<Stretch> {
   // In every frame, each is the start of a stretch that may have this coat at this age.
-  claim every part in result {
-    any whole: Stretch {
-      paint.is_start_of(part, whole) and @may_show(whole, coat, birthday, age)
+  claim if coat is not :stripe {
+    every part in result {
+      any whole: Stretch {
+        paint.is_start_of(part, whole) and @may_show(whole, coat, birthday, age)
+      }
     }
   }
 
-  // Once the color has seeped out, they're whole, and the line leaves out none.
-  claim if share >= 1.0 {
+  // Once the color has seeped out, they're whole, and the line leaves out only the main roads that
+  // still have stripes.
+  claim if share >= 1.0 and coat is not :stripe {
     every whole in result { @may_show(whole, coat, birthday, age) }
   }
 
   claim if share >= 1.0 and coat is :line and birthday <= age {
     every color in @territory.colors {
-      if color.age == birthday {
+      piece = @territory.network.links[color.step.link].segment
+      if color.age == birthday and not paint.is_parted(piece, @sketch, age) {
         any it in result { paint.is_stretch_of(it, color, @territory) }
       }
     }
   }
 
-  paint.layer(@dabs, coat, birthday, age, share)
+  paint.layer(@coats, coat, birthday, age, share)
 }
 
 // The stretch got its color on that birthday, which has come. Its piece touches no barrier that's
-// closed, and has no wash if it's near one.
+// closed, and has no wash if it's near one. A closed main road has no line, and no wash near it.
 spec fn Atlas.may_show(self, street: Stretch, coat: Coat, birthday: Age, age: Age) -> Bool {
   is_colored = any color in @territory.colors {
     color.age == birthday and paint.is_stretch_of(street, color, @territory)
@@ -142,11 +153,15 @@ spec fn Atlas.may_show(self, street: Stretch, coat: Coat, birthday: Age, age: Ag
         barrier.allowed_at is some(allowed) and allowed <= age
       }
     }
+    and (if coat is :line { not paint.is_parted(street.piece, @sketch, age) })
+    and every road in @sketch.main_roads {
+      if coat is :wash and paint.is_by_road(street.piece, road) { road.allows(age) }
+    }
 }
 
-// The birthdays that add some street.
+// The birthdays that add some street, or the other side of a main road.
 pub fn Atlas.growing_ages(self) -> List<Age> {
-  all_ages.filter(age => @territory.added_at(age) > 0)
+  all_ages.filter(age => @coats.any(dab => dab.age == age))
 }
 
 // The places that color gets to on this birthday. One that's barred waits for its barrier to open.

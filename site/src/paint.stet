@@ -1,19 +1,28 @@
 // A territory as dabs of paint. Each has a line of color along its street, and a wide, pale wash.
 import ./geometry { Point, Segment, Stretch, come_within }
-import ./sketch { Age, Barrier, last_age }
+import ./sketch { Age, Barrier, MainRoad, Sketch, last_age }
 import ./territory { Coloring, Territory, counted_in }
 
 // No wash spreads farther than this from its street.
 pub const wash_radius = 38
 
-pub type Coat = wash | line
+// On a main road that can't be crossed yet, a `stripe` on each side that's used replaces the line.
+pub type Coat = wash | line | stripe
 
-// `stretch` points away from home, and starts `distance` centimeters from there, by road.
-pub data Dab { stretch: Stretch, distance: Int, age: Age, wash_age: Int }
+// `stretch` points away from home, and starts `distance` centimeters from there, by road. From
+// `open_age` on, any main road that it's on may be crossed.
+pub data Dab {
+  stretch: Stretch,
+  distance: Int,
+  age: Age,
+  wash_age: Int = 0,
+  open_age: Int,
+  is_stripe: Bool = false,
+}
 
-pub fn dabs_of(territory: Territory, barriers: [Barrier]) -> List<Dab> {
+pub fn dabs_of(territory: Territory, sketch: Sketch) -> List<Dab> {
   claim is_painted(territory, result)
-  claim every dab in result { is_wash_held(dab, barriers) }
+  claim every dab in result { is_wash_held(dab, sketch) and is_line_held(dab, sketch) }
 
   territory.colors.map(color => {
     link = territory.network.links[color.step.link]
@@ -29,7 +38,11 @@ pub fn dabs_of(territory: Territory, barriers: [Barrier]) -> List<Dab> {
       stretch,
       distance: color.distance,
       age: color.age,
-      wash_age: wash_age_of(stretch.piece, barriers),
+      wash_age: max(
+        wash_age_of(stretch.piece, sketch.barriers),
+        wash_age_by_roads(stretch.piece, sketch.main_roads),
+      ),
+      open_age: open_age_of(link.segment, sketch),
     }
   })
 }
@@ -39,7 +52,9 @@ pub fn dabs_of(territory: Territory, barriers: [Barrier]) -> List<Dab> {
 pub spec fn is_painted(territory: Territory, dabs: [Dab]) -> Bool {
   colors = territory.colors
   are_paired = dabs.size == colors.size and every i in 0..colors.size {
-    dabs[i].age == colors[i].age and is_stretch_of(dabs[i].stretch, colors[i], territory)
+    not dabs[i].is_stripe
+      and dabs[i].age == colors[i].age
+      and is_stretch_of(dabs[i].stretch, colors[i], territory)
   }
 
   are_paired and every age in 0..=last_age { painted_length(dabs, age) == counted_in(colors, age) }
@@ -59,13 +74,64 @@ pub spec fn is_stretch_of(stretch: Stretch, color: Coloring, territory: Territor
         and (stretch.start, stretch.end) == (link.length - end, link.length - start)))
 }
 
-// A dab has no wash for as long as a barrier that it would spread over is closed.
-pub spec fn is_wash_held(dab: Dab, barriers: [Barrier]) -> Bool {
-  every barrier in barriers {
+// A dab has no wash for as long as a barrier or main road that it would spread over is closed.
+pub spec fn is_wash_held(dab: Dab, sketch: Sketch) -> Bool {
+  is_held_by_barriers = every barrier in sketch.barriers {
     if is_by_barrier(dab.stretch.piece, barrier) {
       dab.wash_age >= (barrier.allowed_at else last_age + 1)
     }
   }
+
+  is_held_by_barriers and every road in sketch.main_roads {
+    if is_by_road(dab.stretch.piece, road) { dab.wash_age >= (road.allowed_at else last_age + 1) }
+  }
+}
+
+// It has no line down the middle for just as long as a main road that it's on is closed.
+pub spec fn is_line_held(dab: Dab, sketch: Sketch) -> Bool {
+  every age in 0..=last_age {
+    (dab.open_age > age) == is_parted(dab.stretch.piece, sketch, age)
+  }
+}
+
+// The piece, either way round, is on a main road that can't be crossed at this age.
+pub spec fn is_parted(piece: Segment, sketch: Sketch, age: Int) -> Bool {
+  any road in sketch.main_roads {
+    (road.pieces.has(piece) or road.pieces.has(piece.reversed())) and not road.allows(age)
+  }
+}
+
+// The age from which every main road that the piece is on may be crossed.
+pub fn open_age_of(piece: Segment, sketch: Sketch) -> Int {
+  claim every age in 0..=last_age { (result > age) == is_parted(piece, sketch, age) }
+
+  var age = 0
+  for road in sketch.main_roads {
+    if road.pieces.has(piece) or road.pieces.has(piece.reversed()) {
+      age = max(age, road.allowed_at else last_age + 1)
+    }
+  }
+
+  age
+}
+
+pub spec fn is_by_road(segment: Segment, road: MainRoad) -> Bool {
+  any piece in road.pieces { come_within(segment, piece, wash_radius - 1) }
+}
+
+fn wash_age_by_roads(segment: Segment, roads: [MainRoad]) -> Int {
+  claim every road in roads {
+    if is_by_road(segment, road) { result >= (road.allowed_at else last_age + 1) }
+  }
+
+  var age = 0
+  for road in roads {
+    if road.pieces.any(piece => are_close(segment, piece)) {
+      age = max(age, road.allowed_at else last_age + 1)
+    }
+  }
+
+  age
 }
 
 pub spec fn is_by_barrier(segment: Segment, barrier: Barrier) -> Bool {
@@ -158,10 +224,18 @@ pub fn layer(dabs: [Dab], coat: Coat, birthday: Age, age: Age, share: F64) -> Li
   }
 
   seeped(dabs.filter(dab => dab.age == birthday and birthday <= age), share)
-    .filter(dab => coat is :line or dab.wash_age <= age)
+    .filter(dab => dab.has_coat(coat, age))
     .map(dab => dab.stretch)
 }
 
 pub spec fn is_in_layer(dab: Dab, coat: Coat, birthday: Age, age: Age) -> Bool {
-  dab.age == birthday and dab.age <= age and if coat is :wash { dab.wash_age <= age }
+  dab.age == birthday and dab.age <= age and dab.has_coat(coat, age)
+}
+
+fn Dab.has_coat(self, coat: Coat, age: Age) -> Bool {
+  match coat {
+    :wash => not @is_stripe and @wash_age <= age
+    :line => not @is_stripe and @open_age <= age
+    :stripe => @is_stripe and age < @open_age
+  }
 }

@@ -8,10 +8,10 @@ fn east_edge(dabs: [Dab]) -> F64 { tips_of(dabs).max() else 0.0 }
 
 test "color seeps outward from the doorstep, whichever way the street was drawn" {
   east = Sketch { ..one_street(), places: [place("Shop", at(500, 400), 5)] }
-  dabs = dabs_of(Territory.of(east), [])
+  dabs = dabs_of(Territory.of(east), east)
   expect [0.0, 0.25, 1.0].map(share => east_edge(seeped(dabs, share))) == [0.0, 200.0, 500.0]
 
-  west = dabs_of(Territory.of(Sketch { ..east, doorstep: at(900, 400) }), [])
+  west = dabs_of(Territory.of(Sketch { ..east, doorstep: at(900, 400) }), east)
   expect tips_of(seeped(west, 0.25)).min() == 800.0
 }
 
@@ -24,7 +24,7 @@ test "the rest of a piece seeps on from where a ride stopped, whichever way the 
       places: [place("Shop", at(X(shop), 400), 6)],
     }
 
-    wet = layer(dabs_of(Territory.of(sketch), []), :line, 6, 6, 0.5)
+    wet = layer(dabs_of(Territory.of(sketch), sketch), :line, 6, 6, 0.5)
     expect wet.map(it => (it.ends().0.x, it.ends().1.x)) == [ends]
   }
 }
@@ -32,7 +32,7 @@ test "the rest of a piece seeps on from where a ride stopped, whichever way the 
 test "the wash stays clear of a barrier until that may be crossed" {
   barriers = [road("Mill Road", at(510, 0), at(510, 800), 9)]
   sketch = Sketch { ..one_street(), barriers, places: [place("Shop", at(500, 400), 5)] }
-  dabs = dabs_of(Territory.of(sketch), barriers)
+  dabs = dabs_of(Territory.of(sketch), sketch)
   expect east_edge(dabs.filter(dab => dab.wash_age <= 8)) == 468.0
   expect east_edge(dabs.filter(dab => dab.wash_age <= 9)) == 500.0
 }

@@ -53,7 +53,7 @@ pub fn corner_at(point: Point, heading: Int, sketch: Sketch) -> Corner {
 // The bearings that part a point's sides. A road that ends on another street makes only one cut, so
 // it's all one side. At a dead end the cut goes straight on, so that there's no way round.
 fn cuts_at(point: Point, sketch: Sketch) -> List<Int> {
-  arms = sketch.main_roads.flat_map(road => arms_of(road.pieces, point))
+  arms = arms_at(point, sketch)
   var cuts = arms.map(arm => bearing(point, arm))
   arm = arms.first() else return []
   if cuts.all(cut => cut == cuts[0])
@@ -64,8 +64,13 @@ fn cuts_at(point: Point, sketch: Sketch) -> List<Int> {
   cuts
 }
 
+// The next corner along each main road that leaves the point.
+pub fn arms_at(point: Point, sketch: Sketch) -> List<Point> {
+  sketch.main_roads.flat_map(road => arms_of(road.pieces, point))
+}
+
 // The far end of each piece that ends at the point.
-pub fn arms_of(pieces: Set<Segment>, point: Point) -> List<Point> {
+fn arms_of(pieces: Set<Segment>, point: Point) -> List<Point> {
   var arms = List<Point>()
   for piece in pieces {
     if piece.from == point { arms.push(piece.to) }
