@@ -1,18 +1,8 @@
 import ./atlas { Atlas }
 import ./geometry { Y }
-import ./helpers { at, crossing, flags_of, meters_at, place, road, sheet_with }
+import ./helpers { at, by_the_railway, crossing, flags_of, meters_at, place, road }
 import ./sketch { Bicycle }
 import ./story
-
-// Two streets run east under a railway, and the northern one has a footbridge.
-fn by_the_railway() -> Sketch {
-  railway = road("Railway", at(808, 100), at(808, 700), none)
-  Sketch {
-    ..sheet_with([[at(600, 400), at(1000, 400)], [at(600, 400), at(600, 464), at(1000, 464)]]),
-    barriers: [Barrier { ..railway, crossings: [crossing("The footbridge", at(808, 400), 8)] }],
-    places: [place("Pool", at(1000, 400), 6), place("Farm", at(1000, 464), 6)],
-  }
-}
 
 test "a footbridge opens one spot of a railway, from its own age" {
   sketch = by_the_railway()

@@ -79,6 +79,16 @@ pub fn town_with_lights(from: Age) -> Sketch {
   sketch
 }
 
+// Two streets run east under a railway, and the northern one has a footbridge.
+pub fn by_the_railway() -> Sketch {
+  railway = road("Railway", at(808, 100), at(808, 700), none)
+  Sketch {
+    ..sheet_with([[at(600, 400), at(1000, 400)], [at(600, 400), at(600, 464), at(1000, 464)]]),
+    barriers: [Barrier { ..railway, crossings: [crossing("The footbridge", at(808, 400), 8)] }],
+    places: [place("Pool", at(1000, 400), 6), place("Farm", at(1000, 464), 6)],
+  }
+}
+
 // One street that runs 800 m east from the doorstep, on a sheet where each unit is a meter.
 pub fn one_street() -> Sketch {
   Sketch {

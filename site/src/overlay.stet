@@ -81,6 +81,16 @@ view World(atlas: Atlas, placement: Placement, paper_shown: F64, settled: F64) {
       brush={@brush}
     />
     if paper_shown > 0.0 {
+      <g opacity={paper_shown}><paper.Medians atlas={atlas} age={clock.age}/></g>
+    }
+    <color.Territory
+      atlas={atlas}
+      coat={:stripe}
+      age={clock.age}
+      seeped={clock.seeped}
+      brush={@brush}
+    />
+    if paper_shown > 0.0 {
       <g opacity={paper_shown}>
         <paper.Barriers barriers={atlas.sketch.barriers} age={clock.age} are_open={false}/>
       </g>

@@ -6,6 +6,14 @@ path { fill: none; stroke-linecap: round; stroke-linejoin: round }
 .stray-streets { stroke: #d9d0be; stroke-width: 10 }
 .garden-paths { stroke: var(--pencil); stroke-width: 3; stroke-dasharray: 0 6 }
 
+/* A main road has room for a stripe of color on each side. See `setback`, in stripes.stet. */
+.main-edges { stroke: #4b4640; stroke-width: 27 }
+.main-roads { stroke: #eceef0; stroke-width: 23 }
+.median, .median-bends { stroke: #eceef0; stroke-width: 11 }
+.median, .lane-marks { stroke-linecap: butt }
+.lane-marks, .solid-line { stroke: #4b4640; stroke-width: 2 }
+.lane-marks { stroke-dasharray: 7 99 }
+
 /* A band is wider than the color on a street, so color that stops at one never shows beyond it.
    Half its width is `end_radius`, in sketch.stet. */
 .band { stroke-width: 18 }
@@ -44,6 +52,9 @@ path { fill: none; stroke-linecap: round; stroke-linejoin: round }
 .sign circle { fill: white; stroke: var(--alarm); stroke-width: 4 }
 .sign.open circle { stroke: #5c9a63; stroke-width: 3 }
 .sign .age { font: bold 15px var(--font-sans); text-anchor: middle; dominant-baseline: central }
+
+.crossing :is(circle, path) { fill: none; stroke: var(--alarm); stroke-width: 4 }
+.crossing.open circle { stroke: #3f8a49 }
 
 /* On a small screen the marks are drawn larger, and their names wait for a closer look. */
 @media (max-width: 640px) {

@@ -1,38 +1,78 @@
-// The parts of a map that are drawn in pencil: streets, barriers, places and the doorstep.
+// The parts of a map that are drawn in pencil: streets, barriers, crossings, places and the doorstep.
 import icons { Icon }
 import ./atlas { Atlas }
-import ./geometry { Point, sheet_height, sheet_width }
+import ./geometry { Point, Segment, sheet_height, sheet_width }
 import ./outline
 import ./scenery
-import ./sketch { Barrier, Place, PlaceKind }
+import ./sketch { Age, Barrier, Crossing, Place, PlaceKind }
 import ./visits { Visit }
+import ./ways
+
+// A closed barrier's line stops this far from an open crossing. Its round ends come up to 12 closer.
+const gap_radius = 22.0
 
 pub view Streets(atlas: Atlas) {
   live streets = outline.of_segments(atlas.sketch.streets.pieces.keys())
+  live main_roads = outline.of_segments(atlas.sketch.main_roads.flat_map(it => it.pieces.keys()))
   live paths = atlas.territory.network.links.filter(link => link.is_path())
 
   <path class="houses" d={outline.of_segments(scenery.houses(atlas.sketch))}/>
   <path class="garden-paths" d={outline.of_segments(@paths.map(link => link.segment))}/>
   <path class="street-edges" d={@streets}/>
+  <path class="main-edges" d={@main_roads}/>
   <path class="streets" d={@streets}/>
+  <path class="main-roads" d={@main_roads}/>
   <path class="stray-streets" d={outline.of_segments(atlas.stray_streets)}/>
+  <path class="lane-marks" d={@main_roads}/>
+}
+
+// The middle of each main road that can't be crossed yet. It hides the round tip of a side street's
+// color, which would show on the far side, and it stops square, to leave the street that it ends on.
+pub view Medians(atlas: Atlas, age: Int) {
+  live closed = Set
+    .of(atlas.sketch.main_roads.filter(it => not it.allows(age)).flat_map(it => it.pieces.keys()))
+    .difference(Set.of(atlas.stray_streets))
+  live bends = ways.neighbors_in(@closed).filter((_, next) => next.size > 1).keys()
+
+  if not @closed.is_empty() {
+    <path class="median" d={outline.of_segments(@closed.keys())}/>
+    <path class="median-bends" d={outline.of_segments(@bends.map(it => Segment.dot(it)))}/>
+    <path class="solid-line" d={outline.of_segments(@closed.keys())}/>
+  }
 }
 
 // Draws those that may be crossed at this age, or else those that may not.
 pub view Barriers(barriers: [Barrier], age: Int, are_open: Bool) {
   for index, barrier in barriers key index {
     if barrier.allows(age) == are_open {
+      gaps = barrier.crossings.filter(it => it.age <= age and not are_open).map(it => it.point)
+      line = outline.of_line_between(barrier.line, gaps, gap_radius)
       <g class="barrier {barrier.kind.name}" class.open={are_open}>
-        <path class="band" d={outline.of_line(barrier.line)}/>
-        <path class="marking" d={outline.of_line(barrier.line)}/>
+        <path class="band" d={line}/>
+        <path class="marking" d={line}/>
       </g>
     }
   }
 }
 
 pub view Marks(atlas: Atlas, age: Int) {
+  for index, road in atlas.sketch.main_roads key index {
+    <Signs
+      name={road.name}
+      point={road.sign_point()}
+      allowed_at={road.allowed_at}
+      crossings={road.crossings}
+      age={age}
+    />
+  }
   for index, barrier in atlas.sketch.barriers key index {
-    <BarrierSign barrier={barrier} age={age}/>
+    <Signs
+      name={barrier.name}
+      point={barrier.sign_point()}
+      allowed_at={barrier.allowed_at}
+      crossings={barrier.crossings}
+      age={age}
+    />
   }
   for index, place in atlas.sketch.places key index {
     <Pin
@@ -80,15 +120,32 @@ view Pin(place: Place, visit: Visit, age: Int, is_named_below: Bool) {
   </Mark>
 }
 
-view BarrierSign(barrier: Barrier, age: Int) {
-  point = barrier.sign_point() else return
+// The sign of a main road or barrier, and a mark at each of its crossings.
+view Signs(name: Str, point: Point?, allowed_at: Age?, crossings: [Crossing], age: Int) {
+  live is_open = allowed_at is some(allowed) and allowed <= age
 
-  <Mark point={point} class="sign" class.open={barrier.allows(age)}>
-    <circle r="15"/>
-    <text class="age">
-      if barrier.allowed_at is some(allowed) { "{allowed}" } else { "✕" }
-    </text>
-    <Name point={point} is_below={point.y < sheet_height - 60}>{barrier.name}</Name>
+  if point is some(at) {
+    <Mark point={at} class="sign" class.open={@is_open}>
+      <circle r="15"/>
+      <text class="age">
+        if allowed_at is some(allowed) { "{allowed}" } else { "✕" }
+      </text>
+      <Name point={at} is_below={at.y < sheet_height - 60}>{name}</Name>
+    </Mark>
+  }
+  for index, crossing in crossings key index {
+    <CrossingMark crossing={crossing} is_open={@is_open or crossing.age <= age}/>
+  }
+}
+
+// It's a ring, so that color is seen to pass through it, and it's struck out while it's closed.
+view CrossingMark(crossing: Crossing, is_open: Bool) {
+  <Mark point={crossing.point} class="crossing" class.open={is_open}>
+    <circle r="17"/>
+    if not is_open { <path d="M-12-12L12 12"/> }
+    <Name point={crossing.point} is_below={crossing.point.y < 60}>
+      "{crossing.name} · {crossing.age}"
+    </Name>
   </Mark>
 }
 

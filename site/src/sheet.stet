@@ -145,6 +145,8 @@ view Drawing(atlas: Atlas) {
   <paper.Barriers barriers={atlas.sketch.barriers} age={clock.age} are_open={true}/>
   <paper.Streets atlas={atlas}/>
   <color.Territory atlas={atlas} coat={:line} age={clock.age} seeped={clock.seeped}/>
+  <paper.Medians atlas={atlas} age={clock.age}/>
+  <color.Territory atlas={atlas} coat={:stripe} age={clock.age} seeped={clock.seeped}/>
   <paper.Barriers barriers={atlas.sketch.barriers} age={clock.age} are_open={false}/>
   <paper.Marks atlas={atlas} age={clock.age}/>
 }

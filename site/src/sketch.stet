@@ -134,3 +134,8 @@ pub fn Barrier.sign_point(self) -> Point? {
   points = stroke.evened(@line, 10.0)
   points.get(min(points.size / 2, 6)) else try @line.first()
 }
+
+// A main road's are written near its start too.
+pub fn MainRoad.sign_point(self) -> Point? {
+  (try @pieces.keys().get(min(@pieces.size / 2, 3))).point_at(0.5)
+}
