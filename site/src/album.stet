@@ -31,8 +31,9 @@ pub live child = Atlas.of(@child_sketch)
 
 pub live open = if @who is :parent { @parent } else { @child }
 
-// Places and barriers are known by their positions, which only hold while this stays the same.
-pub live numbering = (@who, @is_together, @open.sketch.places, @open.sketch.barriers)
+// What's on a sketch is known by its position, which only holds while this stays the same.
+pub live numbering =
+  (@who, @is_together, @open.sketch.places, @open.sketch.main_roads, @open.sketch.barriers)
 
 // Two people can only be compared at the ages that both have reached.
 pub live last_birthday = if @is_together {

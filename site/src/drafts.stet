@@ -1,15 +1,20 @@
-// The place or barrier whose form is open. The sketch doesn't change until the form is saved.
+// The place, main road or barrier whose form is open. The sketch doesn't change until the form is saved.
 import unicode
 import ./album
 import ./clock
 import ./geometry { Point }
 import ./marks { Mark }
-import ./sketch { Barrier, Place, last_age }
+import ./roads
+import ./sketch { Barrier, MainRoad, Place, last_age }
 
 pub const longest_name = 30
+pub const usual_road_name = "Main road"
 
 // `index` is its position in the sketch, or none if it's new.
-pub type Draft = place(index: Size?, place: Place) | barrier(index: Size?, barrier: Barrier)
+// A new main road has no pieces until it's saved, but only the `line` that the pen took.
+pub type Draft = place(index: Size?, place: Place)
+  | main_road(index: Size?, road: MainRoad, line: List<Point>)
+  | barrier(index: Size?, barrier: Barrier)
 
 pub var draft: Draft? = none
 
@@ -26,6 +31,15 @@ pub fn begin_place(point: Point) {
   @draft = :place(none, Place { name: "", kind: :friend, point, age: clock.age })
 }
 
+// Returns false if the line wouldn't make a road.
+pub fn begin_main_road(line: List<Point>) -> Bool {
+  var trial = copy album.open.sketch
+  if not roads.draw_main_road(edit trial, line, "", none) { return false }
+  road = MainRoad { name: "", allowed_at: min(clock.age + 1, last_age), pieces: Set() }
+  @draft = :main_road(none, road, line)
+  true
+}
+
 pub fn begin_barrier(line: List<Point>) {
   @draft = :barrier(none, Barrier {
     name: "",
@@ -39,6 +53,7 @@ pub fn open(mark: Mark) {
   clock.stop()
   @draft = match mark {
     :place(index) => :place(index, album.open.sketch.places[index])
+    :main_road(index) => :main_road(index, album.open.sketch.main_roads[index], [])
     :barrier(index) => :barrier(index, album.open.sketch.barriers[index])
     :doorstep => none
   }
@@ -51,6 +66,17 @@ pub fn save_place(index: Size?, place: Place) {
   clock.replay(place.age)
 }
 
+pub fn save_main_road(index: Size?, road: MainRoad, line: [Point]) {
+  name = name_or(road.name, usual_road_name)
+  album.change(sketch => if index is some(at) {
+    sketch.main_roads[at] = MainRoad { ..road, name }
+  } else {
+    _ = roads.draw_main_road(edit sketch, line, name, road.allowed_at)
+  })
+
+  close()
+}
+
 pub fn save_barrier(index: Size?, barrier: Barrier) {
   named = Barrier { ..barrier, name: name_or(barrier.name, barrier.kind.label) }
   album.change(sketch => put(edit sketch.barriers, index, named))
@@ -60,6 +86,7 @@ pub fn save_barrier(index: Size?, barrier: Barrier) {
 pub fn remove() {
   match replace(edit @draft, none) {
     some(:place(some(index), _)) => album.change(sketch => _ = sketch.places.remove(index))
+    some(:main_road(some(index), _, _)) => album.change(sketch => _ = sketch.main_roads.remove(index))
     some(:barrier(some(index), _)) => album.change(sketch => _ = sketch.barriers.remove(index))
     else => {}
   }

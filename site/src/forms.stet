@@ -1,15 +1,17 @@
-// The forms for a place and for a barrier.
+// The forms for a place, a main road and a barrier.
 import icons { Icon }
 import widgets/dialog { AlertDialog }
 import ./album
 import ./choices { AgePicker, Choice }
 import ./drafts { longest_name }
+import ./geometry { Point }
 import ./paper
-import ./sketch { Barrier, BarrierKind, Place, PlaceKind, last_age }
+import ./sketch { Age, Barrier, BarrierKind, MainRoad, Place, PlaceKind, last_age }
 
 pub view OpenForm() {
   match drafts.draft {
     some(:place(index, place)) => <PlaceForm index={index} original={place}/>
+    some(:main_road(index, road, line)) => <MainRoadForm index={index} original={road} line={line}/>
     some(:barrier(index, barrier)) => <BarrierForm index={index} original={barrier}/>
     none => {}
   }
@@ -45,6 +47,22 @@ view PlaceForm(index: Size?, original: Place) {
   </Form>
 }
 
+view MainRoadForm(index: Size?, original: MainRoad, line: [Point]) {
+  var road = original
+
+  <Form
+    title="When could {album.open.sketch.name} cross this road?"
+    is_new={index is none}
+    on.save={drafts.save_main_road(index, @road, line)}
+  >
+    <label>
+      "Name"
+      <input value={edit @road.name} placeholder={drafts.usual_road_name} maxlength={longest_name}/>
+    </label>
+    <AllowedAt age={edit @road.allowed_at}/>
+  </Form>
+}
+
 view BarrierForm(index: Size?, original: Barrier) {
   var barrier = original
 
@@ -65,21 +83,19 @@ view BarrierForm(index: Size?, original: Barrier) {
         </Choice>
       }
     </fieldset>
-    <AgePicker
-      legend="Age when crossing was allowed"
-      age={@barrier.allowed_at}
-      oldest={last_age}
-      on.pick={@barrier.allowed_at = value}
-    >
-      <Choice
-        group="age"
-        is_chosen={@barrier.allowed_at is none}
-        on.pick={@barrier.allowed_at = none}
-      >
-        "Never"
-      </Choice>
-    </AgePicker>
+    <AllowedAt age={edit @barrier.allowed_at}/>
   </Form>
+}
+
+view AllowedAt(edit age: Age?) {
+  <AgePicker
+    legend="Age when crossing was allowed"
+    age={@age}
+    oldest={last_age}
+    on.pick={@age = value}
+  >
+    <Choice group="age" is_chosen={@age is none} on.pick={@age = none}>"Never"</Choice>
+  </AgePicker>
 }
 
 // A stray click outside mustn't throw away what was drawn and typed.

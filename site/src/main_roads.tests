@@ -1,8 +1,12 @@
 // Main roads and crossings, as the page shows them.
 import test_tabs { BrowserTab, css, role, wait }
 import ./family { Family }
-import ./helpers { at, by_the_railway, road, town, town_with_lights }
-import ./page_helpers { figure_at, gray_streets, open_alone, open_with, span_of, text_of }
+import ./helpers {
+  at, by_the_railway, mill_road, park_street, road, sheet_with, town, town_places, town_with_lights,
+}
+import ./page_helpers {
+  drag_along, figure_at, gray_streets, open_alone, open_with, span_of, text_of,
+}
 import ./sketch { Sketch }
 
 with test_tabs
@@ -76,4 +80,76 @@ test "Together has each world's own stripes, and counts a main road once" {
     expect heights_in(tab, ".world.child .stripe") == ["490", "502"]
     expect text_of(tab, ".verdict") == "At 9, Ben's world was 2.3 times the size of Ana's."
   }
+}
+
+fn add_named(tab: BrowserTab, name: Str, age: Str) {
+  tab.type("Name", name)
+  tab.click(role(:radio, age))
+  tab.click("Add")
+}
+
+fn expect_mill_road_closed(tab: BrowserTab) {
+  expect [6, 9, 10].map(age => figure_at(tab, age)) == ["416 m", "416 m", "640 m"]
+  expect tab.texts(css(".places li")) == [
+    "6 Shop 416 m",
+    "7 School No permitted route at 7. Mill Road can't be crossed until 10.",
+    "8 Park No permitted route at 8. Mill Road can't be crossed until 10.",
+  ]
+}
+
+test "a main road is drawn or traced, named and listed, and one Undo takes all of it" {
+  for (lines, stroke) in [
+    (sheet_with([park_street]), [(120, 496), (1080, 496)]),
+    (sheet_with([mill_road, park_street]), [(140, 496), (1060, 496)]),
+  ] {
+    tab = open_alone(Sketch { ..lines, places: town_places() })
+    before = tab.stored(:local, "family")
+    tab.click("Main road")
+    drag_along(tab, stroke)
+    add_named(tab, "Mill Road", "10")
+    expect_mill_road_closed(tab)
+    expect text_of(tab, ".barriers button") == "10 Mill Road Main road"
+    tab.click("Undo")
+    expect tab.stored(:local, "family") == before and tab.is_disabled("Undo")
+    tab.close()
+  }
+}
+
+test "Cancel leaves no street behind, and nor does a tap" {
+  tab = open_alone(sheet_with([]))
+  tab.click("Main road")
+  drag_along(tab, [(120, 496), (1080, 496)])
+  expect tab.count(css(".fresh-main_road")) == 1
+  tab.click("Cancel")
+  drag_along(tab, [(700, 700)])
+  expect tab.count(css("dialog")) == 0 and tab.is_visible("Hold down and drag to draw a line.")
+  expect tab.attribute(css(".streets"), "d") == "" and tab.is_disabled("Undo")
+}
+
+test "a later street and the eraser leave no way across" {
+  tab = open_alone(town())
+  tab.click("Street")
+  drag_along(tab, [(448, 400), (448, 600)])
+  tab.click("Eraser")
+  drag_along(tab, [(280, 496)])
+  expect_mill_road_closed(tab)
+  main_road = tab.attribute(css(".main-roads"), "d") else ""
+  expect main_road.contains("M440 496L448 496M448 496L456 496") and not main_road.contains("M280 ")
+}
+
+test "a tap with Move opens a main road, to change its age" {
+  tab = open_alone(town())
+  drag_along(tab, [(400, 500)])
+  expect tab.value("Name") == "Mill Road" and tab.is_checked(role(:radio, "10"))
+  tab.click(role(:radio, "Never"))
+  tab.click("Save")
+  expect figure_at(tab, 18) == "416 m" and text_of(tab, ".barriers button") == "✕ Mill Road Never"
+  expect tab.texts(css(".reason"))[0]
+    == "No permitted route at 7. Mill Road is never to be crossed."
+}
+
+test "Barrier's hint mentions Main road" {
+  tab = open_alone(town())
+  tab.click("Barrier")
+  expect text_of(tab, ".hint").contains("Main road")
 }

@@ -2,9 +2,9 @@
 import ./geometry { Point, segments_of }
 import ./sketch { Sketch }
 
-pub type Mark = doorstep | place(index: Size) | barrier(index: Size)
+pub type Mark = doorstep | place(index: Size) | main_road(index: Size) | barrier(index: Size)
 
-// The closest mark that's within `reach`. A barrier is long, so it gives way to the others.
+// The closest mark that's within `reach`. A road or barrier is long, so it gives way to the others.
 pub fn mark_near(sketch: Sketch, point: Point, reach: F64) -> Mark? {
   var pins: List<(Mark, F64)> = [(:doorstep, sketch.doorstep.distance_to(point))]
   for index, place in sketch.places { pins.push((:place(index), place.point.distance_to(point))) }
@@ -16,6 +16,10 @@ pub fn mark_near(sketch: Sketch, point: Point, reach: F64) -> Mark? {
     }
   }
 
+  for index, road in sketch.main_roads {
+    for piece in road.pieces { lines.push((:main_road(index), piece.distance_to(point))) }
+  }
+
   closest(pins, reach) else try closest(lines, reach)
 }
 
@@ -24,11 +28,11 @@ fn closest(marks: [(Mark, F64)], reach: F64) -> Mark? {
   if distance <= reach { mark } else { none }
 }
 
-// Moves the doorstep or a place. A barrier stays where it was drawn.
+// Moves the doorstep or a place. The others stay where they were drawn.
 pub fn move(edit sketch: Sketch, mark: Mark, to: Point) {
   match mark {
     :doorstep => sketch.doorstep = to
     :place(index) => sketch.places[index].point = to
-    :barrier(_) => {}
+    :main_road(_) | :barrier(_) => {}
   }
 }

@@ -5,7 +5,8 @@ import ./atlas { Atlas }
 import ./clock
 import ./details { Details }
 import ./drafts
-import ./sketch { Place }
+import ./marks { Mark }
+import ./sketch { Age, Place }
 import ./story
 import ./visits { Visit }
 
@@ -120,23 +121,35 @@ view PlaceRow(place: Place, visit: Visit, on.open) {
 view Barriers(atlas: Atlas) {
   <section>
     <h3>"Allowed to cross"</h3>
-    if atlas.sketch.barriers.is_empty() {
-      <p class="muted">"No barriers yet. Pick Barrier, and draw one."</p>
+    if atlas.sketch.main_roads.is_empty() and atlas.sketch.barriers.is_empty() {
+      <p class="muted">"No barriers yet. Pick Main road or Barrier, and draw one."</p>
     }
     <ul class="entries barriers">
+      for index, road in atlas.sketch.main_roads key index {
+        <BarrierRow name={road.name} kind="Main road" age={road.allowed_at} mark={:main_road(index)}/>
+      }
       for index, barrier in atlas.sketch.barriers key index {
-        <li>
-          <button class="plain" on.click={drafts.open(:barrier(index))}>
-            <span class="age">
-              if barrier.allowed_at is some(age) { "{age}" } else { "✕" }
-            </span>
-            <span class="what">{barrier.name}</span>
-            <small>
-              if barrier.allowed_at is none { "Never" } else { {barrier.kind.label} }
-            </small>
-          </button>
-        </li>
+        <BarrierRow
+          name={barrier.name}
+          kind={barrier.kind.label}
+          age={barrier.allowed_at}
+          mark={:barrier(index)}
+        />
       }
     </ul>
   </section>
+}
+
+view BarrierRow(name: Str, kind: Str, age: Age?, mark: Mark) {
+  <li>
+    <button class="plain" on.click={drafts.open(mark)}>
+      <span class="age">
+        if age is some(allowed) { "{allowed}" } else { "✕" }
+      </span>
+      <span class="what">{name}</span>
+      <small>
+        if age is none { "Never" } else { {kind} }
+      </small>
+    </button>
+  </li>
 }

@@ -13,12 +13,14 @@ pub const eraser_radius = 16.0
 
 // The shortest stroke that's a line, and not a dot.
 const shortest_line = 16.0
+const too_short = "Hold down and drag to draw a line."
 
 pub table Tool | label: Str | hint: Str {
-  move         | "Move"     | "Tap a place or barrier to change it. Drag a place or the doorstep to move it."
+  move         | "Move"     | "Tap a place, main road, barrier or crossing to change it. Drag a place or the doorstep to move it."
   street       | "Street"   | "Drag to draw a street. Streets join where they meet."
+  main_road    | "Main road" | "Draw or trace a road that they could walk along before they could cross it."
   place        | "Place"    | "Tap beside a street, where they first went alone."
-  barrier      | "Barrier"  | "Draw a busy road, a river or a railway right across the streets that it cut off."
+  barrier      | "Barrier"  | "Draw a river or a railway right across the streets that it cut off. For a road to walk along, use Main road."
   eraser       | "Eraser"   | "Drag over streets to rub them out."
 }
 
@@ -35,7 +37,7 @@ pub live is_down = not @line.is_empty()
 // The mark that's being dragged, and where it's got to.
 pub live carried: (Mark, Point)? = if @held is some(mark)
     and @line.size > 1
-    and mark is not :barrier(_) {
+    and mark is :doorstep | :place(_) {
   (mark, @line[@line.size - 1])
 } else {
   none
@@ -97,9 +99,9 @@ pub fn lift() {
 
 fn finish(drawn: [Point], end: Point) {
   match @tool {
-    :street | :barrier if stroke.length(drawn) < shortest_line =>
-      toasts.show("Hold down and drag to draw a line.")
+    :street | :main_road | :barrier if stroke.length(drawn) < shortest_line => toasts.show(too_short)
     :street => album.change(sketch => roads.draw_street(edit sketch, drawn))
+    :main_road => if not drafts.begin_main_road(drawn) { toasts.show(too_short) }
     :barrier => drafts.begin_barrier(stroke.evened(drawn, shortest_line))
     :place => drafts.begin_place(end)
     :eraser => rub_out(drawn + stroke.evened(drawn, eraser_radius / 2.0))

@@ -3,6 +3,7 @@
 
 path { fill: none; stroke-linecap: round; stroke-linejoin: round }
 .fresh-street { stroke: var(--pencil); stroke-width: 10 }
+.fresh-main_road { stroke: #8b8f96; stroke-width: 24 }
 .fresh-eraser { stroke: #f3c4c4; stroke-width: 32; opacity: 0.8 }
 .cursor { stroke: var(--ink); stroke-width: 3 }
 .fresh-barrier { stroke: #4b4640; stroke-width: 18 }
@@ -10,7 +11,7 @@ path { fill: none; stroke-linecap: round; stroke-linejoin: round }
 
 .holding-move { cursor: default }
 .holding-move :global(:is(.pin, .doorstep)) { cursor: grab }
-.holding-move :global(:is(.barrier, .sign)) { cursor: pointer }
+.holding-move :global(:is(.barrier, .sign, .main-roads, .median, .solid-line, .stripe)) { cursor: pointer }
 
 .scale {
   position: absolute;

@@ -159,6 +159,7 @@ view Unfinished() {
     <path class="fresh-{pen.tool.name}" d={outline.of_line(pen.line)}/>
   }
   match drafts.draft {
+    some(:main_road(none, _, line)) => <path class="fresh-main_road" d={outline.of_line(line)}/>
     some(:barrier(none, barrier)) => <path class="fresh-barrier" d={outline.of_line(barrier.line)}/>
     some(:place(none, place)) => <circle
       class="carried"

@@ -41,6 +41,7 @@ fn icon_of(tool: Tool) -> icons.Drawing {
   match tool {
     :move => icons.hand
     :street => icons.pencil
+    :main_road => icons.car_front
     :place => icons.map_pin
     :barrier => icons.construction
     :eraser => icons.eraser
