@@ -1,20 +1,25 @@
-// The place, main road or barrier whose form is open. The sketch doesn't change until the form is saved.
+// What the open form is about. The sketch doesn't change until the form is saved.
 import unicode
 import ./album
 import ./clock
+import ./crossings { Site }
 import ./geometry { Point }
 import ./marks { Mark }
 import ./roads
-import ./sketch { Barrier, MainRoad, Place, last_age }
+import ./sketch { Barrier, Crossing, MainRoad, Place, last_age }
 
 pub const longest_name = 30
 pub const usual_road_name = "Main road"
+pub const usual_crossing_name = "The crossing"
 
 // `index` is its position in the sketch, or none if it's new.
-// A new main road has no pieces until it's saved, but only the `line` that the pen took.
-pub type Draft = place(index: Size?, place: Place)
+// A new main road has no pieces until it's saved, but only the `line` that the pen took. A new
+// crossing may have several `sites` to choose from, and an old one has just its own.
+pub type Draft =
+  | place(index: Size?, place: Place)
   | main_road(index: Size?, road: MainRoad, line: List<Point>)
   | barrier(index: Size?, barrier: Barrier)
+  | crossing(index: Size?, crossing: Crossing, sites: List<Site>)
 
 pub var draft: Draft? = none
 
@@ -49,12 +54,24 @@ pub fn begin_barrier(line: List<Point>) {
   })
 }
 
+// Returns false if there's nothing to cross there.
+pub fn begin_crossing(tap: Point) -> Bool {
+  sites = crossings.sites_near(tap, album.open.sketch)
+  if sites.is_empty() { return false }
+  @draft = :crossing(none, Crossing { name: "", point: sites[0].point, age: clock.age }, sites)
+  true
+}
+
 pub fn open(mark: Mark) {
   clock.stop()
   @draft = match mark {
     :place(index) => :place(index, album.open.sketch.places[index])
     :main_road(index) => :main_road(index, album.open.sketch.main_roads[index], [])
     :barrier(index) => :barrier(index, album.open.sketch.barriers[index])
+    :crossing(owner, index) => {
+      crossing = crossings.over(album.open.sketch, owner)[index]
+      :crossing(index, crossing, [Site { owner, point: crossing.point }])
+    }
     :doorstep => none
   }
 }
@@ -83,11 +100,25 @@ pub fn save_barrier(index: Size?, barrier: Barrier) {
   close()
 }
 
+pub fn save_crossing(index: Size?, crossing: Crossing, site: Site) {
+  placed = Crossing {
+    ..crossing,
+    name: name_or(crossing.name, usual_crossing_name),
+    point: site.point,
+  }
+
+  album.change(sketch => put(edit crossings.over(edit sketch, site.owner), index, placed))
+  close()
+}
+
 pub fn remove() {
   match replace(edit @draft, none) {
     some(:place(some(index), _)) => album.change(sketch => _ = sketch.places.remove(index))
-    some(:main_road(some(index), _, _)) => album.change(sketch => _ = sketch.main_roads.remove(index))
+    some(:main_road(some(index), _, _)) =>
+      album.change(sketch => _ = sketch.main_roads.remove(index))
     some(:barrier(some(index), _)) => album.change(sketch => _ = sketch.barriers.remove(index))
+    some(:crossing(some(index), _, [site])) =>
+      album.change(sketch => _ = crossings.over(edit sketch, site.owner).remove(index))
     else => {}
   }
 }

@@ -1,18 +1,24 @@
-// The forms for a place, a main road and a barrier.
+// The forms for a place, a main road, a barrier and a crossing.
 import icons { Icon }
 import widgets/dialog { AlertDialog }
 import ./album
 import ./choices { AgePicker, Choice }
+import ./crossings { Site }
 import ./drafts { longest_name }
 import ./geometry { Point }
 import ./paper
-import ./sketch { Age, Barrier, BarrierKind, MainRoad, Place, PlaceKind, last_age }
+import ./sketch { Age, Barrier, BarrierKind, Crossing, MainRoad, Place, PlaceKind, last_age }
 
 pub view OpenForm() {
   match drafts.draft {
     some(:place(index, place)) => <PlaceForm index={index} original={place}/>
     some(:main_road(index, road, line)) => <MainRoadForm index={index} original={road} line={line}/>
     some(:barrier(index, barrier)) => <BarrierForm index={index} original={barrier}/>
+    some(:crossing(index, crossing, sites)) => <CrossingForm
+      index={index}
+      original={crossing}
+      sites={sites}
+    />
     none => {}
   }
 }
@@ -96,6 +102,48 @@ view AllowedAt(edit age: Age?) {
   >
     <Choice group="age" is_chosen={@age is none} on.pick={@age = none}>"Never"</Choice>
   </AgePicker>
+}
+
+view CrossingForm(index: Size?, original: Crossing, sites: [Site]) {
+  var crossing = original
+  var chosen = 0
+
+  // These are kept from when it opened, since a change in another tab can take an owner away.
+  var owners = sites.map(it => (it.owner.name_in(album.open.sketch), it.owner.age_in(album.open.sketch)))
+
+  (name, allowed_at) = @owners[@chosen]
+
+  <Form
+    title="Where could {album.open.sketch.name} cross {name}?"
+    is_new={index is none}
+    on.save={drafts.save_crossing(index, @crossing, sites[@chosen])}
+  >
+    <label>
+      "Name"
+      <input
+        value={edit @crossing.name}
+        placeholder={drafts.usual_crossing_name}
+        maxlength={longest_name}
+      />
+    </label>
+    if sites.size > 1 {
+      <fieldset class="choices">
+        <legend>"Which road or barrier"</legend>
+        for at, owner in @owners key at {
+          <Choice group="owner" is_chosen={at == @chosen} on.pick={@chosen = at}>{owner.0}</Choice>
+        }
+      </fieldset>
+    }
+    <AgePicker
+      legend="Age when crossing here was allowed"
+      age={@crossing.age}
+      oldest={last_age}
+      on.pick={@crossing.age = value}
+    />
+    if allowed_at is some(age) and age <= @crossing.age {
+      <p class="muted">"{name} may be crossed anywhere from {age}, so this changes nothing."</p>
+    }
+  </Form>
 }
 
 // A stray click outside mustn't throw away what was drawn and typed.

@@ -1,8 +1,10 @@
 // Main roads and crossings, as the page shows them.
+import json
 import test_tabs { BrowserTab, css, role, wait }
 import ./family { Family }
 import ./helpers {
-  at, by_the_railway, mill_road, park_street, road, sheet_with, town, town_places, town_with_lights,
+  at, by_the_railway, draw_main, mill_road, park_street, road, sheet_with, town, town_places,
+  town_with_lights,
 }
 import ./page_helpers {
   drag_along, figure_at, gray_streets, open_alone, open_with, span_of, text_of,
@@ -152,4 +154,131 @@ test "Barrier's hint mentions Main road" {
   tab = open_alone(town())
   tab.click("Barrier")
   expect text_of(tab, ".hint").contains("Main road")
+}
+
+test "the lights are added by a tap, and changed by a tap with Move" {
+  tab = open_alone(town())
+  tab.click("Crossing")
+  drag_along(tab, [(284, 510)])
+  expect text_of(tab, "dialog legend") == "Age when crossing here was allowed"
+  add_named(tab, "The lights", "7")
+  expect text_of(tab, ".places li") == "6 Shop 416 m | 7 School 1.1 km | 8 Park 960 m"
+  expect text_of(tab, ".barriers button") == "10 Mill Road Main road | 7 The lights Crossing"
+  expect [6, 7, 8, 10].map(age => figure_at(tab, age)) == ["416 m", "736 m", "960 m", "960 m"]
+  expect text_of(tab, ".featured strong") == "Turning 6 added 416 m"
+
+  tab.click("Move")
+  drag_along(tab, [(280, 496)])
+  tab.click(role(:radio, "9"))
+  expect text_of(tab, "dialog .muted") == ""
+  tab.click("Save")
+  expect tab.texts(css(".reason"))[0]
+    == "No permitted route at 7. Mill Road can't be crossed until 9, at The lights."
+  expect text_of(tab, ".featured strong") == "Turning 9 added 544 m"
+  tab.type("Age", "9")
+  expect text_of(tab, ".news")
+    == "Allowed across: Mill Road, at The lights. First time alone: School, Park."
+
+  tab.click(css(".barriers .under button"))
+  tab.click(role(:radio, "12"))
+  expect tab.is_visible("Mill Road may be crossed anywhere from 10, so this changes nothing.")
+  tab.click("Save")
+  expect_mill_road_closed(tab)
+  tab.type("Age", "12")
+  expect text_of(tab, ".news") == "Nothing new this birthday."
+}
+
+test "where two roads are in reach, a crossing asks which it's for" {
+  var sketch = Sketch { ..town(), places: town_places()[..2] }
+  draw_main(edit sketch, [at(760, 112), at(760, 752)], "High Street", 8)
+  tab = open_alone(sketch)
+  tab.click("Crossing")
+  drag_along(tab, [(760, 496)])
+  expect text_of(tab, ".choice:has([name=owner])") == "Mill Road | High Street"
+  tab.click(role(:radio, "High Street"))
+  add_named(tab, " ", "6")
+  expect text_of(tab, ".barriers .what") == "Mill Road | High Street | The crossing"
+  expect figure_at(tab, 6) == "416 m"
+  expect text_of(tab, ".reason") == "No permitted route at 7. Mill Road can't be crossed until 10."
+}
+
+test "a footbridge goes where a street meets a barrier, and goes when that's removed" {
+  var sketch = by_the_railway()
+  sketch.barriers[0].crossings.clear()
+  tab = open_alone(sketch)
+  tab.click("Crossing")
+  drag_along(tab, [(808, 250)])
+  expect tab.is_visible("A crossing goes on a main road, or where a street meets a barrier.")
+  expect tab.count(css("dialog")) == 0 and tab.is_disabled("Undo")
+
+  drag_along(tab, [(808, 400)])
+  add_named(tab, "The footbridge", "8")
+  expect tab.texts(css(".reason"))[0]
+    == "No permitted route at 6. Railway can't be crossed until 8, at The footbridge."
+  expect figure_at(tab, 8) == "400 m" and heights_in(tab, ".line") == ["400"]
+
+  tab.click(css(".barriers li:first-child button"))
+  tab.click("Remove")
+  expect tab.count(css(".barriers li")) == 0 and tab.count(css(".crossing")) == 0
+}
+
+test "Remove takes just the crossing that was opened" {
+  tab = open_alone(town_with_lights(7))
+  tab.click(css(".barriers .under button"))
+  tab.click("Remove")
+  expect_mill_road_closed(tab)
+  expect text_of(tab, ".barriers .what") == "Mill Road"
+}
+
+test "both are saved, and removing a road leaves a street, until one Undo brings both back" {
+  tab = open_alone(town())
+  tab.click("Crossing")
+  drag_along(tab, [(280, 496)])
+  add_named(tab, "The lights", "7")
+  tab.reload()
+  expect figure_at(tab, 7) == "736 m"
+
+  tab.click("More")
+  tab.click("Save a copy")
+  tab.add_file("ours.json", "application/json", tab.downloads()[0].body)
+  tab.store(:local, "family", json.encode(Family { parent: town(), child: town() }))
+  tab.click("More")
+  tab.click("Open a copy…")
+  tab.type("File", "ours.json")
+  expect figure_at(tab, 7) == "736 m"
+
+  tab.click(css(".barriers li:first-child button"))
+  tab.click("Remove")
+  expect text_of(tab, ".barriers li") == "" and text_of(tab, ".reason") == ""
+  expect [7, 8].map(age => figure_at(tab, age)) == ["416 m", "640 m"]
+  tab.click("Undo")
+  expect text_of(tab, ".barriers .what") == "Mill Road | The lights"
+    and figure_at(tab, 7) == "736 m"
+}
+
+test "a crossing's form closes if another tab takes its road away" {
+  tab = open_alone(town_with_lights(7))
+  tab.click(css(".barriers .under button"))
+  tab.store(:local, "family", json.encode(Family { parent: sheet_with([]), child: town() }))
+  expect tab.count(css("dialog")) == 0 and text_of(tab, ".barriers li") == ""
+}
+
+test "a main road and its crossing can be made and opened with the keys alone" {
+  tab = open_alone(sheet_with([]))
+  tab.click("Main road")
+  tab.focus(css(".sheet"))
+  for key in ["enter", "right", "right", "right", "right", "enter"] { tab.press(key) }
+  tab.type("Name", "Mill Road")
+  tab.press("enter")
+
+  for (tool, name) in [("Crossing", ""), ("Move", "The crossing")] {
+    tab.click(tool)
+    tab.focus(css(".sheet"))
+    for key in ["right", "right", "down", "up", "enter"] { tab.press(key) }
+    if tool == "Move" { tab.press("enter") }
+    expect tab.value("Name") == name
+    tab.press_in("Name", "enter")
+  }
+
+  expect text_of(tab, ".barriers .what") == "Mill Road | The crossing"
 }

@@ -1,13 +1,19 @@
 // The things on a sketch that can be picked up or opened.
+import ./crossings { Owner }
 import ./geometry { Point, segments_of }
 import ./sketch { Sketch }
 
-pub type Mark = doorstep | place(index: Size) | main_road(index: Size) | barrier(index: Size)
+pub type Mark = doorstep | place(index: Size) | main_road(index: Size) | barrier(index: Size) | crossing(owner: Owner, index: Size)
 
 // The closest mark that's within `reach`. A road or barrier is long, so it gives way to the others.
 pub fn mark_near(sketch: Sketch, point: Point, reach: F64) -> Mark? {
   var pins: List<(Mark, F64)> = [(:doorstep, sketch.doorstep.distance_to(point))]
   for index, place in sketch.places { pins.push((:place(index), place.point.distance_to(point))) }
+  for owner in crossings.owners_in(sketch) {
+    for index, crossing in crossings.over(sketch, owner) {
+      pins.push((:crossing(owner, index), crossing.point.distance_to(point)))
+    }
+  }
 
   var lines = List<(Mark, F64)>()
   for index, barrier in sketch.barriers {
@@ -33,6 +39,6 @@ pub fn move(edit sketch: Sketch, mark: Mark, to: Point) {
   match mark {
     :doorstep => sketch.doorstep = to
     :place(index) => sketch.places[index].point = to
-    :main_road(_) | :barrier(_) => {}
+    :main_road(_) | :barrier(_) | :crossing(_, _) => {}
   }
 }

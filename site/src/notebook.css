@@ -23,6 +23,7 @@
 .entries { list-style: none; margin: 0 -0.4rem; padding: 0 }
 .entries button { display: flex; gap: 0.6rem; align-items: center; width: 100%; padding: 0.2rem 0.4rem; border-radius: 8px; text-align: start }
 .entries button:hover { background: #33291d12 }
+.under { margin-inline-start: 1.1rem }
 .what { flex: 1; min-width: 0; overflow-wrap: anywhere }
 
 .age {

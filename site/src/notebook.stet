@@ -3,10 +3,11 @@ import icons { Icon }
 import ./album
 import ./atlas { Atlas }
 import ./clock
+import ./crossings { Owner }
 import ./details { Details }
 import ./drafts
 import ./marks { Mark }
-import ./sketch { Age, Place }
+import ./sketch { Age, Crossing, Place }
 import ./story
 import ./visits { Visit }
 
@@ -127,6 +128,7 @@ view Barriers(atlas: Atlas) {
     <ul class="entries barriers">
       for index, road in atlas.sketch.main_roads key index {
         <BarrierRow name={road.name} kind="Main road" age={road.allowed_at} mark={:main_road(index)}/>
+        <CrossingRows owner={:main_road(index)} crossings={road.crossings}/>
       }
       for index, barrier in atlas.sketch.barriers key index {
         <BarrierRow
@@ -135,13 +137,21 @@ view Barriers(atlas: Atlas) {
           age={barrier.allowed_at}
           mark={:barrier(index)}
         />
+        <CrossingRows owner={:barrier(index)} crossings={barrier.crossings}/>
       }
     </ul>
   </section>
 }
 
+// A crossing is listed below what it crosses.
+view CrossingRows(owner: Owner, crossings: [Crossing]) {
+  for index, crossing in crossings key index {
+    <BarrierRow name={crossing.name} kind="Crossing" age={crossing.age} mark={:crossing(owner, index)}/>
+  }
+}
+
 view BarrierRow(name: Str, kind: Str, age: Age?, mark: Mark) {
-  <li>
+  <li class.under={mark is :crossing(_, _)}>
     <button class="plain" on.click={drafts.open(mark)}>
       <span class="age">
         if age is some(allowed) { "{allowed}" } else { "✕" }

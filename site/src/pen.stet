@@ -21,6 +21,7 @@ pub table Tool | label: Str | hint: Str {
   main_road    | "Main road" | "Draw or trace a road that they could walk along before they could cross it."
   place        | "Place"    | "Tap beside a street, where they first went alone."
   barrier      | "Barrier"  | "Draw a river or a railway right across the streets that it cut off. For a road to walk along, use Main road."
+  crossing | "Crossing" | "Tap a main road, or where a street meets a barrier, to add lights or a bridge."
   eraser       | "Eraser"   | "Drag over streets to rub them out."
 }
 
@@ -75,11 +76,11 @@ pub fn drag(point: Point, is_straight: Bool) {
   @line.push(point)
 }
 
-// One key both puts the pen down and lifts it. A place needs only one press.
+// One key both puts the pen down and lifts it. A place or crossing needs only one press.
 pub fn toggle(point: Point, reach: F64) {
   if @is_down { return lift() }
   press(point, reach)
-  if @tool is :place { lift() }
+  if @tool is :place | :crossing { lift() }
 }
 
 pub fn cancel() { (@line, @held) = ([], none) }
@@ -104,6 +105,9 @@ fn finish(drawn: [Point], end: Point) {
     :main_road => if not drafts.begin_main_road(drawn) { toasts.show(too_short) }
     :barrier => drafts.begin_barrier(stroke.evened(drawn, shortest_line))
     :place => drafts.begin_place(end)
+    :crossing => if not drafts.begin_crossing(end) {
+      toasts.show("A crossing goes on a main road, or where a street meets a barrier.")
+    }
     :eraser => rub_out(drawn + stroke.evened(drawn, eraser_radius / 2.0))
     :move => {}
   }

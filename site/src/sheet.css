@@ -11,7 +11,7 @@ path { fill: none; stroke-linecap: round; stroke-linejoin: round }
 
 .holding-move { cursor: default }
 .holding-move :global(:is(.pin, .doorstep)) { cursor: grab }
-.holding-move :global(:is(.barrier, .sign, .main-roads, .median, .solid-line, .stripe)) { cursor: pointer }
+.holding-move :global(:is(.barrier, .sign, .crossing, .main-roads, .median, .solid-line, .stripe)) { cursor: pointer }
 
 .scale {
   position: absolute;

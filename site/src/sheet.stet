@@ -161,6 +161,12 @@ view Unfinished() {
   match drafts.draft {
     some(:main_road(none, _, line)) => <path class="fresh-main_road" d={outline.of_line(line)}/>
     some(:barrier(none, barrier)) => <path class="fresh-barrier" d={outline.of_line(barrier.line)}/>
+    some(:crossing(none, crossing, _)) => <circle
+      class="carried"
+      cx={crossing.point.x}
+      cy={crossing.point.y}
+      r="18"
+    />
     some(:place(none, place)) => <circle
       class="carried"
       cx={place.point.x}

@@ -101,8 +101,8 @@ fn saved_after(tool: Tool, gesture: fn(BrowserTab)) -> Text? {
 test "the keys do what the mouse does along the same line, with or without Shift" {
   set_time_limit(120s)
 
-  // A place is put down by one press, so it has no line.
-  for tool in Tool.all.filter(it => it is not :place) {
+  // A place or a crossing is put down by one press, so it has no line.
+  for tool in Tool.all.filter(it => it is not :place | :crossing) {
     for is_straight in [false, true] {
       by_mouse = saved_after(tool, tab => {
         if is_straight { tab.key_down("shift") }

@@ -117,7 +117,7 @@ pub spec fn Barrier.ends_within(self, segment: Segment, reach: Int) -> Bool {
     or (@line.last() is some(end) and passes_within(segment, end, reach))
 }
 
-fn is_under(segment: Segment, end: Point) -> Bool {
+pub fn is_under(segment: Segment, end: Point) -> Bool {
   claim if passes_within(segment, end, end_radius - 1) { result }
   claim if result { passes_within(segment, end, end_radius + 1) }
 

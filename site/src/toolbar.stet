@@ -44,6 +44,7 @@ fn icon_of(tool: Tool) -> icons.Drawing {
     :main_road => icons.car_front
     :place => icons.map_pin
     :barrier => icons.construction
+    :crossing => icons.footprints
     :eraser => icons.eraser
   }
 }

@@ -1,0 +1,48 @@
+import ./geometry { X, Y }
+import ./helpers { at, by_the_railway, crossing, flags_of, one_street, place, road, town }
+
+fn spots_near(x: X, y: Y, sketch: Sketch) -> List<(Text, Int, Int)> {
+  sites_near(at(x, y), sketch)
+    .map(it => (it.owner.name_in(sketch), Int(it.point.x), Int(it.point.y)))
+}
+
+test "a tap within 26 of a main road sits at its nearest corner" {
+  expect spots_near(287, 522, town()) == [("Mill Road", 280, 496)]
+  expect spots_near(289, 470, town()) == [("Mill Road", 296, 496)]
+  expect spots_near(280, 523, town()) == [] and spots_near(600, 420, town()) == []
+}
+
+test "a tap on a barrier has to be within 26 of where a street meets it" {
+  sketch = by_the_railway()
+  expect spots_near(808, 374, sketch) == [("Railway", 808, 400)]
+  expect spots_near(808, 373, sketch) == [] and spots_near(835, 400, sketch) == []
+  expect spots_near(800, 445, sketch).map(it => it.2) == [464]
+}
+
+test "all that's in reach is offered, from the nearest on" {
+  sketch = Sketch { ..town(), barriers: [road("River", at(300, 0), at(300, 800), none)] }
+  expect spots_near(290, 500, sketch) == [("Mill Road", 296, 496), ("River", 300, 496)]
+}
+
+test "a barrier meets a street that it only covers with its end, or that it runs along" {
+  for (from, to) in [(at(300, 0), at(300, 394)), (at(292, 400), at(600, 400))] {
+    sketch = Sketch { ..one_street(), barriers: [road("Fence", from, to, none)] }
+    expect spots_near(280, 400, sketch) == [("Fence", from.x, 400)]
+  }
+}
+
+type Along = Int where 280 <= it <= 320
+type Stop = Int where 392 <= it <= 420
+
+test "a crossing opens the street that was tapped, wherever the barrier stops" (
+  x: Along,
+  stop: Stop,
+  tap: Along,
+) {
+  var sketch = Sketch { ..one_street(), places: [place("Shop", at(580, 400), 6)] }
+  sketch.barriers = [road("Fence", at(x, 0), at(x, stop), none)]
+  expect flags_of(sketch).size == 1
+  site = sites_near(at(tap, 400), sketch).first() else return
+  over(edit sketch, site.owner).push(crossing("Gate", site.point, 6))
+  expect flags_of(sketch) == []
+}
