@@ -25,7 +25,7 @@ body { background: var(--desk); color: var(--ink) }
 .birthday { --tint: color-mix(in oklch, var(--early), var(--late) clamp(0%, (var(--age) - 4) * 10%, 100%)) }
 
 .desk {
-  --stage-width: max(37rem, (100dvh - 16rem) * 1.5);
+  --stage-width: max(37rem, (100dvh - 16.6rem) * 1.5);
   min-height: 100dvh;
   padding: 0.8rem max(1.5rem, (100vw - var(--stage-width) - 26rem) / 2) 1rem;
   background: var(--desk);

@@ -2,6 +2,7 @@ import json
 import test_tabs { css, open_tab, role, wait }
 import ./helpers { ana_and_ben }
 import ./page_helpers { has_style, open_with, span_of, text_of }
+import ./pen { Tool }
 import ./sketch { Age }
 
 with test_tabs
@@ -142,5 +143,25 @@ test "every screen fits a phone, even with the longest names" {
   for nth in 1..=3 {
     tab.click(css("[role=tab]:nth-child({nth})"))
     expect not tab.overflows_horizontally(css("html"))
+  }
+}
+
+test "on a phone, every tool is in view, and the zoom buttons are clear of the sheet" {
+  tab = open_with(ana_and_ben())
+  for (width, height) in [(320, 640), (390, 800), (844, 390)] {
+    tab.resize(width, height)
+    var edge = 0.0
+    for tool in Tool.all {
+      button = tab.bounding_box(role(:button, tool.label))
+      expect button.x >= edge and button.width >= 36.0
+      expect not tab.overflows_horizontally(role(:button, tool.label))
+      edge = button.x + button.width - 0.5
+    }
+
+    expect edge <= F64(width) and not tab.overflows_horizontally(css("html"))
+    sheet = tab.bounding_box(css(".sheet"))
+    for label in ["Zoom in", "Zoom out", "Show all"] {
+      expect tab.bounding_box(label).y >= sheet.y + sheet.height
+    }
   }
 }

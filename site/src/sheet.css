@@ -24,6 +24,11 @@ path { fill: none; stroke-linecap: round; stroke-linejoin: round }
   pointer-events: none;
 }
 
+/* On a small screen, the scale and the zoom buttons have a strip of their own below the sheet. */
+@media (max-width: 1000px) {
+  .frame { padding-bottom: 3.2rem; margin-bottom: -0.5rem }
+}
+
 .prompt {
   position: absolute;
   inset: 14% 15% auto;
