@@ -80,6 +80,7 @@ test "Together has each world's own stripes, and counts a main road once" {
     wait(2s)
     expect heights_in(tab, ".world.parent .stripe") == ["490"]
     expect heights_in(tab, ".world.child .stripe") == ["490", "502"]
+    expect tab.count(css(".world .median")) == 2
     expect text_of(tab, ".verdict") == "At 9, Ben's world was 2.3 times the size of Ana's."
   }
 }

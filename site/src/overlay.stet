@@ -80,9 +80,7 @@ view World(atlas: Atlas, placement: Placement, paper_shown: F64, settled: F64) {
       seeped={clock.seeped}
       brush={@brush}
     />
-    if paper_shown > 0.0 {
-      <g opacity={paper_shown}><paper.Medians atlas={atlas} age={clock.age}/></g>
-    }
+    <paper.Medians atlas={atlas} age={clock.age} paper_shown={paper_shown} brush={@brush}/>
     <color.Territory
       atlas={atlas}
       coat={:stripe}

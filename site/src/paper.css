@@ -9,7 +9,7 @@ path { fill: none; stroke-linecap: round; stroke-linejoin: round }
 /* A main road has room for a stripe of color on each side. See `setback`, in stripes.stet. */
 .main-edges { stroke: #4b4640; stroke-width: 27 }
 .main-roads { stroke: #eceef0; stroke-width: 23 }
-.median, .median-bends { stroke: #eceef0; stroke-width: 11 }
+.median, .median-bends { stroke: color-mix(in srgb, #eceef0 calc(var(--paper-shown) * 100%), white) }
 .median, .lane-marks { stroke-linecap: butt }
 .lane-marks, .solid-line { stroke: #4b4640; stroke-width: 2 }
 .lane-marks { stroke-dasharray: 7 99 }

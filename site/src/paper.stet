@@ -28,16 +28,19 @@ pub view Streets(atlas: Atlas) {
 
 // The middle of each main road that can't be crossed yet. It hides the round tip of a side street's
 // color, which would show on the far side, and it stops square, to leave the street that it ends on.
-pub view Medians(atlas: Atlas, age: Int) {
+// In Together it turns white as the paper fades, and goes on hiding that tip, whatever the `brush`.
+pub view Medians(atlas: Atlas, age: Int, paper_shown: F64 = 1.0, brush: F64 = 1.0) {
   live closed = Set
     .of(atlas.sketch.main_roads.filter(it => not it.allows(age)).flat_map(it => it.pieces.keys()))
     .difference(Set.of(atlas.stray_streets))
   live bends = ways.neighbors_in(@closed).filter((_, next) => next.size > 1).keys()
 
   if not @closed.is_empty() {
-    <path class="median" d={outline.of_segments(@closed.keys())}/>
-    <path class="median-bends" d={outline.of_segments(@bends.map(it => Segment.dot(it)))}/>
-    <path class="solid-line" d={outline.of_segments(@closed.keys())}/>
+    <g style.--paper-shown={paper_shown} stroke-width={11.0 * max(brush, 1.0)}>
+      <path class="median" d={outline.of_segments(@closed.keys())}/>
+      <path class="median-bends" d={outline.of_segments(@bends.map(it => Segment.dot(it)))}/>
+      <path class="solid-line" d={outline.of_segments(@closed.keys())} opacity={paper_shown}/>
+    </g>
   }
 }
 
