@@ -29,7 +29,7 @@ pub type Atlas {
       and paint.is_wash_held(dab, @sketch)
       and paint.is_line_held(dab, @sketch)
   }
-  claim @coats == @dabs + stripes.stripes_of(@sketch, @territory.network)
+  claim @coats == @dabs + stripes.stripes_of(@sketch, @territory)
   // Each flag is for the place that's in the same position.
   claim @visits.size == @sketch.places.size
   claim every index, place in @sketch.places {
@@ -101,9 +101,11 @@ pub fn Atlas.of(sketch: Sketch) -> Atlas {
   strays = territory.network.links.filter(link => link.is_piece() and everywhere[link.from] is none)
   Atlas {
     sketch,
-    coats: dabs + stripes.stripes_of(sketch, territory.network),
+    coats: dabs + stripes.stripes_of(sketch, territory),
     dabs,
-    visits: sketch.places.map(place => visits.visit_to(place, sketch, territory.network)),
+    visits: sketch.places.map(
+      place => visits.visit_to(place, sketch, territory.network, known: territory.surveys)
+    ),
     stray_streets: strays.map(link => link.segment),
     territory,
   }

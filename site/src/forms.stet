@@ -109,7 +109,8 @@ view CrossingForm(index: Size?, original: Crossing, sites: [Site]) {
   var chosen = 0
 
   // These are kept from when it opened, since a change in another tab can take an owner away.
-  var owners = sites.map(it => (it.owner.name_in(album.open.sketch), it.owner.age_in(album.open.sketch)))
+  var owners =
+    sites.map(it => (it.owner.name_in(album.open.sketch), it.owner.age_in(album.open.sketch)))
 
   (name, allowed_at) = @owners[@chosen]
 

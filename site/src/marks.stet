@@ -3,7 +3,12 @@ import ./crossings { Owner }
 import ./geometry { Point, segments_of }
 import ./sketch { Sketch }
 
-pub type Mark = doorstep | place(index: Size) | main_road(index: Size) | barrier(index: Size) | crossing(owner: Owner, index: Size)
+pub type Mark =
+  | doorstep
+  | place(index: Size)
+  | main_road(index: Size)
+  | barrier(index: Size)
+  | crossing(owner: Owner, index: Size)
 
 // The closest mark that's within `reach`. A road or barrier is long, so it gives way to the others.
 pub fn mark_near(sketch: Sketch, point: Point, reach: F64) -> Mark? {

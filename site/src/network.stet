@@ -99,9 +99,7 @@ pub fn Network.of(sketch: Sketch) -> Network {
   // A path is never a way from one street to another, since no other link ends at its door.
   claim every path in result.links {
     every link in result.links {
-      if path.is_path() and link.segment.ends_at(path.segment.to) {
-        link.segment == path.segment
-      }
+      if path.is_path() and link.segment.ends_at(path.segment.to) { link.segment == path.segment }
     }
   }
 

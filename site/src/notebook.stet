@@ -127,7 +127,12 @@ view Barriers(atlas: Atlas) {
     }
     <ul class="entries barriers">
       for index, road in atlas.sketch.main_roads key index {
-        <BarrierRow name={road.name} kind="Main road" age={road.allowed_at} mark={:main_road(index)}/>
+        <BarrierRow
+          name={road.name}
+          kind="Main road"
+          age={road.allowed_at}
+          mark={:main_road(index)}
+        />
         <CrossingRows owner={:main_road(index)} crossings={road.crossings}/>
       }
       for index, barrier in atlas.sketch.barriers key index {
@@ -146,7 +151,12 @@ view Barriers(atlas: Atlas) {
 // A crossing is listed below what it crosses.
 view CrossingRows(owner: Owner, crossings: [Crossing]) {
   for index, crossing in crossings key index {
-    <BarrierRow name={crossing.name} kind="Crossing" age={crossing.age} mark={:crossing(owner, index)}/>
+    <BarrierRow
+      name={crossing.name}
+      kind="Crossing"
+      age={crossing.age}
+      mark={:crossing(owner, index)}
+    />
   }
 }
 

@@ -1,4 +1,5 @@
-// The parts of a map that are drawn in pencil: streets, barriers, crossings, places and the doorstep.
+// The parts of a map that are drawn in pencil: streets, barriers, crossings, places and the
+// doorstep.
 import icons { Icon }
 import ./atlas { Atlas }
 import ./geometry { Point, Segment, sheet_height, sheet_width }
@@ -8,7 +9,8 @@ import ./sketch { Age, Barrier, Crossing, Place, PlaceKind }
 import ./visits { Visit }
 import ./ways
 
-// A closed barrier's line stops this far from an open crossing. Its round ends come up to 12 closer.
+// A closed barrier's line stops this far from an open crossing. Its round ends come up to 12
+// closer.
 const gap_radius = 22.0
 
 pub view Streets(atlas: Atlas) {
@@ -27,12 +29,13 @@ pub view Streets(atlas: Atlas) {
 }
 
 // The middle of each main road that can't be crossed yet. It hides the round tip of a side street's
-// color, which would show on the far side, and it stops square, to leave the street that it ends on.
-// In Together it turns white as the paper fades, and goes on hiding that tip, whatever the `brush`.
+// color, which would show on the far side, and it stops square, to leave the street that it ends
+// on. In Together it turns white as the paper fades, and goes on hiding that tip, whatever the
+// `brush`.
 pub view Medians(atlas: Atlas, age: Int, paper_shown: F64 = 1.0, brush: F64 = 1.0) {
-  live closed = Set
-    .of(atlas.sketch.main_roads.filter(it => not it.allows(age)).flat_map(it => it.pieces.keys()))
-    .difference(Set.of(atlas.stray_streets))
+  live closed = Set.of(
+    atlas.sketch.main_roads.filter(it => not it.allows(age)).flat_map(it => it.pieces.keys())
+  ).difference(Set.of(atlas.stray_streets))
   live bends = ways.neighbors_in(@closed).filter((_, next) => next.size > 1).keys()
 
   if not @closed.is_empty() {

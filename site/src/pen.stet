@@ -15,14 +15,14 @@ pub const eraser_radius = 16.0
 const shortest_line = 16.0
 const too_short = "Hold down and drag to draw a line."
 
-pub table Tool | label: Str | hint: Str {
-  move         | "Move"     | "Tap a place, main road, barrier or crossing to change it. Drag a place or the doorstep to move it."
-  street       | "Street"   | "Drag to draw a street. Streets join where they meet."
+pub table Tool | label: Str  | hint: Str {
+  move         | "Move"      | "Tap a place, main road, barrier or crossing to change it. Drag a place or the doorstep to move it."
+  street       | "Street"    | "Drag to draw a street. Streets join where they meet."
   main_road    | "Main road" | "Draw or trace a road that they could walk along before they could cross it."
-  place        | "Place"    | "Tap beside a street, where they first went alone."
-  barrier      | "Barrier"  | "Draw a river or a railway right across the streets that it cut off. For a road to walk along, use Main road."
-  crossing | "Crossing" | "Tap a main road, or where a street meets a barrier, to add lights or a bridge."
-  eraser       | "Eraser"   | "Drag over streets to rub them out."
+  place        | "Place"     | "Tap beside a street, where they first went alone."
+  barrier      | "Barrier"   | "Draw a river or a railway right across the streets that it cut off. For a road to walk along, use Main road."
+  crossing     | "Crossing"  | "Tap a main road, or where a street meets a barrier, to add lights or a bridge."
+  eraser       | "Eraser"    | "Drag over streets to rub them out."
 }
 
 pub var tool = Tool.move
@@ -100,7 +100,8 @@ pub fn lift() {
 
 fn finish(drawn: [Point], end: Point) {
   match @tool {
-    :street | :main_road | :barrier if stroke.length(drawn) < shortest_line => toasts.show(too_short)
+    :street | :main_road | :barrier if stroke.length(drawn) < shortest_line =>
+      toasts.show(too_short)
     :street => album.change(sketch => roads.draw_street(edit sketch, drawn))
     :main_road => if not drafts.begin_main_road(drawn) { toasts.show(too_short) }
     :barrier => drafts.begin_barrier(stroke.evened(drawn, shortest_line))

@@ -108,10 +108,15 @@ fn try_step(edit survey: Survey, network: Network, age: Int, step: Step) -> Bool
   claim result or survey == old survey
   claim result or is_no_shortcut(survey, step.from, step.to, network.links[step.link].length)
 
-  (link, next) = (network.links[step.link], survey[step.to] else return false)
+  next = survey[step.to] else return false
+  link = network.links[step.link]
   distance = next.distance + link.length
   toll = next.toll + if link.course is :across(_) { link.opens_at } else { 0 }
-  if survey[step.from] is some(post) and (post.distance, post.toll) <= (distance, toll) { return false }
+  if survey[step.from] is some(post)
+      and (post.distance < distance or (post.distance == distance and post.toll <= toll)) {
+    return false
+  }
+
   survey[step.from] = Signpost { distance, step, toll }
   true
 }

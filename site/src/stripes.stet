@@ -4,10 +4,11 @@ import ./geometry { Point, Segment, Stretch }
 import ./network { Link, Network }
 import ./paint { Dab, open_age_of }
 import ./roaming { Leg }
-import ./routes { Step }
+import ./routes { Step, Survey }
 import ./sides { arms_at }
 import ./sketch { Age, Sketch, first_age }
 import ./streets
+import ./territory { Territory }
 
 // The middle of a stripe is this far from the road's, which is over half a line's width.
 const setback = 6.0
@@ -19,19 +20,20 @@ const most_pulled_back = 16.0
 // centimeters. The leg begins `distance` from home.
 pub data Advance { age: Age, leg: Leg, start: Int, distance: Int }
 
-pub fn stripes_of(sketch: Sketch, network: Network) -> List<Dab> {
-  advances_in(sketch, network).map(it => stripe_for(it, network.links[it.leg.step.link], sketch))
+pub fn stripes_of(sketch: Sketch, territory: Territory) -> List<Dab> {
+  if sketch.main_roads.is_empty() { return [] }
+  advances_in(sketch, territory.network, territory.surveys)
+    .map(it => stripe_for(it, territory.network.links[it.leg.step.link], sketch))
 }
 
-fn advances_in(sketch: Sketch, network: Network) -> List<Advance> {
+fn advances_in(sketch: Sketch, network: Network, surveys: [Survey]) -> List<Advance> {
+  proved require surveys == roaming.surveys_of(network, sketch.age_now)
+
   // A side only has a stripe from a birthday on which they roam along it.
   claim every it in result {
-    roaming.legs_at(sketch, network, it.age, roaming.surveys_of(network, sketch.age_now))
-      .has(it.leg)
+    roaming.legs_at(sketch, network, it.age, surveys).has(it.leg)
   }
 
-  if sketch.main_roads.is_empty() { return [] }
-  surveys = roaming.surveys_of(network, sketch.age_now)
   shown_until = network.links.map(link => end_age_of(link, sketch))
   var advances = List<Advance>(), farthest = Map<Step, Int>()
   for age in first_age..=sketch.age_now {

@@ -13,13 +13,16 @@ fn Span.size(self) -> Int { @end - @start }
 // When a span of a link was first colored. `step` goes along the link toward home, and the span's
 // end that's on that side is `distance` centimeters from there. `piece` is the link that it's
 // counted as, which is the same for both sides of a main road.
-pub data Coloring { age: Age, step: Step, piece: Size, span: Span, distance: Int } where span.start < span.end
+pub data Coloring { age: Age, step: Step, piece: Size, span: Span, distance: Int }
+  where span.start < span.end
 
 // Color comes into a piece from its ends, so what's still `bare` of each is a single span.
 pub type Territory {
   pub readonly network: Network,
   pub readonly colors: List<Coloring>,
   bare: List<Span>,
+  // The survey of each birthday, which is kept to save making it again.
+  pub readonly surveys: List<Survey> = [],
 }
   claim every color in @colors {
     @network.links.get(color.step.link) is some(link)
@@ -45,7 +48,9 @@ pub type Territory {
   claim @colors.sum(color => color.span.size()) + @bare.sum(span => span.size())
     == @network.links.sum(link => counted_length(link))
 
-fn counted_length(link: Link) -> Int { if link.is_piece() { link.length } else { 0 } }
+fn counted_length(link: Link) -> Int {
+  if link.is_piece() { link.length } else { 0 }
+}
 
 spec fn are_apart(a: Span, b: Span) -> Bool { a.end <= b.start or b.end <= a.start }
 
@@ -60,6 +65,7 @@ spec fn is_colored(colors: [Coloring], piece: Int, at: Int, age: Int) -> Bool {
 
 pub fn Territory.of(sketch: Sketch) -> Territory {
   claim result.network == Network.of(sketch)
+  claim result.surveys == roaming.surveys_of(result.network, sketch.age_now)
 
   // No part of a piece that touches a barrier is colored before the age that was entered for it,
   // or for a crossing of its own that the piece passes.
@@ -105,7 +111,7 @@ pub fn Territory.of(sketch: Sketch) -> Territory {
     territory.color_in(legs, age, surveys[age - first_age])
   }
 
-  territory
+  Territory { ..territory, surveys }
 }
 
 spec fn roamed(sketch: Sketch, network: Network, age: Int) -> [Leg] {
@@ -163,7 +169,14 @@ fn Territory.color_leg(edit self, leg: Leg, age: Age, distance: Int) {
   if step.to == link.from {
     tip = min(leg.length, end)
     if tip <= start { return }
-    @colors.push(Coloring { age, step, piece, span: Span { start, end: tip }, distance: distance + start })
+    @colors.push(Coloring {
+      age,
+      step,
+      piece,
+      span: Span { start, end: tip },
+      distance: distance + start,
+    })
+
     @bare[piece] = Span { start: tip, end }
   } else {
     tip = max(link.length - leg.length, start)

@@ -2,18 +2,18 @@
 import ./bans { Ban, never_opens, opening_age }
 import ./network { Link, Network, home }
 import ./routes { Step, Survey, is_survey, is_walk, survey_of, walked, way_home }
-import ./sketch { Age, Place, Sketch }
+import ./sketch { Age, Place, Sketch, first_age }
 
 pub type Visit = reached(centimeters: Int) | barred(by: Ban) | no_street
 
-// A place is flagged unless this is `reached`.
-pub fn visit_to(place: Place, sketch: Sketch, network: Network) -> Visit {
-  proved require has_bans_of(network, sketch)
+// A place is flagged unless this is `reached`. `known` has any surveys that are already made.
+pub fn visit_to(place: Place, sketch: Sketch, network: Network, known: [Survey] = []) -> Visit {
+  proved require has_bans_of(network, sketch) and are_surveys(known, network)
   claim (result is :reached(_)) == has_route(place, network, place.age)
   claim is_visit_to(place, result, sketch, network)
 
   corner = network.corner_of(place.point) else return :no_street
-  survey = survey_of(network, place.age)
+  survey = survey_at(place.age, network, known)
 
   // No route is missed, and none is shorter than the signposts' own.
   proof signposts_show_routes(network, place.age, survey, corner)
@@ -24,11 +24,25 @@ pub fn visit_to(place: Place, sketch: Sketch, network: Network) -> Visit {
   everywhere = survey_of(network, never_opens)
   proof signposts_show_routes(network, never_opens, everywhere, corner)
   if everywhere[corner] is none { return :no_street }
-  :barred(last_ban_to(corner, place.age, sketch, network))
+  :barred(last_ban_to(corner, place.age, sketch, network, known))
+}
+
+// They're the surveys of one birthday after another, from the first.
+pub spec fn are_surveys(surveys: [Survey], network: Network) -> Bool {
+  every year, survey in surveys { is_survey(network, first_age + year, survey) }
+}
+
+fn survey_at(age: Int, network: Network, known: [Survey]) -> Survey {
+  proved require are_surveys(known, network)
+  claim is_survey(network, age, result)
+
+  known.get(age - first_age) else survey_of(network, age)
 }
 
 pub spec fn has_bans_of(network: Network, sketch: Sketch) -> Bool {
-  every link in network.links { link.opens_at == opening_age(link.segment, sketch, course: link.course) }
+  every link in network.links {
+    link.opens_at == opening_age(link.segment, sketch, course: link.course)
+  }
 }
 
 // A place is flagged just when it has no route at its age, and the reason that's given is true. A
@@ -80,9 +94,9 @@ pub proof fn signposts_show_routes(network: Network, age: Int, survey: Survey, c
 }
 
 // The ban whose end first gives the corner a way home, after `age`.
-fn last_ban_to(corner: Size, age: Age, sketch: Sketch, network: Network) -> Ban {
+fn last_ban_to(corner: Size, age: Age, sketch: Sketch, network: Network, known: [Survey]) -> Ban {
   proved require corner < network.corners.size and has_bans_of(network, sketch)
-  proved require not leads_home(network, age, corner)
+  proved require not leads_home(network, age, corner) and are_surveys(known, network)
   spec opens_at = result.opens_at()
   claim bans.all_of(sketch).has(result) and opens_at > age and leads_home(network, opens_at, corner)
   claim every earlier in age..opens_at { not leads_home(network, earlier, corner) }
@@ -97,7 +111,7 @@ fn last_ban_to(corner: Size, age: Age, sketch: Sketch, network: Network) -> Ban 
       continue
     }
 
-    survey = survey_of(network, later)
+    survey = survey_at(later, network, known)
     proof signposts_show_routes(network, later, survey, corner)
     steps = way_home(network, later, survey, corner) else continue
     met = steps.flat_map(step => bans_ending_on(network.links[step.link], later, sketch))

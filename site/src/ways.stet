@@ -65,7 +65,9 @@ pub fn along(points: [Point], pieces: Set<Segment>) -> List<Segment> {
     }
 
     if at == last {
-      moves.push((cost_of_tip(corner, points[last], points[last - 1]), Stage { corner, at: at + 1 }))
+      moves.push(
+        (cost_of_tip(corner, points[last], points[last - 1]), Stage { corner, at: at + 1 })
+      )
     } else if corner.distance_to(points[at + 1]) <= search_reach {
       moves.push((cost_of_straying(corner, points[at + 1]), Stage { corner, at: at + 1 }))
     }
@@ -148,7 +150,12 @@ pub fn parts_of(piece: Segment, streets: Streets) -> List<Segment> {
 
 // The pieces by which a way runs on from the end of its `last` step. It goes to its street's dead
 // end, if that's in reach of the pen, or else to the first junction or stop that is.
-pub fn run_on(last: Segment, pen: [Point], neighbors: Neighbors, stops: Set<Point>) -> List<Segment> {
+pub fn run_on(
+  last: Segment,
+  pen: [Point],
+  neighbors: Neighbors,
+  stops: Set<Point>,
+) -> List<Segment> {
   var step = last, ahead = List<Segment>(), to_meeting: Int? = none
   loop {
     onward = neighbors[step.to].filter(next => next != step.from)
@@ -156,7 +163,10 @@ pub fn run_on(last: Segment, pen: [Point], neighbors: Neighbors, stops: Set<Poin
     is_stop = stops.has(step.to) and not ahead.is_empty()
     if to_meeting is none and (onward.size > 1 or is_stop) { to_meeting = ahead.size }
     next = straight_on(step, onward) else break
-    if is_stop or ahead.has(forward(step.to, next)) or not is_within(next, pen, link_reach) { break }
+    if is_stop or ahead.has(forward(step.to, next)) or not is_within(next, pen, link_reach) {
+      break
+    }
+
     ahead.push(forward(step.to, next))
     step = Segment { from: step.to, to: next }
   }
