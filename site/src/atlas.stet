@@ -29,6 +29,7 @@ pub type Atlas {
       and paint.is_wash_held(dab, @sketch)
       and paint.is_line_held(dab, @sketch)
   }
+  claim stripes.are_surveys_for(@sketch, @territory.network, @territory.surveys)
   claim @coats == @dabs + stripes.stripes_of(@sketch, @territory)
   // Each flag is for the place that's in the same position.
   claim @visits.size == @sketch.places.size
@@ -38,12 +39,13 @@ pub type Atlas {
 
 spec fn is_permitted_at(segment: Segment, age: Int, sketch: Sketch) -> Bool {
   every barrier in sketch.barriers {
-    if goes_under(segment, barrier) {
-      (barrier.allowed_at is some(allowed) and allowed <= age)
-        or any crossing in barrier.crossings {
-          crossing.age <= age and passes_within(segment, crossing.point, 15)
-        }
-    }
+    if goes_under(segment, barrier) { is_open_to(segment, barrier, age) }
+  }
+}
+
+spec fn is_open_to(segment: Segment, barrier: Barrier, age: Int) -> Bool {
+  (barrier.allowed_at is some(allowed) and allowed <= age) or any crossing in barrier.crossings {
+    crossing.age <= age and passes_within(segment, crossing.point, 15)
   }
 }
 
@@ -59,6 +61,20 @@ spec fn goes_under(segment: Segment, barrier: Barrier) -> Bool {
 proof fn going_under_is_touching(segment: Segment, barrier: Barrier) {
   claim if goes_under(segment, barrier) or goes_under(segment.reversed(), barrier) {
     barrier.touches(segment)
+  }
+
+  claim every age: Int {
+    if bans.lets_over(barrier, segment, age) {
+      is_open_to(segment, barrier, age) and is_open_to(segment.reversed(), barrier, age)
+    }
+  }
+
+  prove every crossing in barrier.crossings {
+    if passes_within(segment, crossing.point, 15) {
+      passes_within(segment.reversed(), crossing.point, 15)
+    }
+  } by {
+    geometry.passes_either_way(segment.reversed(), crossing.point, 15)
   }
 
   // Each end is as near to it one way round as the other.
@@ -90,7 +106,12 @@ pub fn Atlas.of(sketch: Sketch) -> Atlas {
   prove every link in territory.network.links {
     every barrier in sketch.barriers {
       if goes_under(link.segment, barrier) or goes_under(link.segment.reversed(), barrier) {
-        barrier.touches(link.segment)
+        barrier.touches(link.segment) and every age: Int {
+          if bans.lets_over(barrier, link.segment, age) {
+            is_open_to(link.segment, barrier, age)
+              and is_open_to(link.segment.reversed(), barrier, age)
+          }
+        }
       }
     }
   } by {
@@ -122,6 +143,14 @@ pub fn Atlas.layer(self, coat: Coat, birthday: Age, age: Age, share: F64) -> Lis
     }
   }
 
+  claim if coat is :stripe {
+    every part in result {
+      any dab in stripes.stripes_of(@sketch, @territory) {
+        paint.is_start_of(part, dab.stretch) and dab.age == birthday and birthday <= age
+      }
+    }
+  }
+
   // Once the color has seeped out, they're whole, and the line leaves out only the main roads that
   // still have stripes.
   claim if share >= 1.0 and coat is not :stripe {
@@ -134,6 +163,16 @@ pub fn Atlas.layer(self, coat: Coat, birthday: Age, age: Age, share: F64) -> Lis
       if color.age == birthday and not paint.is_parted(piece, @sketch, age) {
         any it in result { paint.is_stretch_of(it, color, @territory) }
       }
+    }
+  }
+
+  prove every dab in @coats {
+    if not dab.is_stripe { @dabs.has(dab) }
+  }
+
+  prove every dab in @dabs {
+    if coat is not :stripe and paint.is_in_layer(dab, coat, birthday, age) {
+      @may_show(dab.stretch, coat, birthday, age)
     }
   }
 

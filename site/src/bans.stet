@@ -17,11 +17,33 @@ pub fn Ban.opens_at(self) -> Int { @allowed_at else never_opens }
 
 // A ban for each barrier and main road, and for each crossing that's earlier than its own.
 pub fn all_of(sketch: Sketch) -> List<Ban> {
+  claim every ban: Ban { result.has(ban) == is_in(ban, sketch) }
+
   sketch.barriers.flat_map(it => with_crossings(it.name, it.allowed_at, it.crossings))
     + sketch.main_roads.flat_map(it => with_crossings(it.name, it.allowed_at, it.crossings))
 }
 
+pub spec fn is_in(ban: Ban, sketch: Sketch) -> Bool {
+  (any it in sketch.barriers { is_one_of(ban, it.name, it.allowed_at, it.crossings) })
+    or any it in sketch.main_roads { is_one_of(ban, it.name, it.allowed_at, it.crossings) }
+}
+
+spec fn is_one_of(ban: Ban, name: Str, allowed_at: Age?, crossings: [Crossing]) -> Bool {
+  ban.name == name
+    and if ban.crossing is some(where_at) {
+      any it in crossings {
+        it.name == where_at and ban.allowed_at == it.age and it.age < (allowed_at else never_opens)
+      }
+    } else {
+      ban.allowed_at == allowed_at
+    }
+}
+
 fn with_crossings(name: Str, allowed_at: Age?, crossings: [Crossing]) -> List<Ban> {
+  claim every ban: Ban {
+    result.has(ban) == is_one_of(ban, name, allowed_at, crossings)
+  }
+
   [Ban { name, allowed_at }]
     + crossings
       .filter(it => it.age < (allowed_at else never_opens))
@@ -30,6 +52,13 @@ fn with_crossings(name: Str, allowed_at: Age?, crossings: [Crossing]) -> List<Ba
 
 // A ban for each barrier that a link touches, and each main road that it crosses.
 pub fn on(segment: Segment, course: Course, sketch: Sketch) -> List<Ban> {
+  // All of them have ended just when the link may be used.
+  claim every age in 0..=last_age {
+    (every ban in result { ban.opens_at() <= age }) == is_allowed(segment, course, sketch, age)
+  }
+
+  claim every ban in result { is_in(ban, sketch) }
+
   var bans = List<Ban>()
   for barrier in sketch.barriers {
     if barrier.touches(segment) {
@@ -64,6 +93,10 @@ fn is_at(segment: Segment, crossing: Crossing) -> Bool {
 }
 
 fn earliest(name: Str, allowed_at: Age?, crossings: [Crossing]) -> Ban {
+  claim is_one_of(result, name, allowed_at, crossings)
+  claim result.opens_at() <= (allowed_at else never_opens)
+  claim every crossing in crossings { result.opens_at() <= crossing.age }
+
   var ban = Ban { name, allowed_at }
   for crossing in crossings {
     if crossing.age < ban.opens_at() {
@@ -77,6 +110,7 @@ fn earliest(name: Str, allowed_at: Age?, crossings: [Crossing]) -> Ban {
 // The age from which everything in the segment's way may be crossed there.
 pub fn opening_age(segment: Segment, sketch: Sketch, course: Course = :middle) -> Int {
   claim 0 <= result <= never_opens
+  claim result == 0 or any ban: Ban { is_in(ban, sketch) and ban.opens_at() == result }
   claim every age in 0..=last_age { (result <= age) == is_allowed(segment, course, sketch, age) }
 
   on(segment, course, sketch).map(ban => ban.opens_at()).max() else 0
@@ -89,7 +123,8 @@ pub spec fn is_allowed(segment: Segment, course: Course, sketch: Sketch, age: In
 
   is_clear_of_barriers and every road in sketch.main_roads {
     if course is :across(toward) {
-      if sides.leaves(road, segment.from, toward) { lets_across(road, segment.from, age) }
+      cut = sides.bearing(segment.from, toward)
+      if sides.leaves_on(cut, road, segment.from) { lets_across(road, segment.from, age) }
     } else {
       every piece in road.pieces {
         if segment.goes_over(piece) { road.allows(age) }

@@ -102,6 +102,16 @@ pub fn Segment.touches(self, other: Segment) -> Bool {
 // Whether it goes over the other without sharing an end. It's taken to be a hair above where it is,
 // and far less than that to the left, so that it's never right on the other's line.
 pub fn Segment.goes_over(self, other: Segment) -> Bool {
+  // It only does if they touch, and it always does if they touch at no end of either.
+  claim if result { @touches(other) }
+  claim if @touches(other)
+      and other.side_of(@from) != 0
+      and other.side_of(@to) != 0
+      and @side_of(other.from) != 0
+      and @side_of(other.to) != 0 {
+    result
+  }
+
   @is_boxed_with(other)
     and not other.ends_at(@from)
     and not other.ends_at(@to)

@@ -2,7 +2,7 @@
 import ./bans { never_opens, opening_age }
 import ./geometry { Point, Segment, squared }
 import ./sides { Corner, Course }
-import ./sketch { Sketch }
+import ./sketch { Sketch, last_age }
 
 part proofs/network
 
@@ -49,7 +49,7 @@ pub type Network { pub readonly corners: List<Corner>, pub readonly links: List<
   }
 
 // A link, before its corners are numbered.
-data Lane { from: Corner, to: Corner, segment: Segment, course: Course, is_street: Bool }
+data Lane { segment: Segment, course: Course, is_street: Bool }
 
 pub fn Network.of(sketch: Sketch) -> Network {
   claim result.corners[home] == Corner { point: sketch.doorstep }
@@ -61,13 +61,45 @@ pub fn Network.of(sketch: Sketch) -> Network {
       and result.corners[link.to] == sides.corner_at(link.segment.to, back, sketch)
   }
 
+  claim every link in result.links { is_on_its_sides(link, result.corners, sketch) }
+
   claim every link in result.links {
     link.opens_at == opening_age(link.segment, sketch, course: link.course)
   }
 
+  // A link may be used just when each barrier and main road in its way may be crossed there.
+  claim every link in result.links {
+    every age in 0..=last_age {
+      (link.opens_at <= age) == bans.is_allowed(link.segment, link.course, sketch, age)
+    }
+  }
+
   // Its streets are the sketch's, each of them once.
-  claim result.links.filter(link => link.is_piece()).map(link => link.segment)
-    == sketch.streets.pieces.keys()
+  claim result.links.size >= sketch.streets.pieces.size
+  claim every index, link in result.links {
+    if sketch.streets.pieces.keys().get(index) is some(piece) {
+      link.is_piece() and link.segment == piece
+    } else {
+      not link.is_piece()
+    }
+  }
+
+  // A piece of main road has both its sides, and a step across it at each end.
+  claim every piece in sketch.streets.pieces {
+    if sides.is_main(piece, sketch) {
+      has_link(result.links, piece, :left)
+        and has_link(result.links, piece, :right)
+        and has_link(result.links, Segment.dot(piece.from), :across(piece.to))
+        and has_link(result.links, Segment.dot(piece.to), :across(piece.from))
+    }
+  }
+
+  claim every link in result.links {
+    is_on_streets(link.segment, link.course, link.is_street, sketch)
+  }
+
+  // A link is counted as another just when it's the right side of a main road.
+  claim every link in result.links { (link.twin is not none) == (link.course is :right) }
 
   // Each has its real length, and the other links have none.
   claim every link in result.links {
@@ -80,14 +112,7 @@ pub fn Network.of(sketch: Sketch) -> Network {
 
   // Its paths lead to doors, and every door that's in reach of a street has one.
   claim every link in result.links {
-    if link.is_path() {
-      is_door(link.segment.to, sketch)
-        and if link.segment.to == sketch.doorstep {
-          is_best_from_home(link.segment, sketch)
-        } else {
-          is_best_path(link.segment, sketch, home_island(sketch, doorstep_path(sketch)))
-        }
-    }
+    if link.is_path() { is_path_to_door(link.segment, sketch) }
   }
 
   claim every door: Point {
@@ -103,32 +128,130 @@ pub fn Network.of(sketch: Sketch) -> Network {
     }
   }
 
-  lanes = lanes_of(sketch)
+  paths = paths_to_doors(sketch)
+  lanes = lanes_of(sketch, paths)
   var corners = Set.of([Corner { point: sketch.doorstep }])
-  corners.extend(lanes.flat_map(lane => [lane.from, lane.to]))
-  Network { corners: corners.keys(), links: lanes.map(lane => link_along(lane, corners, sketch)) }
+  corners.extend(lanes.flat_map(lane => ends_of(lane, sketch)))
+  links = lanes.map(lane => link_along(lane, corners, sketch))
+
+  prove every lane in lanes {
+    any link in links {
+      (link.segment, link.course, link.is_street) == (lane.segment, lane.course, lane.is_street)
+    }
+  }
+
+  prove every path in paths {
+    any link in links { link.is_path() and link.segment == path }
+  }
+
+  // A path's door is off the streets, and every other link begins and ends on them.
+  prove every link in links {
+    if link.is_path() {
+      is_path(link.segment, sketch) and paths.has(link.segment)
+    } else {
+      is_on_street(link.segment.from, sketch) and is_on_street(link.segment.to, sketch)
+    }
+  }
+
+  // A right side's twin is its own piece, which has the same length.
+  prove every link in links {
+    if link.is_street { link.length == length_of(link.segment, sketch) }
+  }
+
+  prove every link in links {
+    if link.twin is some(twin) {
+      link.is_street and sketch.streets.pieces.keys().get(twin) == link.segment
+    }
+  }
+
+  prove every index, piece in sketch.streets.pieces.keys() {
+    links.get(index) is some(it) and it.is_piece() and it.segment == piece
+  }
+
+  prove every link in links { link.from < corners.size and link.to < corners.size }
+  Network { corners: corners.keys(), links }
+}
+
+pub spec fn is_on_its_sides(link: Link, corners: [Corner], sketch: Sketch) -> Bool {
+  (out, back) = sides.headings(link.segment, link.course)
+  corners.get(link.from) is some(from)
+    and corners.get(link.to) is some(to)
+    and link.segment == Segment { from: from.point, to: to.point }
+    and from.lies_toward(out, sketch)
+    and to.lies_toward(back, sketch)
+}
+
+spec fn has_link(links: [Link], segment: Segment, course: Course) -> Bool {
+  any link in links { link.segment == segment and link.course == course }
+}
+
+// A step across goes over a piece at one of its ends, and every link but a path is on a piece.
+pub spec fn is_on_streets(
+  segment: Segment,
+  course: Course,
+  is_street: Bool,
+  sketch: Sketch,
+) -> Bool {
+  match course {
+    :across(toward) => not is_street
+      and segment.to == segment.from
+      and sides.is_arm(sketch.streets.pieces, segment.from, toward)
+    :left | :right => is_street and sketch.streets.pieces.has(segment)
+    :middle => if is_street { sketch.streets.pieces.has(segment) }
+  }
 }
 
 // The pieces come first and in order, so a piece's position is also its link's.
-fn lanes_of(sketch: Sketch) -> List<Lane> {
+fn lanes_of(sketch: Sketch, paths: [Segment]) -> List<Lane> {
+  claim every it in result { is_on_streets(it.segment, it.course, it.is_street, sketch) }
+  claim result.size >= sketch.streets.pieces.size
+  claim every index, it in result {
+    if sketch.streets.pieces.keys().get(index) is some(piece) {
+      it.is_street and it.course is not :right and it.segment == piece
+    } else {
+      not it.is_street or it.course is :right
+    }
+  }
+
+  claim every piece in sketch.streets.pieces {
+    if sides.is_main(piece, sketch) {
+      result.has(Lane { segment: piece, course: :left, is_street: true })
+        and result.has(Lane { segment: piece, course: :right, is_street: true })
+        and result.has(step_across(piece.from, piece.to))
+        and result.has(step_across(piece.to, piece.from))
+    }
+  }
+
+  claim every it in result {
+    if not it.is_street and it.course is :middle { paths.has(it.segment) }
+  }
+
+  claim every segment in paths {
+    result.has(Lane { segment, course: :middle, is_street: false })
+  }
+
   pieces = sketch.streets.pieces.keys()
   mains = pieces.filter(piece => sides.is_main(piece, sketch))
-  arms = mains + mains.map(piece => piece.reversed())
-  pieces.map(it => lane(it, if sides.is_main(it, sketch) { :left } else { :middle }, true, sketch))
-    + paths_to_doors(sketch).map(path => lane(path, :middle, false, sketch))
-    + mains.map(piece => lane(piece, :right, true, sketch))
-    + arms.map(arm => lane(Segment.dot(arm.from), :across(arm.to), false, sketch))
+  streets = pieces.map(segment => Lane {
+    segment,
+    course: if sides.is_main(segment, sketch) { :left } else { :middle },
+    is_street: true,
+  })
+
+  streets
+    + paths.map(segment => Lane { segment, course: :middle, is_street: false })
+    + mains.map(segment => Lane { segment, course: :right, is_street: true })
+    + mains.map(piece => step_across(piece.from, piece.to))
+    + mains.map(piece => step_across(piece.to, piece.from))
 }
 
-fn lane(segment: Segment, course: Course, is_street: Bool, sketch: Sketch) -> Lane {
-  (out, back) = sides.headings(segment, course)
-  Lane {
-    from: sides.corner_at(segment.from, out, sketch),
-    to: sides.corner_at(segment.to, back, sketch),
-    segment,
-    course,
-    is_street,
-  }
+fn step_across(corner: Point, toward: Point) -> Lane {
+  Lane { segment: Segment.dot(corner), course: :across(toward), is_street: false }
+}
+
+fn ends_of(lane: Lane, sketch: Sketch) -> [Corner; 2] {
+  (out, back) = sides.headings(lane.segment, lane.course)
+  [sides.corner_at(lane.segment.from, out, sketch), sides.corner_at(lane.segment.to, back, sketch)]
 }
 
 // The corner that a door is, if any link leads there. One on a main road is on its upper side.
@@ -149,7 +272,8 @@ pub fn Network.without(self, is_closed: fn(Link) -> Bool) -> Network {
 }
 
 fn link_along(lane: Lane, corners: Set<Corner>, sketch: Sketch) -> Link {
-  Lane { from, to, segment, course, is_street } = lane
+  Lane { segment, course, is_street } = lane
+  [from, to] = ends_of(lane, sketch)
   Link {
     from: corners.position(from) else panic("every end is a corner"),
     to: corners.position(to) else panic("every end is a corner"),
@@ -180,6 +304,19 @@ spec fn is_true_length(centimeters: Int, piece: Segment, meters_across: Int) -> 
 }
 
 fn paths_to_doors(sketch: Sketch) -> List<Segment> {
+  claim every path in result { is_path_to_door(path, sketch) and is_path(path, sketch) }
+  claim every door: Point {
+    if is_door(door, sketch) and needs_path(door, sketch) {
+      any path in result { path.to == door }
+    }
+  }
+
+  claim every a in result {
+    every b in result {
+      if a.to == b.to { a == b }
+    }
+  }
+
   doors = [sketch.doorstep] + sketch.places.map(place => place.point)
   from_home = doorstep_path(sketch)
   joined = home_island(sketch, from_home)
@@ -269,6 +406,17 @@ fn paths_in_reach(door: Point, sketch: Sketch) -> List<Segment> {
   }
 
   paths
+}
+
+// It's the best path to the doorstep or to a place.
+spec fn is_path_to_door(path: Segment, sketch: Sketch) -> Bool {
+  opaque
+  is_door(path.to, sketch)
+    and if path.to == sketch.doorstep {
+      is_best_from_home(path, sketch)
+    } else {
+      is_best_path(path, sketch, home_island(sketch, doorstep_path(sketch)))
+    }
 }
 
 spec fn is_door(point: Point, sketch: Sketch) -> Bool {

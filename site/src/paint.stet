@@ -229,7 +229,10 @@ pub fn layer(dabs: [Dab], coat: Coat, birthday: Age, age: Age, share: F64) -> Li
 }
 
 pub spec fn is_in_layer(dab: Dab, coat: Coat, birthday: Age, age: Age) -> Bool {
-  dab.age == birthday and dab.age <= age and dab.has_coat(coat, age)
+  dab.age == birthday
+    and dab.age <= age
+    and dab.is_stripe == (coat is :stripe)
+    and (if coat is :wash { dab.wash_age <= age } else { dab.is_stripe == (dab.open_age > age) })
 }
 
 fn Dab.has_coat(self, coat: Coat, age: Age) -> Bool {

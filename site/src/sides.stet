@@ -20,6 +20,12 @@ pub data Corner { point: Point, side: Int? = none }
 pub fn bearing(from: Point, to: Point) -> Int {
   claim result % 2 == 0
 
+  // It's 0 straight up, a half turn straight down, and more than that only toward the west.
+  claim (result > 4 * quarter_turn) == (to.x < from.x)
+  claim if from.x == to.x and from.y != to.y {
+    result == if to.y < from.y { 0 } else { 4 * quarter_turn }
+  }
+
   (across, down) = (to.x - from.x, to.y - from.y)
   size = max(across.abs() + down.abs(), 1)
   turn = (down + size) * quarter_turn / size
@@ -45,34 +51,101 @@ pub fn headings(segment: Segment, course: Course) -> (Int, Int) {
 
 // The side of a point that lies in this direction.
 pub fn corner_at(point: Point, heading: Int, sketch: Sketch) -> Corner {
+  claim result.point == point and if heading % 2 != 0 { result.lies_toward(heading, sketch) }
+
   cuts = cuts_at(point, sketch)
   side = if cuts.any(cut => cut > heading) { cuts.filter(cut => cut < heading).max() } else { none }
   Corner { point, side }
 }
 
+// The side is between just the same cuts as the heading is.
+pub spec fn Corner.lies_toward(self, heading: Int, sketch: Sketch) -> Bool {
+  opaque
+  every a: Int {
+    every b: Int {
+      if is_cut(a, @point, sketch) and is_cut(b, @point, sketch) {
+        @is_between(a, b) == (a < heading < b)
+      }
+    }
+  }
+}
+
+// The side lies clockwise of one cut, and short of the other.
+pub spec fn Corner.is_between(self, a: Int, b: Int) -> Bool {
+  @side is some(side) and a <= side < b
+}
+
+// A main road leaves the point on this bearing, or else it goes straight on from one's dead end.
+pub spec fn is_cut(cut: Int, point: Point, sketch: Sketch) -> Bool {
+  (any road in sketch.main_roads { leaves_on(cut, road, point) })
+    or is_past_dead_end(cut, point, sketch)
+}
+
+pub spec fn leaves_on(cut: Int, road: MainRoad, point: Point) -> Bool {
+  any arm: Point {
+    is_arm(road.pieces, point, arm) and bearing(point, arm) == cut
+  }
+}
+
+// A main road comes to the point from `arm`, and no street leaves it in any other direction.
+pub spec fn is_dead_end(point: Point, arm: Point, sketch: Sketch) -> Bool {
+  (any road in sketch.main_roads { is_arm(road.pieces, point, arm) }) and every other: Point {
+    if is_arm(sketch.streets.pieces, point, other)
+        or any road in sketch.main_roads { is_arm(road.pieces, point, other) } {
+      bearing(point, other) == bearing(point, arm)
+    }
+  }
+}
+
+pub spec fn is_past_dead_end(cut: Int, point: Point, sketch: Sketch) -> Bool {
+  any arm: Point {
+    is_dead_end(point, arm, sketch) and arm != point and cut == bearing(arm, point)
+  }
+}
+
+pub spec fn is_arm(pieces: Set<Segment>, point: Point, arm: Point) -> Bool {
+  pieces.has(Segment { from: point, to: arm }) or pieces.has(Segment { from: arm, to: point })
+}
+
 // The bearings that part a point's sides. A road that ends on another street makes only one cut, so
 // it's all one side. At a dead end the cut goes straight on, so that there's no way round.
 fn cuts_at(point: Point, sketch: Sketch) -> List<Int> {
-  arms = arms_at(point, sketch)
-  var cuts = arms.map(arm => bearing(point, arm))
-  arm = arms.first() else return []
-  if cuts.all(cut => cut == cuts[0])
-      and arms_of(sketch.streets.pieces, point).all(it => bearing(point, it) == cuts[0]) {
-    cuts.push(bearing(arm, point))
+  claim every cut in result { cut % 2 == 0 }
+  claim every cut: Int {
+    if is_cut(cut, point, sketch) { result.has(cut) }
   }
 
-  cuts
+  arms = arms_at(point, sketch)
+  cuts = arms.map(arm => bearing(point, arm))
+  only = cuts.first() else return []
+  is_alone = cuts.all(cut => cut == only)
+    and arms_of(sketch.streets.pieces, point).all(arm => bearing(point, arm) == only)
+  if is_alone { cuts + arms.map(arm => bearing(arm, point)) } else { cuts }
 }
 
 // The next corner along each main road that leaves the point.
 pub fn arms_at(point: Point, sketch: Sketch) -> List<Point> {
+  claim every arm: Point {
+    result.has(arm) == any road in sketch.main_roads { is_arm(road.pieces, point, arm) }
+  }
+
   sketch.main_roads.flat_map(road => arms_of(road.pieces, point))
 }
 
 // The far end of each piece that ends at the point.
 fn arms_of(pieces: Set<Segment>, point: Point) -> List<Point> {
+  claim every arm: Point { result.has(arm) == is_arm(pieces, point, arm) }
+
   var arms = List<Point>()
   for piece in pieces {
+    invariant every arm in arms { is_arm(pieces, point, arm) }
+    invariant every done in pieces {
+      if not _rest.has(done) {
+        (if done.from == point { arms.has(done.to) })
+          and if done.to == point { arms.has(done.from) }
+      }
+    }
+
     if piece.from == point { arms.push(piece.to) }
     if piece.to == point { arms.push(piece.from) }
   }
@@ -82,6 +155,8 @@ fn arms_of(pieces: Set<Segment>, point: Point) -> List<Point> {
 
 // Whether the road leaves a corner in the direction of a point.
 pub fn leaves(road: MainRoad, corner: Point, toward: Point) -> Bool {
+  claim result == leaves_on(bearing(corner, toward), road, corner)
+
   arms_of(road.pieces, corner).any(arm => bearing(corner, arm) == bearing(corner, toward))
 }
 

@@ -9,6 +9,7 @@ import ./sides { arms_at }
 import ./sketch { Age, Sketch, first_age }
 import ./streets
 import ./territory { Territory }
+import ./visits
 
 // The middle of a stripe is this far from the road's, which is over half a line's width.
 const setback = 6.0
@@ -21,17 +22,33 @@ const most_pulled_back = 16.0
 pub data Advance { age: Age, leg: Leg, start: Int, distance: Int }
 
 pub fn stripes_of(sketch: Sketch, territory: Territory) -> List<Dab> {
+  proved require are_surveys_for(sketch, territory.network, territory.surveys)
+
+  // A stripe is only ever beside a link that they roam along on its birthday, on that link's side.
+  claim every dab in result {
+    dab.is_stripe
+      and dab.age <= sketch.age_now
+      and any leg in roaming.legs_at(sketch, territory.network, dab.age, territory.surveys) {
+        line = line_of(territory.network.links[leg.step.link], sketch)
+        (dab.stretch.piece == line or dab.stretch.piece == line.reversed())
+          and dab.stretch.end == max(leg.length, 1)
+      }
+  }
+
   if sketch.main_roads.is_empty() { return [] }
   advances_in(sketch, territory.network, territory.surveys)
     .map(it => stripe_for(it, territory.network.links[it.leg.step.link], sketch))
 }
 
-fn advances_in(sketch: Sketch, network: Network, surveys: [Survey]) -> List<Advance> {
-  proved require surveys == roaming.surveys_of(network, sketch.age_now)
+pub spec fn are_surveys_for(sketch: Sketch, network: Network, surveys: [Survey]) -> Bool {
+  surveys.size == sketch.age_now - first_age + 1 and visits.are_surveys(surveys, network)
+}
 
-  // A side only has a stripe from a birthday on which they roam along it.
+fn advances_in(sketch: Sketch, network: Network, surveys: [Survey]) -> List<Advance> {
+  proved require are_surveys_for(sketch, network, surveys)
+
   claim every it in result {
-    roaming.legs_at(sketch, network, it.age, surveys).has(it.leg)
+    it.age <= sketch.age_now and roaming.legs_at(sketch, network, it.age, surveys).has(it.leg)
   }
 
   shown_until = network.links.map(link => end_age_of(link, sketch))

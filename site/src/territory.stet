@@ -48,8 +48,9 @@ pub type Territory {
   claim @colors.sum(color => color.span.size()) + @bare.sum(span => span.size())
     == @network.links.sum(link => counted_length(link))
 
-fn counted_length(link: Link) -> Int {
-  if link.is_piece() { link.length } else { 0 }
+// The right side of a main road has none of its own.
+spec fn counted_length(link: Link) -> Int {
+  if link.twin is none { link.length } else { 0 }
 }
 
 spec fn are_apart(a: Span, b: Span) -> Bool { a.end <= b.start or b.end <= a.start }
@@ -76,7 +77,17 @@ pub fn Territory.of(sketch: Sketch) -> Territory {
     }
   }
 
-  // Nor does it hop over one, since all that's colored has a permitted way home at that age.
+  // No stretch of the sheet's streets is counted twice, whichever sides of it are used.
+  claim every later in 0..result.colors.size {
+    every earlier in 0..later {
+      (a, b) = (result.colors[earlier], result.colors[later])
+      result.network.links[a.step.link].segment != result.network.links[b.step.link].segment
+        or are_apart(a.span, b.span)
+    }
+  }
+
+  // Color doesn't hop over a barrier or a main road, since all that's colored has a permitted way
+  // home at that age.
   claim every color in result.colors {
     roaming.is_open(result.network, color.age, survey_of(result.network, color.age), color.step)
   }
@@ -93,7 +104,8 @@ pub fn Territory.of(sketch: Sketch) -> Territory {
 
   network = Network.of(sketch)
   surveys = roaming.surveys_of(network, sketch.age_now)
-  bare = network.links.map(link => Span { start: 0, end: counted_length(link) })
+  bare =
+    network.links.map(link => Span { start: 0, end: if link.is_piece() { link.length } else { 0 } })
   var territory = Territory { network, colors: [], bare }
   for age in first_age..=sketch.age_now {
     invariant territory.network == Network.of(sketch)
