@@ -166,10 +166,7 @@ pub fn Atlas.layer(self, coat: Coat, birthday: Age, age: Age, share: F64) -> Lis
     }
   }
 
-  prove every dab in @coats {
-    if not dab.is_stripe { @dabs.has(dab) }
-  }
-
+  // The stripes are left out of the other coats, so those are made of dabs alone.
   prove every dab in @dabs {
     if coat is not :stripe and paint.is_in_layer(dab, coat, birthday, age) {
       @may_show(dab.stretch, coat, birthday, age)

@@ -123,6 +123,12 @@ pub fn Territory.of(sketch: Sketch) -> Territory {
     territory.color_in(legs, age, surveys[age - first_age])
   }
 
+  // A piece has its own position, whichever side of it was colored.
+  prove every color in territory.colors {
+    sketch.streets.pieces.keys().get(color.piece)
+      == territory.network.links[color.step.link].segment
+  }
+
   Territory { ..territory, surveys }
 }
 

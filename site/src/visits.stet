@@ -147,8 +147,6 @@ proof fn only_bans_open_routes(sketch: Sketch, network: Network, age: Int, corne
   require every ban in bans.all_of(sketch) { ban.opens_at() != age }
   claim if leads_home(network, age, corner) { leads_home(network, age - 1, corner) }
 
-  prove every link in network.links { link.opens_at != age }
-
   // No link opened this year, so any walk was permitted last year too.
   prove every steps: List<Step> {
     if is_walk(network, age, steps, corner, home) { is_walk(network, age - 1, steps, corner, home) }

@@ -90,8 +90,6 @@ proof fn walls_part_corners(
   require corner.lies_toward(heading, sketch)
   require is_wall(a, corner.point, sketch, age) and is_wall(b, corner.point, sketch, age)
   claim corner.is_between(a, b) == (a < heading < b)
-
-  prove sides.is_cut(a, corner.point, sketch) and sides.is_cut(b, corner.point, sketch)
 }
 
 // A step across that's allowed doesn't go over a wall.
@@ -150,6 +148,8 @@ proof fn no_step_passes_a_wall(
   link = network.links[step.link]
   if link.course is :across(toward) {
     cut = sides.bearing(point, toward)
+
+    // The step goes from a hair before its cut to a hair after it, and neither wall is in between.
     no_step_is_over_a_wall(point, toward, sketch, age, a)
     no_step_is_over_a_wall(point, toward, sketch, age, b)
     walls_part_corners(network.corners[link.from], cut - 1, sketch, age, a, b)
