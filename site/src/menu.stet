@@ -13,8 +13,8 @@ import ./family { Family }
 import ./pen
 import ./sketch { Age, Sketch, last_age }
 
-// Two sheets that are covered in streets take less than this.
-const largest_file = 1_500_000
+// Two sheets that are covered in main roads take less than this.
+const largest_file = 3_000_000
 
 // A new sheet is shown at this age, which the first place then starts with.
 const starting_age = 6

@@ -1,5 +1,6 @@
+import ./atlas { Atlas }
 import ./geometry { X, Y, segments_of }
-import ./helpers { at, crossing, draw_main, mill_road, sheet_with, with_main }
+import ./helpers { at, crossing, draw_main, mill_road, sheet_with, town, with_main }
 
 // The corners where a road stops, from west to east.
 fn ends_of(road: MainRoad) -> List<(Int, Int)> {
@@ -144,4 +145,53 @@ test "the eraser takes a crossing with its corner, and a main road with its last
   expect sketch.main_roads[0].crossings.map(it => it.name) == ["B"]
   erase(edit sketch, stroke.evened(mill_road, 8.0), 16.0)
   expect sketch == sheet_with([])
+}
+
+type Close = Int where 100 <= it <= 300
+
+type Gesture =
+  | street(Close, Close, Close, Close)
+  | road(Close, Close, Close, Close)
+  | rub(Close, Close)
+
+// Everything happens in one small square, so that strokes and rubbings often overlap.
+test "on a crowded sheet, a main road is an unbroken way from one end of its stroke to the other" (
+  gestures: [Gesture; 10],
+) {
+  var sketch = sheet_with([])
+  for gesture in gestures {
+    match gesture {
+      :street(x, y, to_x, to_y) => draw_street(edit sketch, [at(x, y), at(to_x, to_y)])
+      :rub(x, y) => erase(edit sketch, [at(x, y)], 16.0)
+      :road(x, y, to_x, to_y) => {
+        line = Segment { from: at(x, y), to: at(to_x, to_y) }
+        if line.length() < 48.0 { continue }
+        draw_main(edit sketch, [line.from, line.to], "", 10)
+        road = sketch.main_roads[sketch.main_roads.size - 1]
+        expect is_whole(road, sketch) and road.corners().all(it => line.distance_to(it) <= 48.0)
+        for tip in [line.from, line.to] {
+          expect road.pieces.any(it => it.distance_to(tip) <= 30.0)
+        }
+      }
+    }
+
+    expect sketch.main_roads.all(road => sketch.streets.pieces.has_all(road.pieces))
+  }
+}
+
+test "a main road from a file that's been edited by hand doesn't break the page" (
+  strays: [Segment; 3],
+  stray_crossing: Point,
+) {
+  var sketch = town()
+  first = sketch.streets.pieces.key_at(0)
+  pieces = Set.of([first.reversed(), Segment.dot(first.to)] + strays.map(it => it))
+  for odd in [pieces, Set()] {
+    crossings = [crossing("", stray_crossing, 4)]
+    sketch.main_roads.push(MainRoad { name: "", allowed_at: 12, pieces: odd, crossings })
+  }
+
+  expect Atlas.of(sketch).visits.size == 3
+  draw_street(edit sketch, [at(200, 400), at(200, 600)])
+  expect sketch.main_roads.all(road => sketch.streets.pieces.has_all(road.pieces))
 }
