@@ -6,7 +6,9 @@ import ./geometry {
   Point, Segment, near_is_surrounded, passes_within, segments_of, sheet_height, sheet_width,
 }
 import ./stroke
+import ./ways
 
+part merging
 part proofs/streets
 
 pub const piece_length = 16.0

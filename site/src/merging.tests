@@ -1,0 +1,130 @@
+import ./geometry { X }
+import ./helpers { at, drawn }
+
+fn merged(take ours: Streets, theirs: Streets) -> Streets {
+  ours.merge(theirs)
+  ours
+}
+
+// A 16 m piece is gone from the middle, so drawing either half again would close the gap.
+fn nicked_high_street() -> Streets {
+  var streets = drawn([high_street])
+  streets.erase(at(300, 414), 16.0)
+  streets
+}
+
+test "streets that are clear of ours come over piece for piece, with their gaps" {
+  (ours, theirs) = (drawn([[at(100, 100), at(500, 100)]]), nicked_high_street())
+  expect merged(ours, theirs).pieces == ours.pieces.union(theirs.pieces)
+  expect merged(ours, theirs).group_count() == 3
+}
+
+test "streets that cross are joined, and keep their length" (
+  angle: Degrees,
+  along: Percent,
+  slant: Percent,
+  shift: Miss,
+) {
+  ours = drawn([[turned(-200, 0, angle), turned(200, 0, angle)]])
+  theirs = drawn([
+    [
+      turned(along + 3 * slant - 200, 150 + shift, angle),
+      turned(along + 100 - 3 * slant, -150, angle),
+    ],
+  ])
+
+  both = merged(ours, theirs)
+  expect both.group_count() == 1 and both.length().is_near(ours.length() + theirs.length(), 5.0)
+}
+
+test "a street that both have drawn counts once, however shaky the hands" (
+  angle: Degrees,
+  shakes: [(Shake, Shake); 11],
+  shift: Shake,
+) {
+  ours = drawn([List.filled_by(11, i => turned(40 * i - 200, shakes[i].0, angle))])
+  theirs = drawn([List.filled_by(11, i => turned(39 * i - 195, shakes[i].1 + 2 * shift, angle))])
+  expect merged(ours, theirs) == ours
+}
+
+test "a street that keeps within 14 of ours is the same one, and one that's farther is new" {
+  ours = drawn([high_street])
+  expect merged(ours, drawn([[at(150, 414), at(450, 414)]])) == ours
+  expect merged(ours, drawn([[at(150, 415), at(450, 415)]])).length() >= 700.0
+}
+
+test "a street that goes on past the end of ours adds only the rest" {
+  for end in 200..=232 {
+    both = merged(drawn([[at(100, 400), at(X(end), 400)]]), drawn([high_street]))
+    expect both.group_count() == 1 and both.length() == 400.0
+  }
+}
+
+test "a side street moves over to our drawing of the street that it leaves, and not past it" {
+  for y in 386..=414 {
+    theirs = drawn([[at(100, y), at(500, y)], [at(300, y), at(300, 200)]])
+    both = merged(drawn([high_street]), theirs)
+    expect both.group_count() == 1 and both.length() == 600.0
+  }
+}
+
+test "a gap on either map is closed by the other's street, and one on both stays" {
+  (whole, nicked) = (drawn([high_street]), nicked_high_street())
+  expect merged(whole, nicked) == whole and merged(nicked, whole) == whole
+  expect merged(nicked, nicked) == nicked
+  for start in 101..=132 {
+    mended = merged(nicked, drawn([[at(X(start), 405), at(480, 405)]]))
+    expect mended == whole
+  }
+}
+
+test "a short street between two of ours comes over, though both its ends are on them" {
+  for y in 416..=460 {
+    pair: List<List<Point>> = [high_street, [at(0, y), at(600, y)]]
+    theirs = drawn(pair + [[at(300, 400), at(300, y)]])
+    both = merged(drawn(pair), theirs)
+    expect both.has_way_along([at(300, 400), at(300, y)]) and both.length() == theirs.length()
+  }
+}
+
+type Mark = street(Spot, Spot, Spot) | rub(Spot)
+
+fn marked(take streets: Streets, marks: [Mark]) -> Streets {
+  for mark in marks {
+    match mark {
+      :street(from, bend, to) => streets.draw([from.point(), bend.point(), to.point()])
+      :rub(spot) => streets.erase(spot.point(), 16.0)
+    }
+  }
+
+  streets
+}
+
+fn Streets.corners(self) -> Set<Point> { Set.of(@pieces.keys().flat_map(it => [it.from, it.to])) }
+
+// Each group of either map lies along one group of the two together, and nothing is far from both.
+fn expect_all_of_both(ours: Streets, theirs: Streets) {
+  both = merged(ours, theirs)
+  groups = both.groups()
+  expect ours.groups().all(group => groups.any(it => it.has_all(group)))
+  for group in theirs.groups() {
+    expect groups.any(
+      it => group.all(corner => both.pieces_near(corner, 15.0).any(piece => it.has(piece.from)))
+    )
+  }
+
+  for corner in both.corners() {
+    expect [ours, theirs].any(it => it.piece_near(corner, 4.0) is not none)
+  }
+
+  expect merged(both, theirs) == both
+}
+
+test "on crowded sheets, all of both maps is there and still joined, and again adds nothing" (
+  shared: [Mark; 3],
+  our_own: [Mark; 4],
+  their_own: [Mark; 4],
+) {
+  start = marked(Streets(), shared)
+  expect_all_of_both(marked(start, our_own), marked(start, their_own))
+}
