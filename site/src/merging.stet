@@ -24,7 +24,7 @@ fn after_merging(ours: Streets, theirs: Streets) -> Streets {
 
   footholds = ours.footholds_for(theirs)
   missing = theirs.pieces.keys().filter(piece => not ours.covers(piece, footholds))
-  var next = copy ours, meeting = List<Segment>()
+  var next = copy ours, laid = List<Segment>(), meeting = List<Segment>()
   for piece in missing {
     if footholds.has(piece.from)
         or footholds.has(piece.to)
@@ -32,6 +32,7 @@ fn after_merging(ours: Streets, theirs: Streets) -> Streets {
       meeting.push(piece)
     } else {
       next.add(piece.from, piece.to)
+      laid.push(piece)
     }
   }
 
@@ -39,8 +40,10 @@ fn after_merging(ours: Streets, theirs: Streets) -> Streets {
     from = next.start_of(piece, ours, footholds)
     to = next.start_of(piece.reversed(), ours, footholds)
     next.lay(from, to)
+    laid.push(Segment { from, to })
   }
 
+  if not laid.is_empty() { next.join_maps(ours, theirs, laid) }
   next
 }
 
@@ -98,4 +101,31 @@ fn Streets.start_of(edit self, step: Segment, ours: Streets, footholds: Foothold
   last = closest(under, step.to) else start
   spot = if last.piece.ends_at(last.point) { last.point } else { start.point }
   @junction_near(spot, spot)
+}
+
+// Joins what's been `laid` of theirs to ours, and neither to itself. A dead end doesn't reach out
+// to a street that's on both maps, or from one, since whoever has that gap has chosen to leave it.
+fn Streets.join_maps(edit self, ours: Streets, theirs: Streets, laid: [Segment]) {
+  footholds = theirs.footholds_for(ours)
+  shared = ours.pieces.filter(piece => theirs.covers(piece, footholds))
+  for corner in Set.of(laid.flat_map(line => [line.from, line.to])) {
+    in_reach = ours.pieces_near(corner, end_reach)
+    overlapped = near(in_reach, corner, street_reach)
+    @join_to(corner, overlapped + in_reach.filter(piece => not shared.has(piece)))
+  }
+
+  for piece in ours.pieces {
+    reach = if shared.has(piece) { street_reach } else { end_reach }
+    for corner in [piece.from, piece.to] { @join_to(corner, near(laid, corner, reach)) }
+  }
+}
+
+// Joins a corner to any of the lines that it meets. Junctions may have cut those into other pieces.
+fn Streets.join_to(edit self, corner: Point, lines: [Segment]) {
+  if lines.is_empty() { return }
+  nearby = @pieces_around(Segment.dot(corner))
+  is_dead_end = nearby.count(piece => piece.ends_at(corner)) == 1
+  met = near(nearby, corner, if is_dead_end { end_reach } else { street_reach })
+    .filter(piece => lines.any(line => line.distance_to(piece.closest_to(corner)) <= sliver_length))
+  @join(corner, met, nearby)
 }

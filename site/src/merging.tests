@@ -87,6 +87,63 @@ test "a short street between two of ours comes over, though both its ends are on
   }
 }
 
+fn groups_each_way(a: Streets, b: Streets) -> (Int, Int) {
+  (merged(a, b).group_count(), merged(b, a).group_count())
+}
+
+// The road is along the x axis, and the side street stops `miss` short of it.
+test "a dead end within 26 of the other map's street is joined to it, and no other" (
+  angle: Degrees,
+  along: Percent,
+  slant: Percent,
+  miss: Miss,
+) {
+  road = drawn([[turned(-200, 0, angle), turned(200, 0, angle)]])
+  side = drawn([[turned(along + 6 * slant - 350, 150, angle), turned(along - 50, miss, angle)]])
+  if miss < 25 { expect groups_each_way(road, side) == (1, 1) }
+  if miss > 27 { expect groups_each_way(road, side) == (2, 2) }
+}
+
+test "a dead end that comes in at a shallow angle isn't taken for a street on both maps" {
+  road = drawn([[turned(-200, 0, 51), turned(200, 0, 51)]])
+  expect groups_each_way(road, drawn([[turned(-293, 150, 51), turned(7, 12, 51)]])) == (1, 1)
+}
+
+test "two streets that stop short of each other are joined across 26, and not 27" {
+  for gap in 0..=27 {
+    (west, east) = (drawn([high_street]), drawn([[at(X(500 + gap), 400), at(900, 400)]]))
+    expect groups_each_way(west, east) == if gap <= 26 { (1, 1) } else { (2, 2) }
+    expect merged(west, east).length() == if gap <= 26 { 800.0 } else { 773.0 }
+  }
+}
+
+test "a bend that overlaps the other map's street is joined to it" {
+  for y in 384..=400 {
+    bend = drawn([[at(204, y - 128), at(300, y), at(396, y - 128)]])
+    expect groups_each_way(drawn([high_street]), bend) == if y >= 388 { (1, 1) } else { (2, 2) }
+  }
+}
+
+test "a street that stops just short of their junction doesn't move it" {
+  theirs = drawn([[at(600, 400), at(1000, 400)], [at(600, 400), at(600, 720)]])
+  for end in 574..=596 {
+    both = merged(drawn([[at(200, 400), at(X(end), 400)]]), theirs)
+    expect both.pieces.has_all(theirs.pieces) and both.length() == 1120.0
+  }
+}
+
+test "a gap stays when the other map's street joins on close by" {
+  side = drawn([[at(260, 200), at(260, 380)]])
+  expect groups_each_way(nicked_high_street(), side) == (2, 2)
+}
+
+test "a side street that's been rubbed away from a street on both maps stays away" {
+  var nicked = drawn([high_street, [at(308, 400), at(308, 208)]])
+  nicked.erase(at(308, 392), 2.0)
+  expect merged(drawn([high_street]), nicked) == nicked
+  expect merged(nicked, drawn([high_street])) == nicked
+}
+
 type Mark = street(Spot, Spot, Spot) | rub(Spot)
 
 fn marked(take streets: Streets, marks: [Mark]) -> Streets {
@@ -127,4 +184,9 @@ test "on crowded sheets, all of both maps is there and still joined, and again a
 ) {
   start = marked(Streets(), shared)
   expect_all_of_both(marked(start, our_own), marked(start, their_own))
+}
+
+test "on crowded sheets, any two pieces that touch are joined" (strokes: [[Spot; 3]; 6]) {
+  lines = strokes.map(spots => spots.map(spot => spot.point()))
+  expect_touching_joined(merged(drawn(lines[..3]), drawn(lines[3..])))
 }

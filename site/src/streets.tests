@@ -360,11 +360,14 @@ test "a stroke makes no corner more than 55 from the pen, and keeps the pieces b
   }
 }
 
-test "on a crowded sheet, any two pieces that touch are joined" (strokes: [[Spot; 3]; 5]) {
-  streets = drawn(strokes.map(spots => spots.map(spot => spot.point())))
+fn expect_touching_joined(streets: Streets) {
   groups = streets.groups()
   for a in streets.pieces {
     group = groups.first_where(it => it.has(a.from)) else panic("every piece is in a group")
     expect streets.pieces.all(b => not a.touches(b) or group.has(b.from))
   }
+}
+
+test "on a crowded sheet, any two pieces that touch are joined" (strokes: [[Spot; 3]; 5]) {
+  expect_touching_joined(drawn(strokes.map(spots => spots.map(spot => spot.point()))))
 }
