@@ -2,8 +2,17 @@
 // corners and close their gaps. Each piece comes over as it is, unless it's on one that's here.
 part of streets
 
-// For each of their corners that's on one of these streets, the spot that stands for it.
-type Footholds = Map<Point, Foothold>
+// A junction is rounded to the grid, which can move a street this far.
+const rounding = 1.5
+
+// How their streets lie on ours.
+data Fit {
+  ours: Streets,
+  // Our pieces that they have in the very same spot, though junctions may cut them differently.
+  copied: Set<Segment>,
+  // For each of their corners that's on one of our streets, the spot that stands for it.
+  footholds: Map<Point, Foothold> = Map(),
+}
 
 // Like a stroke, it's gone over until that changes nothing.
 pub fn Streets.merge(edit self, theirs: Streets) {
@@ -22,12 +31,12 @@ pub fn Streets.merge(edit self, theirs: Streets) {
 fn after_merging(ours: Streets, theirs: Streets) -> Streets {
   claim keeps_joined(ours, result)
 
-  footholds = ours.footholds_for(theirs)
-  missing = theirs.pieces.keys().filter(piece => not ours.covers(piece, footholds))
+  fit = Fit.of(ours, theirs)
+  missing = theirs.pieces.keys().filter(piece => not fit.covers(piece))
   var next = copy ours, laid = List<Segment>(), meeting = List<Segment>()
   for piece in missing {
-    if footholds.has(piece.from)
-        or footholds.has(piece.to)
+    if fit.footholds.has(piece.from)
+        or fit.footholds.has(piece.to)
         or ours.pieces_around(piece).any(it => it.touches(piece)) {
       meeting.push(piece)
     } else {
@@ -37,8 +46,8 @@ fn after_merging(ours: Streets, theirs: Streets) -> Streets {
   }
 
   for piece in meeting {
-    from = next.start_of(piece, ours, footholds)
-    to = next.start_of(piece.reversed(), ours, footholds)
+    from = next.start_of(piece, fit)
+    to = next.start_of(piece.reversed(), fit)
     next.lay(from, to)
     laid.push(Segment { from, to })
   }
@@ -49,12 +58,13 @@ fn after_merging(ours: Streets, theirs: Streets) -> Streets {
 
 // A street of theirs that runs along one of these is on it for as long as it stays in reach. One
 // that only crosses keeps its corners, but for any that would make a sliver.
-fn Streets.footholds_for(self, theirs: Streets) -> Footholds {
+fn Fit.of(ours: Streets, theirs: Streets) -> Fit {
+  fit = Fit { ours, copied: ours.pieces.filter(piece => theirs.has_copy_of(piece)) }
   neighbors = ways.neighbors_in(theirs.pieces)
-  var in_reach = Footholds(), tracing = Set<Point>()
+  var footholds = Map<Point, Foothold>(), tracing = Set<Point>()
   for corner, onward in neighbors {
-    under = @pieces_near(corner, tracing_reach)
-    in_reach[corner] = closest(under, corner) else continue
+    under = fit.pieces_under(corner, tracing_reach)
+    footholds[corner] = closest(under, corner) else continue
     if onward.any(to => under.any(it => runs_along(Segment { from: corner, to }, it))) {
       tracing.add(corner)
     }
@@ -62,15 +72,27 @@ fn Streets.footholds_for(self, theirs: Streets) -> Footholds {
 
   var at = 0
   while at < tracing.size {
-    tracing.extend(neighbors[tracing.key_at(at)].filter(corner => in_reach.has(corner)))
+    tracing.extend(neighbors[tracing.key_at(at)].filter(corner => footholds.has(corner)))
     at += 1
   }
 
-  in_reach.retain(
+  footholds.retain(
     (corner, it) => tracing.has(corner) or corner.distance_to(it.point) <= sliver_length
   )
 
-  in_reach
+  Fit { ..fit, footholds }
+}
+
+fn Streets.has_copy_of(self, piece: Segment) -> Bool {
+  @pieces.has(piece)
+    or [piece.from, piece.point_at(0.5), piece.to].all(it => @piece_near(it, rounding) is not none)
+}
+
+// Our pieces that a point of theirs may be on. If they have that very piece too, then what's only
+// beside it is another street.
+fn Fit.pieces_under(self, point: Point, reach: F64) -> List<Segment> {
+  @ours.pieces_near(point, reach)
+    .filter(piece => not @copied.has(piece) or piece.distance_to(point) <= sliver_length)
 }
 
 // Whether the two lie side by side for some of their length, and not just end to end.
@@ -80,12 +102,12 @@ fn runs_along(piece: Segment, other: Segment) -> Bool {
     and piece.gap_to(other) <= tracing_reach
 }
 
-// Whether these streets already lead from one end of a piece to the other, close beside it.
-fn Streets.covers(self, piece: Segment, footholds: Footholds) -> Bool {
-  if @pieces.has(piece) { return true }
-  (some(from), some(to)) = (footholds.get(piece.from), footholds.get(piece.to)) else return false
-  way = @way_beside(piece, from)
-  way.has(to.piece) and way.any(it => it.distance_to(piece.point_at(0.5)) <= bridge_reach)
+// Whether our streets already lead from one end of a piece to the other, close beside it.
+fn Fit.covers(self, piece: Segment) -> Bool {
+  if @ours.pieces.has(piece) { return true }
+  (some(from), some(to)) = (@footholds.get(piece.from), @footholds.get(piece.to)) else return false
+  way = @ours.way_beside(piece, from)
+  way.has(to.piece) and @pieces_under(piece.point_at(0.5), bridge_reach).any(it => way.has(it))
 }
 
 // The pieces that a foothold leads to, without going far from a step.
@@ -95,9 +117,9 @@ fn Streets.way_beside(self, step: Segment, start: Foothold) -> List<Segment> {
 
 // Where a step of theirs is laid from. One that starts on our streets gets a junction there, or
 // where the street under it ends or turns away, so that it doesn't overlap that.
-fn Streets.start_of(edit self, step: Segment, ours: Streets, footholds: Footholds) -> Point {
-  start = footholds.get(step.from) else return step.from
-  under = ours.way_beside(step, start).filter(piece => runs_along(step, piece))
+fn Streets.start_of(edit self, step: Segment, fit: Fit) -> Point {
+  start = fit.footholds.get(step.from) else return step.from
+  under = fit.ours.way_beside(step, start).filter(piece => runs_along(step, piece))
   last = closest(under, step.to) else start
   spot = if last.piece.ends_at(last.point) { last.point } else { start.point }
   @junction_near(spot, spot)
@@ -106,8 +128,8 @@ fn Streets.start_of(edit self, step: Segment, ours: Streets, footholds: Foothold
 // Joins what's been `laid` of theirs to ours, and neither to itself. A dead end doesn't reach out
 // to a street that's on both maps, or from one, since whoever has that gap has chosen to leave it.
 fn Streets.join_maps(edit self, ours: Streets, theirs: Streets, laid: [Segment]) {
-  footholds = theirs.footholds_for(ours)
-  shared = ours.pieces.filter(piece => theirs.covers(piece, footholds))
+  fit_on_theirs = Fit.of(theirs, ours)
+  shared = ours.pieces.filter(piece => fit_on_theirs.covers(piece))
   for corner in Set.of(laid.flat_map(line => [line.from, line.to])) {
     in_reach = ours.pieces_near(corner, end_reach)
     overlapped = near(in_reach, corner, street_reach)

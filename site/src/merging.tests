@@ -144,6 +144,19 @@ test "a side street that's been rubbed away from a street on both maps stays awa
   expect merged(nicked, drawn([high_street])) == nicked
 }
 
+test "a street that's new since the last merge comes over as it is, even at a shallow angle" {
+  for y in 410..=700 by 10 {
+    theirs = drawn([high_street, [at(60, 800 - y), at(540, y)]])
+    expect merged(drawn([high_street]), theirs).length().is_near(theirs.length(), 0.5)
+  }
+}
+
+test "a short cut that's new since the last merge isn't taken for the way round the corner" {
+  corner: List<List<Point>> = [high_street, [at(308, 200), at(308, 600)]]
+  theirs = drawn(corner + [[at(230, 500), at(408, 322)]])
+  expect merged(drawn(corner), theirs).length().is_near(theirs.length(), 0.5)
+}
+
 type Mark = street(Spot, Spot, Spot) | rub(Spot)
 
 fn marked(take streets: Streets, marks: [Mark]) -> Streets {
@@ -170,8 +183,9 @@ fn expect_all_of_both(ours: Streets, theirs: Streets) {
     )
   }
 
+  // A junction may be on a piece that has moved up to 14, and may itself move 3.
   for corner in both.corners() {
-    expect [ours, theirs].any(it => it.piece_near(corner, 4.0) is not none)
+    expect [ours, theirs].any(it => it.piece_near(corner, 17.0) is not none)
   }
 
   expect merged(both, theirs) == both
