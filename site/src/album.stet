@@ -77,10 +77,7 @@ pub fn go_forward() {
 
 // Opens the sketch that's changing, so that Undo never does anything out of sight.
 fn restore(version: Family) {
-  if version.of(@who) == @saved.of(@who) {
-    @who = if @who is :parent { :child } else { :parent }
-  }
-
+  if version.of(@who) == @saved.of(@who) { @who = @who.other() }
   @is_together = false
   @store.set(version)
 }

@@ -120,3 +120,29 @@ pub fn ana_and_ben() -> Family {
     },
   }
 }
+
+// Ana has two streets from her doorstep, 400 m to the east and 320 m to the south.
+pub fn two_streets() -> Sketch { sheet_with([[at(600, 400), at(1000, 400)], park_street]) }
+
+// She also has all that isn't street: a place, a bicycle, a barrier, a main road and a crossing.
+pub fn two_streets_and_more() -> Sketch {
+  var sketch = with_main(two_streets(), park_street)
+  sketch.main_roads[0].crossings.push(crossing("The lights", at(600, 560), 7))
+  sketch.barriers.push(road("Railway", at(808, 100), at(808, 700), none))
+  sketch.places.push(place("Pool", at(620, 700), 5))
+  sketch.bicycle = Bicycle { age: 9, range_meters: 300 }
+  sketch
+}
+
+pub fn blank_ben() -> Sketch { Sketch { name: "Ben", age_now: 12, doorstep: at(300, 200) } }
+
+// His own street ends at Ana's doorstep, and his park is at the end of one of hers.
+pub fn ben_next_door() -> Sketch {
+  Sketch {
+    ..blank_ben(),
+    meters_across: 1200,
+    doorstep: at(200, 400),
+    streets: drawn([[at(200, 400), at(600, 400)]]),
+    places: [place("Park", at(600, 720), 7)],
+  }
+}

@@ -1,15 +1,23 @@
 // Drawing and rubbing out on a sketch, so that its main roads keep up with its streets.
 import ./geometry { Point, Segment }
 import ./sketch { Age, MainRoad, Sketch }
-import ./streets { end_reach, piece_length }
+import ./streets { Streets, end_reach, piece_length }
 import ./stroke
 import ./ways
 
-// Draws a street. A main road that it cuts stays whole, and one whose dead end it joins runs on.
 pub fn draw_street(edit sketch: Sketch, line: [Point]) {
-  if sketch.main_roads.is_empty() { return sketch.streets.draw(line) }
+  add_street(edit sketch, streets => streets.draw(line))
+}
+
+pub fn merge_streets(edit sketch: Sketch, theirs: Streets) {
+  add_street(edit sketch, streets => streets.merge(theirs))
+}
+
+// A main road that new street cuts stays whole, and one whose dead end it joins runs on.
+fn add_street(edit sketch: Sketch, lay: fn(edit Streets)) {
+  if sketch.main_roads.is_empty() { return lay(edit sketch.streets) }
   before = ways.neighbors_in(sketch.streets.pieces)
-  sketch.streets.draw(line)
+  lay(edit sketch.streets)
   for edit road in sketch.main_roads {
     road.pieces = Set.of(road.pieces.keys().flat_map(piece => ways.parts_of(piece, sketch.streets)))
   }

@@ -137,6 +137,30 @@ test "streets that are drawn later leave a main road whole, and no longer" (
   expect road.pieces.keys().sum(piece => piece.length()).is_near(length, 5.0)
 }
 
+test "streets that are merged in leave a main road whole, and no longer" (
+  others: [(Along, Near, Along, Near); 6],
+  bend: Near,
+) {
+  var sketch = with_main(sheet_with([]), [at(120, 496), at(600, bend), at(1080, 496)])
+  length = sketch.main_roads[0].pieces.keys().sum(piece => piece.length())
+  theirs = sheet_with(others.map(((x, y, to_x, to_y)) => [at(x, y), at(to_x, to_y)]))
+  merge_streets(edit sketch, theirs.streets)
+  road = sketch.main_roads[0]
+  expect is_whole(road, sketch) and ends_of(road) == [(120, 496), (1080, 496)]
+  expect road.pieces.keys().sum(piece => piece.length()).is_near(length, 5.0)
+}
+
+test "a main road that stops just short of a street that's merged in runs on to it" {
+  for gap in [5, 13, 20, 26] {
+    var sketch = with_main(sheet_with([]), mill_road)
+    merge_streets(
+      edit sketch,
+      sheet_with([[at(X(1080 + gap), 300), at(X(1080 + gap), 700)]]).streets,
+    )
+    expect ends_in(sketch).map(end => end.0) == [120, 1080 + gap]
+  }
+}
+
 test "the eraser takes a crossing with its corner, and a main road with its last piece" {
   var sketch = with_main(sheet_with([]), mill_road)
   sketch.main_roads[0].crossings = [crossing("A", at(280, 496), 7), crossing("B", at(312, 496), 7)]
