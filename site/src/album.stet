@@ -31,6 +31,10 @@ pub live child = Atlas.of(@child_sketch)
 
 pub live open = if @who is :parent { @parent } else { @child }
 
+// The sketch that isn't open.
+pub live other = @saved.of(@who.other())
+pub live can_add_streets = not @other.streets.pieces.is_empty()
+
 // What's on a sketch is known by its position, which only holds while this stays the same.
 pub live numbering =
   (@who, @is_together, @open.sketch.places, @open.sketch.main_roads, @open.sketch.barriers)
@@ -57,6 +61,14 @@ pub fn change(make_change: fn(edit Sketch)) {
   var changed = copy @saved
   make_change(edit changed.of(@who))
   replace_all(changed)
+}
+
+// It's one step for Undo. Returns false if the sheets' widths don't allow it.
+pub fn add_others_streets() -> Bool {
+  var changed = copy @saved
+  if not changed.add_others_streets(@who) { return false }
+  replace_all(changed)
+  true
 }
 
 pub fn replace_all(changed: Family) {

@@ -43,5 +43,6 @@
 .flagged .age { border-color: var(--alarm) }
 .reason { margin: 0 0.4rem 0.3rem 2.6rem; font-size: 0.8rem; line-height: 1.3 }
 
-.next { height: auto; min-height: 2.2rem; border: 1px solid var(--pencil); background: none; white-space: normal; overflow-wrap: anywhere }
-.next:hover { background: var(--paper) }
+.steps { display: grid; gap: 0.4rem }
+.steps button { height: auto; min-height: 2.2rem; border: 1px solid var(--pencil); background: none; white-space: normal; overflow-wrap: anywhere }
+.steps button:hover:enabled { background: var(--paper) }

@@ -1,5 +1,6 @@
 // The column beside a map, which says in words and numbers what the map shows.
 import icons { Icon }
+import widgets/toasts
 import ./album
 import ./atlas { Atlas }
 import ./clock
@@ -15,7 +16,7 @@ pub view Notebook(atlas: Atlas) {
   <aside class="notebook">
     <ThisYear atlas={atlas}/>
     <Featured atlas={atlas}/>
-    <Next/>
+    <div class="steps"><AddStreets/><Next/></div>
     <Places atlas={atlas}/>
     <Barriers atlas={atlas}/>
     <Details sketch={atlas.sketch}/>
@@ -51,11 +52,26 @@ view Featured(atlas: Atlas) {
   </button>
 }
 
+view AddStreets() {
+  <button
+    disabled={not album.can_add_streets}
+    on.click={
+      if album.add_others_streets() {
+        clock.stop()
+      } else {
+        toasts.show("Make the two sheets the same width first.")
+      }
+    }
+  >
+    <Icon name={icons.copy_plus}/>
+    "Add {album.other.name}'s streets"
+  </button>
+}
+
 // The parent's map leads on to the child's, and that to the two together.
 view Next() {
   if album.who is :parent {
     <button
-      class="next"
       on.click={
         album.show(:child)
         clock.play(album.child.growing_ages())
@@ -66,7 +82,6 @@ view Next() {
     </button>
   } else {
     <button
-      class="next"
       on.click={
         clock.go_to(album.last_birthday)
         album.show_together()

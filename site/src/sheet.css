@@ -37,5 +37,11 @@ path { fill: none; stroke-linecap: round; stroke-linejoin: round }
   color: var(--muted-foreground);
   text-align: center;
   text-wrap: balance;
+  overflow-wrap: anywhere;
   pointer-events: none;
+}
+
+/* On a phone it needs more of the sheet, to end above the house. */
+@media (max-width: 640px) {
+  .prompt { inset: 5% 4% auto }
 }

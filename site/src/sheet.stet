@@ -127,7 +127,8 @@ pub view Sheet(atlas: Atlas) {
     </svg>
     if atlas.sketch.streets.pieces.is_empty() and not pen.is_down {
       <p class="prompt">
-        "The house is {atlas.sketch.name}'s doorstep. Draw the street that ran past it."
+        "The house is {atlas.sketch.name}'s doorstep. Draw the street that ran past it"
+        if album.can_add_streets { ", or press “Add {album.other.name}'s streets”." } else { "." }
       </p>
     }
     <ScaleBar meters_across={F64(atlas.sketch.meters_across) / @frame.scale}/>
