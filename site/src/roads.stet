@@ -1,7 +1,7 @@
 // Drawing and rubbing out on a sketch, so that its main roads keep up with its streets.
 import ./geometry { Point, Segment }
 import ./sketch { Age, MainRoad, Sketch }
-import ./streets { Streets, end_reach, piece_length }
+import ./streets { Streets, end_reach, keeps_joined, piece_length }
 import ./stroke
 import ./ways
 
@@ -10,7 +10,19 @@ pub fn draw_street(edit sketch: Sketch, line: [Point]) {
 }
 
 pub fn merge_streets(edit sketch: Sketch, theirs: Streets) {
+  claim keeps_all_but_pieces(old sketch, sketch)
+    and keeps_joined(old sketch.streets, sketch.streets)
+
   add_street(edit sketch, streets => streets.merge(theirs))
+}
+
+// Nothing differs but which pieces the streets and the main roads are made of.
+pub spec fn keeps_all_but_pieces(before: Sketch, after: Sketch) -> Bool {
+  identical(after, Sketch { ..before, streets: after.streets, main_roads: after.main_roads })
+    and after.main_roads.size == before.main_roads.size
+    and every index, road in after.main_roads {
+      identical(road, MainRoad { ..before.main_roads[index], pieces: road.pieces })
+    }
 }
 
 // A main road that new street cuts stays whole, and one whose dead end it joins runs on.

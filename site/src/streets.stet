@@ -68,7 +68,7 @@ spec fn is_island(streets: Streets, points: Set<Point>) -> Bool {
 
 // Two corners are joined just when no island has one without the other. So if every island was one
 // before, then all that was joined still is.
-spec fn keeps_joined(before: Streets, after: Streets) -> Bool {
+pub spec fn keeps_joined(before: Streets, after: Streets) -> Bool {
   every points: Set<Point> {
     if is_island(after, points) { is_island(before, points) }
   }
