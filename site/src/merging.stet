@@ -107,7 +107,17 @@ fn Fit.covers(self, piece: Segment) -> Bool {
   if @ours.pieces.has(piece) { return true }
   (some(from), some(to)) = (@footholds.get(piece.from), @footholds.get(piece.to)) else return false
   way = @ours.way_beside(piece, from)
-  way.has(to.piece) and @pieces_under(piece.point_at(0.5), bridge_reach).any(it => way.has(it))
+  middle = piece.point_at(0.5)
+
+  // A long piece is no short cut across a corner, and its junctions may have bent it onto a copy.
+  is_long = piece.length() > F64(junction_reach)
+  under = if is_long {
+    near(way, middle, bridge_reach)
+  } else {
+    @pieces_under(middle, bridge_reach)
+  }
+
+  way.has(to.piece) and under.any(it => way.has(it))
 }
 
 // The pieces that a foothold leads to, without going far from a step.
@@ -121,7 +131,8 @@ fn Streets.start_of(edit self, step: Segment, fit: Fit) -> Point {
   start = fit.footholds.get(step.from) else return step.from
   under = fit.ours.way_beside(step, start).filter(piece => runs_along(step, piece))
   last = closest(under, step.to) else start
-  spot = if last.piece.ends_at(last.point) { last.point } else { start.point }
+  ends_under_step = last.piece.ends_at(last.point) and step.distance_to(last.point) <= tracing_reach
+  spot = if ends_under_step { last.point } else { start.point }
   @junction_near(spot, spot)
 }
 

@@ -1,4 +1,4 @@
-import ./geometry { X }
+import ./geometry { X, Y }
 import ./helpers { at, drawn }
 
 fn merged(take ours: Streets, theirs: Streets) -> Streets {
@@ -188,6 +188,13 @@ fn expect_all_of_both(ours: Streets, theirs: Streets) {
     expect [ours, theirs].any(it => it.piece_near(corner, 17.0) is not none)
   }
 
+  // A piece that's out of the other map's reach is there just as it was.
+  for (one, other) in [(ours, theirs), (theirs, ours)] {
+    for piece in one.pieces.difference(both.pieces) {
+      expect other.pieces.any(it => it.gap_to(piece) <= 48.0)
+    }
+  }
+
   expect merged(both, theirs) == both
 }
 
@@ -203,4 +210,42 @@ test "on crowded sheets, all of both maps is there and still joined, and again a
 test "on crowded sheets, any two pieces that touch are joined" (strokes: [[Spot; 3]; 6]) {
   lines = strokes.map(spots => spots.map(spot => spot.point()))
   expect_touching_joined(merged(drawn(lines[..3]), drawn(lines[3..])))
+}
+
+// A file that's been edited by hand can have pieces of any length, which cross with no junction.
+fn unjoined(pieces: [Segment]) -> Streets {
+  var streets = Streets()
+  for piece in pieces { streets.add(piece.from, piece.to) }
+  streets
+}
+
+fn expect_to_settle(ours: [Segment], theirs: [Segment]) {
+  both = merged(unjoined(ours), unjoined(theirs))
+  expect unjoined(theirs).corners().all(corner => both.piece_near(corner, 15.0) is not none)
+}
+
+test "the long pieces of an edited file still merge" (ours: [Segment; 6], theirs: [Segment; 6]) {
+  expect_to_settle(ours, theirs)
+}
+
+fn lines_between(ends: [(X, Y, X, Y)]) -> List<Segment> {
+  ends.map(((x, y, to_x, to_y)) => Segment { from: at(x, y), to: at(to_x, to_y) })
+}
+
+test "a piece isn't laid from the far end of one of ours that forks away from it" {
+  ours = unjoined(lines_between([(0, 0, 55, 240)]))
+  theirs = unjoined(lines_between([(0, 0, 217, 363)]))
+  expect merged(ours, theirs).pieces == ours.pieces.union(theirs.pieces)
+}
+
+test "a long piece that its junctions bend onto another isn't laid again and again" {
+  ours = lines_between([
+    (545, 163, 609, 665), (609, 665, 772, 316), (539, 748, 741, 764), (522, 485, 549, 190),
+    (710, 741, 763, 631), (105, 165, 131, 171), (162, 667, 489, 335),
+  ])
+  theirs = lines_between([
+    (141, 212, 208, 204), (411, 115, 582, 415), (234, 736, 697, 185), (167, 451, 697, 185),
+    (592, 512, 653, 177), (560, 696, 710, 234), (500, 137, 787, 670),
+  ])
+  expect_to_settle(ours, theirs)
 }
