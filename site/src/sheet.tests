@@ -92,7 +92,7 @@ fn saved_after(tool: Tool, gesture: fn(BrowserTab)) -> Text? {
   tab = open_with(ana_and_ben())
   tab.click(tool.label)
   gesture(tab)
-  if tab.is_visible("Add") { tab.click("Add") }
+  if tab.is_visible(role(:button, "Add")) { tab.click("Add") }
   saved = tab.stored(:local, "family")
   tab.close()
   saved
