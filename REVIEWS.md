@@ -36,3 +36,39 @@ README.md allows each of these, but they could hurt a user.
 - **A street that both drew counts twice if they're 15 apart.** Ben's is from (600, 400) to (1000, 400), and Ana's is 15 lower. After the press, his bicycle has 830 m in place of 400. Two people who draw freehand will often be that far apart.
 - **A place can be flagged though a permitted street is in its reach.** Draw a Street from (600, 400) to (1000, 400), and a River from (900, 300) to (900, 600) that's never crossed. A Shop at (760, 432), age 6, is 160 m away. Now draw a Street through (1000, 400), (1000, 460) and (700, 460). The Shop moves to that, which is 4 nearer, and is flagged because of the river, though it's on the doorstep's side.
 - **The doorstep can lose its streets.** Ben's street is from (400, 390) to (800, 390), and Ana's from (100, 440) to (1100, 440). After the press his doorstep takes hers, and his Shop at (800, 370) has "No street joins it to the doorstep". On her own map, a stub from (600, 400) to (600, 360) does the same to a Shop at (900, 460).
+
+## 2027-01-09, a second review, at 8b5ba37
+
+The code is as it was, so all of the above stands, and I looked elsewhere. In Chromium I tried Together with sheets from 200 m to 20 km, miles, changing "Age now", odd names, Ctrl+Z and Escape in a form, the keyboard's pen, zooming, strokes that leave the sheet, and a phone held both ways. After a scribble of some 48,000 units, a change took about a second at most.
+
+I also gave the rules some 29,000 random sketches, most with wobbly strokes: doors and side streets by a main road, crossings with streets drawn afterward, barriers at shallow angles, scribbles, and rubbing out among other changes. Nothing panicked. The only failures were 28 leaks across a main road that had been traced or mended, which look like those above. For one, bug 1 also comes of mending a rubbed-out gap with Main road, if the stroke starts on a cross street, 5 off the junction.
+
+Every case below was seen on the page. The sheet, doorstep and strokes are as above.
+
+### Bugs, worst first
+
+**1. Of two people with the same streets and places, one is given a world 1.6 times the size of the other's.** It takes two routes of equal length, as round any block that's drawn with the keyboard. Unlike bug 2 above, it's a matter of hundreds of meters, and it happens where no length is rounded.
+- Input: Ana draws a block in four Streets: (600, 400) to (1000, 400), (1000, 400) to (1000, 720), (600, 400) to (600, 720), and (600, 720) to (1000, 720). She has a School at (1000, 720) and a Shop at (1000, 400), both at 6. Ben presses "Add Ana's streets", and gets the same two places. He then draws a dead-end Street from (800, 400) to (800, 200), which he never uses.
+- Right: "At 6, their worlds were the same size", as it said before his side street. README.md doesn't say which of two equal routes is colored, but a street that leads nowhere can't add 400 m to a world, and SPEC.md's question is whose was larger.
+- Seen: "At 6, Ben's world was 1.6 times the size of Ana's", with 1.1 km to her 720 m. His School and Shop are still listed at 720 m and 400 m.
+- The order of the strokes does it too. Have Ben draw the block himself, with her last two strokes first, and no side street. The two maps have the very same pieces, and the verdict is again 1.6 times.
+
+**2. On a phone that's held sideways, the page can stop scrolling.** This was Chromium's touch emulation, and not a real phone.
+- Input: a touch screen of 844 by 390, with the example and the Move tool. Scroll down 260 pixels, which I did by script, and swipe up or down.
+- Right: there's a way back to the tools, and on to Play and the figures.
+- Seen: the sheet is 548 high and fills the screen, so no control shows, from 199 to 357 pixels down. No swipe on it scrolls the page. One in the margin did at 1 pixel from the screen's edge, but not at 3 or 5. Turning the phone upright gets you out.
+
+**3. Color goes under a closed river that's drawn unbroken.** This is rare, since its ends have to be 10 to 12 from the street.
+- Input: a Street from (600, 400) to (1000, 400), and a Pool at its end, age 6. A Barrier of the kind River from (808, 100) to (808, 390), and another from (808, 410) to (808, 700), both never crossed.
+- Right: 0 m at 6, and the Pool is flagged, as it is when the ends are 9 from the street. README.md says that a barrier closes a street where a round end covers its middle. It gives that as within 9, but a river's ends are drawn larger, and here they overlap.
+- Seen: one river with the street hidden under it, color on both banks, 400 m at 6, and no flag.
+
+### For the owner to decide
+
+README.md allows each of these, or doesn't speak of it, but they could hurt a user.
+
+- **Drawing a main road on farther can shut its crossing.** Draw a Street from (600, 400) to (600, 720), with a Park at its end, age 6. Draw Mill Road from (120, 496) to (900, 496), allowed at 10, with The lights at (600, 496), age 6. There are 320 m at 6. Now lengthen it by a Main road from (500, 496) to (1080, 496), with the same name and age. There's 0 m, and the Park has "Mill Road can't be crossed until 10". Yet the lights are drawn open, and the news is "Allowed across: Mill Road, at The lights".
+- **A main road that's drawn just across a street doesn't close it.** With that street and Park, draw only a Main road from (120, 496) to (610, 496), allowed at 10. There are 320 m at 6, and no flag. One tap of the eraser at (630, 500) does the same to a road from (100, 500) to (1100, 500).
+- **A stroke that runs off the sheet lays street along its edge.** Draw Streets through (600, 400), (600, 100) and (440, -60), and through (300, 400), (300, 120) and (480, -60). They leave the sheet 80 apart, but are joined along its top, so a Park at (300, 400) is 968 m away. It's flagged if both strokes stop at the edge. When zoomed in, an eraser that slips out of the frame likewise goes on, and rubs out streets that are out of sight.
+- **"Farthest from home" leaves out the places, so it can favor the wrong person.** On sheets 2 km wide, Ana's Street runs to (800, 400), with Woods at (845, 400), which is 408 m from home. Ben's runs to a Shop at (820, 400). Both go at 6. It gives her 333 m, and him 367 m.
+- **Miles can hide a real difference.** If Ana has 400 m and Ben 310 m, her world is "1.3 times the size" of his, above "0.2 mi" for each.
