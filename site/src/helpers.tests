@@ -79,6 +79,11 @@ pub fn town_with_lights(from: Age) -> Sketch {
   sketch
 }
 
+// Only the doorstep's street, with a park at its end.
+pub fn the_lane() -> Sketch {
+  Sketch { ..sheet_with([park_street]), places: [place("Park", at(600, 720), 6)] }
+}
+
 // Two streets run east under a railway, and the northern one has a footbridge.
 pub fn by_the_railway() -> Sketch {
   railway = road("Railway", at(808, 100), at(808, 700), none)

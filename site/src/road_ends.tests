@@ -1,0 +1,50 @@
+// Two ends of main road that are drawn close together.
+import ./geometry { Point }
+import ./helpers {
+  at, draw_main, flags_of, meters_at, mill_road, place, sheet_with, the_lane, with_main,
+}
+import ./sketch { Sketch }
+
+const west_half: List<Point> = [at(100, 500), at(600, 500)]
+const park_is_barred = "Park: No permitted route at 6. Mill Road can't be crossed until 10."
+
+test "two strokes that end 6 apart at a crossroads are no way across" {
+  sketch = with_main(with_main(the_lane(), west_half), [at(600, 506), at(1100, 500)])
+  expect flags_of(sketch) == [park_is_barred] and meters_at(sketch, [9, 10]) == [0, 320]
+}
+
+test "two roads that meet keep their own ages" {
+  var sketch = with_main(the_lane(), west_half)
+  draw_main(edit sketch, [at(600, 506), at(1100, 500)], "High Street", 8)
+  expect flags_of(sketch)
+    == ["Park: No permitted route at 6. High Street can't be crossed until 8."]
+  expect meters_at(sketch, [7, 8]) == [0, 320]
+}
+
+test "two ends on a street meet if they're 26 apart, and not 27" {
+  for (start, meters) in [(at(600, 526), 0), (at(600, 527), 320), (at(600, 540), 320)] {
+    sketch = with_main(with_main(the_lane(), west_half), [start, at(1100, start.y)])
+    expect meters_at(sketch, [6]) == [meters]
+  }
+}
+
+test "a ring that's drawn in one stroke is closed, though a street runs between its ends" {
+  var sketch = sheet_with([[at(600, 400), at(600, 750)]])
+  sketch.places = [place("Park", at(600, 750), 6)]
+  ring = [at(602, 604), at(900, 600), at(900, 200), at(300, 200), at(300, 600), at(593, 599)]
+  draw_main(edit sketch, ring, "Mill Road", none)
+  expect flags_of(sketch) == ["Park: No permitted route at 6. Mill Road is never to be crossed."]
+  expect meters_at(sketch, [18]) == [0]
+}
+
+test "two tracings meet, though the corners that they stop at are farther apart than the pen was" {
+  streets = Sketch {
+    ..sheet_with([mill_road, [at(700, 300), at(700, 600)], [at(900, 400), at(900, 600)]]),
+    doorstep: at(700, 300),
+    places: [place("School", at(700, 600), 6)],
+  }
+
+  sketch =
+    with_main(with_main(streets, [at(120, 496), at(866, 496)]), [at(1080, 496), at(890, 496)])
+  expect flags_of(sketch).size == 1 and meters_at(sketch, [9, 10]) == [0, 300]
+}
