@@ -1,8 +1,9 @@
 // Two ends of main road that are drawn close together.
-import ./geometry { Point }
+import ./geometry { Point, X, Y }
 import ./helpers {
   at, draw_main, flags_of, meters_at, mill_road, place, sheet_with, the_lane, with_main,
 }
+import ./roads { draw_street }
 import ./sketch { Sketch }
 
 const west_half: List<Point> = [at(100, 500), at(600, 500)]
@@ -47,4 +48,48 @@ test "two tracings meet, though the corners that they stop at are farther apart 
   sketch =
     with_main(with_main(streets, [at(120, 496), at(866, 496)]), [at(1080, 496), at(890, 496)])
   expect flags_of(sketch).size == 1 and meters_at(sketch, [9, 10]) == [0, 300]
+}
+
+type Near = Int where -18 <= it <= 18
+type Around = Int where -90 <= it <= 90
+
+// A street near (600, 500), and how many strokes of main road are drawn before it.
+data Clutter { from: (Around, Around), to: (Around, Around), turn: Turn }
+type Turn = Int where 0 <= it <= 2
+
+// Two ends near (600, 500), which is on the lane.
+data Meeting { first: (Near, Near), apart: (Near, Near), is_traced: Bool, clutter: [Clutter; 3] }
+
+fn off_center(x: Int, y: Int) -> Point { at(X(600 + x), Y(500 + y)) }
+
+fn Meeting.ends(self) -> (Point, Point) {
+  (off_center(@first.0, @first.1), off_center(@first.0 + @apart.0, @first.1 + @apart.1))
+}
+
+fn Meeting.drawn(self, strokes: [List<Point>]) -> Sketch {
+  var sketch = the_lane()
+  if @is_traced { draw_street(edit sketch, [at(400, 500), at(800, 500)]) }
+  for turn in 0..=2 {
+    for Clutter { from, to, .. } in @clutter.filter(it => it.turn == turn) {
+      draw_street(edit sketch, [off_center(from.0, from.1), off_center(to.0, to.1)])
+    }
+
+    if strokes.get(turn) is some(line) { sketch = with_main(sketch, line) }
+  }
+
+  sketch
+}
+
+test "two ends within 26 of each other are no way across, whatever streets are there" (
+  meeting: Meeting,
+  is_drawn_back: Bool,
+) {
+  (first, second) = meeting.ends()
+  west: List<Point> = [at(300, 500), at(500, 500), first]
+  east: List<Point> = [second, at(700, 500), at(900, 500)]
+  two_roads = meeting.drawn([west, if is_drawn_back { east.reversed() } else { east }])
+  ring = meeting.drawn([east + [at(900, 300), at(300, 300)] + west])
+  for sketch in [two_roads, ring] {
+    expect flags_of(sketch) == [park_is_barred] and meters_at(sketch, [9]) == [0]
+  }
 }
