@@ -1,7 +1,7 @@
 // Two ends of main road that are drawn close together.
 import ./geometry { Point, X, Y }
 import ./helpers {
-  at, draw_main, flags_of, meters_at, mill_road, place, sheet_with, the_lane, with_main,
+  at, crossing, draw_main, flags_of, meters_at, mill_road, place, sheet_with, the_lane, with_main,
 }
 import ./roads { draw_street }
 import ./sketch { Sketch }
@@ -92,4 +92,66 @@ test "two ends within 26 of each other are no way across, whatever streets are t
   for sketch in [two_roads, ring] {
     expect flags_of(sketch) == [park_is_barred] and meters_at(sketch, [9]) == [0]
   }
+}
+
+test "a ring is closed though one of its ends has run on to a junction, away from the other" {
+  var sketch = the_lane()
+  draw_street(edit sketch, [at(400, 500), at(800, 500)])
+  ring = [
+    at(626, 526), at(700, 500), at(900, 500), at(900, 300), at(300, 300), at(300, 500),
+    at(500, 500), at(618, 508),
+  ]
+
+  expect flags_of(with_main(sketch, ring)) == [park_is_barred]
+}
+
+test "ends that overshoot each other don't overlap, so the lights there still open the way" {
+  var sketch = with_main(the_lane(), [at(100, 500), at(613, 500)])
+  sketch.main_roads[0].crossings.push(crossing("The lights", at(600, 500), 7))
+  expect meters_at(with_main(sketch, [at(587, 500), at(1100, 500)]), [6, 7]) == [0, 320]
+}
+
+test "an end that overshoots a corner doesn't bar the way round it, and keeps its crossing" {
+  var sketch = with_main(sheet_with([]), [at(200, 496), at(616, 496)])
+  sketch.main_roads[0].crossings.push(crossing("The lights", at(616, 496), 9))
+  sketch = with_main(sketch, [at(600, 496), at(600, 720)])
+  sketch.doorstep = at(440, 480)
+  sketch.places = [place("Outside", at(620, 656), 6), place("Inside", at(580, 656), 6)]
+  expect flags_of(sketch)
+    == ["Inside: No permitted route at 6. Mill Road can't be crossed until 9, at The lights."]
+}
+
+test "two ends on a third road meet, so that its age doesn't open a way between them" {
+  var sketch = the_lane()
+  draw_main(edit sketch, [at(600, 400), at(600, 720)], "High Street", 7)
+  sketch = with_main(with_main(sketch, west_half), [at(600, 520), at(1100, 520)])
+  expect meters_at(sketch, [9, 10]) == [0, 320]
+}
+
+test "an end meets each end that's in reach, though they aren't in reach of each other" {
+  apart = with_main(with_main(the_lane(), west_half), [at(600, 544), at(1100, 544)])
+  expect flags_of(with_main(apart, [at(600, 522), at(300, 700)])) == [park_is_barred]
+}
+
+test "a short stroke carries a road on from its end, though both its tips are in reach of that" {
+  sketch = with_main(with_main(the_lane(), west_half), [at(600, 500), at(622, 500)])
+  expect flags_of(sketch) == [park_is_barred]
+}
+
+test "a new road meets an end from an old saved map, which has no record of the pen" {
+  var sketch = with_main(the_lane(), west_half)
+  sketch.main_roads[0].tips.clear()
+  expect flags_of(with_main(sketch, [at(600, 506), at(1100, 500)])) == [park_is_barred]
+}
+
+test "an end that's been rubbed out isn't met" {
+  var sketch = with_main(sheet_with([]), [at(120, 496), at(600, 496)])
+  roads.erase(edit sketch, [at(590, 496)], 16.0)
+  sketch = with_main(sketch, [at(620, 496), at(1080, 496)])
+  expect not sketch.streets.island_of(at(120, 496)).has(at(620, 496))
+}
+
+test "two roads that run together to their ends keep the stretch that they share" {
+  first = with_main(sheet_with([]), [at(150, 243), at(100, 268)])
+  expect with_main(first, [at(158, 225), at(100, 255)]).main_roads[0].corners().has(at(150, 243))
 }

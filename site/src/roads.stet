@@ -1,9 +1,12 @@
 // Drawing and rubbing out on a sketch, so that its main roads keep up with its streets.
+import ./crossings
 import ./geometry { Point, Segment }
-import ./sketch { Age, MainRoad, Sketch }
+import ./sketch { Age, MainRoad, Sketch, Tip }
 import ./streets { Streets, end_reach, keeps_joined, piece_length }
 import ./stroke
 import ./ways
+
+part meeting
 
 pub fn draw_street(edit sketch: Sketch, line: [Point]) {
   add_street(edit sketch, streets => streets.draw(line))
@@ -30,12 +33,15 @@ fn add_street(edit sketch: Sketch, lay: fn(edit Streets)) {
   if sketch.main_roads.is_empty() { return lay(edit sketch.streets) }
   before = ways.neighbors_in(sketch.streets.pieces)
   lay(edit sketch.streets)
-  for edit road in sketch.main_roads {
-    road.pieces = Set.of(road.pieces.keys().flat_map(piece => ways.parts_of(piece, sketch.streets)))
-  }
-
+  keep_whole(edit sketch)
   for index in 0..sketch.main_roads.size {
     run_on(edit sketch, index, end => if before.get(end)?.size == 1 { [end] } else { [] })
+  }
+}
+
+fn keep_whole(edit sketch: Sketch) {
+  for edit road in sketch.main_roads {
+    road.pieces = Set.of(road.pieces.keys().flat_map(piece => ways.parts_of(piece, sketch.streets)))
   }
 }
 
@@ -49,13 +55,17 @@ pub fn draw_main_road(edit sketch: Sketch, line: [Point], name: Str, allowed_at:
   points = stroke.evened(line, piece_length)
   way = ways.along(points, drawn.streets.pieces)
   if way.is_empty() { return false }
-  drawn.main_roads.push(MainRoad { name, allowed_at, pieces: ways.without_spurs(Set.of(way)) })
-  run_on(
-    edit drawn,
-    drawn.main_roads.size - 1,
-    end => points.filter(point => point.distance_to(end) <= end_reach),
-  )
+  index = drawn.main_roads.size
+  tips: List<Tip> = [tip_on(way[0], points[0]), tip_on(way[way.size - 1], points[points.size - 1])]
+  drawn.main_roads.push(MainRoad {
+    name,
+    allowed_at,
+    pieces: ways.without_spurs(Set.of(way)),
+    tips,
+  })
 
+  run_on(edit drawn, index, end => points.filter(point => point.distance_to(end) <= end_reach))
+  for tip in tips { meet_ends_near(edit drawn, index, tip) }
   sketch = drawn
   true
 }
@@ -73,8 +83,8 @@ fn run_on(edit sketch: Sketch, index: Size, pen_near: fn(Point) -> List<Point>) 
   }
 }
 
-// Rubs out the streets around each point. A crossing goes with its corner, and a main road with its
-// last piece.
+// Rubs out the streets around each point. A crossing or a tip goes with its corner, and a main road
+// with its last piece.
 pub fn erase(edit sketch: Sketch, points: [Point], radius: F64) {
   // What's left of a main road is street, and each of its crossings is on it.
   claim every road in sketch.main_roads {
@@ -89,6 +99,9 @@ pub fn erase(edit sketch: Sketch, points: [Point], radius: F64) {
   sketch.main_roads = sketch.main_roads.filter_map(road => {
     pieces = road.pieces.filter(piece => sketch.streets.pieces.has(piece))
     crossings = road.crossings.filter(it => pieces.any(piece => piece.ends_at(it.point)))
-    if pieces.is_empty() { none } else { MainRoad { ..road, pieces, crossings } }
+    tips = road.tips.filter(
+      tip => ways.end_by(tip.corner, pieces) == ways.end_by(tip.corner, road.pieces)
+    )
+    if pieces.is_empty() { none } else { MainRoad { ..road, pieces, crossings, tips } }
   })
 }

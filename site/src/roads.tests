@@ -26,7 +26,15 @@ test "on blank paper, a main road is what Street would have drawn" (corners: [Po
   line: List<Point> = corners.map(it => it)
   var sketch = sheet_with([])
   is_drawn = draw_main_road(edit sketch, line, "", 10)
-  expect sketch.streets == sheet_with([line]).streets
+  if line[0].distance_to(line[2]) > 26.0 {
+    expect sketch.streets == sheet_with([line]).streets
+  } else {
+    // Its two ends meet, which can take a piece of street between them.
+    gap = Segment { from: line[0], to: line[2] }
+    more = sketch.streets.pieces.difference(sheet_with([line]).streets.pieces)
+    expect more.all(piece => piece.touches(gap))
+  }
+
   expect is_drawn == not sketch.streets.pieces.is_empty()
   if sketch.main_roads.first() is some(road) {
     expect is_whole(road, sketch)
@@ -94,6 +102,18 @@ test "a main road that's drawn in two strokes has no ordinary street between the
     draw_main(edit sketch, [at(620, 496), at(1080, 496)], "Mill Road", 10)
     expect sketch.streets.pieces.all(piece => sketch.main_roads.any(it => it.pieces.has(piece)))
   }
+}
+
+test "a road that meets two ends at once stays whole" {
+  var sketch = with_main(sheet_with([]), [at(100, 123), at(173, 117)])
+  sketch = with_main(with_main(sketch, [at(100, 100), at(146, 114)]), [at(169, 106), at(100, 100)])
+  expect sketch.main_roads.all(road => is_whole(road, sketch))
+}
+
+test "a road isn't cut back along a third one, for the sake of an end that it passes" {
+  var sketch = with_main(sheet_with([[at(217, 111), at(248, 100)]]), [at(100, 100), at(225, 100)])
+  sketch = with_main(with_main(sketch, [at(100, 100), at(255, 119)]), [at(272, 100), at(100, 100)])
+  expect ends_in(sketch) == [(100, 100), (272, 100)]
 }
 
 test "a stroke that keeps by one corner is still a main road" {
@@ -190,11 +210,21 @@ test "on a crowded sheet, a main road is an unbroken way from one end of its str
       :road(x, y, to_x, to_y) => {
         line = Segment { from: at(x, y), to: at(to_x, to_y) }
         if line.length() < 48.0 { continue }
+        older_ends =
+          sketch.main_roads.flat_map(it => ways.ends_of(it.pieces) + it.tips.map(tip => tip.pen))
         draw_main(edit sketch, [line.from, line.to], "", 10)
         road = sketch.main_roads[sketch.main_roads.size - 1]
-        expect is_whole(road, sketch) and road.corners().all(it => line.distance_to(it) <= 48.0)
+        expect is_whole(road, sketch)
+
+        // It leaves its stroke, or stops short, only to meet another road's end.
+        for corner in road.corners().filter(it => line.distance_to(it) > 48.0) {
+          expect older_ends.any(end => end.distance_to(corner) <= 30.0)
+        }
+
         for tip in [line.from, line.to] {
-          expect road.pieces.any(it => it.distance_to(tip) <= 30.0)
+          gap = road.pieces.map(it => it.distance_to(tip)).min() else 999.0
+          expect gap <= 30.0
+            or (gap <= 56.0 and older_ends.any(end => end.distance_to(tip) <= 56.0))
         }
       }
     }

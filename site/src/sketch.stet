@@ -46,12 +46,17 @@ pub data Barrier {
   crossings: List<Crossing> = [],
 }
 
+// Where the pen went down or lifted as it drew a main road, and the corner that it was taken to
+// mean.
+pub data Tip { pen: Point, corner: Point }
+
 // Some of the pieces of street, which have two sides. Each of its crossings is at a corner of them.
 pub data MainRoad {
   name: Text,
   allowed_at: Age?,
   pieces: Set<Segment>,
   crossings: List<Crossing> = [],
+  tips: List<Tip> = [],
 }
 
 // `age` is when they first went there alone.

@@ -486,7 +486,7 @@ fn Streets.split(edit self, piece: Segment, point: Point) -> Point {
 }
 
 // Lays a street between two points, with a junction at each street that it crosses.
-fn Streets.lay(edit self, from: Point, to: Point) {
+pub fn Streets.lay(edit self, from: Point, to: Point) {
   claim adds_only_within(old self, self, Segment { from, to }, 3)
 
   line = Segment { from, to }

@@ -108,6 +108,27 @@ fn pieces_to(end: Stage, taken: Map<Stage, Stage?>) -> List<Segment> {
   pieces.reversed()
 }
 
+// The shortest way between two corners, if there's one that's no longer than `longest`.
+pub fn between(from: Point, to: Point, pieces: Set<Segment>, longest: F64) -> List<Segment>? {
+  neighbors = neighbors_in(pieces)
+  var leads = Heap<Lead>(), taken = Map<Stage, Stage?>()
+  leads.push(Lead { cost: 0.0, stage: Stage { corner: from, at: 0 }, before: none }, is_cheaper)
+  while leads.pop(is_cheaper) is some(Lead { cost, stage, before }) and cost <= longest {
+    if taken.has(stage) { continue }
+    taken[stage] = before
+    if stage.corner == to { return pieces_to(stage, taken) }
+    for corner in neighbors.get(stage.corner) else [] {
+      more = stage.corner.distance_to(corner)
+      leads.push(
+        Lead { cost: cost + more, stage: Stage { corner, at: 0 }, before: stage },
+        is_cheaper,
+      )
+    }
+  }
+
+  none
+}
+
 // A stroke so small that it keeps by one corner takes the pieces there that it runs along.
 fn pieces_by(corner: Point, points: [Point], neighbors: Neighbors) -> List<Segment> {
   pieces = neighbors[corner].map(next => forward(corner, next))
@@ -119,21 +140,35 @@ fn pieces_by(corner: Point, points: [Point], neighbors: Neighbors) -> List<Segme
 pub fn without_spurs(take way: Set<Segment>) -> Set<Segment> {
   loop {
     neighbors = neighbors_in(way)
-    spurs = neighbors.keys().filter_map(corner => spur_from(corner, neighbors))
-    spur = spurs.min_by(length_of) else return way
+    branches = neighbors.keys().filter_map(corner => branch_from(corner, neighbors))
+    spur = branches.filter(it => length_of(it) <= longest_spur).min_by(length_of) else return way
     way.retain(piece => not spur.has(piece))
   }
 }
 
-fn spur_from(tip: Point, neighbors: Neighbors) -> List<Segment>? {
-  var spur = List<Segment>(), step = Segment.dot(tip)
-  while neighbors[step.to].filter(next => next != step.from) is [next] {
-    spur.push(forward(step.to, next))
+// The pieces from an end to the first fork, if it's an end and there's a fork.
+pub fn branch_from(tip: Point, neighbors: Neighbors) -> List<Segment>? {
+  var branch = List<Segment>(), step = Segment.dot(tip)
+  while (try neighbors.get(step.to)).filter(next => next != step.from) is [next] {
+    branch.push(forward(step.to, next))
     step = Segment { from: step.to, to: next }
   }
 
-  is_spur = not spur.is_empty() and neighbors[step.to].size > 2 and length_of(spur) <= longest_spur
-  if is_spur { spur } else { none }
+  if not branch.is_empty() and neighbors[step.to].size > 2 { branch } else { none }
+}
+
+// The corners that just one of the pieces comes to.
+pub fn ends_of(way: Set<Segment>) -> List<Point> {
+  neighbors_in(way).filter((_, next) => next.size == 1).keys()
+}
+
+// The end that a way comes to from a point, now that it may have run on or lost a spur. If it has
+// run into itself there, it's just the nearest corner.
+pub fn end_by(point: Point, way: Set<Segment>) -> Point? {
+  corner = try neighbors_in(way).keys().min_by(it => it.square_distance_to(point))
+  ends =
+    ends_of(way).filter_map(end => (end, length_of(try between(corner, end, way, longest_spur))))
+  ends.min_by(it => it.1)?.0 else corner
 }
 
 fn length_of(pieces: List<Segment>) -> F64 { pieces.sum(piece => piece.length()) }
@@ -182,6 +217,6 @@ fn straight_on(step: Segment, onward: [Point]) -> Point? {
   )
 }
 
-fn is_within(corner: Point, pen: [Point], reach: F64) -> Bool {
+pub fn is_within(corner: Point, pen: [Point], reach: F64) -> Bool {
   pen.any(point => point.distance_to(corner) <= reach)
 }
