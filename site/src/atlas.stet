@@ -1,9 +1,10 @@
 // A sketch, with everything that's worked out from it. That's done once for each change, and every
 // age is then quick to show.
 import ./bans { never_opens }
-import ./geometry { Segment, Stretch, meet, passes_within }
+import ./geometry { Point, Segment, Stretch, meet, passes_within }
 import ./paint { Coat, Dab }
 import ./routes
+import ./sides
 import ./sketch { Age, Barrier, Place, Sketch, all_ages }
 import ./stripes
 import ./territory { Territory }
@@ -20,6 +21,8 @@ pub type Atlas {
   pub readonly visits: List<Visit>,
   // The streets that don't lead to the doorstep, whatever may be crossed.
   pub readonly stray_streets: List<Segment>,
+  // For each of the sketch's main roads, the ends that a route could go round.
+  pub readonly ways_round: List<Set<Point>>,
 }
   claim paint.is_painted(@territory, @dabs)
   // No dab goes under a barrier before that barrier's age, except at a crossing that's open, and
@@ -35,6 +38,13 @@ pub type Atlas {
   claim @visits.size == @sketch.places.size
   claim every index, place in @sketch.places {
     visits.is_visit_to(place, @visits[index], @sketch, @territory.network)
+  }
+  // The ends that are marked are just those that are a way round.
+  claim @ways_round.size == @sketch.main_roads.size
+  claim every index, road in @sketch.main_roads {
+    every point: Point {
+      @ways_round[index].has(point) == sides.is_way_round(point, road, @sketch)
+    }
   }
 
 spec fn is_permitted_at(segment: Segment, age: Int, sketch: Sketch) -> Bool {
@@ -128,6 +138,7 @@ pub fn Atlas.of(sketch: Sketch) -> Atlas {
       place => visits.visit_to(place, sketch, territory.network, known: territory.surveys)
     ),
     stray_streets: strays.map(link => link.segment),
+    ways_round: sketch.main_roads.map(_ => Set<Point>()),
     territory,
   }
 }

@@ -103,6 +103,26 @@ pub spec fn is_past_dead_end(cut: Int, point: Point, sketch: Sketch) -> Bool {
   }
 }
 
+// The road ends at the point, on another street, and no main road goes on from there. One that only
+// lies on top of it, and stops there too, closes nothing.
+pub spec fn is_way_round(point: Point, road: MainRoad, sketch: Sketch) -> Bool {
+  any arm: Point {
+    is_arm(road.pieces, point, arm) and is_open_end(point, arm, sketch)
+  }
+}
+
+spec fn is_open_end(point: Point, arm: Point, sketch: Sketch) -> Bool {
+  is_on_street = any other: Point {
+    is_arm(sketch.streets.pieces, point, other) and bearing(point, other) != bearing(point, arm)
+  }
+
+  is_on_street and every other: Point {
+    if any road in sketch.main_roads { is_arm(road.pieces, point, other) } {
+      bearing(point, other) == bearing(point, arm)
+    }
+  }
+}
+
 pub spec fn is_arm(pieces: Set<Segment>, point: Point, arm: Point) -> Bool {
   pieces.has(Segment { from: point, to: arm }) or pieces.has(Segment { from: arm, to: point })
 }

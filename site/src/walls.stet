@@ -1,4 +1,5 @@
 // Proves that a route only changes sides where it may. Every colored stretch is on such a route.
+import ./atlas { Atlas }
 import ./bans { lets_across }
 import ./geometry { Point, Segment }
 import ./network { Network, is_on_its_sides, is_on_streets }
@@ -68,6 +69,31 @@ pub proof fn a_route_keeps_to_its_side(
     a,
     b,
   )
+}
+
+// That needs two walls. Wherever a main road has no mark, and nothing may be crossed, there's a
+// second besides the road's own, so there's no way from one side of it to the other.
+pub proof fn only_a_marked_end_has_one_wall(
+  atlas: Atlas,
+  index: Size,
+  point: Point,
+  arm: Point,
+  age: Int,
+) {
+  spec sketch = atlas.sketch
+
+  require index < sketch.main_roads.size and not atlas.ways_round[index].has(point)
+  require sides.is_arm(sketch.main_roads[index].pieces, point, arm) and arm != point
+  require every road in sketch.main_roads {
+    every cut: Int {
+      if sides.leaves_on(cut, road, point) { not lets_across(road, point, age) }
+    }
+  }
+
+  claim is_wall(sides.bearing(point, arm), point, sketch, age)
+  claim any cut: Int {
+    cut != sides.bearing(point, arm) and is_wall(cut, point, sketch, age)
+  }
 }
 
 // These are the claims of `Network.of` that the rule rests on.
