@@ -138,7 +138,7 @@ pub fn Atlas.of(sketch: Sketch) -> Atlas {
       place => visits.visit_to(place, sketch, territory.network, known: territory.surveys)
     ),
     stray_streets: strays.map(link => link.segment),
-    ways_round: sketch.main_roads.map(_ => Set<Point>()),
+    ways_round: sketch.main_roads.map(road => sides.ways_round(road, sketch)),
     territory,
   }
 }

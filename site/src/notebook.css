@@ -39,9 +39,9 @@
   font-weight: 700;
 }
 
-.flagged, .flagged button { color: var(--alarm) }
+.flagged, .flagged button, .advice { color: var(--alarm) }
 .flagged .age { border-color: var(--alarm) }
-.reason { margin: 0 0.4rem 0.3rem 2.6rem; font-size: 0.8rem; line-height: 1.3 }
+.reason, .advice { margin: 0 0.4rem 0.3rem 2.6rem; font-size: 0.8rem; line-height: 1.3 }
 
 .steps { display: grid; gap: 0.4rem }
 .steps button { height: auto; min-height: 2.2rem; border: 1px solid var(--pencil); background: none; white-space: normal; overflow-wrap: anywhere }

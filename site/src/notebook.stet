@@ -147,6 +147,7 @@ view Barriers(atlas: Atlas) {
           kind="Main road"
           age={road.allowed_at}
           mark={:main_road(index)}
+          has_way_round={not atlas.ways_round[index].is_empty()}
         />
         <CrossingRows owner={:main_road(index)} crossings={road.crossings}/>
       }
@@ -175,7 +176,7 @@ view CrossingRows(owner: Owner, crossings: [Crossing]) {
   }
 }
 
-view BarrierRow(name: Str, kind: Str, age: Age?, mark: Mark) {
+view BarrierRow(name: Str, kind: Str, age: Age?, mark: Mark, has_way_round: Bool = false) {
   <li class.under={mark is :crossing(_, _)}>
     <button class="plain" on.click={drafts.open(mark)}>
       <span class="age">
@@ -186,5 +187,8 @@ view BarrierRow(name: Str, kind: Str, age: Age?, mark: Mark) {
         if age is none { "Never" } else { {kind} }
       </small>
     </button>
+    if has_way_round {
+      <p class="advice">"Can be walked round. Draw the main road on from its end to close it."</p>
+    }
   </li>
 }

@@ -56,6 +56,9 @@ path { fill: none; stroke-linecap: round; stroke-linejoin: round }
 .crossing :is(circle, path) { fill: none; stroke: var(--alarm); stroke-width: 4 }
 .crossing.open circle { stroke: #3f8a49 }
 
+.way-round circle { fill: #ffe27a66; stroke: var(--alarm); stroke-width: 4; stroke-dasharray: 7 5 }
+.way-round .name { fill: var(--alarm) }
+
 /* On a small screen the marks are drawn larger, and their names wait for a closer look. */
 @media (max-width: 640px) {
   .mark .name { opacity: calc(var(--zoom) - 1) }

@@ -70,6 +70,9 @@ pub view Marks(atlas: Atlas, age: Int) {
       crossings={road.crossings}
       age={age}
     />
+    if not road.allows(age) {
+      for number, end in atlas.ways_round[index].keys() key number { <WayRound end={end}/> }
+    }
   }
   for index, barrier in atlas.sketch.barriers key index {
     <Signs
@@ -152,6 +155,14 @@ view CrossingMark(crossing: Crossing, is_open: Bool) {
     <Name point={crossing.point} is_below={crossing.point.y < 60}>
       "{crossing.name} · {crossing.age}"
     </Name>
+  </Mark>
+}
+
+// It's a broken ring, so that color is seen to go round the end inside it.
+view WayRound(end: Point) {
+  <Mark point={end} class="way-round">
+    <circle r="19"/>
+    <Name point={end} is_below={end.y < 60}>"Way round"</Name>
   </Mark>
 }
 

@@ -143,6 +143,35 @@ fn cuts_at(point: Point, sketch: Sketch) -> List<Int> {
   if is_alone { cuts + arms.map(arm => bearing(arm, point)) } else { cuts }
 }
 
+// The road's ends that a route could go round, at any age.
+pub fn ways_round(road: MainRoad, sketch: Sketch) -> Set<Point> {
+  claim every point: Point { result.has(point) == is_way_round(point, road, sketch) }
+
+  var ends = Set<Point>()
+  for piece in road.pieces {
+    invariant every end in ends { is_way_round(end, road, sketch) }
+    invariant every done in road.pieces {
+      if not _rest.has(done) {
+        (if is_open_end(done.from, done.to, sketch) { ends.has(done.from) })
+          and if is_open_end(done.to, done.from, sketch) { ends.has(done.to) }
+      }
+    }
+
+    if is_open_at(piece.from, piece.to, sketch) { ends.add(piece.from) }
+    if is_open_at(piece.to, piece.from, sketch) { ends.add(piece.to) }
+  }
+
+  ends
+}
+
+fn is_open_at(point: Point, arm: Point, sketch: Sketch) -> Bool {
+  claim result == is_open_end(point, arm, sketch)
+
+  cut = bearing(point, arm)
+  arms_at(point, sketch).all(other => bearing(point, other) == cut)
+    and arms_of(sketch.streets.pieces, point).any(other => bearing(point, other) != cut)
+}
+
 // The next corner along each main road that leaves the point.
 pub fn arms_at(point: Point, sketch: Sketch) -> List<Point> {
   claim every arm: Point {

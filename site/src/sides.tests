@@ -2,8 +2,8 @@ import ./atlas { Atlas }
 import ./comparison { blend }
 import ./geometry { X, Y }
 import ./helpers {
-  at, crossing, draw_main, flags_of, meters_at, mill_road, park_street, place, sheet_with, town,
-  town_places, town_with_lights, with_main,
+  at, crossing, draw_main, flags_of, meters_at, mill_road, park_street, place, sheet_with, the_lane,
+  town, town_places, town_with_lights, with_main,
 }
 import ./roads { draw_street }
 import ./sketch { Age, Bicycle }
@@ -206,3 +206,37 @@ test "bearings are in the order of the angles, clockwise from straight up" (
 }
 
 expect bearing(at(0, 0), at(1199, 799)) != bearing(at(0, 0), at(1196, 797))
+
+// This knows nothing of ends. No street goes far enough east to pass the road without meeting it.
+test "whatever streets are drawn or added, a closed road's far side is reached only past a mark" (
+  lines: [(Across, Down, Across, Down, Bool); 6],
+) {
+  var sketch = with_main(sheet_with([[at(600, 100), at(600, 700)]]), [at(300, 400), at(700, 400)])
+  sketch.doorstep = at(600, 100)
+  sketch.places = [place("Park", at(600, 700), 6)]
+  for (x, y, to_x, to_y, is_theirs) in lines {
+    line: List<Point> = [at(x, y), at(to_x, to_y)]
+    if is_theirs {
+      roads.merge_streets(edit sketch, sheet_with([line]).streets)
+    } else {
+      draw_street(edit sketch, line)
+    }
+  }
+
+  if flags_of(sketch).is_empty() { expect not Atlas.of(sketch).ways_round[0].is_empty() }
+}
+
+test "a road that's rubbed back to a junction is a way round there, until it's drawn on" {
+  var sketch = with_main(the_lane(), [at(100, 500), at(1100, 500)])
+  roads.erase(edit sketch, [at(630, 500)], 16.0)
+  expect routes_of(sketch) == [320] and Atlas.of(sketch).ways_round[0].keys() == [at(600, 500)]
+  mended = with_main(sketch, [at(600, 505), at(660, 500)])
+  expect routes_of(mended) == [none] and Atlas.of(mended).ways_round.all(it => it.is_empty())
+}
+
+test "two roads that lie on each other, and stop together on a street, are both a way round" {
+  line = [at(120, 496), at(600, 496)]
+  atlas = Atlas.of(with_main(with_main(the_lane(), line), line))
+  expect routes_of(atlas.sketch) == [320]
+  expect atlas.ways_round.map(ends => ends.keys()) == [[at(600, 496)], [at(600, 496)]]
+}

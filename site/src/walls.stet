@@ -1,11 +1,10 @@
 // Proves that a route only changes sides where it may. Every colored stretch is on such a route.
-import ./atlas { Atlas }
 import ./bans { lets_across }
 import ./geometry { Point, Segment }
 import ./network { Network, is_on_its_sides, is_on_streets }
 import ./routes { Step, is_permitted }
 import ./sides { Corner }
-import ./sketch { Sketch, last_age }
+import ./sketch { MainRoad, Sketch, last_age }
 
 // Nothing gets past this bearing at this corner. Either a main road leaves that way, which has no
 // open crossing here and is before its age, or it's the line straight on from a dead end.
@@ -74,16 +73,14 @@ pub proof fn a_route_keeps_to_its_side(
 // That needs two walls. Wherever a main road has no mark, and nothing may be crossed, there's a
 // second besides the road's own, so there's no way from one side of it to the other.
 pub proof fn only_a_marked_end_has_one_wall(
-  atlas: Atlas,
-  index: Size,
+  sketch: Sketch,
+  closed: MainRoad,
   point: Point,
   arm: Point,
   age: Int,
 ) {
-  spec sketch = atlas.sketch
-
-  require index < sketch.main_roads.size and not atlas.ways_round[index].has(point)
-  require sides.is_arm(sketch.main_roads[index].pieces, point, arm) and arm != point
+  require sketch.main_roads.has(closed) and not sides.is_way_round(point, closed, sketch)
+  require sides.is_arm(closed.pieces, point, arm) and arm != point
   require every road in sketch.main_roads {
     every cut: Int {
       if sides.leaves_on(cut, road, point) { not lets_across(road, point, age) }
@@ -93,6 +90,21 @@ pub proof fn only_a_marked_end_has_one_wall(
   claim is_wall(sides.bearing(point, arm), point, sketch, age)
   claim any cut: Int {
     cut != sides.bearing(point, arm) and is_wall(cut, point, sketch, age)
+  }
+
+  // It's another arm of main road, or else the line straight on from a dead end.
+  prove every other: Point {
+    every road in sketch.main_roads {
+      if sides.is_arm(road.pieces, point, other) {
+        sides.leaves_on(sides.bearing(point, other), road, point)
+          and is_wall(sides.bearing(point, other), point, sketch, age)
+      }
+    }
+  }
+
+  if sides.is_dead_end(point, arm, sketch) {
+    prove sides.bearing(arm, point) != sides.bearing(point, arm)
+    prove is_wall(sides.bearing(arm, point), point, sketch, age)
   }
 }
 

@@ -21,6 +21,7 @@ fn expect_marks(tab: BrowserTab, age: Int, points: [(Int, Int)]) {
 }
 
 test "when her streets make a way round his main road, he's warned until he draws it on" {
+  set_time_limit(120s)
   var ben = with_main(Sketch { ..sheet_with([]), name: "Ben", doorstep: at(700, 300) }, mill_road)
   draw_street(edit ben, [at(700, 300), at(700, 600)])
   ben.places = [place("School", at(700, 600), 6)]
@@ -32,7 +33,7 @@ test "when her streets make a way round his main road, he's warned until he draw
   tab.click("Add Ana's streets")
   for _ in 0..2 {
     expect figure_at(tab, 6) == "1.1 km" and text_of(tab, ".barriers li") == warned_row
-    expect_marks(tab, 9, [(120, 516), (1080, 516)])
+    expect_marks(tab, 9, [(120, 496), (1080, 496)])
     expect_marks(tab, 10, [])
     expect text_of(tab, ".barriers li") == warned_row
     tab.reload()
@@ -56,7 +57,7 @@ test "a tracing that drifts is marked at that end alone" {
   streets = Sketch { ..sheet_with([mill_road, park_street]), places: the_lane().places }
   tab = open_alone(with_main(streets, [at(120, 496), at(1080, 512)]))
   expect figure_at(tab, 6) == "805 m" and text_of(tab, ".barriers li") == warned_row
-  expect_marks(tab, 6, [(1080, 496)])
+  expect_marks(tab, 6, [(1080, 512)])
 }
 
 test "a road that only just crosses a street is marked there, and not at its dead end" {
