@@ -110,6 +110,11 @@ pub fn Network.of(sketch: Sketch) -> Network {
     }
   }
 
+  // One that runs straight across or down isn't rounded at all, so its parts add up to the whole.
+  claim every link in result.links {
+    if link.is_street { is_exact_if_straight(link.length, link.segment, sketch.meters_across) }
+  }
+
   // Its paths lead to doors, and every door that's in reach of a street has one.
   claim every link in result.links {
     if link.is_path() { is_path_to_door(link.segment, sketch) }
@@ -288,6 +293,7 @@ fn link_along(lane: Lane, corners: Set<Corner>, sketch: Sketch) -> Link {
 
 fn length_of(piece: Segment, sketch: Sketch) -> Centimeters {
   claim result > 0 and is_true_length(result, piece, sketch.meters_across)
+  claim is_exact_if_straight(result, piece, sketch.meters_across)
 
   proof length_is_true(piece.length(), span(piece), sketch.meters_across)
   (piece.length() * sketch.scale() * 100.0).round().to_int_clamped(1, 10_000_000)
@@ -301,6 +307,13 @@ spec fn is_true_length(centimeters: Int, piece: Segment, meters_across: Int) -> 
   squared((centimeters - 1) * 1200, 0)
     <= squared(across, down)
     <= squared((centimeters + 1) * 1200, 0)
+}
+
+spec fn is_exact_if_straight(centimeters: Int, piece: Segment, meters_across: Int) -> Bool {
+  (across, down) = (piece.to.x - piece.from.x, piece.to.y - piece.from.y)
+  if (across == 0) != (down == 0) {
+    centimeters * 1200 == (across + down).abs() * meters_across * 100
+  }
 }
 
 fn paths_to_doors(sketch: Sketch) -> List<Segment> {

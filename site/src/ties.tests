@@ -1,12 +1,13 @@
 // Equal streets and places give equal figures, however they were drawn.
 import test_tabs { role }
 import ./atlas { Atlas }
+import ./comparison
 import ./family { Family }
-import ./geometry { Point }
-import ./helpers { at, meters_at, place, sheet_with, two_streets }
+import ./geometry { Point, X, Y }
+import ./helpers { at, crossing, draw_main, meters_at, place, sheet_with, two_streets }
 import ./page_helpers { open_with, text_of }
 import ./roads { draw_street }
-import ./sketch { MetersAcross, Sketch }
+import ./sketch { MetersAcross, Sketch, all_ages }
 import ./story
 
 const by_the_shop: List<List<Point>> = [
@@ -72,4 +73,130 @@ test "a door that's midway between two corners takes the left one, whichever way
       [6],
     ) == [368]
   }
+}
+
+type Line = Int where 0 <= it <= 3
+type YoungAge = Int where 4 <= it <= 8
+type Nudge = Int where -2 <= it <= 2
+
+// A town of equal blocks, where many routes are tied. Of its streets, the first four run down.
+data Town {
+  meters_across: MetersAcross,
+  main_roads: [YoungAge?; 8],
+  lights: [(Line, YoungAge); 8],
+  home: (Line, Line),
+  stops: [(Line, Line, YoungAge); 4],
+}
+
+// When each street is drawn, and whether it's drawn backward.
+type Order = [(u8, Bool); 8]
+
+const in_turn: Order = [(0, false); 8]
+
+fn crossroads(column: Int, row: Int) -> Point { at(X(100 + 128 * column), Y(100 + 96 * row)) }
+
+fn on_street(street: Int, block: Int) -> Point {
+  if street < 4 { crossroads(street, block) } else { crossroads(block, street - 4) }
+}
+
+fn Town.drawn(self, order: Order) -> Sketch {
+  var sketch = Sketch {
+    name: "",
+    meters_across: @meters_across,
+    doorstep: crossroads(@home.0, @home.1),
+    places: @stops.map(((column, row, age)) => place("", crossroads(column, row), age)),
+  }
+
+  for street in List.filled_by(8, it => it).sorted_by(it => order[it].0) {
+    ends: List<Point> = [on_street(street, 0), on_street(street, 3)]
+    line = if order[street].1 { ends.reversed() } else { ends }
+    if @main_roads[street] is some(age) {
+      draw_main(edit sketch, line, "", age)
+      (block, from) = @lights[street]
+      last = sketch.main_roads.size - 1
+      sketch.main_roads[last].crossings.push(crossing("", on_street(street, block), from))
+    } else {
+      draw_street(edit sketch, line)
+    }
+  }
+
+  sketch
+}
+
+fn figures_of(sketch: Sketch) -> (List<(Int, Int)>, List<Int?>) {
+  atlas = Atlas.of(sketch)
+  (
+    all_ages.map(age => (atlas.territory.length_at(age), comparison.farthest(atlas, age))),
+    atlas.visits.map(visit => if visit is :reached(length) { length } else { none }),
+  )
+}
+
+// A door that's nudged can be as far from one corner as from another.
+fn with_doors_nudged(take sketch: Sketch, nudges: [(Nudge, Nudge); 5]) -> Sketch {
+  sketch.doorstep = nudged(sketch.doorstep, nudges[4])
+  for index in 0..4 {
+    sketch.places[index].point = nudged(sketch.places[index].point, nudges[index])
+  }
+
+  sketch
+}
+
+fn nudged(door: Point, by: (Nudge, Nudge)) -> Point {
+  at(X(door.x + 8 * by.0), Y(door.y + 8 * by.1))
+}
+
+test "two maps that come out the same have the same figures, whatever order they were drawn in" (
+  town: Town,
+  order: Order,
+  nudges: [(Nudge, Nudge); 5],
+) {
+  hers = with_doors_nudged(town.drawn(in_turn), nudges)
+  his = with_doors_nudged(town.drawn(order), nudges)
+  expect his.streets == hers.streets
+  expect figures_of(his) == figures_of(hers)
+}
+
+type Along = Int where 30 <= it <= 50
+
+test "dead ends that are never used change no figure, at any width of sheet" (
+  town: Town,
+  stubs: [(Line, Line, Along, Bool); 6],
+) {
+  var sketch = town.drawn(in_turn)
+  for (column, row, along, is_level) in stubs {
+    Point { x, y } = crossroads(column % 3, row % 3)
+    if is_level {
+      draw_street(edit sketch, [at(x, y + along), at(x - 32, y + along)])
+    } else {
+      draw_street(edit sketch, [at(x + along, y), at(x + along, y - 32)])
+    }
+  }
+
+  expect figures_of(sketch) == figures_of(town.drawn(in_turn))
+}
+
+// This knows nothing of links or bearings. Every way that keeps getting nearer home is as short.
+test "of tied routes, the way home goes up if it can, or else right, or down, or left" (
+  town: Town,
+  order: Order,
+) {
+  var sketch = Town { ..town, main_roads: [none; 8] }.drawn(order)
+  sketch.places.truncate(1)
+  var (column, row) = (Int(town.stops[0].0), Int(town.stops[0].1))
+  var way = List<Point>()
+  while crossroads(column, row) != sketch.doorstep {
+    way.push(crossroads(column, row))
+    if row > town.home.1 {
+      row -= 1
+    } else if column < town.home.0 {
+      column += 1
+    } else if row < town.home.1 {
+      row += 1
+    } else {
+      column -= 1
+    }
+  }
+
+  dabs = Atlas.of(sketch).dabs
+  expect way.filter(corner => not dabs.any(dab => dab.stretch.piece.ends_at(corner))) == []
 }
