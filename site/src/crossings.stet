@@ -28,9 +28,7 @@ pub fn sites_near(tap: Point, sketch: Sketch) -> List<Site> {
   sites.filter(site => site.gap <= tap_reach).sorted_by(site => site.gap)
 }
 
-pub fn nearest(points: [Point], to: Point) -> Point? {
-  points.min_by(it => it.square_distance_to(to))
-}
+pub fn nearest(points: [Point], to: Point) -> Point? { points.min_by(it => it.nearness_to(to)) }
 
 // Where streets meet the barrier's line, and where each of its round ends covers one.
 fn meetings_with(barrier: Barrier, sketch: Sketch) -> List<Point> {

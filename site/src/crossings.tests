@@ -1,5 +1,8 @@
 import ./geometry { X, Y }
-import ./helpers { at, by_the_railway, crossing, flags_of, one_street, place, road, town }
+import ./helpers {
+  at, by_the_railway, crossing, flags_of, mill_road, one_street, place, road, sheet_with, town,
+  with_main,
+}
 
 fn spots_near(x: X, y: Y, sketch: Sketch) -> List<(Text, Int, Int)> {
   sites_near(at(x, y), sketch)
@@ -10,6 +13,12 @@ test "a tap within 26 of a main road sits at its nearest corner" {
   expect spots_near(287, 522, town()) == [("Mill Road", 280, 496)]
   expect spots_near(289, 470, town()) == [("Mill Road", 296, 496)]
   expect spots_near(280, 523, town()) == [] and spots_near(600, 420, town()) == []
+}
+
+test "a tap that's midway between two corners takes the left one, whichever way the road was drawn" {
+  for line in [mill_road, mill_road.reversed()] {
+    expect spots_near(288, 496, with_main(sheet_with([]), line)) == [("Mill Road", 280, 496)]
+  }
 }
 
 test "a tap on a barrier has to be within 26 of where a street meets it" {

@@ -35,6 +35,12 @@ pub fn Point.square_distance_to(self, other: Point) -> Int {
   across * across + down * down
 }
 
+// Sorts points from the nearest to `target` on. Of two that are as near, the one that's farther left
+// comes first, and then the higher, so it doesn't matter which was drawn first.
+pub fn Point.nearness_to(self, target: Point) -> (Int, Int, Int) {
+  (@square_distance_to(target), @x, @y)
+}
+
 pub spec fn squared(across: Int, down: Int) -> Int { across * across + down * down }
 
 // A segment of no length.

@@ -359,7 +359,7 @@ fn doorstep_path(sketch: Sketch) -> Segment? {
     path => (
       opening_age(path, sketch),
       -(lengths.get(path.from) else panic("each path's group is measured")),
-      path.from.square_distance_to(path.to),
+      path.from.nearness_to(path.to),
     )
   )
 }
@@ -396,7 +396,7 @@ fn path_to(door: Point, sketch: Sketch, joined: Set<Point>) -> Segment? {
     path => (
       not joined.has(path.from),
       opening_age(path, sketch),
-      path.from.square_distance_to(door),
+      path.from.nearness_to(door),
     )
   )
 }

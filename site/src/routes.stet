@@ -1,14 +1,20 @@
 // The shortest permitted routes between the doorstep and everywhere else, at one age. Routes here
 // are written as the way home, from their far end.
 import ./network { Network, home }
+import ./sides
 
 // Going along one link, from one of its corners to the other.
 pub data Step { link: Size, from: Size, to: Size }
 
 // How far a corner is from home, in centimeters, and the first step of the way. Home has no step.
 // `toll` adds up the ages of the main roads that the way crosses, and only settles ties. Crossing
-// adds no length, so without it a route could wander over a road and back.
-pub data Signpost { distance: Int, step: Step?, toll: Int = 0 } where distance >= 0 and toll >= 0
+// adds no length, so without it a route could wander over a road and back. `turn` settles the rest.
+pub data Signpost { distance: Int, step: Step?, toll: Int = 0, turn: Turn = Turn {} } where distance >= 0 and toll >= 0
+
+// Of two ways that are tied, the one that's taken leaves the point first, going clockwise from
+// straight up. A step across a main road leaves it as the step after does. The other two fields
+// tell apart steps that leave together, so nothing ever depends on the order of the links.
+pub data Turn is Ordered { leaving: Int = 0, heading: Int = 0, length: Int = 0 }
 
 // Each corner's signpost, or none if it has no permitted way home.
 pub type Survey = List<Signpost?>
@@ -112,13 +118,23 @@ fn try_step(edit survey: Survey, network: Network, age: Int, step: Step) -> Bool
   link = network.links[step.link]
   distance = next.distance + link.length
   toll = next.toll + if link.course is :across(_) { link.opens_at } else { 0 }
-  if survey[step.from] is some(post)
-      and (post.distance < distance or (post.distance == distance and post.toll <= toll)) {
-    return false
+  if survey[step.from] is some(post) {
+    if post.distance < distance or (post.distance == distance and post.toll < toll) { return false }
+
+    // A path has no length, so going up one and back is tied with any way, and mustn't win.
+    is_tied = post.distance == distance and post.toll == toll
+    if is_tied and (link.is_path() or post.turn <= turn_of(step, link, next)) { return false }
   }
 
-  survey[step.from] = Signpost { distance, step, toll }
+  survey[step.from] = Signpost { distance, step, toll, turn: turn_of(step, link, next) }
   true
+}
+
+fn turn_of(step: Step, link: network.Link, next: Signpost) -> Turn {
+  (out, back) = sides.headings(link.segment, link.course)
+  heading = if step.from == link.from { out } else { back }
+  leaving = if link.course is :across(_) { next.turn.leaving } else { heading }
+  Turn { leaving, heading, length: link.length }
 }
 
 // Follows the signposts from a corner. It's none if that has no signpost.
