@@ -50,7 +50,7 @@ pub fn show(person: Who) { (@who, @is_together) = (person, false) }
 
 pub fn show_together() { @is_together = true }
 
-pub fn show_length(centimeters: Int) -> Text { @shown_units.show(centimeters) }
+pub fn show_length(ticks: Int) -> Text { @shown_units.show(ticks) }
 
 pub fn switch_units() {
   @chosen_units.set(if @shown_units is :metric { :imperial } else { :metric })

@@ -8,6 +8,7 @@ import ./network { Link, Network }
 import ./page_helpers { figure_at, has_style, open_alone, open_with, span_of, text_of }
 import ./sketch { Age, Bicycle, MetersAcross, Sketch }
 import ./territory { Territory }
+import ./units { meter }
 
 with test_tabs
 
@@ -78,7 +79,7 @@ test "along one street, a ride is as long as its range, whatever the sheet's wid
   sketch = Sketch { ..ridden([[at(600, 400), end]], range_meters), meters_across }
   territory = Territory.of(sketch)
   street = territory.network.links.sum(link => Int(link.length))
-  expect territory.length_at(9) == min(Int(range_meters) * 100, street)
+  expect territory.length_at(9) == min(Int(range_meters) * meter, street)
 }
 
 // How much of the range is left at each corner that a ride gets to. This knows nothing of surveys.
@@ -136,7 +137,7 @@ test "at every age, a world is what's walked and what's in the bicycle's range, 
   network = atlas.territory.network
   var added = 0
   for age in 3..=8 {
-    left = range_left(network, age, if age < from_age { 0 } else { Int(range_meters) * 100 })
+    left = range_left(network, age, if age < from_age { 0 } else { Int(range_meters) * meter })
     expected = network.links.filter(link => link.opens_at <= age).sum(link => {
       ride = (left.get(link.segment.from) else 0) + (left.get(link.segment.to) else 0)
       if is_walked(link, on_foot, age) { Int(link.length) } else { min(ride, link.length) }

@@ -4,6 +4,7 @@ import ./family { Who }
 import ./geometry { Point, Spot, sheet_height, sheet_width }
 import ./sketch { Age, Sketch }
 import ./territory { Territory }
+import ./units { meter }
 
 // The one who had more street at this age, if either did.
 pub fn larger(parent: Territory, child: Territory, age: Age) -> Who? {
@@ -14,10 +15,10 @@ pub fn larger(parent: Territory, child: Territory, age: Age) -> Who? {
   if difference > 0 { :parent } else if difference < 0 { :child } else { none }
 }
 
-// How far the territory gets from the doorstep in a straight line, in centimeters.
+// How far the territory gets from the doorstep in a straight line, in ticks.
 pub fn farthest(atlas: Atlas, age: Age) -> Int {
   offsets = colored_spots(atlas, age).map(spot => meters_from_home(spot, atlas.sketch))
-  ((offsets.map(it => it.0.hypot(it.1)).max() else 0.0) * 100.0).round().to_int_clamped()
+  ((offsets.map(it => it.0.hypot(it.1)).max() else 0.0) * F64(meter)).round().to_int_clamped()
 }
 
 fn colored_spots(atlas: Atlas, age: Age) -> List<Spot> {

@@ -7,8 +7,8 @@ const ben = Atlas.of(ana_and_ben().child)
 expect [3, 4, 5].map(age => larger(ana.territory, ben.territory, Age(age)))
   == [none, :child, :parent]
 
-expect [4, 5, 8].map(age => farthest(ana, Age(age))) == [0, 16_000, 48_000]
-expect farthest(ben, 9) == 8000
+expect [4, 5, 8].map(age => farthest(ana, Age(age))) == [0, 160 * meter, 480 * meter]
+expect farthest(ben, 9) == 80 * meter
 
 test "together, the doorsteps meet and both territories fit, whatever the scales" (
   across: MetersAcross,

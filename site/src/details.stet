@@ -4,6 +4,7 @@ import ./album
 import ./clock
 import ./drafts { longest_name }
 import ./sketch { Age, Bicycle, MetersAcross, Sketch, all_ages, last_age }
+import ./units { meter }
 
 const usual_meters: List<Int> = [
   200, 300, 400, 500, 600, 800, 1000, 1200, 1500, 2000, 2500, 3000, 4000, 5000, 6500, 8000, 10_000,
@@ -68,7 +69,7 @@ view Distance(label: Str, meters: Int, on.choose: Int) {
     {label}
     <select value={meters} on.change={on.choose(value)}>
       for choice in Set.of(usual_meters + [meters]).keys().sorted() {
-        <option value={choice}>{album.show_length(choice * 100)}</option>
+        <option value={choice}>{album.show_length(choice * meter)}</option>
       }
     </select>
   </label>

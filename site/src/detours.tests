@@ -5,6 +5,7 @@ import ./helpers { at, place, road, sheet_with }
 import ./page_helpers { figure_at, open_alone, text_of }
 import ./sketch { Age, Bicycle, Sketch, all_ages }
 import ./territory { Territory }
+import ./units { meter }
 
 with test_tabs
 
@@ -75,7 +76,7 @@ test "a way that's just a tenth shorter is colored, whether or not the doors hav
   for setback in [0, 20] {
     // The ways are 640 m and 576 m.
     territory = Territory.of(ladder([none, none, none, 8, 2], 6, setback))
-    expect [7, 8].map(age => territory.length_at(age)) == [64_000, 64_000 + 38_400]
+    expect [7, 8].map(age => territory.length_at(age)) == [640 * meter, (640 + 384) * meter]
   }
 }
 
@@ -100,6 +101,6 @@ test "a later way is colored just when it's a tenth shorter than the last that w
       }
     }
 
-    expect territory.length_at(age) == meters * 100
+    expect territory.length_at(age) == meters * meter
   }
 }

@@ -1,6 +1,6 @@
 import ./atlas { Atlas }
 import ./territory { Territory }
-import ./units { Units }
+import ./units { Units, meter }
 
 test "the example's streets all join up, and only the skate park is flagged" {
   (town, suburb) = (Atlas.of(mom_and_theo.parent), Atlas.of(mom_and_theo.child))
@@ -10,7 +10,8 @@ test "the example's streets all join up, and only the skate park is flagged" {
 }
 
 test "Mom's way to the swimming hole is over the nearest bridge" {
-  expect Atlas.of(mom_and_theo.parent).visits[6] is :reached(130_000..=140_000)
+  expect Atlas.of(mom_and_theo.parent).visits[6] is :reached(length)
+    and 1300 * meter <= length <= 1400 * meter
 }
 
 test "at 11, Mom has 12.2 km, most of it from her bicycle, and Theo has 3.7 km" {

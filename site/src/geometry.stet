@@ -23,7 +23,7 @@ pub fn Point.near(x: F64, y: F64) -> Point {
 
 pub fn Point.distance_to(self, other: Point) -> F64 {
   // It's Pythagoras's answer, but for the rounding of a float.
-  claim 0.0 <= result <= 1443.0
+  claim 0.0 <= result <= 1443.0 and if self == other { result == 0.0 }
   claim (result * result - F64(squared(other.x - @x, other.y - @y))).abs() <= 1e-8
 
   F64(@square_distance_to(other)).sqrt()
@@ -35,8 +35,8 @@ pub fn Point.square_distance_to(self, other: Point) -> Int {
   across * across + down * down
 }
 
-// Sorts points from the nearest to `target` on. Of two that are as near, the one that's farther left
-// comes first, and then the higher, so it doesn't matter which was drawn first.
+// Sorts points from the nearest to `target` on. Of two that are as near, the one that's farther
+// left comes first, and then the higher, so it doesn't matter which was drawn first.
 pub fn Point.nearness_to(self, target: Point) -> (Int, Int, Int) {
   (@square_distance_to(target), @x, @y)
 }

@@ -6,6 +6,7 @@ import ./roads
 import ./sketch { Age, Barrier, Bicycle, Crossing, Place, Sketch }
 import ./story
 import ./streets { Streets }
+import ./units { meter }
 
 pub fn at(x: X, y: Y) -> Point { Point { x, y } }
 
@@ -28,7 +29,7 @@ pub fn crossing(name: Str, point: Point, age: Age) -> Crossing { Crossing { name
 // The meters of street that are colored at each of the ages.
 pub fn meters_at(sketch: Sketch, ages: [Int]) -> List<Int> {
   territory = Atlas.of(sketch).territory
-  ages.map(age => (territory.length_at(age) + 50) / 100)
+  ages.map(age => (territory.length_at(age) + meter / 2) / meter)
 }
 
 // What the page says of each place that's flagged.

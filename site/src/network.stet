@@ -3,6 +3,7 @@ import ./bans { never_opens, opening_age }
 import ./geometry { Point, Segment, squared }
 import ./sides { Corner, Course }
 import ./sketch { Sketch, last_age }
+import ./units { meter }
 
 part proofs/network
 
@@ -12,7 +13,7 @@ const path_reach = 48
 // The doorstep's corner.
 pub const home = 0
 
-pub type Centimeters = Int where 0 <= it <= 10_000_000
+pub type Ticks = Int where 0 <= it <= 30_000_000
 
 // A piece of street, or one side of a piece of main road. Or else it's a path up to a door, or a
 // step across a main road, which don't count as street and have no length.
@@ -21,7 +22,7 @@ pub data Link {
   to: Size,
   segment: Segment,
   course: Course,
-  length: Centimeters,
+  length: Ticks,
   is_street: Bool,
   opens_at: Int,
   // The right side of a main road is counted as its left, which is this link.
@@ -112,7 +113,9 @@ pub fn Network.of(sketch: Sketch) -> Network {
 
   // One that runs straight across or down isn't rounded at all, so its parts add up to the whole.
   claim every link in result.links {
-    if link.is_street { is_exact_if_straight(link.length, link.segment, sketch.meters_across) }
+    if link.is_street {
+      is_exact_if_straight(link.length, link.segment, sketch.meters_across)
+    }
   }
 
   // Its paths lead to doors, and every door that's in reach of a street has one.
@@ -291,28 +294,27 @@ fn link_along(lane: Lane, corners: Set<Corner>, sketch: Sketch) -> Link {
   }
 }
 
-fn length_of(piece: Segment, sketch: Sketch) -> Centimeters {
+// A unit of the sheet has as many ticks as the sheet has meters across.
+fn length_of(piece: Segment, sketch: Sketch) -> Ticks {
   claim result > 0 and is_true_length(result, piece, sketch.meters_across)
   claim is_exact_if_straight(result, piece, sketch.meters_across)
 
-  proof length_is_true(piece.length(), span(piece), sketch.meters_across)
-  (piece.length() * sketch.scale() * 100.0).round().to_int_clamped(1, 10_000_000)
+  proof piece_is_measured(piece, sketch.meters_across)
+  (piece.length() * F64(sketch.meters_across)).round().to_int_clamped(1, 30_000_000)
 }
 
-// It's within a centimeter of Pythagoras's answer, on a sheet of 1,200 units that's
+// It's within a tick of Pythagoras's answer, on a sheet of 1,200 units that's
 // `meters_across`.
-spec fn is_true_length(centimeters: Int, piece: Segment, meters_across: Int) -> Bool {
-  across = (piece.to.x - piece.from.x) * meters_across * 100
-  down = (piece.to.y - piece.from.y) * meters_across * 100
-  squared((centimeters - 1) * 1200, 0)
-    <= squared(across, down)
-    <= squared((centimeters + 1) * 1200, 0)
+spec fn is_true_length(ticks: Int, piece: Segment, meters_across: Int) -> Bool {
+  across = (piece.to.x - piece.from.x) * meters_across * meter
+  down = (piece.to.y - piece.from.y) * meters_across * meter
+  squared((ticks - 1) * 1200, 0) <= squared(across, down) <= squared((ticks + 1) * 1200, 0)
 }
 
-spec fn is_exact_if_straight(centimeters: Int, piece: Segment, meters_across: Int) -> Bool {
+spec fn is_exact_if_straight(ticks: Int, piece: Segment, meters_across: Int) -> Bool {
   (across, down) = (piece.to.x - piece.from.x, piece.to.y - piece.from.y)
   if (across == 0) != (down == 0) {
-    centimeters * 1200 == (across + down).abs() * meters_across * 100
+    ticks * 1200 == (across + down).abs() * meters_across * meter
   }
 }
 
@@ -393,11 +395,7 @@ fn path_to(door: Point, sketch: Sketch, joined: Set<Point>) -> Segment? {
   claim if result is some(path) { path.to == door and is_best_path(path, sketch, joined) }
 
   paths_in_reach(door, sketch).min_by(
-    path => (
-      not joined.has(path.from),
-      opening_age(path, sketch),
-      path.from.nearness_to(door),
-    )
+    path => (not joined.has(path.from), opening_age(path, sketch), path.from.nearness_to(door))
   )
 }
 

@@ -24,9 +24,9 @@ test "either end of a barrier closes a street whose middle is under it" {
 }
 
 test "lengths follow the sheet's scale" {
-  expect Network.of(one_street()).links.sum(link => link.length) == 80_000
+  expect Network.of(one_street()).links.sum(link => link.length) == 800 * meter
   expect Network.of(Sketch { ..one_street(), meters_across: 3000 }).links.sum(link => link.length)
-    == 200_000
+    == 2000 * meter
 }
 
 fn paths_of(sketch: Sketch) -> List<Segment> {
@@ -65,5 +65,5 @@ test "a path reaches a door that's 48 from a corner, and not 49" {
 
 test "a slanting street is as long as Pythagoras says" {
   sketch = Sketch { ..one_street(), meters_across: 2400, streets: drawn([[at(0, 0), at(12, 16)]]) }
-  expect Network.of(sketch).links.map(link => Int(link.length)) == [4000]
+  expect Network.of(sketch).links.map(link => Int(link.length)) == [40 * meter]
 }

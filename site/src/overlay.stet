@@ -8,6 +8,7 @@ import ./family { Who }
 import ./geometry { Point, sheet_height, sheet_width }
 import ./paper
 import ./story
+import ./units { meter }
 
 // By this much of the slide the paper has faded away, and the color can swell past where its
 // barriers were drawn.
@@ -101,7 +102,7 @@ view Caption(who: Who) {
 
   <g class="caption {who.name}" transform="translate({comparison.apart_center(who)} 0)">
     <text class="name" y="180">{sketch.name}</text>
-    <text y="650">"{album.show_length(sketch.meters_across * 100)} across"</text>
+    <text y="650">"{album.show_length(sketch.meters_across * meter)} across"</text>
   </g>
 }
 
@@ -126,10 +127,11 @@ view Landmarks(atlas: Atlas, placement: Placement) {
 }
 
 view Rings(center: Placement) {
-  live spacing = album.shown_units.round_length((28_000.0 / center.per_meter).to_int_clamped())
+  live spacing =
+    album.shown_units.round_length((280.0 * F64(meter) / center.per_meter).to_int_clamped())
 
   for ring in 1..=8 {
-    radius = F64(@spacing * ring) / 100.0 * center.per_meter
+    radius = F64(@spacing * ring) / F64(meter) * center.per_meter
     <circle class="ring" cx={center.x} cy={center.y} r={radius}/>
     (x, y) = along_ring(center, radius)
     if 50.0 < x < F64(sheet_width - 50) and 25.0 < y < F64(sheet_height - 15) {

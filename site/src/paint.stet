@@ -9,7 +9,7 @@ pub const wash_radius = 38
 // On a main road that can't be crossed yet, a `stripe` on each side that's used replaces the line.
 pub type Coat = wash | line | stripe
 
-// `stretch` points away from home, and starts `distance` centimeters from there, by road. From
+// `stretch` points away from home, and starts `distance` ticks from there, by road. From
 // `open_age` on, any main road that it's on may be crossed.
 pub data Dab {
   stretch: Stretch,

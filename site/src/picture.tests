@@ -51,8 +51,8 @@ fn painted(tab: BrowserTab, group: Str) -> List<Drawn> {
   pieces
 }
 
-fn position_on(link: Link, centimeters: Int) -> Position {
-  (from, to, share) = (link.segment.from, link.segment.to, F64(centimeters) / F64(link.length))
+fn position_on(link: Link, ticks: Int) -> Position {
+  (from, to, share) = (link.segment.from, link.segment.to, F64(ticks) / F64(link.length))
   (blend(F64(from.x), F64(to.x), share), blend(F64(from.y), F64(to.y), share))
 }
 

@@ -3,8 +3,9 @@
 import ./network { Network, home }
 import ./routes { Step, Survey, is_permitted, is_survey, survey_of, way_home }
 import ./sketch { Age, Place, Sketch, first_age }
+import ./units { meter }
 
-// They go `length` centimeters along a step's link, from the end where the step leads home.
+// They go `length` ticks along a step's link, from the end where the step leads home.
 pub data Leg { step: Step, length: Int }
 
 // The survey for each birthday that they've had, from the first.
@@ -129,9 +130,9 @@ fn rides(sketch: Sketch, network: Network, age: Int, survey: Survey) -> List<Leg
   claim if sketch.bicycle is some(bicycle) {
     every leg in result {
       survey[leg.step.to] is some(post)
-        and post.distance + leg.length <= bicycle.range_meters * 100
+        and post.distance + leg.length <= bicycle.range_meters * meter
         and (leg.length == network.links[leg.step.link].length
-          or post.distance + leg.length == bicycle.range_meters * 100)
+          or post.distance + leg.length == bicycle.range_meters * meter)
     }
   }
 
@@ -140,7 +141,7 @@ fn rides(sketch: Sketch, network: Network, age: Int, survey: Survey) -> List<Leg
     every step: Step {
       if is_permitted(network, age, step)
           and survey[step.to] is some(post)
-          and post.distance < bicycle.range_meters * 100 {
+          and post.distance < bicycle.range_meters * meter {
         any leg in result { leg.step == step }
       }
     }
@@ -148,7 +149,7 @@ fn rides(sketch: Sketch, network: Network, age: Int, survey: Survey) -> List<Leg
 
   bicycle = sketch.bicycle else return []
   if age < bicycle.age { return [] }
-  range = Int(bicycle.range_meters) * 100
+  range = Int(bicycle.range_meters) * meter
   var legs = List<Leg>()
   for index, link in network.links {
     if link.opens_at > age { continue }

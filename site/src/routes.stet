@@ -6,10 +6,11 @@ import ./sides
 // Going along one link, from one of its corners to the other.
 pub data Step { link: Size, from: Size, to: Size }
 
-// How far a corner is from home, in centimeters, and the first step of the way. Home has no step.
+// How far a corner is from home, in ticks, and the first step of the way. Home has no step.
 // `toll` adds up the ages of the main roads that the way crosses, and only settles ties. Crossing
 // adds no length, so without it a route could wander over a road and back. `turn` settles the rest.
-pub data Signpost { distance: Int, step: Step?, toll: Int = 0, turn: Turn = Turn {} } where distance >= 0 and toll >= 0
+pub data Signpost { distance: Int, step: Step?, toll: Int = 0, turn: Turn = Turn {} }
+  where distance >= 0 and toll >= 0
 
 // Of two ways that are tied, the one that's taken leaves the point first, going clockwise from
 // straight up. A step across a main road leaves it as the step after does. The other two fields
@@ -114,6 +115,7 @@ fn try_step(edit survey: Survey, network: Network, age: Int, step: Step) -> Bool
   claim result or survey == old survey
   claim result or is_no_shortcut(survey, step.from, step.to, network.links[step.link].length)
 
+  if step.from == home { return false }
   next = survey[step.to] else return false
   link = network.links[step.link]
   distance = next.distance + link.length

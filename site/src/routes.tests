@@ -2,6 +2,7 @@ import ./bans
 import ./geometry { Point }
 import ./helpers { at, drawn, one_street, road }
 import ./sketch { Sketch }
+import ./units { meter }
 
 // A block with a short side and a long way round, and a road across the short side until 8.
 fn block() -> Network {
@@ -24,7 +25,7 @@ fn block() -> Network {
 fn meters_home(network: Network, age: Int, point: Point) -> Int? {
   corner = network.corner_of(point) else panic("the point isn't a corner")
   steps = try way_home(network, age, survey_of(network, age), corner)
-  steps.sum(step => network.links[step.link].length) / 100
+  steps.sum(step => network.links[step.link].length) / meter
 }
 
 test "the way home goes round a barrier until it may be crossed" {

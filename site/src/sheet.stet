@@ -12,6 +12,7 @@ import ./geometry { Point, sheet_height, sheet_width }
 import ./outline
 import ./paper
 import ./pen
+import ./units { meter }
 
 const most_zoom = 4.0
 const reach_in_pixels = 20.0
@@ -179,11 +180,10 @@ view Unfinished() {
 }
 
 view ScaleBar(meters_across: F64) {
-  length = album.shown_units.round_length((meters_across * 100.0 / 5.0).to_int_clamped())
+  length = album.shown_units.round_length((meters_across * F64(meter) / 5.0).to_int_clamped())
+  percent = 100.0 * F64(length) / F64(meter) / meters_across
 
-  <p class="scale" style.width="{(F64(length) / meters_across).round_to(2)}%">
-    {album.show_length(length)}
-  </p>
+  <p class="scale" style.width="{percent.round_to(2)}%">{album.show_length(length)}</p>
 }
 
 fn view_box(frame: Zoom) -> Text {

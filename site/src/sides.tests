@@ -8,9 +8,11 @@ import ./helpers {
 import ./roads { draw_street }
 import ./sketch { Age, Bicycle }
 import ./story
+import ./units { meter }
 
 fn routes_of(sketch: Sketch) -> List<Int?> {
-  Atlas.of(sketch).visits.map(it => if it is :reached(length) { (length + 50) / 100 } else { none })
+  Atlas.of(sketch).visits
+    .map(it => if it is :reached(length) { (length + meter / 2) / meter } else { none })
 }
 
 fn expect_mill_road_closed(sketch: Sketch) {
@@ -42,7 +44,7 @@ test "lights that come later are named in the flag and the news" {
     == "School: No permitted route at 7. Mill Road can't be crossed until 9, at The lights."
   expect story.news_at(atlas, 9)[0] == "Allowed across: Mill Road, at The lights."
   expect story.news_at(atlas, 10) == ["Allowed across: Mill Road."]
-  expect atlas.territory.featured_birthday() == 9 and atlas.territory.added_at(9) == 54_400
+  expect atlas.territory.featured_birthday() == 9 and atlas.territory.added_at(9) == 544 * meter
 }
 
 test "lights that are no earlier than their road change nothing" {

@@ -18,7 +18,7 @@ const setback = 6.0
 const most_pulled_back = 16.0
 
 // On this birthday they go farther along a side than they had before, which was `start`
-// centimeters. The leg begins `distance` from home.
+// ticks. The leg begins `distance` from home.
 pub data Advance { age: Age, leg: Leg, start: Int, distance: Int }
 
 pub fn stripes_of(sketch: Sketch, territory: Territory) -> List<Dab> {

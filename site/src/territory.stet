@@ -5,13 +5,13 @@ import ./roaming { Leg }
 import ./routes { Step, Survey, survey_of }
 import ./sketch { Age, Sketch, first_age, last_age }
 
-// The part of a link that's between two distances from its `from` end, in centimeters.
+// The part of a link that's between two distances from its `from` end, in ticks.
 pub data Span { start: Int, end: Int } where 0 <= start <= end
 
 fn Span.size(self) -> Int { @end - @start }
 
 // When a span of a link was first colored. `step` goes along the link toward home, and the span's
-// end that's on that side is `distance` centimeters from there. `piece` is the link that it's
+// end that's on that side is `distance` ticks from there. `piece` is the link that it's
 // counted as, which is the same for both sides of a main road.
 pub data Coloring { age: Age, step: Step, piece: Size, span: Span, distance: Int }
   where span.start < span.end
@@ -36,7 +36,7 @@ pub type Territory {
       a.piece != b.piece or are_apart(a.span, b.span)
     }
   }
-  // Each centimeter of street is either colored or bare.
+  // Each tick of street is either colored or bare.
   claim @bare.size == @network.links.size
   claim every index, span in @bare { span.end <= counted_length(@network.links[index]) }
   claim every color in @colors { are_apart(color.span, @bare[color.piece]) }
@@ -55,7 +55,7 @@ spec fn counted_length(link: Link) -> Int {
 
 spec fn are_apart(a: Span, b: Span) -> Bool { a.end <= b.start or b.end <= a.start }
 
-// The centimeter that begins `at` is in the span.
+// The tick that begins `at` is in the span.
 spec fn has(span: Span, at: Int) -> Bool { span.start <= at < span.end }
 
 spec fn is_colored(colors: [Coloring], piece: Int, at: Int, age: Int) -> Bool {
@@ -92,7 +92,7 @@ pub fn Territory.of(sketch: Sketch) -> Territory {
     roaming.is_open(result.network, color.age, survey_of(result.network, color.age), color.step)
   }
 
-  // Each centimeter is colored at the first birthday that they roam along it, if that has come.
+  // Each tick is colored at the first birthday that they roam along it, if that has come.
   claim every color in result.colors {
     color.age <= sketch.age_now
       and any leg in roamed(sketch, result.network, color.age) { is_on(color, leg, result.network) }
@@ -136,7 +136,7 @@ spec fn roamed(sketch: Sketch, network: Network, age: Int) -> [Leg] {
   roaming.legs_at(sketch, network, age, roaming.surveys_of(network, sketch.age_now))
 }
 
-// The leg goes over the centimeter of its link that begins `at`.
+// The leg goes over the tick of its link that begins `at`.
 spec fn passes(leg: Leg, at: Int, network: Network) -> Bool {
   network.links.get(leg.step.link) is some(link)
     and 0 <= at < link.length
@@ -211,7 +211,7 @@ fn Territory.color_leg(edit self, leg: Leg, age: Age, distance: Int) {
   }
 }
 
-// The length of street that's colored at this age, in centimeters.
+// The length of street that's colored at this age, in ticks.
 pub fn Territory.length_at(self, age: Int) -> Int {
   claim result == counted_in(@colors, age)
 

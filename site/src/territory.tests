@@ -1,11 +1,12 @@
 import ./geometry { Point, Segment }
 import ./helpers { at, drawn, one_street, place, road }
 import ./sketch { Barrier, Bicycle, Place }
+import ./units { meter }
 import ./visits
 
 fn meters_by_age(sketch: Sketch, ages: [Int]) -> List<Int> {
   territory = Territory.of(sketch)
-  ages.map(age => territory.length_at(age) / 100)
+  ages.map(age => territory.length_at(age) / meter)
 }
 
 test "a street counts once, however many routes use it" {

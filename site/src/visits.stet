@@ -4,7 +4,7 @@ import ./network { Link, Network, home }
 import ./routes { Step, Survey, is_survey, is_walk, survey_of, walked, way_home }
 import ./sketch { Age, Place, Sketch, first_age }
 
-pub type Visit = reached(centimeters: Int) | barred(by: Ban) | no_street
+pub type Visit = reached(ticks: Int) | barred(by: Ban) | no_street
 
 // A place is flagged unless this is `reached`. `known` has any surveys that are already made.
 pub fn visit_to(place: Place, sketch: Sketch, network: Network, known: [Survey] = []) -> Visit {
@@ -50,10 +50,9 @@ pub spec fn has_bans_of(network: Network, sketch: Sketch) -> Bool {
 // route's.
 pub spec fn is_visit_to(place: Place, visit: Visit, sketch: Sketch, network: Network) -> Bool {
   match visit {
-    :reached(centimeters) => network.corner_of(place.point) is some(corner)
-      and any steps: List<Step> {
-        is_shortest(network, place.age, steps, corner) and walked(network, steps) == centimeters
-      }
+    :reached(ticks) => network.corner_of(place.point) is some(corner) and any steps: List<Step> {
+      is_shortest(network, place.age, steps, corner) and walked(network, steps) == ticks
+    }
     :no_street =>
       not has_route(place, network, place.age) and not has_route(place, network, never_opens)
     :barred(ban) => {

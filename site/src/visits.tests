@@ -1,6 +1,7 @@
 import ./geometry { Point, Segment }
 import ./helpers { at, drawn, one_street, place, road }
 import ./sketch { Age }
+import ./units { meter }
 
 fn visit(sketch: Sketch, point: Point, age: Age) -> Visit {
   with_place = Sketch { ..sketch, places: [place("Shop", point, age)] }
@@ -13,7 +14,7 @@ test "a place is flagged with the barrier that keeps it out of reach the longest
   elsewhere = road("Elsewhere", at(0, 50), at(900, 50), 10)
   sketch = Sketch { ..one_street(), barriers: [elsewhere, lane, bypass] }
   expect visit(sketch, at(420, 400), 6) == :barred(Ban { name: "Lane", allowed_at: 7 })
-  expect visit(sketch, at(420, 400), 7) == :reached(32_000)
+  expect visit(sketch, at(420, 400), 7) == :reached(320 * meter)
   expect visit(sketch, at(580, 400), 6) == :barred(Ban { name: "Bypass", allowed_at: 10 })
 }
 
@@ -39,11 +40,11 @@ test "a gray street by a place doesn't cut it off from a joined one that's in re
     streets: drawn([[at(100, 400), at(900, 400)], [at(400, 455), at(600, 455)]]),
   }
 
-  expect visit(sketch, at(500, 430), 10) == :reached(40_000)
+  expect visit(sketch, at(500, 430), 10) == :reached(400 * meter)
 
   // Here the joined street is much the nearer, over a road that they've crossed for years.
   lane = road("Lane", at(0, 405), at(1200, 405), 3)
-  expect visit(Sketch { ..sketch, barriers: [lane] }, at(500, 410), 10) == :reached(40_000)
+  expect visit(Sketch { ..sketch, barriers: [lane] }, at(500, 410), 10) == :reached(400 * meter)
 }
 
 type Across = Int where 200 <= it <= 400
