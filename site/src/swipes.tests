@@ -55,3 +55,25 @@ test "on a phone held sideways, swipes within 44 of the edge get to Play, the fi
     tab.close()
   }
 }
+
+// A browser gives the sheet a touch that only comes near it, so the strip needs more than 44.
+const least_strip = 60.0
+
+test "on any screen, the sheet leaves a strip beside it, or else above or below at any scroll" {
+  set_time_limit(120s)
+  tab = open_phone(390, 844)
+  sizes = [280, 320, 390, 480, 568, 667, 844, 1000, 1001, 1366]
+  for width in sizes {
+    for height in sizes {
+      tab.resize(width, height)
+      sheet = tab.bounding_box(css(".sheet"))
+      beside = max(sheet.x, F64(width) - sheet.x - sheet.width)
+      expect max(beside, (F64(height) - sheet.height) / 2.0) >= least_strip
+    }
+  }
+}
+
+test "on a phone held upright, the sheet is as wide as the tools" {
+  tab = open_phone(390, 844)
+  expect tab.bounding_box(css(".sheet")).width == tab.bounding_box(css(".toolbar")).width
+}
