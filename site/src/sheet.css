@@ -1,4 +1,13 @@
-.frame { position: relative }
+/* A swipe on the sheet never scrolls, so it leaves a strip on each side, unless it's so short that
+   there's always one above or below. A strip is 44 wide, and 20 more since the browser gives the
+   sheet a touch that only comes near it. */
+.frame {
+  --strip: 64px;
+  position: relative;
+  justify-self: center;
+  width: min(100%, max(100vw - 2 * var(--strip), (100svh - 2 * var(--strip)) * 1.5));
+}
+
 .sheet { aspect-ratio: 3 / 2; touch-action: none; cursor: crosshair }
 
 path { fill: none; stroke-linecap: round; stroke-linejoin: round }
