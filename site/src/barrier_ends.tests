@@ -1,0 +1,33 @@
+// A barrier's round end closes a street whose middle it covers.
+import ./geometry { Y }
+import ./helpers { at, flags_of, meters_at, place, road, sheet_with }
+import ./sketch { Barrier, Sketch }
+
+fn river(from: Y, to: Y) -> Barrier {
+  Barrier { ..road("River", at(808, from), at(808, to), none), kind: :water }
+}
+
+fn pool_beyond(barriers: List<Barrier>) -> Sketch {
+  places = [place("Pool", at(1000, 400), 6)]
+  Sketch { ..sheet_with([[at(600, 400), at(1000, 400)]]), barriers, places }
+}
+
+test "a river closes a street that it hides, with both its ends or with one" {
+  rivers: List<Barrier> = [river(100, 390), river(410, 700)]
+  for sketch in [pool_beyond(rivers), pool_beyond(rivers[..1])] {
+    expect flags_of(sketch) == ["Pool: No permitted route at 6. River is never to be crossed."]
+    expect meters_at(sketch, [18]) == [0]
+  }
+}
+
+test "a street that shows between two rivers stays open" {
+  expect meters_at(pool_beyond([river(100, 380), river(420, 700)]), [6]) == [400]
+}
+
+// The end is 8.8 from the street, but 9.2 from the point of the grid that's nearest to that spot.
+test "an end that only just covers a slanted street closes it" {
+  var sketch = sheet_with([[at(600, 400), at(616, 403)]])
+  sketch.places = [place("Pool", at(616, 403), 6)]
+  sketch.barriers = [road("Fence", at(700, 200), at(605, 392), none)]
+  expect meters_at(sketch, [18]) == [0]
+}
