@@ -60,11 +60,11 @@ spec fn is_open_to(segment: Segment, barrier: Barrier, age: Int) -> Bool {
 }
 
 // From one side of a barrier to the other, the way is either over its line or round an end of it,
-// and an end is drawn as a disc that's more than 8 in radius.
+// and an end is drawn as a disc.
 spec fn goes_under(segment: Segment, barrier: Barrier) -> Bool {
   line = barrier.line
   meets_line = any i in 1..line.size { meet(segment, Segment { from: line[i - 1], to: line[i] }) }
-  meets_line or barrier.ends_within(segment, 8)
+  meets_line or barrier.ends_within(segment, barrier.kind.radius)
 }
 
 // A dab may run either way along its link.
@@ -88,8 +88,13 @@ proof fn going_under_is_touching(segment: Segment, barrier: Barrier) {
   }
 
   // Each end is as near to it one way round as the other.
-  if barrier.line.first() is some(end) { geometry.passes_either_way(segment, end, 8) }
-  if barrier.line.last() is some(end) { geometry.passes_either_way(segment, end, 8) }
+  if barrier.line.first() is some(end) {
+    geometry.passes_either_way(segment, end, barrier.kind.radius)
+  }
+
+  if barrier.line.last() is some(end) {
+    geometry.passes_either_way(segment, end, barrier.kind.radius)
+  }
 }
 
 pub fn Atlas.of(sketch: Sketch) -> Atlas {

@@ -1,7 +1,9 @@
 // A barrier's round end closes a street whose middle it covers.
+import test_tabs { css }
 import ./geometry { Y }
 import ./helpers { at, flags_of, meters_at, place, road, sheet_with }
-import ./sketch { Barrier, Sketch }
+import ./page_helpers { figure_at, open_alone }
+import ./sketch { Barrier, BarrierKind, Sketch }
 
 fn river(from: Y, to: Y) -> Barrier {
   Barrier { ..road("River", at(808, from), at(808, to), none), kind: :water }
@@ -30,4 +32,17 @@ test "an end that only just covers a slanted street closes it" {
   sketch.places = [place("Pool", at(616, 403), 6)]
   sketch.barriers = [road("Fence", at(700, 200), at(605, 392), none)]
   expect meters_at(sketch, [18]) == [0]
+}
+
+test "each kind of barrier closes a street from just as far off as its end is drawn"
+    with test_tabs {
+  for kind in BarrierKind.all {
+    width = if kind is :water { 24 } else { 18 }
+    for (gap, figure) in [(width / 2, "0 m"), (width / 2 + 1, "400 m")] {
+      tab = open_alone(pool_beyond([Barrier { ..river(100, Y(400 - gap)), kind }]))
+      expect tab.attribute(css(".band"), "stroke-width") == "{width}"
+      expect figure_at(tab, 18) == figure
+      tab.close()
+    }
+  }
 }

@@ -15,14 +15,13 @@ path { fill: none; stroke-linecap: round; stroke-linejoin: round }
 .lane-marks { stroke-dasharray: 7 99 }
 
 /* A band is wider than the color on a street, so color that stops at one never shows beyond it.
-   Half its width is `end_radius`, in sketch.stet. */
-.band { stroke-width: 18 }
+   Its width isn't set here, since the rules go by it. See `BarrierKind`, in sketch.stet. */
 .marking { stroke-linecap: butt }
 .barrier.open { opacity: 0.22 }
 .barrier.open.water { opacity: 0.55 }
 .road .band { stroke: #4b4640 }
 .road .marking { stroke: #f7dc6f; stroke-width: 2; stroke-dasharray: 14 12 }
-.water .band { stroke: #9ccbd6; stroke-width: 24 }
+.water .band { stroke: #9ccbd6 }
 .water .marking { stroke: #e9f6f8; stroke-width: 2; stroke-dasharray: 18 26 }
 .railway .band { stroke: #ded3bd }
 .railway .marking { stroke: #54483a; stroke-width: 16; stroke-dasharray: 3 9 }

@@ -54,7 +54,7 @@ pub view Barriers(barriers: [Barrier], age: Int, are_open: Bool) {
       gaps = barrier.crossings.filter(it => it.age <= age and not are_open).map(it => it.point)
       line = outline.of_line_between(barrier.line, gaps, gap_radius)
       <g class="barrier {barrier.kind.name}" class.open={are_open}>
-        <path class="band" d={line}/>
+        <path class="band" d={line} stroke-width={2 * barrier.kind.radius}/>
         <path class="marking" d={line}/>
       </g>
     }

@@ -15,11 +15,12 @@ pub type Age = Int where first_age <= it <= last_age
 // The real distance from one side of the sheet to the other.
 pub type MetersAcross = Int where 200 <= it <= 20_000
 
-pub table BarrierKind | label: Str {
-  road                | "Busy road"
-  railway             | "Railway"
-  water               | "River"
-  limit               | "Boundary"
+// A barrier is drawn with round ends of this radius, and twice as wide.
+pub table BarrierKind | label: Str  | radius: u8 {
+  road                | "Busy road" | 9
+  railway             | "Railway"   | 9
+  water               | "River"     | 12
+  limit               | "Boundary"  | 9
 }
 
 pub table PlaceKind | label: Str {
