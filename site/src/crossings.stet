@@ -1,6 +1,6 @@
 // Where a crossing can go, and what it belongs to.
 import ./geometry { Point, Segment, segments_of }
-import ./sketch { Age, Barrier, Crossing, Sketch, is_under }
+import ./sketch { Age, Barrier, Crossing, Sketch }
 
 // A tap has to be this close to a main road, or to where a street meets a barrier.
 const tap_reach = 26.0
@@ -39,7 +39,9 @@ fn meetings_with(barrier: Barrier, sketch: Sketch) -> List<Point> {
   }
 
   for end in [barrier.line.first(), barrier.line.last()].filter_map(it => it) {
-    covered = closed.filter(piece => is_under(piece, end)).map(piece => piece.closest_to(end))
+    covered = closed
+      .filter(piece => piece.is_within(end, barrier.kind.radius))
+      .map(piece => piece.closest_to(end))
     if nearest(covered, end) is some(point) { meetings.push(point) }
   }
 

@@ -82,6 +82,19 @@ pub fn Segment.closest_to(self, point: Point) -> Point {
 
 pub fn Segment.distance_to(self, point: Point) -> F64 { @closest_to(point).distance_to(point) }
 
+// Unlike `distance_to`, this rounds nothing. The closest spot is i nths of the way along.
+pub fn Segment.is_within(self, point: Point, reach: u8) -> Bool {
+  claim result == passes_within(self, point, reach) by { nearest_spot_decides(self, point, reach) }
+
+  along = (point.x - @from.x) * (@to.x - @from.x) + (point.y - @from.y) * (@to.y - @from.y)
+  n = max(@from.square_distance_to(@to), 1)
+  i = along.clamp(0, n)
+  across = @from.x * (n - i) + @to.x * i - point.x * n
+  down = @from.y * (n - i) + @to.y * i - point.y * n
+  (x, y, radius) = (i128(across), i128(down), i128(reach) * n)
+  x * x + y * y <= radius * radius
+}
+
 // This is positive on one side of the segment's line, negative on the other, and 0 on it.
 fn Segment.side_of(self, point: Point) -> Int {
   (@to.x - @from.x) * (point.y - @from.y) - (@to.y - @from.y) * (point.x - @from.x)
@@ -263,15 +276,7 @@ pub proof fn distance_is_true(segment: Segment, point: Point, reach: Int) {
   distance_in_squares(closest, point, reach)
   distance_in_squares(closest, point, reach + 1)
   if segment.distance_to(point) <= F64(reach) { spot_is_near(segment, i, n, closest, point, reach) }
-
-  prove every j: Int {
-    every m: Int {
-      if is_spot_within(segment, j, m, point, reach) { is_spot_within(segment, i, n, point, reach) }
-    }
-  } by {
-    no_spot_is_nearer(segment, j, m, point, reach)
-  }
-
+  nearest_spot_decides(segment, point, reach)
   if passes_within(segment, point, reach) { rounded_is_near(segment, i, n, closest, point, reach) }
 }
 

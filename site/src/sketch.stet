@@ -7,9 +7,6 @@ import ./stroke
 pub const first_age = 2
 pub const last_age = 18
 
-// A barrier's ends are drawn round, with at least this radius.
-const end_radius = 9
-
 pub type Age = Int where first_age <= it <= last_age
 
 // The real distance from one side of the sheet to the other.
@@ -106,30 +103,19 @@ pub fn Barrier.touches(self, segment: Segment) -> Bool {
     segment.touches(Segment { from: @line[i - 1], to: @line[i] })
   }
 
-  // An end's radius is kept to within a unit, for rounding.
-  claim if meets_line or @ends_within(segment, end_radius - 1) { result }
-  claim if result { meets_line or @ends_within(segment, end_radius + 1) }
+  claim result == (meets_line or @ends_within(segment, @kind.radius))
 
   for i in 1..@line.size {
     if segment.touches(Segment { from: @line[i - 1], to: @line[i] }) { return true }
   }
 
   (some(first), some(last)) = (@line.first(), @line.last()) else return false
-  is_under(segment, first) or is_under(segment, last)
+  segment.is_within(first, @kind.radius) or segment.is_within(last, @kind.radius)
 }
 
 pub spec fn Barrier.ends_within(self, segment: Segment, reach: Int) -> Bool {
   (@line.first() is some(end) and passes_within(segment, end, reach))
     or (@line.last() is some(end) and passes_within(segment, end, reach))
-}
-
-pub fn is_under(segment: Segment, end: Point) -> Bool {
-  claim if passes_within(segment, end, end_radius - 1) { result }
-  claim if result { passes_within(segment, end, end_radius + 1) }
-
-  proof geometry.distance_is_true(segment, end, end_radius - 1)
-  proof geometry.distance_is_true(segment, end, end_radius)
-  segment.distance_to(end) <= F64(end_radius)
 }
 
 // How many meters one unit of the sheet stands for.

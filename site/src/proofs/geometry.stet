@@ -239,6 +239,20 @@ proof fn no_spot_is_nearer(segment: Segment, j: Int, m: Int, point: Point, reach
   }
 }
 
+proof fn nearest_spot_decides(segment: Segment, point: Point, reach: Int) {
+  spec i = nearest_step(segment, point)
+  spec n = steps_in(segment)
+  claim passes_within(segment, point, reach) == is_spot_within(segment, i, n, point, reach)
+
+  prove every j: Int {
+    every m: Int {
+      if is_spot_within(segment, j, m, point, reach) { is_spot_within(segment, i, n, point, reach) }
+    }
+  } by {
+    no_spot_is_nearer(segment, j, m, point, reach)
+  }
+}
+
 proof fn spot_from_start(segment: Segment, i: Int, n: Int, point: Point, reach: Int) {
   spec across = (segment.from.x - point.x) * n + (segment.to.x - segment.from.x) * i
   spec down = (segment.from.y - point.y) * n + (segment.to.y - segment.from.y) * i
