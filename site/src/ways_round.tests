@@ -1,4 +1,5 @@
 // The mark and the warning for a main road that can be walked round.
+import json
 import test_tabs { BrowserTab, css, role }
 import ./family { Family }
 import ./helpers { at, draw_main, mill_road, park_street, place, sheet_with, the_lane, with_main }
@@ -80,4 +81,17 @@ test "two ends that are apart on a street are each marked until their own road's
   expect_marks(tab, 9, [(600, 500), (600, 540)])
   expect_marks(tab, 18, [(600, 540)])
   expect tab.texts(css(".barriers li")) == [warned_row, "✕ High Street Never {warning}"]
+}
+
+test "a map that was saved before roads had tips opens, with its mark and its warning" {
+  var parent = with_main(the_lane(), [at(120, 496), at(610, 496)])
+  parent.main_roads[0].tips.clear()
+  saved = json.encode(Family { parent, child: Sketch { name: "Ben" } }).replace(`,"tips":[]`, "")
+  expect not saved.contains("tips")
+
+  tab = open_alone(the_lane())
+  tab.store(:local, "family", saved)
+  tab.reload()
+  expect text_of(tab, ".barriers li") == warned_row
+  expect_marks(tab, 6, [(600, 496)])
 }
