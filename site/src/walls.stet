@@ -103,7 +103,6 @@ pub proof fn only_a_marked_end_has_one_wall(
   }
 
   if sides.is_dead_end(point, arm, sketch) {
-    prove sides.bearing(arm, point) != sides.bearing(point, arm)
     prove is_wall(sides.bearing(arm, point), point, sketch, age)
   }
 }
