@@ -2,14 +2,15 @@
 import json
 import test_tabs { BrowserTab, css, open_tab, role }
 import ./family { Family }
-import ./helpers { at, ben_next_door, blank_ben, place, road, two_streets, two_streets_and_more }
+import ./helpers {
+  at, barrier, ben_next_door, blank_ben, cut_off, place, two_streets, two_streets_and_more,
+}
 import ./page_helpers { drag_along, figure_at, gray_streets, open_with, text_of }
 import ./sketch { Sketch }
 
 with test_tabs
 
 const add = "Add Ana's streets"
-const cut_off = "No permitted route. No street joins it to the doorstep."
 
 fn open_on_ben(ana: Sketch, ben: Sketch) -> BrowserTab {
   tab = open_with(Family { parent: ana, child: ben })
@@ -84,7 +85,7 @@ test "her streets join his own, as one step for Undo, and a second press isn't a
 }
 
 test "his river closes her street until its age" {
-  river = road("River", at(500, 568), at(700, 568), 9)
+  river = barrier("River", at(500, 568), at(700, 568), 9)
   tab = open_on_ben(two_streets(), Sketch { ..ben_next_door(), barriers: [river] })
   tab.click(add)
   expect text_of(tab, ".reason") == "No permitted route at 7. River can't be crossed until 9."

@@ -1,6 +1,6 @@
 import ./atlas { Atlas }
 import ./geometry { Y }
-import ./helpers { at, by_the_railway, crossing, flags_of, meters_at, place, road }
+import ./helpers { at, barrier, by_the_railway, crossing, flags_of, meters_at, place }
 import ./sketch { Bicycle }
 import ./story
 
@@ -17,7 +17,7 @@ test "a footbridge opens one spot of a railway, from its own age" {
 
 test "a footbridge doesn't open another barrier at the same spot" {
   var sketch = by_the_railway()
-  sketch.barriers.push(road("River", at(812, 100), at(812, 700), 12))
+  sketch.barriers.push(barrier("River", at(812, 100), at(812, 700), 12))
   expect flags_of(sketch)[0] == "Pool: No permitted route at 6. River can't be crossed until 12."
   expect meters_at(sketch, [8, 11, 12]) == [0, 0, 400]
 }
@@ -58,6 +58,6 @@ test "of two barriers that open together, the flag names the one that there's no
   sketch.doorstep = at(700, 464)
   sketch.places = [place("Farm", at(1000, 464), 9)]
   sketch.barriers[0].allowed_at = 12
-  sketch.barriers.push(road("River", at(940, 100), at(940, 700), 12))
+  sketch.barriers.push(barrier("River", at(940, 100), at(940, 700), 12))
   expect flags_of(sketch) == ["Farm: No permitted route at 9. River can't be crossed until 12."]
 }

@@ -1,12 +1,12 @@
 // A barrier's round end closes a street whose middle it covers.
 import test_tabs { css }
 import ./geometry { Y }
-import ./helpers { at, flags_of, meters_at, place, road, sheet_with }
+import ./helpers { at, barrier, flags_of, meters_at, place, sheet_with }
 import ./page_helpers { figure_at, open_alone }
 import ./sketch { Barrier, BarrierKind, Sketch }
 
 fn river(from: Y, to: Y) -> Barrier {
-  Barrier { ..road("River", at(808, from), at(808, to), none), kind: :water }
+  Barrier { ..barrier("River", at(808, from), at(808, to), none), kind: :water }
 }
 
 fn pool_beyond(barriers: List<Barrier>) -> Sketch {
@@ -30,7 +30,7 @@ test "a street that shows between two rivers stays open" {
 test "an end that only just covers a slanted street closes it" {
   var sketch = sheet_with([[at(600, 400), at(616, 403)]])
   sketch.places = [place("Pool", at(616, 403), 6)]
-  sketch.barriers = [road("Fence", at(700, 200), at(605, 392), none)]
+  sketch.barriers = [barrier("Fence", at(700, 200), at(605, 392), none)]
   expect meters_at(sketch, [18]) == [0]
 }
 

@@ -3,7 +3,7 @@ import test_tabs { role, wait }
 import ./atlas { Atlas }
 import ./family { Family }
 import ./geometry { Point }
-import ./helpers { at, place, road, sheet_with }
+import ./helpers { at, barrier, place, sheet_with }
 import ./network { Link, Network }
 import ./page_helpers { figure_at, has_style, open_alone, open_with, span_of, text_of }
 import ./sketch { Age, Bicycle, MetersAcross, Sketch }
@@ -43,7 +43,7 @@ test "as the crow flies, a ride ends at its range and not at the nearest point o
 }
 
 test "a piece that a closed barrier touches has no color at all" {
-  barriers = [road("Mill Road", at(624, 300), at(624, 500), 12)]
+  barriers = [barrier("Mill Road", at(624, 300), at(624, 500), 12)]
   tab = open_alone(Sketch { ..ridden([east], 500), barriers })
   expect figure_at(tab, 12) == "500 m" and span_of(tab, ".line") == (600, 630)
   expect figure_at(tab, 9) == "267 m" and span_of(tab, ".line") == (600, 616)
@@ -127,7 +127,7 @@ test "at every age, a world is what's walked and what's in the bicycle's range, 
     ..sheet_with(loops.map(((a, b)) => [home, near(a), near(b), home])),
     age_now: 8,
     meters_across,
-    barriers: walls.map(((a, b, age)) => road("", near(a), near(b), age.map(it => Age(it)))),
+    barriers: walls.map(((a, b, age)) => barrier("", near(a), near(b), age.map(it => Age(it)))),
     places: List.filled_by(2, i => place("", near(loops[i].0), stop_ages[i])),
   }
 

@@ -1,6 +1,6 @@
 import ./geometry { X, Y }
 import ./helpers {
-  at, by_the_railway, crossing, flags_of, mill_road, one_street, place, road, sheet_with, town,
+  at, barrier, by_the_railway, crossing, flags_of, mill_road, one_street, place, sheet_with, town,
   with_main,
 }
 
@@ -29,13 +29,13 @@ test "a tap on a barrier has to be within 26 of where a street meets it" {
 }
 
 test "all that's in reach is offered, from the nearest on" {
-  sketch = Sketch { ..town(), barriers: [road("River", at(300, 0), at(300, 800), none)] }
+  sketch = Sketch { ..town(), barriers: [barrier("River", at(300, 0), at(300, 800), none)] }
   expect spots_near(290, 500, sketch) == [("Mill Road", 296, 496), ("River", 300, 496)]
 }
 
 test "a barrier meets a street that it only covers with its end, or that it runs along" {
   for (from, to) in [(at(300, 0), at(300, 394)), (at(292, 400), at(600, 400))] {
-    sketch = Sketch { ..one_street(), barriers: [road("Fence", from, to, none)] }
+    sketch = Sketch { ..one_street(), barriers: [barrier("Fence", from, to, none)] }
     expect spots_near(280, 400, sketch) == [("Fence", from.x, 400)]
   }
 }
@@ -49,7 +49,7 @@ test "a crossing opens the street that was tapped, wherever the barrier stops" (
   tap: Along,
 ) {
   var sketch = Sketch { ..one_street(), places: [place("Shop", at(580, 400), 6)] }
-  sketch.barriers = [road("Fence", at(x, 0), at(x, stop), none)]
+  sketch.barriers = [barrier("Fence", at(x, 0), at(x, stop), none)]
   expect flags_of(sketch).size == 1
   site = sites_near(at(tap, 400), sketch).first() else return
   over(edit sketch, site.owner).push(crossing("Gate", site.point, 6))

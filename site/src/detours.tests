@@ -1,7 +1,7 @@
 // When a barrier opens a shorter way to a place, whether that's colored too.
 import test_tabs
 import ./geometry { Point, X, Y }
-import ./helpers { at, place, road, sheet_with }
+import ./helpers { at, barrier, place, sheet_with }
 import ./page_helpers { figure_at, open_alone, text_of }
 import ./sketch { Age, Bicycle, Sketch, all_ages }
 import ./territory { Territory }
@@ -16,7 +16,7 @@ fn wobbly_block() -> Sketch {
       [at(600, 400), at(920, 400), at(920, 720)],
       [at(600, 400), at(601, 719), at(920, 720)],
     ]),
-    barriers: [road("Mill Road", at(560, 560), at(640, 560), 9)],
+    barriers: [barrier("Mill Road", at(560, 560), at(640, 560), 9)],
     places: [place("Park", at(920, 400), 5), place("Shop", at(920, 720), 6)],
   }
 }
@@ -49,7 +49,10 @@ test "small savings add up, until together they reach a tenth" {
 
   tab = open_alone(Sketch {
     ..sheet_with(sides + rungs),
-    barriers: [road("A", at(800, 645), at(800, 675), 8), road("B", at(800, 580), at(800, 630), 10)],
+    barriers: [
+      barrier("A", at(800, 645), at(800, 675), 8),
+      barrier("B", at(800, 580), at(800, 630), 10),
+    ],
     places: [place("Shop", at(1000, 400), 6)],
   })
 
@@ -64,7 +67,7 @@ fn ladder(rungs_open_at: [Age?], shop_age: Age, setback: Int) -> Sketch {
   for rung, age in rungs_open_at {
     y = 400 + 32 * rung
     sketch.streets.draw([at(600, Y(y)), at(984, Y(y))])
-    sketch.barriers.push(road("", at(800, Y(y - 5)), at(800, Y(y + 5)), age))
+    sketch.barriers.push(barrier("", at(800, Y(y - 5)), at(800, Y(y + 5)), age))
   }
 
   sketch.doorstep = at(X(600 - setback), 400)

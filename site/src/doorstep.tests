@@ -2,7 +2,7 @@
 import test_tabs { css }
 import ./atlas { Atlas }
 import ./geometry { Point, X, Y }
-import ./helpers { at, place, road, sheet_with }
+import ./helpers { at, barrier, place, sheet_with }
 import ./page_helpers { drag_along, figure_at, gray_streets, open_alone, text_of }
 import ./sketch { Age, Place, Sketch }
 
@@ -30,7 +30,7 @@ test "a scrap that the eraser leaves beside the doorstep is all that turns gray"
 test "the doorstep keeps to a short street on its own side of a river" {
   tab = open_alone(Sketch {
     ..sheet_with([high_street, [at(600, 380), at(600, 280)]]),
-    barriers: [road("The river", at(0, 420), at(1200, 420), none)],
+    barriers: [barrier("The river", at(0, 420), at(1200, 420), none)],
     places: [shop, place("Park", at(600, 250), 5)],
   })
 
@@ -76,7 +76,7 @@ test "of the streets in reach that open soonest, the doorstep takes the longest,
     ])
     if spoke.fence_opens_at is some(age) {
       (from, to) = (on_spoke(index, 10, aside: -5), on_spoke(index, 10, aside: 5))
-      sketch.barriers.push(road("", from, to, age))
+      sketch.barriers.push(barrier("", from, to, age))
     }
   }
 

@@ -1,9 +1,11 @@
 import ./geometry { X, Y }
 import ./helpers {
-  at, ben_next_door, blank_ben, by_the_railway, flags_of, meters_at, place, road, sheet_with, town,
-  town_with_lights, two_streets, two_streets_and_more,
+  at, barrier, ben_next_door, blank_ben, by_the_railway, flags_of, meters_at, place, sheet_with,
+  town, town_with_lights, two_streets, two_streets_and_more,
 }
 import ./sketch { Bicycle }
+import ./territory { Territory }
+import ./units { meter }
 
 // The child's sketch once it has the parent's streets. It has to be the same the other way round.
 fn with_streets_of(theirs: Sketch, ours: Sketch) -> Sketch {
@@ -46,7 +48,7 @@ test "sheets of different widths are refused, and left as they were" {
 }
 
 test "his barrier closes a street that came from her" {
-  river = road("River", at(500, 568), at(700, 568), 9)
+  river = barrier("River", at(500, 568), at(700, 568), 9)
   ben = with_streets_of(two_streets(), Sketch { ..ben_next_door(), barriers: [river] })
   expect flags_of(ben) == ["Park: No permitted route at 7. River can't be crossed until 9."]
   expect meters_at(ben, [8, 9]) == [0, 720]
@@ -60,7 +62,8 @@ test "her street over his main road is no way across before its age" {
 
     // A junction within 3 of one of the road's corners is put on that corner.
     junction = [440, 456].first_where(corner => (corner - x).abs() <= 3) else x
-    expect F64(meters_at(ben, [10])[0]).is_near(F64(96 + 600 - junction + 204), 1.0)
+    meters = F64(Territory.of(ben).length_at(10)) / F64(meter)
+    expect meters.is_near(F64(96 + 600 - junction + 204), 1.0)
   }
 }
 

@@ -16,7 +16,7 @@ pub fn drawn(lines: [List<Point>]) -> Streets {
   streets
 }
 
-pub fn road(name: Str, from: Point, to: Point, allowed_at: Age?) -> Barrier {
+pub fn barrier(name: Str, from: Point, to: Point, allowed_at: Age?) -> Barrier {
   Barrier { name, kind: :road, line: [from, to], allowed_at }
 }
 
@@ -26,11 +26,16 @@ pub fn place(name: Str, point: Point, age: Age) -> Place {
 
 pub fn crossing(name: Str, point: Point, age: Age) -> Crossing { Crossing { name, point, age } }
 
-// The meters of street that are colored at each of the ages.
+// The meters of street that are colored at each of the ages. Each has to be a whole number, so that
+// rounding can't hide a wrong answer.
 pub fn meters_at(sketch: Sketch, ages: [Int]) -> List<Int> {
   territory = Atlas.of(sketch).territory
-  ages.map(age => (territory.length_at(age) + meter / 2) / meter)
+  lengths = ages.map(age => territory.length_at(age))
+  expect lengths.filter(length => length % meter != 0) == []
+  lengths.map(length => length / meter)
 }
+
+pub const cut_off = "No permitted route. No street joins it to the doorstep."
 
 // What the page says of each place that's flagged.
 pub fn flags_of(sketch: Sketch) -> List<Text> {
@@ -60,17 +65,22 @@ pub fn with_main(take sketch: Sketch, line: [Point]) -> Sketch {
   sketch
 }
 
-// Mill Road runs past the end of the doorstep's street, which goes on across it to the park. The
-// shop is on the near side, and the school on the far side.
-pub const park_street: List<Point> = [at(600, 400), at(600, 720)]
+// The street that runs south from the doorstep.
+pub const lane: List<Point> = [at(600, 400), at(600, 720)]
+
+pub fn lane_to_park() -> Sketch {
+  Sketch { ..sheet_with([lane]), places: [place("Park", at(600, 720), 6)] }
+}
 
 pub fn town_places() -> List<Place> {
   [place("Shop", at(920, 470), 6), place("School", at(920, 522), 7), place("Park", at(600, 720), 8)]
 }
 
+// The lane goes across Mill Road to the park. The shop is on the near side, and the school on the
+// far side.
 pub fn town() -> Sketch {
   var sketch = with_main(Sketch { ..sheet_with([]), places: town_places() }, mill_road)
-  roads.draw_street(edit sketch, park_street)
+  roads.draw_street(edit sketch, lane)
   sketch
 }
 
@@ -80,19 +90,32 @@ pub fn town_with_lights(from: Age) -> Sketch {
   sketch
 }
 
-// Only the doorstep's street, with a park at its end.
-pub fn the_lane() -> Sketch {
-  Sketch { ..sheet_with([park_street]), places: [place("Park", at(600, 720), 6)] }
-}
-
 // Two streets run east under a railway, and the northern one has a footbridge.
 pub fn by_the_railway() -> Sketch {
-  railway = road("Railway", at(808, 100), at(808, 700), none)
+  railway = barrier("Railway", at(808, 100), at(808, 700), none)
   Sketch {
     ..sheet_with([[at(600, 400), at(1000, 400)], [at(600, 400), at(600, 464), at(1000, 464)]]),
     barriers: [Barrier { ..railway, crossings: [crossing("The footbridge", at(808, 400), 8)] }],
     places: [place("Pool", at(1000, 400), 6), place("Farm", at(1000, 464), 6)],
   }
+}
+
+// A town of equal blocks, where many routes are of the same length. Of its eight streets, the first
+// four run down.
+pub data Grid { block_width: Int, block_height: Int }
+pub type Line = Int where 0 <= it <= 3
+pub type YoungAge = Int where 4 <= it <= 8
+
+pub fn Grid.crossroads(self, column: Int, row: Int) -> Point {
+  at(X(100 + @block_width * column), Y(100 + @block_height * row))
+}
+
+pub fn Grid.on_street(self, street: Int, block: Int) -> Point {
+  if street < 4 { @crossroads(street, block) } else { @crossroads(block, street - 4) }
+}
+
+pub fn Grid.street(self, street: Int) -> List<Point> {
+  [@on_street(street, 0), @on_street(street, 3)]
 }
 
 // One street that runs 800 m east from the doorstep, on a sheet where each unit is a meter.
@@ -112,7 +135,7 @@ pub fn ana_and_ben() -> Family {
     parent: Sketch {
       ..one_street(),
       streets: drawn([[at(100, 400), at(900, 400)], [at(180, 400), at(180, 80)]]),
-      barriers: [road("Mill Road", at(300, 0), at(300, 800), 8)],
+      barriers: [barrier("Mill Road", at(300, 0), at(300, 800), 8)],
       places: [place("School", at(580, 430), 7), place("Shop", at(260, 430), 5)],
       bicycle: Bicycle { age: 10, range_meters: 640 },
     },
@@ -128,13 +151,13 @@ pub fn ana_and_ben() -> Family {
 }
 
 // Ana has two streets from her doorstep, 400 m to the east and 320 m to the south.
-pub fn two_streets() -> Sketch { sheet_with([[at(600, 400), at(1000, 400)], park_street]) }
+pub fn two_streets() -> Sketch { sheet_with([[at(600, 400), at(1000, 400)], lane]) }
 
 // She also has all that isn't street: a place, a bicycle, a barrier, a main road and a crossing.
 pub fn two_streets_and_more() -> Sketch {
-  var sketch = with_main(two_streets(), park_street)
+  var sketch = with_main(two_streets(), lane)
   sketch.main_roads[0].crossings.push(crossing("The lights", at(600, 560), 7))
-  sketch.barriers.push(road("Railway", at(808, 100), at(808, 700), none))
+  sketch.barriers.push(barrier("Railway", at(808, 100), at(808, 700), none))
   sketch.places.push(place("Pool", at(620, 700), 5))
   sketch.bicycle = Bicycle { age: 9, range_meters: 300 }
   sketch

@@ -2,7 +2,7 @@
 import test_tabs { BrowserTab, css }
 import ./family { Family }
 import ./geometry { Point }
-import ./helpers { at, place, road }
+import ./helpers { at, barrier, cut_off, place }
 import ./page_helpers { drag_along, figure_at, gray_streets, open_with, text_of }
 import ./sketch { Barrier, Sketch }
 
@@ -14,8 +14,6 @@ const my_street: Stroke = [(600, 400), (600, 200)]
 
 // A copy with a T junction that overlaps but isn't joined, as the page once saved them.
 const unjoined_copy: [u8] = embed "unjoined_copy.json"
-
-const cut_off = "No permitted route. No street joins it to the doorstep."
 
 fn open_and_draw(shop: Point, strokes: [Stroke], barriers: List<Barrier> = []) -> BrowserTab {
   parent = Sketch { name: "Ana", meters_across: 1200, places: [place("Shop", shop, 6)], barriers }
@@ -66,7 +64,7 @@ test "a road joins each dead end that it passes, and one Undo takes it all away"
 
 test "a junction across a barrier is closed until the barrier's age" {
   for strokes in in_both_orders(my_street, [(300, 180), (900, 180)]) {
-    mill_road = road("Mill Road", at(0, 190), at(1200, 190), 9)
+    mill_road = barrier("Mill Road", at(0, 190), at(1200, 190), 9)
     tab = open_and_draw(at(900, 176), strokes, barriers: [mill_road])
     expect text_of(tab, ".reason") == "No permitted route at 6. Mill Road can't be crossed until 9."
     expect figure_at(tab, 8) == "0 m" and figure_at(tab, 9) == "520 m"
@@ -109,7 +107,7 @@ test "a nick stays open until it's drawn over, and drawing over it again changes
 
 test "a break that's mended across a barrier is closed until the barrier's age" {
   for (nick, repair) in repairs {
-    tab = open_nicked(nick, barriers: [road("The creek", at(800, 380), at(800, 420), 9)])
+    tab = open_nicked(nick, barriers: [barrier("The creek", at(800, 380), at(800, 420), 9)])
     tab.click("Street")
     drag_along(tab, repair)
     expect figure_at(tab, 8) == "0 m" and figure_at(tab, 9) == "400 m"

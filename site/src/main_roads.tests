@@ -3,7 +3,7 @@ import json
 import test_tabs { BrowserTab, css, role, wait }
 import ./family { Family }
 import ./helpers {
-  at, by_the_railway, draw_main, mill_road, park_street, road, sheet_with, town, town_places,
+  at, barrier, by_the_railway, draw_main, lane, mill_road, sheet_with, town, town_places,
   town_with_lights,
 }
 import ./page_helpers {
@@ -55,7 +55,7 @@ test "a crossing is marked as closed and then open, and color passes there" {
 
 test "a barrier has a gap at its crossing from the crossing's age, and another barrier has none" {
   var sketch = by_the_railway()
-  sketch.barriers.push(road("River", at(900, 100), at(900, 700), 12))
+  sketch.barriers.push(barrier("River", at(900, 100), at(900, 700), 12))
   sketch.barriers[1].kind = :water
   tab = open_alone(sketch)
   for (age, railway) in [(8, "M808 101L808 377M808 423L808 700"), (7, "M808 100L808 100L808 700")] {
@@ -102,8 +102,8 @@ fn expect_mill_road_closed(tab: BrowserTab) {
 
 test "a main road is drawn or traced, named and listed, and one Undo takes all of it" {
   for (lines, stroke) in [
-    (sheet_with([park_street]), [(120, 496), (1080, 496)]),
-    (sheet_with([mill_road, park_street]), [(140, 496), (1060, 496)]),
+    (sheet_with([lane]), [(120, 496), (1080, 496)]),
+    (sheet_with([mill_road, lane]), [(140, 496), (1060, 496)]),
   ] {
     tab = open_alone(Sketch { ..lines, places: town_places() })
     before = tab.stored(:local, "family")

@@ -1,6 +1,6 @@
 import ./geometry { Y }
 import ./sketch { Barrier }
-import ./helpers { at, drawn, one_street, place, road }
+import ./helpers { at, barrier, drawn, one_street, place }
 
 fn opens_at(street: Segment, barriers: List<Barrier>) -> Int {
   opening_age(street, Sketch { name: "", barriers })
@@ -8,18 +8,18 @@ fn opens_at(street: Segment, barriers: List<Barrier>) -> Int {
 
 test "a link opens when the last barrier across it does" {
   street = Segment { from: at(0, 50), to: at(100, 50) }
-  (early, late) = (road("A", at(20, 0), at(20, 99), 6), road("B", at(60, 0), at(60, 99), 9))
+  (early, late) = (barrier("A", at(20, 0), at(20, 99), 6), barrier("B", at(60, 0), at(60, 99), 9))
   expect opens_at(street, []) == 0
   expect opens_at(street, [late, early]) == 9
-  expect opens_at(street, [early, road("Short", at(60, 0), at(60, 40), 12)]) == 6
+  expect opens_at(street, [early, barrier("Short", at(60, 0), at(60, 40), 12)]) == 6
   expect opens_at(street, [early, Barrier { ..late, allowed_at: none }]) == never_opens
 }
 
 test "either end of a barrier closes a street whose middle is under it" {
   street = Segment { from: at(0, 50), to: at(100, 50) }
   for (y, age) in [(49, 12), (41, 12), (40, 0)] {
-    expect opens_at(street, [road("Short", at(60, 0), at(60, Y(y)), 12)]) == age
-    expect opens_at(street, [road("Short", at(60, Y(y)), at(60, 0), 12)]) == age
+    expect opens_at(street, [barrier("Short", at(60, 0), at(60, Y(y)), 12)]) == age
+    expect opens_at(street, [barrier("Short", at(60, Y(y)), at(60, 0), 12)]) == age
   }
 }
 
@@ -49,7 +49,7 @@ test "a path keeps to its own side of a barrier, though a street on the other is
       [at(100, 460), at(900, 460)],
       [at(900, 400), at(900, 460)],
     ]),
-    barriers: [road("Main Road", at(0, 410), at(1200, 410), 9)],
+    barriers: [barrier("Main Road", at(0, 410), at(1200, 410), 9)],
     places: [place("Shop", at(260, 420), 5)],
   }
 

@@ -1,5 +1,5 @@
 import ./geometry { X }
-import ./helpers { at, one_street, place, road }
+import ./helpers { at, barrier, one_street, place }
 import ./sketch { Bicycle, Sketch }
 
 fn tips_of(dabs: [Dab]) -> List<F64> { dabs.map(dab => dab.stretch.ends().1.x) }
@@ -30,7 +30,7 @@ test "the rest of a piece seeps on from where a ride stopped, whichever way the 
 }
 
 test "the wash stays clear of a barrier until that may be crossed" {
-  barriers = [road("Mill Road", at(510, 0), at(510, 800), 9)]
+  barriers = [barrier("Mill Road", at(510, 0), at(510, 800), 9)]
   sketch = Sketch { ..one_street(), barriers, places: [place("Shop", at(500, 400), 5)] }
   dabs = dabs_of(Territory.of(sketch), sketch)
   expect east_edge(dabs.filter(dab => dab.wash_age <= 8)) == 468.0

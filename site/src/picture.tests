@@ -5,7 +5,7 @@ import ./comparison { blend }
 import ./example { mom_and_theo }
 import ./family { Who }
 import ./geometry { segments_of }
-import ./helpers { ana_and_ben, at, place, road }
+import ./helpers { ana_and_ben, at, barrier, place }
 import ./network { Link }
 import ./page_helpers { open_with, text_of }
 import ./sketch { Age, all_ages }
@@ -137,7 +137,7 @@ test "the wash spreads no more than 38 in any frame that shows a barrier" {
 // The places aren't in order of age, as the list is, and each has a different answer.
 test "each flag and each reason is on its own place, on the map and in the list" {
   var saved = ana_and_ben()
-  saved.parent.barriers.push(road("The canal", at(700, 0), at(700, 800), none))
+  saved.parent.barriers.push(barrier("The canal", at(700, 0), at(700, 800), none))
   saved.parent.places = [
     place("Pool", at(804, 430), 12),
     place("Park", at(580, 370), 9),

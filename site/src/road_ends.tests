@@ -1,7 +1,8 @@
 // Two ends of main road that are drawn close together.
 import ./geometry { Point, X, Y }
 import ./helpers {
-  at, crossing, draw_main, flags_of, meters_at, mill_road, place, sheet_with, the_lane, with_main,
+  at, crossing, draw_main, flags_of, lane_to_park, meters_at, mill_road, place, sheet_with,
+  with_main,
 }
 import ./roads { draw_street }
 import ./sketch { Sketch }
@@ -10,12 +11,12 @@ const west_half: List<Point> = [at(100, 500), at(600, 500)]
 const park_is_barred = "Park: No permitted route at 6. Mill Road can't be crossed until 10."
 
 test "two strokes that end 6 apart at a crossroads are no way across" {
-  sketch = with_main(with_main(the_lane(), west_half), [at(600, 506), at(1100, 500)])
+  sketch = with_main(with_main(lane_to_park(), west_half), [at(600, 506), at(1100, 500)])
   expect flags_of(sketch) == [park_is_barred] and meters_at(sketch, [9, 10]) == [0, 320]
 }
 
 test "two roads that meet keep their own ages" {
-  var sketch = with_main(the_lane(), west_half)
+  var sketch = with_main(lane_to_park(), west_half)
   draw_main(edit sketch, [at(600, 506), at(1100, 500)], "High Street", 8)
   expect flags_of(sketch)
     == ["Park: No permitted route at 6. High Street can't be crossed until 8."]
@@ -24,7 +25,7 @@ test "two roads that meet keep their own ages" {
 
 test "two ends on a street meet if they're 26 apart, and not 27" {
   for (start, meters) in [(at(600, 526), 0), (at(600, 527), 320), (at(600, 540), 320)] {
-    sketch = with_main(with_main(the_lane(), west_half), [start, at(1100, start.y)])
+    sketch = with_main(with_main(lane_to_park(), west_half), [start, at(1100, start.y)])
     expect meters_at(sketch, [6]) == [meters]
   }
 }
@@ -67,7 +68,7 @@ fn Meeting.ends(self) -> (Point, Point) {
 }
 
 fn Meeting.drawn(self, strokes: [List<Point>]) -> Sketch {
-  var sketch = the_lane()
+  var sketch = lane_to_park()
   if @is_traced { draw_street(edit sketch, [at(400, 500), at(800, 500)]) }
   for turn in 0..=2 {
     for Clutter { from, to, .. } in @clutter.filter(it => it.turn == turn) {
@@ -95,7 +96,7 @@ test "two ends within 26 of each other are no way across, whatever streets are t
 }
 
 test "a ring is closed though one of its ends has run on to a junction, away from the other" {
-  var sketch = the_lane()
+  var sketch = lane_to_park()
   draw_street(edit sketch, [at(400, 500), at(800, 500)])
   ring = [
     at(626, 526), at(700, 500), at(900, 500), at(900, 300), at(300, 300), at(300, 500),
@@ -106,7 +107,7 @@ test "a ring is closed though one of its ends has run on to a junction, away fro
 }
 
 test "ends that overshoot each other don't overlap, so the lights there still open the way" {
-  var sketch = with_main(the_lane(), [at(100, 500), at(613, 500)])
+  var sketch = with_main(lane_to_park(), [at(100, 500), at(613, 500)])
   sketch.main_roads[0].crossings.push(crossing("The lights", at(600, 500), 7))
   expect meters_at(with_main(sketch, [at(587, 500), at(1100, 500)]), [6, 7]) == [0, 320]
 }
@@ -122,24 +123,24 @@ test "an end that overshoots a corner doesn't bar the way round it, and keeps it
 }
 
 test "two ends on a third road meet, so that its age doesn't open a way between them" {
-  var sketch = the_lane()
+  var sketch = lane_to_park()
   draw_main(edit sketch, [at(600, 400), at(600, 720)], "High Street", 7)
   sketch = with_main(with_main(sketch, west_half), [at(600, 520), at(1100, 520)])
   expect meters_at(sketch, [9, 10]) == [0, 320]
 }
 
 test "an end meets each end that's in reach, though they aren't in reach of each other" {
-  apart = with_main(with_main(the_lane(), west_half), [at(600, 544), at(1100, 544)])
+  apart = with_main(with_main(lane_to_park(), west_half), [at(600, 544), at(1100, 544)])
   expect flags_of(with_main(apart, [at(600, 522), at(300, 700)])) == [park_is_barred]
 }
 
 test "a short stroke carries a road on from its end, though both its tips are in reach of that" {
-  sketch = with_main(with_main(the_lane(), west_half), [at(600, 500), at(622, 500)])
+  sketch = with_main(with_main(lane_to_park(), west_half), [at(600, 500), at(622, 500)])
   expect flags_of(sketch) == [park_is_barred]
 }
 
 test "a new road meets an end from an old saved map, which has no record of the pen" {
-  var sketch = with_main(the_lane(), west_half)
+  var sketch = with_main(lane_to_park(), west_half)
   sketch.main_roads[0].tips.clear()
   expect flags_of(with_main(sketch, [at(600, 506), at(1100, 500)])) == [park_is_barred]
 }

@@ -1,6 +1,6 @@
 import ./bans
 import ./geometry { Point }
-import ./helpers { at, drawn, one_street, road }
+import ./helpers { at, barrier, drawn, one_street }
 import ./sketch { Sketch }
 import ./units { meter }
 
@@ -16,8 +16,8 @@ fn block() -> Network {
     ..one_street(),
     streets: drawn([[at(100, 400), at(900, 400)]] + around),
     barriers: [
-      road("Mill Road", at(250, 350), at(250, 450), 8),
-      road("Bypass", at(700, 0), at(700, 800), none),
+      barrier("Mill Road", at(250, 350), at(250, 450), 8),
+      barrier("Bypass", at(700, 0), at(700, 800), none),
     ],
   })
 }

@@ -1,6 +1,6 @@
 import json
 import test_tabs { BrowserTab, css, role }
-import ./helpers { ana_and_ben }
+import ./helpers { ana_and_ben, cut_off }
 import ./page_helpers { drag_along, open_with, point_to, text_of }
 import ./pen { Tool }
 
@@ -34,7 +34,7 @@ test "rubbing out a stretch cuts off what's beyond it" {
   tab.click("Eraser")
   drag_along(tab, [(428, 300), (428, 500)])
   expect text_of(tab, ".figure") == "624 m of street"
-  expect text_of(tab, ".reason") == "No permitted route. No street joins it to the doorstep."
+  expect text_of(tab, ".reason") == cut_off
   expect (tab.attribute(css(".stray-streets"), "d") else "").contains("L900 400")
 }
 

@@ -2,7 +2,7 @@ import ./atlas { Atlas }
 import ./comparison { blend }
 import ./geometry { X, Y }
 import ./helpers {
-  at, crossing, draw_main, flags_of, meters_at, mill_road, park_street, place, sheet_with, the_lane,
+  at, crossing, draw_main, flags_of, lane, lane_to_park, meters_at, mill_road, place, sheet_with,
   town, town_places, town_with_lights, with_main,
 }
 import ./roads { draw_street }
@@ -24,8 +24,8 @@ fn expect_mill_road_closed(sketch: Sketch) {
 }
 
 test "the near side of a main road is walked at any age, however the road was drawn" {
-  street_first = with_main(sheet_with([park_street]), mill_road)
-  traced = with_main(sheet_with([mill_road, park_street]), [at(140, 496), at(1060, 496)])
+  street_first = with_main(sheet_with([lane]), mill_road)
+  traced = with_main(sheet_with([mill_road, lane]), [at(140, 496), at(1060, 496)])
   for sketch in [town(), street_first, traced] {
     expect_mill_road_closed(Sketch { ..sketch, places: town_places() })
   }
@@ -229,7 +229,7 @@ test "whatever streets are drawn or added, a closed road's far side is reached o
 }
 
 test "a road that's rubbed back to a junction is a way round there, until it's drawn on" {
-  var sketch = with_main(the_lane(), [at(100, 500), at(1100, 500)])
+  var sketch = with_main(lane_to_park(), [at(100, 500), at(1100, 500)])
   roads.erase(edit sketch, [at(630, 500)], 16.0)
   expect routes_of(sketch) == [320] and Atlas.of(sketch).ways_round[0].keys() == [at(600, 500)]
   mended = with_main(sketch, [at(600, 505), at(660, 500)])
@@ -238,7 +238,7 @@ test "a road that's rubbed back to a junction is a way round there, until it's d
 
 test "two roads that lie on each other, and stop together on a street, are both a way round" {
   line = [at(120, 496), at(600, 496)]
-  atlas = Atlas.of(with_main(with_main(the_lane(), line), line))
+  atlas = Atlas.of(with_main(with_main(lane_to_park(), line), line))
   expect routes_of(atlas.sketch) == [320]
   expect atlas.ways_round.map(ends => ends.keys()) == [[at(600, 496)], [at(600, 496)]]
 }

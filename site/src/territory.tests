@@ -1,13 +1,7 @@
 import ./geometry { Point, Segment }
-import ./helpers { at, drawn, one_street, place, road }
+import ./helpers { Grid, Line, YoungAge, at, barrier, drawn, meters_at, one_street, place }
 import ./sketch { Barrier, Bicycle, Place }
-import ./units { meter }
 import ./visits
-
-fn meters_by_age(sketch: Sketch, ages: [Int]) -> List<Int> {
-  territory = Territory.of(sketch)
-  ages.map(age => territory.length_at(age) / meter)
-}
 
 test "a street counts once, however many routes use it" {
   places = [
@@ -17,34 +11,33 @@ test "a street counts once, however many routes use it" {
     place("Friend", at(420, 400), 9),
   ]
 
-  expect meters_by_age(Sketch { ..one_street(), places }, [4, 5, 6, 7, 9])
-    == [0, 160, 160, 480, 480]
+  expect meters_at(Sketch { ..one_street(), places }, [4, 5, 6, 7, 9]) == [0, 160, 160, 480, 480]
 }
 
 test "a place behind a barrier gets no color until the barrier may be crossed" {
   sketch = Sketch {
     ..one_street(),
     places: [place("School", at(580, 400), 6)],
-    barriers: [road("Mill Road", at(300, 0), at(300, 800), 9)],
+    barriers: [barrier("Mill Road", at(300, 0), at(300, 800), 9)],
   }
 
-  expect meters_by_age(sketch, [6, 8, 9]) == [0, 0, 480]
+  expect meters_at(sketch, [6, 8, 9]) == [0, 0, 480]
 }
 
 test "a bicycle takes in every permitted street in its range, and stops at a barrier" {
   sketch = Sketch {
     ..one_street(),
     streets: drawn([[at(100, 400), at(900, 400)], [at(260, 400), at(260, 80)]]),
-    barriers: [road("Mill Road", at(350, 0), at(350, 800), 11)],
+    barriers: [barrier("Mill Road", at(350, 0), at(350, 800), 11)],
     bicycle: Bicycle { age: 8, range_meters: 400 },
   }
 
-  expect meters_by_age(sketch, [7, 8, 10, 11]) == [0, 240 + 240, 480, 400 + 240]
+  expect meters_at(sketch, [7, 8, 10, 11]) == [0, 240 + 240, 480, 400 + 240]
 }
 
 test "the path from the doorstep takes nothing from a bicycle's range" {
   bicycle = Bicycle { age: 8, range_meters: 160 }
-  expect meters_by_age(Sketch { ..one_street(), doorstep: at(100, 430), bicycle }, [8]) == [160]
+  expect meters_at(Sketch { ..one_street(), doorstep: at(100, 430), bicycle }, [8]) == [160]
 }
 
 test "a shortcut that opens is added, and the old way round is kept" {
@@ -52,11 +45,11 @@ test "a shortcut that opens is added, and the old way round is kept" {
   sketch = Sketch {
     ..one_street(),
     streets: drawn(geometry.segments_of(corners).map(side => [side.from, side.to])),
-    barriers: [road("Mill Road", at(250, 350), at(250, 450), 8)],
+    barriers: [barrier("Mill Road", at(250, 350), at(250, 450), 8)],
     places: [place("School", at(420, 400), 6)],
   }
 
-  expect meters_by_age(sketch, [6, 7, 8]) == [640, 640, 960]
+  expect meters_at(sketch, [6, 7, 8]) == [640, 640, 960]
 }
 
 test "a way that opens and is no shorter adds nothing, whichever street was drawn first" {
@@ -66,17 +59,17 @@ test "a way that opens and is no shorter adds nothing, whichever street was draw
     sketch = Sketch {
       ..one_street(),
       streets: drawn(lines),
-      barriers: [road("Mill Road", at(250, 350), at(250, 450), 8)],
+      barriers: [barrier("Mill Road", at(250, 350), at(250, 450), 8)],
       places: [place("School", at(420, 80), 6)],
     }
 
-    expect meters_by_age(sketch, [6, 7, 8]) == [640, 640, 640]
+    expect meters_at(sketch, [6, 7, 8]) == [640, 640, 640]
   }
 }
 
 test "nothing is colored for a birthday that's still to come" {
   sketch = Sketch { ..one_street(), age_now: 8, places: [place("Pool", at(580, 400), 9)] }
-  expect meters_by_age(sketch, [18]) == [0]
+  expect meters_at(sketch, [18]) == [0]
 }
 
 fn featured(places: List<Place>) -> Age? {
@@ -103,7 +96,7 @@ test "no color gets past a wall" (
     name: "",
     doorstep,
     streets: drawn(lines.map(line => [doorstep, line.from, line.to])),
-    barriers: [road("Wall", at(500, 0), at(500, 800), allowed_at)],
+    barriers: [barrier("Wall", at(500, 0), at(500, 800), allowed_at)],
     places: List.filled_by(4, i => place("", lines[i].to, stops[i])),
     bicycle,
   }
@@ -115,37 +108,23 @@ test "no color gets past a wall" (
   }
 }
 
-type Line = Int where 0 <= it <= 3
-type YoungAge = Int where 4 <= it <= 8
-
-// A crossroads in a town of square blocks, where many routes are of the same length.
-fn crossroads(column: Line, row: Line) -> Point { at(100 + 64 * column, 100 + 64 * row) }
+const squares = Grid { block_width: 64, block_height: 64 }
 
 test "on foot, a birthday adds street only if it brings a new place or a shorter way to one" (
   ranks: [u8; 8],
   closures: [(Line, Line, YoungAge); 4],
   stops: [(Line, Line, YoungAge); 2],
 ) {
-  lines = List.filled_by(8, i => {
-    line = Line(i % 4)
-    ends: List<Point> = if i < 4 {
-      [crossroads(line, 0), crossroads(line, 3)]
-    } else {
-      [crossroads(0, line), crossroads(3, line)]
-    }
-
-    (ranks[i], ends)
-  })
-
+  order = List.filled_by(8, street => street).sorted_by(street => ranks[street])
   sketch = Sketch {
     ..one_street(),
-    doorstep: crossroads(0, 0),
-    streets: drawn(lines.sorted_by(it => it.0).map(it => it.1)),
+    doorstep: squares.crossroads(0, 0),
+    streets: drawn(order.map(street => squares.street(street))),
     barriers: closures.map(((column, row, age)) => {
-      corner = crossroads(column, row)
-      road("", at(corner.x + 24, corner.y - 20), at(corner.x + 24, corner.y + 20), age)
+      corner = squares.crossroads(column, row)
+      barrier("", at(corner.x + 24, corner.y - 20), at(corner.x + 24, corner.y + 20), age)
     }),
-    places: stops.map(((column, row, age)) => place("", crossroads(column, row), age)),
+    places: stops.map(((column, row, age)) => place("", squares.crossroads(column, row), age)),
   }
 
   territory = Territory.of(sketch)

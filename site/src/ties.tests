@@ -4,7 +4,9 @@ import ./atlas { Atlas }
 import ./comparison
 import ./family { Family }
 import ./geometry { Point, X, Y }
-import ./helpers { at, crossing, draw_main, meters_at, place, sheet_with, two_streets }
+import ./helpers {
+  Grid, Line, YoungAge, at, crossing, draw_main, meters_at, place, sheet_with, two_streets,
+}
 import ./page_helpers { open_with, text_of }
 import ./roads { draw_street }
 import ./sketch { MetersAcross, Sketch, all_ages }
@@ -75,11 +77,9 @@ test "a door that's midway between two corners takes the left one, whichever way
   }
 }
 
-type Line = Int where 0 <= it <= 3
-type YoungAge = Int where 4 <= it <= 8
 type Nudge = Int where -2 <= it <= 2
 
-// A town of equal blocks, where many routes are tied. Of its streets, the first four run down.
+// Some of the grid's streets are main roads, and each of those has lights.
 data Town {
   meters_across: MetersAcross,
   main_roads: [YoungAge?; 8],
@@ -93,28 +93,24 @@ type Order = [(u8, Bool); 8]
 
 const in_turn: Order = [(0, false); 8]
 
-fn crossroads(column: Int, row: Int) -> Point { at(X(100 + 128 * column), Y(100 + 96 * row)) }
-
-fn on_street(street: Int, block: Int) -> Point {
-  if street < 4 { crossroads(street, block) } else { crossroads(block, street - 4) }
-}
+const grid = Grid { block_width: 128, block_height: 96 }
 
 fn Town.drawn(self, order: Order) -> Sketch {
   var sketch = Sketch {
     name: "",
     meters_across: @meters_across,
-    doorstep: crossroads(@home.0, @home.1),
-    places: @stops.map(((column, row, age)) => place("", crossroads(column, row), age)),
+    doorstep: grid.crossroads(@home.0, @home.1),
+    places: @stops.map(((column, row, age)) => place("", grid.crossroads(column, row), age)),
   }
 
   for street in List.filled_by(8, it => it).sorted_by(it => order[it].0) {
-    ends: List<Point> = [on_street(street, 0), on_street(street, 3)]
+    ends = grid.street(street)
     line = if order[street].1 { ends.reversed() } else { ends }
     if @main_roads[street] is some(age) {
       draw_main(edit sketch, line, "", age)
       (block, from) = @lights[street]
       last = sketch.main_roads.size - 1
-      sketch.main_roads[last].crossings.push(crossing("", on_street(street, block), from))
+      sketch.main_roads[last].crossings.push(crossing("", grid.on_street(street, block), from))
     } else {
       draw_street(edit sketch, line)
     }
@@ -164,7 +160,7 @@ test "dead ends that are never used change no figure, at any width of sheet" (
 ) {
   var sketch = town.drawn(in_turn)
   for (column, row, along, is_level) in stubs {
-    Point { x, y } = crossroads(column % 3, row % 3)
+    Point { x, y } = grid.crossroads(column % 3, row % 3)
     if is_level {
       draw_street(edit sketch, [at(x, y + along), at(x - 32, y + along)])
     } else {
@@ -184,8 +180,8 @@ test "of tied routes, the way home goes up if it can, or else right, or down, or
   sketch.places.truncate(1)
   var (column, row) = (Int(town.stops[0].0), Int(town.stops[0].1))
   var way = List<Point>()
-  while crossroads(column, row) != sketch.doorstep {
-    way.push(crossroads(column, row))
+  while grid.crossroads(column, row) != sketch.doorstep {
+    way.push(grid.crossroads(column, row))
     if row > town.home.1 {
       row -= 1
     } else if column < town.home.0 {

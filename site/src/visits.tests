@@ -1,5 +1,5 @@
 import ./geometry { Point, Segment }
-import ./helpers { at, drawn, one_street, place, road }
+import ./helpers { at, barrier, drawn, one_street, place }
 import ./sketch { Age }
 import ./units { meter }
 
@@ -10,8 +10,8 @@ fn visit(sketch: Sketch, point: Point, age: Age) -> Visit {
 
 test "a place is flagged with the barrier that keeps it out of reach the longest" {
   (lane, bypass) =
-    (road("Lane", at(300, 0), at(300, 800), 7), road("Bypass", at(500, 0), at(500, 800), 10))
-  elsewhere = road("Elsewhere", at(0, 50), at(900, 50), 10)
+    (barrier("Lane", at(300, 0), at(300, 800), 7), barrier("Bypass", at(500, 0), at(500, 800), 10))
+  elsewhere = barrier("Elsewhere", at(0, 50), at(900, 50), 10)
   sketch = Sketch { ..one_street(), barriers: [elsewhere, lane, bypass] }
   expect visit(sketch, at(420, 400), 6) == :barred(Ban { name: "Lane", allowed_at: 7 })
   expect visit(sketch, at(420, 400), 7) == :reached(320 * meter)
@@ -19,7 +19,7 @@ test "a place is flagged with the barrier that keeps it out of reach the longest
 }
 
 test "a barrier between a place and its street counts too" {
-  railway = road("Railway", at(0, 410), at(1200, 410), none)
+  railway = barrier("Railway", at(0, 410), at(1200, 410), none)
   expect visit(Sketch { ..one_street(), barriers: [railway] }, at(420, 430), 18)
     == :barred(Ban { name: "Railway", allowed_at: none })
 }
@@ -43,7 +43,7 @@ test "a gray street by a place doesn't cut it off from a joined one that's in re
   expect visit(sketch, at(500, 430), 10) == :reached(400 * meter)
 
   // Here the joined street is much the nearer, over a road that they've crossed for years.
-  lane = road("Lane", at(0, 405), at(1200, 405), 3)
+  lane = barrier("Lane", at(0, 405), at(1200, 405), 3)
   expect visit(Sketch { ..sketch, barriers: [lane] }, at(500, 410), 10) == :reached(400 * meter)
 }
 
@@ -59,7 +59,11 @@ test "gray streets make no difference to a place that's in reach of a joined one
   wall: (Beside, Beside, Age?),
   age: Age,
 ) {
-  joined = Sketch { ..one_street(), barriers: [road("", at(150, wall.0), at(450, wall.1), wall.2)] }
+  joined = Sketch {
+    ..one_street(),
+    barriers: [barrier("", at(150, wall.0), at(450, wall.1), wall.2)],
+  }
+
   var cluttered = copy joined
   for (x, y, to_x, to_y) in grays { cluttered.streets.draw([at(x, y), at(to_x, to_y)]) }
   point = at(door.0, door.1)
@@ -80,7 +84,7 @@ test "every place gets an answer, whatever barriers are in its way" (
     name: "",
     doorstep,
     streets: drawn(lines.map(line => [doorstep, line.from, line.to])),
-    barriers: barriers.map(((line, allowed_at)) => road("", line.from, line.to, allowed_at)),
+    barriers: barriers.map(((line, allowed_at)) => barrier("", line.from, line.to, allowed_at)),
   }
 
   for line in lines {

@@ -2,7 +2,7 @@
 import json
 import test_tabs { BrowserTab, css, role }
 import ./family { Family }
-import ./helpers { at, draw_main, mill_road, park_street, place, sheet_with, the_lane, with_main }
+import ./helpers { at, draw_main, lane, lane_to_park, mill_road, place, sheet_with, with_main }
 import ./page_helpers { drag_along, figure_at, open_alone, open_with, text_of }
 import ./roads { draw_street }
 import ./sketch { Sketch }
@@ -55,27 +55,27 @@ test "when her streets make a way round his main road, he's warned until he draw
 }
 
 test "a tracing that drifts is marked at that end alone" {
-  streets = Sketch { ..sheet_with([mill_road, park_street]), places: the_lane().places }
+  streets = Sketch { ..sheet_with([mill_road, lane]), places: lane_to_park().places }
   tab = open_alone(with_main(streets, [at(120, 496), at(1080, 512)]))
   expect figure_at(tab, 6) == "805 m" and text_of(tab, ".barriers li") == warned_row
   expect_marks(tab, 6, [(1080, 512)])
 }
 
 test "a road that only just crosses a street is marked there, and not at its dead end" {
-  tab = open_alone(with_main(the_lane(), [at(120, 496), at(610, 496)]))
+  tab = open_alone(with_main(lane_to_park(), [at(120, 496), at(610, 496)]))
   expect figure_at(tab, 6) == "320 m" and text_of(tab, ".barriers li") == warned_row
   expect_marks(tab, 6, [(600, 496)])
 }
 
 test "two ends that meet on a street aren't marked" {
-  west = with_main(the_lane(), [at(100, 500), at(600, 500)])
+  west = with_main(lane_to_park(), [at(100, 500), at(600, 500)])
   tab = open_alone(with_main(west, [at(600, 506), at(1100, 500)]))
   expect_marks(tab, 9, [])
   expect tab.texts(css(".barriers li")) == [plain_row, plain_row]
 }
 
 test "two ends that are apart on a street are each marked until their own road's age" {
-  var sketch = with_main(the_lane(), [at(100, 500), at(600, 500)])
+  var sketch = with_main(lane_to_park(), [at(100, 500), at(600, 500)])
   draw_main(edit sketch, [at(600, 540), at(1100, 540)], "High Street", none)
   tab = open_alone(sketch)
   expect_marks(tab, 9, [(600, 500), (600, 540)])
@@ -84,12 +84,12 @@ test "two ends that are apart on a street are each marked until their own road's
 }
 
 test "a map that was saved before roads had tips opens, with its mark and its warning" {
-  var parent = with_main(the_lane(), [at(120, 496), at(610, 496)])
+  var parent = with_main(lane_to_park(), [at(120, 496), at(610, 496)])
   parent.main_roads[0].tips.clear()
   saved = json.encode(Family { parent, child: Sketch { name: "Ben" } }).replace(`,"tips":[]`, "")
   expect not saved.contains("tips")
 
-  tab = open_alone(the_lane())
+  tab = open_alone(lane_to_park())
   tab.store(:local, "family", saved)
   tab.reload()
   expect text_of(tab, ".barriers li") == warned_row
