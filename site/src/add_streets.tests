@@ -5,7 +5,7 @@ import ./family { Family }
 import ./helpers {
   at, barrier, ben_next_door, blank_ben, cut_off, place, two_streets, two_streets_and_more,
 }
-import ./page_helpers { drag_along, figure_at, gray_streets, open_with, text_of }
+import ./page_helpers { add_named, drag_along, figure_at, gray_streets, open_with, text_of }
 import ./sketch { Sketch }
 
 with test_tabs
@@ -25,9 +25,7 @@ fn saved_in(tab: BrowserTab) -> Family {
 fn give_shop(tab: BrowserTab) {
   tab.click("Place")
   drag_along(tab, [(1000, 400)])
-  tab.type("Name", "Shop")
-  tab.click(role(:radio, "6"))
-  tab.click("Add")
+  add_named(tab, "Shop", "6")
 }
 
 fn give_shop_and_bicycle(tab: BrowserTab) {

@@ -1,7 +1,7 @@
 import json
 import test_tabs { css, open_tab, role, wait }
 import ./helpers { ana_and_ben }
-import ./page_helpers { has_style, open_with, span_of, text_of }
+import ./page_helpers { has_style, open_with, show_age, span_of, text_of }
 import ./pen { Tool }
 import ./sketch { Age }
 
@@ -58,8 +58,7 @@ test "each age shows its own length, news and color" {
     (8, "480 m of street +320 m", "Allowed across: Mill Road. First time alone: School.", 580),
     (10, "960 m of street +480 m", "A bicycle arrives.", 740),
   ] {
-    tab.type("Age", "{age}")
-    wait(2s)
+    show_age(tab, age)
     expect text_of(tab, "h2") == "Ana at {age}"
     expect text_of(tab, ".figure") == figure and text_of(tab, ".news") == news
     expect span_of(tab, ".line") == (100, east)
@@ -88,8 +87,7 @@ test "color runs up to a closed road, and its wash stops well short" {
     tab = open_with(saved)
     tab.type("Age", "11")
     expect span_of(tab, ".line") == (100, 292) and span_of(tab, ".wash") == (100, 260)
-    tab.type("Age", "18")
-    wait(2s)
+    show_age(tab, 18)
     expect span_of(tab, ".wash") == (100, if allowed_at is none { 260 } else { 740 })
     tab.close()
   }

@@ -1,11 +1,11 @@
 // How far a bicycle's color goes, on sheets whose pieces of street are long.
-import test_tabs { role, wait }
+import test_tabs { role }
 import ./atlas { Atlas }
 import ./family { Family }
 import ./geometry { Point }
 import ./helpers { at, barrier, place, sheet_with }
 import ./network { Link, Network }
-import ./page_helpers { figure_at, has_style, open_alone, open_with, span_of, text_of }
+import ./page_helpers { figure_at, has_style, open_alone, open_with, show_age, span_of, text_of }
 import ./sketch { Age, Bicycle, MetersAcross, Sketch }
 import ./territory { Territory }
 import ./units { meter }
@@ -53,8 +53,7 @@ test "a walk past the end of a ride adds only the rest of the piece" {
   places = [place("Shop", at(660, 400), 12)]
   tab = open_alone(Sketch { ..ridden([[at(600, 400), at(660, 400)]], 600), places })
   expect figure_at(tab, 9) == "600 m" and span_of(tab, ".line") == (600, 636)
-  tab.type("Age", "12")
-  wait(2s)
+  show_age(tab, 12)
   expect text_of(tab, ".figure") == "1.0 km of street +400 m"
   expect span_of(tab, ".line") == (600, 660)
   expect text_of(tab, ".featured strong") == "Turning 9 added 600 m"

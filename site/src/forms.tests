@@ -2,7 +2,7 @@ import json
 import test_tabs { css, role, wait }
 import ./family { Family }
 import ./helpers { ana_and_ben }
-import ./page_helpers { click_beside_form, drag_along, open_with, span_of, text_of }
+import ./page_helpers { add_named, click_beside_form, drag_along, open_with, span_of, text_of }
 
 with test_tabs
 
@@ -23,9 +23,7 @@ test "a new barrier takes back the color beyond it, and flags the places there" 
   tab = open_with(ana_and_ben())
   tab.click("Barrier")
   drag_along(tab, [(220, 300), (220, 500)])
-  tab.type("Name", "The creek")
-  tab.click(role(:radio, "Never"))
-  tab.click("Add")
+  add_named(tab, "The creek", "Never")
   expect span_of(tab, ".line") == (100, 212)
   expect tab.texts(css(".reason"))[0]
     == "No permitted route at 5. The creek is never to be crossed."

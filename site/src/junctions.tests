@@ -1,9 +1,8 @@
 // What a family sees when they draw streets that meet. Each unit of the sheet is a meter here.
 import test_tabs { BrowserTab, css }
-import ./family { Family }
 import ./geometry { Point }
-import ./helpers { at, barrier, cut_off, place }
-import ./page_helpers { drag_along, figure_at, gray_streets, open_with, text_of }
+import ./helpers { at, barrier, cut_off, place, sheet_with }
+import ./page_helpers { drag_along, figure_at, gray_streets, open_alone, text_of }
 import ./sketch { Barrier, Sketch }
 
 with test_tabs
@@ -16,8 +15,7 @@ const my_street: Stroke = [(600, 400), (600, 200)]
 const unjoined_copy: [u8] = embed "unjoined_copy.json"
 
 fn open_and_draw(shop: Point, strokes: [Stroke], barriers: List<Barrier> = []) -> BrowserTab {
-  parent = Sketch { name: "Ana", meters_across: 1200, places: [place("Shop", shop, 6)], barriers }
-  tab = open_with(Family { parent, child: Sketch { name: "Ben" } })
+  tab = open_alone(Sketch { ..sheet_with([]), places: [place("Shop", shop, 6)], barriers })
   tab.click("Street")
   for stroke in strokes { drag_along(tab, stroke) }
   tab

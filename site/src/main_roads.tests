@@ -7,35 +7,18 @@ import ./helpers {
   town_with_lights,
 }
 import ./page_helpers {
-  drag_along, figure_at, gray_streets, open_alone, open_with, span_of, text_of,
+  add_named, drag_along, figure_at, gray_streets, heights_in, open_alone, open_with, show_age,
+  span_of, text_of,
 }
 import ./sketch { Sketch }
 
 with test_tabs
 
-// The heights at which a group's paths have any point.
-fn heights_in(tab: BrowserTab, group: Str) -> List<Text> {
-  var heights = Set<Text>()
-  for nth in 1..=tab.count(css("{group} > path")) {
-    outline = tab.attribute(css("{group} > path:nth-child({nth})"), "d") else ""
-    for point in outline.replace("L", "M").split('M') {
-      if point.cut(' ').1 is some(y) { heights.add(y) }
-    }
-  }
-
-  heights.keys().sorted()
-}
-
-fn show_age(tab: BrowserTab, age: Int) {
-  tab.type("Age", "{age}")
-  wait(2s)
-}
-
 test "a main road shows its name and age, and has color on one side until then" {
   tab = open_alone(town())
   expect figure_at(tab, 9) == "416 m" and text_of(tab, ".sign:not(.open) text") == "10 | Mill Road"
-  expect span_of(tab, ".stripe") == (600, 920) and heights_in(tab, ".stripe") == ["490"]
-  expect span_of(tab, ".line") == (600, 600) and heights_in(tab, ".wash").last() == "448"
+  expect span_of(tab, ".stripe") == (600, 920) and heights_in(tab, ".stripe") == [490.0]
+  expect span_of(tab, ".line") == (600, 600) and heights_in(tab, ".wash").last() == 448.0
   expect tab.count(css(".median")) == 1
 
   show_age(tab, 10)
@@ -78,17 +61,11 @@ test "Together has each world's own stripes, and counts a main road once" {
   for layout in ["Side by side", "One doorstep"] {
     tab.click(layout)
     wait(2s)
-    expect heights_in(tab, ".world.parent .stripe") == ["490"]
-    expect heights_in(tab, ".world.child .stripe") == ["490", "502"]
+    expect heights_in(tab, ".world.parent .stripe") == [490.0]
+    expect heights_in(tab, ".world.child .stripe") == [490.0, 502.0]
     expect tab.count(css(".world .median")) == 2
     expect text_of(tab, ".verdict") == "At 9, Ben's world was 2.3 times the size of Ana's."
   }
-}
-
-fn add_named(tab: BrowserTab, name: Str, age: Str) {
-  tab.type("Name", name)
-  tab.click(role(:radio, age))
-  tab.click("Add")
 }
 
 fn expect_mill_road_closed(tab: BrowserTab) {
@@ -216,7 +193,7 @@ test "a footbridge goes where a street meets a barrier, and goes when that's rem
   add_named(tab, "The footbridge", "8")
   expect tab.texts(css(".reason"))[0]
     == "No permitted route at 6. Railway can't be crossed until 8, at The footbridge."
-  expect figure_at(tab, 8) == "400 m" and heights_in(tab, ".line") == ["400"]
+  expect figure_at(tab, 8) == "400 m" and heights_in(tab, ".line") == [400.0]
 
   tab.click(css(".barriers li:first-child button"))
   tab.click("Remove")

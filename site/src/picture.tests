@@ -7,20 +7,13 @@ import ./family { Who }
 import ./geometry { segments_of }
 import ./helpers { ana_and_ben, at, barrier, place }
 import ./network { Link }
-import ./page_helpers { open_with, text_of }
+import ./page_helpers { Position, lines_of, open_with, paths_in, show_age, text_of }
 import ./sketch { Age, all_ages }
 
 with test_tabs
 
 fn number_in(tab: BrowserTab, selector: Str, attribute: Str) -> F64 {
   tab.attribute(css(selector), attribute)?.to_float() else panic("it has a number")
-}
-
-type Position = (F64, F64)
-
-fn position_in(text: Str) -> Position {
-  numbers = text.words().list().filter_map(word => word.to_float())
-  (numbers[0], numbers[1])
 }
 
 // A stretch is the same whichever way round it's drawn.
@@ -37,15 +30,10 @@ fn Drawn.is_like(self, other: Drawn) -> Bool {
 // Each stretch that's drawn in a group, with the birthday whose color it has.
 fn painted(tab: BrowserTab, group: Str) -> List<Drawn> {
   var pieces = List<Drawn>()
-  for nth in 1..=tab.count(css("{group} > path")) {
-    path = css("{group} > path:nth-child({nth})")
+  for path in paths_in(tab, group) {
     style = tab.attribute(path, "style") else ""
     birthday = Age(style.replace(";", " ").words().list()[1].to_int() else 0)
-    for line in (tab.attribute(path, "d") else "").split('M') {
-      if line.cut('L') is (from, some(to)) {
-        pieces.push(Drawn { from: position_in(from), to: position_in(to), birthday })
-      }
-    }
+    for (from, to) in lines_of(tab, path) { pieces.push(Drawn { from, to, birthday }) }
   }
 
   pieces
@@ -89,8 +77,7 @@ fn expect_picture(tab: BrowserTab, world: Str, atlas: Atlas, age: Age) {
 // Only going forward has to wait for color to seep out, so this goes back from the oldest age.
 fn expect_every_age(tab: BrowserTab, world: Str, atlas: Atlas, oldest: Age) {
   tab.set_frame_rate(4)
-  tab.type("Age", "{oldest}")
-  wait(2s)
+  show_age(tab, oldest)
   for age in all_ages.filter(it => it <= oldest).reversed() {
     tab.type("Age", "{age}")
     expect_picture(tab, world, atlas, age)

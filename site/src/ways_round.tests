@@ -3,7 +3,7 @@ import json
 import test_tabs { BrowserTab, css, role }
 import ./family { Family }
 import ./helpers { at, draw_main, lane, lane_to_park, mill_road, place, sheet_with, with_main }
-import ./page_helpers { drag_along, figure_at, open_alone, open_with, text_of }
+import ./page_helpers { add_named, drag_along, figure_at, open_alone, open_with, text_of }
 import ./roads { draw_street }
 import ./sketch { Sketch }
 
@@ -44,9 +44,7 @@ test "when her streets make a way round his main road, he's warned until he draw
   tab.click("Main road")
   for (from, to) in [(1080, 1160), (120, 40)] {
     drag_along(tab, [(from, 496), (to, 496)])
-    tab.type("Name", "Mill Road")
-    tab.click(role(:radio, "10"))
-    tab.click("Add")
+    add_named(tab, "Mill Road", "10")
   }
 
   expect_marks(tab, 9, [])
