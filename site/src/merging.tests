@@ -1,5 +1,9 @@
 import ./geometry { X, Y }
 import ./helpers { at, drawn }
+import ./street_helpers {
+  Degrees, Miss, Percent, Shake, Spot, expect_touching_joined, group_count, groups_of,
+  has_way_along, high_street, length_of, turned,
+}
 
 fn merged(take ours: Streets, theirs: Streets) -> Streets {
   ours.merge(theirs)
@@ -16,7 +20,7 @@ fn nicked_high_street() -> Streets {
 test "streets that are clear of ours come over piece for piece, with their gaps" {
   (ours, theirs) = (drawn([[at(100, 100), at(500, 100)]]), nicked_high_street())
   expect merged(ours, theirs).pieces == ours.pieces.union(theirs.pieces)
-  expect merged(ours, theirs).group_count() == 3
+  expect group_count(merged(ours, theirs)) == 3
 }
 
 test "streets that cross are joined, and keep their length" (
@@ -34,7 +38,8 @@ test "streets that cross are joined, and keep their length" (
   ])
 
   both = merged(ours, theirs)
-  expect both.group_count() == 1 and both.length().is_near(ours.length() + theirs.length(), 5.0)
+  expect group_count(both) == 1
+    and length_of(both).is_near(length_of(ours) + length_of(theirs), 5.0)
 }
 
 test "a street that both have drawn counts once, however shaky the hands" (
@@ -50,13 +55,13 @@ test "a street that both have drawn counts once, however shaky the hands" (
 test "a street that keeps within 14 of ours is the same one, and one that's farther is new" {
   ours = drawn([high_street])
   expect merged(ours, drawn([[at(150, 414), at(450, 414)]])) == ours
-  expect merged(ours, drawn([[at(150, 415), at(450, 415)]])).length() >= 700.0
+  expect length_of(merged(ours, drawn([[at(150, 415), at(450, 415)]]))) >= 700.0
 }
 
 test "a street that goes on past the end of ours adds only the rest" {
   for end in 200..=232 {
     both = merged(drawn([[at(100, 400), at(X(end), 400)]]), drawn([high_street]))
-    expect both.group_count() == 1 and both.length() == 400.0
+    expect group_count(both) == 1 and length_of(both) == 400.0
   }
 }
 
@@ -64,7 +69,7 @@ test "a side street moves over to our drawing of the street that it leaves, and 
   for y in 386..=414 {
     theirs = drawn([[at(100, y), at(500, y)], [at(300, y), at(300, 200)]])
     both = merged(drawn([high_street]), theirs)
-    expect both.group_count() == 1 and both.length() == 600.0
+    expect group_count(both) == 1 and length_of(both) == 600.0
   }
 }
 
@@ -83,12 +88,12 @@ test "a short street between two of ours comes over, though both its ends are on
     pair: List<List<Point>> = [high_street, [at(0, y), at(600, y)]]
     theirs = drawn(pair + [[at(300, 400), at(300, y)]])
     both = merged(drawn(pair), theirs)
-    expect both.has_way_along([at(300, 400), at(300, y)]) and both.length() == theirs.length()
+    expect has_way_along(both, [at(300, 400), at(300, y)]) and length_of(both) == length_of(theirs)
   }
 }
 
 fn groups_each_way(a: Streets, b: Streets) -> (Int, Int) {
-  (merged(a, b).group_count(), merged(b, a).group_count())
+  (group_count(merged(a, b)), group_count(merged(b, a)))
 }
 
 // The road is along the x axis, and the side street stops `miss` short of it.
@@ -113,7 +118,7 @@ test "two streets that stop short of each other are joined across 26, and not 27
   for gap in 0..=27 {
     (west, east) = (drawn([high_street]), drawn([[at(X(500 + gap), 400), at(900, 400)]]))
     expect groups_each_way(west, east) == if gap <= 26 { (1, 1) } else { (2, 2) }
-    expect merged(west, east).length() == if gap <= 26 { 800.0 } else { 773.0 }
+    expect length_of(merged(west, east)) == if gap <= 26 { 800.0 } else { 773.0 }
   }
 }
 
@@ -128,7 +133,7 @@ test "a street that stops just short of their junction doesn't move it" {
   theirs = drawn([[at(600, 400), at(1000, 400)], [at(600, 400), at(600, 720)]])
   for end in 574..=596 {
     both = merged(drawn([[at(200, 400), at(X(end), 400)]]), theirs)
-    expect both.pieces.has_all(theirs.pieces) and both.length() == 1120.0
+    expect both.pieces.has_all(theirs.pieces) and length_of(both) == 1120.0
   }
 }
 
@@ -147,14 +152,14 @@ test "a side street that's been rubbed away from a street on both maps stays awa
 test "a street that's new since the last merge comes over as it is, even at a shallow angle" {
   for y in 410..=700 by 10 {
     theirs = drawn([high_street, [at(60, 800 - y), at(540, y)]])
-    expect merged(drawn([high_street]), theirs).length().is_near(theirs.length(), 0.5)
+    expect length_of(merged(drawn([high_street]), theirs)).is_near(length_of(theirs), 0.5)
   }
 }
 
 test "a short cut that's new since the last merge isn't taken for the way round the corner" {
   corner: List<List<Point>> = [high_street, [at(308, 200), at(308, 600)]]
   theirs = drawn(corner + [[at(230, 500), at(408, 322)]])
-  expect merged(drawn(corner), theirs).length().is_near(theirs.length(), 0.5)
+  expect length_of(merged(drawn(corner), theirs)).is_near(length_of(theirs), 0.5)
 }
 
 type Mark = street(Spot, Spot, Spot) | rub(Spot)
@@ -175,9 +180,9 @@ fn Streets.corners(self) -> Set<Point> { Set.of(@pieces.keys().flat_map(it => [i
 // Each group of either map lies along one group of the two together, and nothing is far from both.
 fn expect_all_of_both(ours: Streets, theirs: Streets) {
   both = merged(ours, theirs)
-  groups = both.groups()
-  expect ours.groups().all(group => groups.any(it => it.has_all(group)))
-  for group in theirs.groups() {
+  groups = groups_of(both)
+  expect groups_of(ours).all(group => groups.any(it => it.has_all(group)))
+  for group in groups_of(theirs) {
     expect groups.any(
       it => group.all(corner => both.pieces_near(corner, 15.0).any(piece => it.has(piece.from)))
     )

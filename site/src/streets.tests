@@ -1,37 +1,19 @@
 import ./geometry { Y }
 import ./helpers { at, drawn }
-
-fn Streets.length(self) -> F64 { @pieces.keys().sum(piece => piece.length()) }
-
-fn Streets.group_count(self) -> Int { @groups().size }
-
-// The corners of each separate group of streets.
-fn Streets.groups(self) -> List<Set<Point>> {
-  var groups = List<Set<Point>>()
-  for piece in @pieces {
-    var joined = Set.of([piece.from, piece.to])
-    for group in groups.filter(it => it.has(piece.from) or it.has(piece.to)) {
-      joined.add_all(group)
-    }
-
-    groups.retain(it => not it.has(piece.from) and not it.has(piece.to))
-    groups.push(joined)
-  }
-
-  groups
+import ./street_helpers {
+  Degrees, Miss, Percent, Shake, Spot, expect_touching_joined, group_count, groups_of,
+  has_way_along, high_street, length_of, turned,
 }
-
-const high_street: List<Point> = [at(100, 400), at(500, 400)]
 
 test "streets that cross are joined, and keep their length" {
   streets = drawn([high_street, [at(315, 200), at(315, 600)]])
-  expect streets.group_count() == 1 and streets.length() == 800.0
+  expect group_count(streets) == 1 and length_of(streets) == 800.0
 }
 
 test "a street that stops just short of another, or just past it, meets it" {
   for y in [380, 392, 400, 409] {
     streets = drawn([high_street, [at(315, 200), Point.near(315.0, F64(y))]])
-    expect streets.group_count() == 1 and streets.length() == 600.0
+    expect group_count(streets) == 1 and length_of(streets) == 600.0
   }
 }
 
@@ -41,8 +23,8 @@ test "a crossing right beside the end of a piece uses that end" {
 }
 
 test "streets that keep their distance stay apart" {
-  expect drawn([high_street, [at(300, 200), at(300, 370)]]).group_count() == 2
-  expect drawn([high_street, [at(100, 430), at(500, 430)]]).group_count() == 2
+  expect group_count(drawn([high_street, [at(300, 200), at(300, 370)]])) == 2
+  expect group_count(drawn([high_street, [at(100, 430), at(500, 430)]])) == 2
 }
 
 test "going over a street again adds nothing, however shaky the hand" {
@@ -52,19 +34,19 @@ test "going over a street again adds nothing, however shaky the hand" {
 
 test "a stroke that follows a street and then turns off adds only the turning" {
   streets = drawn([high_street, [at(100, 403), at(300, 403), at(300, 600)]])
-  expect streets.group_count() == 1 and streets.length().is_near(600.0, 3.0)
+  expect group_count(streets) == 1 and length_of(streets).is_near(600.0, 3.0)
 }
 
 test "a stroke that doubles back on itself is one street" {
-  expect drawn([[at(100, 400), at(500, 400), at(100, 404)]]).length().is_near(400.0, 8.0)
+  expect length_of(drawn([[at(100, 400), at(500, 400), at(100, 404)]])).is_near(400.0, 8.0)
 }
 
 test "a loop closes, so cutting it once leaves it in one piece" {
   var streets = drawn([[at(100, 100), at(300, 100), at(300, 300), at(100, 300), at(103, 104)]])
   streets.erase(at(300, 200), 10.0)
-  expect streets.group_count() == 1
+  expect group_count(streets) == 1
   streets.erase(at(200, 300), 10.0)
-  expect streets.group_count() == 2
+  expect group_count(streets) == 2
 }
 
 test "a dot draws nothing" {
@@ -73,31 +55,19 @@ test "a dot draws nothing" {
 
 test "two long strokes that touch are always joined" (a: Segment, b: Segment) {
   if a.touches(b) and a.length() > 40.0 and b.length() > 40.0 {
-    expect drawn([[a.from, a.to], [b.from, b.to]]).group_count() == 1
+    expect group_count(drawn([[a.from, a.to], [b.from, b.to]])) == 1
   }
 }
 
 test "one stroke is one group, and drawing it again adds nothing" (corners: [Point; 4]) {
   line: List<Point> = corners.map(it => it)
   once = drawn([line])
-  expect once.group_count() <= 1
+  expect group_count(once) <= 1
   expect drawn([line, line]) == once
 }
 
-type Percent = Int where 0 <= it <= 100
-type Degrees = Int where 0 <= it < 360
-type Miss = Int where -40 <= it <= 40
-type Shake = Int where -3 <= it <= 3
-
-// A position on axes that are turned about the middle of the sheet.
-fn turned(x: Int, y: Int, angle: Degrees) -> Point {
-  radians = F64(angle) * 3.14159265 / 180.0
-  (sine, cosine) = (radians.sin(), radians.cos())
-  Point.near(600.0 + F64(x) * cosine - F64(y) * sine, 400.0 + F64(x) * sine + F64(y) * cosine)
-}
-
 fn groups_in_each_order(a: List<Point>, b: List<Point>) -> (Int, Int) {
-  (drawn([a, b]).group_count(), drawn([b, a]).group_count())
+  (group_count(drawn([a, b])), group_count(drawn([b, a])))
 }
 
 // The road is along the x axis, and the side street stops `miss` short of it. Points are rounded to
@@ -140,36 +110,14 @@ test "a bend that overlaps a street is joined to it, whichever came first" (
   if miss >= 14 { expect groups_in_each_order(main_road, bend) == (2, 2) }
 }
 
-// Whether the streets lead from a stroke's start to its end without ever straying 40 from the pen.
-fn Streets.has_way_along(self, line: [Point]) -> Bool {
-  points = stroke.evened(line, 8.0)
-  var here = @pieces.filter(piece => piece.distance_to(line[0]) <= 14.0)
-  for pen in points {
-    close = @pieces.filter(piece => piece.distance_to(pen) <= 40.0)
-    here.retain_all(close)
-    loop {
-      ends = Set.of(here.keys().flat_map(piece => [piece.from, piece.to]))
-      further = close.filter(piece => ends.has(piece.from) or ends.has(piece.to))
-      if further.size == here.size { break }
-      here = further
-    }
-  }
-
-  here.any(piece => piece.distance_to(line[line.size - 1]) <= 14.0)
-}
-
-// Everything happens in one small square, so that strokes and rubbings often overlap.
-data Spot { across: Percent, down: Percent }
 type Gesture = draw(Spot, Spot) | rub(Spot) | nick(along: Percent) | retrace(from: Percent)
 
-fn Spot.point(self) -> Point { at(100 + 2 * @across, 100 + 2 * @down) }
-
 fn Streets.draw_and_check(edit self, from: Point, to: Point) {
-  before = @groups()
+  before = groups_of(self)
   @draw([from, to])
-  after = @groups()
+  after = groups_of(self)
   expect before.all(group => after.any(it => it.has_all(group)))
-  if from.distance_to(to) >= piece_length { expect @has_way_along([from, to]) }
+  if from.distance_to(to) >= piece_length { expect has_way_along(self, [from, to]) }
 }
 
 test "after any stroke there's an unbroken way along it, and nothing has come apart" (
@@ -205,7 +153,7 @@ test "drawing over the breaks in a street brings back just what was rubbed out" 
 
   line = List.filled_by(6, i => turned((90 + start) * (2 * i - 5) / 5, shakes[i], angle))
   streets.draw(line)
-  expect streets.has_way_along(line) and streets.length().is_near(block.length(), 5.0)
+  expect has_way_along(streets, line) and length_of(streets).is_near(length_of(block), 5.0)
 
   mended = copy streets
   streets.draw(line)
@@ -215,10 +163,10 @@ test "drawing over the breaks in a street brings back just what was rubbed out" 
 test "a stroke from one street to the next joins them, however close they are" {
   for y in 416..=460 {
     var streets = drawn([high_street, [at(0, y), at(600, y)]])
-    before = streets.length()
+    before = length_of(streets)
     streets.draw([at(300, 400), at(300, y)])
-    expect streets.has_way_along([at(300, 400), at(300, y)])
-    expect streets.length().is_near(before + F64(y - 400), 0.001)
+    expect has_way_along(streets, [at(300, 400), at(300, y)])
+    expect length_of(streets).is_near(before + F64(y - 400), 0.001)
   }
 }
 
@@ -234,10 +182,10 @@ test "a stroke over a scrap of street doesn't lay a second one beside it" (
 ) {
   line = [turned(-200, 0, angle), turned(200, 0, angle)]
   var streets = drawn([line])
-  whole = streets.length()
+  whole = length_of(streets)
   for x in [-40, 40] { streets.erase(turned(x, 0, angle), 24.0) }
   streets.draw([turned(-150, shake, angle), turned(150, -shake, angle)])
-  expect streets.group_count() == 1 and streets.length().is_near(whole, 5.0)
+  expect group_count(streets) == 1 and length_of(streets).is_near(whole, 5.0)
 }
 
 test "a stroke over an old street closes a gap once the pen comes within 26" {
@@ -248,19 +196,19 @@ test "a stroke over an old street closes a gap once the pen comes within 26" {
     ([at(300, 250), at(300, 370)], 2),
     ([at(300, 250), at(300, 376)], 1),
   ] {
-    expect drawn([high_street, side, line]).group_count() == groups
+    expect group_count(drawn([high_street, side, line])) == groups
   }
 }
 
 test "a stroke that stops just short of itself closes the loop" {
   var streets = drawn([[at(100, 100), at(400, 100), at(400, 300), at(200, 300), at(200, 120)]])
   streets.erase(at(400, 200), 10.0)
-  expect streets.group_count() == 1
+  expect group_count(streets) == 1
 }
 
 test "a street that ends close to the one that it leaves isn't joined to it twice" {
   streets = drawn([high_street, [at(308, 400), at(328, 420)]])
-  expect streets.length().is_near(428.3, 0.1)
+  expect length_of(streets).is_near(428.3, 0.1)
 }
 
 // Drawing the last of these strokes again, from either end, has to change nothing.
@@ -300,12 +248,12 @@ test "a stroke that's only just on a street isn't laid beside it the second time
 
 test "a stroke that keeps within 14 of a street is a tracing, and one that's farther is new" {
   expect drawn([high_street, [at(150, 414), at(450, 414)]]) == drawn([high_street])
-  expect drawn([high_street, [at(150, 415), at(450, 415)]]).length() >= 700.0
+  expect length_of(drawn([high_street, [at(150, 415), at(450, 415)]])) >= 700.0
 }
 
 test "a stroke that stops 13 short of a street at each end still joins them" {
   streets = drawn([high_street, [at(0, 445), at(600, 445)], [at(300, 413), at(300, 432)]])
-  expect streets.group_count() == 1 and streets.length() == 1045.0
+  expect group_count(streets) == 1 and length_of(streets) == 1045.0
 }
 
 test "a stroke that took two passes to settle adds nothing when it's drawn again" {
@@ -357,14 +305,6 @@ test "a stroke makes no corner more than 55 from the pen, and keeps the pieces b
     for piece in before.pieces.difference(streets.pieces) {
       expect segments_of(line).any(it => it.gap_to(piece) <= 55.0)
     }
-  }
-}
-
-fn expect_touching_joined(streets: Streets) {
-  groups = streets.groups()
-  for a in streets.pieces {
-    group = groups.first_where(it => it.has(a.from)) else panic("every piece is in a group")
-    expect streets.pieces.all(b => not a.touches(b) or group.has(b.from))
   }
 }
 
