@@ -3,7 +3,7 @@ import ./atlas { Atlas }
 import ./family { Family }
 import ./geometry { Point, X, Y }
 import ./roads
-import ./sketch { Age, Barrier, Bicycle, Crossing, Place, Sketch }
+import ./sketch { Age, Barrier, Bicycle, Crossing, MainRoad, Place, Sketch }
 import ./story
 import ./streets { Streets }
 import ./units { meter }
@@ -63,6 +63,29 @@ pub fn draw_main(edit sketch: Sketch, line: [Point], name: Str, allowed_at: Age?
 pub fn with_main(take sketch: Sketch, line: [Point]) -> Sketch {
   draw_main(edit sketch, line, "Mill Road", 10)
   sketch
+}
+
+// The corners that just one of the road's pieces comes to.
+pub fn ends_of(road: MainRoad) -> List<Point> {
+  corners = road.corners()
+  corners.filter(corner => corners.count(it => it == corner) == 1)
+}
+
+// The ends of the newest main road, from west to east.
+pub fn ends_in(sketch: Sketch) -> List<(Int, Int)> {
+  road = sketch.main_roads.last() else panic("there's a main road")
+  ends_of(road).map(end => (Int(end.x), Int(end.y))).sorted()
+}
+
+// The road is unbroken, and all of it is street.
+pub fn is_whole(road: MainRoad, sketch: Sketch) -> Bool {
+  var rest = copy road.pieces, reached = Set.of([road.pieces.key_at(0).from])
+  while rest.keys().first_where(it => reached.has(it.from) or reached.has(it.to)) is some(piece) {
+    rest.swap_remove(piece)
+    reached.extend([piece.from, piece.to])
+  }
+
+  rest.is_empty() and sketch.streets.pieces.has_all(road.pieces)
 }
 
 // The street that runs south from the doorstep.

@@ -1,8 +1,8 @@
-// Two ends of main road that are drawn close together.
+// How two ends of main road meet, when they're drawn close together.
 import ./geometry { Point, X, Y }
 import ./helpers {
-  at, crossing, draw_main, flags_of, lane_to_park, meters_at, mill_road, place, sheet_with,
-  with_main,
+  at, crossing, draw_main, ends_in, flags_of, is_whole, lane_to_park, meters_at, mill_road, place,
+  sheet_with, with_main,
 }
 import ./roads { draw_street }
 import ./sketch { Sketch }
@@ -155,4 +155,24 @@ test "an end that's been rubbed out isn't met" {
 test "two roads that run together to their ends keep the stretch that they share" {
   first = with_main(sheet_with([]), [at(150, 243), at(100, 268)])
   expect with_main(first, [at(158, 225), at(100, 255)]).main_roads[0].corners().has(at(150, 243))
+}
+
+test "a main road that's drawn in two strokes has no ordinary street between them" {
+  for paper in [sheet_with([]), sheet_with([mill_road])] {
+    var sketch = with_main(paper, [at(120, 496), at(600, 496)])
+    draw_main(edit sketch, [at(620, 496), at(1080, 496)], "Mill Road", 10)
+    expect sketch.streets.pieces.all(piece => sketch.main_roads.any(it => it.pieces.has(piece)))
+  }
+}
+
+test "a road that meets two ends at once stays whole" {
+  var sketch = with_main(sheet_with([]), [at(100, 123), at(173, 117)])
+  sketch = with_main(with_main(sketch, [at(100, 100), at(146, 114)]), [at(169, 106), at(100, 100)])
+  expect sketch.main_roads.all(road => is_whole(road, sketch))
+}
+
+test "a road isn't cut back along a third one, for the sake of an end that it passes" {
+  var sketch = with_main(sheet_with([[at(217, 111), at(248, 100)]]), [at(100, 100), at(225, 100)])
+  sketch = with_main(with_main(sketch, [at(100, 100), at(255, 119)]), [at(272, 100), at(100, 100)])
+  expect ends_in(sketch) == [(100, 100), (272, 100)]
 }

@@ -1,26 +1,12 @@
+// Which pieces of street are main road, after a stroke, a merge or the eraser.
 import ./atlas { Atlas }
-import ./geometry { X, Y, segments_of }
-import ./helpers { at, crossing, draw_main, mill_road, sheet_with, town, with_main }
-
-// The corners where a road stops, from west to east.
-fn ends_of(road: MainRoad) -> List<(Int, Int)> {
-  ends = ways.neighbors_in(road.pieces).filter((_, next) => next.size == 1).keys()
-  ends.map(end => (Int(end.x), Int(end.y))).sorted()
+import ./geometry { Point, Segment, X, Y, segments_of }
+import ./helpers {
+  at, crossing, draw_main, ends_in, ends_of, is_whole, mill_road, sheet_with, town, with_main,
 }
-
-fn ends_in(sketch: Sketch) -> List<(Int, Int)> {
-  ends_of(sketch.main_roads.last() else panic("there's a main road"))
-}
-
-fn is_whole(road: MainRoad, sketch: Sketch) -> Bool {
-  var rest = copy road.pieces, reached = Set.of([road.pieces.key_at(0).from])
-  while rest.keys().first_where(it => reached.has(it.from) or reached.has(it.to)) is some(piece) {
-    rest.swap_remove(piece)
-    reached.extend([piece.from, piece.to])
-  }
-
-  rest.is_empty() and sketch.streets.pieces.has_all(road.pieces)
-}
+import ./roads { draw_main_road, draw_street, erase, merge_streets }
+import ./sketch { MainRoad }
+import ./stroke
 
 test "on blank paper, a main road is what Street would have drawn" (corners: [Point; 3]) {
   line: List<Point> = corners.map(it => it)
@@ -96,26 +82,6 @@ test "a main road that stops just short of a street runs on to it, whichever cam
   }
 }
 
-test "a main road that's drawn in two strokes has no ordinary street between them" {
-  for paper in [sheet_with([]), sheet_with([mill_road])] {
-    var sketch = with_main(paper, [at(120, 496), at(600, 496)])
-    draw_main(edit sketch, [at(620, 496), at(1080, 496)], "Mill Road", 10)
-    expect sketch.streets.pieces.all(piece => sketch.main_roads.any(it => it.pieces.has(piece)))
-  }
-}
-
-test "a road that meets two ends at once stays whole" {
-  var sketch = with_main(sheet_with([]), [at(100, 123), at(173, 117)])
-  sketch = with_main(with_main(sketch, [at(100, 100), at(146, 114)]), [at(169, 106), at(100, 100)])
-  expect sketch.main_roads.all(road => is_whole(road, sketch))
-}
-
-test "a road isn't cut back along a third one, for the sake of an end that it passes" {
-  var sketch = with_main(sheet_with([[at(217, 111), at(248, 100)]]), [at(100, 100), at(225, 100)])
-  sketch = with_main(with_main(sketch, [at(100, 100), at(255, 119)]), [at(272, 100), at(100, 100)])
-  expect ends_in(sketch) == [(100, 100), (272, 100)]
-}
-
 test "a stroke that keeps by one corner is still a main road" {
   sketch = with_main(sheet_with([]), [at(0, 16), at(0, 0), at(0, 16)])
   expect ends_in(sketch) == [(0, 0), (0, 16)]
@@ -153,7 +119,7 @@ test "streets that are drawn later leave a main road whole, and no longer" (
   length = sketch.main_roads[0].pieces.keys().sum(piece => piece.length())
   for (x, y, to_x, to_y) in others { draw_street(edit sketch, [at(x, y), at(to_x, to_y)]) }
   road = sketch.main_roads[0]
-  expect is_whole(road, sketch) and ends_of(road) == [(120, 496), (1080, 496)]
+  expect is_whole(road, sketch) and ends_in(sketch) == [(120, 496), (1080, 496)]
   expect road.pieces.keys().sum(piece => piece.length()).is_near(length, 5.0)
 }
 
@@ -166,7 +132,7 @@ test "streets that are merged in leave a main road whole, and no longer" (
   theirs = sheet_with(others.map(((x, y, to_x, to_y)) => [at(x, y), at(to_x, to_y)]))
   merge_streets(edit sketch, theirs.streets)
   road = sketch.main_roads[0]
-  expect is_whole(road, sketch) and ends_of(road) == [(120, 496), (1080, 496)]
+  expect is_whole(road, sketch) and ends_in(sketch) == [(120, 496), (1080, 496)]
   expect road.pieces.keys().sum(piece => piece.length()).is_near(length, 5.0)
 }
 
@@ -210,8 +176,7 @@ test "on a crowded sheet, a main road is an unbroken way from one end of its str
       :road(x, y, to_x, to_y) => {
         line = Segment { from: at(x, y), to: at(to_x, to_y) }
         if line.length() < 48.0 { continue }
-        older_ends =
-          sketch.main_roads.flat_map(it => ways.ends_of(it.pieces) + it.tips.map(tip => tip.pen))
+        older_ends = sketch.main_roads.flat_map(it => ends_of(it) + it.tips.map(tip => tip.pen))
         draw_main(edit sketch, [line.from, line.to], "", 10)
         road = sketch.main_roads[sketch.main_roads.size - 1]
         expect is_whole(road, sketch)
