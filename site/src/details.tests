@@ -1,6 +1,7 @@
-import test_tabs { css, role, wait }
-import ./helpers { ana_and_ben }
-import ./page_helpers { has_style, open_with, text_of }
+import test_tabs { BrowserTab, css, role, wait }
+import ./helpers { ana_and_ben, at, place, sheet_with }
+import ./page_helpers { figure_at, has_style, open_alone, open_with, text_of }
+import ./sketch { Sketch }
 
 with test_tabs
 
@@ -27,6 +28,22 @@ test "the sheet's width scales every length, and the scale bar" {
   expect text_of(tab, ".scale") == "200 m" and has_style(tab, ".scale", "width: 13.33%")
   tab.click("Undo")
   expect tab.value("Width of the sheet") == "1200"
+}
+
+fn figures_by_width(tab: BrowserTab) -> List<Text> {
+  ["20000", "200"].map(meters => {
+    tab.type("Width of the sheet", meters)
+    figure_at(tab, 6)
+  })
+}
+
+test "the widest sheet and the narrowest give a street its length, in either units" {
+  street = sheet_with([[at(600, 400), at(1000, 400)]])
+  tab = open_alone(Sketch { ..street, places: [place("Pool", at(1000, 400), 6)] })
+  expect figures_by_width(tab) == ["6.7 km", "67 m"]
+  tab.click("More")
+  tab.click("Miles and feet")
+  expect figures_by_width(tab) == ["4.1 mi", "219 ft"]
 }
 
 test "a person can be renamed, but not to nothing" {

@@ -20,6 +20,10 @@ pub fn barrier(name: Str, from: Point, to: Point, allowed_at: Age?) -> Barrier {
   Barrier { name, kind: :road, line: [from, to], allowed_at }
 }
 
+pub fn river(from: Point, to: Point, allowed_at: Age?) -> Barrier {
+  Barrier { ..barrier("River", from, to, allowed_at), kind: :water }
+}
+
 pub fn place(name: Str, point: Point, age: Age) -> Place {
   Place { name, kind: :other, point, age }
 }

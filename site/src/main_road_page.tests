@@ -11,7 +11,7 @@ import ./page_helpers {
   span_of, text_of,
 }
 import ./roads { draw_street }
-import ./sketch { Sketch }
+import ./sketch { Age, Sketch }
 
 with test_tabs
 
@@ -25,6 +25,25 @@ test "a main road shows its name and age, and has color on one side until then" 
   show_age(tab, 10)
   expect span_of(tab, ".stripe") is none and span_of(tab, ".line") == (600, 920)
   expect tab.count(css(".median")) == 0 and tab.count(css(".sign.open")) == 1
+}
+
+test "a main road that's allowed at 18 loses its stripe then, and one that never is keeps it" {
+  for allowed_at in [some(Age(18)), none] {
+    var sketch = Sketch { ..sheet_with([lane]), places: [place("Shop", at(920, 470), 6)] }
+    draw_main(edit sketch, mill_road, "Mill Road", allowed_at)
+    tab = open_alone(sketch)
+    for age in [18, 17] {
+      expect figure_at(tab, age) == "416 m"
+      spans = [".stripe", ".wash", ".line"].map(coat => span_of(tab, coat))
+      if allowed_at == Age(age) {
+        expect spans == [none, (600, 920), (600, 920)]
+      } else {
+        expect spans == [(600, 920), (600, 600), (600, 600)]
+      }
+    }
+
+    tab.close()
+  }
 }
 
 test "a crossing is marked as closed and then open, and color passes there" {
@@ -332,6 +351,29 @@ test "two ends that are apart on a street are each marked until their own road's
   expect_marks(tab, 9, [(600, 500), (600, 540)])
   expect_marks(tab, 18, [(600, 540)])
   expect tab.texts(css(".barriers li")) == [warned_row, "✕ High Street Never {warning}"]
+}
+
+test "a tracing meets where the pen left another before a reload, and removing it opens a way round" {
+  tab = open_alone(Sketch {
+    ..sheet_with([mill_road, [at(700, 300), at(700, 600)], [at(900, 400), at(900, 600)]]),
+    doorstep: at(700, 300),
+    places: [place("School", at(700, 600), 6)],
+  })
+
+  for (from, to) in [(120, 866), (1080, 890)] {
+    tab.reload()
+    tab.click("Main road")
+    drag_along(tab, [(from, 496), (to, 496)])
+    add_named(tab, "Mill Road", "10")
+  }
+
+  expect [9, 10].map(age => figure_at(tab, age)) == ["0 m", "300 m"]
+  expect_marks(tab, 9, [])
+
+  tab.click(css(".barriers li:nth-child(2) button"))
+  tab.click("Remove")
+  expect figure_at(tab, 6) == "456 m" and text_of(tab, ".places li") == "6 School 612 m"
+  expect_marks(tab, 6, [(856, 496)])
 }
 
 test "a map that was saved before roads had tips opens, with its mark and its warning" {

@@ -1,6 +1,8 @@
 import ./geometry { Point, Segment }
-import ./helpers { at, barrier, drawn, one_street, place }
-import ./sketch { Age }
+import ./helpers {
+  at, barrier, drawn, flags_of, meters_at, one_street, place, river, sheet_with, with_main,
+}
+import ./sketch { Age, Barrier }
 import ./units { meter }
 
 fn visit(sketch: Sketch, point: Point, age: Age) -> Visit {
@@ -16,6 +18,29 @@ test "a place is flagged with the barrier that keeps it out of reach the longest
   expect visit(sketch, at(420, 400), 6) == :barred(Ban { name: "Lane", allowed_at: 7 })
   expect visit(sketch, at(420, 400), 7) == :reached(320 * meter)
   expect visit(sketch, at(580, 400), 6) == :barred(Ban { name: "Bypass", allowed_at: 10 })
+}
+
+// There's a way round the gate, and none round the river.
+test "of barriers that open together, a map with nothing else blames the first that was drawn" {
+  plain = Sketch {
+    ..sheet_with([
+      [at(600, 400), at(1000, 400)],
+      [at(600, 400), at(600, 560)],
+      [at(600, 560), at(760, 560)],
+      [at(760, 560), at(760, 400)],
+    ]),
+    barriers: [
+      Barrier { ..barrier("Gate", at(680, 360), at(680, 440), 10), kind: :limit },
+      river(at(900, 100), at(900, 700), 10),
+    ],
+    places: [place("Pool", at(1000, 400), 6)],
+  }
+
+  with_road = with_main(plain, [at(100, 100), at(400, 100)])
+  for (sketch, name) in [(plain, "Gate"), (with_road, "River")] {
+    expect flags_of(sketch) == ["Pool: No permitted route at 6. {name} can't be crossed until 10."]
+    expect meters_at(sketch, [9, 10]) == [0, 400]
+  }
 }
 
 test "a barrier between a place and its street counts too" {
