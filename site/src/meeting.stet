@@ -62,21 +62,21 @@ fn way_between(edit sketch: Sketch, own: End, other: End) -> List<Segment> {
   (from, to) = (own.corner, other.corner)
   longest = from.distance_to(to) + end_reach
   for pieces in [pieces_of([own.road, other.road], sketch), sketch.streets.pieces] {
-    if ways.between(from, to, pieces, longest) is some(way) { return way }
+    if ways.between(from, to, Graph.of(pieces), longest: longest) is some(way) { return way }
   }
 
   sketch.streets.lay(from, to)
   keep_whole(edit sketch)
-  ways.between(from, to, sketch.streets.pieces, F64.infinity()) else panic("they've been joined")
+  ways.between(from, to, Graph.of(sketch.streets.pieces)) else panic("they've been joined")
 }
 
 // Where a road overshoots the one that it meets, the spur is left as ordinary street, as at a sharp
 // bend. It stays if it meets a third road, or is all of one.
 fn trim(edit sketch: Sketch, end: End, met: End) {
-  neighbors = ways.neighbors_in(pieces_of([end.road, met.road], sketch))
-  spur = ways.branch_from(end.corner, neighbors) else return
+  graph = Graph.of(pieces_of([end.road, met.road], sketch))
+  spur = ways.branch_from(end.corner, graph) else return
   if not is_overshoot(spur, end, met, sketch) { return }
-  past_fork = spur.flat_map(it => [it.from, it.to]).filter(corner => neighbors[corner].size <= 2)
+  past_fork = spur.flat_map(it => [it.from, it.to]).filter(corner => not graph.forks_at(corner))
   for index, road in sketch.main_roads {
     if index != end.road and index != met.road and road.corners().any(it => past_fork.has(it)) {
       return

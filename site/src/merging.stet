@@ -60,7 +60,7 @@ fn after_merging(ours: Streets, theirs: Streets) -> Streets {
 // that only crosses keeps its corners, but for any that would make a sliver.
 fn Fit.of(ours: Streets, theirs: Streets) -> Fit {
   fit = Fit { ours, copied: ours.pieces.filter(piece => theirs.has_copy_of(piece)) }
-  neighbors = ways.neighbors_in(theirs.pieces)
+  neighbors = Graph.of(theirs.pieces).neighbors
   var footholds = Map<Point, Foothold>(), tracing = Set<Point>()
   for corner, onward in neighbors {
     under = fit.pieces_under(corner, tracing_reach)

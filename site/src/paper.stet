@@ -3,11 +3,11 @@
 import icons { Icon }
 import ./atlas { Atlas }
 import ./geometry { Point, Segment, sheet_height, sheet_width }
+import ./graph { Graph }
 import ./outline
 import ./scenery
 import ./sketch { Age, Barrier, Crossing, Place, PlaceKind }
 import ./visits { Visit }
-import ./ways
 
 // A closed barrier's line stops this far from an open crossing. Its round ends come up to 12
 // closer.
@@ -36,7 +36,7 @@ pub view Medians(atlas: Atlas, age: Int, paper_shown: F64 = 1.0, brush: F64 = 1.
   live closed = Set.of(
     atlas.sketch.main_roads.filter(it => not it.allows(age)).flat_map(it => it.pieces.keys())
   ).difference(Set.of(atlas.stray_streets))
-  live bends = ways.neighbors_in(@closed).filter((_, next) => next.size > 1).keys()
+  live bends = Graph.of(@closed).neighbors.filter((_, next) => next.size > 1).keys()
 
   if not @closed.is_empty() {
     <g style.--paper-shown={paper_shown} stroke-width={11.0 * max(brush, 1.0)}>

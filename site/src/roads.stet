@@ -1,6 +1,7 @@
 // Drawing and rubbing out on a sketch, so that its main roads keep up with its streets.
 import ./crossings
 import ./geometry { Point, Segment }
+import ./graph { Graph }
 import ./sketch { Age, MainRoad, Sketch, Tip }
 import ./streets { Streets, end_reach, keeps_joined, piece_length }
 import ./stroke
@@ -31,11 +32,11 @@ pub spec fn keeps_all_but_pieces(before: Sketch, after: Sketch) -> Bool {
 // A main road that new street cuts stays whole, and one whose dead end it joins runs on.
 fn add_street(edit sketch: Sketch, lay: fn(edit Streets)) {
   if sketch.main_roads.is_empty() { return lay(edit sketch.streets) }
-  before = ways.neighbors_in(sketch.streets.pieces)
+  before = Graph.of(sketch.streets.pieces)
   lay(edit sketch.streets)
   keep_whole(edit sketch)
   for index in 0..sketch.main_roads.size {
-    run_on(edit sketch, index, end => if before.get(end)?.size == 1 { [end] } else { [] })
+    run_on(edit sketch, index, end => if before.stops_at(end) { [end] } else { [] })
   }
 }
 
@@ -72,13 +73,13 @@ pub fn draw_main_road(edit sketch: Sketch, line: [Point], name: Str, allowed_at:
 
 // Runs each end of a main road on. `pen_near` says where the pen was, when it stopped by that end.
 fn run_on(edit sketch: Sketch, index: Size, pen_near: fn(Point) -> List<Point>) {
-  for end, inner in ways.neighbors_in(sketch.main_roads[index].pieces) {
+  for end, inner in Graph.of(sketch.main_roads[index].pieces).neighbors {
     if inner.size > 1 { continue }
     pen = pen_near(end)
     if pen.is_empty() { continue }
     stops = Set.of(sketch.main_roads.flat_map(road => road.corners()))
     last = Segment { from: inner[0], to: end }
-    ahead = ways.run_on(last, pen, ways.neighbors_in(sketch.streets.pieces), stops)
+    ahead = ways.run_on(last, pen, Graph.of(sketch.streets.pieces), stops)
     sketch.main_roads[index].pieces.extend(ahead)
   }
 }

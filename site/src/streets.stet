@@ -5,8 +5,8 @@ import json { Json }
 import ./geometry {
   Point, Segment, near_is_surrounded, passes_within, segments_of, sheet_height, sheet_width,
 }
+import ./graph { Graph }
 import ./stroke
-import ./ways
 
 part merging
 part proofs/streets
