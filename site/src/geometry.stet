@@ -29,6 +29,15 @@ pub fn Point.distance_to(self, other: Point) -> F64 {
   F64(@square_distance_to(other)).sqrt()
 }
 
+pub fn Point.is_near_any(self, points: [Point], reach: F64) -> Bool {
+  points.any(point => point.distance_to(self) <= reach)
+}
+
+// It's positive if `a` and `b` are less than a right angle apart, as seen from this point.
+pub fn Point.dot_product(self, a: Point, b: Point) -> Int {
+  (a.x - @x) * (b.x - @x) + (a.y - @y) * (b.y - @y)
+}
+
 // This is exact, so it's the one to compare.
 pub fn Point.square_distance_to(self, other: Point) -> Int {
   (across, down) = (other.x - @x, other.y - @y)
@@ -194,6 +203,8 @@ fn Stretch.spot_at(self, along: Int) -> Spot {
 pub fn Stretch.reversed(self) -> Stretch {
   Stretch { ..self, piece: @piece.reversed(), start: @length - @end, end: @length - @start }
 }
+
+pub fn total_length(segments: [Segment]) -> F64 { segments.sum(segment => segment.length()) }
 
 // The segments that join each point to the next.
 pub fn segments_of(line: [Point]) -> List<Segment> {

@@ -19,6 +19,9 @@ pub fn Graph.corners(self) -> List<Point> { @neighbors.keys() }
 // Whether just one of the pieces comes to the corner.
 pub fn Graph.stops_at(self, corner: Point) -> Bool { @neighbors.get(corner)?.size == 1 }
 
+// The corners where the pieces stop.
+pub fn Graph.stops(self) -> List<Point> { @neighbors.filter((_, next) => next.size == 1).keys() }
+
 pub fn Graph.forks_at(self, corner: Point) -> Bool { @neighbors[corner].size > 2 }
 
 // The corners that can come after a step, without turning back.

@@ -1,8 +1,9 @@
 // Drawing and rubbing out on a sketch, so that its main roads keep up with its streets.
-import ./crossings
+import ./ends { End }
 import ./geometry { Point, Segment }
 import ./graph { Graph }
 import ./sketch { Age, MainRoad, Sketch, Tip }
+import ./spurs
 import ./streets { Streets, end_reach, keeps_joined, piece_length }
 import ./stroke
 import ./ways
@@ -36,7 +37,11 @@ fn add_street(edit sketch: Sketch, lay: fn(edit Streets)) {
   lay(edit sketch.streets)
   keep_whole(edit sketch)
   for index in 0..sketch.main_roads.size {
-    run_on(edit sketch, index, end => if before.stops_at(end) { [end] } else { [] })
+    ends.run_on(edit sketch, index, end => if before.stops_at(end.corner) {
+      [end.corner]
+    } else {
+      []
+    })
   }
 }
 
@@ -56,32 +61,29 @@ pub fn draw_main_road(edit sketch: Sketch, line: [Point], name: Str, allowed_at:
   points = stroke.evened(line, piece_length)
   way = ways.along(points, drawn.streets.pieces)
   if way.is_empty() { return false }
-  index = drawn.main_roads.size
   tips: List<Tip> = [tip_on(way[0], points[0]), tip_on(way[way.size - 1], points[points.size - 1])]
-  drawn.main_roads.push(MainRoad {
-    name,
-    allowed_at,
-    pieces: ways.without_spurs(Set.of(way)),
-    tips,
-  })
+  var road = MainRoad { name, allowed_at, pieces: Set.of(way), tips }
+  while spurs.at_bend(road) is some(spur) { spurs.remove(edit road, spur) }
 
-  run_on(edit drawn, index, end => points.filter(point => point.distance_to(end) <= end_reach))
-  for tip in tips { meet_ends_near(edit drawn, index, tip) }
+  index = drawn.main_roads.size
+  drawn.main_roads.push(road)
+  ends.run_on(
+    edit drawn,
+    index,
+    end => points.filter(it => it.distance_to(end.corner) <= end_reach),
+  )
+  for tip in tips {
+    end = End.of_tip(tip, index, drawn) else panic("a new road has a piece")
+    meet_others(edit drawn, end)
+  }
+
   sketch = drawn
   true
 }
 
-// Runs each end of a main road on. `pen_near` says where the pen was, when it stopped by that end.
-fn run_on(edit sketch: Sketch, index: Size, pen_near: fn(Point) -> List<Point>) {
-  for end, inner in Graph.of(sketch.main_roads[index].pieces).neighbors {
-    if inner.size > 1 { continue }
-    pen = pen_near(end)
-    if pen.is_empty() { continue }
-    stops = Set.of(sketch.main_roads.flat_map(road => road.corners()))
-    last = Segment { from: inner[0], to: end }
-    ahead = ways.run_on(last, pen, Graph.of(sketch.streets.pieces), stops)
-    sketch.main_roads[index].pieces.extend(ahead)
-  }
+fn tip_on(piece: Segment, pen: Point) -> Tip {
+  is_from_nearer = piece.from.square_distance_to(pen) <= piece.to.square_distance_to(pen)
+  Tip { pen, corner: if is_from_nearer { piece.from } else { piece.to } }
 }
 
 // Rubs out the streets around each point. A crossing or a tip goes with its corner, and a main road
@@ -100,9 +102,8 @@ pub fn erase(edit sketch: Sketch, points: [Point], radius: F64) {
   sketch.main_roads = sketch.main_roads.filter_map(road => {
     pieces = road.pieces.filter(piece => sketch.streets.pieces.has(piece))
     crossings = road.crossings.filter(it => pieces.any(piece => piece.ends_at(it.point)))
-    tips = road.tips.filter(
-      tip => ways.end_by(tip.corner, pieces) == ways.end_by(tip.corner, road.pieces)
-    )
+    tips =
+      road.tips.filter(tip => ends.corner_now(tip, pieces) == ends.corner_now(tip, road.pieces))
     if pieces.is_empty() { none } else { MainRoad { ..road, pieces, crossings, tips } }
   })
 }

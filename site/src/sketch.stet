@@ -44,8 +44,8 @@ pub data Barrier {
   crossings: List<Crossing> = [],
 }
 
-// Where the pen went down or lifted as it drew a main road, and the corner that it was taken to
-// mean.
+// What's saved of one end of a main road's stroke: where the pen was, and the corner that it was
+// taken to mean. The road may have changed there since, so `End.of_tip` finds the end as it is now.
 pub data Tip { pen: Point, corner: Point }
 
 // Some of the pieces of street, which have two sides. Each of its crossings is at a corner of them.

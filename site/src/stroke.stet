@@ -1,7 +1,7 @@
 // A stroke is the list of points that a pen passed over.
-import ./geometry { Point, segments_of }
+import ./geometry { Point, segments_of, total_length }
 
-pub fn length(stroke: [Point]) -> F64 { segments_of(stroke).sum(segment => segment.length()) }
+pub fn length(stroke: [Point]) -> F64 { total_length(segments_of(stroke)) }
 
 // Spaces points evenly along a stroke, from its first to its last, and at least `spacing` apart.
 // That also takes the tremble out of it. A stroke that's shorter than `spacing` gives no points.

@@ -1,20 +1,14 @@
-// Which pieces of street a stroke went along.
+// Finding a way through pieces of street: along a stroke, or between two corners.
 import ./geometry { Point, Segment, segments_of }
 import ./graph { Graph }
 import ./search
-import ./streets { Streets, end_reach, forward }
+import ./streets { Streets, forward }
 
 // A way is looked for this close to the pen. Drawing adds nothing that's farther off.
 const search_reach = 75.0
 
 // A corner that's this close to the pen may be on a street that it's tracing.
 const wobble = 16.0
-
-// A dead end's link can be a little longer than `end_reach`, since its junction may be moved.
-const link_reach = 30.0
-
-// A branch that's no longer than this is only the tip of a sharp bend.
-const longest_spur = 48.0
 
 // The way has got to a corner, and the pen to the point of the stroke that's numbered `at`.
 data Stage { corner: Point, at: Int }
@@ -66,13 +60,8 @@ fn cost_of_straying(corner: Point, pen: Point) -> F64 {
 // Stopping short of a stroke's tip costs more than going on. Stopping beside it costs less than
 // turning into a cross street.
 fn cost_of_tip(corner: Point, tip: Point, inner: Point) -> F64 {
-  short = F64(dot(tip, corner, inner).abs()) / max(tip.distance_to(inner), 1.0)
+  short = F64(tip.dot_product(corner, inner).abs()) / max(tip.distance_to(inner), 1.0)
   3.0 * short + cost_of_straying(corner, tip)
-}
-
-// It's positive if `a` and `b` are less than a right angle apart, as seen from `corner`.
-fn dot(corner: Point, a: Point, b: Point) -> Int {
-  (a.x - corner.x) * (b.x - corner.x) + (a.y - corner.y) * (b.y - corner.y)
 }
 
 // The shortest way between two corners, if there's one that's no longer than `longest`.
@@ -102,46 +91,6 @@ fn pieces_by(corner: Point, points: [Point], graph: Graph) -> List<Segment> {
   pieces.filter(piece => segments_of(points).any(step => step.is_alongside(piece)))
 }
 
-// A spur would cut one side of a main road in two, so it's left as ordinary street. The shortest
-// goes first, since the other branch at its fork may be the road's own end.
-pub fn without_spurs(take way: Set<Segment>) -> Set<Segment> {
-  loop {
-    graph = Graph.of(way)
-    branches = graph.corners().filter_map(corner => branch_from(corner, graph))
-    spur = branches.filter(it => length_of(it) <= longest_spur).min_by(length_of) else return way
-    way.retain(piece => not spur.has(piece))
-  }
-}
-
-// The pieces from an end to the first fork, if it's an end and there's a fork.
-pub fn branch_from(tip: Point, graph: Graph) -> List<Segment>? {
-  if not graph.stops_at(tip) { return none }
-  var branch = List<Segment>(), step = Segment.dot(tip)
-  while graph.onward(step) is [next] {
-    branch.push(forward(step.to, next))
-    step = Segment { from: step.to, to: next }
-  }
-
-  if graph.forks_at(step.to) { branch } else { none }
-}
-
-// The corners that just one of the pieces comes to.
-pub fn ends_of(way: Set<Segment>) -> List<Point> {
-  Graph.of(way).neighbors.filter((_, next) => next.size == 1).keys()
-}
-
-// The end that a way comes to from a point, now that it may have run on or lost a spur. If it has
-// run into itself there, it's just the nearest corner.
-pub fn end_by(point: Point, way: Set<Segment>) -> Point? {
-  graph = Graph.of(way)
-  corner = try graph.corners().min_by(it => it.square_distance_to(point))
-  ends = ends_of(way)
-    .filter_map(end => (end, length_of(try between(corner, end, graph, longest: longest_spur))))
-  ends.min_by(it => it.1)?.0 else corner
-}
-
-fn length_of(pieces: List<Segment>) -> F64 { pieces.sum(piece => piece.length()) }
-
 // What a piece has become, now that junctions may have cut it. Its parts all lie in its box.
 pub fn parts_of(piece: Segment, streets: Streets) -> List<Segment> {
   if streets.pieces.has(piece) { return [piece] }
@@ -150,37 +99,4 @@ pub fn parts_of(piece: Segment, streets: Streets) -> List<Segment> {
   )
 
   along([piece.from, piece.to], boxed)
-}
-
-// The pieces by which a way runs on from the end of its `last` step. It goes to its street's dead
-// end, if that's in reach of the pen, or else to the first junction or stop that is.
-pub fn run_on(last: Segment, pen: [Point], graph: Graph, stops: Set<Point>) -> List<Segment> {
-  var step = last, ahead = List<Segment>(), to_meeting: Int? = none
-  loop {
-    onward = graph.onward(step)
-    if onward.is_empty() and is_within(step.to, pen, end_reach) { return ahead }
-    is_stop = stops.has(step.to) and not ahead.is_empty()
-    if to_meeting is none and (onward.size > 1 or is_stop) { to_meeting = ahead.size }
-    next = straight_on(step, onward) else break
-    if is_stop or ahead.has(forward(step.to, next)) or not is_within(next, pen, link_reach) {
-      break
-    }
-
-    ahead.push(forward(step.to, next))
-    step = Segment { from: step.to, to: next }
-  }
-
-  ahead[..to_meeting else 0]
-}
-
-// Where a street goes next. It follows any bend, but at a junction it has to go straight on.
-fn straight_on(step: Segment, onward: [Point]) -> Point? {
-  if onward is [only] { return only }
-  onward.first_where(
-    to => dot(step.to, step.from, to) < 0 and step.is_alongside(Segment { from: step.to, to })
-  )
-}
-
-pub fn is_within(corner: Point, pen: [Point], reach: F64) -> Bool {
-  pen.any(point => point.distance_to(corner) <= reach)
 }
