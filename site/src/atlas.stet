@@ -1,11 +1,11 @@
 // A sketch, with everything that's worked out from it. That's done once for each change, and every
 // age is then quick to show.
-import ./bans { never_opens }
+import ./bans
 import ./geometry { Point, Segment, Stretch, meet, passes_within }
 import ./paint { Coat, Dab }
 import ./routes
 import ./sides
-import ./sketch { Age, Barrier, Place, Sketch, all_ages }
+import ./sketch { Age, Barrier, Place, Sketch, all_ages, never_opens }
 import ./stripes
 import ./territory { Territory }
 import ./visits { Visit }
@@ -209,7 +209,7 @@ spec fn Atlas.may_show(self, street: Stretch, coat: Coat, birthday: Age, age: Ag
     }
     and (if coat is :line { not paint.is_parted(street.piece, @sketch, age) })
     and every road in @sketch.main_roads {
-      if coat is :wash and paint.is_by_road(street.piece, road) { road.allows(age) }
+      if coat is :wash and paint.is_by_road(street.piece, road) { road.obstacle().allows(age) }
     }
 }
 

@@ -1,10 +1,7 @@
 // What keeps a piece of street closed, and until when.
 import ./geometry { Point, Segment, passes_within }
 import ./sides { Course }
-import ./sketch { Age, Barrier, Crossing, MainRoad, Sketch, last_age }
-
-// What's never to be crossed opens at this age, which no childhood reaches.
-pub const never_opens = last_age + 1
+import ./sketch { Age, Barrier, Crossing, MainRoad, Obstacle, Sketch, last_age, never_opens }
 
 // A crossing on a barrier opens the pieces that pass this close to it.
 const crossing_reach = 14
@@ -13,41 +10,49 @@ const crossing_reach = 14
 // that opens it then, if that's sooner than it opens everywhere.
 pub data Ban { name: Text, allowed_at: Age?, crossing: Text? = none }
 
+// The ban that holds away from any crossing.
+pub fn Ban.of(obstacle: Obstacle) -> Ban {
+  Ban { name: obstacle.name, allowed_at: obstacle.allowed_at }
+}
+
+fn Ban.at(crossing: Crossing, obstacle: Obstacle) -> Ban {
+  Ban { name: obstacle.name, allowed_at: crossing.age, crossing: crossing.name }
+}
+
 pub fn Ban.opens_at(self) -> Int { @allowed_at else never_opens }
 
-// A ban for each barrier and main road, and for each crossing that's earlier than its own.
+// A ban for each barrier and then each main road, and for each crossing that's earlier than its
+// own.
 pub fn all_of(sketch: Sketch) -> List<Ban> {
   claim every ban: Ban { result.has(ban) == is_in(ban, sketch) }
 
-  sketch.barriers.flat_map(it => with_crossings(it.name, it.allowed_at, it.crossings))
-    + sketch.main_roads.flat_map(it => with_crossings(it.name, it.allowed_at, it.crossings))
+  sketch.barriers.flat_map(it => with_crossings(it.obstacle()))
+    + sketch.main_roads.flat_map(it => with_crossings(it.obstacle()))
 }
 
 pub spec fn is_in(ban: Ban, sketch: Sketch) -> Bool {
-  (any it in sketch.barriers { is_one_of(ban, it.name, it.allowed_at, it.crossings) })
-    or any it in sketch.main_roads { is_one_of(ban, it.name, it.allowed_at, it.crossings) }
+  (any it in sketch.barriers { is_one_of(ban, it.obstacle()) })
+    or any it in sketch.main_roads { is_one_of(ban, it.obstacle()) }
 }
 
-spec fn is_one_of(ban: Ban, name: Str, allowed_at: Age?, crossings: [Crossing]) -> Bool {
-  ban.name == name
+spec fn is_one_of(ban: Ban, obstacle: Obstacle) -> Bool {
+  ban.name == obstacle.name
     and if ban.crossing is some(where_at) {
-      any it in crossings {
-        it.name == where_at and ban.allowed_at == it.age and it.age < (allowed_at else never_opens)
+      any it in obstacle.crossings {
+        it.name == where_at
+          and ban.allowed_at == it.age
+          and it.age < (obstacle.allowed_at else never_opens)
       }
     } else {
-      ban.allowed_at == allowed_at
+      ban.allowed_at == obstacle.allowed_at
     }
 }
 
-fn with_crossings(name: Str, allowed_at: Age?, crossings: [Crossing]) -> List<Ban> {
-  claim every ban: Ban {
-    result.has(ban) == is_one_of(ban, name, allowed_at, crossings)
-  }
+fn with_crossings(obstacle: Obstacle) -> List<Ban> {
+  claim every ban: Ban { result.has(ban) == is_one_of(ban, obstacle) }
 
-  [Ban { name, allowed_at }]
-    + crossings
-      .filter(it => it.age < (allowed_at else never_opens))
-      .map(it => Ban { name, allowed_at: it.age, crossing: it.name })
+  [Ban.of(obstacle)]
+    + obstacle.crossings.filter(it => it.age < obstacle.opens_at()).map(it => Ban.at(it, obstacle))
 }
 
 // A ban for each barrier that a link touches, and each main road that it crosses.
@@ -63,7 +68,7 @@ pub fn on(segment: Segment, course: Course, sketch: Sketch) -> List<Ban> {
   for barrier in sketch.barriers {
     if barrier.touches(segment) {
       here = barrier.crossings.filter(crossing => is_at(segment, crossing))
-      bans.push(earliest(barrier.name, barrier.allowed_at, here))
+      bans.push(earliest(Obstacle { ..barrier.obstacle(), crossings: here }))
     }
   }
 
@@ -71,11 +76,11 @@ pub fn on(segment: Segment, course: Course, sketch: Sketch) -> List<Ban> {
     if course is :across(toward) {
       if sides.leaves(road, segment.from, toward) {
         here = road.crossings.filter(crossing => crossing.point == segment.from)
-        bans.push(earliest(road.name, road.allowed_at, here))
+        bans.push(earliest(Obstacle { ..road.obstacle(), crossings: here }))
       }
     } else if road.pieces.any(piece => segment.goes_over(piece)) {
       // A door's path can go over a road between its corners, where no crossing is.
-      bans.push(Ban { name: road.name, allowed_at: road.allowed_at })
+      bans.push(Ban.of(road.obstacle()))
     }
   }
 
@@ -92,16 +97,14 @@ fn is_at(segment: Segment, crossing: Crossing) -> Bool {
   segment.distance_to(crossing.point) <= F64(crossing_reach)
 }
 
-fn earliest(name: Str, allowed_at: Age?, crossings: [Crossing]) -> Ban {
-  claim is_one_of(result, name, allowed_at, crossings)
-  claim result.opens_at() <= (allowed_at else never_opens)
-  claim every crossing in crossings { result.opens_at() <= crossing.age }
+fn earliest(obstacle: Obstacle) -> Ban {
+  claim is_one_of(result, obstacle)
+  claim result.opens_at() <= (obstacle.allowed_at else never_opens)
+  claim every crossing in obstacle.crossings { result.opens_at() <= crossing.age }
 
-  var ban = Ban { name, allowed_at }
-  for crossing in crossings {
-    if crossing.age < ban.opens_at() {
-      ban = Ban { name, allowed_at: crossing.age, crossing: crossing.name }
-    }
+  var ban = Ban.of(obstacle)
+  for crossing in obstacle.crossings {
+    if crossing.age < ban.opens_at() { ban = Ban.at(crossing, obstacle) }
   }
 
   ban
@@ -127,7 +130,7 @@ pub spec fn is_allowed(segment: Segment, course: Course, sketch: Sketch, age: In
       if sides.leaves_on(cut, road, segment.from) { lets_across(road, segment.from, age) }
     } else {
       every piece in road.pieces {
-        if segment.goes_over(piece) { road.allows(age) }
+        if segment.goes_over(piece) { road.obstacle().allows(age) }
       }
     }
   }
@@ -135,12 +138,12 @@ pub spec fn is_allowed(segment: Segment, course: Course, sketch: Sketch, age: In
 
 // The road may be crossed anywhere, or else at one of its own crossings that's on this very corner.
 pub spec fn lets_across(road: MainRoad, corner: Point, age: Int) -> Bool {
-  road.allows(age)
+  road.obstacle().allows(age)
     or any crossing in road.crossings { crossing.age <= age and crossing.point == corner }
 }
 
 // The barrier may be crossed anywhere, or else at one of its own crossings that the segment passes.
 pub spec fn lets_over(barrier: Barrier, segment: Segment, age: Int) -> Bool {
-  barrier.allows(age)
+  barrier.obstacle().allows(age)
     or any crossing in barrier.crossings { crossing.age <= age and is_at(segment, crossing) }
 }

@@ -1,15 +1,12 @@
 // Where a crossing can go, and what it belongs to.
 import ./geometry { Point, Segment, segments_of }
-import ./sketch { Age, Barrier, Crossing, Sketch }
+import ./sketch { Barrier, Crossing, ObstacleId, Sketch }
 
 // A tap has to be this close to a main road, or to where a street meets a barrier.
 const tap_reach = 26.0
 
-// A main road or barrier, by its position in the sketch.
-pub type Owner = main_road(index: Size) | barrier(index: Size)
-
 // Where a crossing over `owner` would sit. The tap was `gap` from what it was aimed at.
-pub data Site { owner: Owner, point: Point, gap: F64 = 0.0 }
+pub data Site { owner: ObstacleId, point: Point, gap: F64 = 0.0 }
 
 // A site for each main road and barrier that's in reach of a tap, from the nearest on.
 pub fn sites_near(tap: Point, sketch: Sketch) -> List<Site> {
@@ -54,28 +51,9 @@ fn shared_by(piece: Segment, stretch: Segment) -> List<Point> {
   [piece.from, piece.to].filter(end => Segment.dot(end).touches(stretch))
 }
 
-pub fn over(sketch: Sketch, owner: Owner) -> edit List<Crossing> {
+pub fn over(sketch: Sketch, owner: ObstacleId) -> edit List<Crossing> {
   match owner {
     :main_road(index) => sketch.main_roads[index].crossings
     :barrier(index) => sketch.barriers[index].crossings
   }
-}
-
-pub fn Owner.name_in(self, sketch: Sketch) -> Text {
-  match self {
-    :main_road(index) => sketch.main_roads[index].name
-    :barrier(index) => sketch.barriers[index].name
-  }
-}
-
-pub fn Owner.age_in(self, sketch: Sketch) -> Age? {
-  match self {
-    :main_road(index) => sketch.main_roads[index].allowed_at
-    :barrier(index) => sketch.barriers[index].allowed_at
-  }
-}
-
-pub fn owners_in(sketch: Sketch) -> List<Owner> {
-  List.filled_by(sketch.main_roads.size, index => Owner.main_road(index))
-    + List.filled_by(sketch.barriers.size, index => Owner.barrier(index))
 }

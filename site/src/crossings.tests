@@ -6,7 +6,7 @@ import ./helpers {
 
 fn spots_near(x: X, y: Y, sketch: Sketch) -> List<(Text, Int, Int)> {
   sites_near(at(x, y), sketch)
-    .map(it => (it.owner.name_in(sketch), Int(it.point.x), Int(it.point.y)))
+    .map(it => (Text(sketch.obstacle(it.owner).name), Int(it.point.x), Int(it.point.y)))
 }
 
 test "a tap within 26 of a main road sits at its nearest corner" {

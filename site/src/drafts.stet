@@ -66,10 +66,10 @@ pub fn open(mark: Mark) {
   clock.stop()
   @draft = match mark {
     :place(index) => :place(index, album.open.sketch.places[index])
-    :main_road(index) => :main_road(index, album.open.sketch.main_roads[index], [])
-    :barrier(index) => :barrier(index, album.open.sketch.barriers[index])
+    :obstacle(:main_road(index)) => :main_road(index, album.open.sketch.main_roads[index], [])
+    :obstacle(:barrier(index)) => :barrier(index, album.open.sketch.barriers[index])
     :crossing(owner, index) => {
-      crossing = crossings.over(album.open.sketch, owner)[index]
+      crossing = album.open.sketch.obstacle(owner).crossings[index]
       :crossing(index, crossing, [Site { owner, point: crossing.point }])
     }
     :doorstep => none

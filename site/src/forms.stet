@@ -2,6 +2,7 @@
 import icons { Icon }
 import widgets/dialog { AlertDialog }
 import ./album
+import ./bans { Ban }
 import ./choices { AgePicker, Choice }
 import ./crossings { Site }
 import ./drafts { longest_name }
@@ -109,10 +110,9 @@ view CrossingForm(index: Size?, original: Crossing, sites: [Site]) {
   var chosen = 0
 
   // These are kept from when it opened, since a change in another tab can take an owner away.
-  var owners =
-    sites.map(it => (it.owner.name_in(album.open.sketch), it.owner.age_in(album.open.sketch)))
+  var bans = sites.map(site => Ban.of(album.open.sketch.obstacle(site.owner)))
 
-  (name, allowed_at) = @owners[@chosen]
+  Ban { name, allowed_at, .. } = @bans[@chosen]
 
   <Form
     title="Where could {album.open.sketch.name} cross {name}?"
@@ -130,8 +130,8 @@ view CrossingForm(index: Size?, original: Crossing, sites: [Site]) {
     if sites.size > 1 {
       <fieldset class="choices">
         <legend>"Which road or barrier"</legend>
-        for at, owner in @owners key at {
-          <Choice group="owner" is_chosen={at == @chosen} on.pick={@chosen = at}>{owner.0}</Choice>
+        for at, ban in @bans key at {
+          <Choice group="owner" is_chosen={at == @chosen} on.pick={@chosen = at}>{ban.name}</Choice>
         }
       </fieldset>
     }

@@ -1,8 +1,8 @@
 // A sketch as numbered corners, and links between them that each open at some age.
-import ./bans { never_opens, opening_age }
+import ./bans { opening_age }
 import ./geometry { Point, Segment, squared }
 import ./sides { Corner, Course }
-import ./sketch { Sketch, last_age }
+import ./sketch { Sketch, last_age, never_opens }
 import ./units { meter }
 
 part proofs/network

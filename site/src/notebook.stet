@@ -4,11 +4,10 @@ import widgets/toasts
 import ./album
 import ./atlas { Atlas }
 import ./clock
-import ./crossings { Owner }
 import ./details { Details }
 import ./drafts
 import ./marks { Mark }
-import ./sketch { Age, Crossing, Place }
+import ./sketch { Age, ObstacleId, Place }
 import ./story
 import ./visits { Visit }
 
@@ -18,7 +17,7 @@ pub view Notebook(atlas: Atlas) {
     <Featured atlas={atlas}/>
     <div class="steps"><AddStreets/><Next/></div>
     <Places atlas={atlas}/>
-    <Barriers atlas={atlas}/>
+    <Obstacles atlas={atlas}/>
     <Details sketch={atlas.sketch}/>
   </aside>
 }
@@ -134,49 +133,42 @@ view PlaceRow(place: Place, visit: Visit, on.open) {
   </li>
 }
 
-view Barriers(atlas: Atlas) {
+view Obstacles(atlas: Atlas) {
+  live ids = atlas.sketch.obstacle_ids()
+
   <section>
     <h3>"Allowed to cross"</h3>
-    if atlas.sketch.main_roads.is_empty() and atlas.sketch.barriers.is_empty() {
+    if @ids.is_empty() {
       <p class="muted">"No barriers yet. Pick Main road or Barrier, and draw one."</p>
     }
     <ul class="entries barriers">
-      for index, road in atlas.sketch.main_roads key index {
-        <BarrierRow
-          name={road.name}
-          kind="Main road"
-          age={road.allowed_at}
-          mark={:main_road(index)}
-          has_way_round={not atlas.ways_round[index].is_empty()}
-        />
-        <CrossingRows owner={:main_road(index)} crossings={road.crossings}/>
-      }
-      for index, barrier in atlas.sketch.barriers key index {
-        <BarrierRow
-          name={barrier.name}
-          kind={barrier.kind.label}
-          age={barrier.allowed_at}
-          mark={:barrier(index)}
-        />
-        <CrossingRows owner={:barrier(index)} crossings={barrier.crossings}/>
-      }
+      for id in @ids key id { <ObstacleRows id={id} atlas={atlas}/> }
     </ul>
   </section>
 }
 
 // A crossing is listed below what it crosses.
-view CrossingRows(owner: Owner, crossings: [Crossing]) {
-  for index, crossing in crossings key index {
-    <BarrierRow
+view ObstacleRows(id: ObstacleId, atlas: Atlas) {
+  obstacle = atlas.sketch.obstacle(id)
+
+  <AllowedRow
+    name={obstacle.name}
+    kind={if id is :barrier(index) { atlas.sketch.barriers[index].kind.label } else { "Main road" }}
+    age={obstacle.allowed_at}
+    mark={:obstacle(id)}
+    has_way_round={id is :main_road(index) and not atlas.ways_round[index].is_empty()}
+  />
+  for index, crossing in obstacle.crossings key index {
+    <AllowedRow
       name={crossing.name}
       kind="Crossing"
       age={crossing.age}
-      mark={:crossing(owner, index)}
+      mark={:crossing(id, index)}
     />
   }
 }
 
-view BarrierRow(name: Str, kind: Str, age: Age?, mark: Mark, has_way_round: Bool = false) {
+view AllowedRow(name: Str, kind: Str, age: Age?, mark: Mark, has_way_round: Bool = false) {
   <li class.under={mark is :crossing(_, _)}>
     <button class="plain" on.click={drafts.open(mark)}>
       <span class="age">

@@ -1,6 +1,6 @@
 // A territory as dabs of paint. Each has a line of color along its street, and a wide, pale wash.
 import ./geometry { Point, Segment, Stretch, come_within }
-import ./sketch { Age, Barrier, MainRoad, Sketch, last_age }
+import ./sketch { Age, Barrier, MainRoad, Sketch, last_age, never_opens }
 import ./territory { Coloring, Territory, counted_in }
 
 // No wash spreads farther than this from its street.
@@ -38,10 +38,7 @@ pub fn dabs_of(territory: Territory, sketch: Sketch) -> List<Dab> {
       stretch,
       distance: color.distance,
       age: color.age,
-      wash_age: max(
-        wash_age_of(stretch.piece, sketch.barriers),
-        wash_age_by_roads(stretch.piece, sketch.main_roads),
-      ),
+      wash_age: wash_age_of(stretch.piece, sketch),
       open_age: open_age_of(link.segment, sketch),
     }
   })
@@ -78,12 +75,12 @@ pub spec fn is_stretch_of(stretch: Stretch, color: Coloring, territory: Territor
 pub spec fn is_wash_held(dab: Dab, sketch: Sketch) -> Bool {
   is_held_by_barriers = every barrier in sketch.barriers {
     if is_by_barrier(dab.stretch.piece, barrier) {
-      dab.wash_age >= (barrier.allowed_at else last_age + 1)
+      dab.wash_age >= (barrier.allowed_at else never_opens)
     }
   }
 
   is_held_by_barriers and every road in sketch.main_roads {
-    if is_by_road(dab.stretch.piece, road) { dab.wash_age >= (road.allowed_at else last_age + 1) }
+    if is_by_road(dab.stretch.piece, road) { dab.wash_age >= (road.allowed_at else never_opens) }
   }
 }
 
@@ -97,7 +94,8 @@ pub spec fn is_line_held(dab: Dab, sketch: Sketch) -> Bool {
 // The piece, either way round, is on a main road that can't be crossed at this age.
 pub spec fn is_parted(piece: Segment, sketch: Sketch, age: Int) -> Bool {
   any road in sketch.main_roads {
-    (road.pieces.has(piece) or road.pieces.has(piece.reversed())) and not road.allows(age)
+    (road.pieces.has(piece) or road.pieces.has(piece.reversed()))
+      and not road.obstacle().allows(age)
   }
 }
 
@@ -108,7 +106,7 @@ pub fn open_age_of(piece: Segment, sketch: Sketch) -> Int {
   var age = 0
   for road in sketch.main_roads {
     if road.pieces.has(piece) or road.pieces.has(piece.reversed()) {
-      age = max(age, road.allowed_at else last_age + 1)
+      age = max(age, road.obstacle().opens_at())
     }
   }
 
@@ -117,21 +115,6 @@ pub fn open_age_of(piece: Segment, sketch: Sketch) -> Int {
 
 pub spec fn is_by_road(segment: Segment, road: MainRoad) -> Bool {
   any piece in road.pieces { come_within(segment, piece, wash_radius - 1) }
-}
-
-fn wash_age_by_roads(segment: Segment, roads: [MainRoad]) -> Int {
-  claim every road in roads {
-    if is_by_road(segment, road) { result >= (road.allowed_at else last_age + 1) }
-  }
-
-  var age = 0
-  for road in roads {
-    if road.pieces.any(piece => are_close(segment, piece)) {
-      age = max(age, road.allowed_at else last_age + 1)
-    }
-  }
-
-  age
 }
 
 pub spec fn is_by_barrier(segment: Segment, barrier: Barrier) -> Bool {
@@ -144,15 +127,25 @@ pub spec fn is_by_barrier(segment: Segment, barrier: Barrier) -> Bool {
   }
 }
 
-// A wash that's near a barrier would spread over it, so it waits until that may be crossed.
-fn wash_age_of(segment: Segment, barriers: [Barrier]) -> Int {
-  claim every barrier in barriers {
-    if is_by_barrier(segment, barrier) { result >= (barrier.allowed_at else last_age + 1) }
+// A wash would spread over a barrier or main road that it's near, so it waits until they're open.
+fn wash_age_of(segment: Segment, sketch: Sketch) -> Int {
+  claim every barrier in sketch.barriers {
+    if is_by_barrier(segment, barrier) { result >= (barrier.allowed_at else never_opens) }
+  }
+
+  claim every road in sketch.main_roads {
+    if is_by_road(segment, road) { result >= (road.allowed_at else never_opens) }
   }
 
   var age = 0
-  for barrier in barriers {
-    if is_close_to(segment, barrier.line) { age = max(age, barrier.allowed_at else last_age + 1) }
+  for barrier in sketch.barriers {
+    if is_close_to(segment, barrier.line) { age = max(age, barrier.obstacle().opens_at()) }
+  }
+
+  for road in sketch.main_roads {
+    if road.pieces.any(piece => are_close(segment, piece)) {
+      age = max(age, road.obstacle().opens_at())
+    }
   }
 
   age

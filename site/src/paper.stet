@@ -6,7 +6,7 @@ import ./geometry { Point, Segment, sheet_height, sheet_width }
 import ./graph { Graph }
 import ./outline
 import ./scenery
-import ./sketch { Age, Barrier, Crossing, Place, PlaceKind }
+import ./sketch { Barrier, Crossing, Obstacle, Place, PlaceKind }
 import ./visits { Visit }
 
 // A closed barrier's line stops this far from an open crossing. Its round ends come up to 12
@@ -34,7 +34,9 @@ pub view Streets(atlas: Atlas) {
 // `brush`.
 pub view Medians(atlas: Atlas, age: Int, paper_shown: F64 = 1.0, brush: F64 = 1.0) {
   live closed = Set.of(
-    atlas.sketch.main_roads.filter(it => not it.allows(age)).flat_map(it => it.pieces.keys())
+    atlas.sketch.main_roads
+      .filter(it => not it.obstacle().allows(age))
+      .flat_map(it => it.pieces.keys())
   ).difference(Set.of(atlas.stray_streets))
   live bends = Graph.of(@closed).neighbors.filter((_, next) => next.size > 1).keys()
 
@@ -50,7 +52,7 @@ pub view Medians(atlas: Atlas, age: Int, paper_shown: F64 = 1.0, brush: F64 = 1.
 // Draws those that may be crossed at this age, or else those that may not.
 pub view Barriers(barriers: [Barrier], age: Int, are_open: Bool) {
   for index, barrier in barriers key index {
-    if barrier.allows(age) == are_open {
+    if barrier.obstacle().allows(age) == are_open {
       gaps = barrier.crossings.filter(it => it.age <= age and not are_open).map(it => it.point)
       line = outline.of_line_between(barrier.line, gaps, gap_radius)
       <g class="barrier {barrier.kind.name}" class.open={are_open}>
@@ -63,25 +65,13 @@ pub view Barriers(barriers: [Barrier], age: Int, are_open: Bool) {
 
 pub view Marks(atlas: Atlas, age: Int) {
   for index, road in atlas.sketch.main_roads key index {
-    <Signs
-      name={road.name}
-      point={road.sign_point()}
-      allowed_at={road.allowed_at}
-      crossings={road.crossings}
-      age={age}
-    />
-    if not road.allows(age) {
+    <Signs obstacle={road.obstacle()} point={road.sign_point()} age={age}/>
+    if not road.obstacle().allows(age) {
       for number, end in atlas.ways_round[index].keys() key number { <WayRound end={end}/> }
     }
   }
   for index, barrier in atlas.sketch.barriers key index {
-    <Signs
-      name={barrier.name}
-      point={barrier.sign_point()}
-      allowed_at={barrier.allowed_at}
-      crossings={barrier.crossings}
-      age={age}
-    />
+    <Signs obstacle={barrier.obstacle()} point={barrier.sign_point()} age={age}/>
   }
   for index, place in atlas.sketch.places key index {
     <Pin
@@ -130,19 +120,19 @@ view Pin(place: Place, visit: Visit, age: Int, is_named_below: Bool) {
 }
 
 // The sign of a main road or barrier, and a mark at each of its crossings.
-view Signs(name: Str, point: Point?, allowed_at: Age?, crossings: [Crossing], age: Int) {
-  live is_open = allowed_at is some(allowed) and allowed <= age
+view Signs(obstacle: Obstacle, point: Point?, age: Int) {
+  live is_open = obstacle.allows(age)
 
   if point is some(at) {
     <Mark point={at} class="sign" class.open={@is_open}>
       <circle r="15"/>
       <text class="age">
-        if allowed_at is some(allowed) { "{allowed}" } else { "✕" }
+        if obstacle.allowed_at is some(allowed) { "{allowed}" } else { "✕" }
       </text>
-      <Name point={at} is_below={at.y < sheet_height - 60}>{name}</Name>
+      <Name point={at} is_below={at.y < sheet_height - 60}>{obstacle.name}</Name>
     </Mark>
   }
-  for index, crossing in crossings key index {
+  for index, crossing in obstacle.crossings key index {
     <CrossingMark crossing={crossing} is_open={@is_open or crossing.age <= age}/>
   }
 }

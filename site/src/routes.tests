@@ -1,7 +1,6 @@
-import ./bans
 import ./geometry { Point }
 import ./helpers { at, barrier, drawn, one_street }
-import ./sketch { Sketch }
+import ./sketch { Sketch, never_opens }
 import ./units { meter }
 
 // A block with a short side and a long way round, and a road across the short side until 8.
@@ -36,5 +35,5 @@ test "the way home goes round a barrier until it may be crossed" {
 
 test "there's no way home from beyond a barrier that's never crossed" {
   expect meters_home(block(), 18, at(900, 400)) is none
-  expect meters_home(block(), bans.never_opens, at(900, 400)) == 800
+  expect meters_home(block(), never_opens, at(900, 400)) == 800
 }

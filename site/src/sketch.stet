@@ -4,6 +4,8 @@ import ./geometry { Point, Segment, passes_within }
 import ./streets { Streets }
 import ./stroke
 
+part obstacles
+
 pub const first_age = 2
 pub const last_age = 18
 
@@ -79,18 +81,6 @@ pub data Sketch {
 pub Sketch is Json
 
 pub const all_ages: List<Age> = List.filled_by(last_age - first_age + 1, i => first_age + i)
-
-pub fn Barrier.allows(self, age: Int) -> Bool {
-  claim result == (@allowed_at is some(allowed) and allowed <= age)
-
-  (@allowed_at else return false) <= age
-}
-
-pub fn MainRoad.allows(self, age: Int) -> Bool {
-  claim result == (@allowed_at is some(allowed) and allowed <= age)
-
-  (@allowed_at else return false) <= age
-}
 
 // Both ends of each piece, so most corners come twice.
 pub fn MainRoad.corners(self) -> List<Point> {

@@ -1,8 +1,8 @@
 // Whether each place could be reached at the age that was entered for it, and if not, why not.
-import ./bans { Ban, never_opens, opening_age }
+import ./bans { Ban, opening_age }
 import ./network { Link, Network, home }
 import ./routes { Step, Survey, is_survey, is_walk, survey_of, walked, way_home }
-import ./sketch { Age, Place, Sketch, first_age }
+import ./sketch { Age, Place, Sketch, first_age, never_opens }
 
 pub type Visit = reached(ticks: Int) | barred(by: Ban) | no_street
 

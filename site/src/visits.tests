@@ -114,7 +114,10 @@ test "every place gets an answer, whatever barriers are in its way" (
 
   for line in lines {
     answer = visit(sketch, line.to, age)
-    if sketch.barriers.all(barrier => barrier.allows(age)) { expect answer is not :barred(_) }
+    if sketch.barriers.all(barrier => barrier.obstacle().allows(age)) {
+      expect answer is not :barred(_)
+    }
+
     if answer is :barred(ban) { expect ban.opens_at() > age }
   }
 }
