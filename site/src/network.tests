@@ -1,6 +1,7 @@
 import ./geometry { Y }
 import ./sketch { Barrier }
 import ./helpers { at, barrier, drawn, one_street, place }
+import ./units { meter }
 
 fn opens_at(street: Segment, barriers: List<Barrier>) -> Int {
   opening_age(street, Sketch { name: "", barriers })

@@ -1,11 +1,12 @@
 // Lengths, as people say them.
 import json { Json }
+import ./geometry { sheet_width }
 
 pub type Units is Json = metric | imperial
 
-// Lengths are counted in ticks, and this many make a meter. A sheet has as many units across, so a
-// unit is a whole number of ticks at any width, and no street that runs across or down is rounded.
-pub const meter = 1200
+// Lengths are counted in ticks, and this many make a meter. That makes a unit of the sheet a whole
+// number of ticks at any width, so no street that runs across or down is rounded.
+pub const meter = sheet_width
 
 const meters_per_foot = 0.3048
 const meters_per_mile = 1609.344

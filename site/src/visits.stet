@@ -132,13 +132,18 @@ fn most_to_blame(suspects: [Ban], corner: Size, sketch: Sketch, network: Network
 
   first =
     suspects.first() else panic("a route that has just opened meets a ban that has just ended")
-  is_plain = sketch.main_roads.is_empty() and sketch.barriers.all(it => it.crossings.is_empty())
-  if suspects.size == 1 or is_plain { return first }
+  if suspects.size == 1 or has_only_barriers(sketch) { return first }
   age = first.opens_at()
   suspects.first_where(ban => {
     rest = network.without(link => bans_ending_on(link, age, sketch).has(ban))
     survey_of(rest, age)[corner] is none
   }) else first
+}
+
+// Such a map has no crossing to have passed at, so the flag names the first barrier that was drawn,
+// of those on the route, even if there's a longer way round it.
+fn has_only_barriers(sketch: Sketch) -> Bool {
+  sketch.main_roads.is_empty() and sketch.barriers.all(it => it.crossings.is_empty())
 }
 
 proof fn only_bans_open_routes(sketch: Sketch, network: Network, age: Int, corner: Size) {

@@ -1,5 +1,5 @@
-// The lemmas behind a link's length.
-part of network
+// The lemmas behind a piece's length.
+part of lengths
 
 proof fn piece_is_measured(piece: Segment, meters: Int) {
   require 200 <= meters <= 20_000
@@ -8,7 +8,10 @@ proof fn piece_is_measured(piece: Segment, meters: Int) {
   claim is_true_length(rounded, piece, meters) and is_exact_if_straight(rounded, piece, meters)
 
   (across, down) = (piece.to.x - piece.from.x, piece.to.y - piece.from.y)
-  if across != 0 or down != 0 { length_is_true(piece.length(), span(piece), meters) }
+  if across != 0 or down != 0 {
+    length_is_true(piece.length(), squared(across, down), meters)
+  }
+
   if across == 0 or down == 0 {
     whole_length_is_exact(rounded, (across + down).abs() * meters)
   }
