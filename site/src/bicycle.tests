@@ -83,7 +83,7 @@ test "along one street, a ride is as long as its range, whatever the sheet's wid
 
 // How much of the range is left at each corner that a ride gets to. This knows nothing of surveys.
 fn range_left(network: Network, age: Int, range: Int) -> Map<Point, Int> {
-  var left = Map<Point, Int>(), pending: List<(Point, Int)> = [(network.corners[0].point, range)]
+  var left = Map<Point, Int>(), pending: List<(Point, Int)> = [(network.nodes[0].point, range)]
   while pending.pop() is some((corner, rest)) {
     if rest <= (left.get(corner) else 0) { continue }
     left[corner] = rest

@@ -1,12 +1,12 @@
-// A sketch as numbered corners, and links between them that each open at some age.
+// A sketch as numbered nodes, and links between them that each open at some age.
 import ./bans { opening_age }
 import ./doors { is_door, is_on_street, is_path, is_path_to_door, needs_path, paths_to_doors }
 import ./geometry { Point, Segment }
 import ./lengths { Ticks, is_exact_if_straight, is_true_length, length_of }
-import ./sides { Corner, Course }
+import ./sides { Node, Course }
 import ./sketch { Sketch, last_age, never_opens }
 
-// The doorstep's corner.
+// The doorstep's node.
 pub const home = 0
 
 // A piece of street, or one side of a piece of main road. Or else it's a path up to a door, or a
@@ -28,12 +28,12 @@ pub fn Link.is_path(self) -> Bool { not @is_street and @course is :middle }
 // Whether it's the one link that stands for its piece of street.
 pub fn Link.is_piece(self) -> Bool { @is_street and @twin is none }
 
-pub type Network { pub readonly corners: List<Corner>, pub readonly links: List<Link> }
-  claim home < @corners.size
-  claim every link in @links { link.from < @corners.size and link.to < @corners.size }
-  // A side of a point is one corner, so links that share an end on that side are joined there.
-  claim every later in 0..@corners.size {
-    every earlier in 0..later { @corners[earlier] != @corners[later] }
+pub type Network { pub readonly nodes: List<Node>, pub readonly links: List<Link> }
+  claim home < @nodes.size
+  claim every link in @links { link.from < @nodes.size and link.to < @nodes.size }
+  // A side of a point is one node, so links that share an end on that side are joined there.
+  claim every later in 0..@nodes.size {
+    every earlier in 0..later { @nodes[earlier] != @nodes[later] }
   }
   claim every link in @links {
     if link.twin is some(twin) {
@@ -43,20 +43,20 @@ pub type Network { pub readonly corners: List<Corner>, pub readonly links: List<
     }
   }
 
-// A link, before its corners are numbered.
+// A link, before its nodes are numbered.
 data Lane { segment: Segment, course: Course, is_street: Bool }
 
 pub fn Network.of(sketch: Sketch) -> Network {
-  claim result.corners[home] == Corner { point: sketch.doorstep }
+  claim result.nodes[home] == Node { point: sketch.doorstep }
 
   // Each end of a link is on the side of its point that the link leaves by.
   claim every link in result.links {
     (out, back) = sides.headings(link.segment, link.course)
-    result.corners[link.from] == sides.corner_at(link.segment.from, out, sketch)
-      and result.corners[link.to] == sides.corner_at(link.segment.to, back, sketch)
+    result.nodes[link.from] == sides.node_at(link.segment.from, out, sketch)
+      and result.nodes[link.to] == sides.node_at(link.segment.to, back, sketch)
   }
 
-  claim every link in result.links { is_on_its_sides(link, result.corners, sketch) }
+  claim every link in result.links { is_on_its_sides(link, result.nodes, sketch) }
 
   claim every link in result.links {
     link.opens_at == opening_age(link.segment, sketch, course: link.course)
@@ -132,9 +132,9 @@ pub fn Network.of(sketch: Sketch) -> Network {
 
   paths = paths_to_doors(sketch)
   lanes = lanes_of(sketch, paths)
-  var corners = Set.of([Corner { point: sketch.doorstep }])
-  corners.extend(lanes.flat_map(lane => ends_of(lane, sketch)))
-  links = lanes.map(lane => link_along(lane, corners, sketch))
+  var nodes = Set.of([Node { point: sketch.doorstep }])
+  nodes.extend(lanes.flat_map(lane => ends_of(lane, sketch)))
+  links = lanes.map(lane => link_along(lane, nodes, sketch))
 
   prove every lane in lanes {
     any link in links {
@@ -170,14 +170,14 @@ pub fn Network.of(sketch: Sketch) -> Network {
     links.get(index) is some(it) and it.is_piece() and it.segment == piece
   }
 
-  prove every link in links { link.from < corners.size and link.to < corners.size }
-  Network { corners: corners.keys(), links }
+  prove every link in links { link.from < nodes.size and link.to < nodes.size }
+  Network { nodes: nodes.keys(), links }
 }
 
-pub spec fn is_on_its_sides(link: Link, corners: [Corner], sketch: Sketch) -> Bool {
+pub spec fn is_on_its_sides(link: Link, nodes: [Node], sketch: Sketch) -> Bool {
   (out, back) = sides.headings(link.segment, link.course)
-  corners.get(link.from) is some(from)
-    and corners.get(link.to) is some(to)
+  nodes.get(link.from) is some(from)
+    and nodes.get(link.to) is some(to)
     and link.segment == Segment { from: from.point, to: to.point }
     and from.lies_toward(out, sketch)
     and to.lies_toward(back, sketch)
@@ -251,13 +251,13 @@ fn step_across(corner: Point, toward: Point) -> Lane {
   Lane { segment: Segment.dot(corner), course: :across(toward), is_street: false }
 }
 
-fn ends_of(lane: Lane, sketch: Sketch) -> [Corner; 2] {
+fn ends_of(lane: Lane, sketch: Sketch) -> [Node; 2] {
   (out, back) = sides.headings(lane.segment, lane.course)
-  [sides.corner_at(lane.segment.from, out, sketch), sides.corner_at(lane.segment.to, back, sketch)]
+  [sides.node_at(lane.segment.from, out, sketch), sides.node_at(lane.segment.to, back, sketch)]
 }
 
-// The corner that a door is, if any link leads there. One on a main road is on its upper side.
-pub fn Network.corner_of(self, door: Point) -> Size? { @corners.find(Corner { point: door }) }
+// The node that a door is, if any link leads there. One on a main road is on its upper side.
+pub fn Network.node_of(self, door: Point) -> Size? { @nodes.find(Node { point: door }) }
 
 // The link that stands for this one's piece of street.
 pub fn Network.piece_of(self, link: Size) -> Size { @links[link].twin else link }
@@ -273,15 +273,15 @@ pub fn Network.without(self, is_closed: fn(Link) -> Bool) -> Network {
     link
   })
 
-  Network { corners: @corners, links }
+  Network { nodes: @nodes, links }
 }
 
-fn link_along(lane: Lane, corners: Set<Corner>, sketch: Sketch) -> Link {
+fn link_along(lane: Lane, nodes: Set<Node>, sketch: Sketch) -> Link {
   Lane { segment, course, is_street } = lane
   [from, to] = ends_of(lane, sketch)
   Link {
-    from: corners.position(from) else panic("every end is a corner"),
-    to: corners.position(to) else panic("every end is a corner"),
+    from: nodes.position(from) else panic("every end is a node"),
+    to: nodes.position(to) else panic("every end is a node"),
     segment,
     course,
     length: if is_street { length_of(segment, sketch) } else { 0 },

@@ -59,27 +59,26 @@ fn trip(place: Place, network: Network, age: Int, surveys: [Survey]) -> List<Ste
   spec survey = surveys[age - first_age]
   proved require is_survey(network, age, survey)
   claim every step in result { is_open(network, age, survey, step) }
-  claim if network.corner_of(place.point) is some(corner)
-      and trip_ages(place, corner, surveys).has(age) {
-    routes.is_walk(network, age, result, corner, home)
-      and survey[corner] is some(post)
+  claim if network.node_of(place.point) is some(node) and trip_ages(place, node, surveys).has(age) {
+    routes.is_walk(network, age, result, node, home)
+      and survey[node] is some(post)
       and routes.walked(network, result) <= post.distance
   } else {
     result.is_empty()
   }
 
-  corner = network.corner_of(place.point) else return []
-  if not trip_ages(place, corner, surveys).has(age) { return [] }
-  way_home(network, age, surveys[age - first_age], corner)
-    else panic("a corner with a signpost has a way home")
+  node = network.node_of(place.point) else return []
+  if not trip_ages(place, node, surveys).has(age) { return [] }
+  way_home(network, age, surveys[age - first_age], node)
+    else panic("a node with a signpost has a way home")
 }
 
 // The birthdays on which the route to a place is colored. A route has to be a tenth shorter than
 // the last that was colored, and not than last year's, so that small savings add up.
-fn trip_ages(place: Place, corner: Size, surveys: [Survey]) -> List<Int> {
+fn trip_ages(place: Place, node: Size, surveys: [Survey]) -> List<Int> {
   claim every age in result { place.age <= age < first_age + surveys.size }
   claim every age in place.age..first_age + surveys.size {
-    result.has(age) == is_new_route(corner, age, result, surveys)
+    result.has(age) == is_new_route(node, age, result, surveys)
   }
 
   var ages = List<Int>(), last_colored: Int? = none
@@ -88,18 +87,18 @@ fn trip_ages(place: Place, corner: Size, surveys: [Survey]) -> List<Int> {
 
     // The rule has held on each birthday so far.
     invariant every past in place.age..age {
-      ages.has(past) == is_new_route(corner, past, ages, surveys)
+      ages.has(past) == is_new_route(node, past, ages, surveys)
     }
 
     // The last route that was colored is the shortest of them.
     invariant every past in ages {
-      last_colored is some(last) and distance_at(past, corner, surveys) is some(it) and last <= it
+      last_colored is some(last) and distance_at(past, node, surveys) is some(it) and last <= it
     }
 
     invariant last_colored is none
-      or any past in ages { distance_at(past, corner, surveys) == last_colored }
+      or any past in ages { distance_at(past, node, surveys) == last_colored }
 
-    distance = surveys[age - first_age][corner]?.distance else continue
+    distance = surveys[age - first_age][node]?.distance else continue
     if last_colored is some(last) and distance * 10 > last * 9 { continue }
     ages.push(age)
     last_colored = distance
@@ -109,16 +108,16 @@ fn trip_ages(place: Place, corner: Size, surveys: [Survey]) -> List<Int> {
 }
 
 // There's a route at this age, and it's at least a tenth shorter than any that was colored before.
-spec fn is_new_route(corner: Int, age: Int, colored_at: [Int], surveys: [Survey]) -> Bool {
-  distance_at(age, corner, surveys) is some(now) and every earlier in colored_at {
+spec fn is_new_route(node: Int, age: Int, colored_at: [Int], surveys: [Survey]) -> Bool {
+  distance_at(age, node, surveys) is some(now) and every earlier in colored_at {
     if earlier < age {
-      distance_at(earlier, corner, surveys) is some(before) and 10 * (before - now) >= before
+      distance_at(earlier, node, surveys) is some(before) and 10 * (before - now) >= before
     }
   }
 }
 
-spec fn distance_at(age: Int, corner: Int, surveys: [Survey]) -> Int? {
-  (try (try (try surveys.get(age - first_age)).get(corner))).distance
+spec fn distance_at(age: Int, node: Int, surveys: [Survey]) -> Int? {
+  (try (try (try surveys.get(age - first_age)).get(node))).distance
 }
 
 fn rides(sketch: Sketch, network: Network, age: Int, survey: Survey) -> List<Leg> {

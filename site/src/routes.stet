@@ -3,10 +3,10 @@
 import ./network { Network, home }
 import ./sides
 
-// Going along one link, from one of its corners to the other.
+// Going along one link, from one of its nodes to the other.
 pub data Step { link: Size, from: Size, to: Size }
 
-// How far a corner is from home, in ticks, and the first step of the way. Home has no step.
+// How far a node is from home, in ticks, and the first step of the way. Home has no step.
 // `toll` adds up the ages of the main roads that the way crosses, and only settles ties. Crossing
 // adds no length, so without it a route could wander over a road and back. `turn` settles the rest.
 pub data Signpost { distance: Int, step: Step?, toll: Int = 0, turn: Turn = Turn {} }
@@ -17,7 +17,7 @@ pub data Signpost { distance: Int, step: Step?, toll: Int = 0, turn: Turn = Turn
 // tell apart steps that leave together, so nothing ever depends on the order of the links.
 pub data Turn is Ordered { leaving: Int = 0, heading: Int = 0, length: Int = 0 }
 
-// Each corner's signpost, or none if it has no permitted way home.
+// Each node's signpost, or none if it has no permitted way home.
 pub type Survey = List<Signpost?>
 
 pub spec fn is_permitted(network: Network, age: Int, step: Step) -> Bool {
@@ -29,12 +29,12 @@ pub spec fn is_permitted(network: Network, age: Int, step: Step) -> Bool {
 
 // The steps are all permitted at this age, and lead from `start` to `end` without a gap.
 pub spec fn is_walk(network: Network, age: Int, steps: [Step], start: Int, end: Int) -> Bool {
-  end == corner_after(steps, steps.size, start) and every i in 0..steps.size {
-    is_permitted(network, age, steps[i]) and steps[i].from == corner_after(steps, i, start)
+  end == node_after(steps, steps.size, start) and every i in 0..steps.size {
+    is_permitted(network, age, steps[i]) and steps[i].from == node_after(steps, i, start)
   }
 }
 
-spec fn corner_after(steps: [Step], count: Int, start: Int) -> Int {
+spec fn node_after(steps: [Step], count: Int, start: Int) -> Int {
   if 0 < count <= steps.size { steps[count - 1].to } else { start }
 }
 
@@ -42,14 +42,14 @@ pub spec fn walked(network: Network, steps: [Step]) -> Int {
   steps.sum(step => network.links.get(step.link)?.length else 0)
 }
 
-// Every signpost points along a permitted link, to a corner that's that much closer to home.
+// Every signpost points along a permitted link, to a node that's that much closer to home.
 spec fn is_truthful(network: Network, age: Int, survey: Survey) -> Bool {
-  survey.size == network.corners.size
+  survey.size == network.nodes.size
     and survey[home] == Signpost { distance: 0, step: none }
-    and every corner in 0..survey.size {
-      if survey[corner] is some(post) and corner != home {
+    and every node in 0..survey.size {
+      if survey[node] is some(post) and node != home {
         post.step is some(step)
-          and step.from == corner
+          and step.from == node
           and is_permitted(network, age, step)
           and survey[step.to] is some(next)
           and next.distance + network.links[step.link].length <= post.distance
@@ -81,7 +81,7 @@ pub spec fn is_survey(network: Network, age: Int, survey: Survey) -> Bool {
 pub fn survey_of(network: Network, age: Int) -> Survey {
   claim is_survey(network, age, result)
 
-  var survey: Survey = List.filled(network.corners.size, none)
+  var survey: Survey = List.filled(network.nodes.size, none)
   survey[home] = Signpost { distance: 0, step: none }
   loop {
     for index in reverse 0..network.links.size { _ = try_link(edit survey, network, age, index) }
@@ -139,7 +139,7 @@ fn turn_of(step: Step, link: network.Link, next: Signpost) -> Turn {
   Turn { leaving, heading, length: link.length }
 }
 
-// Follows the signposts from a corner. It's none if that has no signpost.
+// Follows the signposts from a node. It's none if that has no signpost.
 pub fn way_home(network: Network, age: Int, survey: Survey, start: Size) -> List<Step>? {
   proved require is_survey(network, age, survey) and start < survey.size
   claim (result is none) == (survey[start] is none)
@@ -156,8 +156,8 @@ pub fn way_home(network: Network, age: Int, survey: Survey, start: Size) -> List
   spec distance = post.distance
   while post.step is some(step) {
     // The steps so far are a walk from the start to the signpost that's being read.
-    invariant is_walk(network, age, steps, start, corner_after(steps, steps.size, start))
-    invariant survey[corner_after(steps, steps.size, start)] == post
+    invariant is_walk(network, age, steps, start, node_after(steps, steps.size, start))
+    invariant survey[node_after(steps, steps.size, start)] == post
     invariant walked(network, steps) + post.distance <= distance
 
     steps.push(step)
@@ -167,7 +167,7 @@ pub fn way_home(network: Network, age: Int, survey: Survey, start: Size) -> List
   steps
 }
 
-// A survey misses nothing. If any permitted walk leads home from a corner, then that corner has a
+// A survey misses nothing. If any permitted walk leads home from a node, then that node has a
 // signpost, whose distance is no more than the walk's. So `way_home` finds the shortest.
 pub proof fn no_walk_is_shorter(
   network: Network,

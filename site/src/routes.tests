@@ -22,8 +22,8 @@ fn block() -> Network {
 }
 
 fn meters_home(network: Network, age: Int, point: Point) -> Int? {
-  corner = network.corner_of(point) else panic("the point isn't a corner")
-  steps = try way_home(network, age, survey_of(network, age), corner)
+  node = network.node_of(point) else panic("the point isn't a node")
+  steps = try way_home(network, age, survey_of(network, age), node)
   steps.sum(step => network.links[step.link].length) / meter
 }
 

@@ -11,9 +11,10 @@ const quarter_turn = 16_777_216
 // another.
 pub type Course = middle | left | right | across(toward: Point)
 
-// One side of a point. A side is known by the bearing of the cut where it begins, going clockwise.
-// It's none for the side that's just above the point, which is the only one away from main roads.
-pub data Corner { point: Point, side: Int? = none }
+// One side of a corner or a door, which is what a route goes through. A side is known by the
+// bearing of the cut where it begins, going clockwise. It's none for the side that's just above the
+// point, which is the only one away from main roads.
+pub data Node { point: Point, side: Int? = none }
 
 // A number that grows as a direction turns clockwise from straight up. It's even, which leaves the
 // odd numbers for directions that are a hair to either side.
@@ -32,7 +33,7 @@ pub fn bearing(from: Point, to: Point) -> Int {
   2 * if across >= 0 { turn } else { 4 * quarter_turn - turn }
 }
 
-// The directions in which a link leaves its two corners. What's right on a main road's line counts
+// The directions in which a link leaves its two ends. What's right on a main road's line counts
 // as just above it, or just left where it runs straight up.
 pub fn headings(segment: Segment, course: Course) -> (Int, Int) {
   claim result.0 % 2 != 0 and result.1 % 2 != 0
@@ -50,16 +51,16 @@ pub fn headings(segment: Segment, course: Course) -> (Int, Int) {
 }
 
 // The side of a point that lies in this direction.
-pub fn corner_at(point: Point, heading: Int, sketch: Sketch) -> Corner {
+pub fn node_at(point: Point, heading: Int, sketch: Sketch) -> Node {
   claim result.point == point and if heading % 2 != 0 { result.lies_toward(heading, sketch) }
 
   cuts = cuts_at(point, sketch)
   side = if cuts.any(cut => cut > heading) { cuts.filter(cut => cut < heading).max() } else { none }
-  Corner { point, side }
+  Node { point, side }
 }
 
 // The side is between just the same cuts as the heading is.
-pub spec fn Corner.lies_toward(self, heading: Int, sketch: Sketch) -> Bool {
+pub spec fn Node.lies_toward(self, heading: Int, sketch: Sketch) -> Bool {
   opaque
   every a: Int {
     every b: Int {
@@ -71,9 +72,7 @@ pub spec fn Corner.lies_toward(self, heading: Int, sketch: Sketch) -> Bool {
 }
 
 // The side lies clockwise of one cut, and short of the other.
-pub spec fn Corner.is_between(self, a: Int, b: Int) -> Bool {
-  @side is some(side) and a <= side < b
-}
+pub spec fn Node.is_between(self, a: Int, b: Int) -> Bool { @side is some(side) and a <= side < b }
 
 // A main road leaves the point on this bearing, or else it goes straight on from one's dead end.
 pub spec fn is_cut(cut: Int, point: Point, sketch: Sketch) -> Bool {

@@ -12,19 +12,19 @@ pub fn visit_to(place: Place, sketch: Sketch, network: Network, known: [Survey] 
   claim (result is :reached(_)) == has_route(place, network, place.age)
   claim is_visit_to(place, result, sketch, network)
 
-  corner = network.corner_of(place.point) else return :no_street
+  node = network.node_of(place.point) else return :no_street
   survey = survey_at(place.age, network, known)
 
   // No route is missed, and none is shorter than the signposts' own.
-  proof signposts_show_routes(network, place.age, survey, corner)
-  if way_home(network, place.age, survey, corner) is some(steps) {
+  proof signposts_show_routes(network, place.age, survey, node)
+  if way_home(network, place.age, survey, node) is some(steps) {
     return :reached(steps.sum(step => network.links[step.link].length))
   }
 
   everywhere = survey_of(network, never_opens)
-  proof signposts_show_routes(network, never_opens, everywhere, corner)
-  if everywhere[corner] is none { return :no_street }
-  :barred(last_ban_to(corner, place.age, sketch, network, known))
+  proof signposts_show_routes(network, never_opens, everywhere, node)
+  if everywhere[node] is none { return :no_street }
+  :barred(last_ban_to(node, place.age, sketch, network, known))
 }
 
 // They're the surveys of one birthday after another, from the first.
@@ -50,8 +50,8 @@ pub spec fn has_bans_of(network: Network, sketch: Sketch) -> Bool {
 // route's.
 pub spec fn is_visit_to(place: Place, visit: Visit, sketch: Sketch, network: Network) -> Bool {
   match visit {
-    :reached(ticks) => network.corner_of(place.point) is some(corner) and any steps: List<Step> {
-      is_shortest(network, place.age, steps, corner) and walked(network, steps) == ticks
+    :reached(ticks) => network.node_of(place.point) is some(node) and any steps: List<Step> {
+      is_shortest(network, place.age, steps, node) and walked(network, steps) == ticks
     }
     :no_street =>
       not has_route(place, network, place.age) and not has_route(place, network, never_opens)
@@ -65,56 +65,54 @@ pub spec fn is_visit_to(place: Place, visit: Visit, sketch: Sketch, network: Net
   }
 }
 
-spec fn is_shortest(network: Network, age: Int, steps: [Step], corner: Int) -> Bool {
-  is_walk(network, age, steps, corner, home) and every other: List<Step> {
-    if is_walk(network, age, other, corner, home) {
-      walked(network, steps) <= walked(network, other)
-    }
+spec fn is_shortest(network: Network, age: Int, steps: [Step], node: Int) -> Bool {
+  is_walk(network, age, steps, node, home) and every other: List<Step> {
+    if is_walk(network, age, other, node, home) { walked(network, steps) <= walked(network, other) }
   }
 }
 
 pub spec fn has_route(place: Place, network: Network, age: Int) -> Bool {
-  network.corner_of(place.point) is some(corner) and leads_home(network, age, corner)
+  network.node_of(place.point) is some(node) and leads_home(network, age, node)
 }
 
-pub spec fn leads_home(network: Network, age: Int, corner: Int) -> Bool {
-  any steps: List<Step> { is_walk(network, age, steps, corner, home) }
+pub spec fn leads_home(network: Network, age: Int, node: Int) -> Bool {
+  any steps: List<Step> { is_walk(network, age, steps, node, home) }
 }
 
-pub proof fn signposts_show_routes(network: Network, age: Int, survey: Survey, corner: Size) {
-  require is_survey(network, age, survey) and corner < survey.size
+pub proof fn signposts_show_routes(network: Network, age: Int, survey: Survey, node: Size) {
+  require is_survey(network, age, survey) and node < survey.size
   claim every steps: List<Step> {
-    if is_walk(network, age, steps, corner, home) {
-      survey[corner] is some(post) and post.distance <= walked(network, steps)
+    if is_walk(network, age, steps, node, home) {
+      survey[node] is some(post) and post.distance <= walked(network, steps)
     }
   } by {
-    routes.no_walk_is_shorter(network, age, survey, steps, corner)
+    routes.no_walk_is_shorter(network, age, survey, steps, node)
   }
 }
 
-// The ban whose end first gives the corner a way home, after `age`.
-fn last_ban_to(corner: Size, age: Age, sketch: Sketch, network: Network, known: [Survey]) -> Ban {
-  proved require corner < network.corners.size and has_bans_of(network, sketch)
-  proved require not leads_home(network, age, corner) and are_surveys(known, network)
+// The ban whose end first gives the node a way home, after `age`.
+fn last_ban_to(node: Size, age: Age, sketch: Sketch, network: Network, known: [Survey]) -> Ban {
+  proved require node < network.nodes.size and has_bans_of(network, sketch)
+  proved require not leads_home(network, age, node) and are_surveys(known, network)
   spec opens_at = result.opens_at()
-  claim bans.all_of(sketch).has(result) and opens_at > age and leads_home(network, opens_at, corner)
-  claim every earlier in age..opens_at { not leads_home(network, earlier, corner) }
+  claim bans.all_of(sketch).has(result) and opens_at > age and leads_home(network, opens_at, node)
+  claim every earlier in age..opens_at { not leads_home(network, earlier, node) }
 
   for later in age + 1..=never_opens {
     // No age so far has had a way home, so the first that's found is the earliest.
-    invariant every earlier in age..later { not leads_home(network, earlier, corner) }
+    invariant every earlier in age..later { not leads_home(network, earlier, node) }
 
     opening = bans.all_of(sketch).filter(ban => ban.opens_at() == later)
     if opening.is_empty() {
-      proof only_bans_open_routes(sketch, network, later, corner)
+      proof only_bans_open_routes(sketch, network, later, node)
       continue
     }
 
     survey = survey_at(later, network, known)
-    proof signposts_show_routes(network, later, survey, corner)
-    steps = way_home(network, later, survey, corner) else continue
+    proof signposts_show_routes(network, later, survey, node)
+    steps = way_home(network, later, survey, node) else continue
     met = steps.flat_map(step => bans_ending_on(network.links[step.link], later, sketch))
-    return most_to_blame(opening.filter(ban => met.has(ban)), corner, sketch, network)
+    return most_to_blame(opening.filter(ban => met.has(ban)), node, sketch, network)
   }
 
   panic("only a ban can close a street")
@@ -127,7 +125,7 @@ fn bans_ending_on(link: Link, age: Int, sketch: Sketch) -> List<Ban> {
 
 // Several bans can end together, and the shortest route may then go straight over one that it could
 // already have passed at a crossing. So this prefers one that there's no way round.
-fn most_to_blame(suspects: [Ban], corner: Size, sketch: Sketch, network: Network) -> Ban {
+fn most_to_blame(suspects: [Ban], node: Size, sketch: Sketch, network: Network) -> Ban {
   claim suspects.has(result)
 
   first =
@@ -136,7 +134,7 @@ fn most_to_blame(suspects: [Ban], corner: Size, sketch: Sketch, network: Network
   age = first.opens_at()
   suspects.first_where(ban => {
     rest = network.without(link => bans_ending_on(link, age, sketch).has(ban))
-    survey_of(rest, age)[corner] is none
+    survey_of(rest, age)[node] is none
   }) else first
 }
 
@@ -146,13 +144,13 @@ fn has_only_barriers(sketch: Sketch) -> Bool {
   sketch.main_roads.is_empty() and sketch.barriers.all(it => it.crossings.is_empty())
 }
 
-proof fn only_bans_open_routes(sketch: Sketch, network: Network, age: Int, corner: Size) {
+proof fn only_bans_open_routes(sketch: Sketch, network: Network, age: Int, node: Size) {
   require has_bans_of(network, sketch) and 0 < age <= never_opens
   require every ban in bans.all_of(sketch) { ban.opens_at() != age }
-  claim if leads_home(network, age, corner) { leads_home(network, age - 1, corner) }
+  claim if leads_home(network, age, node) { leads_home(network, age - 1, node) }
 
   // No link opened this year, so any walk was permitted last year too.
   prove every steps: List<Step> {
-    if is_walk(network, age, steps, corner, home) { is_walk(network, age - 1, steps, corner, home) }
+    if is_walk(network, age, steps, node, home) { is_walk(network, age - 1, steps, node, home) }
   }
 }

@@ -3,7 +3,7 @@ import ./bans { lets_across }
 import ./geometry { Point, Segment }
 import ./network { Network, is_on_its_sides, is_on_streets }
 import ./routes { Step, is_permitted }
-import ./sides { Corner }
+import ./sides { Node }
 import ./sketch { MainRoad, Sketch, last_age }
 
 // Nothing gets past this bearing at this corner. Either a main road leaves that way, which has no
@@ -14,11 +14,11 @@ spec fn is_wall(cut: Int, point: Point, sketch: Sketch, age: Int) -> Bool {
   }
 }
 
-// The direction of a step's link, as seen from one of its corners.
-spec fn heading_at(corner: Int, step: Step, network: Network) -> Int {
+// The direction of a step's link, as seen from one of its nodes.
+spec fn heading_at(node: Int, step: Step, network: Network) -> Int {
   link = network.links.get(step.link) else return 1
   (out, back) = sides.headings(link.segment, link.course)
-  if corner == link.from { out } else { back }
+  if node == link.from { out } else { back }
 }
 
 spec fn is_across(step: Step, network: Network) -> Bool {
@@ -43,25 +43,18 @@ pub proof fn a_route_keeps_to_its_side(
 
   spec first = steps[0]
   spec last = steps[steps.size - 1]
-  spec point = network.corners[first.to].point
+  spec point = network.nodes[first.to].point
 
   require is_wall(a, point, sketch, age) and is_wall(b, point, sketch, age)
 
-  claim network.corners[last.from].point == point
+  claim network.nodes[last.from].point == point
   claim (a < heading_at(first.to, first, network) < b)
     == (a < heading_at(last.from, last, network) < b)
 
   no_steps_pass_a_wall(sketch, network, age, steps[..steps.size - 1], a, b)
-  walls_part_corners(
-    network.corners[first.to],
-    heading_at(first.to, first, network),
-    sketch,
-    age,
-    a,
-    b,
-  )
-  walls_part_corners(
-    network.corners[last.from],
+  walls_part_nodes(network.nodes[first.to], heading_at(first.to, first, network), sketch, age, a, b)
+  walls_part_nodes(
+    network.nodes[last.from],
     heading_at(last.from, last, network),
     sketch,
     age,
@@ -110,23 +103,16 @@ pub proof fn only_a_marked_end_has_one_wall(
 // These are the claims of `Network.of` that the rule rests on.
 spec fn is_true_to(sketch: Sketch, network: Network, age: Int) -> Bool {
   every link in network.links {
-    is_on_its_sides(link, network.corners, sketch)
+    is_on_its_sides(link, network.nodes, sketch)
       and is_on_streets(link.segment, link.course, link.is_street, sketch)
       and if link.opens_at <= age { bans.is_allowed(link.segment, link.course, sketch, age) }
   }
 }
 
-proof fn walls_part_corners(
-  corner: Corner,
-  heading: Int,
-  sketch: Sketch,
-  age: Int,
-  a: Int,
-  b: Int,
-) {
-  require corner.lies_toward(heading, sketch)
-  require is_wall(a, corner.point, sketch, age) and is_wall(b, corner.point, sketch, age)
-  claim corner.is_between(a, b) == (a < heading < b)
+proof fn walls_part_nodes(node: Node, heading: Int, sketch: Sketch, age: Int, a: Int, b: Int) {
+  require node.lies_toward(heading, sketch)
+  require is_wall(a, node.point, sketch, age) and is_wall(b, node.point, sketch, age)
+  claim node.is_between(a, b) == (a < heading < b)
 }
 
 // A step across that's allowed doesn't go over a wall.
@@ -151,8 +137,8 @@ proof fn no_steps_pass_a_wall(
     steps[i].from == steps[i - 1].to and is_across(steps[i], network)
   }
 
-  spec start = network.corners[steps[0].to]
-  spec end = network.corners[steps[steps.size - 1].to]
+  spec start = network.nodes[steps[0].to]
+  spec end = network.nodes[steps[steps.size - 1].to]
 
   require is_wall(a, start.point, sketch, age) and is_wall(b, start.point, sketch, age)
 
@@ -175,12 +161,12 @@ proof fn no_step_passes_a_wall(
   require is_true_to(sketch, network, age)
   require is_permitted(network, age, step) and is_across(step, network)
 
-  spec point = network.corners[step.from].point
+  spec point = network.nodes[step.from].point
 
   require is_wall(a, point, sketch, age) and is_wall(b, point, sketch, age)
 
-  claim network.corners[step.to].point == point
-  claim network.corners[step.to].is_between(a, b) == network.corners[step.from].is_between(a, b)
+  claim network.nodes[step.to].point == point
+  claim network.nodes[step.to].is_between(a, b) == network.nodes[step.from].is_between(a, b)
 
   link = network.links[step.link]
   if link.course is :across(toward) {
@@ -189,7 +175,7 @@ proof fn no_step_passes_a_wall(
     // The step goes from a hair before its cut to a hair after it, and neither wall is in between.
     no_step_is_over_a_wall(point, toward, sketch, age, a)
     no_step_is_over_a_wall(point, toward, sketch, age, b)
-    walls_part_corners(network.corners[link.from], cut - 1, sketch, age, a, b)
-    walls_part_corners(network.corners[link.to], cut + 1, sketch, age, a, b)
+    walls_part_nodes(network.nodes[link.from], cut - 1, sketch, age, a, b)
+    walls_part_nodes(network.nodes[link.to], cut + 1, sketch, age, a, b)
   }
 }
