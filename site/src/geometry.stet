@@ -323,6 +323,9 @@ pub proof fn near_is_surrounded(a: Point, b: Point, reach: Int) {
   distance_in_squares(a, b, reach)
 }
 
+// What rounding can add to the distances of `distance_grows_slowly`.
+pub const distance_rounding = 3
+
 // Moving a point moves it no farther from a segment than that, give or take rounding.
 pub proof fn distance_grows_slowly(
   segment: Segment,
@@ -333,7 +336,7 @@ pub proof fn distance_grows_slowly(
 ) {
   require 0 <= reach <= 500 and 0 <= moved <= 500
   require segment.distance_to(from) <= F64(reach) and from.distance_to(to) <= F64(moved)
-  claim segment.distance_to(to) <= F64(reach + moved + 3)
+  claim segment.distance_to(to) <= F64(reach + moved + distance_rounding)
 
   (i, n, closest) = (nearest_step(segment, from), steps_in(segment), segment.closest_to(from))
   closest_is_rounded(segment, from)

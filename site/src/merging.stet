@@ -14,18 +14,11 @@ data Fit {
   footholds: Map<Point, Foothold> = Map(),
 }
 
-// Like a stroke, it's gone over until that changes nothing.
 pub fn Streets.merge(edit self, theirs: Streets) {
   // Merging the same streets again would add nothing.
   claim after_merging(self, theirs) == self
 
-  for _ in 0..most_passes {
-    next = after_merging(self, theirs)
-    if next == self { return }
-    self = next
-  }
-
-  panic("a merge settles in a few passes")
+  self = settled(self, ours => after_merging(ours, theirs))
 }
 
 fn after_merging(ours: Streets, theirs: Streets) -> Streets {
@@ -157,8 +150,7 @@ fn Streets.join_maps(edit self, ours: Streets, theirs: Streets, laid: [Segment])
 fn Streets.join_to(edit self, corner: Point, lines: [Segment]) {
   if lines.is_empty() { return }
   nearby = @pieces_around(Segment.dot(corner))
-  is_dead_end = nearby.count(piece => piece.ends_at(corner)) == 1
-  met = near(nearby, corner, if is_dead_end { end_reach } else { street_reach })
+  met = near(nearby, corner, reach_from(nearby.count(piece => piece.ends_at(corner))))
     .filter(piece => lines.any(line => line.distance_to(piece.closest_to(corner)) <= sliver_length))
   @join(corner, met, nearby)
 }

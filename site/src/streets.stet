@@ -3,7 +3,8 @@
 // goes over streets that are already there, it adds only what's missing between them.
 import json { Json }
 import ./geometry {
-  Point, Segment, near_is_surrounded, passes_within, segments_of, sheet_height, sheet_width,
+  Point, Segment, distance_rounding, near_is_surrounded, passes_within, segments_of, sheet_height,
+  sheet_width,
 }
 import ./graph { Graph }
 import ./stroke
@@ -108,8 +109,8 @@ spec fn is_beside(points: [Point], from: Point, to: Point) -> Bool {
 }
 
 spec fn is_part_of(streets: Streets, piece: Segment) -> Bool {
-  any whole in streets.pieces {
-    whole.surrounds(piece.from, 0) and whole.surrounds(piece.to, 0)
+  any other in streets.pieces {
+    other.surrounds(piece.from, 0) and other.surrounds(piece.to, 0)
   }
 }
 
@@ -126,8 +127,6 @@ spec fn adds_only_along(before: Streets, after: Streets, points: [Point]) -> Boo
 
 pub fn Streets.new() -> Streets { Streets { pieces: Set() } }
 
-// What one pass adds can give the next something to mend or join, so it goes over the stroke until
-// that changes nothing.
 pub fn Streets.draw(edit self, line: [Point]) {
   // It adds street only beside the stroke.
   claim adds_only_along(old self, self, stroke.evened(line, piece_length))
@@ -136,13 +135,19 @@ pub fn Streets.draw(edit self, line: [Point]) {
   claim after_pass(self, stroke.evened(line, piece_length)) == self
 
   points = stroke.evened(line, piece_length)
+  self = settled(self, streets => after_pass(streets, points))
+}
+
+// What one pass adds can give the next something to mend or join, so it goes on until a pass
+// changes nothing.
+fn settled(take streets: Streets, pass: fn(Streets) -> Streets) -> Streets {
   for _ in 0..most_passes {
-    next = after_pass(self, points)
-    if next == self { return }
-    self = next
+    next = pass(streets)
+    if next == streets { return streets }
+    streets = next
   }
 
-  panic("a stroke settles in a few passes")
+  panic("streets settle in a few passes")
 }
 
 fn after_pass(streets: Streets, points: [Point]) -> Streets {
@@ -272,14 +277,14 @@ fn Streets.mend_along(edit self, points: [Point]) {
 // stroke, and otherwise where the pen is. A bridge that's farther off would leave the break there
 // for the next stroke to bridge again.
 fn Streets.bridge(edit self, behind: [Segment], ahead: [Segment], step: Segment) {
-  claim adds_only_within(old self, self, step, junction_reach + 6)
+  claim adds_only_within(old self, self, step, junction_reach + most_moved)
 
   brink = closest(behind, step.to) else return
   landing = closest(ahead, brink.point) else return
   start = closest(behind, landing.point) else return
   end = landing.piece.closest_to(start.point)
-  proof near_is_surrounded(step.closest_to(start.point), start.point, 16)
-  proof near_is_surrounded(step.closest_to(end), end, 16)
+  proof near_is_surrounded(step.closest_to(start.point), start.point, whole(bridge_reach))
+  proof near_is_surrounded(step.closest_to(end), end, whole(bridge_reach))
   proof near_is_surrounded(step.closest_to(brink.point), brink.point, junction_reach)
   if step.distance_to(start.point) <= bridge_reach and step.distance_to(end) <= bridge_reach {
     @lay(@split(start.piece, start.point), @split(landing.piece, end))
@@ -301,18 +306,18 @@ fn Streets.join_along(edit self, points: [Point]) {
     passing = near(steps, corner, end_reach).first() else continue
     spec at = steps.find(passing) else 0
     proof begin_stretch(old self, self, points, at, at + 1)
-    proof near_is_surrounded(passing.closest_to(corner), corner, 26)
-    proof met_is_close(passing.closest_to(corner), 12, corner, 26)
+    proof near_is_surrounded(passing.closest_to(corner), corner, whole(end_reach))
+    proof met_is_close(passing.closest_to(corner), street_reach, corner, end_reach)
     nearby = @pieces_around(Segment.dot(corner))
-    is_dead_end = count == 1
-    var met = near(nearby, corner, if is_dead_end { end_reach } else { street_reach })
-    if is_dead_end {
-      // A stroke over an old street lays nothing, but can close a gap by passing or stopping in it.
+    var met = near(nearby, corner, reach_from(count))
+    if count == 1 {
+      // A stroke over an old street lays nothing, but can close a dead end's gap by passing or
+      // stopping in it.
       met += near(nearby, passing.closest_to(corner), street_reach)
       for tip in [points[0], points[points.size - 1]] {
         invariant every piece in met { piece.distance_to(corner) <= F64(longest_link) }
 
-        proof met_is_close(tip, 26, corner, 12)
+        proof met_is_close(tip, end_reach, corner, street_reach)
         if tip.distance_to(corner) <= street_reach { met += near(nearby, tip, end_reach) }
       }
     }
@@ -321,10 +326,16 @@ fn Streets.join_along(edit self, points: [Point]) {
   }
 }
 
+// How far a corner reaches for a street, when this many pieces end there. A dead end reaches out,
+// and any other corner has to be on the street.
+fn reach_from(piece_count: Int) -> F64 {
+  if piece_count == 1 { end_reach } else { street_reach }
+}
+
 // Links a corner to each piece that it has `met`, unless they're joined close by.
 fn Streets.join(edit self, corner: Point, met: [Segment], nearby: [Segment]) {
   proved require every piece in met { piece.distance_to(corner) <= F64(longest_link) }
-  claim adds_only_within(old self, self, Segment.dot(corner), longest_link + 6)
+  claim adds_only_within(old self, self, Segment.dot(corner), longest_link + most_moved)
 
   if met.all(piece => piece.ends_at(corner)) { return }
   dot = Segment.dot(corner)
@@ -340,7 +351,7 @@ fn Streets.join(edit self, corner: Point, met: [Segment], nearby: [Segment]) {
 // Lays the shortest street from a corner to a piece.
 fn Streets.link(edit self, corner: Point, piece: Segment) {
   proved require piece.distance_to(corner) <= F64(longest_link)
-  claim adds_only_within(old self, self, Segment.dot(corner), longest_link + 6)
+  claim adds_only_within(old self, self, Segment.dot(corner), longest_link + most_moved)
 
   proof near_is_surrounded(piece.closest_to(corner), corner, longest_link)
   @lay(corner, @split(piece, piece.closest_to(corner)))
@@ -454,12 +465,12 @@ fn Streets.is_crossing(self, before: Point?, run: [Point], after: Point?) -> Boo
 // Makes a junction on the street that a point is on, for a line to `outside`. If that lies beyond
 // the street's dead end, the line starts from there, and so doesn't overlap the street.
 fn Streets.junction_near(edit self, point: Point, outside: Point) -> Point {
-  claim adds_only_within(old self, self, Segment.dot(point), 26)
+  claim adds_only_within(old self, self, Segment.dot(point), whole(end_reach))
   claim Segment.dot(point).surrounds(result, junction_reach)
 
   piece = @piece_near(point, end_reach) else return point
   end = piece.closest_to(outside)
-  proof near_is_surrounded(piece.closest_to(point), point, 26)
+  proof near_is_surrounded(piece.closest_to(point), point, whole(end_reach))
   is_dead_end = piece.ends_at(end) and @pieces.count(it => it.ends_at(end)) == 1
   if is_dead_end and end.distance_to(point) <= F64(junction_reach) { return end }
   @split(piece, piece.closest_to(point))
@@ -469,31 +480,32 @@ fn Streets.junction_near(edit self, point: Point, outside: Point) -> Point {
 fn Streets.split(edit self, piece: Segment, point: Point) -> Point {
   proved require piece.surrounds(point, 0)
   claim adds_only_within(old self, self, Segment.dot(point), 0)
-  claim Segment.dot(point).surrounds(result, 3)
+  claim Segment.dot(point).surrounds(result, whole(sliver_length))
 
-  proof near_is_surrounded(point, piece.from, 3)
-  proof near_is_surrounded(point, piece.to, 3)
+  proof near_is_surrounded(point, piece.from, whole(sliver_length))
+  proof near_is_surrounded(point, piece.to, whole(sliver_length))
   if point.distance_to(piece.from) <= sliver_length { return piece.from }
   if point.distance_to(piece.to) <= sliver_length { return piece.to }
-  spec whole = self
+  spec before = self
 
   // A piece that's gone isn't brought back as two.
   if not @pieces.swap_remove(piece) { return point }
   @add(piece.from, point)
   @add(point, piece.to)
-  proof splitting_adds_within(whole, self, piece, point)
+  proof splitting_adds_within(before, self, piece, point)
   point
 }
 
 // Lays a street between two points, with a junction at each street that it crosses.
 pub fn Streets.lay(edit self, from: Point, to: Point) {
-  claim adds_only_within(old self, self, Segment { from, to }, 3)
+  claim adds_only_within(old self, self, Segment { from, to }, whole(sliver_length))
 
   line = Segment { from, to }
   crossings = @pieces_around(line).filter_map(piece => (piece, try piece.crossing(line)))
   var pen = from
   for (piece, point) in crossings.sorted_by(((_, point)) => from.distance_to(point)) {
-    invariant adds_only_within(old self, self, line, 3) and line.surrounds(pen, 3)
+    invariant adds_only_within(old self, self, line, whole(sliver_length))
+      and line.surrounds(pen, whole(sliver_length))
 
     junction = @split(piece, point)
     @add(pen, junction)

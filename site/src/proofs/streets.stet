@@ -1,8 +1,14 @@
 // The lemmas behind the claim that drawing adds street only beside the stroke.
 part of streets
 
-// This is `end_reach` and `street_reach` together, and a little for rounding.
-const longest_link = 41
+// The lemmas count in whole units of the sheet, which each of the named distances is.
+fn whole(distance: F64) -> Int { distance.to_int_clamped() }
+
+// A dead end may link to a street that the pen is on, as the pen passes in reach of that end.
+const longest_link = whole(end_reach + street_reach) + distance_rounding
+
+// A junction moves to save making a sliver, and so can the next one that's laid from it.
+const most_moved = 2 * whole(sliver_length)
 
 // A stroke that began on the streets of `start`, and has got to one of its stretches.
 spec data Progress { start: Streets, points: [Point], stretch: Segment }
@@ -35,23 +41,23 @@ spec fn joins(piece: Segment, a: Point, b: Point) -> Bool {
   (piece.from, piece.to) == (a, b) or (piece.from, piece.to) == (b, a)
 }
 
-proof fn splitting_adds_within(before: Streets, after: Streets, whole: Segment, point: Point) {
-  require before.pieces.has(whole) and whole.surrounds(point, 0)
+proof fn splitting_adds_within(before: Streets, after: Streets, cut: Segment, point: Point) {
+  require before.pieces.has(cut) and cut.surrounds(point, 0)
   require every piece in after.pieces {
-    before.pieces.has(piece) or joins(piece, whole.from, point) or joins(piece, point, whole.to)
+    before.pieces.has(piece) or joins(piece, cut.from, point) or joins(piece, point, cut.to)
   }
 
   claim adds_only_within(before, after, Segment.dot(point), 0)
 }
 
 // What's near a point that's near a corner is fairly near that corner.
-proof fn met_is_close(point: Point, reach: Int, corner: Point, moved: Int) {
-  require 0 <= reach and 0 <= moved and reach + moved == 38
+proof fn met_is_close(point: Point, reach: F64, corner: Point, moved: F64) {
+  require (reach, moved) == (end_reach, street_reach) or (reach, moved) == (street_reach, end_reach)
   claim every piece: Segment {
-    if piece.distance_to(point) <= F64(reach) and point.distance_to(corner) <= F64(moved) {
+    if piece.distance_to(point) <= reach and point.distance_to(corner) <= moved {
       piece.distance_to(corner) <= F64(longest_link)
     }
   } by {
-    geometry.distance_grows_slowly(piece, point, reach, corner, moved)
+    geometry.distance_grows_slowly(piece, point, whole(reach), corner, whole(moved))
   }
 }
