@@ -63,7 +63,7 @@ view Page() {
         }
       </tabs.Panel>
     </main>
-    <forms.OpenForm/>
+    <forms.DraftForm/>
     <dialog.ConfirmDialog/>
     <toasts.ToastList/>
     <tooltips.Tooltips/>

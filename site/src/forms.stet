@@ -10,7 +10,7 @@ import ./geometry { Point }
 import ./paper
 import ./sketch { Age, Barrier, BarrierKind, Crossing, MainRoad, Place, PlaceKind, last_age }
 
-pub view OpenForm() {
+pub view DraftForm() {
   match drafts.draft {
     some(:place(index, place)) => <PlaceForm index={index} original={place}/>
     some(:main_road(index, road, line)) => <MainRoadForm index={index} original={road} line={line}/>

@@ -41,7 +41,7 @@ pub view Menu() {
   </div>
   match @asking {
     some(:start) => <StartForm/>
-    some(:open) => <OpenForm/>
+    some(:open) => <OpenCopyForm/>
     none => {}
   }
 }
@@ -80,7 +80,7 @@ view StartForm() {
   </AlertDialog>
 }
 
-view OpenForm() {
+view OpenCopyForm() {
   var refusals = 0
 
   action open(file: File) {

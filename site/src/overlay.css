@@ -1,5 +1,3 @@
-rect { fill: white; stroke: var(--pencil); stroke-width: 3 }
-
 /* Where the two overlap, both show. */
 .world { mix-blend-mode: multiply }
 .world :global(.birthday) { --tint: var(--own) }

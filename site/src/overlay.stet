@@ -6,6 +6,7 @@ import ./color
 import ./comparison { Placement, blend }
 import ./family { Who }
 import ./geometry { Point, sheet_height, sheet_width }
+import ./layers { Layers }
 import ./paper
 import ./story
 import ./units { meter }
@@ -60,40 +61,7 @@ view World(atlas: Atlas, placement: Placement, paper_shown: F64, settled: F64) {
   live brush = blend(1.0, 0.7 / @size, settled)
 
   <g class="placed" transform="translate({@corner.0} {@corner.1}) scale({@size})">
-    if paper_shown > 0.0 {
-      <g opacity={paper_shown}>
-        <rect width={sheet_width} height={sheet_height}/>
-        <paper.Barriers barriers={atlas.sketch.barriers} age={clock.age} are_open={true}/>
-        <paper.Streets atlas={atlas}/>
-      </g>
-    }
-    <color.Territory
-      atlas={atlas}
-      coat={:wash}
-      age={clock.age}
-      seeped={clock.seeped}
-      brush={@brush}
-    />
-    <color.Territory
-      atlas={atlas}
-      coat={:line}
-      age={clock.age}
-      seeped={clock.seeped}
-      brush={@brush}
-    />
-    <paper.Medians atlas={atlas} age={clock.age} paper_shown={paper_shown} brush={@brush}/>
-    <color.Territory
-      atlas={atlas}
-      coat={:stripe}
-      age={clock.age}
-      seeped={clock.seeped}
-      brush={@brush}
-    />
-    if paper_shown > 0.0 {
-      <g opacity={paper_shown}>
-        <paper.Barriers barriers={atlas.sketch.barriers} age={clock.age} are_open={false}/>
-      </g>
-    }
+    <Layers atlas={atlas} has_card={true} paper_shown={paper_shown} brush={@brush}/>
   </g>
 }
 

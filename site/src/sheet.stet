@@ -9,6 +9,7 @@ import ./clock
 import ./color
 import ./drafts
 import ./geometry { Point, sheet_height, sheet_width }
+import ./layers { Layers }
 import ./outline
 import ./paper
 import ./pen
@@ -120,7 +121,8 @@ pub view Sheet(atlas: Atlas) {
       on.blur={if @cursor.take() is not none { pen.cancel() }}
     >
       <color.Watercolor/>
-      <Drawing atlas={atlas}/>
+      <Layers atlas={atlas}/>
+      <paper.Marks atlas={atlas} age={clock.age}/>
       <Unfinished/>
       if @cursor is some(point) {
         <path class="cursor" d="M{point.x} {point.y}m-16 0h32m-16-16v32"/>
@@ -141,42 +143,25 @@ pub view Sheet(atlas: Atlas) {
   </div>
 }
 
-// A barrier that's closed lies over the color, and one that's open lies under the streets.
-view Drawing(atlas: Atlas) {
-  <color.Territory atlas={atlas} coat={:wash} age={clock.age} seeped={clock.seeped}/>
-  <paper.Barriers barriers={atlas.sketch.barriers} age={clock.age} are_open={true}/>
-  <paper.Streets atlas={atlas}/>
-  <color.Territory atlas={atlas} coat={:line} age={clock.age} seeped={clock.seeped}/>
-  <paper.Medians atlas={atlas} age={clock.age}/>
-  <color.Territory atlas={atlas} coat={:stripe} age={clock.age} seeped={clock.seeped}/>
-  <paper.Barriers barriers={atlas.sketch.barriers} age={clock.age} are_open={false}/>
-  <paper.Marks atlas={atlas} age={clock.age}/>
-}
-
 // What the pen is doing, or what's waiting for its form to be filled in.
 view Unfinished() {
   if pen.carried is some((_, point)) {
-    <circle class="carried" cx={point.x} cy={point.y} r="18"/>
+    <Unplaced point={point}/>
   } else if pen.is_down {
     <path class="fresh-{pen.tool.name}" d={outline.of_line(pen.line)}/>
   }
   match drafts.draft {
     some(:main_road(none, _, line)) => <path class="fresh-main_road" d={outline.of_line(line)}/>
     some(:barrier(none, barrier)) => <path class="fresh-barrier" d={outline.of_line(barrier.line)}/>
-    some(:crossing(none, crossing, _)) => <circle
-      class="carried"
-      cx={crossing.point.x}
-      cy={crossing.point.y}
-      r="18"
-    />
-    some(:place(none, place)) => <circle
-      class="carried"
-      cx={place.point.x}
-      cy={place.point.y}
-      r="18"
-    />
+    some(:crossing(none, crossing, _)) => <Unplaced point={crossing.point}/>
+    some(:place(none, place)) => <Unplaced point={place.point}/>
     else => {}
   }
+}
+
+// Where the doorstep, a place or a crossing is about to go.
+view Unplaced(point: Point) {
+  <circle class="carried" cx={point.x} cy={point.y} r="18"/>
 }
 
 view ScaleBar(meters_across: F64) {

@@ -1,0 +1,1 @@
+rect { fill: white; stroke: var(--pencil); stroke-width: 3 }
