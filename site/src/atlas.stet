@@ -14,9 +14,10 @@ import ./visits { Visit }
 pub type Atlas {
   pub readonly sketch: Sketch,
   pub readonly territory: Territory,
+  // The color that counts, down the middle of each street.
   pub readonly dabs: List<Dab>,
-  // The dabs, and the stripes along main roads, which seep out together.
-  coats: List<Dab>,
+  // The color that stands in for it, along the sides of a main road that's closed.
+  stripes: List<Dab>,
   // There's one of these for each of the sketch's places.
   pub readonly visits: List<Visit>,
   // The streets that don't lead to the doorstep, whatever may be crossed.
@@ -33,7 +34,7 @@ pub type Atlas {
       and paint.is_line_held(dab, @sketch)
   }
   claim stripes.are_surveys_for(@sketch, @territory.network, @territory.surveys)
-  claim @coats == @dabs + stripes.stripes_of(@sketch, @territory)
+  claim @stripes == stripes.stripes_of(@sketch, @territory)
   // Each flag is for the place that's in the same position.
   claim @visits.size == @sketch.places.size
   claim every index, place in @sketch.places {
@@ -137,7 +138,7 @@ pub fn Atlas.of(sketch: Sketch) -> Atlas {
   strays = territory.network.links.filter(link => link.is_piece() and everywhere[link.from] is none)
   Atlas {
     sketch,
-    coats: dabs + stripes.stripes_of(sketch, territory),
+    stripes: stripes.stripes_of(sketch, territory),
     dabs,
     visits: sketch.places.map(
       place => visits.visit_to(place, sketch, territory.network, known: territory.surveys)
@@ -182,14 +183,14 @@ pub fn Atlas.layer(self, coat: Coat, birthday: Age, age: Age, share: F64) -> Lis
     }
   }
 
-  // The stripes are left out of the other coats, so those are made of dabs alone.
+  // The wash and the line are made of dabs alone.
   prove every dab in @dabs {
     if coat is not :stripe and paint.is_in_layer(dab, coat, birthday, age) {
       @may_show(dab.stretch, coat, birthday, age)
     }
   }
 
-  paint.layer(@coats, coat, birthday, age, share)
+  paint.layer(@dabs, @stripes, coat, birthday, age, share)
 }
 
 // The stretch got its color on that birthday, which has come. Its piece touches no barrier that's
@@ -215,7 +216,7 @@ spec fn Atlas.may_show(self, street: Stretch, coat: Coat, birthday: Age, age: Ag
 
 // The birthdays that add some street, or the other side of a main road.
 pub fn Atlas.growing_ages(self) -> List<Age> {
-  all_ages.filter(age => @coats.any(dab => dab.age == age))
+  all_ages.filter(age => @dabs.any(it => it.age == age) or @stripes.any(it => it.age == age))
 }
 
 // The places that color gets to on this birthday. One that's barred waits for its barrier to open.

@@ -11,14 +11,7 @@ pub type Coat = wash | line | stripe
 
 // `stretch` points away from home, and starts `distance` ticks from there, by road. From
 // `open_age` on, any main road that it's on may be crossed.
-pub data Dab {
-  stretch: Stretch,
-  distance: Int,
-  age: Age,
-  wash_age: Int = 0,
-  open_age: Int,
-  is_stripe: Bool = false,
-}
+pub data Dab { stretch: Stretch, distance: Int, age: Age, wash_age: Int = 0, open_age: Int }
 
 pub fn dabs_of(territory: Territory, sketch: Sketch) -> List<Dab> {
   claim is_painted(territory, result)
@@ -49,9 +42,7 @@ pub fn dabs_of(territory: Territory, sketch: Sketch) -> List<Dab> {
 pub spec fn is_painted(territory: Territory, dabs: [Dab]) -> Bool {
   colors = territory.colors
   are_paired = dabs.size == colors.size and every i in 0..colors.size {
-    not dabs[i].is_stripe
-      and dabs[i].age == colors[i].age
-      and is_stretch_of(dabs[i].stretch, colors[i], territory)
+    dabs[i].age == colors[i].age and is_stretch_of(dabs[i].stretch, colors[i], territory)
   }
 
   are_paired and every age in 0..=last_age { painted_length(dabs, age) == counted_in(colors, age) }
@@ -173,20 +164,21 @@ fn are_close(a: Segment, b: Segment) -> Bool {
   a.touches(b) or gaps.any(gap => gap <= F64(wash_radius))
 }
 
-// The part of one birthday's dabs that's wet, when the color has seeped `share` of the way out.
-pub fn seeped(dabs: [Dab], share: F64) -> List<Dab> {
-  claim if share >= 1.0 { result == dabs }
+// How far from home one birthday's color has got, when it has seeped `share` of the way out.
+fn front_of(dabs: [Dab], share: F64) -> Int? {
+  nearest = try dabs.map(dab => dab.distance).min()
+  farthest = try dabs.map(dab => dab.distance + dab.stretch.end - dab.stretch.start).max()
+  nearest + (F64(farthest - nearest) * share).ceil().to_int_clamped()
+}
+
+// The part of the dabs that's wet, when the color has got to `front`.
+fn seeped(dabs: [Dab], front: Int) -> List<Dab> {
   claim every wet in result {
     any dab in dabs {
       wet == Dab { ..dab, stretch: wet.stretch } and is_start_of(wet.stretch, dab.stretch)
     }
   }
 
-  if share >= 1.0 { return dabs }
-  nearest = dabs.map(dab => dab.distance).min() else return []
-  farthest =
-    dabs.map(dab => dab.distance + dab.stretch.end - dab.stretch.start).max() else return []
-  front = nearest + (F64(farthest - nearest) * share).ceil().to_int_clamped()
   dabs.filter(dab => dab.distance < front).map(dab => dab.up_to(front))
 }
 
@@ -204,34 +196,50 @@ pub spec fn is_start_of(part: Stretch, whole: Stretch) -> Bool {
     and part.end <= whole.end
 }
 
-// What's drawn at `age` in one birthday's color, when `share` of that has seeped out.
-pub fn layer(dabs: [Dab], coat: Coat, birthday: Age, age: Age, share: F64) -> List<Stretch> {
+// What's drawn at `age` in one birthday's color, when `share` of that has seeped out. The wash and
+// the line are made of the `dabs`, and the `stripes` seep out together with them.
+pub fn layer(
+  dabs: [Dab],
+  stripes: [Dab],
+  coat: Coat,
+  birthday: Age,
+  age: Age,
+  share: F64,
+) -> List<Stretch> {
+  spec of_coat = if coat is :stripe { stripes } else { dabs }
   claim if share >= 1.0 {
-    result == dabs.filter(dab => is_in_layer(dab, coat, birthday, age)).map(dab => dab.stretch)
+    result == of_coat.filter(dab => is_in_layer(dab, coat, birthday, age)).map(dab => dab.stretch)
   }
 
   claim every part in result {
-    any dab in dabs {
+    any dab in of_coat {
       is_in_layer(dab, coat, birthday, age) and is_start_of(part, dab.stretch)
     }
   }
 
-  seeped(dabs.filter(dab => dab.age == birthday and birthday <= age), share)
-    .filter(dab => dab.has_coat(coat, age))
-    .map(dab => dab.stretch)
+  shown = (if coat is :stripe { stripes } else { dabs }).filter(
+    dab => dab.age == birthday and dab.has_coat(coat, age)
+  )
+  if share >= 1.0 or shown.is_empty() { return shown.map(dab => dab.stretch) }
+  growth = dabs.filter(dab => dab.age == birthday) + stripes.filter(dab => dab.age == birthday)
+  front = front_of(growth, share) else panic("what's shown is part of the growth")
+  seeped(shown, front).map(dab => dab.stretch)
 }
 
 pub spec fn is_in_layer(dab: Dab, coat: Coat, birthday: Age, age: Age) -> Bool {
   dab.age == birthday
     and dab.age <= age
-    and dab.is_stripe == (coat is :stripe)
-    and (if coat is :wash { dab.wash_age <= age } else { dab.is_stripe == (dab.open_age > age) })
+    and (if coat is :wash {
+      dab.wash_age <= age
+    } else {
+      (coat is :stripe) == (dab.open_age > age)
+    })
 }
 
 fn Dab.has_coat(self, coat: Coat, age: Age) -> Bool {
-  match coat {
-    :wash => not @is_stripe and @wash_age <= age
-    :line => not @is_stripe and @open_age <= age
-    :stripe => @is_stripe and age < @open_age
+  @age <= age and match coat {
+    :wash => @wash_age <= age
+    :line => @open_age <= age
+    :stripe => age < @open_age
   }
 }

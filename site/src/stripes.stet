@@ -26,8 +26,7 @@ pub fn stripes_of(sketch: Sketch, territory: Territory) -> List<Dab> {
 
   // A stripe is only ever beside a link that they roam along on its birthday, on that link's side.
   claim every dab in result {
-    dab.is_stripe
-      and dab.age <= sketch.age_now
+    dab.age <= sketch.age_now
       and any leg in roaming.legs_at(sketch, territory.network, dab.age, territory.surveys) {
         line = line_of(territory.network.links[leg.step.link], sketch)
         (dab.stretch.piece == line or dab.stretch.piece == line.reversed())
@@ -98,13 +97,7 @@ fn stripe_for(advance: Advance, link: Link, sketch: Sketch) -> Dab {
     end: max(leg.length, 1),
   }
 
-  Dab {
-    stretch,
-    distance: distance + start,
-    age,
-    open_age: end_age_of(link, sketch),
-    is_stripe: true,
-  }
+  Dab { stretch, distance: distance + start, age, open_age: end_age_of(link, sketch) }
 }
 
 fn line_of(link: Link, sketch: Sketch) -> Segment {

@@ -72,6 +72,19 @@ test "a birthday that only brings the far side is still played" {
   expect atlas.growing_ages() == [6, 8] and atlas.territory.added_at(8) == 0
 }
 
+test "a stripe seeps on from the street that leads to it, and not at the same time" {
+  atlas = Atlas.of(town())
+  tips = [0.125, 0.5].map(
+    share => (
+      atlas.layer(:line, 6, 6, share).map(it => it.ends().1.y).max(),
+      atlas.layer(:stripe, 6, 6, share).map(it => it.ends().1.x).max(),
+    )
+  )
+
+  // The way to the shop is 96 down the lane, and then 320 along the road.
+  expect tips == [(452.0, none), (496.0, 712.0)]
+}
+
 type Bend = Int where 300 <= it <= 500
 
 test "round any bend, the stripes are unbroken, and clear of the middle of the road" (
