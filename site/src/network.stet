@@ -3,7 +3,7 @@ import ./bans { opening_age }
 import ./doors { is_door, is_on_street, is_path, is_path_to_door, needs_path, paths_to_doors }
 import ./geometry { Point, Segment }
 import ./lengths { Ticks, is_exact_if_straight, is_true_length, length_of }
-import ./sides { Node, Course }
+import ./sides { Course, Node }
 import ./sketch { Sketch, last_age, never_opens }
 
 // The doorstep's node.

@@ -9,10 +9,14 @@ pub const never_opens = last_age + 1
 pub data Obstacle { name: Str, allowed_at: Age?, crossings: [Crossing] }
 
 pub fn MainRoad.obstacle(self) -> Obstacle {
+  claim result.name == @name and result.allowed_at == @allowed_at and result.crossings == @crossings
+
   Obstacle { name: @name, allowed_at: @allowed_at, crossings: @crossings }
 }
 
 pub fn Barrier.obstacle(self) -> Obstacle {
+  claim result.name == @name and result.allowed_at == @allowed_at and result.crossings == @crossings
+
   Obstacle { name: @name, allowed_at: @allowed_at, crossings: @crossings }
 }
 
